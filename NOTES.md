@@ -1,0 +1,14 @@
+# Notes
+
+## Open questions
+- **Is a string text or bytes?** SPEC.md speaks of bytes and byte order, so it's any bytes. A substring is cut at byte offsets, even inside a UTF-8 character.
+- **Which block is "most wasteful"?** We take the one with the most dead bytes, and not the largest share of them, since that gives back the most memory.
+- **Does a substring replace its string, or stand beside it?** Both are offered, so several entries may refer to the same bytes. A byte is dead once none does.
+
+## Rules that must always hold
+1. Every string reads back byte for byte, whatever I do to the others, and after any repacking.
+2. Comparing and sorting agree with ordinary byte order.
+3. A comparison reads a block only when the stored prefixes and lengths can't settle it.
+4. A block is never freed while one of my strings is in it, and never kept once none is.
+5. A block's dead bytes are exactly those that none of my strings uses.
+6. Repacking takes the most wasteful blocks first, and gives back all of their dead bytes. Strings that shared bytes still share them.
