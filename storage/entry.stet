@@ -1,0 +1,52 @@
+// The 16 bytes that stand for one string.
+//
+//     short:  | size | the whole string, padded with zeros |
+//     long:   | size |  prefix   |   block    |   offset   |
+//     byte:   0      4           8            12           16
+
+pub const max_inline_size = 12
+pub const prefix_size = 4
+pub const max_size = 0xffff_ffff
+
+// Where a long string's bytes are. They include its prefix, so that it can be lent as one slice.
+pub data Span { block: u32, offset: u32, size: u32 }
+
+pub fn Span.end(self) -> Int { Int(@offset) + @size }
+
+pub type Entry { pub readonly size: u32, payload: [u8; max_inline_size] }
+
+pub fn Entry.short(string: [u8]) -> Entry {
+  require string.size <= max_inline_size
+
+  claim result.is_inline() and result.stored_bytes() == string
+
+  var payload = [u8(0); max_inline_size]
+  payload[..string.size].copy_from(string)
+  Entry { size: u32(string.size), payload }
+}
+
+// The entry for a string whose bytes are at `span`.
+pub fn Entry.long(string: [u8], span: Span) -> Entry {
+  require string.size > max_inline_size, string.size == span.size
+
+  claim result.span() == span and result.stored_bytes() == string[..prefix_size]
+
+  var payload = [u8(0); max_inline_size]
+  payload[..prefix_size].copy_from(string[..prefix_size])
+  payload.store_le32(4, span.block)
+  payload.store_le32(8, span.offset)
+  Entry { size: span.size, payload }
+}
+
+pub fn Entry.is_inline(self) -> Bool { @size <= max_inline_size }
+
+// Returns none for a string that's stored inline.
+pub fn Entry.span(self) -> Span? {
+  if @is_inline() { return none }
+  Span { block: @payload.load_le32(4), offset: @payload.load_le32(8), size: @size }
+}
+
+// As much of the string as the entry has: all of a short one, or the prefix of a long one.
+pub fn Entry.stored_bytes(self) -> [u8] {
+  if @is_inline() { @payload[..@size] } else { @payload[..prefix_size] }
+}
