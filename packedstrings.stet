@@ -12,6 +12,7 @@ pub const max_string_size = entry.max_size
 pub const default_block_size = 64 * 1024
 
 pub type BlockSize = blocks.BlockSize
+pub type BlockUsage = blocks.BlockUsage
 
 // The string has more than max_string_size bytes, which is all that an entry can describe.
 pub data TooLong { size: Int }
@@ -81,7 +82,49 @@ pub fn PackedStrings.push(edit self, string: [u8]) fails TooLong {
   @entries.push(added)
 }
 
+// Adds a string at a position, and moves the later entries up.
+pub fn PackedStrings.insert(edit self, position: Int, string: [u8]) fails TooLong {
+  require 0 <= position <= @size()
+
+  added = @new_entry(string)
+  @entries.insert(position, added)
+}
+
+// Overwrites a string.
+pub fn PackedStrings.set(edit self, position: Int, string: [u8]) fails TooLong {
+  require 0 <= position < @size()
+
+  added = @new_entry(string)
+  @blocks.release(replace(edit @entries[position], added))
+}
+
+// Removes a string, and moves the later entries down.
+pub fn PackedStrings.remove(edit self, position: Int) {
+  require 0 <= position < @size()
+
+  @blocks.release(@entries.remove(position))
+}
+
+// Keeps at most the first `count` strings.
+pub fn PackedStrings.truncate(edit self, count: Int) {
+  require count >= 0
+
+  for position in count..@size() { @blocks.release(@entries[position]) }
+  @entries.truncate(count)
+}
+
 fn PackedStrings.new_entry(edit self, string: [u8]) -> Entry fails TooLong {
   if string.size > max_string_size { fail TooLong { size: string.size } }
   @blocks.add(string)
 }
+
+// Memory
+
+// The bytes in blocks that some string uses.
+pub fn PackedStrings.live_bytes(self) -> Size { @blocks.live_bytes }
+
+// The bytes in blocks that no string uses. Like live_bytes, it takes constant time.
+pub fn PackedStrings.dead_bytes(self) -> Size { @blocks.dead_bytes }
+
+// The live and dead bytes of each block, in order of id. A freed block's id may be used again.
+pub fn PackedStrings.block_usage(self) -> List<BlockUsage> { @blocks.usage() }

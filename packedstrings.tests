@@ -19,3 +19,144 @@ test "strings of every size around a block's read back" {
   for string in strings { vector.push(string) }
   for position, string in strings { expect vector.at(position) == string }
 }
+
+// Dead bytes
+
+// Each block's live and dead bytes.
+fn PackedStrings.tallies(self) -> List<(Size, Size)> {
+  @block_usage().map(block => (block.live_bytes, block.dead_bytes))
+}
+
+// A vector whose strings have these sizes: all a's, all b's, and so on.
+fn letters(sizes: [Int], block_size: BlockSize) -> PackedStrings {
+  var vector = PackedStrings(block_size)
+  for position, size in sizes { vector.push(List.filled(size, u8(97 + position))) }
+  vector
+}
+
+test "a block is freed with its last string, and no sooner" {
+  var vector = letters([20, 15, 30], 40)
+  expect vector.tallies() == [(35, 0), (30, 0)]
+  vector.set(0, "short")
+  expect vector.tallies() == [(15, 20), (30, 0)] and vector.dead_bytes() == 20
+  vector.remove(1)
+  expect vector.tallies() == [(30, 0)] and vector.dead_bytes() == 0
+  vector.truncate(1)
+  expect vector.tallies().is_empty() and vector.texts() == ["short"]
+}
+
+test "a string that's larger than a block doesn't close the open one" {
+  expect letters([20, 41, 20], 40).tallies() == [(40, 0), (41, 0)]
+}
+
+test "a steady turnover of strings reuses the ids of freed blocks" {
+  var vector = letters([20], 40)
+  for round in 0..1000 { vector.set(0, "the string of round {round}") }
+  expect vector.block_usage() is [block] and block.id <= 1
+}
+
+// The model
+
+// Strings are mostly a's, so that they often agree for a long way. The odd bytes include 0, which
+// looks like padding, and 255, which a signed comparison would get wrong.
+type Length = Int where 0 <= it <= 45
+type Sample { size: Length, odd_at: Length, odd_byte: OddByte }
+
+table OddByte | value: u8 {
+  zero        | 0
+  letter      | 'b'
+  high        | 255
+}
+
+fn Sample.bytes(self) -> List<u8> {
+  List.filled_by(@size, i => if i == @odd_at { @odd_byte.value } else { 'a' })
+}
+
+// A step's u8 picks one of the positions that the vector has by then.
+type Step =
+  | push(Sample)
+  | push_bytes(List<u8>)
+  | insert(u8, Sample)
+  | set(u8, Sample)
+  | remove(u8)
+  | truncate(u8)
+
+// The model tags each byte that it's given, so that it can count the distinct ones still in use.
+type Tagged { value: u8, tag: Int }
+type Model { strings: List<List<Tagged>> = [], tags_used: Int = 0 }
+
+fn Model.tagged(edit self, bytes: [u8]) -> List<Tagged> {
+  first = @tags_used
+  @tags_used += bytes.size
+  List.filled_by(bytes.size, i => Tagged { value: bytes[i], tag: first + i })
+}
+
+fn untagged(string: [Tagged]) -> List<u8> { string.map(byte => byte.value) }
+
+fn Model.live_bytes(self) -> Int {
+  long = @strings.filter(string => string.size > 12)
+  Set.of(long.flatten().map(byte => byte.tag)).size
+}
+
+fn take_step(edit vector: PackedStrings, edit model: Model, step: Step) {
+  count = model.strings.size
+  match step {
+    :push(sample) => take_step(edit vector, edit model, :push_bytes(sample.bytes()))
+    :push_bytes(bytes) => {
+      vector.push(bytes)
+      string = model.tagged(bytes)
+      model.strings.push(string)
+    }
+    :insert(pick, sample) => {
+      vector.insert(pick % (count + 1), sample.bytes())
+      string = model.tagged(sample.bytes())
+      model.strings.insert(pick % (count + 1), string)
+    }
+    :set(pick, sample) => if count > 0 {
+      vector.set(pick % count, sample.bytes())
+      model.strings[pick % count] = model.tagged(sample.bytes())
+    }
+    :remove(pick) => if count > 0 {
+      vector.remove(pick % count)
+      model.strings.remove(pick % count)
+    }
+    :truncate(kept) => {
+      vector.truncate(kept)
+      model.strings.truncate(kept)
+    }
+  }
+}
+
+// Counts a block's live bytes from scratch, by marking each one that an entry refers to.
+fn marked_bytes(vector: PackedStrings, block: BlockUsage) -> Int {
+  var is_used = List.filled(block.live_bytes + block.dead_bytes, false)
+  for stored in vector.entries {
+    if stored.span() is some(span) and span.block == block.id {
+      is_used[span.offset..span.end()].fill(true)
+    }
+  }
+
+  is_used.count(used => used)
+}
+
+fn expect_agreement(vector: PackedStrings, model: Model) {
+  expect vector.iter().map(string => string.list()) == model.strings.map(string => untagged(string))
+  expect vector.live_bytes() == model.live_bytes()
+
+  usage = vector.block_usage()
+  expect vector.live_bytes() == usage.sum(block => Int(block.live_bytes))
+  expect vector.dead_bytes() == usage.sum(block => Int(block.dead_bytes))
+  for block in usage {
+    expect block.live_bytes > 0 and block.live_bytes == marked_bytes(vector, block)
+  }
+}
+
+type SmallBlock = Int where 1 <= it <= 200
+
+test "the vector agrees with a list of strings" (block_size: SmallBlock, steps: List<Step>) {
+  var vector = PackedStrings(block_size), model = Model {}
+  for step in steps {
+    take_step(edit vector, edit model, step)
+    expect_agreement(vector, model)
+  }
+}

@@ -1,15 +1,23 @@
-// The blocks that hold the bytes of long strings.
+// The blocks that hold the bytes of long strings, and the count of dead bytes in each.
+//
+// Each entry that's made here has to be released exactly once, when it leaves its vector.
 import ./entry { Entry, Span, max_inline_size, max_size }
 
 // An offset into a block has to fit in an entry.
 pub type BlockSize = Int where 1 <= it <= max_size
 
-type Block { bytes: List<u8> = [] }
+// A byte is live while some entry refers to it, and dead from then on.
+pub data BlockUsage { id: u32, live_bytes: Size, dead_bytes: Size }
+
+type Block { bytes: List<u8> = [], live_bytes: Size = 0 }
 
 pub type Blocks {
   block_size: BlockSize,
   slots: List<Block> = [],
-  open: u32? = none,  // The block that new strings are added to.
+  open: u32? = none,       // The block that new strings are added to.
+  vacant: List<u32> = [],  // The slots whose blocks were freed, which new blocks take first.
+  pub readonly live_bytes: Size = 0,
+  pub readonly dead_bytes: Size = 0,
 }
 
 pub fn Blocks.new(block_size: BlockSize) -> Blocks { Blocks { block_size } }
@@ -25,12 +33,44 @@ pub fn Blocks.string(self, entry: Entry) -> [u8] {
   if entry.span() is some(span) { @bytes(span) } else { entry.stored_bytes() }
 }
 
+pub fn Blocks.usage(self) -> List<BlockUsage> {
+  var usage = List<BlockUsage>()
+  for id, block in @slots {
+    if block.bytes.is_empty() { continue }
+    dead_bytes = block.bytes.size - block.live_bytes
+    usage.push(BlockUsage { id: u32(id), live_bytes: block.live_bytes, dead_bytes })
+  }
+
+  usage
+}
+
 // Makes a string's entry, and copies the string into a block if it's long.
 pub fn Blocks.add(edit self, string: [u8]) -> Entry {
   require string.size <= max_size
 
   if string.size <= max_inline_size { return Entry.short(string) }
   Entry.long(string, @store(string))
+}
+
+pub fn Blocks.release(edit self, entry: Entry) {
+  if entry.span() is some(span) { @release_span(span) }
+}
+
+// Drops one reference to each byte of a span, and frees its block if no byte there is live.
+fn Blocks.release_span(edit self, span: Span) {
+  edit block = @slots[span.block]
+  died = span.size
+  block.live_bytes -= died
+  @live_bytes -= died
+  @dead_bytes += died
+  if block.live_bytes == 0 { @free(span.block) }
+}
+
+fn Blocks.free(edit self, id: u32) {
+  @dead_bytes -= @slots[id].bytes.size
+  @slots[id] = Block {}
+  @vacant.push(id)
+  if @open == id { @open = none }
 }
 
 fn Blocks.store(edit self, bytes: [u8]) -> Span {
@@ -40,6 +80,8 @@ fn Blocks.store(edit self, bytes: [u8]) -> Span {
   edit block = @slots[id]
   offset = u32(block.bytes.size)
   block.bytes.extend(bytes)
+  block.live_bytes += bytes.size
+  @live_bytes += bytes.size
   Span { block: id, offset, size: u32(bytes.size) }
 }
 
@@ -56,6 +98,7 @@ fn Blocks.block_with_room(edit self, size: Size) -> u32 {
 }
 
 fn Blocks.new_block(edit self) -> u32 {
+  if @vacant.pop() is some(id) { return id }
   @slots.push(Block {})
   u32(@slots.size - 1)
 }
