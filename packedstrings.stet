@@ -118,6 +118,34 @@ fn PackedStrings.new_entry(edit self, string: [u8]) -> Entry fails TooLong {
   @blocks.add(string)
 }
 
+// Substrings
+//
+// A substring is the bytes start..end. It's stored inline if it fits, and otherwise refers to the
+// bytes where they are, so nothing is added to a block.
+
+// Replaces a string with a substring of itself.
+pub fn PackedStrings.narrow(edit self, position: Int, start: Int, end: Int) {
+  require 0 <= position < @size(), 0 <= start <= end <= @size_at(position)
+
+  @blocks.narrow(edit @entries[position], start, end)
+}
+
+// Appends a substring of the string at `source`.
+pub fn PackedStrings.push_substring(edit self, source: Int, start: Int, end: Int) {
+  require 0 <= source < @size(), 0 <= start <= end <= @size_at(source)
+
+  @entries.push(@blocks.share_part(@entries[source], start, end))
+}
+
+// Overwrites the string at `position` with a substring of the one at `source`.
+pub fn PackedStrings.set_substring(edit self, position: Int, source: Int, start: Int, end: Int) {
+  require 0 <= position < @size()
+  require 0 <= source < @size(), 0 <= start <= end <= @size_at(source)
+
+  added = @blocks.share_part(@entries[source], start, end)
+  @blocks.release(replace(edit @entries[position], added))
+}
+
 // Memory
 
 // The bytes in blocks that some string uses.

@@ -55,6 +55,33 @@ test "a steady turnover of strings reuses the ids of freed blocks" {
   expect vector.block_usage() is [block] and block.id <= 1
 }
 
+// Substrings
+
+test "narrowing kills only the bytes that are cut off, until the rest fits inline" {
+  var names = PackedStrings.of(["Dr. Grace Hopper, PhD"])
+  names.narrow(0, 4, 17)
+  expect names.texts() == ["Grace Hopper,"] and names.tallies() == [(13, 8)]
+  names.narrow(0, 0, 12)
+  expect names.texts() == ["Grace Hopper"] and names.tallies().is_empty()
+}
+
+test "overlapping substrings keep their block after the original has gone" {
+  var vector = PackedStrings.of(["abcdefghijklmnopqrstuvwxyz"])
+  vector.push_substring(0, 2, 16)
+  vector.push_substring(0, 8, 22)
+  expect vector.tallies() == [(26, 0)]
+  vector.remove(0)
+  expect vector.texts() == ["cdefghijklmnop", "ijklmnopqrstuv"] and vector.tallies() == [(20, 6)]
+  vector.remove(0)
+  expect vector.tallies() == [(14, 12)]
+}
+
+test "a string can be overwritten with a substring of itself" {
+  var vector = PackedStrings.of(["abcdefghijklmnopqrstuvwxyz"])
+  vector.set_substring(0, 0, 13, 26)
+  expect vector.texts() == ["nopqrstuvwxyz"] and vector.tallies() == [(13, 13)]
+}
+
 // The model
 
 // Strings are mostly a's, so that they often agree for a long way. The odd bytes include 0, which
@@ -72,6 +99,15 @@ fn Sample.bytes(self) -> List<u8> {
   List.filled_by(@size, i => if i == @odd_at { @odd_byte.value } else { 'a' })
 }
 
+// How many bytes a substring leaves off each end.
+type Margin = Int where 0 <= it <= 16
+type Cut { front: Margin, back: Margin }
+
+fn Cut.range(self, size: Int) -> (Int, Int) {
+  start = min(@front, size)
+  (start, max(start, size - @back))
+}
+
 // A step's u8 picks one of the positions that the vector has by then.
 type Step =
   | push(Sample)
@@ -80,6 +116,9 @@ type Step =
   | set(u8, Sample)
   | remove(u8)
   | truncate(u8)
+  | narrow(u8, Cut)
+  | push_substring(u8, Cut)
+  | set_substring(u8, u8, Cut)
 
 // The model tags each byte that it's given, so that it can count the distinct ones still in use.
 type Tagged { value: u8, tag: Int }
@@ -123,6 +162,21 @@ fn take_step(edit vector: PackedStrings, edit model: Model, step: Step) {
     :truncate(kept) => {
       vector.truncate(kept)
       model.strings.truncate(kept)
+    }
+    :narrow(pick, cut) => if count > 0 {
+      (start, end) = cut.range(model.strings[pick % count].size)
+      vector.narrow(pick % count, start, end)
+      model.strings[pick % count] = model.strings[pick % count][start..end].list()
+    }
+    :push_substring(source, cut) => if count > 0 {
+      (start, end) = cut.range(model.strings[source % count].size)
+      vector.push_substring(source % count, start, end)
+      model.strings.push(model.strings[source % count][start..end].list())
+    }
+    :set_substring(pick, source, cut) => if count > 0 {
+      (start, end) = cut.range(model.strings[source % count].size)
+      vector.set_substring(pick % count, source % count, start, end)
+      model.strings[pick % count] = model.strings[source % count][start..end].list()
     }
   }
 }

@@ -2,6 +2,7 @@
 //
 // Each entry that's made here has to be released exactly once, when it leaves its vector.
 import ./entry { Entry, Span, max_inline_size, max_size }
+import ./shares { Shares }
 
 // An offset into a block has to fit in an entry.
 pub type BlockSize = Int where 1 <= it <= max_size
@@ -9,7 +10,7 @@ pub type BlockSize = Int where 1 <= it <= max_size
 // A byte is live while some entry refers to it, and dead from then on.
 pub data BlockUsage { id: u32, live_bytes: Size, dead_bytes: Size }
 
-type Block { bytes: List<u8> = [], live_bytes: Size = 0 }
+type Block { bytes: List<u8> = [], live_bytes: Size = 0, shares: Shares = Shares() }
 
 pub type Blocks {
   block_size: BlockSize,
@@ -52,6 +53,51 @@ pub fn Blocks.add(edit self, string: [u8]) -> Entry {
   Entry.long(string, @store(string))
 }
 
+// Makes a second entry for the same string.
+pub fn Blocks.share(edit self, entry: Entry) -> Entry {
+  if entry.span() is some(span) { @share_span(span) }
+  entry
+}
+
+// Makes an entry for part of a string, beside the string's own.
+pub fn Blocks.share_part(edit self, entry: Entry, start: Int, end: Int) -> Entry {
+  require 0 <= start <= end <= entry.size
+
+  @share(@uncounted_part(entry, start, end))
+}
+
+// Cuts an entry down to part of its string.
+pub fn Blocks.narrow(edit self, edit entry: Entry, start: Int, end: Int) {
+  require 0 <= start <= end <= entry.size
+
+  narrowed = @uncounted_part(entry, start, end)
+  if entry.span() is some(span) and not narrowed.is_inline() {
+    if start > 0 { @release_span(span.part(0, start)) }
+    if end < span.size { @release_span(span.part(end, span.size)) }
+  } else {
+    @release(entry)
+  }
+
+  entry = narrowed
+}
+
+// The entry for part of a string. The caller has to account for its reference.
+fn Blocks.uncounted_part(self, entry: Entry, start: Int, end: Int) -> Entry {
+  require 0 <= start <= end <= entry.size
+
+  bytes = @string(entry)[start..end]
+  if entry.span() is some(span) and bytes.size > max_inline_size {
+    Entry.long(bytes, span.part(start, end))
+  } else {
+    Entry.short(bytes)
+  }
+}
+
+// Adds a reference to each byte of a span, all of which are live.
+fn Blocks.share_span(edit self, span: Span) {
+  @slots[span.block].shares.add(span.offset, span.end())
+}
+
 pub fn Blocks.release(edit self, entry: Entry) {
   if entry.span() is some(span) { @release_span(span) }
 }
@@ -59,7 +105,7 @@ pub fn Blocks.release(edit self, entry: Entry) {
 // Drops one reference to each byte of a span, and frees its block if no byte there is live.
 fn Blocks.release_span(edit self, span: Span) {
   edit block = @slots[span.block]
-  died = span.size
+  died = block.shares.remove(span.offset, span.end())
   block.live_bytes -= died
   @live_bytes -= died
   @dead_bytes += died

@@ -13,6 +13,12 @@ pub data Span { block: u32, offset: u32, size: u32 }
 
 pub fn Span.end(self) -> Int { Int(@offset) + @size }
 
+pub fn Span.part(self, start: Int, end: Int) -> Span {
+  require 0 <= start <= end <= @size
+
+  Span { block: @block, offset: u32(@offset + start), size: u32(end - start) }
+}
+
 pub type Entry { pub readonly size: u32, payload: [u8; max_inline_size] }
 
 pub fn Entry.short(string: [u8]) -> Entry {
