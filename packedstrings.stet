@@ -5,6 +5,7 @@
 
 pub module
 
+import bitset { BitSet }
 import ./storage/blocks { Blocks }
 import ./storage/entry { Entry }
 
@@ -116,6 +117,60 @@ pub fn PackedStrings.truncate(edit self, count: Int) {
 fn PackedStrings.new_entry(edit self, string: [u8]) -> Entry fails TooLong {
   if string.size > max_string_size { fail TooLong { size: string.size } }
   @blocks.add(string)
+}
+
+// Reordering and filtering
+//
+// These move entries, and leave the bytes in blocks where they are.
+
+pub fn PackedStrings.swap(edit self, a: Int, b: Int) {
+  require 0 <= a < @size(), 0 <= b < @size()
+
+  @entries.swap(a, b)
+}
+
+pub fn PackedStrings.reverse(edit self) { @entries.reverse() }
+
+// Keeps the strings at these positions, in this order. A position may be repeated or left out.
+pub fn PackedStrings.select(edit self, positions: [Int]) {
+  require every position in positions { 0 <= position < @size() }
+
+  selected = positions.map(position => @entries[position])
+
+  // An entry's first use takes over its reference, so a permutation changes no counts.
+  var used = BitSet()
+  for index, position in positions {
+    if not used.add(position) { _ = @blocks.share(selected[index]) }
+  }
+
+  for position, stored in @entries {
+    if not used.has(position) { @blocks.release(stored) }
+  }
+
+  @entries = selected
+}
+
+// Keeps the strings that pass a test, in order. If `keep` fails, nothing changes.
+pub fn PackedStrings.retain<E>(edit self, keep: fn([u8]) -> Bool fails E) fails E {
+  mask = @entries.map(stored => keep(@blocks.string(stored)))
+  @retain_by_mask(mask)
+}
+
+// Keeps the strings whose positions are true in the mask, in order.
+pub fn PackedStrings.retain_by_mask(edit self, mask: [Bool]) {
+  require mask.size == @size()
+
+  var kept = 0
+  for position, is_kept in mask {
+    if is_kept {
+      @entries[kept] = @entries[position]
+      kept += 1
+    } else {
+      @blocks.release(@entries[position])
+    }
+  }
+
+  @entries.truncate(kept)
 }
 
 // Substrings

@@ -55,6 +55,30 @@ test "a steady turnover of strings reuses the ids of freed blocks" {
   expect vector.block_usage() is [block] and block.id <= 1
 }
 
+// Reordering and filtering
+
+test "select reorders, repeats and drops strings, and copies no bytes" {
+  var names = PackedStrings.of(["Barbara Liskov", "Ada", "Margaret Hamilton"])
+  names.select([2, 1, 2])
+  expect names.texts() == ["Margaret Hamilton", "Ada", "Margaret Hamilton"]
+  expect names.tallies() == [(17, 14)]
+  names.set(0, "Alan")
+  expect names.texts() == ["Alan", "Ada", "Margaret Hamilton"] and names.tallies() == [(17, 14)]
+}
+
+data Unreadable {}
+
+test "a filter that fails changes nothing" {
+  var names = PackedStrings.of(["Barbara Liskov", "Ada"])
+  expect names.retain(name => if name == "Ada" {
+    fail Unreadable {}
+  } else {
+    false
+  }) fails Unreadable {}
+
+  expect names.texts() == ["Barbara Liskov", "Ada"] and names.tallies() == [(14, 0)]
+}
+
 // Substrings
 
 test "narrowing kills only the bytes that are cut off, until the rest fits inline" {
@@ -116,6 +140,10 @@ type Step =
   | set(u8, Sample)
   | remove(u8)
   | truncate(u8)
+  | swap(u8, u8)
+  | reverse
+  | select(List<u8>)
+  | drop_those_with(OddByte)
   | narrow(u8, Cut)
   | push_substring(u8, Cut)
   | set_substring(u8, u8, Cut)
@@ -162,6 +190,22 @@ fn take_step(edit vector: PackedStrings, edit model: Model, step: Step) {
     :truncate(kept) => {
       vector.truncate(kept)
       model.strings.truncate(kept)
+    }
+    :swap(a, b) => if count > 0 {
+      vector.swap(a % count, b % count)
+      model.strings.swap(a % count, b % count)
+    }
+    :reverse => {
+      vector.reverse()
+      model.strings.reverse()
+    }
+    :select(picks) => if count > 0 {
+      vector.select(picks.map(pick => Int(pick) % count))
+      model.strings = picks.map(pick => model.strings[pick % count])
+    }
+    :drop_those_with(odd) => {
+      vector.retain(string => not string.has(odd.value))
+      model.strings.retain(string => not untagged(string).has(odd.value))
     }
     :narrow(pick, cut) => if count > 0 {
       (start, end) = cut.range(model.strings[pick % count].size)
