@@ -8,12 +8,14 @@ pub module
 import bitset { BitSet }
 import ./storage/blocks { Blocks }
 import ./storage/entry { Entry }
+import ./storage/order
 
 pub const max_string_size = entry.max_size
 pub const default_block_size = 64 * 1024
 
 pub type BlockSize = blocks.BlockSize
 pub type BlockUsage = blocks.BlockUsage
+pub type Order = order.Order
 
 // The string has more than max_string_size bytes, which is all that an entry can describe.
 pub data TooLong { size: Int }
@@ -199,6 +201,65 @@ pub fn PackedStrings.set_substring(edit self, position: Int, source: Int, start:
 
   added = @blocks.share_part(@entries[source], start, end)
   @blocks.release(replace(edit @entries[position], added))
+}
+
+// Comparing
+//
+// The order is that of unsigned bytes, with a string before any longer one that begins with it.
+
+pub fn PackedStrings.compare(self, a: Int, b: Int) -> Order {
+  require 0 <= a < @size(), 0 <= b < @size()
+
+  order.compare(@blocks, @entries[a], @entries[b])
+}
+
+pub fn PackedStrings.compare_to(self, position: Int, string: [u8]) -> Order {
+  require 0 <= position < @size()
+
+  order.compare_to(@blocks, @entries[position], string)
+}
+
+// Unlike `compare`, this never reads a block for strings of different lengths.
+pub fn PackedStrings.are_equal(self, a: Int, b: Int) -> Bool {
+  require 0 <= a < @size(), 0 <= b < @size()
+
+  order.are_equal(@blocks, @entries[a], @entries[b])
+}
+
+pub fn PackedStrings.is_equal_to(self, position: Int, string: [u8]) -> Bool {
+  require 0 <= position < @size()
+
+  order.is_equal_to(@blocks, @entries[position], string)
+}
+
+pub fn PackedStrings.starts_with(self, position: Int, prefix: [u8]) -> Bool {
+  require 0 <= position < @size()
+
+  order.starts_with(@blocks, @entries[position], prefix)
+}
+
+// The first position that has this string.
+pub fn PackedStrings.find(self, string: [u8]) -> Int? {
+  @entries.find_where(stored => order.is_equal_to(@blocks, stored, string))
+}
+
+// In a sorted vector, the number of strings that are less than this one. It's a binary search.
+pub fn PackedStrings.lower_bound(self, string: [u8]) -> Int {
+  @entries.partition_point(stored => order.compare_to(@blocks, stored, string) == :less)
+}
+
+// Two vectors are equal if they have the same strings in the same order, however those are stored.
+pub PackedStrings is Equal {
+  fn equals(self, other: PackedStrings) -> Bool {
+    if @size() != other.size() { return false }
+    for position, ours in @entries {
+      if not order.are_equal_across(@blocks, ours, other.blocks, other.entries[position]) {
+        return false
+      }
+    }
+
+    true
+  }
 }
 
 // Memory

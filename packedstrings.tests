@@ -106,6 +106,27 @@ test "a string can be overwritten with a substring of itself" {
   expect vector.texts() == ["nopqrstuvwxyz"] and vector.tallies() == [(13, 13)]
 }
 
+// Comparing
+
+test "strings are compared and found by their bytes" {
+  names = PackedStrings.of(["Ada", "Margaret Hamilton", "Margaret Hamilton", "Margaret Mead"])
+  expect names.compare(0, 1) == :less and names.compare(3, 2) == :greater
+  expect names.compare(1, 2) == :equal and names.are_equal(1, 2) and not names.are_equal(2, 3)
+  expect names.compare_to(3, "Margaret Thatcher") == :less and names.is_equal_to(0, "Ada")
+  expect names.starts_with(3, "Margaret M") and not names.starts_with(2, "Margaret M")
+  expect names.find("Margaret Hamilton") == 1 and names.find("Margaret") is none
+  expect ["", "Margaret Hamilton", "Margaret I", "Z"].map(name => names.lower_bound(name))
+    == [0, 1, 3, 4]
+}
+
+test "vectors are equal by their strings, and not by where those are stored" {
+  var names = PackedStrings.of(["Barbara Liskov", "Margaret Hamilton"])
+  expect names != PackedStrings.of(["Barbara Liskov"])
+  expect names != PackedStrings.of(["Barbara Liskov", "Margaret Thatcher"])
+  names.remove(0)
+  expect names == PackedStrings.of(["Margaret Hamilton"], block_size: 1)
+}
+
 // The model
 
 // Strings are mostly a's, so that they often agree for a long way. The odd bytes include 0, which
@@ -249,6 +270,16 @@ fn expect_agreement(vector: PackedStrings, model: Model) {
   }
 }
 
+fn expect_byte_order(vector: PackedStrings, model: Model) {
+  strings = model.strings.map(string => untagged(string))
+  for i, a in strings {
+    for j, b in strings {
+      expect vector.compare(i, j) == if a < b { :less } else if a == b { :equal } else { :greater }
+      expect vector.are_equal(i, j) == (a == b)
+    }
+  }
+}
+
 type SmallBlock = Int where 1 <= it <= 200
 
 test "the vector agrees with a list of strings" (block_size: SmallBlock, steps: List<Step>) {
@@ -257,4 +288,6 @@ test "the vector agrees with a list of strings" (block_size: SmallBlock, steps: 
     take_step(edit vector, edit model, step)
     expect_agreement(vector, model)
   }
+
+  expect_byte_order(vector, model)
 }

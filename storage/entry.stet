@@ -56,3 +56,9 @@ pub fn Entry.span(self) -> Span? {
 pub fn Entry.stored_bytes(self) -> [u8] {
   if @is_inline() { @payload[..@size] } else { @payload[..prefix_size] }
 }
+
+// The first 4 bytes of the string, padded with zeros, as a number that sorts as they do.
+pub fn Entry.head(self) -> u32 { @payload.load_be32(0) }
+
+// The same for the next 8 bytes of a short string. For a long one, it stands for its location.
+pub fn Entry.tail(self) -> u64 { @payload.load_be64(prefix_size) }
