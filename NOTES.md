@@ -12,3 +12,7 @@
 4. A block is never freed while one of my strings is in it, and never kept once none is.
 5. A block's dead bytes are exactly those that none of my strings uses.
 6. Repacking takes the most wasteful blocks first, and gives back all of their dead bytes. Strings that shared bytes still share them.
+
+## Other rules
+- Of two blocks with as many dead bytes, the one with fewer live bytes is repacked first.
+- A block with no dead bytes is never repacked, and the room left in a block isn't counted as dead.

@@ -15,6 +15,7 @@ pub const default_block_size = 64 * 1024
 
 pub type BlockSize = blocks.BlockSize
 pub type BlockUsage = blocks.BlockUsage
+pub type Repacked = blocks.Repacked
 pub type Order = order.Order
 
 // The string has more than max_string_size bytes, which is all that an entry can describe.
@@ -272,3 +273,17 @@ pub fn PackedStrings.dead_bytes(self) -> Size { @blocks.dead_bytes }
 
 // The live and dead bytes of each block, in order of id. A freed block's id may be used again.
 pub fn PackedStrings.block_usage(self) -> List<BlockUsage> { @blocks.usage() }
+
+// Repacks up to max_blocks blocks, those with the most dead bytes first. Their live bytes move to
+// other blocks, and they're freed. It takes one pass over the entries for any number of blocks.
+pub fn PackedStrings.repack(edit self, max_blocks: Int) -> ignorable Repacked {
+  require max_blocks >= 0
+
+  @blocks.repack(edit @entries, max_blocks)
+}
+
+// Repacks every block that has any dead bytes.
+pub fn PackedStrings.repack_all(edit self) -> ignorable Repacked { @repack(Int.max_value()) }
+
+// Gives back the room that's held for more entries, as there is after a filter drops many.
+pub fn PackedStrings.shrink_entries(edit self) { @entries.shrink_to_fit() }

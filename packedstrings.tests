@@ -1,3 +1,5 @@
+import random { Rng }
+
 fn PackedStrings.texts(self) -> List<Text> { @iter().map(string => string.utf8_lossy()) }
 
 test "an empty vector has nothing to read" {
@@ -127,6 +129,48 @@ test "vectors are equal by their strings, and not by where those are stored" {
   expect names == PackedStrings.of(["Margaret Hamilton"], block_size: 1)
 }
 
+// Repacking
+
+test "repacking takes the blocks with the most dead bytes, and leaves full ones alone" {
+  var vector = letters([15, 45, 40, 20, 60, 25, 35], 60)
+  vector.select([1, 3, 4, 6])
+  before = vector.texts()
+  expect vector.tallies() == [(45, 15), (20, 40), (60, 0), (35, 25)]
+  expect vector.repack(0) == Repacked { blocks: 0, moved_bytes: 0, reclaimed_bytes: 0 }
+  expect vector.repack(2) == Repacked { blocks: 2, moved_bytes: 55, reclaimed_bytes: 65 }
+  expect vector.tallies() == [(45, 15), (60, 0), (55, 0)]
+  expect vector.repack_all() == Repacked { blocks: 1, moved_bytes: 45, reclaimed_bytes: 15 }
+  expect vector.repack_all().blocks == 0 and vector.texts() == before
+}
+
+test "of two blocks that waste as much, the one with less to copy is repacked" {
+  var vector = letters([20, 40, 20, 13], 60)
+  vector.select([1, 3])
+  expect vector.repack(1) == Repacked { blocks: 1, moved_bytes: 13, reclaimed_bytes: 20 }
+}
+
+test "overlapping strings are copied once, and go on sharing their bytes" {
+  var vector = PackedStrings.of(["abcdefghijklmnopqrstuvwxyz0123456789ABCDEFGHIJKLMNOP"])
+  for (start, end) in [(8, 30), (2, 24), (4, 17), (36, 52), (8, 30)] {
+    vector.push_substring(0, start, end)
+  }
+
+  vector.remove(0)
+  before = vector.texts()
+  expect vector.repack_all() == Repacked { blocks: 1, moved_bytes: 44, reclaimed_bytes: 8 }
+  expect vector.texts() == before and vector.tallies() == [(44, 0)]
+  vector.select([2, 4])
+  expect vector.tallies() == [(26, 18)]
+}
+
+test "a copy of a vector is untouched by repacking the original" {
+  var vector = letters([20, 20], 60)
+  snapshot = copy vector
+  vector.remove(0)
+  vector.repack_all()
+  expect snapshot == letters([20, 20], 60) and snapshot.tallies() == [(40, 0)]
+}
+
 // The model
 
 // Strings are mostly a's, so that they often agree for a long way. The odd bytes include 0, which
@@ -168,6 +212,7 @@ type Step =
   | narrow(u8, Cut)
   | push_substring(u8, Cut)
   | set_substring(u8, u8, Cut)
+  | repack(u8)
 
 // The model tags each byte that it's given, so that it can count the distinct ones still in use.
 type Tagged { value: u8, tag: Int }
@@ -243,7 +288,17 @@ fn take_step(edit vector: PackedStrings, edit model: Model, step: Step) {
       vector.set_substring(pick % count, source % count, start, end)
       model.strings[pick % count] = model.strings[source % count][start..end].list()
     }
+    :repack(max_blocks) => repack_and_audit(edit vector, max_blocks)
   }
+}
+
+// No other choice of that many blocks could have given back more.
+fn repack_and_audit(edit vector: PackedStrings, max_blocks: u8) {
+  waste = vector.block_usage().map(block => Int(block.dead_bytes)).sorted()
+  worst = waste.last_items(max_blocks)
+  report = vector.repack(max_blocks)
+  expect report.reclaimed_bytes == worst.sum() and report.blocks == worst.count(dead => dead > 0)
+  expect vector.dead_bytes() == waste.sum() - worst.sum()
 }
 
 // Counts a block's live bytes from scratch, by marking each one that an entry refers to.
@@ -290,4 +345,41 @@ test "the vector agrees with a list of strings" (block_size: SmallBlock, steps: 
   }
 
   expect_byte_order(vector, model)
+}
+
+// Generated lists of steps are short, and often empty the vector. This mix keeps a few dozen
+// strings going, so that blocks are shared, repacked, freed and reused many times over.
+fn random_step(edit rng: Rng) -> Step {
+  odd_byte = OddByte.all[rng.below(3)]
+  sample = Sample { size: 8 + rng.below(38), odd_at: rng.below(46), odd_byte }
+  cut = Cut { front: rng.below(9), back: rng.below(9) }
+  (a, b) = (u8(rng.below(256)), u8(rng.below(256)))
+  match rng.below(30) {
+    0..=3 => :push_bytes(rng.bytes(a % 90))
+    4..=5 => :push(sample)
+    6 => :insert(a, sample)
+    7..=8 => :set(a, sample)
+    9..=10 => :remove(a)
+    11 => :truncate(30)
+    12 => :swap(a, b)
+    13 => :reverse
+    14 => :select(rng.bytes(30))
+    15 => :drop_those_with(odd_byte)
+    16..=18 => :narrow(a, cut)
+    19..=22 => :push_substring(a, cut)
+    23..=25 => :set_substring(a, b, cut)
+    else => :repack(a % 6)
+  }
+}
+
+test "they still agree after a long, busy run" (block_size: SmallBlock, seed: u32) {
+  var vector = PackedStrings(block_size), model = Model {}, rng = random.new(seed)
+  for _ in 0..300 {
+    take_step(edit vector, edit model, random_step(edit rng))
+    expect_agreement(vector, model)
+  }
+
+  expect_byte_order(vector, model)
+  vector.truncate(0)
+  expect vector.block_usage().is_empty() and vector.dead_bytes() == 0
 }

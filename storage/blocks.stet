@@ -1,6 +1,8 @@
 // The blocks that hold the bytes of long strings, and the count of dead bytes in each.
 //
 // Each entry that's made here has to be released exactly once, when it leaves its vector.
+part repacking
+
 import ./entry { Entry, Span, max_inline_size, max_size }
 import ./shares { Shares }
 
@@ -11,6 +13,14 @@ pub type BlockSize = Int where 1 <= it <= max_size
 pub data BlockUsage { id: u32, live_bytes: Size, dead_bytes: Size }
 
 type Block { bytes: List<u8> = [], live_bytes: Size = 0, shares: Shares = Shares() }
+
+// Adds bytes that have one reference each, and returns their offset.
+fn Block.append(edit self, bytes: [u8]) -> u32 {
+  offset = u32(@bytes.size)
+  @bytes.extend(bytes)
+  @live_bytes += bytes.size
+  offset
+}
 
 pub type Blocks {
   block_size: BlockSize,
@@ -123,10 +133,7 @@ fn Blocks.store(edit self, bytes: [u8]) -> Span {
   require bytes.size <= max_size
 
   id = @block_with_room(bytes.size)
-  edit block = @slots[id]
-  offset = u32(block.bytes.size)
-  block.bytes.extend(bytes)
-  block.live_bytes += bytes.size
+  offset = @slots[id].append(bytes)
   @live_bytes += bytes.size
   Span { block: id, offset, size: u32(bytes.size) }
 }

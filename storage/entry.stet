@@ -13,6 +13,10 @@ pub data Span { block: u32, offset: u32, size: u32 }
 
 pub fn Span.end(self) -> Int { Int(@offset) + @size }
 
+pub fn Span.has_start_of(self, other: Span) -> Bool {
+  other.block == @block and @offset <= other.offset < @end()
+}
+
 pub fn Span.part(self, start: Int, end: Int) -> Span {
   require 0 <= start <= end <= @size
 
@@ -37,11 +41,20 @@ pub fn Entry.long(string: [u8], span: Span) -> Entry {
 
   claim result.span() == span and result.stored_bytes() == string[..prefix_size]
 
-  var payload = [u8(0); max_inline_size]
-  payload[..prefix_size].copy_from(string[..prefix_size])
-  payload.store_le32(4, span.block)
-  payload.store_le32(8, span.offset)
-  Entry { size: span.size, payload }
+  var entry = Entry { size: span.size, payload: [0; max_inline_size] }
+  entry.payload[..prefix_size].copy_from(string[..prefix_size])
+  entry.relocate(span)
+  entry
+}
+
+// Points a long string's entry at another copy of the same bytes.
+pub fn Entry.relocate(edit self, span: Span) {
+  require not @is_inline(), @size == span.size
+
+  claim @span() == span and @stored_bytes() == (old self).stored_bytes()
+
+  @payload.store_le32(4, span.block)
+  @payload.store_le32(8, span.offset)
 }
 
 pub fn Entry.is_inline(self) -> Bool { @size <= max_inline_size }

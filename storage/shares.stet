@@ -15,6 +15,9 @@ pub type Shares { pages: List<Page> }
 
 pub fn Shares.new() -> Shares { Shares { pages: [] } }
 
+// If this is false, no two references to the block overlap.
+pub fn Shares.was_used(self) -> Bool { not @pages.is_empty() }
+
 // Adds a reference to each of the bytes in start..end, which must all have one already.
 pub fn Shares.add(edit self, start: Size, end: Size) {
   require start < end
