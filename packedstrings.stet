@@ -9,6 +9,7 @@ import bitset { BitSet }
 import ./storage/blocks { Blocks }
 import ./storage/entry { Entry }
 import ./storage/order
+import ./storage/sorting
 
 pub const max_string_size = entry.max_size
 pub const default_block_size = 64 * 1024
@@ -133,6 +134,9 @@ pub fn PackedStrings.swap(edit self, a: Int, b: Int) {
 }
 
 pub fn PackedStrings.reverse(edit self) { @entries.reverse() }
+
+// Sorts the strings into byte order.
+pub fn PackedStrings.sort(edit self) { sorting.sort(@blocks, edit @entries) }
 
 // Keeps the strings at these positions, in this order. A position may be repeated or left out.
 pub fn PackedStrings.select(edit self, positions: [Int]) {

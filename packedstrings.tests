@@ -207,6 +207,7 @@ type Step =
   | truncate(u8)
   | swap(u8, u8)
   | reverse
+  | sort
   | select(List<u8>)
   | drop_those_with(OddByte)
   | narrow(u8, Cut)
@@ -264,6 +265,11 @@ fn take_step(edit vector: PackedStrings, edit model: Model, step: Step) {
     :reverse => {
       vector.reverse()
       model.strings.reverse()
+    }
+    :sort => {
+      // Equal strings may be stored apart. The sort is stable, so their tags end up in this order.
+      vector.sort()
+      model.strings.sort_by(string => untagged(string))
     }
     :select(picks) => if count > 0 {
       vector.select(picks.map(pick => Int(pick) % count))
@@ -354,7 +360,7 @@ fn random_step(edit rng: Rng) -> Step {
   sample = Sample { size: 8 + rng.below(38), odd_at: rng.below(46), odd_byte }
   cut = Cut { front: rng.below(9), back: rng.below(9) }
   (a, b) = (u8(rng.below(256)), u8(rng.below(256)))
-  match rng.below(30) {
+  match rng.below(31) {
     0..=3 => :push_bytes(rng.bytes(a % 90))
     4..=5 => :push(sample)
     6 => :insert(a, sample)
@@ -368,6 +374,7 @@ fn random_step(edit rng: Rng) -> Step {
     16..=18 => :narrow(a, cut)
     19..=22 => :push_substring(a, cut)
     23..=25 => :set_substring(a, b, cut)
+    26 => :sort
     else => :repack(a % 6)
   }
 }

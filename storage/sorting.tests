@@ -1,0 +1,39 @@
+import random
+
+fn expect_sorts(strings: [List<u8>]) {
+  var blocks = Blocks(256)
+  var entries = strings.map(string => blocks.add(string))
+  sort(blocks, edit entries)
+  expect entries.map(entry => blocks.string(entry).list()) == strings.sorted()
+}
+
+test "any strings sort as a plain list of them does" (strings: List<List<u8>>) {
+  expect_sorts(strings)
+}
+
+// Each string is a front part of one stem, and then a few more bytes, so ties are large and deep.
+test "strings that agree for a long way sort as a plain list does" (seed: u32) {
+  var rng = random.new(seed)
+  alphabet = [u8(0), 0, 1, 255]
+  stem = List.filled_by(1 << rng.below(9), _ => alphabet[rng.below(4)])
+  expect_sorts(List.filled_by(200, _ => {
+    front = stem[..rng.below(stem.size + 1)].list()
+    front + List.filled_by(rng.below(4), _ => alphabet[rng.below(4)])
+  }))
+}
+
+test "strings of zeros sort by their lengths" {
+  expect_sorts(List.filled_by(600, i => List.filled(i * 7 % 150, u8(0))))
+}
+
+test "no block is read when the entries settle the order" {
+  var blocks = Blocks(256), entries = List<Entry>()
+  repeated = blocks.add("same string, many times")
+  for number in reverse 10..40 {
+    entries.extend([blocks.add("{number} is a long string"), blocks.add("same"), repeated])
+  }
+
+  expected = entries.map(entry => blocks.string(entry).list()).sorted()
+  sort(Blocks(256), edit entries)  // These blocks are empty, so reading one would panic.
+  expect entries.map(entry => blocks.string(entry).list()) == expected
+}
