@@ -9,6 +9,9 @@ import ./shares { Shares }
 // An offset into a block has to fit in an entry.
 pub type BlockSize = Int where 1 <= it <= max_size
 
+// How many entries ahead a loop should call `prefetch`.
+pub const prefetch_distance = 16
+
 // A byte is live while some entry refers to it, and dead from then on.
 pub data BlockUsage { id: u32, live_bytes: Size, dead_bytes: Size }
 
@@ -42,6 +45,11 @@ pub fn Blocks.bytes(self, span: Span) -> [u8] {
 
 pub fn Blocks.string(self, entry: Entry) -> [u8] {
   if entry.span() is some(span) { @bytes(span) } else { entry.stored_bytes() }
+}
+
+// A hint that a string will soon be read, from `offset` on.
+pub fn Blocks.prefetch(self, entry: Entry, offset: Size) {
+  if entry.span() is some(span) { @slots[span.block].bytes.prefetch(span.offset + offset) }
 }
 
 pub fn Blocks.usage(self) -> List<BlockUsage> {

@@ -42,6 +42,7 @@ fn Blocks.evacuate(edit self, edit entries: [Entry], chosen: [BlockUsage]) {
   for position in 0..entries.size {
     span = entries[position].span() else continue
     if not is_chosen[span.block] { continue }
+    if entries.get(position + prefetch_distance) is some(later) { @prefetch(later, 0) }
     if @slots[span.block].shares.was_used() {
       may_overlap.push(Move { position, span })
     } else {

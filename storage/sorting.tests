@@ -26,6 +26,11 @@ test "strings of zeros sort by their lengths" {
   expect_sorts(List.filled_by(600, i => List.filled(i * 7 % 150, u8(0))))
 }
 
+test "a list that's long enough for the counting sorts" {
+  var rng = random.new(1)
+  expect_sorts(List.filled_by(digit_values + 100, i => rng.bytes(i % 16)))
+}
+
 test "no block is read when the entries settle the order" {
   var blocks = Blocks(256), entries = List<Entry>()
   repeated = blocks.add("same string, many times")
