@@ -1,0 +1,36 @@
+// Tries the largest string that an entry can describe, and one a byte longer. It's kept apart from
+// the other scripts because it needs about 9 GB of memory.
+import packedstrings { PackedStrings, max_string_size }
+
+fn ensure(holds: Bool, rule: Str) {
+  if not holds { panic("broken: {rule}") }
+}
+
+fn is_accepted(edit vector: PackedStrings, string: [u8]) -> Bool {
+  vector.set(0, string) catch _ { return false }
+  true
+}
+
+fn with_largest_string(ending: Str) -> PackedStrings {
+  var vector = PackedStrings.of(["the string that was there"])
+  var string = List.filled(max_string_size + 1, u8('a'))
+  string.last_items(ending.size).copy_from(ending)
+  ensure(not is_accepted(edit vector, string), "a byte too many is refused")
+  ensure(vector.at(0) == "the string that was there", "a refusal changes nothing")
+  ensure(is_accepted(edit vector, string[1..]), "the largest string is accepted")
+  ensure(vector.at(0) == string[1..], "it reads back")
+  vector
+}
+
+fn main() {
+  ending = "and this is how it ends"
+  var vector = with_largest_string(ending)
+  vector.push_substring(0, max_string_size - ending.size, max_string_size)
+  vector.narrow(0, 1, max_string_size)
+  ensure(vector.repack_all().reclaimed_bytes == 1, "one byte was dead")
+  vector.sort()
+  vector.remove(0)
+  vector.repack_all()
+  ensure(vector.at(0) == ending.bytes and vector.live_bytes() == ending.size, "the ending is left")
+  Console.print("passed")
+}

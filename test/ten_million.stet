@@ -1,0 +1,58 @@
+// Runs the vector at the size that SPEC.md speaks of, on two awkward kinds of data.
+import packedstrings { PackedStrings }
+
+const count = 10_000_000
+
+fn ensure(holds: Bool, rule: Str) {
+  if not holds { panic("broken: {rule}") }
+}
+
+// As the position goes through 0..count, so does this, in a scattered order.
+fn scattered(position: Int) -> Int { position * 7_654_321 % count }
+
+fn address(number: Int) -> Text { "https://example.com/{number.zero_pad(7)}" }
+
+// Every string has the same prefix, so the entries settle nothing.
+fn sort_addresses() {
+  var addresses = PackedStrings()
+  for position in 0..count { addresses.push(address(scattered(position))) }
+  addresses.sort()
+  addresses.retain_by_mask(List.filled_by(count, position => position % 2 == 0))
+  half = count / 2 * address(0).size
+  ensure(addresses.size() == count / 2 and addresses.dead_bytes() == half, "half are dropped")
+
+  addresses.repack_all()
+  ensure(addresses.dead_bytes() == 0 and addresses.live_bytes() == half, "only live bytes stay")
+  for position in 0..addresses.size() {
+    ensure(addresses.at(position) == address(position * 2).bytes, "addresses read back in order")
+  }
+}
+
+// Every string is a window on one large text, and overlaps the next.
+fn share_one_text() {
+  text = List.filled_by(count * 10 + 1000, at => u8(at % 251))
+  var windows = PackedStrings()
+  windows.push(text)
+  for position in 0..count {
+    start = scattered(position) * 10
+    windows.push_substring(0, start, start + 15)
+  }
+
+  windows.remove(0)
+  ensure(windows.dead_bytes() == 995, "only the end of the text is dead")
+
+  windows.repack_all()
+  ensure(windows.dead_bytes() == 0 and windows.live_bytes() == count * 10 + 5, "overlaps are kept")
+  for position in 0..count {
+    start = scattered(position) * 10
+    ensure(windows.at(position) == text[start..start + 15], "windows read back")
+  }
+
+  windows.truncate(0)
+  ensure(windows.block_usage().is_empty(), "the block goes with its last window")
+}
+
+fn main() {
+  sort_addresses()
+  share_one_text()
+}
