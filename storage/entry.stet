@@ -24,11 +24,13 @@ pub fn Span.part(self, start: Int, end: Int) -> Span {
 }
 
 pub type Entry { pub readonly size: u32, payload: [u8; max_inline_size] }
+  // Comparisons rely on a short string's padding being zeros.
+  claim every i in 0..max_inline_size { i < @size or @payload[i] == 0 }
 
 pub fn Entry.short(string: [u8]) -> Entry {
   require string.size <= max_inline_size
 
-  claim result.is_inline() and result.stored_bytes() == string
+  claim result.is_inline() and result.stored_bytes() == string and result.describes(string)
 
   var payload = [u8(0); max_inline_size]
   payload[..string.size].copy_from(string)
@@ -39,7 +41,7 @@ pub fn Entry.short(string: [u8]) -> Entry {
 pub fn Entry.long(string: [u8], span: Span) -> Entry {
   require string.size > max_inline_size, string.size == span.size
 
-  claim result.span() == span and result.stored_bytes() == string[..prefix_size]
+  claim result.span() == span and result.describes(string)
 
   var entry = Entry { size: span.size, payload: [0; max_inline_size] }
   entry.payload[..prefix_size].copy_from(string[..prefix_size])
@@ -75,3 +77,10 @@ pub fn Entry.head(self) -> u32 { @payload.load_be32(0) }
 
 // The same for the next 8 bytes of a short string. For a long one, it stands for its location.
 pub fn Entry.tail(self) -> u64 { @payload.load_be64(prefix_size) }
+
+// Whether this could be the string's entry: it has its size, and its bytes as far as they go.
+pub spec fn Entry.describes(self, string: [u8]) -> Bool {
+  @size == string.size and every i in 0..max_inline_size {
+    if i < @size and (@is_inline() or i < prefix_size) { @payload[i] == string[i] }
+  }
+}

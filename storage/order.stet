@@ -1,5 +1,7 @@
 // Comparisons. Each asks what the entries settle by themselves, and reads a block only if that's
 // nothing. The functions named `settled_…` aren't given the blocks, and return none in that case.
+part order_laws
+
 import ./blocks { Blocks }
 import ./entry { Entry, prefix_size }
 
