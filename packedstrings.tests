@@ -22,6 +22,12 @@ test "strings of every size around a block's read back" {
   for position, string in strings { expect vector.at(position) == string }
 }
 
+// slow/largest_string.stet has the refusal itself, since that takes gigabytes.
+test "a refusal names the limit" {
+  refusal = TooLong { size: 1 << 32 }
+  expect "{refusal}" == "a string of 4294967296 bytes is over the limit of 4294967295"
+}
+
 // Dead bytes
 
 // Each block's live and dead bytes.
@@ -256,6 +262,7 @@ fn take_step(edit vector: PackedStrings, edit model: Model, step: Step) {
     }
     :truncate(kept) => {
       vector.truncate(kept)
+      vector.shrink_entries()
       model.strings.truncate(kept)
     }
     :swap(a, b) => if count > 0 {
