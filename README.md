@@ -1,3 +1,80 @@
 # packedstrings
 
-A Stet package that holds many strings in 16 bytes each, plus shared blocks for the long ones.
+A Stet package: a vector of many strings, each held in an entry of 16 bytes. A string of up to 12 bytes lives in its entry. A longer one lives in a shared block, and its entry has its length, its first 4 bytes and its location. Reordering, filtering and taking substrings copy nothing into a block, and a comparison reads one only when the entries can't settle it. The vector counts the dead bytes in each block, frees a block when its last string goes, and repacks the most wasteful blocks when you ask.
+
+Add it with `stet add DIR local/packedstrings`, where DIR is this folder.
+
+```stet
+import local/packedstrings { PackedStrings }
+
+fn main() {
+  var names = PackedStrings.of(["Dr. Margaret Hamilton", "Charles Babbage", "Ada"])
+  names.narrow(0, 4, names.size_at(0))  // Drops the "Dr. ".
+  names.set(1, "Alan Turing")
+  names.sort()
+  for name in names.iter() { Console.print(name.utf8_lossy()) }
+
+  Console.print("{names.dead_bytes()} dead bytes")  // 19
+  names.repack(max_blocks: 1)
+  Console.print("{names.dead_bytes()} dead bytes")  // 0
+}
+```
+
+demo/main.stet is a longer example, which shows the blocks as they change: `stet build demo/main.stet -o tmp/demo && tmp/demo`.
+
+## Calls
+
+packedstrings.stet documents them.
+
+| To | Call |
+|-|-|
+| Make one | `PackedStrings()`, `PackedStrings.of(texts)`. Both take a `block_size`, which is 64 KiB by default |
+| Read | `size()`, `is_empty()`, `at(i)`, `get(i)`, `size_at(i)`, `iter()` |
+| Add, overwrite or remove | `push(s)`, `insert(i, s)`, `set(i, s)`, `remove(i)`, `truncate(count)` |
+| Reorder | `swap(i, j)`, `reverse()`, `sort()`, `select(positions)` |
+| Filter | `retain(keep)`, `retain_by_mask(mask)` |
+| Take a substring | `narrow(i, start, end)`, `push_substring(source, start, end)`, `set_substring(i, source, start, end)` |
+| Compare | `compare(i, j)`, `are_equal(i, j)`, `compare_to(i, s)`, `is_equal_to(i, s)`, `starts_with(i, s)`, and `==` on whole vectors |
+| Search | `find(s)`, and once it's sorted, `lower_bound(s)` |
+| See the waste | `live_bytes()`, `dead_bytes()`, `block_usage()` |
+| Get memory back | `repack(max_blocks)`, `repack_all()`, `shrink_entries()` |
+
+- Strings are bytes. Pass text or bytes in, and call `utf8()` or `utf8_lossy()` on what you read. A substring's offsets count bytes.
+- A string can have up to 2³² − 1 bytes, and a longer one fails with `TooLong`. Up to 2³² entries can share one byte.
+- A position or a range that's out of bounds panics, as with a List. `get` returns none instead.
+- A repack passes over all the entries, so ask for many blocks at a time.
+- Where entries share bytes, keeping dead bytes exact takes up to two 8-byte counts for each shared range in each 4 KiB of a block.
+- `sort` needs room for a second copy of the entries, and a few times that if most strings have the same prefix.
+
+## Speed
+
+Ten million made-up names of about 17 bytes, on one core. Build the benchmark with `stet build bench/main.stet -o tmp/bench`, and run `tmp/bench packed` and `tmp/bench plain`.
+
+| Median of three runs | PackedStrings | `List<Text>` |
+|-|-:|-:|
+| Memory once loaded | 335 MB | 504 MB |
+| Peak memory, while sorting | 512 MB | 812 MB |
+| Find a name, 10 times | 240 ms | 430 ms |
+| Overwrite a tenth | 280 ms | 450 ms |
+| Narrow each | 250 ms | 390 ms |
+| Sort | 1190 ms | 2470 ms |
+| Filter out half | 110 ms | 210 ms |
+| Repack everything | 230 ms | |
+| Push a substring of each | 190 ms | 340 ms |
+| Read each | 40 ms | 140 ms |
+
+## What's proved, and what's tested
+
+**Proved,** for the calls that return:
+- An entry that's made for a string has its length and either all of its bytes, or its prefix and the location it was given. Moving an entry keeps its length and prefix.
+- Whenever entries settle an order, an equality of two positions or a `starts_with` without a block, the answer is the one that the whole strings would give. That assumes that each entry still matches the bytes in its block, which is only tested.
+
+**Tested** against a plain list of strings, through generated sequences of changes:
+- Every string reads back byte for byte, after any change or repacking.
+- Comparing and sorting agree with byte order.
+- Each block's live and dead bytes match a count from scratch, and a block stays exactly as long as an entry refers to it.
+- Repacking takes the blocks with the most dead bytes, gives all of those back, and keeps shared bytes shared.
+
+That a comparison reads no block needlessly is **tested** too, by taking the blocks away wherever the prefixes and lengths leave only one possible answer. test/ has a run on ten million strings, and slow/ one on the largest string.
+
+Positions, ranges, and the package's own indexes and sums are **checked at run time**.
