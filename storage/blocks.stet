@@ -47,9 +47,24 @@ pub fn Blocks.string(self, entry: Entry) -> [u8] {
   if entry.span() is some(span) { @bytes(span) } else { entry.stored_bytes() }
 }
 
+// A string and whatever follows it in its block, so that it can be loaded in whole words.
+pub inline fn Blocks.string_and_beyond(self, entry: Entry) -> [u8] {
+  if entry.span() is some(span) {
+    @slots[span.block].bytes[span.offset..]
+  } else {
+    entry.stored_bytes()
+  }
+}
+
 // A hint that a string will soon be read, from `offset` on.
 pub fn Blocks.prefetch(self, entry: Entry, offset: Size) {
   if entry.span() is some(span) { @slots[span.block].bytes.prefetch(span.offset + offset) }
+}
+
+// The same, for a string that will be read to its end.
+pub inline fn Blocks.prefetch_rest(self, entry: Entry, offset: Size) {
+  @prefetch(entry, offset)
+  @prefetch(entry, entry.size)
 }
 
 pub fn Blocks.usage(self) -> List<BlockUsage> {

@@ -8,6 +8,14 @@ pub const max_inline_size = 12
 pub const prefix_size = 4
 pub const max_size = 0xffff_ffff
 
+// A string's 8 bytes from `offset` on, padded with zeros, as a number that sorts as they do.
+pub inline fn word_at(string: [u8], offset: Size) -> u64 {
+  if offset >= string.size { return 0 }
+  if string.size < 8 { return string[offset..].load_le64_padded().swap_bytes() }
+  start = min(offset, string.size - 8)
+  string.load_be64(start) <<% (8 * (offset - start))
+}
+
 // Where a long string's bytes are. They include its prefix, so that it can be lent as one slice.
 pub data Span { block: u32, offset: u32, size: u32 }
 

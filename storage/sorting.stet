@@ -1,115 +1,133 @@
-// Sorts entries into byte order, by radix sorts on more and more of their strings.
+// Sorts entries into byte order, and keeps equal strings in the order that they had.
 //
-// The first pass uses the stored prefixes alone. Strings that tie are then sorted by their next few
-// bytes, and so on. That reads each from its block once in a pass, and not once in each comparison.
+// A long list is dealt into buckets, between keys that are sampled from it, and the cores share the
+// buckets. Entries are ordered by their stored prefixes first, and only ties are read from blocks.
+part sorting_ties
+
+import parallel
+import random
+import sorted/numbers
 import ./blocks { Blocks, prefetch_distance }
-import ./entry { Entry, prefix_size }
+import ./buckets
+import ./entry { Entry, prefix_size, word_at }
 import ./order
 
-// The first pass sorts by 16 bits at a time.
-const digit_values = 1 << 16
+// The splitters make a complete binary tree. There's a bucket for the keys that equal each, and one
+// for each gap.
+const tree_depth = 9
+const tree_size = 1 << tree_depth
+const samples_per_splitter = 8
 
-// How many more bytes each pass after the first looks at.
-const key_size = 7
-
-// A tie is finished by comparisons if it has this few strings, or if they've agreed for this many
-// bytes, since a comparison crosses a long common prefix much faster than passes do.
-const small_tie = 8
-const max_agreed = 128
+// How many times a bucket that's still too large for one core is dealt again.
+const max_redeals = 3
 
 // The strings in start..end have the same first `agreed` bytes, if short ones are padded with
-// zeros.
+// zeros. That's either 0, or at least the stored prefix.
 type Tie { start: Size, end: Size, agreed: Size }
 
-type Keyed { key: Int, entry: Entry }
+// A list of up to `max_undealt` entries is sorted on one core.
+pub fn sort(blocks: Blocks, edit entries: [Entry], max_undealt: Size = 1 << 14) {
+  if entries.size <= max_undealt { return sort_bucket(blocks, edit entries, 0) }
+  sort_by_dealing(blocks, edit entries, 0, max(entries.size / 16, max_undealt), max_redeals)
+}
 
-pub fn sort(blocks: Blocks, edit entries: [Entry]) {
-  sort_by_head(edit entries)
+fn sort_by_dealing(
+  blocks: Blocks,
+  edit entries: [Entry],
+  known: Size,
+  max_bucket: Size,
+  redeals: Int,
+) {
+  first_head = entries[0].head()
+  is_tie = known > 0 or parallel.find_where(entries, entry => entry.head() != first_head) is none
+  if is_tie and sort_without_keys(blocks, edit entries, max(known, prefix_size)) { return }
 
-  var ties = List<Tie>(), start = 0
-  while start < entries.size {
-    end = end_of_run(entries, start, entry => entry.head())
-    if end - start > 1 { ties.push(Tie { start, end, agreed: prefix_size }) }
-    while ties.pop() is some(tie) { break_tie(blocks, edit entries, tie, edit ties) }
-    start = end
+  agreed = if is_tie { common_size(blocks, entries, max(known, prefix_size)) } else { 0 }
+  splitters = Splitters.sample(blocks, entries, agreed)
+  bounds = buckets.deal(
+    edit entries,
+    Entry.short(""),
+    2 * tree_size,
+    (batch, edit out) => splitters.classify(keys_of(blocks, batch, agreed), edit out),
+    (bucket, edit part) => {
+      if part.size <= max_bucket or redeals == 0 {
+        sort_bucket(blocks, edit part, agreed_in(bucket, agreed))
+      }
+    },
+  )
+
+  for bucket in 0..2 * tree_size {
+    edit part = entries[bounds[bucket]..bounds[bucket + 1]]
+    if part.size > max_bucket and redeals > 0 {
+      sort_by_dealing(blocks, edit part, agreed_in(bucket, agreed), max_bucket, redeals - 1)
+    }
   }
 }
 
-// On a long list, two counting sorts are faster than `sort_by_int`, and need half the memory.
-fn sort_by_head(edit entries: [Entry]) {
-  if entries.size < digit_values {
-    entries.sort_by_int(entry => entry.head())
-    return
-  }
-
-  var scratch = List.filled(entries.size, Entry.short(""))
-  counting_sort(entries, edit scratch, entry => u16.wrap(entry.head()))
-  counting_sort(scratch, edit entries, entry => u16(entry.head() >> 16))
-}
-
-fn counting_sort(source: [Entry], edit target: [Entry], digit: fn(Entry) -> u16) {
-  require source.size == target.size
-
-  var next_slot = List.filled(digit_values + 1, 0)
-  for entry in source { next_slot[Int(digit(entry)) + 1] += 1 }
-  for value in 1..digit_values { next_slot[value] += next_slot[value - 1] }
-  for entry in source {
-    edit slot = next_slot[digit(entry)]
-    target[slot] = entry
-    slot += 1
-  }
-}
-
-// Sorts a tie by its next bytes at least, and adds any ties that are left in it to `ties`.
-fn break_tie(blocks: Blocks, edit entries: [Entry], tie: Tie, edit ties: List<Tie>) {
-  edit tied = entries[tie.start..tie.end]
-  if tied.size <= small_tie or tie.agreed >= max_agreed or has_one_location(tied) {
-    tied.sort_with((a, b) => order.compare(blocks, a, b) == :less)
-    return
-  }
-
-  var keyed = List.filled_by(tied.size, index => {
-    if tied.get(index + prefetch_distance) is some(later) { blocks.prefetch(later, tie.agreed) }
-    Keyed { key: key_at(blocks.string(tied[index]), tie.agreed), entry: tied[index] }
-  })
-
-  keyed.sort_by_int(item => item.key)
-  for index, item in keyed { tied[index] = item.entry }
-
-  agreed = tie.agreed + key_size
-  var start = 0
-  while start < keyed.size {
-    end = end_of_run(keyed, start, item => item.key)
-    if end - start > 1 and tied[start].size > agreed {
-      ties.push(Tie { start: tie.start + start, end: tie.start + end, agreed })
+// How far the strings all agree, given that they do for `known` bytes.
+fn common_size(blocks: Blocks, entries: [Entry], known: Size) -> Size {
+  first = blocks.string(entries[0])
+  sizes = parallel.map(entries.chunks(1 << 14).list(), batch => {
+    var common: Size = first.size
+    for index, entry in batch {
+      if common <= known { break }
+      if batch.get(index + prefetch_distance) is some(later) { blocks.prefetch(later, 0) }
+      common = first[..common].common_prefix(blocks.string(entry)).size
     }
 
-    start = end
+    common
+  })
+
+  max(sizes.min() else 0, known)
+}
+
+// The stored prefixes, or if those tie, the 8 bytes that follow what's agreed.
+fn keys_of(blocks: Blocks, entries: [Entry], agreed: Size) -> List<u64> {
+  if agreed == 0 { return entries.map(entry => u64(entry.head())) }
+  List.filled_by(entries.size, index => {
+    if entries.get(index + prefetch_distance) is some(later) { blocks.prefetch(later, agreed) }
+    word_at(blocks.string(entries[index]), agreed)
+  })
+}
+
+// The strings in an odd bucket all have the same key.
+fn agreed_in(bucket: Int, agreed: Size) -> Size {
+  if bucket % 2 == 0 { agreed } else if agreed == 0 { prefix_size } else { agreed + 8 }
+}
+
+// In `tree`, the root is at 1, and the children of k are at 2k and 2k + 1.
+type Splitters { rising: [u64; tree_size], tree: [u64; tree_size] }
+
+fn Splitters.sample(blocks: Blocks, entries: [Entry], agreed: Size) -> Splitters {
+  var rng = random.new(entries.size)
+  count = min(tree_size * samples_per_splitter, entries.size)
+  var keys = keys_of(blocks, List.filled_by(count, _ => entries[rng.below(entries.size)]), agreed)
+  numbers.sort_u64s(edit keys)
+
+  var rising = [u64.max_value(); tree_size], tree = [u64(0); tree_size]
+  for rank in 1..tree_size {
+    rising[rank - 1] = keys[rank * count / tree_size]
+    tree[(tree_size + rank) >> (u64(rank).trailing_zeros() + 1)] = rising[rank - 1]
+  }
+
+  Splitters { rising, tree }
+}
+
+// Takes all the keys down the tree a level at a time, so that no step waits for the one before.
+fn Splitters.classify(self, keys: [u64], edit out: [u16]) {
+  require keys.size == out.size
+
+  out.fill(1)
+  for _ in 0..tree_depth / 3 {
+    for index, key in keys {
+      out[index] = u16(@child(@child(@child(out[index], key), key), key))
+    }
+  }
+
+  for index, key in keys {
+    rank = out[index] - tree_size
+    out[index] = 2 * rank + u16(Int(@rising[rank] == key))
   }
 }
 
-// A number that orders strings that agree before `offset`. It has their next bytes, padded with
-// zeros, and then their length, to tell real zeros from padding. So two strings with the same key
-// are either equal, or both go on past it.
-fn key_at(string: [u8], offset: Size) -> Int {
-  next = string[min(offset, string.size)..].load_le64_padded().swap_bytes() >> 8
-
-  // Only in the first tie can a string end before `offset`, and then by at most the prefix's size.
-  length_rank = prefix_size + min(string.size - offset, key_size + 1)
-  Int(next) * 16 + length_rank
-}
-
-// Whether there are long strings here, and they all begin at one place. The entries may then settle
-// the whole order, so making keys could read a block needlessly.
-fn has_one_location(entries: [Entry]) -> Bool {
-  first = entries.first_where(entry => not entry.is_inline()) else return false
-  entries.all(entry => entry.is_inline() or entry.tail() == first.tail())
-}
-
-// Where the items from `start` on stop having the same key.
-fn end_of_run<T>(items: [T], start: Int, key: fn(T) -> Int) -> Int {
-  first_key = key(items[start])
-  var end = start + 1
-  while end < items.size and key(items[end]) == first_key { end += 1 }
-  end
-}
+inline fn Splitters.child(self, node: Int, key: u64) -> Int { 2 * node + Int(@tree[node] < key) }

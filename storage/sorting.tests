@@ -2,9 +2,15 @@ import random
 
 fn expect_sorts(strings: [List<u8>]) {
   var blocks = Blocks(256)
-  var entries = strings.map(string => blocks.add(string))
+  unsorted = strings.map(string => blocks.add(string))
+  var entries = copy unsorted, dealt = copy unsorted
   sort(blocks, edit entries)
   expect entries.map(entry => blocks.string(entry).list()) == strings.sorted()
+
+  // Equal strings that are stored apart have different entries, so this tests stability too.
+  expect entries == unsorted.sorted_by(entry => blocks.string(entry).list())
+  sort(blocks, edit dealt, max_undealt: 8)
+  expect dealt == entries
 }
 
 test "any strings sort as a plain list of them does" (strings: List<List<u8>>) {
@@ -26,9 +32,9 @@ test "strings of zeros sort by their lengths" {
   expect_sorts(List.filled_by(600, i => List.filled(i * 7 % 150, u8(0))))
 }
 
-test "a list that's long enough for the counting sorts" {
+test "a list that's long enough to be dealt in several batches" {
   var rng = random.new(1)
-  expect_sorts(List.filled_by(digit_values + 100, i => rng.bytes(i % 16)))
+  expect_sorts(List.filled_by(65_536 + 100, i => rng.bytes(i % 16)))
 }
 
 test "no block is read when the entries settle the order" {
@@ -39,6 +45,8 @@ test "no block is read when the entries settle the order" {
   }
 
   expected = entries.map(entry => blocks.string(entry).list()).sorted()
-  sort(Blocks(256), edit entries)  // These blocks are empty, so reading one would panic.
+
+  // These blocks are empty, so reading one would panic.
+  sort(Blocks(256), edit entries, max_undealt: each(8, 1000))
   expect entries.map(entry => blocks.string(entry).list()) == expected
 }
