@@ -6,9 +6,10 @@
 pub module
 
 import bitset { BitSet }
+import parallel
 import ./storage/blocks { Blocks }
 import ./storage/entry { Entry }
-import ./storage/order
+import ./storage/order { Probe }
 import ./storage/sorting
 
 pub const max_string_size = entry.max_size
@@ -64,7 +65,7 @@ pub fn PackedStrings.get(self, position: Int) -> [u8]? {
 pub fn PackedStrings.size_at(self, position: Int) -> Size {
   require 0 <= position < @size()
 
-  @entries[position].size
+  @entries[position].size()
 }
 
 pub type Iter { vector: read PackedStrings, position: Size }
@@ -212,7 +213,7 @@ pub fn PackedStrings.set_substring(edit self, position: Int, source: Int, start:
 //
 // The order is that of unsigned bytes, with a string before any longer one that begins with it.
 
-pub fn PackedStrings.compare(self, a: Int, b: Int) -> Order {
+pub inline fn PackedStrings.compare(self, a: Int, b: Int) -> Order {
   require 0 <= a < @size(), 0 <= b < @size()
 
   order.compare(@blocks, @entries[a], @entries[b])
@@ -245,12 +246,14 @@ pub fn PackedStrings.starts_with(self, position: Int, prefix: [u8]) -> Bool {
 
 // The first position that has this string.
 pub fn PackedStrings.find(self, string: [u8]) -> Int? {
-  @entries.find_where(stored => order.is_equal_to(@blocks, stored, string))
+  probe = Probe(@blocks, string)
+  parallel.find_where(@entries, stored => probe.matches(@blocks, stored))
 }
 
 // In a sorted vector, the number of strings that are less than this one. It's a binary search.
 pub fn PackedStrings.lower_bound(self, string: [u8]) -> Int {
-  @entries.partition_point(stored => order.compare_to(@blocks, stored, string) == :less)
+  probe = Probe(@blocks, string)
+  @entries.partition_point(stored => probe.is_after(@blocks, stored))
 }
 
 // Two vectors are equal if they have the same strings in the same order, however those are stored.

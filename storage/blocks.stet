@@ -4,6 +4,7 @@
 part repacking
 
 import ./entry { Entry, Span, max_inline_size, max_size }
+import ./landmark { Landmark }
 import ./shares { Shares }
 
 // An offset into a block has to fit in an entry.
@@ -30,6 +31,7 @@ pub type Blocks {
   slots: List<Block> = [],
   open: u32? = none,       // The block that new strings are added to.
   vacant: List<u32> = [],  // The slots whose blocks were freed, which new blocks take first.
+  pub readonly landmark: Landmark = Landmark(""),
   pub readonly live_bytes: Size = 0,
   pub readonly dead_bytes: Size = 0,
 }
@@ -43,7 +45,7 @@ pub fn Blocks.bytes(self, span: Span) -> [u8] {
   @slots[span.block].bytes[span.offset..span.end()]
 }
 
-pub fn Blocks.string(self, entry: Entry) -> [u8] {
+pub inline fn Blocks.string(self, entry: Entry) -> [u8] {
   if entry.span() is some(span) { @bytes(span) } else { entry.stored_bytes() }
 }
 
@@ -57,14 +59,14 @@ pub inline fn Blocks.string_and_beyond(self, entry: Entry) -> [u8] {
 }
 
 // A hint that a string will soon be read, from `offset` on.
-pub fn Blocks.prefetch(self, entry: Entry, offset: Size) {
+pub inline fn Blocks.prefetch(self, entry: Entry, offset: Size) {
   if entry.span() is some(span) { @slots[span.block].bytes.prefetch(span.offset + offset) }
 }
 
 // The same, for a string that will be read to its end.
 pub inline fn Blocks.prefetch_rest(self, entry: Entry, offset: Size) {
   @prefetch(entry, offset)
-  @prefetch(entry, entry.size)
+  @prefetch(entry, entry.size())
 }
 
 pub fn Blocks.usage(self) -> List<BlockUsage> {
@@ -83,7 +85,11 @@ pub fn Blocks.add(edit self, string: [u8]) -> Entry {
   require string.size <= max_size
 
   if string.size <= max_inline_size { return Entry.short(string) }
-  Entry.long(string, @store(string))
+
+  // The landmark can only change while no entry has a hint.
+  if @live_bytes == 0 { @landmark = Landmark(string) }
+  span = @store(string)
+  Entry.hinted(string, span, @landmark.hint(string))
 }
 
 // Makes a second entry for the same string.
@@ -94,14 +100,14 @@ pub fn Blocks.share(edit self, entry: Entry) -> Entry {
 
 // Makes an entry for part of a string, beside the string's own.
 pub fn Blocks.share_part(edit self, entry: Entry, start: Int, end: Int) -> Entry {
-  require 0 <= start <= end <= entry.size
+  require 0 <= start <= end <= entry.size()
 
   @share(@uncounted_part(entry, start, end))
 }
 
 // Cuts an entry down to part of its string.
 pub fn Blocks.narrow(edit self, edit entry: Entry, start: Int, end: Int) {
-  require 0 <= start <= end <= entry.size
+  require 0 <= start <= end <= entry.size()
 
   narrowed = @uncounted_part(entry, start, end)
   if entry.span() is some(span) and not narrowed.is_inline() {
@@ -116,7 +122,7 @@ pub fn Blocks.narrow(edit self, edit entry: Entry, start: Int, end: Int) {
 
 // The entry for part of a string. The caller has to account for its reference.
 fn Blocks.uncounted_part(self, entry: Entry, start: Int, end: Int) -> Entry {
-  require 0 <= start <= end <= entry.size
+  require 0 <= start <= end <= entry.size()
 
   bytes = @string(entry)[start..end]
   if entry.span() is some(span) and bytes.size > max_inline_size {

@@ -1,12 +1,23 @@
 // The 16 bytes that stand for one string.
 //
-//     short:  | size | the whole string, padded with zeros |
-//     long:   | size |  prefix   |   block    |   offset   |
-//     byte:   0      4           8            12           16
+//     short:  | size | the whole string, padded with zeros     |
+//     long:   | size |  prefix   |   block    |     offset     |
+//     hinted: | hint |  prefix   |   block    | size  | offset |
+//     byte:   0      4           8            12               16
+//
+// A long string whose size and offset are small has room for a hint (landmark.stet). The top bits
+// of its first and last words are then both set. They can't be otherwise, since a size and an
+// offset add up to at most max_size.
 
 pub const max_inline_size = 12
 pub const prefix_size = 4
 pub const max_size = 0xffff_ffff
+
+const hinted_flag = 0x8000_0000
+const hinted_sizes = 1 << 11
+const hinted_offsets = 1 << 20
+
+pub type Hint = u32 where it < hinted_flag
 
 // A string's 8 bytes from `offset` on, padded with zeros, as a number that sorts as they do.
 pub inline fn word_at(string: [u8], offset: Size) -> u64 {
@@ -31,64 +42,111 @@ pub fn Span.part(self, start: Int, end: Int) -> Span {
   Span { block: @block, offset: u32(@offset + start), size: u32(end - start) }
 }
 
-pub type Entry { pub readonly size: u32, payload: [u8; max_inline_size] }
+pub type Entry { header: u32, payload: [u8; max_inline_size] }
   // Comparisons rely on a short string's padding being zeros.
-  claim every i in 0..max_inline_size { i < @size or @payload[i] == 0 }
+  claim every i in 0..max_inline_size { i < @header or @payload[i] == 0 }
 
-pub fn Entry.short(string: [u8]) -> Entry {
+pub inline fn Entry.short(string: [u8]) -> Entry {
   require string.size <= max_inline_size
 
-  claim result.is_inline() and result.stored_bytes() == string and result.describes(string)
+  tested claim result.is_inline() and result.stored_bytes() == string and result.describes(string)
 
   var payload = [u8(0); max_inline_size]
   payload[..string.size].copy_from(string)
-  Entry { size: u32(string.size), payload }
+  Entry { header: u32(string.size), payload }
 }
 
 // The entry for a string whose bytes are at `span`.
-pub fn Entry.long(string: [u8], span: Span) -> Entry {
-  require string.size > max_inline_size, string.size == span.size
+pub inline fn Entry.long(string: [u8], span: Span) -> Entry {
+  require string.size > max_inline_size, string.size == span.size, span.end() <= max_size
 
-  claim result.span() == span and result.describes(string)
+  tested claim result.span() == span and result.describes(string)
 
-  var entry = Entry { size: span.size, payload: [0; max_inline_size] }
-  entry.payload[..prefix_size].copy_from(string[..prefix_size])
-  entry.relocate(span)
-  entry
+  Entry.located(string.load_be32(0), span, none)
+}
+
+// The same, with a hint if there's room for it.
+pub inline fn Entry.hinted(string: [u8], span: Span, hint: Hint) -> Entry {
+  require string.size > max_inline_size, string.size == span.size, span.end() <= max_size
+
+  tested claim result.span() == span and result.describes(string)
+  tested claim result.hint() is none or result.hint() == hint
+
+  Entry.located(string.load_be32(0), span, hint)
 }
 
 // Points a long string's entry at another copy of the same bytes.
-pub fn Entry.relocate(edit self, span: Span) {
-  require not @is_inline(), @size == span.size
+pub inline fn Entry.relocate(edit self, span: Span) {
+  require not @is_inline(), @size() == span.size, span.end() <= max_size
 
-  claim @span() == span and @stored_bytes() == (old self).stored_bytes()
+  tested claim @span() == span and @stored_bytes() == (old self).stored_bytes()
+  tested claim @hint() is none or @hint() == (old self).hint()
 
-  @payload.store_le32(4, span.block)
-  @payload.store_le32(8, span.offset)
+  self = Entry.located(@head(), span, @hint())
 }
 
-pub fn Entry.is_inline(self) -> Bool { @size <= max_inline_size }
+inline fn Entry.located(head: u32, span: Span, hint: Hint?) -> Entry {
+  require span.size > max_inline_size
+
+  var header = span.size, last = span.offset
+  if hint is some(bits) and span.size < hinted_sizes and span.offset < hinted_offsets {
+    header = hinted_flag + bits
+    last = hinted_flag + span.size * hinted_offsets + span.offset
+  }
+
+  var payload = [u8(0); max_inline_size]
+  payload.store_be32(0, head)
+  payload.store_le32(4, span.block)
+  payload.store_le32(8, last)
+  Entry { header, payload }
+}
+
+pub fn Entry.is_inline(self) -> Bool { @header <= max_inline_size }
+
+fn Entry.last_word(self) -> u32 { @payload.load_le32(8) }
+
+fn Entry.is_hinted(self) -> Bool { (@header >= hinted_flag) & (@last_word() >= hinted_flag) }
+
+pub inline fn Entry.hint(self) -> Hint? {
+  if @is_hinted() { @header % hinted_flag } else { none }
+}
+
+pub inline fn Entry.size(self) -> u32 {
+  hinted_size = @last_word() / hinted_offsets % hinted_sizes
+  if @is_hinted() { hinted_size } else { @header }
+}
 
 // Returns none for a string that's stored inline.
-pub fn Entry.span(self) -> Span? {
+pub inline fn Entry.span(self) -> Span? {
   if @is_inline() { return none }
-  Span { block: @payload.load_le32(4), offset: @payload.load_le32(8), size: @size }
+  offset = if @is_hinted() { @last_word() % hinted_offsets } else { @last_word() }
+  Span { block: @payload.load_le32(4), offset, size: @size() }
+}
+
+// A quick test, with no branches, that every entry passes if its string has these three.
+pub inline fn Entry.may_have(self, size: Size, head: u32, hint: Hint) -> Bool {
+  (@head() == head) & ((@header == size) | (@header == hinted_flag + hint))
 }
 
 // As much of the string as the entry has: all of a short one, or the prefix of a long one.
 pub fn Entry.stored_bytes(self) -> [u8] {
-  if @is_inline() { @payload[..@size] } else { @payload[..prefix_size] }
+  if @is_inline() { @payload[..@header] } else { @payload[..prefix_size] }
 }
 
 // The first 4 bytes of the string, padded with zeros, as a number that sorts as they do.
 pub fn Entry.head(self) -> u32 { @payload.load_be32(0) }
 
-// The same for the next 8 bytes of a short string. For a long one, it stands for its location.
+// The same for the next 8 bytes of a short string.
 pub fn Entry.tail(self) -> u64 { @payload.load_be64(prefix_size) }
+
+// Whether both are long, and begin at the same place in a block.
+pub inline fn Entry.has_place_of(self, other: Entry) -> Bool {
+  @span() is some(a) and other.span() is some(b) and a.block == b.block and a.offset == b.offset
+}
 
 // Whether this could be the string's entry: it has its size, and its bytes as far as they go.
 pub spec fn Entry.describes(self, string: [u8]) -> Bool {
-  @size == string.size and every i in 0..max_inline_size {
-    if i < @size and (@is_inline() or i < prefix_size) { @payload[i] == string[i] }
+  @size() == string.size and every i in 0..max_inline_size {
+    if i < @size() and (@is_inline() or i < prefix_size) { @payload[i] == string[i] }
   }
 }

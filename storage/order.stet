@@ -2,12 +2,21 @@
 // nothing. The functions named `settled_…` aren't given the blocks, and return none in that case.
 part order_laws
 
+import hint
 import ./blocks { Blocks }
-import ./entry { Entry, prefix_size }
+import ./entry { Entry, Hint, prefix_size, word_at }
 
 pub type Order = less | equal | greater
 
-pub fn compare(blocks: Blocks, a: Entry, b: Entry) -> Order {
+// The common cases are inlined, so that a caller's loop can wait for many entries at once.
+pub inline fn compare(blocks: Blocks, a: Entry, b: Entry) -> Order {
+  if a.head() != b.head() { return unequal_order(a.head(), b.head()) }
+  if a.hint() is some(x) and b.hint() is some(y) and x != y { return unequal_order(x, y) }
+  compare_tied(blocks, a, b)
+}
+
+fn compare_tied(blocks: Blocks, a: Entry, b: Entry) -> Order {
+  hint.no_inline()
   settled_order(a, b) else byte_order(blocks.string(a), blocks.string(b))
 }
 
@@ -16,20 +25,40 @@ pub fn compare_to(blocks: Blocks, entry: Entry, string: [u8]) -> Order {
 }
 
 pub fn are_equal(blocks: Blocks, a: Entry, b: Entry) -> Bool {
+  if a.hint() is some(x) and b.hint() is some(y) and x != y { return false }
   settled_equal(a, b) else (blocks.string(a) == blocks.string(b))
 }
 
 // For entries of two vectors, where having the same location means nothing.
 pub fn are_equal_across(a_blocks: Blocks, a: Entry, b_blocks: Blocks, b: Entry) -> Bool {
-  a.size == b.size and a.head() == b.head() and a_blocks.string(a) == b_blocks.string(b)
+  a.size() == b.size() and a.head() == b.head() and a_blocks.string(a) == b_blocks.string(b)
 }
 
 pub fn is_equal_to(blocks: Blocks, entry: Entry, string: [u8]) -> Bool {
-  entry.size == string.size and starts_with(blocks, entry, string)
+  entry.size() == string.size and starts_with(blocks, entry, string)
 }
 
 pub fn starts_with(blocks: Blocks, entry: Entry, prefix: [u8]) -> Bool {
   settled_starts_with(entry, prefix) else blocks.string(entry).starts_with(prefix)
+}
+
+// A string from outside, made ready to be compared with many entries.
+pub type Probe { pub readonly string: [u8], head: u32, hint: Hint }
+
+pub inline fn Probe.new(blocks: Blocks, string: [u8]) -> Probe {
+  from string
+
+  Probe { string, head: u32(word_at(string, 0) >> 32), hint: blocks.landmark.hint(string) }
+}
+
+pub inline fn Probe.matches(self, blocks: Blocks, entry: Entry) -> Bool {
+  entry.may_have(@string.size, @head, @hint) and is_equal_to(blocks, entry, @string)
+}
+
+pub inline fn Probe.is_after(self, blocks: Blocks, entry: Entry) -> Bool {
+  if entry.head() != @head { return entry.head() < @head }
+  if entry.hint() is some(stored) and stored != @hint { return stored < @hint }
+  compare_to(blocks, entry, @string) == :less
 }
 
 fn settled_order(a: Entry, b: Entry) -> Order? {
@@ -37,14 +66,14 @@ fn settled_order(a: Entry, b: Entry) -> Order? {
 
   match (a.is_inline(), b.is_inline()) {
     (true, true) if a.tail() != b.tail() => number_order(a.tail(), b.tail())
-    (true, true) => number_order(a.size, b.size)
+    (true, true) => number_order(a.size(), b.size())
 
     // A short string with nothing but zeros past the prefix comes first, whatever the block holds.
     (true, false) => if a.tail() == 0 { :less } else { none }
     (false, true) => if b.tail() == 0 { :greater } else { none }
 
     // If they begin at the same place in a block, one is a prefix of the other.
-    (false, false) => if a.tail() == b.tail() { number_order(a.size, b.size) } else { none }
+    (false, false) => if a.has_place_of(b) { number_order(a.size(), b.size()) } else { none }
   }
 }
 
@@ -53,8 +82,8 @@ fn settled_order_to(entry: Entry, string: [u8]) -> Order? {
   if entry.is_inline() or not string.starts_with(stored) { return byte_order(stored, string) }
 
   // No byte in the block can be below 0 or above 255.
-  if string.size < entry.size and string[prefix_size..].all(byte => byte == 0) { return :greater }
-  if string.size > entry.size and string[prefix_size..entry.size].all(byte => byte == 255) {
+  if string.size < entry.size() and string[prefix_size..].all(byte => byte == 0) { return :greater }
+  if string.size > entry.size() and string[prefix_size..entry.size()].all(byte => byte == 255) {
     return :less
   }
 
@@ -62,13 +91,13 @@ fn settled_order_to(entry: Entry, string: [u8]) -> Order? {
 }
 
 fn settled_equal(a: Entry, b: Entry) -> Bool? {
-  if a.size != b.size or a.head() != b.head() { return false }
-  if a.tail() == b.tail() { return true }
-  if a.is_inline() { false } else { none }
+  if a.size() != b.size() or a.head() != b.head() { return false }
+  if a.is_inline() { return a.tail() == b.tail() }
+  if a.has_place_of(b) { true } else { none }
 }
 
 fn settled_starts_with(entry: Entry, prefix: [u8]) -> Bool? {
-  if entry.size < prefix.size { return false }
+  if entry.size() < prefix.size { return false }
   stored = entry.stored_bytes()
   if prefix.size <= stored.size { return stored.starts_with(prefix) }
   if prefix.starts_with(stored) { none } else { false }
@@ -78,6 +107,18 @@ fn number_order(a: u64, b: u64) -> Order {
   if a < b { :less } else if a == b { :equal } else { :greater }
 }
 
-fn byte_order(a: [u8], b: [u8]) -> Order {
-  if a.less(b) { :less } else if a == b { :equal } else { :greater }
+// This takes no branch, since either answer is as likely.
+inline fn unequal_order(a: u64, b: u64) -> Order { Order.all[2 * Int(a > b)] }
+
+// Most strings differ within a few words, which is too soon for a call to pay.
+inline fn byte_order(a: [u8], b: [u8]) -> Order {
+  shorter = min(a.size, b.size)
+  var at: Size = if shorter > 64 { a.common_prefix(b).size } else { 0 }
+  while at < shorter {
+    (x, y) = (word_at(a, at), word_at(b, at))
+    if x != y { return unequal_order(x, y) }
+    at += 8
+  }
+
+  number_order(u64(a.size), u64(b.size))
 }

@@ -86,9 +86,18 @@ test "an entry compares with outside bytes in the same way" {
       expect is_equal_to(blocks, stored, other) == (expected == :equal)
       expect starts_with(blocks, stored, other) == string.starts_with(other)
 
+      probe = Probe(blocks, other)
+      expect probe.is_after(blocks, stored) == (expected == :less)
+      expect probe.matches(blocks, stored) == (expected == :equal)
+
       exact = known_fully(other)
-      if has_one_order(bounds, exact) { expect compare_to(no_blocks, stored, other) == expected }
+      if has_one_order(bounds, exact) {
+        expect compare_to(no_blocks, stored, other) == expected
+        expect probe.is_after(no_blocks, stored) == (expected == :less)
+      }
+
       if not may_or_may_not_be_equal(bounds, exact) {
+        expect probe.matches(no_blocks, stored) == (expected == :equal)
         expect is_equal_to(no_blocks, stored, other) == (expected == :equal)
       }
 
@@ -106,4 +115,15 @@ test "entries that begin at the same place are settled by their lengths" {
   front = blocks.share_part(whole, 0, 20)
   expect compare(no_blocks, front, whole) == :less and compare(no_blocks, whole, front) == :greater
   expect compare(no_blocks, whole, whole) == :equal and are_equal(no_blocks, whole, whole)
+}
+
+test "hints settle strings that differ soon after what they all begin with" {
+  var blocks = Blocks(64)
+  no_blocks = Blocks(64)
+  sites =
+    ["mango", "apple", "apricot", "melon"].map(site => blocks.add("https://www.{site}.example"))
+  for (low, high) in [(1, 2), (2, 0), (0, 3)] {
+    expect compare(no_blocks, sites[low], sites[high]) == :less
+    expect not are_equal(no_blocks, sites[low], sites[high])
+  }
 }

@@ -46,8 +46,8 @@ fn sort_by_comparing(blocks: Blocks, edit entries: [Entry]) {
 // Sorts a tie if its entries may settle the whole order, so that making keys could read a block
 // needlessly. Returns whether it did.
 fn sort_without_keys(blocks: Blocks, edit tied: [Entry], agreed: Size) -> Bool {
-  if tied.all(entry => entry.size <= agreed) {
-    tied.sort_by_int(entry => entry.size)
+  if tied.all(entry => entry.size() <= agreed) {
+    tied.sort_by_int(entry => entry.size())
   } else if has_one_location(tied) {
     sort_by_comparing(blocks, edit tied)
   } else {
@@ -60,7 +60,7 @@ fn sort_without_keys(blocks: Blocks, edit tied: [Entry], agreed: Size) -> Bool {
 // Whether there are long strings here, and they all begin at one place.
 fn has_one_location(entries: [Entry]) -> Bool {
   first = entries.first_where(entry => not entry.is_inline()) else return false
-  entries.all(entry => entry.is_inline() or entry.tail() == first.tail())
+  entries.all(entry => entry.is_inline() or entry.has_place_of(first))
 }
 
 // Sorts a tie by its next windows, and adds any ties that are left in it to `ties`.
@@ -77,7 +77,7 @@ simd fn break_tie(blocks: Blocks, edit tied: [Entry], tie: Tie, edit ties: List<
   var items = List.filled_by(tied.size, index => u64(index))
   agreed = tie.agreed + window_size
   sort_windows(windows, edit items, index_mask, (start, end, index) => {
-    if tied[index].size > agreed {
+    if tied[index].size() > agreed {
       ties.push(Tie { start: tie.start + start, end: tie.start + end, agreed })
     }
   })
@@ -87,7 +87,7 @@ simd fn break_tie(blocks: Blocks, edit tied: [Entry], tie: Tie, edit ties: List<
 }
 
 inline fn window_at(blocks: Blocks, entry: Entry, offset: Size) -> Window {
-  left = entry.size - offset
+  left = entry.size() - offset
   bytes = blocks.string_and_beyond(entry)
   var window = [u64(0); 4]
   if offset + 32 <= bytes.size {
@@ -96,7 +96,7 @@ inline fn window_at(blocks: Blocks, entry: Entry, offset: Size) -> Window {
     for k in 0..4 { window[k] = next.load_be64(8 * k) & masks.load_be64(8 * k) }
   } else {
     for k in 0..min(left.ceil_div(8), 4) {
-      window[k] = word_at(bytes[..entry.size], offset + 8 * k)
+      window[k] = word_at(bytes[..entry.size()], offset + 8 * k)
     }
   }
 
