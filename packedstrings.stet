@@ -6,10 +6,12 @@
 pub module
 
 import bitset { BitSet }
+import hint
 import parallel
 import ./storage/blocks { Blocks }
 import ./storage/entry { Entry }
 import ./storage/order { Probe }
+import ./storage/searching { SearchTree }
 import ./storage/sorting
 
 pub const max_string_size = entry.max_size
@@ -29,7 +31,20 @@ TooLong is Shown {
   }
 }
 
-pub type PackedStrings { entries: List<Entry>, blocks: Blocks }
+pub type PackedStrings { entries: List<Entry>, blocks: Blocks, memo: Memo = :nothing }
+
+// What the last change left for later calls. It only holds until the next change.
+type Memo = nothing | sorted(SearchTree)
+
+// Each method that changes the entries begins with this.
+inline fn PackedStrings.begin_change(edit self) {
+  if @memo is not :nothing { @drop_memo() }
+}
+
+fn PackedStrings.drop_memo(edit self) {
+  hint.no_inline()
+  @memo = :nothing
+}
 
 // Makes an empty vector. A string that's longer than block_size gets a block of its own.
 pub fn PackedStrings.new(block_size: BlockSize = default_block_size) -> PackedStrings {
@@ -108,6 +123,7 @@ pub fn PackedStrings.set(edit self, position: Int, string: [u8]) fails TooLong {
 pub fn PackedStrings.remove(edit self, position: Int) {
   require 0 <= position < @size()
 
+  @begin_change()
   @blocks.release(@entries.remove(position))
 }
 
@@ -115,12 +131,14 @@ pub fn PackedStrings.remove(edit self, position: Int) {
 pub fn PackedStrings.truncate(edit self, count: Int) {
   require count >= 0
 
+  @begin_change()
   for position in count..@size() { @blocks.release(@entries[position]) }
   @entries.truncate(count)
 }
 
 fn PackedStrings.new_entry(edit self, string: [u8]) -> Entry fails TooLong {
   if string.size > max_string_size { fail TooLong { size: string.size } }
+  @begin_change()
   @blocks.add(string)
 }
 
@@ -131,18 +149,28 @@ fn PackedStrings.new_entry(edit self, string: [u8]) -> Entry fails TooLong {
 pub fn PackedStrings.swap(edit self, a: Int, b: Int) {
   require 0 <= a < @size(), 0 <= b < @size()
 
+  @begin_change()
   @entries.swap(a, b)
 }
 
-pub fn PackedStrings.reverse(edit self) { @entries.reverse() }
+pub fn PackedStrings.reverse(edit self) {
+  @begin_change()
+  @entries.reverse()
+}
 
-// Sorts the strings into byte order.
-pub fn PackedStrings.sort(edit self) { sorting.sort(@blocks, edit @entries) }
+// Sorts the strings into byte order. Until the next change, a long vector then keeps about 2 bytes
+// for each string, which make `lower_bound` faster.
+pub fn PackedStrings.sort(edit self) {
+  @begin_change()
+  sorting.sort(@blocks, edit @entries)
+  if @size() >= searching.min_tree_size { @memo = :sorted(SearchTree(@blocks, @entries)) }
+}
 
 // Keeps the strings at these positions, in this order. A position may be repeated or left out.
 pub fn PackedStrings.select(edit self, positions: [Int]) {
   require every position in positions { 0 <= position < @size() }
 
+  @begin_change()
   selected = positions.map(position => @entries[position])
 
   // An entry's first use takes over its reference, so a permutation changes no counts.
@@ -168,6 +196,7 @@ pub fn PackedStrings.retain<E>(edit self, keep: fn([u8]) -> Bool fails E) fails 
 pub fn PackedStrings.retain_by_mask(edit self, mask: [Bool]) {
   require mask.size == @size()
 
+  @begin_change()
   var kept = 0
   for position, is_kept in mask {
     if is_kept {
@@ -190,6 +219,7 @@ pub fn PackedStrings.retain_by_mask(edit self, mask: [Bool]) {
 pub fn PackedStrings.narrow(edit self, position: Int, start: Int, end: Int) {
   require 0 <= position < @size(), 0 <= start <= end <= @size_at(position)
 
+  @begin_change()
   @blocks.narrow(edit @entries[position], start, end)
 }
 
@@ -197,6 +227,7 @@ pub fn PackedStrings.narrow(edit self, position: Int, start: Int, end: Int) {
 pub fn PackedStrings.push_substring(edit self, source: Int, start: Int, end: Int) {
   require 0 <= source < @size(), 0 <= start <= end <= @size_at(source)
 
+  @begin_change()
   @entries.push(@blocks.share_part(@entries[source], start, end))
 }
 
@@ -205,6 +236,7 @@ pub fn PackedStrings.set_substring(edit self, position: Int, source: Int, start:
   require 0 <= position < @size()
   require 0 <= source < @size(), 0 <= start <= end <= @size_at(source)
 
+  @begin_change()
   added = @blocks.share_part(@entries[source], start, end)
   @blocks.release(replace(edit @entries[position], added))
 }
@@ -252,8 +284,8 @@ pub fn PackedStrings.find(self, string: [u8]) -> Int? {
 
 // In a sorted vector, the number of strings that are less than this one. It's a binary search.
 pub fn PackedStrings.lower_bound(self, string: [u8]) -> Int {
-  probe = Probe(@blocks, string)
-  @entries.partition_point(stored => probe.is_after(@blocks, stored))
+  if @memo is :sorted(tree) { return tree.lower_bound(@blocks, @entries, string) }
+  searching.lower_bound(@blocks, @entries, string)
 }
 
 // Two vectors are equal if they have the same strings in the same order, however those are stored.

@@ -127,6 +127,27 @@ test "strings are compared and found by their bytes" {
     == [0, 1, 3, 4]
 }
 
+test "a change after a sort is seen by the next search" {
+  var vector = PackedStrings()
+  for number in 0..searching.min_tree_size { vector.push("the string {number.zero_pad(5)}") }
+  vector.sort()
+  last = vector.size() - 1
+  expect vector.lower_bound("the string 04000") == 4000
+  match each(0..6) {
+    0 => vector.insert(0, "a")
+    1 => vector.remove(0)
+    2 => vector.truncate(5000)
+    3 => vector.retain(string => not string.ends_with("7"))
+    4 => vector.select(List.filled_by(last, position => position / 2))
+    else => {
+      for position in 0..=last { vector.narrow(position, 0, 15) }
+    }
+  }
+
+  wanted = "the string 04000".bytes
+  expect vector.lower_bound(wanted) == vector.iter().filter(string => string.less(wanted)).size
+}
+
 test "vectors are equal by their strings, and not by where those are stored" {
   var names = PackedStrings.of(["Barbara Liskov", "Margaret Hamilton"])
   expect names != PackedStrings.of(["Barbara Liskov"])

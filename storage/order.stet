@@ -61,6 +61,11 @@ pub inline fn Probe.is_after(self, blocks: Blocks, entry: Entry) -> Bool {
   compare_to(blocks, entry, @string) == :less
 }
 
+// Fetches an entry's string ahead of `is_after`, unless its prefix or its hint will do.
+pub inline fn Probe.prefetch(self, blocks: Blocks, entry: Entry) {
+  if entry.head() == @head and (entry.hint() else @hint) == @hint { blocks.prefetch_rest(entry, 0) }
+}
+
 fn settled_order(a: Entry, b: Entry) -> Order? {
   if a.head() != b.head() { return number_order(a.head(), b.head()) }
 

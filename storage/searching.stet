@@ -1,0 +1,154 @@
+// Finds where a string belongs among sorted entries.
+//
+// A binary search of a long vector waits for memory twice at most of its steps, for an entry and
+// then for its block. A tree of sampled keys takes it to a few neighboring entries in one wait.
+import parallel
+import ./blocks { Blocks }
+import ./entry { Entry, word_at }
+import ./order { Probe }
+
+// A shorter vector fits in a core's cache, so it gains little from a tree.
+pub const min_tree_size = 1 << 13
+
+// The lowest nodes sample one entry in this many, which costs about 2 bytes for each string.
+const leaf_step = 8
+const fanout = 16
+
+// Keys leave out at most this much of a common prefix, so that huge strings aren't read through.
+const max_skipped = 1024
+
+// A string's next 15 bytes, padded with zeros, and then how many it has left, up to 16. So two
+// strings with the same key are either equal, or both go on past it.
+type Key { high: u64, low: u64 }
+
+inline fn Key.new(string: [u8], offset: Size) -> Key {
+  left = min(string.size - offset, 16)
+  Key { high: word_at(string, offset), low: (word_at(string, offset + 8) & ~u64(255)) | u64(left) }
+}
+
+inline fn Key.is_cut_short(self) -> Bool { (@low & 255) == 16 }
+
+inline fn Key.is_below(self, other: Key) -> Bool {
+  (@high < other.high) | ((@high == other.high) & (@low < other.low))
+}
+
+// The keys that divide a range of entries into equal steps. They skip the bytes that the strings at
+// both ends begin with, since any string that belongs between those has them too.
+type Node { skipped: Size, keys: [Key; fanout - 1] }
+
+fn Node.new(blocks: Blocks, entries: [Entry], start: Size, step: Size) -> Node {
+  var samples = [entries[start]; fanout + 1]
+  for k in 1..fanout + 1 {
+    samples[k] = entries[min(start + k * step, entries.size - 1)]
+  }
+
+  for sample in samples { blocks.prefetch_rest(sample, 0) }
+
+  first = blocks.string(samples[0]).first_items(max_skipped)
+  skipped = first.common_prefix(blocks.string(samples[fanout])).size
+  var keys = [Key { high: 0, low: 0 }; fanout - 1]
+  for k in 1..fanout { keys[k - 1] = Key(blocks.string(samples[k]), skipped) }
+  Node { skipped, keys }
+}
+
+type Level { step: Size, nodes: List<Node> }
+
+// It's only good for as long as the entries have the same strings in the same order.
+pub type SearchTree { levels: List<Level> }
+
+pub fn SearchTree.new(blocks: Blocks, sorted: [Entry]) -> SearchTree {
+  require not sorted.is_empty()
+
+  var levels = List<Level>(), step: Size = leaf_step
+  while step < sorted.size {
+    width = step * fanout
+    nodes = parallel.filled_by(sorted.size.ceil_div(width), number => {
+      Node(blocks, sorted, number * width, step)
+    })
+
+    levels.push(Level { step, nodes })
+    step = width
+  }
+
+  SearchTree { levels }
+}
+
+// The number of strings that are less than this one.
+pub fn SearchTree.lower_bound(self, blocks: Blocks, sorted: [Entry], string: [u8]) -> Int {
+  probe = Probe(blocks, string)
+  last = sorted.size - 1
+  if not probe.is_after(blocks, sorted[0]) { return 0 }
+  if probe.is_after(blocks, sorted[last]) { return sorted.size }
+
+  // The string is after the entry that starts range `number`, and not after the one that ends it.
+  var number = 0
+  for level in reverse @levels {
+    level.nodes.prefetch(number)
+    node = level.nodes[number]
+    key = Key(string, node.skipped)
+    var below = 0
+    for stride in [8, 4, 2, 1] {
+      below += stride * Int(node.keys[below + stride - 1].is_below(key))
+    }
+
+    var tied = 0
+    while below + tied < fanout - 1 and node.keys[below + tied] == key and key.is_cut_short() {
+      tied += 1
+    }
+
+    number = number * fanout + below
+    if tied > 0 {
+      number += count_before(blocks, sorted, probe, number * level.step, level.step, tied)
+    }
+  }
+
+  start = number * leaf_step
+  start + 1 + count_before(blocks, sorted, probe, start, 1, leaf_step - 1)
+}
+
+// Of the `count` entries that follow `start` at this step, how many are before the probe. All
+// that might be read are fetched at once.
+inline fn count_before(
+  blocks: Blocks,
+  sorted: [Entry],
+  probe: Probe,
+  start: Int,
+  step: Int,
+  count: Int,
+) -> Int {
+  last = sorted.size - 1
+  for k in 1..count + 1 { probe.prefetch(blocks, sorted[min(start + k * step, last)]) }
+  var low = 0, high = count
+  while low < high {
+    middle = (low + high) / 2
+    if probe.is_after(blocks, sorted[min(start + (middle + 1) * step, last)]) {
+      low = middle + 1
+    } else {
+      high = middle
+    }
+  }
+
+  low
+}
+
+// The same without a tree. It's a binary search that fetches ahead for both of its next steps.
+pub fn lower_bound(blocks: Blocks, sorted: [Entry], string: [u8]) -> Int {
+  probe = Probe(blocks, string)
+  var low: Size = 0, high = sorted.size
+  while low < high {
+    middle = (low + high) / 2
+    if sorted.size >= min_tree_size {
+      (left, right) = ((low + middle) / 2, min((middle + 1 + high) / 2, high - 1))
+      for twice in [low + left, left + 1 + middle, middle + 1 + right, right + 1 + high] {
+        sorted.prefetch(twice / 2)
+      }
+
+      probe.prefetch(blocks, sorted[left])
+      probe.prefetch(blocks, sorted[right])
+    }
+
+    if probe.is_after(blocks, sorted[middle]) { low = middle + 1 } else { high = middle }
+  }
+
+  low
+}
