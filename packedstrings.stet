@@ -5,13 +5,13 @@
 
 pub module
 
-import bitset { BitSet }
 import hint
 import parallel
 import ./storage/blocks { Blocks }
 import ./storage/entry { Entry }
 import ./storage/order { Probe }
 import ./storage/searching { SearchTree }
+import ./storage/selection { Selection }
 import ./storage/sorting
 
 pub const max_string_size = entry.max_size
@@ -34,16 +34,32 @@ TooLong is Shown {
 pub type PackedStrings { entries: List<Entry>, blocks: Blocks, memo: Memo = :nothing }
 
 // What the last change left for later calls. It only holds until the next change.
-type Memo = nothing | sorted(SearchTree)
+type Memo =
+  | nothing
+  | sorted(SearchTree)
+  | substrings_from(Size)  // The entries from here on are substrings that the blocks don't know of.
 
 // Each method that changes the entries begins with this.
 inline fn PackedStrings.begin_change(edit self) {
   if @memo is not :nothing { @drop_memo() }
 }
 
+// One that releases entries one at a time begins with this instead.
+inline fn PackedStrings.begin_release(edit self) {
+  @begin_change()
+  if not @blocks.uncounted.is_empty() { @blocks.count_shares(@entries) }
+}
+
 fn PackedStrings.drop_memo(edit self) {
   hint.no_inline()
-  @memo = :nothing
+  :substrings_from(start) = replace(edit @memo, :nothing) else return
+
+  // Counting later takes a pass over all the entries, so it's only put off if these are many.
+  if @size() - start > @size() / 4 {
+    @blocks.leave_uncounted(@entries, Selection.of_tail(start, @size()))
+  } else {
+    for stored in @entries[start..] { @blocks.share(stored) }
+  }
 }
 
 // Makes an empty vector. A string that's longer than block_size gets a block of its own.
@@ -115,6 +131,7 @@ pub fn PackedStrings.insert(edit self, position: Int, string: [u8]) fails TooLon
 pub fn PackedStrings.set(edit self, position: Int, string: [u8]) fails TooLong {
   require 0 <= position < @size()
 
+  @begin_release()
   added = @new_entry(string)
   @blocks.release(replace(edit @entries[position], added))
 }
@@ -123,7 +140,7 @@ pub fn PackedStrings.set(edit self, position: Int, string: [u8]) fails TooLong {
 pub fn PackedStrings.remove(edit self, position: Int) {
   require 0 <= position < @size()
 
-  @begin_change()
+  @begin_release()
   @blocks.release(@entries.remove(position))
 }
 
@@ -131,8 +148,14 @@ pub fn PackedStrings.remove(edit self, position: Int) {
 pub fn PackedStrings.truncate(edit self, count: Int) {
   require count >= 0
 
-  @begin_change()
-  for position in count..@size() { @blocks.release(@entries[position]) }
+  if count < @size() / 2 {
+    @begin_change()
+    @blocks.release_except(@entries, Selection.of_tail(count, @size()).complement())
+  } else {
+    @begin_release()
+    for position in count..@size() { @blocks.release(@entries[position]) }
+  }
+
   @entries.truncate(count)
 }
 
@@ -171,19 +194,12 @@ pub fn PackedStrings.select(edit self, positions: [Int]) {
   require every position in positions { 0 <= position < @size() }
 
   @begin_change()
-  selected = positions.map(position => @entries[position])
 
   // An entry's first use takes over its reference, so a permutation changes no counts.
-  var used = BitSet()
-  for index, position in positions {
-    if not used.add(position) { _ = @blocks.share(selected[index]) }
-  }
-
-  for position, stored in @entries {
-    if not used.has(position) { @blocks.release(stored) }
-  }
-
-  @entries = selected
+  (used, repeated) = selection.used_and_repeated(positions, @size())
+  @blocks.release_except(@entries, used)
+  @blocks.leave_uncounted(@entries, repeated)
+  @entries = parallel.map(positions, position => @entries[position])
 }
 
 // Keeps the strings that pass a test, in order. If `keep` fails, nothing changes.
@@ -197,17 +213,9 @@ pub fn PackedStrings.retain_by_mask(edit self, mask: [Bool]) {
   require mask.size == @size()
 
   @begin_change()
-  var kept = 0
-  for position, is_kept in mask {
-    if is_kept {
-      @entries[kept] = @entries[position]
-      kept += 1
-    } else {
-      @blocks.release(@entries[position])
-    }
-  }
-
-  @entries.truncate(kept)
+  kept = Selection.of_mask(mask)
+  @blocks.release_except(@entries, kept)
+  kept.keep_in(edit @entries, Entry.short(""))
 }
 
 // Substrings
@@ -219,7 +227,7 @@ pub fn PackedStrings.retain_by_mask(edit self, mask: [Bool]) {
 pub fn PackedStrings.narrow(edit self, position: Int, start: Int, end: Int) {
   require 0 <= position < @size(), 0 <= start <= end <= @size_at(position)
 
-  @begin_change()
+  @begin_release()
   @blocks.narrow(edit @entries[position], start, end)
 }
 
@@ -227,8 +235,8 @@ pub fn PackedStrings.narrow(edit self, position: Int, start: Int, end: Int) {
 pub fn PackedStrings.push_substring(edit self, source: Int, start: Int, end: Int) {
   require 0 <= source < @size(), 0 <= start <= end <= @size_at(source)
 
-  @begin_change()
-  @entries.push(@blocks.share_part(@entries[source], start, end))
+  if @memo is not :substrings_from(_) { @memo = :substrings_from(@size()) }
+  @entries.push(@blocks.uncounted_part(@entries[source], start, end))
 }
 
 // Overwrites the string at `position` with a substring of the one at `source`.
@@ -236,7 +244,7 @@ pub fn PackedStrings.set_substring(edit self, position: Int, source: Int, start:
   require 0 <= position < @size()
   require 0 <= source < @size(), 0 <= start <= end <= @size_at(source)
 
-  @begin_change()
+  @begin_release()
   added = @blocks.share_part(@entries[source], start, end)
   @blocks.release(replace(edit @entries[position], added))
 }
@@ -318,6 +326,7 @@ pub fn PackedStrings.block_usage(self) -> List<BlockUsage> { @blocks.usage() }
 pub fn PackedStrings.repack(edit self, max_blocks: Int) -> ignorable Repacked {
   require max_blocks >= 0
 
+  if @memo is :substrings_from(_) { @drop_memo() }
   @blocks.repack(edit @entries, max_blocks)
 }
 

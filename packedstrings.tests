@@ -108,6 +108,17 @@ test "overlapping substrings keep their block after the original has gone" {
   expect vector.tallies() == [(14, 12)]
 }
 
+test "a byte dies with its last string, though counting its strings was put off" {
+  var vector = PackedStrings.of(["abcdefghijklmnopqrstuvwxyz"])
+  for start in 0..10 { vector.push_substring(0, start, start + 13) }
+  vector.select([1, 10, 10, 5])
+  expect vector.tallies() == [(22, 4)] and vector.blocks.uncounted.size == 1
+  for live in [18, 18, 13] {
+    vector.remove(0)
+    expect vector.tallies() == [(live, 26 - live)]
+  }
+}
+
 test "a string can be overwritten with a substring of itself" {
   var vector = PackedStrings.of(["abcdefghijklmnopqrstuvwxyz"])
   vector.set_substring(0, 0, 13, 26)

@@ -1,10 +1,14 @@
 // The blocks that hold the bytes of long strings, and the count of dead bytes in each.
 //
 // Each entry that's made here has to be released exactly once, when it leaves its vector.
-part repacking
+part recounting, repacking
 
+import hint
+import parallel
 import ./entry { Entry, Span, max_inline_size, max_size }
 import ./landmark { Landmark }
+import ./references { BlockSet, by_location }
+import ./selection { Selection, each_position, part_count }
 import ./shares { Shares }
 
 // An offset into a block has to fit in an entry.
@@ -16,21 +20,19 @@ pub const prefetch_distance = 16
 // A byte is live while some entry refers to it, and dead from then on.
 pub data BlockUsage { id: u32, live_bytes: Size, dead_bytes: Size }
 
-type Block { bytes: List<u8> = [], live_bytes: Size = 0, shares: Shares = Shares() }
+// A block has no `shares` while it's uncounted (recounting.stet).
+type Block { live_bytes: Size = 0, shares: Shares? = Shares() }
 
-// Adds bytes that have one reference each, and returns their offset.
-fn Block.append(edit self, bytes: [u8]) -> u32 {
-  offset = u32(@bytes.size)
-  @bytes.extend(bytes)
-  @live_bytes += bytes.size
-  offset
-}
+// If this is false, no two references to the block overlap.
+fn Block.may_overlap(self) -> Bool { @shares?.was_used() else true }
 
 pub type Blocks {
   block_size: BlockSize,
   slots: List<Block> = [],
-  open: u32? = none,       // The block that new strings are added to.
-  vacant: List<u32> = [],  // The slots whose blocks were freed, which new blocks take first.
+  contents: List<List<u8>> = [],  // The bytes of each, apart so that reading needs less cache.
+  open: u32? = none,              // The block that new strings are added to.
+  vacant: List<u32> = [],         // The slots whose blocks were freed, which new blocks take first.
+  pub readonly uncounted: List<u32> = [],
   pub readonly landmark: Landmark = Landmark(""),
   pub readonly live_bytes: Size = 0,
   pub readonly dead_bytes: Size = 0,
@@ -42,7 +44,7 @@ pub fn Blocks.new(block_size: BlockSize) -> Blocks { Blocks { block_size } }
 pub fn Blocks.bytes(self, span: Span) -> [u8] {
   from self
 
-  @slots[span.block].bytes[span.offset..span.end()]
+  @contents[span.block][span.offset..span.end()]
 }
 
 pub inline fn Blocks.string(self, entry: Entry) -> [u8] {
@@ -52,7 +54,7 @@ pub inline fn Blocks.string(self, entry: Entry) -> [u8] {
 // A string and whatever follows it in its block, so that it can be loaded in whole words.
 pub inline fn Blocks.string_and_beyond(self, entry: Entry) -> [u8] {
   if entry.span() is some(span) {
-    @slots[span.block].bytes[span.offset..]
+    @contents[span.block][span.offset..]
   } else {
     entry.stored_bytes()
   }
@@ -60,7 +62,7 @@ pub inline fn Blocks.string_and_beyond(self, entry: Entry) -> [u8] {
 
 // A hint that a string will soon be read, from `offset` on.
 pub inline fn Blocks.prefetch(self, entry: Entry, offset: Size) {
-  if entry.span() is some(span) { @slots[span.block].bytes.prefetch(span.offset + offset) }
+  if entry.span() is some(span) { @contents[span.block].prefetch(span.offset + offset) }
 }
 
 // The same, for a string that will be read to its end.
@@ -72,8 +74,8 @@ pub inline fn Blocks.prefetch_rest(self, entry: Entry, offset: Size) {
 pub fn Blocks.usage(self) -> List<BlockUsage> {
   var usage = List<BlockUsage>()
   for id, block in @slots {
-    if block.bytes.is_empty() { continue }
-    dead_bytes = block.bytes.size - block.live_bytes
+    if @contents[id].is_empty() { continue }
+    dead_bytes = @contents[id].size - block.live_bytes
     usage.push(BlockUsage { id: u32(id), live_bytes: block.live_bytes, dead_bytes })
   }
 
@@ -92,17 +94,18 @@ pub fn Blocks.add(edit self, string: [u8]) -> Entry {
   Entry.hinted(string, span, @landmark.hint(string))
 }
 
-// Makes a second entry for the same string.
-pub fn Blocks.share(edit self, entry: Entry) -> Entry {
+// Counts an entry that's a copy of another, or that came from `uncounted_part`.
+pub fn Blocks.share(edit self, entry: Entry) {
   if entry.span() is some(span) { @share_span(span) }
-  entry
 }
 
 // Makes an entry for part of a string, beside the string's own.
 pub fn Blocks.share_part(edit self, entry: Entry, start: Int, end: Int) -> Entry {
   require 0 <= start <= end <= entry.size()
 
-  @share(@uncounted_part(entry, start, end))
+  added = @uncounted_part(entry, start, end)
+  @share(added)
+  added
 }
 
 // Cuts an entry down to part of its string.
@@ -121,7 +124,7 @@ pub fn Blocks.narrow(edit self, edit entry: Entry, start: Int, end: Int) {
 }
 
 // The entry for part of a string. The caller has to account for its reference.
-fn Blocks.uncounted_part(self, entry: Entry, start: Int, end: Int) -> Entry {
+pub inline fn Blocks.uncounted_part(self, entry: Entry, start: Int, end: Int) -> Entry {
   require 0 <= start <= end <= entry.size()
 
   bytes = @string(entry)[start..end]
@@ -134,26 +137,32 @@ fn Blocks.uncounted_part(self, entry: Entry, start: Int, end: Int) -> Entry {
 
 // Adds a reference to each byte of a span, all of which are live.
 fn Blocks.share_span(edit self, span: Span) {
-  @slots[span.block].shares.add(span.offset, span.end())
+  if edit @slots[span.block].shares is some(shares) { shares.add(span.offset, span.end()) }
 }
 
 pub fn Blocks.release(edit self, entry: Entry) {
   if entry.span() is some(span) { @release_span(span) }
 }
 
-// Drops one reference to each byte of a span, and frees its block if no byte there is live.
-fn Blocks.release_span(edit self, span: Span) {
-  edit block = @slots[span.block]
-  died = block.shares.remove(span.offset, span.end())
-  block.live_bytes -= died
-  @live_bytes -= died
-  @dead_bytes += died
-  if block.live_bytes == 0 { @free(span.block) }
+// Drops one reference to each byte of a span.
+inline fn Blocks.release_span(edit self, span: Span) {
+  edit shares = @slots[span.block].shares else panic("an entry was released before count_shares")
+  died = if shares.was_used() { shares.remove(span.offset, span.end()) } else { span.size }
+  @mark_dead(span.block, died)
+}
+
+// Frees the block if no byte there is live any more.
+inline fn Blocks.mark_dead(edit self, id: u32, size: Size) {
+  @slots[id].live_bytes -= size
+  @live_bytes -= size
+  @dead_bytes += size
+  if @slots[id].live_bytes == 0 { @free(id) }
 }
 
 fn Blocks.free(edit self, id: u32) {
-  @dead_bytes -= @slots[id].bytes.size
+  @dead_bytes -= @contents[id].size
   @slots[id] = Block {}
+  @contents[id] = []
   @vacant.push(id)
   if @open == id { @open = none }
 }
@@ -162,7 +171,9 @@ fn Blocks.store(edit self, bytes: [u8]) -> Span {
   require bytes.size <= max_size
 
   id = @block_with_room(bytes.size)
-  offset = @slots[id].append(bytes)
+  offset = u32(@contents[id].size)
+  @contents[id].extend(bytes)
+  @slots[id].live_bytes += bytes.size
   @live_bytes += bytes.size
   Span { block: id, offset, size: u32(bytes.size) }
 }
@@ -170,8 +181,8 @@ fn Blocks.store(edit self, bytes: [u8]) -> Span {
 fn Blocks.block_with_room(edit self, size: Size) -> u32 {
   if size > @block_size { return @new_block() }
   if @open is some(id) {
-    if @slots[id].bytes.size + size <= @block_size { return id }
-    @slots[id].bytes.shrink_to_fit()
+    if @contents[id].size + size <= @block_size { return id }
+    @contents[id].shrink_to_fit()
   }
 
   id = @new_block()
@@ -182,5 +193,6 @@ fn Blocks.block_with_room(edit self, size: Size) -> u32 {
 fn Blocks.new_block(edit self) -> u32 {
   if @vacant.pop() is some(id) { return id }
   @slots.push(Block {})
+  @contents.push([])
   u32(@slots.size - 1)
 }

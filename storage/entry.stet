@@ -116,11 +116,27 @@ pub inline fn Entry.size(self) -> u32 {
   if @is_hinted() { hinted_size } else { @header }
 }
 
+inline fn Entry.offset(self) -> u32 {
+  if @is_hinted() { @last_word() % hinted_offsets } else { @last_word() }
+}
+
 // Returns none for a string that's stored inline.
 pub inline fn Entry.span(self) -> Span? {
   if @is_inline() { return none }
-  offset = if @is_hinted() { @last_word() % hinted_offsets } else { @last_word() }
-  Span { block: @payload.load_le32(4), offset, size: @size() }
+  Span { block: @payload.load_le32(4), offset: @offset(), size: @size() }
+}
+
+// These two take no branch, which matters where short and long strings are mixed.
+
+pub inline fn Entry.block_or(self, if_inline: Size) -> Int {
+  is_long = Int(not @is_inline())
+  if_inline + is_long * (Int(@payload.load_le32(4)) - if_inline)
+}
+
+// For a short string, it's no bytes at the start of block 0.
+pub inline fn Entry.span_or_empty(self) -> Span {
+  mask = u32.wrap(-Int(not @is_inline()))
+  Span { block: @payload.load_le32(4) & mask, offset: @offset() & mask, size: @size() & mask }
 }
 
 // A quick test, with no branches, that every entry passes if its string has these three.

@@ -33,6 +33,7 @@ fn most_wasteful(usage: [BlockUsage], count: Int) -> List<BlockUsage> {
 }
 
 fn Blocks.evacuate(edit self, edit entries: [Entry], chosen: [BlockUsage]) {
+  @count_shares(entries)
   var is_chosen = List.filled(@slots.size, false)
   for block in chosen { is_chosen[block.id] = true }
   if @open is some(id) and is_chosen[id] { @open = none }
@@ -43,7 +44,7 @@ fn Blocks.evacuate(edit self, edit entries: [Entry], chosen: [BlockUsage]) {
     span = entries[position].span() else continue
     if not is_chosen[span.block] { continue }
     if entries.get(position + prefetch_distance) is some(later) { @prefetch(later, 0) }
-    if @slots[span.block].shares.was_used() {
+    if @slots[span.block].may_overlap() {
       may_overlap.push(Move { position, span })
     } else {
       entries[position].relocate(@duplicate(span))
@@ -91,10 +92,12 @@ fn Blocks.move_group(edit self, edit entries: [Entry], group: [Move], union: Spa
 // Copies a span's bytes out of a block that isn't the open one.
 fn Blocks.duplicate(edit self, span: Span) -> Span {
   id = @block_with_room(span.size)
-  offset = @slots.edit_two(span.block, id, (edit source, edit target) => {
-    target.append(source.bytes[span.offset..span.end()])
+  offset = u32(@contents[id].size)
+  @contents.edit_two(span.block, id, (edit source, edit target) => {
+    target.extend(source[span.offset..span.end()])
   })
 
+  @slots[id].live_bytes += span.size
   @live_bytes += span.size
   Span { block: id, offset, size: span.size }
 }
