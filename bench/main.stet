@@ -109,6 +109,8 @@ fn run_column(kind: Kind, count: Size, edit report: Report) {
   }))
 
   positions = List.filled_by(distinct, _ => rng.below(distinct))
+
+  // allow(slow-guard): checking the positions is part of what select costs.
   report.add("select", time_of(() => column.select(positions)))
   report.add("repack all again", time_of(() => { column.repack_all() }))
   report.add("read", time_of(() => {

@@ -7,7 +7,7 @@ import hint
 import parallel
 import ./entry { Entry, Span, max_inline_size, max_size }
 import ./landmark { Landmark }
-import ./references { BlockSet, by_location }
+import ./references { BlockSet, Reference, map_by_location, spans_at }
 import ./selection { Selection, each_position, part_count }
 import ./shares { Shares }
 
@@ -69,6 +69,11 @@ pub inline fn Blocks.prefetch(self, entry: Entry, offset: Size) {
 pub inline fn Blocks.prefetch_rest(self, entry: Entry, offset: Size) {
   @prefetch(entry, offset)
   @prefetch(entry, entry.size())
+}
+
+inline fn Blocks.prefetch_span(self, span: Span) {
+  @contents[span.block].prefetch(span.offset)
+  @contents[span.block].prefetch(span.end() - 1)
 }
 
 pub fn Blocks.usage(self) -> List<BlockUsage> {

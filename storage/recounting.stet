@@ -123,20 +123,24 @@ pub fn Blocks.count_shares(edit self, entries: [Entry]) {
   hint.no_inline()
   ids = @uncounted.take()
   for wave in ids.chunks(@wave_size()) {
-    for id in wave { @slots[id].shares = Shares() }
-
-    // Each byte's first reference needs no count.
-    var block: u32 = 0, covered = 0
-    for reference in by_location(entries, BlockSet(@slots.size, wave).positions_in(entries)) {
-      span = reference.span
-      if span.block != block { (block, covered) = (span.block, 0) }
-      if span.offset < covered {
-        @share_span(span.part(0, min(span.end(), covered) - span.offset))
-      }
-
-      covered = max(covered, span.end())
+    positions = BlockSet(@slots.size, wave).positions_in(entries)
+    for (id, shares) in take map_by_location(spans_at(entries, positions), shares_among) {
+      @slots[id].shares = shares
     }
   }
+}
+
+// The id and counts of one block, from all the references to it in order of offset.
+fn shares_among(references: [Reference]) -> (u32, Shares) {
+  var shares = Shares(), covered = 0
+  for reference in references {
+    // Each byte's first reference needs no count.
+    span = reference.span
+    if span.offset < covered { shares.add(span.offset, min(span.end(), covered)) }
+    covered = max(covered, span.end())
+  }
+
+  (references[0].span.block, shares)
 }
 
 // Work that needs room for each entry takes this many blocks at a time, so that it needs less.

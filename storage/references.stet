@@ -1,5 +1,7 @@
 // Finds the entries that refer to some of the blocks.
 import parallel
+import sorted/numbers
+import ./buckets
 import ./entry { Entry, Span }
 import ./selection { bits_where, each_position }
 
@@ -36,18 +38,65 @@ pub fn BlockSet.positions_in(self, entries: [Entry]) -> List<Int> {
     .flatten()
 }
 
-// The span of the entry whose position is at `index` in a list.
-pub data Reference { index: Size, span: Span }
-
-// The spans of the entries at these positions, in order of block and then offset.
-pub fn by_location(entries: [Entry], positions: [Int]) -> List<Reference> {
-  var references = parallel.filled_by(positions.size, index => {
-    Reference { index, span: entries[positions[index]].span_or_empty() }
-  })
-
-  parallel.sort_by_int(edit references, reference => location(reference.span))
-  references
+// The spans of the long strings at these positions.
+pub fn spans_at(entries: [Entry], positions: [Int]) -> List<Span> {
+  parallel.map(positions, position => entries[position].span_or_empty())
 }
 
-// The id is centered on 0, so that any id and offset fit in an Int.
-fn location(span: Span) -> Int { (Int(span.block) - (1 << 31)) * (1 << 32) + span.offset }
+// A span, and its index in a list.
+pub data Reference { index: Size, span: Span }
+
+const bucket_count = 1 << 9
+
+// Calls `f` for each block that the spans are in, with those spans in order of offset.
+pub fn map_by_location<T: Owned>(spans: [Span], f: pure fn([Reference]) -> T) -> List<T> {
+  var references = parallel.filled_by(spans.size, index => Reference { index, span: spans[index] })
+  if spans.size <= batch_size {
+    sort_by_location(edit references)
+  } else {
+    _ = buckets.deal(
+      edit references,
+      Reference { index: 0, span: Span { block: 0, offset: 0, size: 0 } },
+      bucket_count,
+      (batch, edit out) => {
+        for index, reference in batch { out[index] = u16(reference.span.block % bucket_count) }
+      },
+      (_, edit bucket) => sort_by_location(edit bucket),
+    )
+  }
+
+  var by_block = List<[Reference]>(), rest = references[..]
+  while rest.first() is some(first) {
+    count = rest.partition_point(reference => reference.span.block == first.span.block)
+    by_block.push(rest[..count])
+    rest = rest[count..]
+  }
+
+  parallel.map(by_block, f)
+}
+
+fn sort_by_location(edit references: [Reference]) {
+  if references.size < 2 { return }
+  var ids: u32 = 0, offsets: u32 = 0
+  for reference in references {
+    ids |= reference.span.block
+    offsets |= reference.span.offset
+  }
+
+  // A location and an index nearly always fit in one number, and those sort fastest.
+  (offset_bits, index_bits) = (offsets.bit_width(), u64(references.size).bit_width())
+  if ids.bit_width() + offset_bits + index_bits > 64 {
+    return references.sort_by(reference => (reference.span.block, reference.span.offset))
+  }
+
+  var keys = List.filled_by(references.size, index => {
+    span = references[index].span
+    (((u64(span.block) << offset_bits) | u64(span.offset)) << index_bits) | u64(index)
+  })
+
+  numbers.sort_u64s(edit keys)
+  unsorted = references.list()
+  for index, key in keys {
+    references[index] = unsorted[Int(key & ((u64(1) << index_bits) - 1))]
+  }
+}

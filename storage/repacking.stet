@@ -1,19 +1,39 @@
-// Repacking copies a block's live bytes elsewhere and releases them. It never frees a block itself:
-// as with any other change, the block goes when its last reference does.
+// Repacking copies the live bytes of some blocks to others, in the order of their entries, so that
+// strings that are read in turn are then near each other.
 part of blocks
 
 // What a call of `repack` did. reclaimed_bytes are the dead bytes that those blocks had.
 pub data Repacked { blocks: Size, moved_bytes: Size, reclaimed_bytes: Size }
 
-// An entry that's waiting to be moved.
-type Move { position: Size, span: Span }
+// A string that moves as part of the piece at index `leader`.
+type Part { index: Size, leader: Size, start: u32, size: u32 }
+
+fn Part.new(member: Reference, leader: Size, union: Span) -> Part {
+  start = member.span.offset - union.offset
+  Part { index: member.index, leader, start, size: member.span.size }
+}
+
+// Strings that overlap move as one piece, at the turn of the first, which is their leader. If the
+// leader doesn't cover the rest, it has a union, and comes after them among the parts.
+type Overlaps { parts: List<Part> = [], unions: List<Reference> = [] }
+
+// A block that's to be given those of the pieces in start..end that have it as their target.
+type Filling { id: u32, start: Size, end: Size, size: Size, bytes: List<u8> = [] }
 
 // `entries` has to be all the entries that refer to these blocks.
 pub fn Blocks.repack(edit self, edit entries: [Entry], max_blocks: Int) -> Repacked {
   require max_blocks >= 0
 
   chosen = most_wasteful(@usage(), max_blocks)
-  if not chosen.is_empty() { @evacuate(edit entries, chosen) }
+  ids = chosen.map(block => block.id)
+  if @open is some(id) and ids.has(id) { @open = none }
+
+  // Blocks with neighboring ids often have neighboring entries.
+  for wave in ids.sorted().chunks(@wave_size()) {
+    @evacuate(edit entries, wave, BlockSet(@slots.size, wave).positions_in(entries))
+  }
+
+  if not ids.is_empty() { @list_uncounted() }
   Repacked {
     blocks: chosen.size,
     moved_bytes: chosen.sum(block => Int(block.live_bytes)),
@@ -27,77 +47,141 @@ fn most_wasteful(usage: [BlockUsage], count: Int) -> List<BlockUsage> {
   require count >= 0
 
   var wasteful = usage.filter(block => block.dead_bytes > 0)
-  wasteful.sort_by(block => (-block.dead_bytes, block.live_bytes))
+  wasteful.sort_by_int(block => block.live_bytes)
+  wasteful.sort_by_int(block => -block.dead_bytes)
   wasteful.truncate(count)
   wasteful
 }
 
-fn Blocks.evacuate(edit self, edit entries: [Entry], chosen: [BlockUsage]) {
-  @count_shares(entries)
-  var is_chosen = List.filled(@slots.size, false)
-  for block in chosen { is_chosen[block.id] = true }
-  if @open is some(id) and is_chosen[id] { @open = none }
+// Empties and frees some blocks. `positions` has to be all the entries that refer to them, in
+// order.
+fn Blocks.evacuate(edit self, edit entries: [Entry], ids: [u32], positions: [Int]) {
+  var pieces = spans_at(entries, positions)
+  overlaps: List<Overlaps> = if ids.any(id => @slots[id].may_overlap()) {
+    map_by_location(pieces, find_overlaps)
+  } else {
+    []
+  }
 
-  // A chosen block's id may be reused during this loop, but only by entries that it has passed.
-  var may_overlap = List<Move>()
-  for position in 0..entries.size {
-    span = entries[position].span() else continue
-    if not is_chosen[span.block] { continue }
-    if entries.get(position + prefetch_distance) is some(later) { @prefetch(later, 0) }
-    if @slots[span.block].may_overlap() {
-      may_overlap.push(Move { position, span })
-    } else {
-      entries[position].relocate(@duplicate(span))
-      @release_span(span)
+  for batch in overlaps {
+    for part in batch.parts { pieces[part.index].size = 0 }
+    for union in batch.unions { pieces[union.index] = union.span }
+  }
+
+  live_before = @live_bytes
+  var targets = @copy_pieces(pieces)
+  for batch in overlaps {
+    for part in batch.parts {
+      target = targets[part.leader].part(part.start, part.start + part.size)
+      targets[part.index] = target
+      @slots[target.block].shares = none
     }
   }
 
-  @move_keeping_overlaps(edit entries, may_overlap)
+  relocate(edit entries, positions, targets)
+  for id in ids { @mark_dead(id, @slots[id].live_bytes) }
+  if @live_bytes != live_before { panic("a repack didn't move exactly the live bytes") }
 }
 
-// Splits the entries into groups whose spans overlap, and moves each group as one.
-fn Blocks.move_keeping_overlaps(edit self, edit entries: [Entry], take moves: List<Move>) {
-  moves.sort_by_int(move => move.span.offset)
-  moves.sort_by_int(move => move.span.block)
-
-  var first = 0
-  while first < moves.size {
-    var union = copy moves[first].span, after = first + 1
-    while after < moves.size and union.has_start_of(moves[after].span) {
-      union.size = max(union.size, u32(moves[after].span.end() - union.offset))
+fn find_overlaps(sorted: [Reference]) -> Overlaps {
+  var overlaps = Overlaps {}, first = 0
+  while first < sorted.size {
+    var union = copy sorted[first].span, leader = sorted[first].index, after = first + 1
+    while after < sorted.size and union.has_start_of(sorted[after].span) {
+      union.size = max(union.size, u32(sorted[after].span.end() - union.offset))
+      leader = min(leader, sorted[after].index)
       after += 1
     }
 
-    @move_group(edit entries, moves[first..after], union)
+    if after - first > 1 {
+      var own = union
+      for member in sorted[first..after] {
+        if member.index == leader {
+          own = member.span
+        } else {
+          overlaps.parts.push(Part(member, leader, union))
+        }
+      }
+
+      if own != union {
+        overlaps.parts.push(Part(Reference { index: leader, span: own }, leader, union))
+        overlaps.unions.push(Reference { index: leader, span: union })
+      }
+    }
+
     first = after
   }
+
+  overlaps
 }
 
-// The group is in order of offset, and its spans cover exactly `union`.
-fn Blocks.move_group(edit self, edit entries: [Entry], group: [Move], union: Span) {
-  target = @duplicate(union)
-
-  // Each new byte comes with one reference, which goes to the first entry that covers it.
-  var covered = 0
-  for move in group {
-    start = Int(move.span.offset) - union.offset
-    end = start + move.span.size
-    if start < covered { @share_span(target.part(start, min(end, covered))) }
-    covered = max(covered, end)
-    entries[move.position].relocate(target.part(start, end))
-    @release_span(move.span)
+// Copies pieces of blocks that aren't the open one, and returns where each went.
+fn Blocks.copy_pieces(edit self, pieces: [Span]) -> List<Span> {
+  var fillings = List<Filling>()
+  targets = @place_pieces(pieces, edit fillings)
+  for edit filling in fillings {
+    filling.bytes = @contents[filling.id].take()
+    added = filling.size - filling.bytes.size
+    filling.bytes.reserve_exact(added)
+    @slots[filling.id].live_bytes += added
+    @live_bytes += added
   }
-}
 
-// Copies a span's bytes out of a block that isn't the open one.
-fn Blocks.duplicate(edit self, span: Span) -> Span {
-  id = @block_with_room(span.size)
-  offset = u32(@contents[id].size)
-  @contents.edit_two(span.block, id, (edit source, edit target) => {
-    target.extend(source[span.offset..span.end()])
+  fillings.parallel_each((_, edit filling) => {
+    var bytes = filling.bytes.take()
+    for index in filling.start..filling.end {
+      if pieces.get(index + prefetch_distance) is some(later) { @prefetch_span(later) }
+      if targets[index].block == filling.id { bytes.extend(@bytes(pieces[index])) }
+    }
+
+    filling.bytes = bytes
   })
 
-  @slots[id].live_bytes += span.size
-  @live_bytes += span.size
-  Span { block: id, offset, size: span.size }
+  for filling in take fillings { @contents[filling.id] = filling.bytes }
+  targets
+}
+
+// Chooses a place for each piece, as `store` would.
+fn Blocks.place_pieces(edit self, pieces: [Span], edit fillings: List<Filling>) -> List<Span> {
+  var targets = List<Span>(), open: Int? = none  // This is an index into `fillings`.
+  targets.reserve_exact(pieces.size)
+  if @open is some(id) {
+    open = fillings.size
+    fillings.push(Filling { id, start: 0, end: 0, size: @contents[id].size })
+  }
+
+  while pieces.get(targets.size) is some(first) {
+    var index = fillings.size
+    if open is some(last) and fillings[last].size + first.size <= @block_size {
+      index = last
+    } else {
+      fillings.push(Filling { id: @new_block(), start: targets.size, end: 0, size: 0 })
+      if first.size <= @block_size { (open, @open) = (index, fillings[index].id) }
+    }
+
+    (block, limit) = (fillings[index].id, max(@block_size, first.size))
+    var size = fillings[index].size
+    for piece in pieces[targets.size..] {
+      if size + piece.size > limit { break }
+      targets.push(Span { block, offset: u32(size), size: piece.size })
+      size += piece.size
+    }
+
+    (fillings[index].end, fillings[index].size) = (targets.size, size)
+  }
+
+  targets
+}
+
+fn relocate(edit entries: [Entry], positions: [Int], targets: [Span]) {
+  batch_size = 1 << 12
+  var bounds = positions.chunks(batch_size).map(batch => batch[0])
+  bounds.push(entries.size)
+  parallel.parts(edit entries, bounds, (batch, edit part) => {
+    moved = positions.chunk_up_to(batch, batch_size)
+    for index, target in targets.chunk_up_to(batch, batch_size) {
+      if moved.get(index + prefetch_distance) is some(later) { part.prefetch(later - moved[0]) }
+      part[moved[index] - moved[0]].relocate(target)
+    }
+  })
 }
