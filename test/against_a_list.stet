@@ -1,0 +1,175 @@
+// Takes long vectors through random runs of changes, beside a plain list. They're long enough for
+// the code that only runs at scale, and a built program runs that on several threads.
+import packedstrings { PackedStrings }
+import random { Rng }
+import /bench/samples { Kind, Source }
+
+const count = 90_000
+
+fn ensure(holds: Bool, rule: Str) {
+  if not holds { panic("broken: {rule}") }
+}
+
+// The plain version: each string is a range of all the text that was ever added.
+type Range { start: Int, end: Int }
+
+fn Range.of_text(self, text: [u8]) -> [u8] {
+  from text
+
+  text[@start..@end]
+}
+
+type Trial {
+  vector: PackedStrings,
+  source: Source,
+  rng: Rng,
+  text: Text = "",
+  ranges: List<Range> = [],
+}
+
+fn Trial.new_string(edit self) -> Range {
+  start = @text.size
+  @source.add_next(edit @text)
+  Range { start, end: @text.size }
+}
+
+// Returns offsets into a string, and the range that they make.
+fn Trial.cut(edit self, position: Int) -> (Int, Int, Range) {
+  whole = @ranges[position]
+  start = min(whole.start + @rng.below(3), whole.end)
+  end = max(whole.end - @rng.below(3), start)
+  (start - whole.start, end - whole.start, Range { start, end })
+}
+
+type Change = fill | overwrite | sort | filter | select | substrings | narrow | truncate | repack
+
+// `rarity` is about how many strings there are for each one that's changed.
+fn Trial.apply(edit self, change: Change, rarity: Int) {
+  size = @ranges.size
+  match change {
+    :fill => {
+      for _ in size..count {
+        range = @new_string()
+        @vector.push(range.of_text(@text))
+        @ranges.push(range)
+      }
+    }
+    :overwrite => {
+      for _ in 0..size / rarity {
+        position = @rng.below(size)
+        @ranges[position] = @new_string()
+        @vector.set(position, @ranges[position].of_text(@text))
+      }
+    }
+    :sort => {
+      @vector.sort()
+      @ranges.sort_with((a, b) => a.of_text(@text).less(b.of_text(@text)))
+      @check_searches()
+    }
+    :filter => {
+      keeps_most = @rng.chance(0.7)
+      mask = List.filled_by(size, _ => (@rng.below(rarity) > 0) == keeps_most)
+      @vector.retain_by_mask(mask)
+      for position, range in @ranges.take() {
+        if mask[position] { @ranges.push(range) }
+      }
+    }
+    :select => {
+      positions = List.filled_by(size, position => {
+        if @rng.below(rarity) == 0 { @rng.below(size) } else { size - 1 - position }
+      })
+
+      // allow(slow-guard): checking the positions is part of what select does.
+      @vector.select(positions)
+      @ranges = positions.map(position => @ranges[position])
+    }
+    :substrings => {
+      for _ in 0..min(size, count) / rarity {
+        source = @rng.below(@ranges.size)
+        (start, end, range) = @cut(source)
+        @vector.push_substring(source, start, end)
+        @ranges.push(range)
+      }
+    }
+    :narrow => {
+      for position in 0..size / rarity {
+        (start, end, range) = @cut(position)
+        @vector.narrow(position, start, end)
+        @ranges[position] = range
+      }
+    }
+    :truncate => {
+      kept = @rng.below(size + 1)
+      @vector.truncate(kept)
+      @ranges.truncate(kept)
+    }
+    :repack => {
+      for _ in 0..min(rarity, 30) { @repack(@vector.block_usage().size * 2 / rarity + 1) }
+    }
+  }
+}
+
+fn Trial.repack(edit self, max_blocks: Int) {
+  waste = @vector.block_usage().map(block => Int(block.dead_bytes)).sorted()
+  worst = waste.last_items(max_blocks).sum()
+  ensure(@vector.repack(max_blocks).reclaimed_bytes == worst, "the worst blocks are repacked")
+  ensure(@vector.dead_bytes() == waste.sum() - worst, "their dead bytes are given back")
+}
+
+fn Trial.check_searches(edit self) {
+  for round in 0..2000 {
+    is_new = round % 2 == 0 or @ranges.is_empty()
+    range = if is_new { @new_string() } else { @ranges[@rng.below(@ranges.size)] }
+    wanted = range.of_text(@text)
+    before = @ranges.partition_point(other => other.of_text(@text).less(wanted))
+    ensure(@vector.lower_bound(wanted) == before, "lower_bound agrees")
+    if round < 20 {
+      found = @ranges.find_where(other => other.of_text(@text) == wanted)
+      ensure(@vector.find(wanted) == found, "find agrees")
+    }
+  }
+}
+
+fn Trial.check(self) {
+  ensure(@vector.size() == @ranges.size, "the sizes agree")
+  for position, string in @vector.iter().list() {
+    ensure(string == @ranges[position].of_text(@text), "strings read back")
+    previous = max(position - 1, 0)
+    is_repeat = string == @ranges[previous].of_text(@text)
+    ensure(@vector.are_equal(previous, position) == is_repeat, "repeats are seen")
+  }
+
+  var is_live = List.filled(@text.size, false)
+  for range in @ranges {
+    if range.end - range.start > 12 { is_live[range.start..range.end].fill(true) }
+  }
+
+  usage = @vector.block_usage()
+  ensure(@vector.live_bytes() == is_live.count(live => live), "live bytes are exact")
+  ensure(@vector.live_bytes() == usage.sum(block => Int(block.live_bytes)), "they're all in blocks")
+  ensure(usage.all(block => block.live_bytes > 0), "no unused block is kept")
+}
+
+fn main() {
+  for kind in Kind.all {
+    for seed, block_size in [30, 1000, 65_536, 4_000_000] {
+      var trial = Trial {
+        vector: PackedStrings(block_size),
+        source: Source(kind),
+        rng: random.new(seed * 2 + Int(kind)),
+      }
+
+      for step in 0..100 {
+        change = if step % 5 == 0 {
+          Change.fill
+        } else {
+          Change.all[trial.rng.below(Change.all.size)]
+        }
+
+        rarity = [2, 2, 10, 300][trial.rng.below(4)]
+        trial.apply(change, rarity)
+        trial.check()
+      }
+    }
+  }
+}
