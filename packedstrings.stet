@@ -7,7 +7,7 @@ pub module
 
 import hint
 import parallel
-import ./storage/blocks { Blocks }
+import ./storage/blocks { Blocks, Lookahead }
 import ./storage/entry { Entry }
 import ./storage/order { Probe }
 import ./storage/searching { SearchTree }
@@ -37,6 +37,7 @@ pub type PackedStrings { entries: List<Entry>, blocks: Blocks, memo: Memo = :not
 type Memo =
   | nothing
   | sorted(SearchTree)
+  | repacked(Lookahead)
   | substrings_from(Size)  // The entries from here on are substrings that the blocks don't know of.
 
 // Each method that changes the entries begins with this.
@@ -322,12 +323,19 @@ pub fn PackedStrings.dead_bytes(self) -> Size { @blocks.dead_bytes }
 pub fn PackedStrings.block_usage(self) -> List<BlockUsage> { @blocks.usage() }
 
 // Repacks up to max_blocks blocks, those with the most dead bytes first. Their live bytes move to
-// other blocks, and they're freed. It takes one pass over the entries for any number of blocks.
+// other blocks, and they're freed. It takes a few passes over the entries for any number of blocks,
+// and calls with no other change between them share their passes.
 pub fn PackedStrings.repack(edit self, max_blocks: Int) -> ignorable Repacked {
   require max_blocks >= 0
 
   if @memo is :substrings_from(_) { @drop_memo() }
-  @blocks.repack(edit @entries, max_blocks)
+  var lookahead = Lookahead()
+  if edit @memo is :repacked(earlier) { swap(edit earlier, edit lookahead) }
+  report = @blocks.repack(edit @entries, max_blocks, edit lookahead)
+
+  // A repack changes no string, so a search tree is still good.
+  if @memo is not :sorted(_) { @memo = :repacked(lookahead) }
+  report
 }
 
 // Repacks every block that has any dead bytes.

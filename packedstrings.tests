@@ -201,6 +201,20 @@ test "overlapping strings are copied once, and go on sharing their bytes" {
   expect vector.tallies() == [(26, 18)]
 }
 
+test "a run of small repacks reads back, though ids are reused and the open block is repacked" {
+  var vector = PackedStrings(block_size: 200), rng = random.new(each(0..5))
+  for number in 0..500 {
+    vector.push("string number {number}{"!".repeat(rng.below(20))}")
+  }
+
+  vector.select(List.filled_by(500, _ => rng.below(500)))
+  before = vector.texts()
+  while vector.dead_bytes() > 0 {
+    repack_and_audit(edit vector, u8(1 + rng.below(3)))
+    expect vector.texts() == before
+  }
+}
+
 test "a copy of a vector is untouched by repacking the original" {
   var vector = letters([20, 20], 60)
   snapshot = copy vector

@@ -5,6 +5,7 @@ part recounting, repacking
 
 import hint
 import parallel
+import sorted/numbers
 import ./entry { Entry, Span, max_inline_size, max_size }
 import ./landmark { Landmark }
 import ./references { BlockSet, Reference, map_by_location, spans_at }

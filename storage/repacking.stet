@@ -20,19 +20,43 @@ type Overlaps { parts: List<Part> = [], unions: List<Reference> = [] }
 // A block that's to be given those of the pieces in start..end that have it as their target.
 type Filling { id: u32, start: Size, end: Size, size: Size, bytes: List<u8> = [] }
 
+// What a run of repacks remembers, so that most of them need no pass over the entries. It's only
+// good until something else changes those.
+pub type Lookahead {
+  blocks_repacked: Size,
+  positions: Map<u32, List<Int>>,  // The entries of each block that's likely to be chosen next.
+}
+
+pub fn Lookahead.new() -> Lookahead { Lookahead { blocks_repacked: 0, positions: Map() } }
+
 // `entries` has to be all the entries that refer to these blocks.
-pub fn Blocks.repack(edit self, edit entries: [Entry], max_blocks: Int) -> Repacked {
+pub fn Blocks.repack(
+  edit self,
+  edit entries: [Entry],
+  max_blocks: Int,
+  edit lookahead: Lookahead,
+) -> Repacked {
   require max_blocks >= 0
 
-  chosen = most_wasteful(@usage(), max_blocks)
+  wasteful = by_waste(@usage())
+  chosen = wasteful.first_items(max_blocks)
   ids = chosen.map(block => block.id)
   if @open is some(id) and ids.has(id) { @open = none }
 
-  // Blocks with neighboring ids often have neighboring entries.
-  for wave in ids.sorted().chunks(@wave_size()) {
-    @evacuate(edit entries, wave, BlockSet(@slots.size, wave).positions_in(entries))
+  // The longer a run of small repacks has gone on, the further it looks ahead.
+  reach = min(8 * lookahead.blocks_repacked, @wave_size())
+  if reach >= 3 * ids.size and not lookahead.has_all(ids) {
+    lookahead.positions = @positions_by_block(entries, wasteful.first_items(reach))
   }
 
+  // Blocks with neighboring ids often have neighboring entries.
+  for wave in ids.sorted().chunks(@wave_size()) {
+    positions =
+      lookahead.take_positions(wave) else BlockSet(@slots.size, wave).positions_in(entries)
+    @evacuate(edit entries, wave, positions)
+  }
+
+  lookahead.blocks_repacked += ids.size
   if not ids.is_empty() { @list_uncounted() }
   Repacked {
     blocks: chosen.size,
@@ -41,16 +65,33 @@ pub fn Blocks.repack(edit self, edit entries: [Entry], max_blocks: Int) -> Repac
   }
 }
 
-// Picks up to `count` blocks, those with the most dead bytes first. A tie goes to the one with less
-// to copy.
-fn most_wasteful(usage: [BlockUsage], count: Int) -> List<BlockUsage> {
-  require count >= 0
-
+// The blocks with dead bytes, those with the most first. A tie goes to the one with less to copy.
+fn by_waste(usage: [BlockUsage]) -> List<BlockUsage> {
   var wasteful = usage.filter(block => block.dead_bytes > 0)
   wasteful.sort_by_int(block => block.live_bytes)
   wasteful.sort_by_int(block => -block.dead_bytes)
-  wasteful.truncate(count)
   wasteful
+}
+
+// It leaves out the open block, since a repack may give that more entries.
+fn Blocks.positions_by_block(self, entries: [Entry], wanted: [BlockUsage]) -> Map<u32, List<Int>> {
+  ids = wanted.map(block => block.id).filter(id => @open != id)
+  positions = BlockSet(@slots.size, ids).positions_in(entries)
+  var lists = List.filled(@slots.size, List<Int>())
+  for index, span in spans_at(entries, positions) { lists[span.block].push(positions[index]) }
+  Map.of(ids, id => (id, lists[id].take()))
+}
+
+fn Lookahead.has_all(self, ids: [u32]) -> Bool { ids.all(id => @positions.has(id)) }
+
+// Forgets these blocks, whose ids are about to be freed. If it knew them all, it returns the
+// positions of their entries, in order.
+fn Lookahead.take_positions(edit self, ids: [u32]) -> List<Int>? {
+  known = ids.filter_map(id => @positions.swap_remove(id))
+  if known.size < ids.size { return none }
+  var positions = known.flatten()
+  numbers.sort_ints(edit positions)
+  positions
 }
 
 // Empties and frees some blocks. `positions` has to be all the entries that refer to them, in
