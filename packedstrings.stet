@@ -31,7 +31,15 @@ TooLong is Shown {
   }
 }
 
-pub type PackedStrings { entries: List<Entry>, blocks: Blocks, memo: Memo = :nothing }
+// How far ahead a pass over the strings fetches them.
+const scan_distance = 32
+
+pub type PackedStrings {
+  entries: List<Entry>,
+  blocks: Blocks,
+  memo: Memo = :nothing,
+  last_cut: Size = 0,  // The position that a substring was last taken from.
+}
 
 // What the last change left for later calls. It only holds until the next change.
 type Memo =
@@ -82,7 +90,7 @@ pub fn PackedStrings.size(self) -> Size { @entries.size }
 pub fn PackedStrings.is_empty(self) -> Bool { @entries.is_empty() }
 
 // Lends a string's bytes, without copying them.
-pub fn PackedStrings.at(self, position: Int) -> [u8] {
+pub inline fn PackedStrings.at(self, position: Int) -> [u8] {
   require 0 <= position < @size()
 
   @blocks.string(@entries[position])
@@ -103,11 +111,23 @@ pub fn PackedStrings.size_at(self, position: Int) -> Size {
 pub type Iter { vector: read PackedStrings, position: Size }
 
 pub Iter is Iterator {
-  fn next(edit self) -> [u8]? {
-    string = try @vector.get(@position)
+  inline fn next(edit self) -> [u8]? {
+    if @position >= @vector.size() { return none }
+    @vector.prefetch_after(@position)
     @position += 1
-    string
+    @vector.at(@position - 1)
   }
+}
+
+// Fetches what a pass over the strings in order will soon need.
+inline fn PackedStrings.prefetch_after(self, position: Int) {
+  @entries.prefetch(position + 4 * scan_distance)
+  if @entries.get(position + scan_distance) is some(later) { @blocks.prefetch_rest(later, 0) }
+}
+
+// The same for a change, if it follows the last one as in such a pass.
+inline fn PackedStrings.prefetch_if_in_turn(edit self, position: Size) {
+  if replace(edit @last_cut, position) + 1 == position { @prefetch_after(position) }
 }
 
 // Lends each string in turn, as in `for name in names.iter()`.
@@ -115,7 +135,7 @@ pub fn PackedStrings.iter(self) -> Iter { Iter { vector: self, position: 0 } }
 
 // Adding, overwriting and removing
 
-pub fn PackedStrings.push(edit self, string: [u8]) fails TooLong {
+pub inline fn PackedStrings.push(edit self, string: [u8]) fails TooLong {
   added = @new_entry(string)
   @entries.push(added)
 }
@@ -129,9 +149,10 @@ pub fn PackedStrings.insert(edit self, position: Int, string: [u8]) fails TooLon
 }
 
 // Overwrites a string.
-pub fn PackedStrings.set(edit self, position: Int, string: [u8]) fails TooLong {
+pub inline fn PackedStrings.set(edit self, position: Int, string: [u8]) fails TooLong {
   require 0 <= position < @size()
 
+  @entries.prefetch(position)
   @begin_release()
   added = @new_entry(string)
   @blocks.release(replace(edit @entries[position], added))
@@ -160,7 +181,7 @@ pub fn PackedStrings.truncate(edit self, count: Int) {
   @entries.truncate(count)
 }
 
-fn PackedStrings.new_entry(edit self, string: [u8]) -> Entry fails TooLong {
+inline fn PackedStrings.new_entry(edit self, string: [u8]) -> Entry fails TooLong {
   if string.size > max_string_size { fail TooLong { size: string.size } }
   @begin_change()
   @blocks.add(string)
@@ -205,7 +226,11 @@ pub fn PackedStrings.select(edit self, positions: [Int]) {
 
 // Keeps the strings that pass a test, in order. If `keep` fails, nothing changes.
 pub fn PackedStrings.retain<E>(edit self, keep: fn([u8]) -> Bool fails E) fails E {
-  mask = @entries.map(stored => keep(@blocks.string(stored)))
+  mask = List.filled_by(@size(), position => {
+    @prefetch_after(position)
+    keep(@at(position))
+  })
+
   @retain_by_mask(mask)
 }
 
@@ -225,18 +250,20 @@ pub fn PackedStrings.retain_by_mask(edit self, mask: [Bool]) {
 // bytes where they are, so nothing is added to a block.
 
 // Replaces a string with a substring of itself.
-pub fn PackedStrings.narrow(edit self, position: Int, start: Int, end: Int) {
+pub inline fn PackedStrings.narrow(edit self, position: Int, start: Int, end: Int) {
   require 0 <= position < @size(), 0 <= start <= end <= @size_at(position)
 
   @begin_release()
+  @prefetch_if_in_turn(position)
   @blocks.narrow(edit @entries[position], start, end)
 }
 
 // Appends a substring of the string at `source`.
-pub fn PackedStrings.push_substring(edit self, source: Int, start: Int, end: Int) {
+pub inline fn PackedStrings.push_substring(edit self, source: Int, start: Int, end: Int) {
   require 0 <= source < @size(), 0 <= start <= end <= @size_at(source)
 
   if @memo is not :substrings_from(_) { @memo = :substrings_from(@size()) }
+  @prefetch_if_in_turn(source)
   @entries.push(@blocks.uncounted_part(@entries[source], start, end))
 }
 
@@ -267,8 +294,15 @@ pub fn PackedStrings.compare_to(self, position: Int, string: [u8]) -> Order {
 }
 
 // Unlike `compare`, this never reads a block for strings of different lengths.
-pub fn PackedStrings.are_equal(self, a: Int, b: Int) -> Bool {
+pub inline fn PackedStrings.are_equal(self, a: Int, b: Int) -> Bool {
   require 0 <= a < @size(), 0 <= b < @size()
+
+  // Neighbors are nearly always compared in a pass that looks for repeats.
+  if (a - b).abs() == 1
+      and @entries.slice(a + scan_distance, a + scan_distance + 3) is some(later) {
+    @entries.prefetch(a + 4 * scan_distance)
+    order.prefetch_if_tied(@blocks, later[0], later[1], later[2])
+  }
 
   order.are_equal(@blocks, @entries[a], @entries[b])
 }
@@ -286,10 +320,7 @@ pub fn PackedStrings.starts_with(self, position: Int, prefix: [u8]) -> Bool {
 }
 
 // The first position that has this string.
-pub fn PackedStrings.find(self, string: [u8]) -> Int? {
-  probe = Probe(@blocks, string)
-  parallel.find_where(@entries, stored => probe.matches(@blocks, stored))
-}
+pub fn PackedStrings.find(self, string: [u8]) -> Int? { searching.find(@blocks, @entries, string) }
 
 // In a sorted vector, the number of strings that are less than this one. It's a binary search.
 pub fn PackedStrings.lower_bound(self, string: [u8]) -> Int {

@@ -68,8 +68,10 @@ pub inline fn Blocks.prefetch(self, entry: Entry, offset: Size) {
 
 // The same, for a string that will be read to its end.
 pub inline fn Blocks.prefetch_rest(self, entry: Entry, offset: Size) {
-  @prefetch(entry, offset)
-  @prefetch(entry, entry.size())
+  span = entry.span() else return
+  bytes = @contents[span.block][..]
+  bytes.prefetch(span.offset + offset)
+  bytes.prefetch(span.end() - 1)
 }
 
 inline fn Blocks.prefetch_span(self, span: Span) {
@@ -89,13 +91,10 @@ pub fn Blocks.usage(self) -> List<BlockUsage> {
 }
 
 // Makes a string's entry, and copies the string into a block if it's long.
-pub fn Blocks.add(edit self, string: [u8]) -> Entry {
+pub inline fn Blocks.add(edit self, string: [u8]) -> Entry {
   require string.size <= max_size
 
   if string.size <= max_inline_size { return Entry.short(string) }
-
-  // The landmark can only change while no entry has a hint.
-  if @live_bytes == 0 { @landmark = Landmark(string) }
   span = @store(string)
   Entry.hinted(string, span, @landmark.hint(string))
 }
@@ -115,7 +114,7 @@ pub fn Blocks.share_part(edit self, entry: Entry, start: Int, end: Int) -> Entry
 }
 
 // Cuts an entry down to part of its string.
-pub fn Blocks.narrow(edit self, edit entry: Entry, start: Int, end: Int) {
+pub inline fn Blocks.narrow(edit self, edit entry: Entry, start: Int, end: Int) {
   require 0 <= start <= end <= entry.size()
 
   narrowed = @uncounted_part(entry, start, end)
@@ -146,7 +145,7 @@ fn Blocks.share_span(edit self, span: Span) {
   if edit @slots[span.block].shares is some(shares) { shares.add(span.offset, span.end()) }
 }
 
-pub fn Blocks.release(edit self, entry: Entry) {
+pub inline fn Blocks.release(edit self, entry: Entry) {
   if entry.span() is some(span) { @release_span(span) }
 }
 
@@ -173,25 +172,38 @@ fn Blocks.free(edit self, id: u32) {
   if @open == id { @open = none }
 }
 
-fn Blocks.store(edit self, bytes: [u8]) -> Span {
-  require bytes.size <= max_size
+inline fn Blocks.store(edit self, string: [u8]) -> Span {
+  require string.size <= max_size
 
-  id = @block_with_room(bytes.size)
-  offset = u32(@contents[id].size)
-  @contents[id].extend(bytes)
-  @slots[id].live_bytes += bytes.size
-  @live_bytes += bytes.size
-  Span { block: id, offset, size: u32(bytes.size) }
-}
-
-fn Blocks.block_with_room(edit self, size: Size) -> u32 {
-  if size > @block_size { return @new_block() }
-  if @open is some(id) {
-    if @contents[id].size + size <= @block_size { return id }
-    @contents[id].shrink_to_fit()
+  id = if @open is some(open) and @contents[open].size + string.size <= @block_size {
+    open
+  } else {
+    @new_block_for(string)
   }
 
+  edit bytes = @contents[id]
+  offset = u32(bytes.size)
+  bytes.extend(string)
+  @slots[id].live_bytes += string.size
+  @live_bytes += string.size
+  Span { block: id, offset, size: u32(string.size) }
+}
+
+fn Blocks.new_block_for(edit self, string: [u8]) -> u32 {
+  hint.no_inline()
+
+  // The landmark can only change while no entry has a hint.
+  if @live_bytes == 0 { @landmark = Landmark(string) }
   id = @new_block()
+  if string.size > @block_size { return id }
+
+  // A full block gets a copy of just its size, and passes on its list, which is grown and cached.
+  if @open is some(full) {
+    @contents[id] = copy @contents[full][..]
+    @contents.swap(id, full)
+    @contents[id].clear()
+  }
+
   @open = id
   id
 }

@@ -52,7 +52,8 @@ pub inline fn Entry.short(string: [u8]) -> Entry {
   tested claim result.is_inline() and result.stored_bytes() == string and result.describes(string)
 
   var payload = [u8(0); max_inline_size]
-  payload[..string.size].copy_from(string)
+  payload.store_be32(0, u32(word_at(string, 0) >> 32))
+  payload.store_be64(prefix_size, word_at(string, prefix_size))
   Entry { header: u32(string.size), payload }
 }
 
@@ -105,7 +106,16 @@ pub fn Entry.is_inline(self) -> Bool { @header <= max_inline_size }
 
 fn Entry.last_word(self) -> u32 { @payload.load_le32(8) }
 
-fn Entry.is_hinted(self) -> Bool { (@header >= hinted_flag) & (@last_word() >= hinted_flag) }
+inline fn Entry.is_hinted(self) -> Bool { (@header & @last_word()) >= hinted_flag }
+
+// Whether the two are told apart by their prefixes or their hints. If so, `rank` orders them.
+pub inline fn Entry.ranks_apart_from(self, other: Entry) -> Bool {
+  if @head() != other.head() { return true }
+  flags = @header & @last_word() & other.header & other.last_word()
+  flags >= hinted_flag and @header != other.header
+}
+
+pub inline fn Entry.rank(self) -> u64 { u64(@head()) * (1 << 32) + u64(@header) }
 
 pub inline fn Entry.hint(self) -> Hint? {
   if @is_hinted() { @header % hinted_flag } else { none }
@@ -142,6 +152,11 @@ pub inline fn Entry.span_or_empty(self) -> Span {
 // A quick test, with no branches, that every entry passes if its string has these three.
 pub inline fn Entry.may_have(self, size: Size, head: u32, hint: Hint) -> Bool {
   (@head() == head) & ((@header == size) | (@header == hinted_flag + hint))
+}
+
+// Whether the two differ in nothing but their location. It's only a guess, for prefetching.
+pub inline fn Entry.looks_like(self, other: Entry) -> Bool {
+  (not @is_inline()) & (@rank() == other.rank()) & (@size() == other.size())
 }
 
 // As much of the string as the entry has: all of a short one, or the prefix of a long one.

@@ -10,8 +10,7 @@ pub type Order = less | equal | greater
 
 // The common cases are inlined, so that a caller's loop can wait for many entries at once.
 pub inline fn compare(blocks: Blocks, a: Entry, b: Entry) -> Order {
-  if a.head() != b.head() { return unequal_order(a.head(), b.head()) }
-  if a.hint() is some(x) and b.hint() is some(y) and x != y { return unequal_order(x, y) }
+  if a.ranks_apart_from(b) { return unequal_order(a.rank(), b.rank()) }
   compare_tied(blocks, a, b)
 }
 
@@ -24,9 +23,15 @@ pub fn compare_to(blocks: Blocks, entry: Entry, string: [u8]) -> Order {
   settled_order_to(entry, string) else byte_order(blocks.string(entry), string)
 }
 
-pub fn are_equal(blocks: Blocks, a: Entry, b: Entry) -> Bool {
-  if a.hint() is some(x) and b.hint() is some(y) and x != y { return false }
+pub inline fn are_equal(blocks: Blocks, a: Entry, b: Entry) -> Bool {
+  if a.ranks_apart_from(b) { return false }
   settled_equal(a, b) else (blocks.string(a) == blocks.string(b))
+}
+
+// Fetches the middle one of three entries' strings, if it may have to be compared with either
+// other.
+pub inline fn prefetch_if_tied(blocks: Blocks, before: Entry, entry: Entry, after: Entry) {
+  if entry.looks_like(before) | entry.looks_like(after) { blocks.prefetch_rest(entry, 0) }
 }
 
 // For entries of two vectors, where having the same location means nothing.

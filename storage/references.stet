@@ -24,18 +24,19 @@ pub inline fn BlockSet.referrers(self, entries: [Entry]) -> u64 {
 
 // The positions of the entries that refer to these blocks, in order.
 pub fn BlockSet.positions_in(self, entries: [Entry]) -> List<Int> {
-  parallel
-    .filled_by(entries.size.ceil_div(batch_size), batch => {
-      var positions = List<Int>()
-      for number in batch * batch_size / 64
-          ..min((batch + 1) * batch_size, entries.size).ceil_div(64) {
-        referrers = @referrers(entries.chunk_up_to(number, 64))
-        each_position(number, referrers, position => positions.push(position))
-      }
+  batches = parallel.filled_by(entries.size.ceil_div(batch_size), batch => {
+    var positions = List<Int>()
+    end = min((batch + 1) * batch_size, entries.size)
+    for number in batch * batch_size / 64..end.ceil_div(64) {
+      for line in 0..16 { entries.prefetch((number + 2) * 64 + line * 4) }
+      referrers = @referrers(entries.chunk_up_to(number, 64))
+      each_position(number, referrers, position => positions.push(position))
+    }
 
-      positions
-    })
-    .flatten()
+    positions
+  })
+
+  batches.flatten()
 }
 
 // The spans of the long strings at these positions.

@@ -1,4 +1,4 @@
-// Finds where a string belongs among sorted entries.
+// Finds a string, or where it belongs among sorted entries.
 //
 // A binary search of a long vector waits for memory twice at most of its steps, for an entry and
 // then for its block. A tree of sampled keys takes it to a few neighboring entries in one wait.
@@ -6,6 +6,36 @@ import parallel
 import ./blocks { Blocks }
 import ./entry { Entry, word_at }
 import ./order { Probe }
+
+// The first position that has this string.
+pub fn find(blocks: Blocks, entries: [Entry], string: [u8]) -> Int? {
+  probe = Probe(blocks, string)
+  batch_size = 1 << 14
+  if find_in(blocks, entries.first_items(batch_size), probe) is some(found) { return found }
+
+  // Each round is longer than all before it, so an early match doesn't cost a whole pass.
+  var start = batch_size
+  while start < entries.size {
+    round = entries[start..].first_items(3 * start)
+    found = parallel.map(round.chunks(batch_size).list(), batch => find_in(blocks, batch, probe))
+    for number, index in found {
+      if index is some(at) { return start + number * batch_size + at }
+    }
+
+    start += round.size
+  }
+
+  none
+}
+
+fn find_in(blocks: Blocks, entries: [Entry], probe: Probe) -> Int? {
+  for index, entry in entries {
+    entries.prefetch(index + 128)
+    if probe.matches(blocks, entry) { return index }
+  }
+
+  none
+}
 
 // A shorter vector fits in a core's cache, so it gains little from a tree.
 pub const min_tree_size = 1 << 13

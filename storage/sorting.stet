@@ -59,6 +59,7 @@ fn sort_by_dealing(
   for bucket in 0..2 * tree_size {
     edit part = entries[bounds[bucket]..bounds[bucket + 1]]
     if part.size > max_bucket and redeals > 0 {
+      // allow(may-not-terminate): each call has one redeal fewer.
       sort_by_dealing(blocks, edit part, agreed_in(bucket, agreed), max_bucket, redeals - 1)
     }
   }
