@@ -1,7 +1,7 @@
 // Finds a string, or where it belongs among sorted entries.
 //
 // A binary search of a long vector waits for memory twice at most of its steps, for an entry and
-// then for its block. A tree of sampled keys takes it to a few neighboring entries in one wait.
+// then for its block. A tree of keys has few steps, and only reads a string where keys tie.
 import parallel
 import ./blocks { Blocks }
 import ./entry { Entry, word_at }
@@ -40,26 +40,28 @@ fn find_in(blocks: Blocks, entries: [Entry], probe: Probe) -> Int? {
 // A shorter vector fits in a core's cache, so it gains little from a tree.
 pub const min_tree_size = 1 << 13
 
-// The lowest nodes sample one entry in this many, which costs about 2 bytes for each string.
-const leaf_step = 8
+// With these, a tree takes about 6 bytes for each string.
+const leaf_size = 16
 const fanout = 16
 
 // Keys leave out at most this much of a common prefix, so that huge strings aren't read through.
 const max_skipped = 1024
 
-// A string's next 15 bytes, padded with zeros, and then how many it has left, up to 16. So two
+// A string's next 23 bytes, padded with zeros, and then how many it has left, up to 24. So two
 // strings with the same key are either equal, or both go on past it.
-type Key { high: u64, low: u64 }
+type Key { high: u64, middle: u64, low: u64 }
 
 inline fn Key.new(string: [u8], offset: Size) -> Key {
-  left = min(string.size - offset, 16)
-  Key { high: word_at(string, offset), low: (word_at(string, offset + 8) & ~u64(255)) | u64(left) }
+  left = min(string.size - offset, 24)
+  low = (word_at(string, offset + 16) & ~u64(255)) | u64(left)
+  Key { high: word_at(string, offset), middle: word_at(string, offset + 8), low }
 }
 
-inline fn Key.is_cut_short(self) -> Bool { (@low & 255) == 16 }
+inline fn Key.is_cut_short(self) -> Bool { (@low & 255) == 24 }
 
 inline fn Key.is_below(self, other: Key) -> Bool {
-  (@high < other.high) | ((@high == other.high) & (@low < other.low))
+  by_rest = (@middle < other.middle) | ((@middle == other.middle) & (@low < other.low))
+  (@high < other.high) | ((@high == other.high) & by_rest)
 }
 
 // The keys that divide a range of entries into equal steps. They skip the bytes that the strings at
@@ -74,22 +76,45 @@ fn Node.new(blocks: Blocks, entries: [Entry], start: Size, step: Size) -> Node {
 
   for sample in samples { blocks.prefetch_rest(sample, 0) }
 
-  first = blocks.string(samples[0]).first_items(max_skipped)
-  skipped = first.common_prefix(blocks.string(samples[fanout])).size
-  var keys = [Key { high: 0, low: 0 }; fanout - 1]
+  skipped = skipped_between(blocks, samples[0], samples[fanout])
+  var keys = [Key { high: 0, middle: 0, low: 0 }; fanout - 1]
   for k in 1..fanout { keys[k - 1] = Key(blocks.string(samples[k]), skipped) }
   Node { skipped, keys }
+}
+
+// The lowest level has a key for every entry, so its keys are only the next 4 bytes.
+type Leaf { skipped: u32, keys: [u32; leaf_size - 1] }
+
+inline fn leaf_key(string: [u8], offset: Size) -> u32 { u32(word_at(string, offset) >> 32) }
+
+fn Leaf.new(blocks: Blocks, entries: [Entry], start: Size) -> Leaf {
+  last = entries.size - 1
+  for later in entries[min(start + 2 * leaf_size, last)..].first_items(leaf_size) {
+    blocks.prefetch_rest(later, 0)
+  }
+
+  skipped = skipped_between(blocks, entries[start], entries[min(start + leaf_size, last)])
+  var keys = [u32(0); leaf_size - 1]
+  for k in 1..leaf_size {
+    keys[k - 1] = leaf_key(blocks.string(entries[min(start + k, last)]), skipped)
+  }
+
+  Leaf { skipped: u32(skipped), keys }
+}
+
+fn skipped_between(blocks: Blocks, first: Entry, last: Entry) -> Size {
+  blocks.string(first).first_items(max_skipped).common_prefix(blocks.string(last)).size
 }
 
 type Level { step: Size, nodes: List<Node> }
 
 // It's only good for as long as the entries have the same strings in the same order.
-pub type SearchTree { levels: List<Level> }
+pub type SearchTree { leaves: List<Leaf>, levels: List<Level> }
 
 pub fn SearchTree.new(blocks: Blocks, sorted: [Entry]) -> SearchTree {
   require not sorted.is_empty()
 
-  var levels = List<Level>(), step: Size = leaf_step
+  var levels = List<Level>(), step: Size = leaf_size
   while step < sorted.size {
     width = step * fanout
     nodes = parallel.filled_by(sorted.size.ceil_div(width), number => {
@@ -100,7 +125,11 @@ pub fn SearchTree.new(blocks: Blocks, sorted: [Entry]) -> SearchTree {
     step = width
   }
 
-  SearchTree { levels }
+  leaves = parallel.filled_by(sorted.size.ceil_div(leaf_size), number => {
+    Leaf(blocks, sorted, number * leaf_size)
+  })
+
+  SearchTree { leaves, levels }
 }
 
 // The number of strings that are less than this one.
@@ -132,8 +161,19 @@ pub fn SearchTree.lower_bound(self, blocks: Blocks, sorted: [Entry], string: [u8
     }
   }
 
-  start = number * leaf_step
-  start + 1 + count_before(blocks, sorted, probe, start, 1, leaf_step - 1)
+  // The leaf's entries are fetched along with it, in case its keys tie.
+  start = number * leaf_size
+  @leaves.prefetch(number)
+  for line in 0..leaf_size / 4 + 1 { sorted.prefetch(start + line * 4) }
+  leaf = @leaves[number]
+  key = leaf_key(string, leaf.skipped)
+  var below = 0, tied = 0
+  for other in leaf.keys {
+    below += Int(other < key)
+    tied += Int(other == key)
+  }
+
+  start + 1 + below + count_before(blocks, sorted, probe, start + below, 1, tied)
 }
 
 // Of the `count` entries that follow `start` at this step, how many are before the probe. All
