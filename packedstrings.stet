@@ -6,7 +6,6 @@
 pub module
 
 import hint
-import parallel
 import ./storage/blocks { Blocks, Lookahead }
 import ./storage/entry { Entry }
 import ./storage/order { Probe }
@@ -221,7 +220,14 @@ pub fn PackedStrings.select(edit self, positions: [Int]) {
   (used, repeated) = selection.used_and_repeated(positions, @size())
   @blocks.release_except(@entries, used)
   @blocks.leave_uncounted(@entries, repeated)
-  @entries = parallel.map(positions, position => @entries[position])
+
+  // `parallel.map` would hold two copies of its result, since an Entry has a claim.
+  var selected = List.filled(positions.size, Entry.short(""))
+  selected.parallel_chunks(1 << 14, (start, edit batch) => {
+    for index, position in positions[start..][..batch.size] { batch[index] = @entries[position] }
+  })
+
+  @entries = selected
 }
 
 // Keeps the strings that pass a test, in order. If `keep` fails, nothing changes.

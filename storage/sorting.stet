@@ -73,7 +73,13 @@ fn common_size(blocks: Blocks, entries: [Entry], known: Size) -> Size {
     for index, entry in batch {
       if common <= known { break }
       if batch.get(index + prefetch_distance) is some(later) { blocks.prefetch(later, 0) }
-      common = first[..common].common_prefix(blocks.string(entry)).size
+      string = blocks.string(entry)
+      is_one_word = common <= min(known + 8, string.size)
+      if is_one_word and word_at(string[..common], known) == word_at(first[..common], known) {
+        continue
+      }
+
+      common = first[..common].common_prefix(string).size
     }
 
     common
