@@ -202,12 +202,12 @@ pub fn PackedStrings.reverse(edit self) {
   @entries.reverse()
 }
 
-// Sorts the strings into byte order. Until the next change, a long vector then keeps about 2 bytes
-// for each string, which make `lower_bound` faster.
+// Sorts the strings into byte order. A long vector whose prefixes mostly tie then keeps about 6
+// bytes for each string until its next change, which make `lower_bound` faster.
 pub fn PackedStrings.sort(edit self) {
   @begin_change()
   sorting.sort(@blocks, edit @entries)
-  if @size() >= searching.min_tree_size { @memo = :sorted(SearchTree(@blocks, @entries)) }
+  if searching.is_worth_a_tree(@entries) { @memo = :sorted(SearchTree(@blocks, @entries)) }
 }
 
 // Keeps the strings at these positions, in this order. A position may be repeated or left out.
@@ -378,5 +378,8 @@ pub fn PackedStrings.repack(edit self, max_blocks: Int) -> ignorable Repacked {
 // Repacks every block that has any dead bytes.
 pub fn PackedStrings.repack_all(edit self) -> ignorable Repacked { @repack(Int.max_value()) }
 
-// Gives back the room that's held for more entries, as there is after a filter drops many.
-pub fn PackedStrings.shrink_entries(edit self) { @entries.shrink_to_fit() }
+// Gives back the room that's held for more entries, and anything that a sort kept for searches.
+pub fn PackedStrings.shrink_entries(edit self) {
+  @begin_change()
+  @entries.shrink_to_fit()
+}

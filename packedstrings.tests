@@ -143,7 +143,7 @@ test "a change after a sort is seen by the next search" {
   for number in 0..searching.min_tree_size { vector.push("the string {number.zero_pad(5)}") }
   vector.sort()
   last = vector.size() - 1
-  expect vector.lower_bound("the string 04000") == 4000
+  expect vector.memo is :sorted(_) and vector.lower_bound("the string 04000") == 4000
   match each(0..6) {
     0 => vector.insert(0, "a")
     1 => vector.remove(0)
@@ -157,6 +157,14 @@ test "a change after a sort is seen by the next search" {
 
   wanted = "the string 04000".bytes
   expect vector.lower_bound(wanted) == vector.iter().filter(string => string.less(wanted)).size
+}
+
+test "a long vector is sorted and searched without its blocks, if prefixes settle its order" {
+  var vector = PackedStrings()
+  for number in reverse 0..9000 { vector.push("{number.zero_pad(4)} is a long string") }
+  vector.blocks = Blocks(1)  // Reading a block would now panic.
+  vector.sort()
+  expect vector.lower_bound("4000") == 4000
 }
 
 test "vectors are equal by their strings, and not by where those are stored" {

@@ -156,7 +156,8 @@ pub inline fn Entry.may_have(self, size: Size, head: u32, hint: Hint) -> Bool {
 
 // Whether the two differ in nothing but their location. It's only a guess, for prefetching.
 pub inline fn Entry.looks_like(self, other: Entry) -> Bool {
-  (not @is_inline()) & (@rank() == other.rank()) & (@size() == other.size())
+  is_apart = (not @is_inline()) & (@tail() != other.tail())
+  is_apart & (@rank() == other.rank()) & (@size() == other.size())
 }
 
 // As much of the string as the entry has: all of a short one, or the prefix of a long one.

@@ -19,6 +19,8 @@ fn compare_tied(blocks: Blocks, a: Entry, b: Entry) -> Order {
   settled_order(a, b) else byte_order(blocks.string(a), blocks.string(b))
 }
 
+pub fn needs_blocks(a: Entry, b: Entry) -> Bool { settled_order(a, b) is none }
+
 pub fn compare_to(blocks: Blocks, entry: Entry, string: [u8]) -> Order {
   settled_order_to(entry, string) else byte_order(blocks.string(entry), string)
 }
@@ -66,8 +68,10 @@ pub inline fn Probe.is_after(self, blocks: Blocks, entry: Entry) -> Bool {
   compare_to(blocks, entry, @string) == :less
 }
 
-// Fetches an entry's string ahead of `is_after`, unless its prefix or its hint will do.
+// Fetches an entry's string ahead of `is_after`, if that's sure to read it. Lengths can only settle
+// a probe whose prefix is followed by nothing, 0 or 255.
 pub inline fn Probe.prefetch(self, blocks: Blocks, entry: Entry) {
+  if @string.size <= prefix_size or @string[prefix_size] is 0 | 255 { return }
   if entry.head() == @head and (entry.hint() else @hint) == @hint { blocks.prefetch_rest(entry, 0) }
 }
 

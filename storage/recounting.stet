@@ -11,7 +11,7 @@ pub fn Blocks.release_except(edit self, entries: [Entry], kept: Selection) {
   dropped = kept.complement()
 
   // A census passes over all the entries and bytes, which doesn't pay for a few.
-  is_few = dropped_count * 16 < entries.size + @live_bytes / 256
+  is_few = dropped_count * 16 < entries.size + @live_bytes / 256 + 40
   if is_few and @uncounted.is_empty() {
     dropped.each(position => @release(entries[position]))
     return

@@ -159,6 +159,7 @@ fn find_overlaps(sorted: [Reference]) -> Overlaps {
 // Copies pieces of blocks that aren't the open one, and returns where each went.
 fn Blocks.copy_pieces(edit self, pieces: [Span]) -> List<Span> {
   var fillings = List<Filling>()
+  was_open = @open
   targets = @place_pieces(pieces, edit fillings)
   for edit filling in fillings {
     filling.bytes = @contents[filling.id].take()
@@ -179,6 +180,7 @@ fn Blocks.copy_pieces(edit self, pieces: [Span]) -> List<Span> {
   })
 
   for filling in take fillings { @contents[filling.id] = filling.bytes }
+  if was_open is some(id) and @open != id { @contents[id].shrink_to_fit() }
   targets
 }
 

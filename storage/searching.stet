@@ -111,6 +111,19 @@ type Level { step: Size, nodes: List<Node> }
 // It's only good for as long as the entries have the same strings in the same order.
 pub type SearchTree { leaves: List<Leaf>, levels: List<Level> }
 
+// Whether entries leave most neighbors unsettled, by a sample. If not, a search seldom needs a
+// block, and making a tree would read blocks that the sort had no need of.
+pub fn is_worth_a_tree(sorted: [Entry]) -> Bool {
+  if sorted.size < min_tree_size { return false }
+  var unsettled = 0
+  for sample in 0..256 {
+    position = sorted.size / 256 * sample
+    unsettled += Int(order.needs_blocks(sorted[position], sorted[position + 1]))
+  }
+
+  unsettled > 128
+}
+
 pub fn SearchTree.new(blocks: Blocks, sorted: [Entry]) -> SearchTree {
   require not sorted.is_empty()
 
