@@ -45,11 +45,13 @@ pub fn Span.part(self, start: Int, end: Int) -> Span {
 pub type Entry { header: u32, payload: [u8; max_inline_size] }
   // Comparisons rely on a short string's padding being zeros.
   claim every i in 0..max_inline_size { i < @header or @payload[i] == 0 }
+  // Only a long string has a hint.
+  claim @is_inline() == (@size() <= max_inline_size)
 
 pub inline fn Entry.short(string: [u8]) -> Entry {
   require string.size <= max_inline_size
 
-  tested claim result.is_inline() and result.stored_bytes() == string and result.describes(string)
+  claim result.is_inline() and result.stored_bytes() == string and result.describes(string)
 
   var payload = [u8(0); max_inline_size]
   payload.store_be32(0, u32(word_at(string, 0) >> 32))
@@ -61,7 +63,7 @@ pub inline fn Entry.short(string: [u8]) -> Entry {
 pub inline fn Entry.long(string: [u8], span: Span) -> Entry {
   require string.size > max_inline_size, string.size == span.size, span.end() <= max_size
 
-  tested claim result.span() == span and result.describes(string)
+  claim result.span() == span and result.describes(string)
 
   Entry.located(string.load_be32(0), span, none)
 }
@@ -70,8 +72,8 @@ pub inline fn Entry.long(string: [u8], span: Span) -> Entry {
 pub inline fn Entry.hinted(string: [u8], span: Span, hint: Hint) -> Entry {
   require string.size > max_inline_size, string.size == span.size, span.end() <= max_size
 
-  tested claim result.span() == span and result.describes(string)
-  tested claim result.hint() is none or result.hint() == hint
+  claim result.span() == span and result.describes(string)
+  claim result.hint() is none or result.hint() == hint
 
   Entry.located(string.load_be32(0), span, hint)
 }
@@ -80,14 +82,14 @@ pub inline fn Entry.hinted(string: [u8], span: Span, hint: Hint) -> Entry {
 pub inline fn Entry.relocate(edit self, span: Span) {
   require not @is_inline(), @size() == span.size, span.end() <= max_size
 
-  tested claim @span() == span and @stored_bytes() == (old self).stored_bytes()
-  tested claim @hint() is none or @hint() == (old self).hint()
+  claim @span() == span and @stored_bytes() == (old self).stored_bytes()
+  claim @hint() is none or @hint() == (old self).hint()
 
   self = Entry.located(@head(), span, @hint())
 }
 
 inline fn Entry.located(head: u32, span: Span, hint: Hint?) -> Entry {
-  require span.size > max_inline_size
+  require span.size > max_inline_size, span.end() <= max_size
 
   var header = span.size, last = span.offset
   if hint is some(bits) and span.size < hinted_sizes and span.offset < hinted_offsets {

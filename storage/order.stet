@@ -16,13 +16,13 @@ pub inline fn compare(blocks: Blocks, a: Entry, b: Entry) -> Order {
 
 fn compare_tied(blocks: Blocks, a: Entry, b: Entry) -> Order {
   hint.no_inline()
-  settled_order(a, b) else byte_order(blocks.string(a), blocks.string(b))
+  settled_order(a, b) else order_by_words(blocks.string(a), blocks.string(b))
 }
 
 pub fn needs_blocks(a: Entry, b: Entry) -> Bool { settled_order(a, b) is none }
 
 pub fn compare_to(blocks: Blocks, entry: Entry, string: [u8]) -> Order {
-  settled_order_to(entry, string) else byte_order(blocks.string(entry), string)
+  settled_order_to(entry, string) else order_by_words(blocks.string(entry), string)
 }
 
 pub inline fn are_equal(blocks: Blocks, a: Entry, b: Entry) -> Bool {
@@ -124,8 +124,14 @@ fn number_order(a: u64, b: u64) -> Order {
 // This takes no branch, since either answer is as likely.
 inline fn unequal_order(a: u64, b: u64) -> Order { Order.all[2 * Int(a > b)] }
 
+fn byte_order(a: [u8], b: [u8]) -> Order {
+  if a.less(b) { :less } else if a == b { :equal } else { :greater }
+}
+
 // Most strings differ within a few words, which is too soon for a call to pay.
-inline fn byte_order(a: [u8], b: [u8]) -> Order {
+inline fn order_by_words(a: [u8], b: [u8]) -> Order {
+  tested claim same as byte_order
+
   shorter = min(a.size, b.size)
   var at: Size = if shorter > 64 { a.common_prefix(b).size } else { 0 }
   while at < shorter {

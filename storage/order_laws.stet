@@ -22,6 +22,13 @@ pub proof fn settled_order_is_byte_order(a: Entry, b: Entry, x: [u8], y: [u8]) {
   }
 }
 
+// So the shortcut in `compare` is covered too, where it doesn't rest on hints.
+pub proof fn ranks_order_prefixes(a: Entry, b: Entry) {
+  require a.head() != b.head()
+
+  claim settled_order(a, b) == unequal_order(a.rank(), b.rank())
+}
+
 pub proof fn settled_equal_is_equality(a: Entry, b: Entry, x: [u8], y: [u8]) {
   require a.describes(x), b.describes(y), agree_if_same_place(a, b, x, y)
 
