@@ -5,7 +5,6 @@
 
 pub module
 
-import hint
 import ./storage/blocks { Blocks, Lookahead }
 import ./storage/entry { Entry }
 import ./storage/order { Probe }
@@ -59,7 +58,6 @@ inline fn PackedStrings.begin_release(edit self) {
 }
 
 fn PackedStrings.drop_memo(edit self) {
-  hint.no_inline()
   :substrings_from(start) = replace(edit @memo, :nothing) else return
 
   // Counting later takes a pass over all the entries, so it's only put off if these are many.

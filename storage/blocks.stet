@@ -3,7 +3,6 @@
 // Each entry that's made here has to be released exactly once, when it leaves its vector.
 part recounting, repacking
 
-import hint
 import parallel
 import sorted/numbers
 import ./entry { Entry, Span, max_inline_size, max_size }
@@ -190,8 +189,6 @@ inline fn Blocks.store(edit self, string: [u8]) -> Span {
 }
 
 fn Blocks.new_block_for(edit self, string: [u8]) -> u32 {
-  hint.no_inline()
-
   // The landmark can only change while no entry has a hint.
   if @live_bytes == 0 { @landmark = Landmark(string) }
   id = @new_block()

@@ -2,7 +2,6 @@
 // nothing. The functions named `settled_…` aren't given the blocks, and return none in that case.
 part order_laws
 
-import hint
 import ./blocks { Blocks }
 import ./entry { Entry, Hint, prefix_size, word_at }
 
@@ -15,7 +14,6 @@ pub inline fn compare(blocks: Blocks, a: Entry, b: Entry) -> Order {
 }
 
 fn compare_tied(blocks: Blocks, a: Entry, b: Entry) -> Order {
-  hint.no_inline()
   settled_order(a, b) else order_by_words(blocks.string(a), blocks.string(b))
 }
 

@@ -120,7 +120,6 @@ fn Blocks.list_uncounted(edit self) {
 // Counts the shared bytes in the blocks that were left uncounted, which has to be done before an
 // entry is released by itself. `entries` has to be all that refer to these blocks.
 pub fn Blocks.count_shares(edit self, entries: [Entry]) {
-  hint.no_inline()
   ids = @uncounted.take()
   for wave in ids.chunks(@wave_size()) {
     positions = BlockSet(@slots.size, wave).positions_in(entries)
