@@ -1,6 +1,6 @@
 # packedstrings
 
-A Stet package: a vector of many strings, each held in an entry of 16 bytes. A string of up to 12 bytes lives in its entry. A longer one lives in a shared block, and its entry has its length, its first 4 bytes and its location. Reordering, filtering and taking substrings copy nothing into a block, and a comparison reads one only when the entries can't settle it. The vector counts the dead bytes in each block, frees a block when its last string goes, and repacks the most wasteful blocks when you ask.
+A Stet package: a vector of many strings, each held in an entry of 16 bytes. A string of up to 12 bytes lives in its entry. A longer one lives in a shared block, and its entry has its length, its first 4 bytes and its location. Spare bits usually hold a hint too, which orders strings that all begin alike, as web addresses do. Reordering, filtering and taking substrings copy nothing into a block, and a comparison reads one only when the entries can't settle it. The vector counts the dead bytes in each block, frees a block when its last string goes, and repacks the most wasteful blocks when you ask.
 
 Add it with `stet add DIR local/packedstrings`, where DIR is this folder.
 
@@ -42,39 +42,48 @@ packedstrings.stet documents them.
 - Strings are bytes. Pass text or bytes in, and call `utf8()` or `utf8_lossy()` on what you read. A substring's offsets count bytes.
 - A string can have up to 2³² − 1 bytes, and a longer one fails with `TooLong`. Up to 2³² entries can share one byte.
 - A position or a range that's out of bounds panics, as with a List. `get` returns none instead.
-- A repack passes over all the entries, so ask for many blocks at a time.
-- Where entries share bytes, keeping dead bytes exact takes up to two 8-byte counts for each shared range in each 4 KiB of a block.
-- `sort` needs room for a second copy of the entries, and a few times that if most strings have the same prefix.
+- `sort`, `find`, `select`, the filters and repacking use several cores on a long vector, with the same results as on one. `retain` calls your test in order, on your thread.
+- A repack passes over all the entries, so ask for many blocks at a time, or make your calls in a row, which then share their passes.
+- Where entries share bytes, removing them one at a time takes up to two 8-byte counts for each shared range in each 4 KiB of a block. Bulk changes put off making those, so the first `set`, `set_substring`, `remove`, `narrow` or `truncate` after one may take a few passes over the entries. Live and dead bytes are exact throughout.
+- `sort` needs room for a second copy of the entries, and up to about as much again for ties. If most prefixes tie, a long vector then keeps about 6 bytes a string to speed up `lower_bound`, until you change a string or its position, or call `shrink_entries`.
 
 ## Speed
 
-Ten million made-up names of about 17 bytes, on one core. Build the benchmark with `stet build bench/main.stet -o tmp/bench`, and run `tmp/bench packed` and `tmp/bench plain`.
+Ten million made-up names of about 16 bytes, and then as many web addresses of about 45, on four cores. Run it with `stet build bench/main.stet -o tmp/bench && tmp/bench`.
 
-| Median of three runs | PackedStrings | `List<Text>` |
+| Median of three runs | Names | Addresses |
 |-|-:|-:|
-| Memory once loaded | 335 MB | 504 MB |
-| Peak memory, while sorting | 512 MB | 812 MB |
-| Find a name, 10 times | 240 ms | 430 ms |
-| Overwrite a tenth | 280 ms | 450 ms |
-| Narrow each | 250 ms | 390 ms |
-| Sort | 1190 ms | 2470 ms |
-| Filter out half | 110 ms | 210 ms |
-| Repack everything | 230 ms | |
-| Push a substring of each | 190 ms | 340 ms |
-| Read each | 40 ms | 140 ms |
+| Push each | 380 ms | 440 ms |
+| Search from end to end, 10 times | 70 ms | 80 ms |
+| Overwrite a million | 130 ms | 140 ms |
+| Compare ten million random pairs | 620 ms | 690 ms |
+| Sort | 390 ms | 480 ms |
+| Look up a million | 870 ms | 1010 ms |
+| Drop the repeats | 400 ms | 330 ms |
+| Repack 8 blocks, 50 times | 40 ms | 70 ms |
+| Repack everything | 100 ms | 250 ms |
+| Push a substring of each | 80 ms | 160 ms |
+| Drop the originals | 80 ms | 200 ms |
+| Narrow each | 120 ms | 180 ms |
+| Select at random, with repeats | 50 ms | 90 ms |
+| Repack everything again | 150 ms | 480 ms |
+| Read each | 120 ms | 410 ms |
+| **All of it** | 3600 ms | 5040 ms |
+| Memory once loaded | 321 MB | 668 MB |
+| Peak memory | 534 MB | 1003 MB |
 
 ## What's proved, and what's tested
 
 **Proved,** for the calls that return:
 - An entry that's made for a string has its length and either all of its bytes, or its prefix and the location it was given. Moving an entry keeps its length and prefix.
-- Whenever entries settle an order, an equality of two positions or a `starts_with` without a block, the answer is the one that the whole strings would give. That assumes that each entry still matches the bytes in its block, which is only tested.
+- Whenever entries' lengths, stored bytes and locations settle an order, an equality of two positions or a `starts_with`, the answer is the one that the whole strings would give. That assumes that each entry still matches the bytes in its block, which is only tested. What hints settle is only tested too, as are the shortcuts that `sort`, `find` and `lower_bound` take.
 
 **Tested** against a plain list of strings, through generated sequences of changes:
 - Every string reads back byte for byte, after any change or repacking.
-- Comparing and sorting agree with byte order.
+- Comparing, sorting and searching agree with byte order.
 - Each block's live and dead bytes match a count from scratch, and a block stays exactly as long as an entry refers to it.
 - Repacking takes the blocks with the most dead bytes, gives all of those back, and keeps shared bytes shared.
 
-That a comparison reads no block needlessly is **tested** too, by taking the blocks away wherever the prefixes and lengths leave only one possible answer. test/ has a run on ten million strings, and slow/ one on the largest string.
+That a comparison reads no block needlessly is **tested** too, by taking the blocks away wherever the prefixes and lengths leave only one possible answer. test/ has a run on ten million strings, and one that compares long vectors with a plain list on several threads. slow/ has one on the largest string.
 
 Positions, ranges, and the package's own indexes and sums are **checked at run time**.
