@@ -38,6 +38,10 @@ pub type PackedStrings {
   memo: Memo = :nothing,
   last_cut: Size = 0,  // The position that a substring was last taken from.
 }
+  // No change keeps what a sort or a repack cached.
+  claim every pub method except [sort, repack, repack_all] {
+    @memo is :nothing | :substrings_from(_) or (fails and identical(self, old self))
+  }
 
 // What the last change left for later calls. It only holds until the next change.
 type Memo =
@@ -203,6 +207,8 @@ pub fn PackedStrings.reverse(edit self) {
 // Sorts the strings into byte order. A long vector whose prefixes mostly tie then keeps about 6
 // bytes for each string until its next change, which make `lower_bound` faster.
 pub fn PackedStrings.sort(edit self) {
+  claim @memo is :nothing or @memo == :sorted(SearchTree(@blocks, @entries))
+
   @begin_change()
   sorting.sort(@blocks, edit @entries)
   if searching.is_worth_a_tree(@entries) { @memo = :sorted(SearchTree(@blocks, @entries)) }

@@ -159,6 +159,14 @@ test "a change after a sort is seen by the next search" {
   expect vector.lower_bound(wanted) == vector.iter().filter(string => string.less(wanted)).size
 }
 
+test "a search sees strings that were overwritten with substrings after a sort" {
+  var vector = PackedStrings()
+  for number in 0..8192 { vector.push("the string {number.zero_pad(5)}") }
+  vector.sort()
+  for position in 1..5000 { vector.set_substring(position, 0, 0, vector.size_at(0)) }
+  expect vector.lower_bound("the string 04000") == 5000
+}
+
 test "a long vector is sorted and searched without its blocks, if prefixes settle its order" {
   var vector = PackedStrings()
   for number in reverse 0..9000 { vector.push("{number.zero_pad(4)} is a long string") }
@@ -265,6 +273,7 @@ type Step =
   | set(u8, Sample)
   | remove(u8)
   | truncate(u8)
+  | shrink_entries
   | swap(u8, u8)
   | reverse
   | sort
@@ -316,9 +325,9 @@ fn take_step(edit vector: PackedStrings, edit model: Model, step: Step) {
     }
     :truncate(kept) => {
       vector.truncate(kept)
-      vector.shrink_entries()
       model.strings.truncate(kept)
     }
+    :shrink_entries => vector.shrink_entries()
     :swap(a, b) => if count > 0 {
       vector.swap(a % count, b % count)
       model.strings.swap(a % count, b % count)
@@ -421,7 +430,7 @@ fn random_step(edit rng: Rng) -> Step {
   sample = Sample { size: 8 + rng.below(38), odd_at: rng.below(46), odd_byte }
   cut = Cut { front: rng.below(9), back: rng.below(9) }
   (a, b) = (u8(rng.below(256)), u8(rng.below(256)))
-  match rng.below(31) {
+  match rng.below(32) {
     0..=3 => :push_bytes(rng.bytes(a % 90))
     4..=5 => :push(sample)
     6 => :insert(a, sample)
@@ -436,6 +445,7 @@ fn random_step(edit rng: Rng) -> Step {
     19..=22 => :push_substring(a, cut)
     23..=25 => :set_substring(a, b, cut)
     26 => :sort
+    27 => :shrink_entries
     else => :repack(a % 6)
   }
 }
@@ -450,4 +460,80 @@ test "they still agree after a long, busy run" (block_size: SmallBlock, seed: u3
   expect_byte_order(vector, model)
   vector.truncate(0)
   expect vector.block_usage().is_empty() and vector.dead_bytes() == 0
+}
+
+// What a call leaves for later ones
+
+// Makes the calls that leave each kind of memo, or put off counting shared bytes.
+table steps_that_leave(leftover: Leftover) -> List<Step> {
+  :search_tree     => [:sort]
+  :lookahead       => [:repack(1), :repack(1)]
+  :few_substrings  => List.filled_by(3, at => Step.push_substring(u8(at), trim))
+  :many_substrings => List.filled_by(40, at => Step.push_substring(u8(at), trim))
+  :repeats         => [:select(List.filled_by(60, at => u8(at / 2)))]
+}
+
+type Leftover = search_tree | lookahead | few_substrings | many_substrings | repeats
+
+const trim = Cut { front: 1, back: 1 }
+const long_sample = Sample { size: 20, odd_at: 7, odd_byte: :letter }
+
+// Where a call goes another way when it drops many strings, both are here.
+const every_change: List<Step> = [
+  :push(long_sample),
+  :insert(2, long_sample),
+  :set(2, long_sample),
+  :remove(2),
+  :truncate(20),
+  :truncate(52),
+  :shrink_entries,
+  :swap(2, 40),
+  :reverse,
+  :sort,
+  :select([40, 2, 2, 30, 20, 10]),
+  :drop_those_with(:letter),
+  :drop_those_with(:high),
+  :narrow(2, Cut { front: 9, back: 0 }),
+  :narrow(2, trim),
+  :push_substring(2, trim),
+  :set_substring(2, 40, trim),
+  :repack(1),
+  :repack(9),
+]
+
+test "no change is misled by what an earlier call left, or leaves that to mislead a later one" {
+  var vector = PackedStrings(block_size: 100), model = Model {}
+  for number in 0..60 {
+    kind: u8 = if number % 10 == 0 { 0 } else if number == 7 { 'b' } else { 254 + u8(number % 2) }
+    take_step(edit vector, edit model, :push_bytes(concat([
+      "the long string {number + 100}",
+      [kind],
+    ])))
+  }
+
+  take_step(edit vector, edit model, :drop_those_with(:zero))
+  leftover = each(Leftover.all)
+  for step in steps_that_leave(leftover) { take_step(edit vector, edit model, step) }
+
+  // A vector this short wouldn't keep a tree by itself.
+  if leftover is :search_tree {
+    vector.memo = :sorted(SearchTree(vector.blocks, vector.entries))
+  }
+
+  for step in [each(every_change)] + steps_that_leave(leftover) + [:remove(0), :repack(9)] {
+    take_step(edit vector, edit model, step)
+    expect_agreement(vector, model)
+    if vector.memo is :sorted(tree) { expect tree == SearchTree(vector.blocks, vector.entries) }
+  }
+}
+
+test "strings read back after a reversal in the middle of a run of repacks" {
+  var vector = PackedStrings(block_size: 200)
+  for number in 0..500 { vector.push("the long string {number.zero_pad(4)}") }
+  vector.retain_by_mask(List.filled_by(500, position => position % 10 != 0))
+  before = vector.texts()
+  for _ in 0..2 { vector.repack(1) }
+  vector.reverse()
+  for _ in 0..2 { vector.repack(1) }
+  expect vector.texts() == before.reversed()
 }
