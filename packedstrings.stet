@@ -343,9 +343,12 @@ pub PackedStrings is Equal {
   fn equals(self, other: PackedStrings) -> Bool {
     if @size() != other.size() { return false }
     for position, ours in @entries {
-      if not order.are_equal_across(@blocks, ours, other.blocks, other.entries[position]) {
-        return false
-      }
+      if order.differ_across(ours, other.entries[position]) { return false }
+    }
+
+    // Only now that no pair of entries has settled it are the blocks read.
+    for position, ours in @entries {
+      if not ours.is_inline() and @at(position) != other.at(position) { return false }
     }
 
     true

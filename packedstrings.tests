@@ -183,6 +183,30 @@ test "vectors are equal by their strings, and not by where those are stored" {
   expect names == PackedStrings.of(["Margaret Hamilton"], block_size: 1)
 }
 
+test "no comparison reads a block where lengths or prefixes settle it" {
+  var names = PackedStrings.of(["Barbara Liskov", "Barbara Liskov, PhD", "Martha Pollack"])
+  names.blocks = Blocks(1)  // Reading a block would now panic.
+  expect names.compare(0, 2) == :less and not names.are_equal(0, each(1, 2))
+  expect names.compare_to(2, "Barbara Liskov") == :greater
+  expect not names.is_equal_to(0, "Barbara Liskov.") and not names.is_equal_to(0, "Martha Pollack")
+  expect names.starts_with(0, "Barb") and not names.starts_with(0, "Barbara Liskov.")
+  expect names.find("Barbara Liskov.") is none and names.find("Frances Allen.") is none
+}
+
+test "vectors that differ in a length or a prefix are told apart without their blocks" {
+  var names = PackedStrings.of(["Ada", "Barbara Liskov"])
+  var others = PackedStrings.of(["Ada", each("Barbara Liskov, PhD", "Barbara", "Martha Pollack")])
+  (names.blocks, others.blocks) = (Blocks(1), Blocks(1))
+  expect names != others and others != names
+}
+
+test "a later entry settles that vectors differ, without reading the strings before it" {
+  var names = PackedStrings.of(["Barbara Liskov", "Alan Kay"])
+  others = PackedStrings.of(["Barbara Liskov", each("Alan", "Adam Kay", "Alan Cox")])
+  names.blocks = Blocks(1)
+  expect names != others
+}
+
 // Repacking
 
 test "repacking takes the blocks with the most dead bytes, and leaves full ones alone" {

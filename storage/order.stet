@@ -34,9 +34,10 @@ pub inline fn prefetch_if_tied(blocks: Blocks, before: Entry, entry: Entry, afte
   if entry.looks_like(before) | entry.looks_like(after) { blocks.prefetch_rest(entry, 0) }
 }
 
-// For entries of two vectors, where having the same location means nothing.
-pub fn are_equal_across(a_blocks: Blocks, a: Entry, b_blocks: Blocks, b: Entry) -> Bool {
-  a.size() == b.size() and a.head() == b.head() and a_blocks.string(a) == b_blocks.string(b)
+// Whether entries of two vectors must have different strings. Locations and hints mean nothing
+// here.
+pub inline fn differ_across(a: Entry, b: Entry) -> Bool {
+  (a.size() != b.size()) | (a.head() != b.head()) | (a.is_inline() & (a.tail() != b.tail()))
 }
 
 pub fn is_equal_to(blocks: Blocks, entry: Entry, string: [u8]) -> Bool {

@@ -29,3 +29,15 @@ test "strings that agree for longer than a key skips are still found" {
   tree = SearchTree(blocks, entries)
   for position, string in strings { expect tree.lower_bound(blocks, entries, string) == position }
 }
+
+test "a string is found on either side of where each batch and round ends, and first" {
+  var blocks = Blocks(4096)
+  entries = List.filled_by(70_000, number => blocks.add("the string {number % 69_000}"))
+  for edge in 0..69_000 by 1 << 14 {
+    for position in max(edge - 2, 0)..edge + 3 {
+      expect find(blocks, entries, "the string {position}") == position
+      expect find(blocks, entries[..position + 1], "the string {position}") == position
+      expect find(blocks, entries[..position], "the string {position}") is none
+    }
+  }
+}
