@@ -1,8 +1,8 @@
 // Takes long vectors through random runs of changes, beside a plain list. They're long enough for
 // the code that only runs at scale, and a built program runs that on several threads.
-import packedstrings { PackedStrings }
+import packedstrings { Order, PackedStrings }
 import random { Rng }
-import /bench/samples { Kind, Source }
+import /bench/samples { Source }
 
 const count = 90_000
 
@@ -19,17 +19,47 @@ fn Range.of_text(self, text: [u8]) -> [u8] {
   text[@start..@end]
 }
 
+// Where a trial's strings come from.
+type Supply =
+  | realistic(Source)
+  | branches(List<u8>)  // Each is a front part of this stem and then a few bytes, so ties are deep.
+  | endings(List<u8>)   // Each is all of this stem and then a few bytes, so many are equal.
+  | noise
+
+// These look like padding, or would be put out of order by a signed comparison.
+const awkward_bytes = [u8(0), 0, 1, 127, 128, 255]
+
+fn awkward_string(size: Int, edit rng: Rng) -> List<u8> {
+  List.filled_by(size, _ => awkward_bytes[rng.below(awkward_bytes.size)])
+}
+
+fn Supply.next(edit self, edit rng: Rng) -> List<u8> {
+  match edit self {
+    :realistic(source) => {
+      var text = ""
+      source.add_next(edit text)
+      text.into_bytes()
+    }
+    :branches(stem) =>
+      stem[..rng.below(stem.size + 1)].list() + awkward_string(rng.below(8), edit rng)
+    :endings(stem) => stem + awkward_string(rng.below(7), edit rng)
+
+    // A few are too long to have a hint, or for one page of counts.
+    :noise => rng.bytes(rng.below(if rng.below(1000) == 0 { 5000 } else { 30 }))
+  }
+}
+
 type Trial {
   vector: PackedStrings,
-  source: Source,
+  supply: Supply,
   rng: Rng,
-  text: Text = "",
+  text: List<u8> = [],
   ranges: List<Range> = [],
 }
 
 fn Trial.new_string(edit self) -> Range {
   start = @text.size
-  @source.add_next(edit @text)
+  @text.extend(@supply.next(edit @rng))
   Range { start, end: @text.size }
 }
 
@@ -65,6 +95,12 @@ fn Trial.apply(edit self, change: Change, rarity: Int) {
       @vector.sort()
       @ranges.sort_with((a, b) => a.of_text(@text).less(b.of_text(@text)))
       @check_searches()
+
+      // Half of the time, the searches are made again without the sort's tree.
+      if @rng.chance(0.5) {
+        @vector.shrink_entries()
+        @check_searches()
+      }
     }
     :filter => {
       keeps_most = @rng.chance(0.7)
@@ -123,11 +159,36 @@ fn Trial.check_searches(edit self) {
     wanted = range.of_text(@text)
     before = @ranges.partition_point(other => other.of_text(@text).less(wanted))
     ensure(@vector.lower_bound(wanted) == before, "lower_bound agrees")
-    if round < 20 {
-      found = @ranges.find_where(other => other.of_text(@text) == wanted)
-      ensure(@vector.find(wanted) == found, "find agrees")
-    }
+    if round < 20 { @check_find(wanted) }
   }
+}
+
+fn Trial.check_find(self, wanted: [u8]) {
+  found = @ranges.find_where(other => other.of_text(@text) == wanted)
+  ensure(@vector.find(wanted) == found, "find agrees")
+}
+
+fn Trial.check_pair(self, a: Int, b: Int) {
+  (x, y) = (@ranges[a].of_text(@text), @ranges[b].of_text(@text))
+  order: Order = if x.less(y) { :less } else if x == y { :equal } else { :greater }
+  ensure(@vector.compare(a, b) == order, "compare agrees")
+  ensure(@vector.compare_to(a, y) == order, "compare_to agrees")
+  ensure(@vector.are_equal(a, b) == (x == y), "are_equal agrees")
+  ensure(@vector.is_equal_to(a, y) == (x == y), "is_equal_to agrees")
+  ensure(@vector.starts_with(a, y) == x.starts_with(y), "starts_with agrees")
+}
+
+// Neighbors in a sorted vector tie for longest, and other pairs are more often settled by hints.
+fn Trial.check_comparisons(edit self) {
+  if @ranges.is_empty() { return }
+  for _ in 0..2000 {
+    (a, b) = (@rng.below(@ranges.size), @rng.below(@ranges.size))
+    @check_pair(a, b)
+    @check_pair(a, max(a - 1, 0))
+  }
+
+  position = @rng.below(@ranges.size)
+  @check_find(@ranges[position].of_text(@text))
 }
 
 fn Trial.check(self) {
@@ -147,29 +208,40 @@ fn Trial.check(self) {
   usage = @vector.block_usage()
   ensure(@vector.live_bytes() == is_live.count(live => live), "live bytes are exact")
   ensure(@vector.live_bytes() == usage.sum(block => Int(block.live_bytes)), "they're all in blocks")
+  ensure(@vector.dead_bytes() == usage.sum(block => Int(block.dead_bytes)), "dead bytes add up")
   ensure(usage.all(block => block.live_bytes > 0), "no unused block is kept")
 }
 
+fn Trial.run(edit self, steps: Int) {
+  for step in 0..steps {
+    change = if step % 5 == 0 { Change.fill } else { Change.all[@rng.below(Change.all.size)] }
+    rarity = [2, 2, 10, 300][@rng.below(4)]
+    @apply(change, rarity)
+    @check()
+    @check_comparisons()
+  }
+}
+
 fn main() {
-  for kind in Kind.all {
+  var rng = random.new(0)
+  plans: List<(Supply, Int)> = [
+    (:realistic(Source(:names)), 100),
+    (:realistic(Source(:addresses)), 100),
+    (:branches(awkward_string(80, edit rng)), 30),
+    (:endings(awkward_string(9, edit rng)), 30),
+    (:endings(awkward_string(58, edit rng)), 30),
+    (:noise, 30),
+  ]
+
+  for number, (supply, steps) in plans {
     for seed, block_size in [30, 1000, 65_536, 4_000_000] {
       var trial = Trial {
         vector: PackedStrings(block_size),
-        source: Source(kind),
-        rng: random.new(seed * 2 + Int(kind)),
+        supply,
+        rng: random.new(seed * 2 + number),
       }
 
-      for step in 0..100 {
-        change = if step % 5 == 0 {
-          Change.fill
-        } else {
-          Change.all[trial.rng.below(Change.all.size)]
-        }
-
-        rarity = [2, 2, 10, 300][trial.rng.below(4)]
-        trial.apply(change, rarity)
-        trial.check()
-      }
+      trial.run(steps)
     }
   }
 }
