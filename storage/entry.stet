@@ -8,6 +8,7 @@
 // A long string whose size and offset are small has room for a hint (landmark.stet). The top bits
 // of its first and last words are then both set. They can't be otherwise, since a size and an
 // offset add up to at most max_size.
+part proofs/entry
 
 pub const max_inline_size = 12
 pub const prefix_size = 4
@@ -21,10 +22,36 @@ pub type Hint = u32 where it < hinted_flag
 
 // A string's 8 bytes from `offset` on, padded with zeros, as a number that sorts as they do.
 pub inline fn word_at(string: [u8], offset: Size) -> u64 {
+  claim result == padded_word(string, offset) by { cases min(max(string.size - offset, 0), 8) }
+
   if offset >= string.size { return 0 }
   if string.size < 8 { return string[offset..].load_le64_padded().swap_bytes() }
   start = min(offset, string.size - 8)
   string.load_be64(start) <<% (8 * (offset - start))
+}
+
+pub spec fn padded_byte(string: [u8], at: Int) -> u8 {
+  if 0 <= at < string.size { string[at] } else { 0 }
+}
+
+pub spec fn padded_half(string: [u8], at: Int) -> Int {
+  0x100_0000 * Int(padded_byte(string, at))
+    + 0x1_0000 * Int(padded_byte(string, at + 1))
+    + 0x100 * Int(padded_byte(string, at + 2))
+    + Int(padded_byte(string, at + 3))
+}
+
+pub spec fn padded_word(string: [u8], at: Int) -> Int {
+  opaque
+
+  claim 0 <= result < 1 << 64
+
+  0x1_0000_0000 * padded_half(string, at) + padded_half(string, at + 4)
+}
+
+// Whether two strings have the same first `count` bytes, if they're padded with zeros.
+pub spec fn agree_for(x: [u8], y: [u8], count: Int) -> Bool {
+  every i in 0..count { padded_byte(x, i) == padded_byte(y, i) }
 }
 
 // Where a long string's bytes are. They include its prefix, so that it can be lent as one slice.

@@ -1,9 +1,9 @@
 // Comparisons. Each asks what the entries settle by themselves, and reads a block only if that's
 // nothing. The functions named `settled_…` aren't given the blocks, and return none in that case.
-part order_laws
+part proofs/order
 
 import ./blocks { Blocks }
-import ./entry { Entry, Hint, prefix_size, word_at }
+import ./entry { Entry, Hint, agree_for, next_word_decides, prefix_size, sizes_decide, word_at }
 
 pub type Order = less | equal | greater
 
@@ -129,15 +129,20 @@ fn byte_order(a: [u8], b: [u8]) -> Order {
 
 // Most strings differ within a few words, which is too soon for a call to pay.
 inline fn order_by_words(a: [u8], b: [u8]) -> Order {
-  tested claim same as byte_order
+  claim same as byte_order
 
   shorter = min(a.size, b.size)
   var at: Size = if shorter > 64 { a.common_prefix(b).size } else { 0 }
   while at < shorter {
+    invariant agree_for(a, b, at)
+
+    proof next_word_decides(a, b, at)
+    proof next_word_decides(b, a, at)
     (x, y) = (word_at(a, at), word_at(b, at))
     if x != y { return unequal_order(x, y) }
     at += 8
   }
 
+  proof sizes_decide(a, b, at)
   number_order(u64(a.size), u64(b.size))
 }
