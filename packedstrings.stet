@@ -6,8 +6,8 @@
 pub module
 
 import ./storage/blocks { Blocks, Lookahead }
-import ./storage/entry { Entry }
-import ./storage/order { Probe }
+import ./storage/entry { Entry, padded_half }
+import ./storage/order { true_order }
 import ./storage/searching { SearchTree }
 import ./storage/selection { Selection }
 import ./storage/sorting
@@ -42,6 +42,14 @@ pub type PackedStrings {
   claim every pub method except [sort, repack, repack_all] {
     @memo is :nothing | :substrings_from(_) or (fails and identical(self, old self))
   }
+
+// All the strings in order, as claims speak of them. `at` is proved to return these.
+pub spec fn PackedStrings.strings(self) -> [[u8]] { @blocks.strings_of(@entries) }
+
+// Each entry matches the bytes in its block.
+pub spec fn PackedStrings.is_sound(self) -> Bool {
+  every stored in @entries { @blocks.holds(stored) }
+}
 
 // What the last change left for later calls. It only holds until the next change.
 type Memo =
@@ -94,17 +102,24 @@ pub fn PackedStrings.is_empty(self) -> Bool { @entries.is_empty() }
 pub inline fn PackedStrings.at(self, position: Int) -> [u8] {
   require 0 <= position < @size()
 
+  claim result == @strings()[position]
+
   @blocks.string(@entries[position])
 }
 
 // Like `at`, but returns none if there's no such position.
 pub fn PackedStrings.get(self, position: Int) -> [u8]? {
+  claim (result is not none) == (0 <= position < @size())
+  claim if result is some(found) { found == @strings()[position] }
+
   if 0 <= position < @size() { @at(position) } else { none }
 }
 
 // A string's length in bytes, which its entry has.
 pub fn PackedStrings.size_at(self, position: Int) -> Size {
   require 0 <= position < @size()
+
+  claim if @is_sound() { result == @strings()[position].size }
 
   @entries[position].size()
 }
@@ -291,8 +306,17 @@ pub fn PackedStrings.set_substring(edit self, position: Int, source: Int, start:
 //
 // The order is that of unsigned bytes, with a string before any longer one that begins with it.
 
+spec fn prefixes_tie(x: [u8], y: [u8]) -> Bool { padded_half(x, 0) == padded_half(y, 0) }
+
+spec fn look_alike(x: [u8], y: [u8]) -> Bool { x.size == y.size and prefixes_tie(x, y) }
+
 pub inline fn PackedStrings.compare(self, a: Int, b: Int) -> Order {
   require 0 <= a < @size(), 0 <= b < @size()
+
+  claim if @is_sound() { result == true_order(@strings()[a], @strings()[b]) }
+  claim before Blocks.bytes {
+    if @is_sound() { prefixes_tie(@strings()[a], @strings()[b]) }
+  }
 
   order.compare(@blocks, @entries[a], @entries[b])
 }
@@ -300,12 +324,22 @@ pub inline fn PackedStrings.compare(self, a: Int, b: Int) -> Order {
 pub fn PackedStrings.compare_to(self, position: Int, string: [u8]) -> Order {
   require 0 <= position < @size()
 
+  claim if @is_sound() { result == true_order(@strings()[position], string) }
+  claim before Blocks.bytes {
+    if @is_sound() { prefixes_tie(@strings()[position], string) }
+  }
+
   order.compare_to(@blocks, @entries[position], string)
 }
 
 // Unlike `compare`, this never reads a block for strings of different lengths.
 pub inline fn PackedStrings.are_equal(self, a: Int, b: Int) -> Bool {
   require 0 <= a < @size(), 0 <= b < @size()
+
+  claim if @is_sound() { result == (@strings()[a] == @strings()[b]) }
+  claim before Blocks.bytes {
+    if @is_sound() { look_alike(@strings()[a], @strings()[b]) }
+  }
 
   // Neighbors are nearly always compared in a pass that looks for repeats.
   if (a - b).abs() == 1
@@ -320,11 +354,23 @@ pub inline fn PackedStrings.are_equal(self, a: Int, b: Int) -> Bool {
 pub fn PackedStrings.is_equal_to(self, position: Int, string: [u8]) -> Bool {
   require 0 <= position < @size()
 
+  claim if @is_sound() { result == (@strings()[position] == string) }
+  claim before Blocks.bytes {
+    if @is_sound() { look_alike(@strings()[position], string) }
+  }
+
   order.is_equal_to(@blocks, @entries[position], string)
 }
 
 pub fn PackedStrings.starts_with(self, position: Int, prefix: [u8]) -> Bool {
   require 0 <= position < @size()
+
+  claim if @is_sound() { result == @strings()[position].starts_with(prefix) }
+  claim before Blocks.bytes {
+    if @is_sound() {
+      prefixes_tie(@strings()[position], prefix) and 4 < prefix.size <= @strings()[position].size
+    }
+  }
 
   order.starts_with(@blocks, @entries[position], prefix)
 }
@@ -341,8 +387,39 @@ pub fn PackedStrings.lower_bound(self, string: [u8]) -> Int {
 // Two vectors are equal if they have the same strings in the same order, however those are stored.
 pub PackedStrings is Equal {
   fn equals(self, other: PackedStrings) -> Bool {
+    spec are_sound = @is_sound() and other.is_sound()
+
+    claim if are_sound {
+      result
+        == (@size() == other.size()
+          and every i in 0..@size() { @strings()[i] == other.strings()[i] })
+    }
+
+    claim before Blocks.bytes {
+      if are_sound {
+        @size() == other.size()
+          and every i in 0..@size() { look_alike(@strings()[i], other.strings()[i]) }
+      }
+    }
+
     if @size() != other.size() { return false }
     for position, ours in @entries {
+      invariant if are_sound {
+        every i in 0..position {
+          look_alike(@strings()[i], other.strings()[i])
+            and (if @entries[i].is_inline() { @strings()[i] == other.strings()[i] })
+        }
+      }
+
+      proof if are_sound {
+        order.differ_across_is_right(
+          ours,
+          other.entries[position],
+          @strings()[position],
+          other.strings()[position],
+        )
+      }
+
       if order.differ_across(ours, other.entries[position]) { return false }
     }
 

@@ -40,6 +40,27 @@ pub type Blocks {
 
 pub fn Blocks.new(block_size: BlockSize) -> Blocks { Blocks { block_size } }
 
+spec fn Blocks.has(self, span: Span) -> Bool {
+  span.block < @contents.size and span.end() <= @contents[span.block].size
+}
+
+// The string that an entry stands for.
+pub spec fn Blocks.string_of(self, entry: Entry) -> [u8] {
+  span = entry.span() else return entry.stored_bytes()
+  if @has(span) { @contents[span.block][span.offset..span.end()] } else { [] }
+}
+
+pub spec fn Blocks.strings_of(self, entries: [Entry]) -> [[u8]] {
+  entries.map(entry => @string_of(entry))
+}
+
+// The entry's bytes are still there, and its size, its prefix and any hint are true of them.
+pub spec fn Blocks.holds(self, entry: Entry) -> Bool {
+  (if entry.span() is some(span) { @has(span) })
+    and entry.describes(@string_of(entry))
+    and (if entry.hint() is some(hint) { @landmark.gives(@string_of(entry), hint) })
+}
+
 // All reading of a block's bytes goes through here.
 pub fn Blocks.bytes(self, span: Span) -> [u8] {
   from self
@@ -48,6 +69,8 @@ pub fn Blocks.bytes(self, span: Span) -> [u8] {
 }
 
 pub inline fn Blocks.string(self, entry: Entry) -> [u8] {
+  claim result == @string_of(entry)
+
   if entry.span() is some(span) { @bytes(span) } else { entry.stored_bytes() }
 }
 

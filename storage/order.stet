@@ -3,12 +3,26 @@
 part proofs/order
 
 import ./blocks { Blocks }
-import ./entry { Entry, Hint, agree_for, next_word_decides, prefix_size, sizes_decide, word_at }
+import ./entry {
+  Entry, Hint, agree_for, next_word_decides, padded_half, prefix_size, sizes_decide, word_at,
+}
+import ./landmark { Landmark, lower_hint_is_less }
 
 pub type Order = less | equal | greater
 
+// Ordinary byte order, which every comparison is proved to give.
+pub spec fn true_order(x: [u8], y: [u8]) -> Order {
+  if x == y { :equal } else if x.less(y) { :less } else { :greater }
+}
+
 // The common cases are inlined, so that a caller's loop can wait for many entries at once.
 pub inline fn compare(blocks: Blocks, a: Entry, b: Entry) -> Order {
+  claim if blocks.holds(a) and blocks.holds(b) {
+    result == true_order(blocks.string_of(a), blocks.string_of(b))
+  } by {
+    entries_tell_the_truth(blocks, a, b)
+  }
+
   if a.ranks_apart_from(b) { return unequal_order(a.rank(), b.rank()) }
   compare_tied(blocks, a, b)
 }
@@ -20,10 +34,20 @@ fn compare_tied(blocks: Blocks, a: Entry, b: Entry) -> Order {
 pub fn needs_blocks(a: Entry, b: Entry) -> Bool { settled_order(a, b) is none }
 
 pub fn compare_to(blocks: Blocks, entry: Entry, string: [u8]) -> Order {
+  claim if blocks.holds(entry) { result == true_order(blocks.string_of(entry), string) } by {
+    settled_order_to_is_byte_order(entry, blocks.string_of(entry), string)
+  }
+
   settled_order_to(entry, string) else order_by_words(blocks.string(entry), string)
 }
 
 pub inline fn are_equal(blocks: Blocks, a: Entry, b: Entry) -> Bool {
+  claim if blocks.holds(a) and blocks.holds(b) {
+    result == (blocks.string_of(a) == blocks.string_of(b))
+  } by {
+    entries_tell_the_truth(blocks, a, b)
+  }
+
   if a.ranks_apart_from(b) { return false }
   settled_equal(a, b) else (blocks.string(a) == blocks.string(b))
 }
@@ -41,27 +65,51 @@ pub inline fn differ_across(a: Entry, b: Entry) -> Bool {
 }
 
 pub fn is_equal_to(blocks: Blocks, entry: Entry, string: [u8]) -> Bool {
+  claim if blocks.holds(entry) { result == (blocks.string_of(entry) == string) }
+
   entry.size() == string.size and starts_with(blocks, entry, string)
 }
 
 pub fn starts_with(blocks: Blocks, entry: Entry, prefix: [u8]) -> Bool {
+  claim if blocks.holds(entry) { result == blocks.string_of(entry).starts_with(prefix) } by {
+    settled_starts_with_is_right(entry, blocks.string_of(entry), prefix)
+  }
+
   settled_starts_with(entry, prefix) else blocks.string(entry).starts_with(prefix)
 }
 
 // A string from outside, made ready to be compared with many entries.
 pub type Probe { pub readonly string: [u8], head: u32, hint: Hint }
 
+pub spec fn Probe.suits(self, blocks: Blocks) -> Bool {
+  @head == padded_half(@string, 0) and blocks.landmark.gives(@string, @hint)
+}
+
 pub inline fn Probe.new(blocks: Blocks, string: [u8]) -> Probe {
   from string
+
+  claim result.string == string, result.suits(blocks)
 
   Probe { string, head: u32(word_at(string, 0) >> 32), hint: blocks.landmark.hint(string) }
 }
 
 pub inline fn Probe.matches(self, blocks: Blocks, entry: Entry) -> Bool {
+  claim if @suits(blocks) and blocks.holds(entry) {
+    result == (blocks.string_of(entry) == @string)
+  } by {
+    probe_tells_the_truth(blocks, self, entry)
+  }
+
   entry.may_have(@string.size, @head, @hint) and is_equal_to(blocks, entry, @string)
 }
 
 pub inline fn Probe.is_after(self, blocks: Blocks, entry: Entry) -> Bool {
+  claim if @suits(blocks) and blocks.holds(entry) {
+    result == blocks.string_of(entry).less(@string)
+  } by {
+    probe_tells_the_truth(blocks, self, entry)
+  }
+
   if entry.head() != @head { return entry.head() < @head }
   if entry.hint() is some(stored) and stored != @hint { return stored < @hint }
   compare_to(blocks, entry, @string) == :less

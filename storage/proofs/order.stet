@@ -52,3 +52,77 @@ pub proof fn settled_starts_with_is_right(entry: Entry, x: [u8], prefix: [u8]) {
 
   claim if settled_starts_with(entry, prefix) is some(answer) { answer == x.starts_with(prefix) }
 }
+
+// A stored prefix orders strings as their own first bytes do.
+pub proof fn heads_order_strings(a: Entry, x: [u8], y: [u8]) {
+  require a.describes(x)
+
+  claim a.head() == padded_half(x, 0)
+  claim if a.head() < padded_half(y, 0) { x.less(y) }
+  claim if a.head() > padded_half(y, 0) { y.less(x) }
+  claim (a.head() == padded_half(y, 0)) == agree_for(x, y, prefix_size)
+
+  entry.next_half_decides(x, y, 0)
+  entry.next_half_decides(y, x, 0)
+}
+
+proof fn hints_order_strings(mark: Landmark, x: [u8], y: [u8], x_hint: Hint, y_hint: Hint) {
+  require agree_for(x, y, prefix_size), mark.gives(x, x_hint), mark.gives(y, y_hint)
+
+  claim if x_hint != y_hint { x != y and x.less(y) == (x_hint < y_hint) }
+
+  lower_hint_is_less(mark, x, y, x_hint, y_hint)
+  lower_hint_is_less(mark, y, x, y_hint, x_hint)
+}
+
+// Every shortcut in comparing two entries of one vector.
+proof fn entries_tell_the_truth(blocks: Blocks, a: Entry, b: Entry) {
+  require blocks.holds(a), blocks.holds(b)
+
+  spec x = blocks.string_of(a)
+  spec y = blocks.string_of(b)
+  claim if a.ranks_apart_from(b) {
+    unequal_order(a.rank(), b.rank()) == true_order(x, y) and x != y
+  }
+
+  claim if settled_order(a, b) is some(order) { order == true_order(x, y) }
+  claim if settled_equal(a, b) is some(answer) { answer == (x == y) }
+
+  settled_order_is_byte_order(a, b, x, y)
+  settled_equal_is_equality(a, b, x, y)
+  heads_order_strings(a, x, y)
+  heads_order_strings(b, y, x)
+  if a.head() == b.head() and a.hint() is some(x_hint) and b.hint() is some(y_hint) {
+    hints_order_strings(blocks.landmark, x, y, x_hint, y_hint)
+  }
+}
+
+proof fn probe_tells_the_truth(blocks: Blocks, probe: Probe, a: Entry) {
+  require probe.suits(blocks), blocks.holds(a)
+
+  spec x = blocks.string_of(a)
+  spec y = probe.string
+  claim if a.head() != probe.head { x.less(y) == (a.head() < probe.head) }
+  claim if a.head() == probe.head and a.hint() is some(hint) and hint != probe.hint {
+    x.less(y) == (hint < probe.hint)
+  }
+
+  claim if x == y { a.may_have(probe.string.size, probe.head, probe.hint) }
+
+  heads_order_strings(a, x, y)
+  if a.head() == probe.head and a.hint() is some(hint) {
+    hints_order_strings(blocks.landmark, x, y, hint, probe.hint)
+  }
+}
+
+pub proof fn differ_across_is_right(a: Entry, b: Entry, x: [u8], y: [u8]) {
+  require a.describes(x), b.describes(y)
+
+  claim if differ_across(a, b) { x != y }
+  claim if not differ_across(a, b) { x.size == y.size and agree_for(x, y, prefix_size) }
+  claim if not differ_across(a, b) and a.is_inline() { x == y }
+
+  heads_order_strings(a, x, y)
+  heads_order_strings(b, y, x)
+  if a.is_inline() { settled_equal_is_equality(a, b, x, y) }
+}
