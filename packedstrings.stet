@@ -47,9 +47,7 @@ pub type PackedStrings {
 pub spec fn PackedStrings.strings(self) -> [[u8]] { @blocks.strings_of(@entries) }
 
 // Each entry matches the bytes in its block.
-pub spec fn PackedStrings.is_sound(self) -> Bool {
-  every stored in @entries { @blocks.holds(stored) }
-}
+pub spec fn PackedStrings.is_sound(self) -> Bool { @blocks.holds_all(@entries) }
 
 // What the last change left for later calls. It only holds until the next change.
 type Memo =
@@ -376,7 +374,11 @@ pub fn PackedStrings.starts_with(self, position: Int, prefix: [u8]) -> Bool {
 }
 
 // The first position that has this string.
-pub fn PackedStrings.find(self, string: [u8]) -> Int? { searching.find(@blocks, @entries, string) }
+pub fn PackedStrings.find(self, string: [u8]) -> Int? {
+  claim if @is_sound() { searching.is_first_place(result, @strings(), string) }
+
+  searching.find(@blocks, @entries, string)
+}
 
 // In a sorted vector, the number of strings that are less than this one. It's a binary search.
 pub fn PackedStrings.lower_bound(self, string: [u8]) -> Int {

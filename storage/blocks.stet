@@ -61,6 +61,10 @@ pub spec fn Blocks.holds(self, entry: Entry) -> Bool {
     and (if entry.hint() is some(hint) { @landmark.gives(@string_of(entry), hint) })
 }
 
+pub spec fn Blocks.holds_all(self, entries: [Entry]) -> Bool {
+  every entry in entries { @holds(entry) }
+}
+
 // All reading of a block's bytes goes through here.
 pub fn Blocks.bytes(self, span: Span) -> [u8] {
   from self

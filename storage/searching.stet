@@ -2,36 +2,79 @@
 //
 // A binary search of a long vector waits for memory twice at most of its steps, for an entry and
 // then for its block. A tree of keys has few steps, and only reads a string where keys tie.
+part proofs/searching
+
 import parallel
 import ./blocks { Blocks }
 import ./entry { Entry, word_at }
 import ./order { Probe }
 
+pub spec fn is_first_place(place: Int?, strings: [[u8]], string: [u8]) -> Bool {
+  (if place is some(found) { 0 <= found < strings.size and strings[found] == string })
+    and every i in 0..(place else strings.size) { strings[i] != string }
+}
+
+pub spec fn are_sorted(strings: [[u8]]) -> Bool {
+  every j in 0..strings.size {
+    every i in 0..j { not strings[j].less(strings[i]) }
+  }
+}
+
+// The strings before the bound, and only those, are less than this one.
+pub spec fn is_lower_bound(bound: Int, strings: [[u8]], string: [u8]) -> Bool {
+  0 <= bound <= strings.size
+    and every i in 0..strings.size { strings[i].less(string) == (i < bound) }
+}
+
+const batch_size = 1 << 14
+
 // The first position that has this string.
 pub fn find(blocks: Blocks, entries: [Entry], string: [u8]) -> Int? {
+  spec strings = blocks.strings_of(entries)
+
+  claim if blocks.holds_all(entries) { is_first_place(result, strings, string) }
+
   probe = Probe(blocks, string)
-  batch_size = 1 << 14
-  if find_in(blocks, entries.first_items(batch_size), probe) is some(found) { return found }
+  if find_in_batch(blocks, entries, 0, probe) is some(found) { return found }
 
   // Each round is longer than all before it, so an early match doesn't cost a whole pass.
-  var start = batch_size
+  var start: Size = batch_size
   while start < entries.size {
-    round = entries[start..].first_items(3 * start)
-    found = parallel.map(round.chunks(batch_size).list(), batch => find_in(blocks, batch, probe))
-    for number, index in found {
-      if index is some(at) { return start + number * batch_size + at }
+    invariant if blocks.holds_all(entries) {
+      every i in 0..min(start, entries.size) { strings[i] != string }
     }
 
-    start += round.size
+    (first, end) = (start, min(4 * start, entries.size))
+    found = parallel.filled_by((end - first).ceil_div(batch_size), number => {
+      find_in_batch(blocks, entries, first + number * batch_size, probe)
+    })
+
+    for number, position in found {
+      invariant if blocks.holds_all(entries) {
+        every i in 0..min(first + number * batch_size, entries.size) { strings[i] != string }
+      }
+
+      if position is not none { return position }
+    }
+
+    start = end
   }
 
   none
 }
 
-fn find_in(blocks: Blocks, entries: [Entry], probe: Probe) -> Int? {
-  for index, entry in entries {
-    entries.prefetch(index + 128)
-    if probe.matches(blocks, entry) { return index }
+fn find_in_batch(blocks: Blocks, entries: [Entry], start: Size, probe: Probe) -> Int? {
+  spec end = min(start + batch_size, entries.size)
+
+  claim if result is some(found) { start <= found < end }
+  claim if blocks.holds_all(entries) and probe.suits(blocks) {
+    (if result is some(found) { blocks.string_of(entries[found]) == probe.string })
+      and every i in start..(result else end) { blocks.string_of(entries[i]) != probe.string }
+  }
+
+  for position in start..min(start + batch_size, entries.size) {
+    entries.prefetch(position + 128)
+    if probe.matches(blocks, entries[position]) { return position }
   }
 
   none
@@ -216,9 +259,18 @@ inline fn count_before(
 
 // The same without a tree. It's a binary search that fetches ahead for both of its next steps.
 pub fn lower_bound(blocks: Blocks, sorted: [Entry], string: [u8]) -> Int {
+  spec strings = blocks.strings_of(sorted)
+  spec is_fit = blocks.holds_all(sorted) and are_sorted(strings)
+
+  claim if is_fit { is_lower_bound(result, strings, string) }
+
   probe = Probe(blocks, string)
   var low: Size = 0, high = sorted.size
   while low < high {
+    invariant low <= high <= sorted.size
+    invariant if is_fit and low > 0 { strings[low - 1].less(string) }
+    invariant if is_fit and high < sorted.size { not strings[high].less(string) }
+
     middle = (low + high) / 2
     if sorted.size >= min_tree_size {
       (left, right) = ((low + middle) / 2, min((middle + 1 + high) / 2, high - 1))
@@ -233,5 +285,6 @@ pub fn lower_bound(blocks: Blocks, sorted: [Entry], string: [u8]) -> Int {
     if probe.is_after(blocks, sorted[middle]) { low = middle + 1 } else { high = middle }
   }
 
+  proof if is_fit { neighbors_fix_the_bound(low, strings, string) }
   low
 }
