@@ -46,8 +46,10 @@ pub type PackedStrings {
 // All the strings in order, as claims speak of them. `at` is proved to return these.
 pub spec fn PackedStrings.strings(self) -> [[u8]] { @blocks.strings_of(@entries) }
 
-// Each entry matches the bytes in its block.
-pub spec fn PackedStrings.is_sound(self) -> Bool { @blocks.holds_all(@entries) }
+// Each entry matches the bytes in its block, and any search tree matches the strings.
+pub spec fn PackedStrings.is_sound(self) -> Bool {
+  @blocks.holds_all(@entries) and (if @memo is :sorted(tree) { tree.indexes(@strings()) })
+}
 
 // What the last change left for later calls. It only holds until the next change.
 type Memo =
@@ -382,6 +384,10 @@ pub fn PackedStrings.find(self, string: [u8]) -> Int? {
 
 // In a sorted vector, the number of strings that are less than this one. It's a binary search.
 pub fn PackedStrings.lower_bound(self, string: [u8]) -> Int {
+  claim if @is_sound() and searching.are_sorted(@strings()) {
+    searching.is_lower_bound(result, @strings(), string)
+  }
+
   if @memo is :sorted(tree) { return tree.lower_bound(@blocks, @entries, string) }
   searching.lower_bound(@blocks, @entries, string)
 }

@@ -6,7 +6,7 @@ part proofs/searching
 
 import parallel
 import ./blocks { Blocks }
-import ./entry { Entry, word_at }
+import ./entry { Entry, agree_for, padded_byte, padded_half, padded_word, word_at }
 import ./order { Probe }
 
 pub spec fn is_first_place(place: Int?, strings: [[u8]], string: [u8]) -> Bool {
@@ -95,6 +95,8 @@ const max_skipped = 1024
 type Key { high: u64, middle: u64, low: u64 }
 
 inline fn Key.new(string: [u8], offset: Size) -> Key {
+  claim result.describes(string, offset)
+
   left = min(string.size - offset, 24)
   low = (word_at(string, offset + 16) & ~u64(255)) | u64(left)
   Key { high: word_at(string, offset), middle: word_at(string, offset + 8), low }
@@ -112,6 +114,10 @@ inline fn Key.is_below(self, other: Key) -> Bool {
 type Node { skipped: Size, keys: [Key; fanout - 1] }
 
 fn Node.new(blocks: Blocks, entries: [Entry], start: Size, step: Size) -> Node {
+  require start < entries.size
+
+  claim result.divides(blocks.strings_of(entries), start, step)
+
   var samples = [entries[start]; fanout + 1]
   for k in 1..fanout + 1 {
     samples[k] = entries[min(start + k * step, entries.size - 1)]
@@ -128,9 +134,17 @@ fn Node.new(blocks: Blocks, entries: [Entry], start: Size, step: Size) -> Node {
 // The lowest level has a key for every entry, so its keys are only the next 4 bytes.
 type Leaf { skipped: u32, keys: [u32; leaf_size - 1] }
 
-inline fn leaf_key(string: [u8], offset: Size) -> u32 { u32(word_at(string, offset) >> 32) }
+inline fn leaf_key(string: [u8], offset: Size) -> u32 {
+  claim result == padded_half(string, offset)
+
+  u32(word_at(string, offset) >> 32)
+}
 
 fn Leaf.new(blocks: Blocks, entries: [Entry], start: Size) -> Leaf {
+  require start < entries.size
+
+  claim result.divides(blocks.strings_of(entries), start)
+
   last = entries.size - 1
   for later in entries[min(start + 2 * leaf_size, last)..].first_items(leaf_size) {
     blocks.prefetch_rest(later, 0)
@@ -146,6 +160,9 @@ fn Leaf.new(blocks: Blocks, entries: [Entry], start: Size) -> Leaf {
 }
 
 fn skipped_between(blocks: Blocks, first: Entry, last: Entry) -> Size {
+  claim result <= max_skipped
+  claim share_front(blocks.string_of(first), blocks.string_of(last), result)
+
   blocks.string(first).first_items(max_skipped).common_prefix(blocks.string(last)).size
 }
 
@@ -170,8 +187,17 @@ pub fn is_worth_a_tree(sorted: [Entry]) -> Bool {
 pub fn SearchTree.new(blocks: Blocks, sorted: [Entry]) -> SearchTree {
   require not sorted.is_empty()
 
+  spec strings = blocks.strings_of(sorted)
+
+  claim result.indexes(strings)
+
   var levels = List<Level>(), step: Size = leaf_size
   while step < sorted.size {
+    invariant step == width_of(levels, levels.size), step > 0
+    invariant every i, level in levels {
+      level.step == width_of(levels, i) and level.divides(strings)
+    }
+
     width = step * fanout
     nodes = parallel.filled_by(sorted.size.ceil_div(width), number => {
       Node(blocks, sorted, number * width, step)
@@ -190,46 +216,131 @@ pub fn SearchTree.new(blocks: Blocks, sorted: [Entry]) -> SearchTree {
 
 // The number of strings that are less than this one.
 pub fn SearchTree.lower_bound(self, blocks: Blocks, sorted: [Entry], string: [u8]) -> Int {
+  spec strings = blocks.strings_of(sorted)
+  spec is_fit = blocks.holds_all(sorted) and are_sorted(strings) and @indexes(strings)
+
+  claim if is_fit { is_lower_bound(result, strings, string) } by {
+    neighbors_fix_the_bound(result, strings, string)
+  }
+
   probe = Probe(blocks, string)
   last = sorted.size - 1
   if not probe.is_after(blocks, sorted[0]) { return 0 }
   if probe.is_after(blocks, sorted[last]) { return sorted.size }
 
   // The string is after the entry that starts range `number`, and not after the one that ends it.
-  var number = 0
-  for level in reverse @levels {
+  var number: Size = 0
+  for depth, level in reverse @levels {
+    spec width = width_of(@levels, depth)
+
+    invariant if is_fit { falls_within(string, strings, number * width, width) }
+
     level.nodes.prefetch(number)
-    node = level.nodes[number]
-    key = Key(string, node.skipped)
-    var below = 0
-    for stride in [8, 4, 2, 1] {
-      below += stride * Int(node.keys[below + stride - 1].is_below(key))
+    start = number * fanout * level.step
+    prove if is_fit {
+      level.step > 0 and falls_within(string, strings, start, fanout * level.step)
     }
 
-    var tied = 0
-    while below + tied < fanout - 1 and node.keys[below + tied] == key and key.is_cut_short() {
-      tied += 1
+    prove if is_fit { start < strings.size }
+    prove if is_fit {
+      number < level.nodes.size and level.nodes[number].divides(strings, start, level.step)
     }
 
-    number = number * fanout + below
-    if tied > 0 {
-      number += count_before(blocks, sorted, probe, number * level.step, level.step, tied)
-    }
+    number =
+      number * fanout + level.nodes[number].steps_before(blocks, sorted, probe, start, level.step)
   }
 
   // The leaf's entries are fetched along with it, in case its keys tie.
   start = number * leaf_size
   @leaves.prefetch(number)
   for line in 0..leaf_size / 4 + 1 { sorted.prefetch(start + line * 4) }
-  leaf = @leaves[number]
-  key = leaf_key(string, leaf.skipped)
+  start + 1 + @leaves[number].steps_before(blocks, sorted, probe, start)
+}
+
+// How many of a node's steps lie wholly before the probe.
+inline fn Node.steps_before(
+  self,
+  blocks: Blocks,
+  sorted: [Entry],
+  probe: Probe,
+  start: Int,
+  step: Size,
+) -> Int {
+  spec strings = blocks.strings_of(sorted)
+  spec is_fit = can_search(blocks, sorted, probe)
+    and @divides(strings, start, step)
+    and falls_within(probe.string, strings, start, fanout * step)
+
+  claim 0 <= result < fanout
+  claim if is_fit {
+    falls_within(probe.string, strings, start + result * step, step)
+  }
+
+  key = Key(probe.string, @skipped)
+  (below, tied) = @place_of(key)
+  proof if is_fit {
+    node_keys_place_a_string(self, strings, start, step, probe.string, key, below, tied)
+  }
+
+  if tied == 0 { return below }
+  below + count_before(blocks, sorted, probe, start + below * step, step, tied)
+}
+
+// How many of a node's keys are below this one, and how many more can't be told from it.
+inline fn Node.place_of(self, key: Key) -> (Int, Int) {
+  claim 0 <= result.0, 0 <= result.1, result.0 + result.1 < fanout
+  claim @places(key, result.0, result.1)
+
+  var below = 0
+  for stride in [8, 4, 2, 1] {
+    below += stride * Int(@keys[below + stride - 1].is_below(key))
+  }
+
+  var tied = 0
+  while below + tied < fanout - 1 and @keys[below + tied] == key and key.is_cut_short() {
+    invariant tied == 0 or (below < fanout - 1 and @keys[below] == key)
+
+    tied += 1
+  }
+
+  (below, tied)
+}
+
+inline fn Leaf.steps_before(
+  self,
+  blocks: Blocks,
+  sorted: [Entry],
+  probe: Probe,
+  start: Int,
+) -> Int {
+  spec strings = blocks.strings_of(sorted)
+  spec is_fit = can_search(blocks, sorted, probe)
+    and @divides(strings, start)
+    and falls_within(probe.string, strings, start, leaf_size)
+
+  claim 0 <= result < leaf_size
+  claim if is_fit { falls_within(probe.string, strings, start + result, 1) }
+
+  key = leaf_key(probe.string, @skipped)
   var below = 0, tied = 0
-  for other in leaf.keys {
+  for seen, other in @keys {
+    invariant 0 <= below, 0 <= tied, below + tied <= seen
+    invariant if is_fit { sample(strings, start + below).less(probe.string) }
+    invariant if is_fit and below + tied < seen {
+      not sample(strings, start + below + tied + 1).less(probe.string)
+    }
+
+    proof if is_fit {
+      leaf_key_orders_a_string(self, strings, start, probe.string, seen)
+      samples_rise(strings, start + below + 1, start + seen + 1)
+      samples_rise(strings, start + below + tied + 1, start + below + tied + 2)
+    }
+
     below += Int(other < key)
     tied += Int(other == key)
   }
 
-  start + 1 + below + count_before(blocks, sorted, probe, start + below, 1, tied)
+  below + count_before(blocks, sorted, probe, start + below, 1, tied)
 }
 
 // Of the `count` entries that follow `start` at this step, how many are before the probe. All
@@ -242,10 +353,27 @@ inline fn count_before(
   step: Int,
   count: Int,
 ) -> Int {
+  require 0 <= count < fanout
+
+  spec strings = blocks.strings_of(sorted)
+  spec is_fit = can_search(blocks, sorted, probe)
+    and falls_within(probe.string, strings, start, (count + 1) * step)
+
+  claim 0 <= result <= count
+  claim if is_fit {
+    falls_within(probe.string, strings, start + result * step, step)
+  }
+
   last = sorted.size - 1
   for k in 1..count + 1 { probe.prefetch(blocks, sorted[min(start + k * step, last)]) }
   var low = 0, high = count
   while low < high {
+    invariant 0 <= low <= high <= count
+    invariant if is_fit { sample(strings, start + low * step).less(probe.string) }
+    invariant if is_fit {
+      not sample(strings, start + (high + 1) * step).less(probe.string)
+    }
+
     middle = (low + high) / 2
     if probe.is_after(blocks, sorted[min(start + (middle + 1) * step, last)]) {
       low = middle + 1
