@@ -10,8 +10,50 @@ type Run { start: u32, extra: u32 }
 // The runs are in order of start, and neighbors have different counts. The count is 0 before the
 // first run, and in the last.
 type Page { runs: List<Run> = [] }
+  claim every j in 0..@runs.size {
+    every i in 0..j { @runs[i].start < @runs[j].start }
+  }
+
+spec fn Page.extra_at(self, at: Int) -> Int {
+  opaque
+
+  claim result >= 0
+
+  after = @runs_up_to(at)
+  if after == 0 { 0 } else { @runs[after - 1].extra }
+}
+
+spec fn Page.runs_up_to(self, at: Int) -> Int {
+  opaque
+
+  claim 0 <= result <= @runs.size
+  claim every i, run in @runs { (run.start <= at) == (i < result) }
+
+  @runs.find_where(run => run.start > at) else @runs.size
+}
+
+spec fn Page.shared_bytes(self, start: Int, end: Int) -> Int {
+  range_list(start, end).count(at => @extra_at(at) > 0)
+}
 
 pub type Shares { pages: List<Page> }
+
+// How many references a byte has beyond its first.
+pub spec fn Shares.extra_at(self, at: Int) -> Int {
+  opaque
+
+  claim result >= 0, @pages.size > 0 or result == 0
+
+  if 0 <= at < @pages.size * page_size {
+    @pages[at / page_size].extra_at(at % page_size)
+  } else {
+    0
+  }
+}
+
+pub spec fn Shares.shared_bytes(self, start: Int, end: Int) -> Int {
+  range_list(start, end).count(at => @extra_at(at) > 0)
+}
 
 pub fn Shares.new() -> Shares { Shares { pages: [] } }
 
@@ -22,9 +64,18 @@ pub fn Shares.was_used(self) -> Bool { not @pages.is_empty() }
 pub fn Shares.add(edit self, start: Size, end: Size) {
   require start < end
 
+  claim every at: Int {
+    @extra_at(at) == (old self).extra_at(at) + Int(start <= at < end)
+  }
+
   page_count = end.ceil_div(page_size)
   if @pages.size < page_count { @pages.grow_to(page_count, Page {}) }
   for number in start / page_size..page_count {
+    invariant @pages.size >= page_count
+    invariant every at: Int {
+      @extra_at(at) == (old self).extra_at(at) + Int(start <= at < min(end, number * page_size))
+    }
+
     (low, high) = part_in_page(number, start, end)
     @pages[number].add(low, high)
   }
@@ -34,13 +85,46 @@ pub fn Shares.add(edit self, start: Size, end: Size) {
 pub fn Shares.remove(edit self, start: Size, end: Size) -> Size {
   require start < end
 
+  claim every at: Int {
+    @extra_at(at) == max((old self).extra_at(at) - Int(start <= at < end), 0)
+  }
+
+  claim result == end - start - (old self).shared_bytes(start, end)
+
   var surviving = 0
   for number in start / page_size..min(end.ceil_div(page_size), @pages.size) {
+    spec done = max(start, min(end, number * page_size))
+
+    invariant @pages.size == old @pages.size
+    invariant every later in number..@pages.size { @pages[later] == (old @pages)[later] }
+    invariant every at: Int {
+      @extra_at(at) == max((old self).extra_at(at) - Int(start <= at < done), 0)
+    }
+
+    invariant surviving == (old self).shared_bytes(start, done)
+
     (low, high) = part_in_page(number, start, end)
+    proof page_has_its_share(old self, number, low, high)
     surviving += @pages[number].remove(low, high)
   }
 
+  spec reached = max(start, min(end, @pages.size * page_size))
+  prove every at in reached..end { (old self).extra_at(at) == 0 }
+  prove (old self).shared_bytes(reached, end) == 0
   end - start - surviving
+}
+
+proof fn page_has_its_share(shares: Shares, number: Int, low: Int, high: Int) {
+  require 0 <= number < shares.pages.size, 0 <= low <= high <= page_size
+  decreases high
+
+  spec base = number * page_size
+  claim shares.pages[number].shared_bytes(low, high) == shares.shared_bytes(base + low, base + high)
+
+  if high > low {
+    page_has_its_share(shares, number, low, high - 1)
+    unfold shares.extra_at(base + high - 1)
+  }
 }
 
 // The part of start..end that's in a page, as offsets into that page.
@@ -50,33 +134,85 @@ fn part_in_page(number: Int, start: Size, end: Size) -> (u32, u32) {
 }
 
 fn Page.add(edit self, start: u32, end: u32) {
+  require start < end
+
+  claim every at: Int {
+    @extra_at(at) == (old self).extra_at(at) + Int(start <= at < end)
+  }
+
   first = @split_at(start)
   after = @split_at(end)
-  for index in first..after { @runs[index].extra += 1 }
+  spec split = self
+  for index in first..after {
+    invariant @runs.size == split.runs.size
+    invariant every i, run in @runs {
+      run.start == split.runs[i].start
+        and run.extra == split.runs[i].extra + Int(first <= i < index)
+    }
+
+    @runs[index].extra += 1
+  }
+
+  prove every at: Int { @extra_at(at) == split.extra_at(at) + Int(start <= at < end) }
   @join_at(after)
   @join_at(first)
 }
 
 // Returns how many of the bytes still have a reference.
 fn Page.remove(edit self, start: u32, end: u32) -> Int {
+  require start < end
+
+  claim every at: Int {
+    @extra_at(at) == max((old self).extra_at(at) - Int(start <= at < end), 0)
+  }
+
+  claim result == (old self).shared_bytes(start, end)
+
   if @runs.is_empty() { return 0 }
   first = @split_at(start)
   after = @split_at(end)
+  spec split = self
   var surviving = 0
   for index in first..after {
+    invariant @runs.size == split.runs.size
+    invariant every i, run in @runs {
+      run.start == split.runs[i].start
+        and run.extra == max(split.runs[i].extra - Int(first <= i < index), 0)
+    }
+
+    invariant surviving == (old self).shared_bytes(start, split.runs[index].start)
+
+    spec (low, high) = (split.runs[index].start, split.runs[index + 1].start)
+    prove every at in low..high { split.extra_at(at) == split.runs[index].extra }
+    prove (old self).shared_bytes(low, high) == if @runs[index].extra == 0 { 0 } else { high - low }
     if @runs[index].extra == 0 { continue }
     @runs[index].extra -= 1
     surviving += @runs[index + 1].start - @runs[index].start
   }
 
+  spec lowered = self
+  prove every at: Int {
+    @extra_at(at) == max(split.extra_at(at) - Int(start <= at < end), 0)
+  }
+
   // A count that fell to 0 may now match a neighbor anywhere in the range.
-  for index in reverse first..after + 1 { @join_at(index) }
+  for index in reverse first..after + 1 {
+    invariant every at: Int { @extra_at(at) == lowered.extra_at(at) }
+
+    @join_at(index)
+  }
+
   if @runs.is_empty() { @runs.shrink_to_fit() }
   surviving
 }
 
 // Makes a run begin at `start`, without changing any count, and returns its index.
 fn Page.split_at(edit self, start: u32) -> Int {
+  claim 0 <= result < @runs.size, @runs.size >= old @runs.size
+  claim @runs[result].start == start, every i in 0..result { @runs[i] == (old @runs)[i] }
+  claim every i, run in old @runs { (run.start < start) == (i < result) }
+  claim every at: Int { @extra_at(at) == (old self).extra_at(at) }
+
   index = @runs.partition_point(run => run.start < start)
   if index == @runs.size or @runs[index].start != start {
     @runs.insert(index, Run { start, extra: @extra_before(index) })
@@ -87,9 +223,16 @@ fn Page.split_at(edit self, start: u32) -> Int {
 
 // Merges a run into the one before it, if they have the same count.
 fn Page.join_at(edit self, index: Int) {
+  require 0 <= index < @runs.size
+
+  claim @runs.size >= index
+  claim every at: Int { @extra_at(at) == (old self).extra_at(at) }
+
   if @runs[index].extra == @extra_before(index) { @runs.remove(index) }
 }
 
 fn Page.extra_before(self, index: Int) -> u32 {
+  require 0 <= index <= @runs.size
+
   if index == 0 { 0 } else { @runs[index - 1].extra }
 }
