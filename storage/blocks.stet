@@ -1,11 +1,14 @@
 // The blocks that hold the bytes of long strings, and the count of dead bytes in each.
 //
 // Each entry that's made here has to be released exactly once, when it leaves its vector.
-part recounting, repacking
+part recounting, repacking, rules, proofs/blocks
 
 import parallel
 import sorted/numbers
 import ./entry { Entry, Span, max_inline_size, max_size }
+import ./holdings {
+  Held, all_live, entries_stay_alive, live_splits, none_live, plus_counts, same_bytes_live,
+}
 import ./landmark { Landmark }
 import ./references { BlockSet, Reference, map_by_location, spans_at }
 import ./selection { Selection, each_position, part_count }
@@ -37,33 +40,11 @@ pub type Blocks {
   pub readonly live_bytes: Size = 0,
   pub readonly dead_bytes: Size = 0,
 }
+  claim @slots.size == @contents.size, @slots.size <= 1 << 32
+  claim if @open is some(id) { id < @slots.size }
+  claim @vacant.all(id => id < @slots.size)
 
 pub fn Blocks.new(block_size: BlockSize) -> Blocks { Blocks { block_size } }
-
-spec fn Blocks.has(self, span: Span) -> Bool {
-  span.block < @contents.size and span.end() <= @contents[span.block].size
-}
-
-// The string that an entry stands for.
-pub spec fn Blocks.string_of(self, entry: Entry) -> [u8] {
-  span = entry.span() else return entry.stored_bytes()
-  if @has(span) { @contents[span.block][span.offset..span.end()] } else { [] }
-}
-
-pub spec fn Blocks.strings_of(self, entries: [Entry]) -> [[u8]] {
-  entries.map(entry => @string_of(entry))
-}
-
-// The entry's bytes are still there, and its size, its prefix and any hint are true of them.
-pub spec fn Blocks.holds(self, entry: Entry) -> Bool {
-  (if entry.span() is some(span) { @has(span) })
-    and entry.describes(@string_of(entry))
-    and (if entry.hint() is some(hint) { @landmark.gives(@string_of(entry), hint) })
-}
-
-pub spec fn Blocks.holds_all(self, entries: [Entry]) -> Bool {
-  every entry in entries { @holds(entry) }
-}
 
 // All reading of a block's bytes goes through here.
 pub fn Blocks.bytes(self, span: Span) -> [u8] {
@@ -120,6 +101,16 @@ pub fn Blocks.usage(self) -> List<BlockUsage> {
 pub inline fn Blocks.add(edit self, string: [u8]) -> Entry {
   require string.size <= max_size
 
+  claim if (old self).is_tidy() {
+    @has_grown_from(old self) and @holds(result) and @string_of(result) == string
+  }
+
+  claim every held: Held {
+    if (old self).accounts_for(held) { @accounts_for(held.plus(result.place())) }
+  } by {
+    empty_span_counts_nothing(self, held, result.place())
+  }
+
   if string.size <= max_inline_size { return Entry.short(string) }
   span = @store(string)
   Entry.hinted(string, span, @landmark.hint(string))
@@ -127,6 +118,15 @@ pub inline fn Blocks.add(edit self, string: [u8]) -> Entry {
 
 // Counts an entry that's a copy of another, or that came from `uncounted_part`.
 pub fn Blocks.share(edit self, entry: Entry) {
+  claim @has_bytes_of(old self)
+  claim every held: Held {
+    if (old self).accounts_for(held) and held.keeps_alive(entry.place()) {
+      @accounts_for(held.plus(entry.place()))
+    }
+  } by {
+    empty_span_counts_nothing(self, held, entry.place())
+  }
+
   if entry.span() is some(span) { @share_span(span) }
 }
 
@@ -168,22 +168,62 @@ pub inline fn Blocks.uncounted_part(self, entry: Entry, start: Int, end: Int) ->
 
 // Adds a reference to each byte of a span, all of which are live.
 fn Blocks.share_span(edit self, span: Span) {
+  claim @has_bytes_of(old self)
+  claim every held: Held {
+    if (old self).accounts_for(held) and held.keeps_alive(span) { @accounts_for(held.plus(span)) }
+  } by {
+    unfold (old self).accounts_for(held)
+    plus_counts(held, span)
+    resharing_keeps_counts(old self, self, held, held.plus(span))
+  }
+
   if edit @slots[span.block].shares is some(shares) { shares.add(span.offset, span.end()) }
 }
 
 pub inline fn Blocks.release(edit self, entry: Entry) {
+  claim @has_shrunk_from(old self)
+  claim every held: Held {
+    if (old self).accounts_for(held.plus(entry.place())) { @accounts_for(held) }
+  } by {
+    empty_span_counts_nothing(self, held, entry.place())
+  }
+
   if entry.span() is some(span) { @release_span(span) }
 }
 
 // Drops one reference to each byte of a span.
 inline fn Blocks.release_span(edit self, span: Span) {
+  require span.size > 0
+
+  claim @has_shrunk_from(old self)
+  claim every held: Held {
+    if (old self).accounts_for(held.plus(span)) { @accounts_for(held) }
+  }
+
+  spec before = self
   edit shares = @slots[span.block].shares else panic("an entry was released before count_shares")
+  spec shares_before = shares
   died = if shares.was_used() { shares.remove(span.offset, span.end()) } else { span.size }
+  spec reshared = self
   @mark_dead(span.block, died)
+
+  prove died == span.size - shares_before.shared_bytes(span.offset, span.end())
+  prove every held: Held {
+    if before.accounts_for(held.plus(span)) { @accounts_for(held) }
+  } by {
+    unfold before.accounts_for(held.plus(span))
+    plus_counts(held, span)
+    prove held.plus(span).count_at(span.block, span.end() - 1) > 0
+    shared_bytes_survive(shares_before, held, span, before.contents[span.block].size)
+    marking_dead_keeps_counts(before, reshared, self, held.plus(span), held, span.block, died)
+  }
 }
 
 // Frees the block if no byte there is live any more.
 inline fn Blocks.mark_dead(edit self, id: u32, size: Size) {
+  claim @has_lost(old self, id, size), @has_shrunk_from(old self)
+  claim if (old self).is_tidy() and (old @slots)[id].live_bytes > 0 { @is_tidy() }
+
   @slots[id].live_bytes -= size
   @live_bytes -= size
   @dead_bytes += size
@@ -201,21 +241,50 @@ fn Blocks.free(edit self, id: u32) {
 inline fn Blocks.store(edit self, string: [u8]) -> Span {
   require string.size <= max_size
 
+  claim if (old self).is_tidy() {
+    @has_grown_from(old self)
+      and @has(result)
+      and @contents[result.block][result.offset..result.end()] == string
+  }
+
+  claim every held: Held {
+    if (old self).accounts_for(held) { @accounts_for(held.plus(result)) }
+  }
+
   id = if @open is some(open) and @contents[open].size + string.size <= @block_size {
     open
   } else {
     @new_block_for(string)
   }
 
+  spec ready = self
   edit bytes = @contents[id]
   offset = u32(bytes.size)
   bytes.extend(string)
   @slots[id].live_bytes += string.size
   @live_bytes += string.size
-  Span { block: id, offset, size: u32(string.size) }
+  span = Span { block: id, offset, size: u32(string.size) }
+
+  prove if (old self).is_tidy() { @is_tidy() }
+  prove every held: Held {
+    if (old self).accounts_for(held) { @accounts_for(held.plus(span)) }
+  } by {
+    empty_slots_count_nothing(old self, ready, held)
+    storing_keeps_counts(ready, self, held, span)
+  }
+
+  span
 }
 
 fn Blocks.new_block_for(edit self, string: [u8]) -> u32 {
+  claim result < @slots.size
+  claim if (old self).is_tidy() {
+    @is_tidy()
+      and @only_adds_slots_to(old self)
+      and @has_grown_from(old self)
+      and not @vacant.has(result)
+  }
+
   // The landmark can only change while no entry has a hint.
   if @live_bytes == 0 { @landmark = Landmark(string) }
   id = @new_block()
@@ -233,6 +302,12 @@ fn Blocks.new_block_for(edit self, string: [u8]) -> u32 {
 }
 
 fn Blocks.new_block(edit self) -> u32 {
+  claim result < @slots.size, @only_adds_slots_to(old self), @vacant.is_prefix_of(old @vacant)
+  claim result >= old @slots.size or (old @vacant).has(result)
+  claim if (old self).is_tidy() {
+    @is_tidy() and @contents[result].size == 0 and not @vacant.has(result) and @open != result
+  }
+
   if @vacant.pop() is some(id) { return id }
   @slots.push(Block {})
   @contents.push([])

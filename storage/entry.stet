@@ -59,6 +59,10 @@ pub data Span { block: u32, offset: u32, size: u32 }
 
 pub fn Span.end(self) -> Int { Int(@offset) + @size }
 
+pub spec fn Span.covers(self, block: Int, at: Int) -> Bool {
+  block == @block and @offset <= at < @end()
+}
+
 pub fn Span.has_start_of(self, other: Span) -> Bool {
   other.block == @block and @offset <= other.offset < @end()
 }
@@ -165,15 +169,28 @@ pub inline fn Entry.span(self) -> Span? {
   Span { block: @payload.load_le32(4), offset: @offset(), size: @size() }
 }
 
+// The bytes in blocks that an entry refers to, which for a short string are none.
+pub spec fn Entry.place(self) -> Span {
+  opaque
+
+  claim (result.size == 0) == @is_inline()
+
+  @span() else Span { block: 0, offset: 0, size: 0 }
+}
+
 // These two take no branch, which matters where short and long strings are mixed.
 
 pub inline fn Entry.block_or(self, if_inline: Size) -> Int {
+  claim result == if @is_inline() { if_inline } else { @place().block }
+
   is_long = Int(not @is_inline())
   if_inline + is_long * (Int(@payload.load_le32(4)) - if_inline)
 }
 
 // For a short string, it's no bytes at the start of block 0.
 pub inline fn Entry.span_or_empty(self) -> Span {
+  claim result == @place()
+
   mask = u32.wrap(-Int(not @is_inline()))
   Span { block: @payload.load_le32(4) & mask, offset: @offset() & mask, size: @size() & mask }
 }
