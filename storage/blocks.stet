@@ -143,10 +143,37 @@ pub fn Blocks.share_part(edit self, entry: Entry, start: Int, end: Int) -> Entry
 pub inline fn Blocks.narrow(edit self, edit entry: Entry, start: Int, end: Int) {
   require 0 <= start <= end <= entry.size()
 
+  claim @has_shrunk_from(old self), entry == (old self).uncounted_part(old entry, start, end)
+  claim every held: Held {
+    if (old self).accounts_for(held.plus((old entry).place())) {
+      @accounts_for(held.plus(entry.place()))
+    }
+  } by {
+    empty_span_counts_nothing(self, held, entry.place())
+  }
+
   narrowed = @uncounted_part(entry, start, end)
   if entry.span() is some(span) and not narrowed.is_inline() {
+    spec before = self
     if start > 0 { @release_span(span.part(0, start)) }
+    spec between = self
     if end < span.size { @release_span(span.part(end, span.size)) }
+
+    prove span == entry.place()
+    spec kept = narrowed.place()
+    spec rest = Span { ..kept, size: u32(span.size - start) }
+    prove every held: Held {
+      if before.accounts_for(held.plus(span)) { @accounts_for(held.plus(kept)) }
+    } by {
+      if start > 0 {
+        splitting_keeps_counts(before, held, span, rest, span.part(0, start))
+      }
+
+      prove between.accounts_for(held.plus(rest))
+      if end < span.size {
+        splitting_keeps_counts(between, held, rest, kept, span.part(end, span.size))
+      }
+    }
   } else {
     @release(entry)
   }
@@ -157,6 +184,16 @@ pub inline fn Blocks.narrow(edit self, edit entry: Entry, start: Int, end: Int) 
 // The entry for part of a string. The caller has to account for its reference.
 pub inline fn Blocks.uncounted_part(self, entry: Entry, start: Int, end: Int) -> Entry {
   require 0 <= start <= end <= entry.size()
+
+  claim if @holds(entry) {
+    @holds(result) and @string_of(result) == @string_of(entry)[start..end]
+  } by {
+    unfold @holds(entry)
+    unfold @holds(result)
+  }
+
+  claim result.is_inline()
+    or (not entry.is_inline() and result.place().is_part_of(entry.place(), start, end))
 
   bytes = @string(entry)[start..end]
   if entry.span() is some(span) and bytes.size > max_inline_size {

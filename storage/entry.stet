@@ -63,6 +63,13 @@ pub spec fn Span.covers(self, block: Int, at: Int) -> Bool {
   block == @block and @offset <= at < @end()
 }
 
+pub spec fn Span.is_part_of(self, whole: Span, start: Int, end: Int) -> Bool {
+  0 <= start <= end <= whole.size
+    and @block == whole.block
+    and @offset == whole.offset + start
+    and @size == end - start
+}
+
 pub fn Span.has_start_of(self, other: Span) -> Bool {
   other.block == @block and @offset <= other.offset < @end()
 }

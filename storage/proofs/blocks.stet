@@ -219,3 +219,16 @@ proof fn empty_span_counts_nothing(blocks: Blocks, held: Held, span: Span) {
   only_counts_matter(blocks, held, held.plus(span))
   only_counts_matter(blocks, held.plus(span), held)
 }
+
+proof fn splitting_keeps_counts(blocks: Blocks, held: Held, whole: Span, a: Span, b: Span) {
+  require blocks.accounts_for(held.plus(whole))
+  require (a.is_part_of(whole, 0, a.size) and b.is_part_of(whole, a.size, whole.size))
+    or (b.is_part_of(whole, 0, b.size) and a.is_part_of(whole, b.size, whole.size))
+
+  claim blocks.accounts_for(held.plus(a).plus(b))
+
+  plus_counts(held, whole)
+  plus_counts(held, a)
+  plus_counts(held.plus(a), b)
+  only_counts_matter(blocks, held.plus(whole), held.plus(a).plus(b))
+}
