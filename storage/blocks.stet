@@ -11,7 +11,7 @@ import ./holdings {
 }
 import ./landmark { Landmark }
 import ./references { BlockSet, Reference, map_by_location, spans_at }
-import ./selection { Selection, each_position, part_count }
+import ./selection { Selection, part_count, positions_of }
 import ./shares { Shares }
 
 // An offset into a block has to fit in an entry.

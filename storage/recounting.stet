@@ -13,7 +13,10 @@ pub fn Blocks.release_except(edit self, entries: [Entry], kept: Selection) {
   // A census passes over all the entries and bytes, which doesn't pay for a few.
   is_few = dropped_count * 16 < entries.size + @live_bytes / 256 + 40
   if is_few and @uncounted.is_empty() {
-    dropped.each(position => @release(entries[position]))
+    for number, word in dropped.words {
+      for position in positions_of(number, word) { @release(entries[position]) }
+    }
+
     return
   }
 
@@ -32,10 +35,10 @@ fn Blocks.sizes_by_block(self, entries: [Entry], selected: Selection) -> List<In
     selected.words.size,
     part_count(entries.size),
     List.filled(@slots.size, 0),
-    (edit sizes, number) => each_position(number, selected.words[number], position => {
+    (edit sizes, number) => for position in positions_of(number, selected.words[number]) {
       span = entries[position].span_or_empty()
       sizes[span.block] += span.size
-    }),
+    },
     (edit sizes, take later) => {
       for id, size in later { sizes[id] += size }
     },
@@ -70,12 +73,12 @@ simd fn Blocks.take_census(self, entries: [Entry], kept: Selection, ids: [u32]) 
   var marks = List.filled(word_count + 1, u64(0))
   for number, word in kept.words {
     if word == 0 { continue }
-    each_position(number, word & wanted.referrers(entries.chunk_up_to(number, 64)), position => {
+    for position in positions_of(number, word & wanted.referrers(entries.chunk_up_to(number, 64))) {
       span = entries[position].span_or_empty()
       edit tally = tallies[span.block]
       tally.referenced += span.size
       mark(edit marks, tally.first_word * 64 + span.offset, span.size)
-    })
+    }
   }
 
   ids.map(id => {

@@ -3,7 +3,7 @@ import parallel
 import sorted/numbers
 import ./buckets
 import ./entry { Entry, Span }
-import ./selection { bits_where, each_position }
+import ./selection { bits_where, positions_of }
 
 const batch_size = 1 << 15
 
@@ -30,7 +30,7 @@ pub fn BlockSet.positions_in(self, entries: [Entry]) -> List<Int> {
     for number in batch * batch_size / 64..end.ceil_div(64) {
       for line in 0..16 { entries.prefetch((number + 2) * 64 + line * 4) }
       referrers = @referrers(entries.chunk_up_to(number, 64))
-      each_position(number, referrers, position => positions.push(position))
+      for position in positions_of(number, referrers) { positions.push(position) }
     }
 
     positions
