@@ -1,7 +1,7 @@
 // The blocks that hold the bytes of long strings, and the count of dead bytes in each.
 //
 // Each entry that's made here has to be released exactly once, when it leaves its vector.
-part recounting, repacking, rules, proofs/blocks
+part recounting, repacking, rules, proofs/blocks, proofs/recounting
 
 import parallel
 import sorted/numbers
@@ -11,7 +11,10 @@ import ./holdings {
 }
 import ./landmark { Landmark }
 import ./references { BlockSet, Reference, map_by_location, spans_at }
-import ./selection { Selection, part_count, positions_of }
+import ./selection {
+  Selection, is_run_of, is_set, min_shared_size, part_count, part_start, picked, positions_before,
+  positions_of, shared_parts,
+}
 import ./shares { Shares }
 
 // An offset into a block has to fit in an entry.

@@ -1,6 +1,7 @@
 // The spans that a vector holds, and the counts that follow from them. Only proofs use these. They
 // count from scratch, a byte at a time, what the blocks keep up to date.
 import ./entry { Entry, Span }
+import ./selection { picked }
 
 pub spec data Held { spans: List<Span> }
 
@@ -9,6 +10,16 @@ pub spec fn Held.by_entries(entries: [Entry]) -> Held {
 }
 
 pub spec fn Held.plus(self, span: Span) -> Held { Held { spans: @spans + [span] } }
+
+pub spec fn Held.joined(self, other: Held) -> Held { Held { spans: @spans + other.spans } }
+
+pub spec fn Held.up_to(self, count: Int) -> Held {
+  Held { spans: @spans[..max(min(count, @spans.size), 0)] }
+}
+
+pub spec fn Held.past(self, count: Int) -> Held {
+  Held { spans: @spans[max(min(count, @spans.size), 0)..] }
+}
 
 // How many of the spans have this byte of this block.
 pub spec fn Held.count_at(self, block: Int, at: Int) -> Int {
@@ -24,6 +35,31 @@ pub spec fn Held.live_in(self, block: Int, start: Int, end: Int) -> Int {
   claim 0 <= result <= max(end - start, 0)
 
   range_list(start, end).count(at => @count_at(block, at) > 0)
+}
+
+// The total size of the spans in a block.
+pub spec fn Held.size_in(self, block: Int) -> Int {
+  claim result >= 0
+
+  @spans.sum(span => if span.block == block { Int(span.size) } else { 0 })
+}
+
+pub spec fn Held.fits(self, block: Int, size: Int) -> Bool {
+  every at: Int {
+    if @count_at(block, at) > 0 { 0 <= at < size }
+  }
+}
+
+pub spec fn Held.is_disjoint_in(self, block: Int) -> Bool {
+  every at: Int { @count_at(block, at) <= 1 }
+}
+
+pub spec fn Held.is_sum_of(self, a: Held, b: Held) -> Bool {
+  every block: Int {
+    every at: Int {
+      @count_at(block, at) == a.count_at(block, at) + b.count_at(block, at)
+    }
+  }
 }
 
 pub spec fn Held.keeps_alive(self, span: Span) -> Bool {
@@ -70,4 +106,154 @@ pub proof fn live_splits(held: Held, block: Int, start: Int, middle: Int, end: I
 
 pub proof fn entries_stay_alive(entries: [Entry]) {
   claim every entry in entries { Held.by_entries(entries).keeps_alive(entry.place()) }
+}
+
+pub proof fn joined_counts(a: Held, b: Held) { claim a.joined(b).is_sum_of(a, b) }
+
+spec fn Held.total_count(self, block: Int, size: Int) -> Int {
+  range_list(0, size).sum(at => @count_at(block, at))
+}
+
+proof fn plus_adds_to_total(held: Held, span: Span, block: Int, size: Int) {
+  require size >= 0
+  decreases size
+
+  claim held.plus(span).total_count(block, size)
+    == held.total_count(block, size)
+      + if span.block == block { max(min(span.end(), size) - span.offset, 0) } else { 0 }
+
+  if size > 0 {
+    plus_adds_to_total(held, span, block, size - 1)
+    unfold held.plus(span).count_at(block, size - 1)
+    unfold held.count_at(block, size - 1)
+  }
+}
+
+// Adding up by span or by byte comes to the same.
+proof fn sizes_are_total_count(held: Held, block: u32, size: Size) {
+  require held.fits(block, size)
+  decreases held.spans.size
+
+  claim held.size_in(block) == held.total_count(block, size)
+
+  if held.spans.last() is some(last) {
+    rest = held.up_to(held.spans.size - 1)
+    prove held == rest.plus(last)
+    plus_counts(rest, last)
+    sizes_are_total_count(rest, block, size)
+    plus_adds_to_total(rest, last, block, size)
+    prove if last.block == block and last.size > 0 { held.count_at(block, last.end() - 1) > 0 }
+  } else {
+    prove every at in 0..size { held.count_at(block, at) == 0 }
+  }
+}
+
+proof fn total_count_bounds_live(held: Held, block: Int, size: Int) {
+  decreases size
+
+  claim held.total_count(block, size) >= held.live_in(block, 0, size)
+  claim (held.total_count(block, size) == held.live_in(block, 0, size))
+    == every at in 0..size { held.count_at(block, at) <= 1 }
+
+  if size > 0 { total_count_bounds_live(held, block, size - 1) }
+}
+
+// A block's spans add up to its live bytes just when none of them overlap.
+pub proof fn sizes_show_overlap(held: Held, block: u32, size: Size) {
+  require held.fits(block, size)
+
+  claim held.size_in(block) >= held.live_in(block, 0, size)
+  claim (held.size_in(block) == held.live_in(block, 0, size)) == held.is_disjoint_in(block)
+  claim if held.size_in(block) == 0 { held.fits(block, 0) }
+
+  sizes_are_total_count(held, block, size)
+  total_count_bounds_live(held, block, size)
+  none_live(held, block, 0, size)
+}
+
+pub spec fn Held.picked_from(entries: [Entry], mask: [Bool]) -> Held {
+  Held.by_entries(picked(entries, mask))
+}
+
+spec fn picked_count(entries: [Entry], mask: [Bool], end: Int, block: Int, at: Int) -> Int {
+  require end <= entries.size, end <= mask.size
+
+  range_list(0, end)
+    .count(position => mask[position] and entries[position].place().covers(block, at))
+}
+
+proof fn positions_count_by_mask(entries: [Entry], mask: [Bool], end: Int, block: Int, at: Int) {
+  require end <= entries.size, end <= mask.size
+  decreases end
+
+  claim selection.positions_before(mask, end)
+      .count(position => entries[position].place().covers(block, at))
+    == picked_count(entries, mask, end, block, at)
+
+  if end > 0 { positions_count_by_mask(entries, mask, end - 1, block, at) }
+}
+
+proof fn picked_count_by_mask(entries: [Entry], mask: [Bool], block: Int, at: Int) {
+  require mask.size == entries.size
+
+  claim Held.picked_from(entries, mask).count_at(block, at)
+    == picked_count(entries, mask, entries.size, block, at)
+
+  unfold Held.picked_from(entries, mask).count_at(block, at)
+  positions_count_by_mask(entries, mask, entries.size, block, at)
+}
+
+proof fn masks_split_a_count(
+  entries: [Entry],
+  kept: [Bool],
+  dropped: [Bool],
+  end: Int,
+  block: Int,
+  at: Int,
+) {
+  require kept.size == entries.size, dropped.size == entries.size, 0 <= end <= entries.size
+  require every position in 0..entries.size { kept[position] != dropped[position] }
+  decreases end
+
+  claim entries[..end].count(entry => entry.place().covers(block, at))
+    == picked_count(entries, kept, end, block, at) + picked_count(entries, dropped, end, block, at)
+
+  if end > 0 {
+    masks_split_a_count(entries, kept, dropped, end - 1, block, at)
+  }
+}
+
+pub proof fn masks_split_counts(entries: [Entry], kept: [Bool], dropped: [Bool]) {
+  require kept.size == entries.size, dropped.size == entries.size
+  require every position in 0..entries.size { kept[position] != dropped[position] }
+
+  spec (a, b) = (Held.picked_from(entries, kept), Held.picked_from(entries, dropped))
+  claim Held.by_entries(entries).is_sum_of(a, b)
+
+  prove every block: Int {
+    every at: Int {
+      Held.by_entries(entries).count_at(block, at) == a.count_at(block, at) + b.count_at(block, at)
+    }
+  } by {
+    unfold Held.by_entries(entries).count_at(block, at)
+    masks_split_a_count(entries, kept, dropped, entries.size, block, at)
+    picked_count_by_mask(entries, kept, block, at)
+    picked_count_by_mask(entries, dropped, block, at)
+  }
+}
+
+// A block's counts don't depend on which entries of other blocks are picked.
+pub proof fn masks_agree_on_a_block(entries: [Entry], a: [Bool], b: [Bool], block: u32) {
+  require a.size == entries.size, b.size == entries.size
+  require every position, entry in entries {
+    if not entry.is_inline() and entry.place().block == block { a[position] == b[position] }
+  }
+
+  claim every at: Int {
+    Held.picked_from(entries, a).count_at(block, at)
+      == Held.picked_from(entries, b).count_at(block, at)
+  } by {
+    picked_count_by_mask(entries, a, block, at)
+    picked_count_by_mask(entries, b, block, at)
+  }
 }

@@ -63,44 +63,140 @@ type Tally { first_word: Size = 0, referenced: Int = 0 }
 
 // Marks each byte of these blocks that a kept entry refers to, and counts the marks.
 simd fn Blocks.take_census(self, entries: [Entry], kept: Selection, ids: [u32]) -> List<Census> {
-  var tallies = List.filled(@slots.size, Tally {}), word_count: Size = 0
-  for id in ids {
-    tallies[id].first_word = word_count
-    word_count += @contents[id].size.ceil_div(64)
+  require kept.size == entries.size
+
+  spec held = Held.picked_from(entries, kept.mask())
+  spec is_fit = are_rising(ids) and @holds_all(entries)
+
+  claim result.size == ids.size
+  claim if is_fit {
+    every i, census in result { census.id == ids[i] and @confirms(census, held) }
   }
 
+  (layout, word_count) = @lay_out_marks(ids)
+  var tallies = layout, marks = List.filled(word_count + 1, u64(0))
   wanted = BlockSet(@slots.size, ids)
-  var marks = List.filled(word_count + 1, u64(0))
+
+  spec mask =
+    range_list(0, entries.size).map(at => kept.mask()[at] and wanted.has_block_of(entries[at]))
+  spec all = positions_before(mask, entries.size)
+  spec found = Held.picked_from(entries, mask)
+  spec var done = 0
+  proof if is_fit {
+    nothing_is_marked_at_first(self, ids, tallies, marks, found.up_to(0))
+  }
+
   for number, word in kept.words {
-    if word == 0 { continue }
-    for position in positions_of(number, word & wanted.referrers(entries.chunk_up_to(number, 64))) {
+    invariant done == positions_before(mask, 64 * number).size
+    invariant if is_fit { @are_marked(found.up_to(done), ids, tallies, marks) }
+
+    bits = if word == 0 { 0 } else { word & wanted.referrers(entries.chunk_up_to(number, 64)) }
+    proof selection.word_lists_its_positions(mask, number, bits)
+    for position in positions_of(number, bits) {
+      invariant is_run_of(
+        _rest.remaining(),
+        all,
+        done,
+        positions_before(mask, 64 * (number + 1)).size,
+      )
+      invariant if is_fit { @are_marked(found.up_to(done), ids, tallies, marks) }
+
+      spec (earlier_tallies, earlier_marks) = (tallies, marks)
       span = entries[position].span_or_empty()
       edit tally = tallies[span.block]
       tally.referenced += span.size
       mark(edit marks, tally.first_word * 64 + span.offset, span.size)
+
+      prove position == all[done] and found.up_to(done + 1) == found.up_to(done).plus(span)
+      proof if is_fit {
+        one_more_is_marked(
+          self,
+          found.up_to(done),
+          span,
+          ids,
+          earlier_tallies,
+          earlier_marks,
+          tallies,
+          marks,
+        )
+      }
+
+      spec done += 1
     }
   }
 
-  ids.map(id => {
+  proof selection.none_past_the_end(mask, 64 * kept.words.size)
+  prove found.up_to(done) == found
+  var censuses = List<Census>()
+  for index, id in ids {
+    invariant censuses.size == index
+    invariant if is_fit {
+      every i, census in censuses { census.id == ids[i] and @confirms(census, held) }
+    }
+
     words = marks[tallies[id].first_word..][..@contents[id].size.ceil_div(64)]
-    live_bytes = words.sum(word => Int(word.count_ones()))
-    Census { id, live_bytes, has_overlap: tallies[id].referenced > live_bytes }
-  })
+    live_bytes = words.sum(word => word.count_ones())
+    census = Census { id, live_bytes, has_overlap: tallies[id].referenced > live_bytes }
+    proof if is_fit {
+      held_entries_fit(self, picked(entries, mask))
+      holdings.masks_agree_on_a_block(entries, mask, kept.mask(), id)
+      marks_confirm_a_census(self, found, held, ids, tallies, marks, census)
+    }
+
+    censuses.push(census)
+  }
+
+  censuses
+}
+
+// Gives each of these blocks its own words among the marks. Also returns how many that takes.
+fn Blocks.lay_out_marks(self, ids: [u32]) -> (List<Tally>, Size) {
+  claim result.0.size == @slots.size, every tally in result.0 { tally.referenced == 0 }
+  claim if are_rising(ids) { @is_layout(ids, result.0, result.1) }
+
+  var tallies = List.filled(@slots.size, Tally {}), word_count: Size = 0
+  for index, id in ids {
+    invariant tallies.size == @slots.size, every tally in tallies { tally.referenced == 0 }
+    invariant if are_rising(ids) { @is_layout(ids[..index], tallies, word_count) }
+
+    tallies[id].first_word = word_count
+    word_count += @contents[id].size.ceil_div(64)
+  }
+
+  (tallies, word_count)
 }
 
 // Sets a range of bits. There has to be a spare word after it.
 inline fn mark(edit marks: [u64], start: Size, size: Size) {
-  require size > 0
+  claim every at in 0..64 * marks.size {
+    is_set(marks, at) == (is_set(old marks, at) or start <= at < start + size)
+  }
 
   var number = start / 64, left: Int = size
   shift = start % 64
   while left > 0 {
-    bits = u64.max_value() >> (64 - min(left, 64))
-    marks[number] |= bits <<% shift
-    marks[number + 1] |= bits >> 1 >> (63 - shift)
+    invariant left <= size, 64 * number + shift == start + size - left
+    invariant every at in 0..64 * marks.size {
+      is_set(marks, at) == (is_set(old marks, at) or start <= at < start + size - max(left, 0))
+    }
+
+    (low, high) = bits_across(shift, min(left, 64))
+    marks[number] |= low
+    marks[number + 1] |= high
     number += 1
     left -= 64
   }
+}
+
+// Two words that have `count` bits set, from bit `shift` of the first on.
+inline fn bits_across(shift: Int, count: Int) -> (u64, u64) {
+  require 0 <= shift < 64, 0 < count <= 64
+
+  claim every k in 0..64 { has_bit(result.0, k) == (shift <= k < shift + count) }
+  claim every k in 0..64 { has_bit(result.1, k) == (k + 64 < shift + count) }
+
+  bits = u64.max_value() >> (64 - count)
+  (bits <<% shift, bits >> 1 >> (63 - shift))
 }
 
 // Notes that the selected entries now have copies, or substrings, that `share` wasn't given.

@@ -9,17 +9,32 @@ const batch_size = 1 << 15
 
 // It has a flag for each block, and then one that's always false, for inline entries.
 pub type BlockSet { is_member: List<Bool> }
+  claim @is_member.size > 0 and not @is_member[@is_member.size - 1]
+
+pub spec fn BlockSet.has(self, id: Int) -> Bool { 0 <= id < @is_member.size and @is_member[id] }
+
+pub spec fn BlockSet.has_block_of(self, entry: Entry) -> Bool {
+  not entry.is_inline() and @has(entry.place().block)
+}
 
 pub fn BlockSet.new(slot_count: Size, ids: [u32]) -> BlockSet {
+  claim every id: u32 { result.has(id) == ids.has(id) }
+
   var is_member = List.filled(slot_count + 1, false)
-  for id in ids { is_member[id] = true }
+  for id in ids { is_member[..slot_count][id] = true }
   BlockSet { is_member }
 }
 
 // A bit for each of up to 64 entries, which is set if it refers to one of these blocks.
 pub inline fn BlockSet.referrers(self, entries: [Entry]) -> u64 {
+  require entries.size <= 64
+
+  claim every k in 0..64 {
+    has_bit(result, k) == (k < entries.size and @has_block_of(entries[k]))
+  }
+
   flags = @is_member[..]
-  bits_where(entries, entry => flags[entry.block_or(flags.size - 1)])
+  bits_where(entries, entry => flags.get(entry.block_or(flags.size - 1)) == true)
 }
 
 // The positions of the entries that refer to these blocks, in order.
