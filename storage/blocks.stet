@@ -12,8 +12,8 @@ import ./holdings {
 import ./landmark { Landmark }
 import ./references { BlockSet, Reference, map_by_location, spans_at }
 import ./selection {
-  Selection, is_run_of, is_set, min_shared_size, part_count, part_start, picked, positions_before,
-  positions_of, shared_parts,
+  Selection, is_run_of, is_set, min_shared_size, part_start, picked, positions_before, positions_of,
+  shared_parts,
 }
 import ./shares { Shares }
 

@@ -257,3 +257,19 @@ pub proof fn masks_agree_on_a_block(entries: [Entry], a: [Bool], b: [Bool], bloc
     picked_count_by_mask(entries, b, block, at)
   }
 }
+
+pub proof fn next_can_go_last(held: Held, gone: Held, done: Int) {
+  require 0 <= done < gone.spans.size
+
+  claim held.joined(gone.past(done))
+    .counts_as(held.joined(gone.past(done + 1)).plus(gone.spans[done]))
+}
+
+pub proof fn disjoint_live_adds_up(all: Held, a: Held, b: Held, block: u32, size: Size) {
+  require all.is_sum_of(a, b), all.is_disjoint_in(block)
+  decreases size
+
+  claim all.live_in(block, 0, size) == a.live_in(block, 0, size) + b.live_in(block, 0, size)
+
+  if size > 0 { disjoint_live_adds_up(all, a, b, block, size - 1) }
+}

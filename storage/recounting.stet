@@ -6,54 +6,248 @@ part of blocks
 
 // Releases the entries that aren't kept. `entries` has to be all that refer to these blocks.
 pub fn Blocks.release_except(edit self, entries: [Entry], kept: Selection) {
+  require kept.size == entries.size
+
+  spec all = Held.by_entries(entries)
+  spec left = Held.picked_from(entries, kept.mask())
+  spec was_sound = (old self).serves(entries)
+
+  claim if was_sound { @has_shrunk_from(old self) and @accounts_for(left) }
+
   dropped_count = entries.size - kept.count()
-  if @live_bytes == 0 or dropped_count == 0 { return }
+  if @live_bytes == 0 or dropped_count == 0 {
+    proof if was_sound { dropping_nothing_keeps_counts(self, entries, kept.mask()) }
+    return
+  }
+
   dropped = kept.complement()
+  spec gone = Held.picked_from(entries, dropped.mask())
+  proof holdings.masks_split_counts(entries, kept.mask(), dropped.mask())
 
   // A census passes over all the entries and bytes, which doesn't pay for a few.
   is_few = dropped_count * 16 < entries.size + @live_bytes / 256 + 40
   if is_few and @uncounted.is_empty() {
-    for number, word in dropped.words {
-      for position in positions_of(number, word) { @release(entries[position]) }
-    }
+    proof holdings.joined_counts(left, gone)
+    proof only_counts_matter(self, all, left.joined(gone))
+    return @release_each(entries, dropped)
+  }
 
-    return
+  sizes = @sizes_by_block(entries, dropped)
+  overlapping = @release_disjoint(sizes)
+  spec between = self
+  proof if was_sound {
+    disjoint_blocks_are_settled(old self, between, entries, kept.mask(), gone, sizes)
+  }
+
+  if not overlapping.is_empty() { @recount(entries, kept, overlapping) }
+  proof if was_sound { settled_blocks_account(self, left) }
+}
+
+fn Blocks.release_each(edit self, entries: [Entry], dropped: Selection) {
+  require dropped.size == entries.size
+
+  spec all = positions_before(dropped.mask(), entries.size)
+  spec gone = Held.picked_from(entries, dropped.mask())
+
+  claim @has_shrunk_from(old self)
+  claim every held: Held {
+    if (old self).accounts_for(held.joined(gone)) { @accounts_for(held) }
+  }
+
+  spec var done = 0
+  for number, word in dropped.words {
+    invariant done == dropped.rank(number), @has_released(old self, gone, done)
+
+    proof selection.word_lists_its_positions(dropped.mask(), number, word)
+    for position in positions_of(number, word) {
+      invariant is_run_of(_rest.remaining(), all, done, dropped.rank(number + 1))
+      invariant @has_released(old self, gone, done)
+
+      prove position == all[done]
+      prove every held: Held {
+        held.joined(gone.past(done))
+          .counts_as(held.joined(gone.past(done + 1)).plus(entries[position].place()))
+      } by {
+        holdings.next_can_go_last(held, gone, done)
+      }
+
+      spec earlier = self
+      @release(entries[position])
+      prove every held: Held {
+        if (old self).accounts_for(held.joined(gone)) {
+          @accounts_for(held.joined(gone.past(done + 1)))
+        }
+      } by {
+        only_counts_matter(
+          earlier,
+          held.joined(gone.past(done)),
+          held.joined(gone.past(done + 1)).plus(entries[position].place()),
+        )
+      }
+
+      spec done += 1
+    }
+  }
+
+  proof selection.none_past_the_end(dropped.mask(), 64 * dropped.words.size)
+}
+
+// Takes these sizes off the blocks whose strings don't overlap, and returns the others that lost
+// any.
+fn Blocks.release_disjoint(edit self, sizes: [Int]) -> List<u32> {
+  require sizes.size == @slots.size
+
+  spec had_enough = every id, size in sizes { size == 0 or (old @slots)[id].live_bytes > 0 }
+
+  claim @has_shrunk_from(old self), if (old self).is_tidy() and had_enough { @is_tidy() }
+  claim every id, size in sizes { @lost_if_disjoint(old self, id, size) }
+  claim are_rising(result), every id in result { id < sizes.size }
+  claim every id, size in sizes {
+    result.has(u32(id)) == (size != 0 and (old @slots)[id].may_overlap())
   }
 
   var overlapping = List<u32>()
-  for id, size in @sizes_by_block(entries, dropped) {
+  for id, size in sizes {
+    invariant @has_shrunk_from(old self), if (old self).is_tidy() and had_enough { @is_tidy() }
+    invariant every i, lost in sizes {
+      @lost_if_disjoint(old self, i, if i < id { lost } else { 0 })
+    }
+
+    invariant are_rising(overlapping), every i in overlapping { i < id }
+    invariant every i in 0..id {
+      overlapping.has(u32(i)) == (sizes[i] != 0 and (old @slots)[i].may_overlap())
+    }
+
     if size == 0 { continue }
     if @slots[id].may_overlap() { overlapping.push(u32(id)) } else { @mark_dead(u32(id), size) }
   }
 
-  if not overlapping.is_empty() { @recount(entries, kept, overlapping) }
+  overlapping
 }
 
 // The total size of the selected strings in each block.
 fn Blocks.sizes_by_block(self, entries: [Entry], selected: Selection) -> List<Int> {
-  parallel.fold(
-    selected.words.size,
-    part_count(entries.size),
-    List.filled(@slots.size, 0),
-    (edit sizes, number) => for position in positions_of(number, selected.words[number]) {
+  require selected.size == entries.size
+
+  spec held = Held.picked_from(entries, selected.mask())
+
+  claim result.size == @slots.size, every id, size in result { size == held.size_in(id) }
+
+  word_count = selected.words.size
+  proof selection.none_past_the_end(selected.mask(), 64 * word_count)
+  prove held.up_to(selected.rank(word_count)) == held
+  if entries.size < min_shared_size { return @sizes_in_words(entries, selected, 0, word_count) }
+  parts = parallel.filled_by(shared_parts, part => {
+    @sizes_in_words(
+      entries,
+      selected,
+      part_start(part, word_count),
+      part_start(part + 1, word_count),
+    )
+  })
+
+  List.filled_by(@slots.size, id => parts[0][id] + parts[1][id] + parts[2][id] + parts[3][id])
+}
+
+fn Blocks.sizes_in_words(
+  self,
+  entries: [Entry],
+  selected: Selection,
+  first: Size,
+  end: Size,
+) -> List<Int> {
+  require selected.size == entries.size, first <= end <= selected.words.size
+
+  spec all = positions_before(selected.mask(), entries.size)
+  spec held = Held.picked_from(entries, selected.mask())
+
+  claim result.size == @slots.size,
+    are_sizes_of(result, held, selected.rank(first), selected.rank(end))
+
+  var sizes = List.filled(@slots.size, 0)
+  spec var done = selected.rank(first)
+  for number in first..end {
+    invariant done == selected.rank(number)
+    invariant sizes.size == @slots.size, are_sizes_of(sizes, held, selected.rank(first), done)
+
+    proof selection.word_lists_its_positions(selected.mask(), number, selected.words[number])
+    for position in positions_of(number, selected.words[number]) {
+      invariant is_run_of(_rest.remaining(), all, done, selected.rank(number + 1))
+      invariant sizes.size == @slots.size, are_sizes_of(sizes, held, selected.rank(first), done)
+
       span = entries[position].span_or_empty()
       sizes[span.block] += span.size
-    },
-    (edit sizes, take later) => {
-      for id, size in later { sizes[id] += size }
-    },
-  )
+      prove position == all[done] and held.up_to(done + 1) == held.up_to(done).plus(span)
+      spec done += 1
+    }
+  }
+
+  sizes
 }
 
 // Works out some blocks' live bytes from scratch.
 fn Blocks.recount(edit self, entries: [Entry], kept: Selection, ids: [u32]) {
-  groups = ids.chunks(ids.size.ceil_div(part_count(entries.size))).list()
-  for census in parallel.map(groups, group => @take_census(entries, kept, group)).flatten() {
-    @slots[census.id].shares = if census.has_overlap { none } else { Shares() }
-    @mark_dead(census.id, @slots[census.id].live_bytes - census.live_bytes)
+  require kept.size == entries.size
+
+  spec held = Held.picked_from(entries, kept.mask())
+  spec was_fit = (old self).is_tidy()
+    and are_rising(ids)
+    and (old self).has_all(held)
+    and every id in ids { id < old @slots.size and (old @slots)[id].live_bytes > 0 }
+
+  claim if was_fit { @has_recounted(old self, held, ids) }
+
+  censuses = @take_censuses(entries, kept, ids)
+  for index, census in censuses {
+    invariant if was_fit { @has_recounted(old self, held, ids[..index]) }
+
+    spec earlier = self
+    @apply_census(census)
+    proof if was_fit {
+      prove ids[..index + 1] == ids[..index] + [census.id] and not ids[..index].has(census.id)
+      census_settles_a_block(old self, earlier, self, held, census)
+    }
   }
 
   @list_uncounted()
+}
+
+fn Blocks.apply_census(edit self, census: Census) {
+  claim @differs_only_in(old self, census.id), @follows_census(old self, census)
+  claim if (old self).is_tidy() and (old @slots)[census.id].live_bytes > 0 { @is_tidy() }
+
+  @slots[census.id].shares = if census.has_overlap { none } else { Shares() }
+  @mark_dead(census.id, @slots[census.id].live_bytes - census.live_bytes)
+}
+
+// On a long vector, the cores share the blocks.
+fn Blocks.take_censuses(self, entries: [Entry], kept: Selection, ids: [u32]) -> List<Census> {
+  require kept.size == entries.size
+
+  spec held = Held.picked_from(entries, kept.mask())
+  spec is_fit = are_rising(ids) and @has_all(held)
+
+  claim result.size == ids.size
+  claim if is_fit {
+    every i, census in result { census.id == ids[i] and @confirms(census, held) }
+  }
+
+  if entries.size < min_shared_size { return @take_census(entries, kept, ids) }
+  parts = parallel.filled_by(shared_parts, part => {
+    @take_census(entries, kept, ids[part_start(part, ids.size)..part_start(part + 1, ids.size)])
+  })
+
+  var censuses = List<Census>()
+  for number, part in parts {
+    invariant censuses.size == part_start(number, ids.size)
+    invariant if is_fit {
+      every i, census in censuses { census.id == ids[i] and @confirms(census, held) }
+    }
+
+    censuses.extend(part)
+  }
+
+  censuses
 }
 
 type Census { id: u32, live_bytes: Int, has_overlap: Bool }
@@ -66,13 +260,14 @@ simd fn Blocks.take_census(self, entries: [Entry], kept: Selection, ids: [u32]) 
   require kept.size == entries.size
 
   spec held = Held.picked_from(entries, kept.mask())
-  spec is_fit = are_rising(ids) and @holds_all(entries)
+  spec is_fit = are_rising(ids) and @has_all(held)
 
   claim result.size == ids.size
   claim if is_fit {
     every i, census in result { census.id == ids[i] and @confirms(census, held) }
   }
 
+  if ids.is_empty() { return [] }
   (layout, word_count) = @lay_out_marks(ids)
   var tallies = layout, marks = List.filled(word_count + 1, u64(0))
   wanted = BlockSet(@slots.size, ids)
@@ -109,6 +304,7 @@ simd fn Blocks.take_census(self, entries: [Entry], kept: Selection, ids: [u32]) 
 
       prove position == all[done] and found.up_to(done + 1) == found.up_to(done).plus(span)
       proof if is_fit {
+        picked_entry_fits(self, entries, kept.mask(), position)
         one_more_is_marked(
           self,
           found.up_to(done),
@@ -138,7 +334,6 @@ simd fn Blocks.take_census(self, entries: [Entry], kept: Selection, ids: [u32]) 
     live_bytes = words.sum(word => word.count_ones())
     census = Census { id, live_bytes, has_overlap: tallies[id].referenced > live_bytes }
     proof if is_fit {
-      held_entries_fit(self, picked(entries, mask))
       holdings.masks_agree_on_a_block(entries, mask, kept.mask(), id)
       marks_confirm_a_census(self, found, held, ids, tallies, marks, census)
     }
@@ -201,8 +396,24 @@ inline fn bits_across(shift: Int, count: Int) -> (u64, u64) {
 
 // Notes that the selected entries now have copies, or substrings, that `share` wasn't given.
 pub fn Blocks.leave_uncounted(edit self, entries: [Entry], shared: Selection) {
+  require shared.size == entries.size
+
+  spec copies = Held.picked_from(entries, shared.mask())
+
+  claim @has_bytes_of(old self), @has_uncounted(old self, copies)
+
   if @live_bytes == 0 { return }
   for id, size in @sizes_by_block(entries, shared) {
+    invariant @has_bytes_of(old self), if (old self).is_tidy() { @is_tidy() }
+    invariant every i, block in @slots {
+      block
+        == if i < id and copies.size_in(i) > 0 {
+          Block { ..(old @slots)[i], shares: none }
+        } else {
+          (old @slots)[i]
+        }
+    }
+
     if size > 0 { @slots[id].shares = none }
   }
 
@@ -210,6 +421,8 @@ pub fn Blocks.leave_uncounted(edit self, entries: [Entry], shared: Selection) {
 }
 
 fn Blocks.list_uncounted(edit self) {
+  claim self == Blocks { ..old self, uncounted: @uncounted }
+
   @uncounted.clear()
   for id, block in @slots {
     if block.shares is none { @uncounted.push(u32(id)) }

@@ -186,11 +186,6 @@ fn Seen.add(edit self, other: Seen) {
   @once |= other.once
 }
 
-// How many parts to divide work on this many entries into, where each part needs its own tables.
-pub fn part_count(size: Size) -> Size {
-  if size < min_shared_size { 1 } else { shared_parts }
-}
-
 // Where one of the parts of 0..size begins.
 pub fn part_start(part: Int, size: Size) -> Size {
   require 0 <= part <= shared_parts

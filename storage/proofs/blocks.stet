@@ -32,7 +32,11 @@ spec fn Blocks.is_blank(self, id: Int) -> Bool {
 
 // What `mark_dead` does to a block.
 spec fn Blocks.has_lost(self, earlier: Blocks, id: Int, size: Int) -> Bool {
-  @differs_only_in(earlier, id)
+  @differs_only_in(earlier, id) and @block_has_lost(earlier, id, size)
+}
+
+spec fn Blocks.block_has_lost(self, earlier: Blocks, id: Int, size: Int) -> Bool {
+  0 <= id < min(@slots.size, earlier.slots.size)
     and @slots[id].live_bytes == earlier.slots[id].live_bytes - size
     and if @slots[id].live_bytes == 0 {
       @is_blank(id)

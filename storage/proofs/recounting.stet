@@ -144,7 +144,7 @@ proof fn marks_confirm_a_census(
   require blocks.are_marked(found, ids, tallies, marks),
     ids.has(id),
     id < tallies.size,
-    blocks.has_all(found)
+    blocks.has_all(held)
   require every at: Int { found.count_at(id, at) == held.count_at(id, at) }
 
   spec (first, count) = (tallies[id].first_word, blocks.mark_words(id))
@@ -165,8 +165,247 @@ proof fn marks_confirm_a_census(
   unfold blocks.confirms(census, held)
 }
 
-proof fn held_entries_fit(blocks: Blocks, entries: [Entry]) {
-  require blocks.holds_all(entries)
+proof fn picked_entry_fits(blocks: Blocks, entries: [Entry], mask: [Bool], position: Int) {
+  require mask.size == entries.size, 0 <= position < mask.size, mask[position]
+  require blocks.has_all(Held.picked_from(entries, mask)), not entries[position].is_inline()
 
-  claim blocks.has_all(Held.by_entries(entries))
+  claim blocks.has(entries[position].place())
+
+  span = entries[position].place()
+  selection.positions_rise(mask, mask.size)
+  entries_stay_alive(picked(entries, mask))
+  prove Held.picked_from(entries, mask).count_at(span.block, span.end() - 1) > 0
+}
+
+spec fn are_sizes_of(sizes: [Int], held: Held, start: Int, end: Int) -> Bool {
+  every id, size in sizes {
+    size == held.up_to(end).size_in(id) - held.up_to(start).size_in(id)
+  }
+}
+
+// The first `done` of the spans in `gone` have been released since `earlier`.
+spec fn Blocks.has_released(self, earlier: Blocks, gone: Held, done: Int) -> Bool {
+  @has_shrunk_from(earlier) and every held: Held {
+    if earlier.accounts_for(held.joined(gone)) { @accounts_for(held.joined(gone.past(done))) }
+  }
+}
+
+// One block's counts are exact, and it has all the bytes that are held in it.
+spec fn Blocks.settles(self, held: Held, id: Int) -> Bool {
+  0 <= id < @slots.size and block_settles(@slots[id], @contents[id].size, held, id)
+}
+
+spec fn block_settles(block: Block, size: Int, held: Held, id: Int) -> Bool {
+  opaque
+
+  block.accounts_for(held, id, size) and held.fits(id, size)
+}
+
+spec fn Blocks.has_same_block(self, earlier: Blocks, id: Int) -> Bool {
+  0 <= id < min(@slots.size, earlier.slots.size)
+    and @slots[id] == earlier.slots[id]
+    and @contents[id] == earlier.contents[id]
+}
+
+spec fn Blocks.lost_if_disjoint(self, earlier: Blocks, id: Int, size: Int) -> Bool {
+  0 <= id < earlier.slots.size
+    and if size == 0 or earlier.slots[id].may_overlap() {
+      @has_same_block(earlier, id)
+    } else {
+      @block_has_lost(earlier, id, size)
+    }
+}
+
+spec fn Blocks.follows_census(self, earlier: Blocks, census: Census) -> Bool {
+  id = census.id
+  id < min(@slots.size, earlier.slots.size)
+    and @slots[id].live_bytes == census.live_bytes
+    and if census.live_bytes == 0 {
+      @is_blank(id)
+    } else {
+      @contents[id] == earlier.contents[id]
+        and (@slots[id].shares is none or not (census.has_overlap or @slots[id].may_overlap()))
+    }
+}
+
+spec fn Blocks.has_recounted(self, earlier: Blocks, held: Held, ids: [u32]) -> Bool {
+  @is_tidy() and @has_shrunk_from(earlier) and every id in 0..@slots.size {
+    if ids.has(u32(id)) { @settles(held, id) } else { @has_same_block(earlier, id) }
+  }
+}
+
+proof fn census_settles_a_block(
+  counted: Blocks,
+  earlier: Blocks,
+  after: Blocks,
+  held: Held,
+  census: Census,
+) {
+  require counted.confirms(census, held),
+    counted.has_all(held),
+    earlier.has_same_block(counted, census.id)
+  require after.follows_census(earlier, census)
+
+  claim after.settles(held, census.id)
+
+  unfold counted.confirms(census, held)
+  none_live(held, census.id, 0, counted.contents[census.id].size)
+  unfold block_settles(after.slots[census.id], after.contents[census.id].size, held, census.id)
+}
+
+proof fn settled_blocks_account(blocks: Blocks, held: Held) {
+  require blocks.is_tidy(), every id in 0..blocks.slots.size { blocks.settles(held, id) }
+  require every id: Int {
+    every at: Int {
+      if held.count_at(id, at) > 0 { 0 <= id < blocks.slots.size }
+    }
+  }
+
+  claim blocks.accounts_for(held)
+
+  prove every id, block in blocks.slots {
+    block.accounts_for(held, id, blocks.contents[id].size)
+      and held.fits(id, blocks.contents[id].size)
+  } by {
+    unfold block_settles(block, blocks.contents[id].size, held, id)
+  }
+
+  unfold blocks.accounts_for(held)
+}
+
+proof fn no_live_bytes_means_none_held(blocks: Blocks, held: Held) {
+  require blocks.accounts_for(held), blocks.live_bytes == 0
+
+  claim every id: Int {
+    every at: Int { held.count_at(id, at) == 0 }
+  }
+
+  unfold blocks.accounts_for(held)
+}
+
+proof fn dropping_nothing_keeps_counts(blocks: Blocks, entries: [Entry], mask: [Bool]) {
+  require blocks.serves(entries), mask.size == entries.size
+  require blocks.live_bytes == 0 or positions_before(mask, mask.size).size == mask.size
+
+  spec (all, left) = (Held.by_entries(entries), Held.picked_from(entries, mask))
+  claim blocks.accounts_for(left)
+
+  if blocks.live_bytes == 0 {
+    holdings.masks_split_counts(entries, mask, mask.map(is_kept => not is_kept))
+    no_live_bytes_means_none_held(blocks, all)
+    only_counts_matter(blocks, all, left)
+  } else {
+    selection.all_are_picked(mask, mask.size)
+    prove picked(entries, mask) == entries
+  }
+}
+
+proof fn disjoint_block_is_settled(
+  before: Blocks,
+  after: Blocks,
+  all: Held,
+  left: Held,
+  gone: Held,
+  id: u32,
+) {
+  require before.accounts_for(all),
+    all.is_sum_of(left, gone),
+    after.lost_if_disjoint(before, id, gone.size_in(id))
+
+  claim gone.size_in(id) == 0 or before.slots[id].live_bytes > 0,
+    left.fits(id, after.contents[id].size)
+  claim if gone.size_in(id) == 0 or not before.slots[id].may_overlap() { after.settles(left, id) }
+
+  unfold before.accounts_for(all)
+  size = before.contents[id].size
+  holdings.sizes_show_overlap(gone, id, size)
+  none_live(left, id, 0, size)
+  if gone.size_in(id) == 0 {
+    same_bytes_live(all, left, id, 0, size)
+  } else if not before.slots[id].may_overlap() {
+    prove all.is_disjoint_in(id) and gone.is_disjoint_in(id)
+    holdings.disjoint_live_adds_up(all, left, gone, id, size)
+  }
+
+  unfold block_settles(after.slots[id], after.contents[id].size, left, id)
+}
+
+proof fn disjoint_blocks_are_settled(
+  before: Blocks,
+  after: Blocks,
+  entries: [Entry],
+  mask: [Bool],
+  gone: Held,
+  sizes: [Int],
+) {
+  spec (all, left) = (Held.by_entries(entries), Held.picked_from(entries, mask))
+
+  require before.accounts_for(all), all.is_sum_of(left, gone)
+  require sizes.size == before.slots.size, sizes.size == after.slots.size
+  require every id, size in sizes {
+    size == gone.size_in(id) and after.lost_if_disjoint(before, id, size)
+  }
+
+  claim after.has_all(left)
+  claim every id, size in sizes { size == 0 or before.slots[id].live_bytes > 0 }
+  claim every id, size in sizes {
+    if size == 0 or not before.slots[id].may_overlap() { after.settles(left, id) }
+  }
+
+  prove before.has_all(all) by { unfold before.accounts_for(all) }
+  prove every id, size in sizes {
+    (size == 0 or before.slots[id].live_bytes > 0)
+      and left.fits(id, after.contents[id].size)
+      and if size == 0 or not before.slots[id].may_overlap() { after.settles(left, id) }
+  } by {
+    disjoint_block_is_settled(before, after, all, left, gone, u32(id))
+  }
+}
+
+// What `leave_uncounted` does: each block that has some of the copies loses its counts of shares.
+pub spec fn Blocks.has_uncounted(self, earlier: Blocks, copies: Held) -> Bool {
+  if earlier.live_bytes == 0 { return self == earlier }
+  @has_bytes_of(earlier) and (if earlier.is_tidy() { @is_tidy() }) and every id, block in @slots {
+    block
+      == if copies.size_in(id) > 0 {
+        Block { ..earlier.slots[id], shares: none }
+      } else {
+        earlier.slots[id]
+      }
+  }
+}
+
+// Bytes that are live may then have any number of references, where one of the copies has them.
+pub proof fn uncounting_keeps_counts(
+  before: Blocks,
+  after: Blocks,
+  held: Held,
+  copies: Held,
+  now: Held,
+) {
+  require before.accounts_for(held), after.has_uncounted(before, copies)
+  require every id: Int {
+    every at: Int {
+      if copies.count_at(id, at) > 0 {
+        held.count_at(id, at) > 0 and now.count_at(id, at) > 0
+      } else {
+        now.count_at(id, at) == held.count_at(id, at)
+      }
+    }
+  }
+
+  claim after.accounts_for(now)
+
+  if before.live_bytes == 0 {
+    no_live_bytes_means_none_held(before, held)
+    only_counts_matter(before, held, now)
+    return
+  }
+
+  unfold before.accounts_for(held)
+  prove every id, bytes in before.contents { copies.size_in(id) > 0 or copies.fits(id, 0) } by {
+    holdings.sizes_show_overlap(copies, u32(id), bytes.size)
+  }
+
+  resharing_keeps_counts(before, after, held, now)
 }

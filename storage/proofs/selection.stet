@@ -137,3 +137,12 @@ proof fn bits_count_positions(selected: Selection, first: Int, end: Int) {
     word_lists_its_positions(selected.mask(), end - 1, selected.words[end - 1])
   }
 }
+
+pub proof fn all_are_picked(mask: [Bool], end: Int) {
+  require positions_before(mask, end).size == end
+  decreases end
+
+  claim positions_before(mask, end) == range_list(0, end)
+
+  if end > 0 { all_are_picked(mask, end - 1) }
+}
