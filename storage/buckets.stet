@@ -1,70 +1,143 @@
 // Deals a long list into buckets on all cores, as the first step of sorting it.
-import parallel
+//
+// A core may only write to its own part of a list, so each batch is first dealt by itself. A bucket
+// is then gathered from the batches, and can be sorted while it's still in the cache.
+part proofs/buckets
 
 // A batch fits in a core's cache.
 const batch_size = 1 << 15
 
-// Puts the items in order of bucket, keeping their order within each. `classify` writes the bucket
-// of each item in a batch, and `finish` is given each bucket while it's still in the cache. Returns
-// where each bucket starts, and where the last ends.
-pub fn deal<T: Plain>(
-  edit items: [T],
-  blank: T,
-  bucket_count: Size,
-  classify: pure fn([T], edit [u16]),
-  finish: pure fn(Int, edit [T]),
-) -> List<Int> {
-  // A core may only write to its own part of a list, so each batch is first dealt by itself.
-  var dealt = List.filled(items.size, blank)
-  batch_count = items.size.ceil_div(batch_size)
-  batch_bounds = List.filled_by(batch_count + 1, batch => min(batch * batch_size, items.size))
-  starts = parallel.map_parts(edit dealt, batch_bounds, (batch, edit target) => {
-    source = items.chunk_up_to(batch, batch_size)
-    var buckets = List.filled(source.size, u16(0))
-    classify(source, edit buckets)
-    deal_batch(source, buckets, bucket_count, edit target)
-  })
+pub fn batch_count(size: Size) -> Size { size.ceil_div(batch_size) }
 
-  var bounds = List.filled(bucket_count + 1, 0)
-  for row in starts {
-    for bucket, start in row { bounds[bucket] += start }
+pub inline fn batch_of<T>(items: [T], number: Size) -> [T] {
+  require number < batch_count(items.size)
+
+  items[number * batch_size..min((number + 1) * batch_size, items.size)]
+}
+
+// Items in order of bucket, with where each bucket starts, and where the last ends.
+pub type Batch<T: Plain> { items: List<T>, starts: List<u32> }
+
+spec fn Batch.piece(self, bucket: Int) -> [T] {
+  if 0 <= bucket < @starts.size - 1 and @starts[bucket] <= @starts[bucket + 1] <= @items.size {
+    @items[@starts[bucket]..@starts[bucket + 1]]
+  } else {
+    []
+  }
+}
+
+// Those of the first `end` items that are in a bucket, in order. `labels` has each item's bucket.
+pub spec fn in_bucket<T: Exact>(items: [T], labels: [u16], bucket: Int, end: Int) -> [T] {
+  decreases end
+
+  if end <= 0 or end > min(items.size, labels.size) { return [] }
+  earlier = in_bucket(items, labels, bucket, end - 1)
+  if labels[end - 1] == bucket { earlier + [items[end - 1]] } else { earlier }
+}
+
+pub spec fn Batch.deals(self, source: [T], labels: [u16], bucket_count: Int) -> Bool {
+  opaque
+
+  @starts.size == bucket_count + 1 and @starts[0] == 0 and every bucket in 0..bucket_count {
+    @starts[bucket] <= @starts[bucket + 1] <= @items.size
+      and identical(@piece(bucket), in_bucket(source, labels, bucket, source.size))
+  }
+}
+
+// A counting sort, which keeps the order of the items in each bucket.
+pub fn Batch.deal(source: [T], labels: [u16], bucket_count: Size, blank: T) -> Batch<T> {
+  require labels.size == source.size
+
+  claim result.deals(source, labels, bucket_count)
+
+  var slots = bucket_ends(labels, bucket_count), items = List.filled(source.size, blank)
+  proof bucket_ranges(source, labels, bucket_count + 1)
+  for index in reverse 0..source.size {
+    invariant items.size == source.size, slots.size == bucket_count + 1
+    invariant are_dealt_from(index, source, labels, slots, items)
+
+    spec (earlier_slots, earlier_items) = (slots, items)
+    edit slot = slots[labels[index]]
+    slot -= 1
+    items[slot] = source[index]
+    proof one_more_is_dealt(index, source, labels, earlier_slots, earlier_items, slots, items)
   }
 
-  parallel.parts(edit items, bounds, (bucket, edit target) => {
-    var filled = 0
-    for batch, row in starts {
-      if starts.get(batch + 4) is some(later) {
-        dealt.prefetch((batch + 4) * batch_size + later[bucket])
-      }
+  proof all_are_dealt(Batch { items, starts: slots }, source, labels, bucket_count)
+  Batch { items, starts: slots }
+}
 
-      piece = dealt[batch * batch_size..][row[bucket]..row[bucket + 1]]
-      target[filled..filled + piece.size].copy_from(piece)
-      filled += piece.size
+fn bucket_ends(labels: [u16], bucket_count: Size) -> List<u32> {
+  claim result.size == bucket_count + 1
+  claim every bucket, end in result { end == count_below(labels, bucket + 1) }
+
+  var ends = List.filled(bucket_count + 1, u32(0))
+  for done, label in labels {
+    invariant ends.size == bucket_count + 1
+    invariant every bucket, count in ends { count == count_in(labels, bucket, done) }
+
+    ends[label] += 1
+  }
+
+  for next in 1..bucket_count + 1 {
+    invariant ends.size == bucket_count + 1
+    invariant every bucket in 0..next { ends[bucket] == count_below(labels, bucket + 1) }
+    invariant every bucket in next..ends.size {
+      ends[bucket] == count_in(labels, bucket, labels.size)
     }
 
-    finish(bucket, edit target)
-  })
+    ends[next] += ends[next - 1]
+  }
+
+  ends
+}
+
+pub spec fn gathered<T: Plain>(batches: [Batch<T>], bucket: Int, end: Int) -> [T] {
+  decreases end
+
+  if 0 < end <= batches.size {
+    gathered(batches, bucket, end - 1) + batches[end - 1].piece(bucket)
+  } else {
+    []
+  }
+}
+
+// Where each bucket starts in the whole list, and where the last ends.
+pub fn bounds_of<T: Plain>(batches: [Batch<T>], bucket_count: Size) -> List<Int> {
+  claim result.size == bucket_count + 1
+  claim every bucket, bound in result { bound == total_start(batches, bucket, batches.size) }
+
+  var bounds = List.filled(bucket_count + 1, 0)
+  for done, batch in batches {
+    invariant bounds.size == bucket_count + 1
+    invariant every bucket, bound in bounds { bound == total_start(batches, bucket, done) }
+
+    for next, start in batch.starts[..bucket_count + 1] {
+      invariant bounds.size == bucket_count + 1
+      invariant every bucket, bound in bounds {
+        bound == total_start(batches, bucket, done + Int(bucket < next))
+      }
+
+      bounds[next] += start
+    }
+  }
 
   bounds
 }
 
-// A counting sort. Returns where each bucket starts in `target`, and where the last ends.
-fn deal_batch<T: Plain>(
-  source: [T],
-  buckets: [u16],
-  bucket_count: Size,
-  edit target: [T],
-) -> List<u32> {
-  require buckets.size == source.size
+// Copies a bucket's items to the start of `target`.
+pub fn gather<T: Plain>(batches: [Batch<T>], bucket: Size, edit target: [T]) {
+  spec all = gathered(batches, bucket, batches.size)
 
-  var slots = List.filled(bucket_count + 1, u32(0))
-  for bucket in buckets { slots[bucket] += 1 }
-  for bucket in 1..slots.size { slots[bucket] += slots[bucket - 1] }
-  for index in reverse 0..source.size {
-    edit slot = slots[buckets[index]]
-    slot -= 1
-    target[slot] = source[index]
+  claim all.size <= target.size and identical(target[..all.size], all)
+
+  var filled: Size = 0
+  for done, batch in batches {
+    invariant filled <= target.size and identical(target[..filled], gathered(batches, bucket, done))
+
+    if batches.get(done + 4) is some(later) { later.items.prefetch(later.starts[bucket]) }
+    piece = batch.items[batch.starts[bucket]..batch.starts[bucket + 1]]
+    target[filled..filled + piece.size].copy_from(piece)
+    filled += piece.size
   }
-
-  slots
 }

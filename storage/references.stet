@@ -1,7 +1,7 @@
 // Finds the entries that refer to some of the blocks.
 import parallel
 import sorted/numbers
-import ./buckets
+import ./buckets { Batch }
 import ./entry { Entry, Span }
 import ./selection { bits_where, positions_of }
 
@@ -70,15 +70,7 @@ pub fn map_by_location<T: Owned>(spans: [Span], f: pure fn([Reference]) -> T) ->
   if spans.size <= batch_size {
     sort_by_location(edit references)
   } else {
-    _ = buckets.deal(
-      edit references,
-      Reference { index: 0, span: Span { block: 0, offset: 0, size: 0 } },
-      bucket_count,
-      (batch, edit out) => {
-        for index, reference in batch { out[index] = u16(reference.span.block % bucket_count) }
-      },
-      (_, edit bucket) => sort_by_location(edit bucket),
-    )
+    sort_in_buckets(edit references)
   }
 
   var by_block = List<[Reference]>(), rest = references[..]
@@ -89,6 +81,28 @@ pub fn map_by_location<T: Owned>(spans: [Span], f: pure fn([Reference]) -> T) ->
   }
 
   parallel.map(by_block, f)
+}
+
+fn sort_in_buckets(edit references: [Reference]) {
+  batches = parallel.filled_by(
+    buckets.batch_count(references.size),
+    number => deal_batch(references, number),
+  )
+  bounds = buckets.bounds_of(batches, bucket_count)
+  parallel.parts(edit references, bounds, (bucket, edit part) => {
+    buckets.gather(batches, bucket, edit part)
+    sort_by_location(edit part)
+  })
+}
+
+fn bucket_of(reference: Reference) -> u16 { u16(reference.span.block % bucket_count) }
+
+fn deal_batch(references: [Reference], number: Size) -> Batch<Reference> {
+  require number < buckets.batch_count(references.size)
+
+  batch = buckets.batch_of(references, number)
+  blank = Reference { index: 0, span: Span { block: 0, offset: 0, size: 0 } }
+  Batch.deal(batch, batch.map(bucket_of), bucket_count, blank)
 }
 
 fn sort_by_location(edit references: [Reference]) {

@@ -8,7 +8,7 @@ import parallel
 import random
 import sorted/numbers
 import ./blocks { Blocks, prefetch_distance }
-import ./buckets
+import ./buckets { Batch }
 import ./entry { Entry, prefix_size, word_at }
 import ./order
 
@@ -16,6 +16,7 @@ import ./order
 // for each gap.
 const tree_depth = 9
 const tree_size = 1 << tree_depth
+const bucket_count = 2 * tree_size
 const samples_per_splitter = 8
 
 // How many times a bucket that's still too large for one core is dealt again.
@@ -44,25 +45,57 @@ fn sort_by_dealing(
 
   agreed = if is_tie { common_size(blocks, entries, max(known, prefix_size)) } else { 0 }
   splitters = Splitters.sample(blocks, entries, agreed)
-  bounds = buckets.deal(
+  bounds = deal(
+    blocks,
     edit entries,
-    Entry.short(""),
-    2 * tree_size,
-    (batch, edit out) => splitters.classify(keys_of(blocks, batch, agreed), edit out),
-    (bucket, edit part) => {
-      if part.size <= max_bucket or redeals == 0 {
-        sort_bucket(blocks, edit part, agreed_in(bucket, agreed))
-      }
-    },
+    splitters,
+    agreed,
+    if redeals == 0 { entries.size } else { max_bucket },
   )
-
-  for bucket in 0..2 * tree_size {
+  for bucket in 0..bucket_count {
     edit part = entries[bounds[bucket]..bounds[bucket + 1]]
     if part.size > max_bucket and redeals > 0 {
       // allow(may-not-terminate): each call has one redeal fewer.
       sort_by_dealing(blocks, edit part, agreed_in(bucket, agreed), max_bucket, redeals - 1)
     }
   }
+}
+
+// Puts the entries in order of bucket, and sorts the buckets of up to `max_bucket` entries. Returns
+// where each bucket starts, and where the last ends.
+fn deal(
+  blocks: Blocks,
+  edit entries: [Entry],
+  splitters: Splitters,
+  agreed: Size,
+  max_bucket: Size,
+) -> List<Int> {
+  batches = parallel.filled_by(buckets.batch_count(entries.size), number => {
+    splitters.deal_batch(blocks, entries, agreed, number)
+  })
+
+  bounds = buckets.bounds_of(batches, bucket_count)
+  parallel.parts(edit entries, bounds, (bucket, edit part) => {
+    buckets.gather(batches, bucket, edit part)
+    if part.size <= max_bucket { sort_bucket(blocks, edit part, agreed_in(bucket, agreed)) }
+  })
+
+  bounds
+}
+
+fn Splitters.deal_batch(
+  self,
+  blocks: Blocks,
+  entries: [Entry],
+  agreed: Size,
+  number: Size,
+) -> Batch<Entry> {
+  require number < buckets.batch_count(entries.size)
+
+  batch = buckets.batch_of(entries, number)
+  var labels = List.filled(batch.size, u16(0))
+  @classify(keys_of(blocks, batch, agreed), edit labels)
+  Batch.deal(batch, labels, bucket_count, Entry.short(""))
 }
 
 // How far the strings all agree, given that they do for `known` bytes.
