@@ -435,7 +435,8 @@ pub fn Blocks.count_shares(edit self, entries: [Entry]) {
   ids = @uncounted.take()
   for wave in ids.chunks(@wave_size()) {
     positions = BlockSet(@slots.size, wave).positions_in(entries)
-    for (id, shares) in take map_by_location(spans_at(entries, positions), shares_among) {
+    groups = group_by_block(spans_at(entries, positions))
+    for (id, shares) in take parallel.filled_by(groups.count(), k => shares_among(groups.at(k))) {
       @slots[id].shares = shares
     }
   }

@@ -99,7 +99,8 @@ fn Lookahead.take_positions(edit self, ids: [u32]) -> List<Int>? {
 fn Blocks.evacuate(edit self, edit entries: [Entry], ids: [u32], positions: [Int]) {
   var pieces = spans_at(entries, positions)
   overlaps: List<Overlaps> = if ids.any(id => @slots[id].may_overlap()) {
-    map_by_location(pieces, find_overlaps)
+    groups = group_by_block(pieces)
+    parallel.filled_by(groups.count(), number => find_overlaps(groups.at(number)))
   } else {
     []
   }

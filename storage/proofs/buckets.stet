@@ -361,3 +361,29 @@ pub proof fn buckets_make_the_list<T: Exact>(
     prove identical(range_of(dealt, bounds, bucket)[at - bounds[bucket]], item)
   }
 }
+
+// Items that are fetched by the indexes in their shuffled keys are the same items.
+pub proof fn sorting_keys_permutes_items<T: Exact>(
+  unsorted: [T],
+  unsorted_keys: [u64],
+  keys: [u64],
+  index_in: fn(u64) -> Int,
+  sorted: [T],
+) {
+  require unsorted_keys.size == unsorted.size,
+    sorted.size == keys.size,
+    is_permutation(keys, unsorted_keys)
+  require every i, key in unsorted_keys { index_in(key) == i }
+  require every i, key in keys {
+    0 <= index_in(key) < unsorted.size and identical(unsorted[index_in(key)], sorted[i])
+  }
+
+  claim is_permutation(sorted, unsorted),
+    every key in keys { unsorted_keys.get(index_in(key)) == key }
+
+  permutation_all(keys, unsorted_keys, key => unsorted_keys.get(index_in(key)) == key)
+  if unsorted.size == 0 { return }
+  permutation_map(keys, unsorted_keys, key => unsorted.get(index_in(key)) else unsorted[0])
+  prove identical(sorted, keys.map(key => unsorted.get(index_in(key)) else unsorted[0]))
+  prove identical(unsorted, unsorted_keys.map(key => unsorted.get(index_in(key)) else unsorted[0]))
+}
