@@ -273,3 +273,21 @@ pub proof fn disjoint_live_adds_up(all: Held, a: Held, b: Held, block: u32, size
 
   if size > 0 { disjoint_live_adds_up(all, a, b, block, size - 1) }
 }
+
+pub proof fn picking_a_whole_block(entries: [Entry], mask: [Bool], block: u32) {
+  require mask.size == entries.size
+  require every position, entry in entries {
+    if not entry.is_inline() and entry.place().block == block { mask[position] }
+  }
+
+  claim every at: Int {
+    Held.picked_from(entries, mask).count_at(block, at)
+      == Held.by_entries(entries).count_at(block, at)
+  }
+
+  others = mask.map(is_picked => not is_picked)
+  masks_split_counts(entries, mask, others)
+  prove every at: Int { Held.picked_from(entries, others).count_at(block, at) == 0 } by {
+    picked_count_by_mask(entries, others, block, at)
+  }
+}

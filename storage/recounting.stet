@@ -432,27 +432,69 @@ fn Blocks.list_uncounted(edit self) {
 // Counts the shared bytes in the blocks that were left uncounted, which has to be done before an
 // entry is released by itself. `entries` has to be all that refer to these blocks.
 pub fn Blocks.count_shares(edit self, entries: [Entry]) {
+  claim @has_reshared(old self, Held.by_entries(entries))
+
   ids = @uncounted.take()
   for wave in ids.chunks(@wave_size()) {
-    positions = BlockSet(@slots.size, wave).positions_in(entries)
-    groups = group_by_block(spans_at(entries, positions))
-    for (id, shares) in take parallel.filled_by(groups.count(), k => shares_among(groups.at(k))) {
+    invariant @has_reshared(old self, Held.by_entries(entries))
+
+    for (id, shares) in take @shares_in(entries, wave) {
+      invariant @has_reshared(old self, Held.by_entries(entries))
+
       @slots[id].shares = shares
     }
   }
 }
 
+fn Blocks.shares_in(self, entries: [Entry], ids: [u32]) -> List<(u32, Shares)> {
+  claim every counted in result {
+    are_shares_of(counted.1, Held.by_entries(entries), counted.0)
+  }
+
+  wanted = BlockSet(@slots.size, ids)
+  spans = spans_at(entries, wanted.positions_in(entries))
+  groups = group_by_block(spans)
+
+  prove Held { spans } == Held.picked_from(entries, wanted.mask_of(entries))
+  prove every k in 0..groups.count() {
+    counts_whole_block(groups.at(k), Held.by_entries(entries))
+  } by {
+    group_counts_whole_block(groups.at(k), spans, entries, wanted)
+  }
+
+  parallel.filled_by(groups.count(), k => shares_among(groups.at(k)))
+}
+
 // The id and counts of one block, from all the references to it in order of offset.
-fn shares_among(references: [Reference]) -> (u32, Shares) {
+fn shares_among(group: [Reference]) -> (u32, Shares) {
+  require not group.is_empty()
+
+  claim result.0 == group[0].span.block
+  claim if is_group(group) { are_shares_of(result.1, held_by(group), result.0) }
+
+  id = group[0].span.block
   var shares = Shares(), covered = 0
-  for reference in references {
+  for done, reference in group {
+    spec so_far = held_by(group).up_to(done)
+
+    invariant if is_group(group) { are_shares_of(shares, so_far, id) }
+    invariant if is_group(group) and done < group.size {
+      every at: Int {
+        if at >= group[done].span.offset { (so_far.count_at(id, at) > 0) == (at < covered) }
+      }
+    }
+
     // Each byte's first reference needs no count.
     span = reference.span
     if span.offset < covered { shares.add(span.offset, min(span.end(), covered)) }
     covered = max(covered, span.end())
+
+    prove held_by(group).up_to(done + 1) == so_far.plus(span)
+    proof plus_counts(so_far, span)
   }
 
-  (references[0].span.block, shares)
+  prove held_by(group).up_to(group.size) == held_by(group)
+  (id, shares)
 }
 
 // Work that needs room for each entry takes this many blocks at a time, so that it needs less.

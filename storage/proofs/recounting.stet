@@ -409,3 +409,69 @@ pub proof fn uncounting_keeps_counts(
 
   resharing_keeps_counts(before, after, held, now)
 }
+
+// Since `earlier`, some blocks have had their shared bytes counted from scratch.
+pub spec fn Blocks.has_reshared(self, earlier: Blocks, held: Held) -> Bool {
+  @has_bytes_of(earlier) and (if earlier.is_tidy() { @is_tidy() }) and every id, block in @slots {
+    block.live_bytes == earlier.slots[id].live_bytes
+      and (block.shares == earlier.slots[id].shares
+        or (block.shares is some(shares) and are_shares_of(shares, held, id)))
+  }
+}
+
+pub proof fn counting_shares_keeps_counts(before: Blocks, after: Blocks, held: Held) {
+  require before.accounts_for(held), after.has_reshared(before, held)
+
+  claim after.accounts_for(held)
+
+  unfold before.accounts_for(held)
+  resharing_keeps_counts(before, after, held, held)
+}
+
+spec fn held_by(group: [Reference]) -> Held { Held { spans: group.map(member => member.span) } }
+
+spec fn counts_whole_block(group: [Reference], held: Held) -> Bool {
+  group.size > 0 and every at: Int {
+    held_by(group).count_at(group[0].span.block, at) == held.count_at(group[0].span.block, at)
+  }
+}
+
+proof fn group_counts_a_byte(group: [Reference], spans: [Span], at: Int) {
+  require is_group_of(group, spans)
+
+  spec id = group[0].span.block
+  claim held_by(group).count_at(id, at) == Held { spans }.count_at(id, at)
+
+  unfold is_group_of(group, spans)
+  unfold held_by(group).count_at(id, at)
+  unfold Held { spans }.count_at(id, at)
+  all = references.references_to(spans)
+  prove all.map(member => member.span) == spans
+  prove group.count(member => member.span.covers(id, at))
+    == all.filter(other => other.span.block == id).count(member => member.span.covers(id, at))
+  prove group.count(member => member.span.covers(id, at))
+    == all.count(member => member.span.covers(id, at))
+}
+
+proof fn group_counts_whole_block(
+  group: [Reference],
+  spans: [Span],
+  entries: [Entry],
+  wanted: BlockSet,
+) {
+  spec mask = wanted.mask_of(entries)
+
+  require is_group_of(group, spans), Held { spans } == Held.picked_from(entries, mask)
+
+  claim counts_whole_block(group, Held.by_entries(entries))
+
+  id = group[0].span.block
+  references.group_has_true_indexes(group, spans)
+  prove spans[group[0].index] == group[0].span and wanted.has(id)
+  holdings.picking_a_whole_block(entries, mask, id)
+  prove every at: Int {
+    held_by(group).count_at(id, at) == Held { spans }.count_at(id, at)
+  } by {
+    group_counts_a_byte(group, spans, at)
+  }
+}
