@@ -5,8 +5,11 @@
 
 pub module
 
+part proofs/vector
+
 import ./storage/blocks { Blocks, Lookahead }
 import ./storage/entry { Entry, padded_half }
+import ./storage/holdings { Held }
 import ./storage/order { true_order }
 import ./storage/searching { SearchTree }
 import ./storage/selection { Selection }
@@ -46,9 +49,19 @@ pub type PackedStrings {
 // All the strings in order, as claims speak of them. `at` is proved to return these.
 pub spec fn PackedStrings.strings(self) -> [[u8]] { @blocks.strings_of(@entries) }
 
-// Each entry matches the bytes in its block, and any search tree matches the strings.
+// Each entry matches the bytes in its block, each count is exact, and the memo isn't out of date.
 pub spec fn PackedStrings.is_sound(self) -> Bool {
-  @blocks.holds_all(@entries) and (if @memo is :sorted(tree) { tree.indexes(@strings()) })
+  @blocks.holds_all(@entries) and match @memo {
+    :nothing => @blocks.serves(@entries)
+    :sorted(tree) => @blocks.serves(@entries) and tree.indexes(@strings())
+    :repacked(_) => @blocks.serves(@entries)
+    :substrings_from(start) => @blocks.serves_up_to(@entries, start)
+  }
+}
+
+// If the vector was sound it still is, and it now has these strings.
+pub spec fn PackedStrings.became(self, before: PackedStrings, strings: [[u8]]) -> Bool {
+  if before.is_sound() { @is_sound() and @strings() == strings }
 }
 
 // What the last change left for later calls. It only holds until the next change.
@@ -60,35 +73,54 @@ type Memo =
 
 // Each method that changes the entries begins with this.
 inline fn PackedStrings.begin_change(edit self) {
+  claim @is_ready_since(old self)
+
   if @memo is not :nothing { @drop_memo() }
 }
 
 // One that releases entries one at a time begins with this instead.
 inline fn PackedStrings.begin_release(edit self) {
+  claim @is_ready_since(old self)
+
   @begin_change()
-  if not @blocks.uncounted.is_empty() { @blocks.count_shares(@entries) }
+  spec ready = self
+  if not @blocks.uncounted.is_empty() {
+    @blocks.count_shares(@entries)
+    proof if ready.is_sound() {
+      blocks.counting_shares_keeps_counts(ready.blocks, @blocks, Held.by_entries(@entries))
+      blocks.growing_keeps_strings(ready.blocks, @blocks, @entries)
+    }
+  }
 }
 
 fn PackedStrings.drop_memo(edit self) {
-  :substrings_from(start) = replace(edit @memo, :nothing) else return
+  claim @is_ready_since(old self)
 
-  // Counting later takes a pass over all the entries, so it's only put off if these are many.
-  if @size() - start > @size() / 4 {
-    @blocks.leave_uncounted(@entries, Selection.of_tail(start, @size()))
-  } else {
-    for stored in @entries[start..] { @blocks.share(stored) }
-  }
+  :substrings_from(start) = replace(edit @memo, :nothing) else return
+  @blocks.share_from(@entries, start)
+  proof if (old self).is_sound() { blocks.growing_keeps_strings(old @blocks, @blocks, @entries) }
 }
 
 // Makes an empty vector. A string that's longer than block_size gets a block of its own.
 pub fn PackedStrings.new(block_size: BlockSize = default_block_size) -> PackedStrings {
+  claim result.is_sound(), result.is_empty()
+
   PackedStrings { entries: [], blocks: Blocks(block_size) }
 }
 
 pub fn PackedStrings.of(strings: [Str], block_size: BlockSize = default_block_size) -> PackedStrings
     fails TooLong {
+  claim if succeeds {
+    result.is_sound() and result.strings() == strings.map(string => string.bytes)
+  }
+
   var vector = PackedStrings(block_size)
-  for string in strings { vector.push(string) }
+  for done, string in strings {
+    invariant vector.is_sound(), vector.strings() == strings[..done].map(earlier => earlier.bytes)
+
+    vector.push(string)
+  }
+
   vector
 }
 
@@ -152,7 +184,13 @@ pub fn PackedStrings.iter(self) -> Iter { Iter { vector: self, position: 0 } }
 // Adding, overwriting and removing
 
 pub inline fn PackedStrings.push(edit self, string: [u8]) fails TooLong {
+  claim fails == (string.size > max_string_size), if fails { identical(self, old self) }
+  claim if succeeds { @became(old self, (old self).strings() + [string]) }
+
+  check_size(string)
   added = @new_entry(string)
+  proof insertion_is_served(@blocks, @entries, @entries.size, added)
+  prove @entries[..@entries.size] + [added] + @entries[@entries.size..] == @entries + [added]
   @entries.push(added)
 }
 
@@ -160,7 +198,16 @@ pub inline fn PackedStrings.push(edit self, string: [u8]) fails TooLong {
 pub fn PackedStrings.insert(edit self, position: Int, string: [u8]) fails TooLong {
   require 0 <= position <= @size()
 
+  spec before = (old self).strings()
+
+  claim fails == (string.size > max_string_size), if fails { identical(self, old self) }
+  claim if succeeds {
+    @became(old self, before[..position] + [string] + before[position..])
+  }
+
+  check_size(string)
   added = @new_entry(string)
+  proof insertion_is_served(@blocks, @entries, position, added)
   @entries.insert(position, added)
 }
 
@@ -168,18 +215,32 @@ pub fn PackedStrings.insert(edit self, position: Int, string: [u8]) fails TooLon
 pub inline fn PackedStrings.set(edit self, position: Int, string: [u8]) fails TooLong {
   require 0 <= position < @size()
 
+  claim fails == (string.size > max_string_size), if fails { identical(self, old self) }
+  claim if succeeds {
+    @became(old self, (old self).strings().with_item_at(position, string))
+  }
+
   @entries.prefetch(position)
+  check_size(string)
   @begin_release()
   added = @new_entry(string)
-  @blocks.release(replace(edit @entries[position], added))
+  @replace_entry(position, added)
 }
 
 // Removes a string, and moves the later entries down.
 pub fn PackedStrings.remove(edit self, position: Int) {
   require 0 <= position < @size()
 
+  claim @became(old self, (old self).strings().without(position))
+
   @begin_release()
+  spec ready = self
   @blocks.release(@entries.remove(position))
+  proof if ready.is_sound() {
+    prove @entries == ready.entries.without(position)
+    entry_is_counted_last(ready.blocks, ready.entries, position)
+    blocks.shrinking_keeps_strings(ready.blocks, @blocks, @entries)
+  }
 }
 
 // Keeps at most the first `count` strings.
@@ -197,10 +258,41 @@ pub fn PackedStrings.truncate(edit self, count: Int) {
   @entries.truncate(count)
 }
 
-inline fn PackedStrings.new_entry(edit self, string: [u8]) -> Entry fails TooLong {
+inline fn check_size(string: [u8]) fails TooLong {
   if string.size > max_string_size { fail TooLong { size: string.size } }
+}
+
+inline fn PackedStrings.new_entry(edit self, string: [u8]) -> Entry {
+  require string.size <= max_string_size
+
+  claim @memo is :nothing, @entries == old @entries
+  claim if (old self).is_sound() {
+    @awaits(result) and @strings() == (old self).strings() and @blocks.string_of(result) == string
+  }
+
   @begin_change()
-  @blocks.add(string)
+  spec ready = self
+  added = @blocks.add(string)
+  proof if ready.is_sound() {
+    blocks.growing_keeps_strings(ready.blocks, @blocks, @entries)
+  }
+
+  added
+}
+
+inline fn PackedStrings.replace_entry(edit self, position: Int, added: Entry) {
+  require 0 <= position < @size()
+
+  claim @memo == old @memo
+  claim if (old self).awaits(added) {
+    @blocks.serves(@entries)
+      and @strings() == (old self).strings().with_item_at(position, (old @blocks).string_of(added))
+  } by {
+    replaced_entry_is_counted_last(old @blocks, old @entries, position, added)
+    blocks.shrinking_keeps_strings(old @blocks, @blocks, @entries)
+  }
+
+  @blocks.release(replace(edit @entries[position], added))
 }
 
 // Reordering and filtering
@@ -210,13 +302,21 @@ inline fn PackedStrings.new_entry(edit self, string: [u8]) -> Entry fails TooLon
 pub fn PackedStrings.swap(edit self, a: Int, b: Int) {
   require 0 <= a < @size(), 0 <= b < @size()
 
+  spec before = (old self).strings()
+
+  claim @became(old self, before.with_item_at(a, before[b]).with_item_at(b, before[a]))
+
   @begin_change()
   @entries.swap(a, b)
+  proof reordering_is_served(@blocks, old @entries, @entries)
 }
 
 pub fn PackedStrings.reverse(edit self) {
+  claim @became(old self, (old self).strings().reversed())
+
   @begin_change()
   @entries.reverse()
+  proof reordering_is_served(@blocks, old @entries, @entries)
 }
 
 // Sorts the strings into byte order. A long vector whose prefixes mostly tie then keeps about 6
@@ -274,22 +374,44 @@ pub fn PackedStrings.retain_by_mask(edit self, mask: [Bool]) {
 // A substring is the bytes start..end. It's stored inline if it fits, and otherwise refers to the
 // bytes where they are, so nothing is added to a block.
 
+pub spec fn PackedStrings.substring(self, position: Int, start: Int, end: Int) -> [u8] {
+  string = @strings().get(position) else return []
+  if 0 <= start <= end <= string.size { string[start..end] } else { [] }
+}
+
 // Replaces a string with a substring of itself.
 pub inline fn PackedStrings.narrow(edit self, position: Int, start: Int, end: Int) {
   require 0 <= position < @size(), 0 <= start <= end <= @size_at(position)
 
+  claim @became(
+    old self,
+    (old self).strings().with_item_at(position, (old self).substring(position, start, end)),
+  )
+
   @begin_release()
   @prefetch_if_in_turn(position)
+  spec ready = self
   @blocks.narrow(edit @entries[position], start, end)
+  proof if (old self).is_sound() {
+    prove @entries.without(position) == ready.entries.without(position)
+    entry_is_counted_last(ready.blocks, ready.entries, position)
+    entry_is_counted_last(@blocks, @entries, position)
+    blocks.shrinking_keeps_strings(ready.blocks, @blocks, @entries)
+  }
 }
 
 // Appends a substring of the string at `source`.
 pub inline fn PackedStrings.push_substring(edit self, source: Int, start: Int, end: Int) {
   require 0 <= source < @size(), 0 <= start <= end <= @size_at(source)
 
+  claim @became(old self, (old self).strings() + [(old self).substring(source, start, end)])
+
   if @memo is not :substrings_from(_) { @memo = :substrings_from(@size()) }
   @prefetch_if_in_turn(source)
   @entries.push(@blocks.uncounted_part(@entries[source], start, end))
+  prove if (old self).is_sound() and @memo is :substrings_from(first) {
+    @entries[..first] == (old @entries)[..first]
+  }
 }
 
 // Overwrites the string at `position` with a substring of the one at `source`.
@@ -297,9 +419,22 @@ pub fn PackedStrings.set_substring(edit self, position: Int, source: Int, start:
   require 0 <= position < @size()
   require 0 <= source < @size(), 0 <= start <= end <= @size_at(source)
 
+  claim @became(
+    old self,
+    (old self).strings().with_item_at(position, (old self).substring(source, start, end)),
+  )
+
   @begin_release()
+  spec ready = self
   added = @blocks.share_part(@entries[source], start, end)
-  @blocks.release(replace(edit @entries[position], added))
+  proof if ready.is_sound() {
+    holdings.entries_stay_alive(@entries)
+    blocks.growing_keeps_strings(ready.blocks, @blocks, @entries)
+    blocks.growing_keeps_strings(ready.blocks, @blocks, [added])
+    prove @awaits(added) and @blocks.string_of(added) == ready.substring(source, start, end)
+  }
+
+  @replace_entry(position, added)
 }
 
 // Comparing
@@ -472,6 +607,8 @@ pub fn PackedStrings.repack_all(edit self) -> ignorable Repacked { @repack(Int.m
 
 // Gives back the room that's held for more entries, and anything that a sort kept for searches.
 pub fn PackedStrings.shrink_entries(edit self) {
+  claim @became(old self, (old self).strings())
+
   @begin_change()
   @entries.shrink_to_fit()
 }

@@ -47,7 +47,11 @@ pub type Blocks {
   claim if @open is some(id) { id < @slots.size }
   claim @vacant.all(id => id < @slots.size)
 
-pub fn Blocks.new(block_size: BlockSize) -> Blocks { Blocks { block_size } }
+pub fn Blocks.new(block_size: BlockSize) -> Blocks {
+  claim result.serves([])
+
+  Blocks { block_size }
+}
 
 // All reading of a block's bytes goes through here.
 pub fn Blocks.bytes(self, span: Span) -> [u8] {
@@ -137,6 +141,13 @@ pub fn Blocks.share(edit self, entry: Entry) {
 pub fn Blocks.share_part(edit self, entry: Entry, start: Int, end: Int) -> Entry {
   require 0 <= start <= end <= entry.size()
 
+  claim @has_bytes_of(old self), (old self).has_part(entry, start, end, result)
+  claim every held: Held {
+    if (old self).accounts_for(held) and held.keeps_alive(entry.place()) {
+      @accounts_for(held.plus(result.place()))
+    }
+  }
+
   added = @uncounted_part(entry, start, end)
   @share(added)
   added
@@ -146,7 +157,7 @@ pub fn Blocks.share_part(edit self, entry: Entry, start: Int, end: Int) -> Entry
 pub inline fn Blocks.narrow(edit self, edit entry: Entry, start: Int, end: Int) {
   require 0 <= start <= end <= entry.size()
 
-  claim @has_shrunk_from(old self), entry == (old self).uncounted_part(old entry, start, end)
+  claim @has_shrunk_from(old self), (old self).has_part(old entry, start, end, entry)
   claim every held: Held {
     if (old self).accounts_for(held.plus((old entry).place())) {
       @accounts_for(held.plus(entry.place()))
@@ -188,9 +199,7 @@ pub inline fn Blocks.narrow(edit self, edit entry: Entry, start: Int, end: Int) 
 pub inline fn Blocks.uncounted_part(self, entry: Entry, start: Int, end: Int) -> Entry {
   require 0 <= start <= end <= entry.size()
 
-  claim if @holds(entry) {
-    @holds(result) and @string_of(result) == @string_of(entry)[start..end]
-  } by {
+  claim @has_part(entry, start, end, result) by {
     unfold @holds(entry)
     unfold @holds(result)
   }

@@ -291,3 +291,38 @@ pub proof fn picking_a_whole_block(entries: [Entry], mask: [Bool], block: u32) {
     picked_count_by_mask(entries, others, block, at)
   }
 }
+
+pub proof fn entries_split(entries: [Entry], at: Int) {
+  require 0 <= at <= entries.size
+
+  spec (front, back) = (Held.by_entries(entries[..at]), Held.by_entries(entries[at..]))
+  claim Held.by_entries(entries).is_sum_of(front, back)
+
+  prove Held.by_entries(entries) == front.joined(back)
+  joined_counts(front, back)
+}
+
+pub proof fn parts_add_no_live_bytes(held: Held, parts: Held) {
+  require every span in parts.spans { held.keeps_alive(span) }
+
+  claim every block: Int {
+    every at: Int {
+      if parts.count_at(block, at) > 0 { held.count_at(block, at) > 0 }
+    }
+  }
+}
+
+pub proof fn entry_can_go_last(entries: [Entry], position: Int) {
+  require 0 <= position < entries.size
+
+  claim Held.by_entries(entries)
+    .counts_as(Held.by_entries(entries.without(position)).plus(entries[position].place()))
+
+  prove entries == entries[..position] + [entries[position]] + entries[position + 1..]
+}
+
+pub proof fn order_is_ignored(a: [Entry], b: [Entry]) {
+  require is_permutation(a, b)
+
+  claim Held.by_entries(a).counts_as(Held.by_entries(b))
+}

@@ -394,6 +394,41 @@ inline fn bits_across(shift: Int, count: Int) -> (u64, u64) {
   (bits <<% shift, bits >> 1 >> (63 - shift))
 }
 
+// Accounts for the entries from `start` on, which came from `uncounted_part`.
+pub fn Blocks.share_from(edit self, entries: [Entry], start: Size) {
+  require start <= entries.size
+
+  spec was_sound = (old self).serves_up_to(entries, start)
+
+  claim @has_bytes_of(old self), if was_sound { @accounts_for(Held.by_entries(entries)) }
+
+  // Counting later takes a pass over all the entries, so it's only put off if these are many.
+  if entries.size - start > entries.size / 4 {
+    tail = Selection.of_tail(start, entries.size)
+    @leave_uncounted(entries, tail)
+    proof if was_sound {
+      uncounted_tail_is_accounted_for(old self, self, entries, tail.mask(), start)
+    }
+
+    return
+  }
+
+  for position in start..entries.size {
+    invariant @has_bytes_of(old self),
+      if was_sound { @accounts_for(Held.by_entries(entries[..position])) }
+
+    proof holdings.entries_split(entries[..position], start)
+    prove entries[..position][..start] == entries[..start]
+    prove if was_sound {
+      Held.by_entries(entries[..position]).keeps_alive(entries[position].place())
+    }
+
+    prove Held.by_entries(entries[..position + 1])
+      == Held.by_entries(entries[..position]).plus(entries[position].place())
+    @share(entries[position])
+  }
+}
+
 // Notes that the selected entries now have copies, or substrings, that `share` wasn't given.
 pub fn Blocks.leave_uncounted(edit self, entries: [Entry], shared: Selection) {
   require shared.size == entries.size

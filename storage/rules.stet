@@ -6,6 +6,14 @@ pub spec fn Blocks.serves(self, entries: [Entry]) -> Bool {
   @holds_all(entries) and @accounts_for(Held.by_entries(entries))
 }
 
+// The counts leave out the entries from `start` on, which only have bytes that the others do.
+pub spec fn Blocks.serves_up_to(self, entries: [Entry], start: Size) -> Bool {
+  if start > entries.size { return false }
+  counted = Held.by_entries(entries[..start])
+  @accounts_for(counted)
+    and every later in start..entries.size { counted.keeps_alive(entries[later].place()) }
+}
+
 spec fn Blocks.has(self, span: Span) -> Bool {
   span.block < @contents.size and span.end() <= @contents[span.block].size
 }
@@ -33,6 +41,13 @@ pub spec fn Blocks.holds(self, entry: Entry) -> Bool {
 
 pub spec fn Blocks.holds_all(self, entries: [Entry]) -> Bool {
   every entry in entries { @holds(entry) }
+}
+
+pub spec fn Blocks.has_part(self, whole: Entry, start: Int, end: Int, part: Entry) -> Bool {
+  string = @string_of(whole)
+  if @holds(whole) {
+    @holds(part) and 0 <= start <= end <= string.size and @string_of(part) == string[start..end]
+  }
 }
 
 pub spec fn Blocks.accounts_for(self, held: Held) -> Bool {

@@ -475,3 +475,24 @@ proof fn group_counts_whole_block(
     group_counts_a_byte(group, spans, at)
   }
 }
+
+proof fn uncounted_tail_is_accounted_for(
+  before: Blocks,
+  after: Blocks,
+  entries: [Entry],
+  mask: [Bool],
+  start: Size,
+) {
+  require before.serves_up_to(entries, start), mask.size == entries.size
+  require every position, is_in in mask { is_in == (position >= start) }
+  require after.has_uncounted(before, Held.picked_from(entries, mask))
+
+  claim after.accounts_for(Held.by_entries(entries))
+
+  (front, tail) = (Held.by_entries(entries[..start]), Held.by_entries(entries[start..]))
+  selection.range_is_picked(mask, start, mask.size, mask.size)
+  prove picked(entries, mask) == entries[start..]
+  holdings.entries_split(entries, start)
+  holdings.parts_add_no_live_bytes(front, tail)
+  uncounting_keeps_counts(before, after, front, tail, Held.by_entries(entries))
+}

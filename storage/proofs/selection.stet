@@ -146,3 +146,14 @@ pub proof fn all_are_picked(mask: [Bool], end: Int) {
 
   if end > 0 { all_are_picked(mask, end - 1) }
 }
+
+pub proof fn range_is_picked(mask: [Bool], start: Int, stop: Int, end: Int) {
+  require 0 <= start,
+    end <= mask.size,
+    every position, is_in in mask { is_in == (start <= position < stop) }
+  decreases end
+
+  claim positions_before(mask, end) == range_list(start, min(stop, end))
+
+  if end > 0 { range_is_picked(mask, start, stop, end - 1) }
+}
