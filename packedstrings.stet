@@ -12,7 +12,7 @@ import ./storage/entry { Entry, padded_half }
 import ./storage/holdings { Held }
 import ./storage/order { true_order }
 import ./storage/searching { SearchTree }
-import ./storage/selection { Selection }
+import ./storage/selection { Selection, picked }
 import ./storage/sorting
 
 pub const max_string_size = entry.max_size
@@ -234,28 +234,62 @@ pub fn PackedStrings.remove(edit self, position: Int) {
   claim @became(old self, (old self).strings().without(position))
 
   @begin_release()
-  spec ready = self
-  @blocks.release(@entries.remove(position))
-  proof if ready.is_sound() {
-    prove @entries == ready.entries.without(position)
-    entry_is_counted_last(ready.blocks, ready.entries, position)
-    blocks.shrinking_keeps_strings(ready.blocks, @blocks, @entries)
+  @remove_entry(position)
+}
+
+inline fn PackedStrings.remove_entry(edit self, position: Int) {
+  require 0 <= position < @size()
+
+  claim @memo == old @memo, @entries == (old @entries).without(position)
+  claim if (old @blocks).serves(old @entries) {
+    @blocks.serves(@entries) and @strings() == (old self).strings().without(position)
+  } by {
+    entry_is_counted_last(old @blocks, old @entries, position)
+    blocks.shrinking_keeps_strings(old @blocks, @blocks, @entries)
   }
+
+  @blocks.release(@entries.remove(position))
 }
 
 // Keeps at most the first `count` strings.
 pub fn PackedStrings.truncate(edit self, count: Int) {
   require count >= 0
 
+  claim @became(old self, (old self).strings()[..min(count, (old self).size())])
+
   if count < @size() / 2 {
     @begin_change()
-    @blocks.release_except(@entries, Selection.of_tail(count, @size()).complement())
-  } else {
-    @begin_release()
-    for position in count..@size() { @blocks.release(@entries[position]) }
+    kept = Selection.of_tail(count, @size()).complement()
+    @release_except(kept)
+    proof selection.range_is_picked(kept.mask(), 0, count, @size())
+    prove picked(@entries, kept.mask()) == @entries[..count]
+    @entries.truncate(count)
+    return
   }
 
-  @entries.truncate(count)
+  @begin_release()
+  while @size() > count {
+    invariant @memo is :nothing, min(count, (old self).size()) <= @size() <= (old self).size()
+    invariant @became(old self, (old self).strings()[..@size()])
+
+    @remove_entry(@size() - 1)
+  }
+}
+
+// The caller then has to drop the entries that aren't kept.
+fn PackedStrings.release_except(edit self, kept: Selection) {
+  require kept.size == @size()
+
+  spec left = picked(old @entries, kept.mask())
+
+  claim @entries == old @entries, @memo == old @memo
+  claim if (old @blocks).serves(@entries) {
+    @blocks.serves(left) and @blocks.strings_of(left) == picked((old self).strings(), kept.mask())
+  } by {
+    blocks.shrinking_keeps_strings(old @blocks, @blocks, left)
+  }
+
+  @blocks.release_except(@entries, kept)
 }
 
 inline fn check_size(string: [u8]) fails TooLong {
@@ -333,24 +367,49 @@ pub fn PackedStrings.sort(edit self) {
 pub fn PackedStrings.select(edit self, positions: [Int]) {
   require every position in positions { 0 <= position < @size() }
 
+  claim @became(old self, positions.map(position => (old self).strings()[position]))
+
   @begin_change()
+  spec ready = self
 
   // An entry's first use takes over its reference, so a permutation changes no counts.
   (used, repeated) = selection.used_and_repeated(positions, @size())
-  @blocks.release_except(@entries, used)
+  @release_except(used)
+  spec released = @blocks
   @blocks.leave_uncounted(@entries, repeated)
+  proof if ready.is_sound() {
+    selection_is_served(
+      ready.blocks,
+      released,
+      @blocks,
+      @entries,
+      positions,
+      used.mask(),
+      repeated.mask(),
+    )
+  }
 
-  // `parallel.map` would hold two copies of its result, since an Entry has a claim.
+  @entries = entries_at(@entries, positions)
+}
+
+// `parallel.map` would hold two copies of its result, since an Entry has a claim.
+fn entries_at(entries: [Entry], positions: [Int]) -> List<Entry> {
+  proved require every position in positions { 0 <= position < entries.size }
+  claim result == positions.map(position => entries[position])
+
   var selected = List.filled(positions.size, Entry.short(""))
   selected.parallel_chunks(1 << 14, (start, edit batch) => {
-    for index, position in positions[start..][..batch.size] { batch[index] = @entries[position] }
+    for index, position in positions[start..][..batch.size] { batch[index] = entries[position] }
   })
 
-  @entries = selected
+  selected
 }
 
 // Keeps the strings that pass a test, in order. If `keep` fails, nothing changes.
 pub fn PackedStrings.retain<E>(edit self, keep: fn([u8]) -> Bool fails E) fails E {
+  claim if (old self).is_sound() { @is_sound() }
+  claim if fails { identical(self, old self) }
+
   mask = List.filled_by(@size(), position => {
     @prefetch_after(position)
     keep(@at(position))
@@ -363,9 +422,11 @@ pub fn PackedStrings.retain<E>(edit self, keep: fn([u8]) -> Bool fails E) fails 
 pub fn PackedStrings.retain_by_mask(edit self, mask: [Bool]) {
   require mask.size == @size()
 
+  claim @became(old self, picked((old self).strings(), mask))
+
   @begin_change()
   kept = Selection.of_mask(mask)
-  @blocks.release_except(@entries, kept)
+  @release_except(kept)
   kept.keep_in(edit @entries, Entry.short(""))
 }
 

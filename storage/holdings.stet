@@ -326,3 +326,78 @@ pub proof fn order_is_ignored(a: [Entry], b: [Entry]) {
 
   claim Held.by_entries(a).counts_as(Held.by_entries(b))
 }
+
+pub spec fn are_used_and_repeated(
+  used: [Bool],
+  repeated: [Bool],
+  positions: [Int],
+  size: Int,
+) -> Bool {
+  used.size == size
+    and repeated.size == size
+    and (every position in positions { 0 <= position < size })
+    and every at in 0..size {
+      used[at] == (positions.count_of(at) > 0) and repeated[at] == (positions.count_of(at) > 1)
+    }
+}
+
+// How many of the positions below `end` are those of entries that have this byte.
+spec fn selected_count(entries: [Entry], positions: [Int], end: Int, block: Int, at: Int) -> Int {
+  require end <= entries.size
+
+  positions.count(position => 0 <= position < end and entries[position].place().covers(block, at))
+}
+
+proof fn selected_count_steps(entries: [Entry], positions: [Int], last: Int, block: Int, at: Int) {
+  require 0 <= last < entries.size
+
+  claim selected_count(entries, positions, last + 1, block, at)
+    == selected_count(entries, positions, last, block, at)
+      + if entries[last].place().covers(block, at) { positions.count_of(last) } else { 0 }
+}
+
+proof fn repeats_count_a_byte(
+  entries: [Entry],
+  positions: [Int],
+  used: [Bool],
+  repeated: [Bool],
+  end: Int,
+  block: Int,
+  at: Int,
+) {
+  require are_used_and_repeated(used, repeated, positions, entries.size), 0 <= end <= entries.size
+  decreases end
+
+  spec once = picked_count(entries, used, end, block, at)
+  spec twice = picked_count(entries, repeated, end, block, at)
+  spec all = selected_count(entries, positions, end, block, at)
+  claim twice <= once <= all, twice > 0 or all == once
+
+  if end == 0 { return }
+  repeats_count_a_byte(entries, positions, used, repeated, end - 1, block, at)
+  selected_count_steps(entries, positions, end - 1, block, at)
+}
+
+pub proof fn repeats_only_add_copies(
+  entries: [Entry],
+  positions: [Int],
+  used: [Bool],
+  repeated: [Bool],
+) {
+  require are_used_and_repeated(used, repeated, positions, entries.size)
+
+  spec (once, twice) = (Held.picked_from(entries, used), Held.picked_from(entries, repeated))
+  spec all = Held.by_entries(positions.map(position => entries[position]))
+  claim every block: Int {
+    every at: Int {
+      twice.count_at(block, at) <= once.count_at(block, at) <= all.count_at(block, at)
+        and (twice.count_at(block, at) > 0 or all.count_at(block, at) == once.count_at(block, at))
+    }
+  } by {
+    unfold all.count_at(block, at)
+    prove all.count_at(block, at) == selected_count(entries, positions, entries.size, block, at)
+    repeats_count_a_byte(entries, positions, used, repeated, entries.size, block, at)
+    picked_count_by_mask(entries, used, block, at)
+    picked_count_by_mask(entries, repeated, block, at)
+  }
+}
