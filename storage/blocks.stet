@@ -10,6 +10,7 @@ import ./holdings {
   Held, all_live, entries_stay_alive, live_splits, none_live, plus_counts, same_bytes_live,
 }
 import ./landmark { Landmark }
+import ./overlaps { Part }
 import ./references { BlockSet, Reference, group_by_block, is_group, is_group_of, spans_at }
 import ./selection {
   Selection, is_run_of, is_set, min_shared_size, part_start, picked, positions_before, positions_of,

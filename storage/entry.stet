@@ -70,6 +70,10 @@ pub spec fn Span.is_part_of(self, whole: Span, start: Int, end: Int) -> Bool {
     and @size == end - start
 }
 
+pub spec fn Span.is_within(self, whole: Span) -> Bool {
+  @block == whole.block and whole.offset <= @offset and @end() <= whole.end()
+}
+
 pub fn Span.has_start_of(self, other: Span) -> Bool {
   other.block == @block and @offset <= other.offset < @end()
 }
@@ -122,8 +126,20 @@ pub inline fn Entry.relocate(edit self, span: Span) {
 
   claim @span() == span and @stored_bytes() == (old self).stored_bytes()
   claim @hint() is none or @hint() == (old self).hint()
+  claim @is_move_of(old self), @place() == span
 
   self = Entry.located(@head(), span, @hint())
+}
+
+// It says all that the other does about its string, except perhaps for the hint.
+pub spec fn Entry.is_move_of(self, other: Entry) -> Bool {
+  opaque
+
+  not @is_inline()
+    and not other.is_inline()
+    and @size() == other.size()
+    and @stored_bytes() == other.stored_bytes()
+    and (@hint() is none or @hint() == other.hint())
 }
 
 inline fn Entry.located(head: u32, span: Span, hint: Hint?) -> Entry {

@@ -5,18 +5,6 @@ part of blocks
 // What a call of `repack` did. reclaimed_bytes are the dead bytes that those blocks had.
 pub data Repacked { blocks: Size, moved_bytes: Size, reclaimed_bytes: Size }
 
-// A string that moves as part of the piece at index `leader`.
-type Part { index: Size, leader: Size, start: u32, size: u32 }
-
-fn Part.new(member: Reference, leader: Size, union: Span) -> Part {
-  start = member.span.offset - union.offset
-  Part { index: member.index, leader, start, size: member.span.size }
-}
-
-// Strings that overlap move as one piece, at the turn of the first, which is their leader. If the
-// leader doesn't cover the rest, it has a union, and comes after them among the parts.
-type Overlaps { parts: List<Part> = [], unions: List<Reference> = [] }
-
 // A block that's to be given those of the pieces in start..end that have it as their target.
 type Filling { id: u32, start: Size, end: Size, size: Size, bytes: List<u8> = [] }
 
@@ -98,63 +86,29 @@ fn Lookahead.take_positions(edit self, ids: [u32]) -> List<Int>? {
 // order.
 fn Blocks.evacuate(edit self, edit entries: [Entry], ids: [u32], positions: [Int]) {
   var pieces = spans_at(entries, positions)
-  overlaps: List<Overlaps> = if ids.any(id => @slots[id].may_overlap()) {
-    groups = group_by_block(pieces)
-    parallel.filled_by(groups.count(), number => find_overlaps(groups.at(number)))
+  parts: List<List<Part>> = if ids.any(id => @slots[id].may_overlap()) {
+    overlaps.find(pieces)
   } else {
     []
   }
 
-  for batch in overlaps {
-    for part in batch.parts { pieces[part.index].size = 0 }
-    for union in batch.unions { pieces[union.index] = union.span }
-  }
+  overlaps.merge_pieces(edit pieces, parts)
 
   live_before = @live_bytes
   var targets = @copy_pieces(pieces)
-  for batch in overlaps {
-    for part in batch.parts {
-      target = targets[part.leader].part(part.start, part.start + part.size)
-      targets[part.index] = target
-      @slots[target.block].shares = none
-    }
-  }
-
-  relocate(edit entries, positions, targets)
+  @follow_leaders(edit targets, parts)
+  relocate(edit entries, positions, pieces, targets)
   for id in ids { @mark_dead(id, @slots[id].live_bytes) }
   if @live_bytes != live_before { panic("a repack didn't move exactly the live bytes") }
 }
 
-fn find_overlaps(sorted: [Reference]) -> Overlaps {
-  var overlaps = Overlaps {}, first = 0
-  while first < sorted.size {
-    var union = copy sorted[first].span, leader = sorted[first].index, after = first + 1
-    while after < sorted.size and union.has_start_of(sorted[after].span) {
-      union.size = max(union.size, u32(sorted[after].span.end() - union.offset))
-      leader = min(leader, sorted[after].index)
-      after += 1
+fn Blocks.follow_leaders(edit self, edit targets: [Span], parts: [List<Part>]) {
+  for batch in parts {
+    for part in batch {
+      targets[part.index] = targets[part.leader]
+      @slots[targets[part.leader].block].shares = none
     }
-
-    if after - first > 1 {
-      var own = union
-      for member in sorted[first..after] {
-        if member.index == leader {
-          own = member.span
-        } else {
-          overlaps.parts.push(Part(member, leader, union))
-        }
-      }
-
-      if own != union {
-        overlaps.parts.push(Part(Reference { index: leader, span: own }, leader, union))
-        overlaps.unions.push(Reference { index: leader, span: union })
-      }
-    }
-
-    first = after
   }
-
-  overlaps
 }
 
 // Copies pieces of blocks that aren't the open one, and returns where each went.
@@ -217,15 +171,143 @@ fn Blocks.place_pieces(edit self, pieces: [Span], edit fillings: List<Filling>) 
   targets
 }
 
-fn relocate(edit entries: [Entry], positions: [Int], targets: [Span]) {
-  batch_size = 1 << 12
-  var bounds = positions.chunks(batch_size).map(batch => batch[0])
+// Where a string is once the piece that has it has been copied to `target`.
+spec fn is_moved(moved: Span, span: Span, piece: Span, target: Span) -> Bool {
+  moved.block == target.block
+    and moved.size == span.size
+    and moved.offset == target.offset + span.offset - piece.offset
+}
+
+spec fn is_relocated(moved: Entry, entry: Entry, piece: Span, target: Span) -> Bool {
+  is_moved(moved.place(), entry.place(), piece, target) and moved.is_move_of(entry)
+}
+
+spec fn are_places(positions: [Int], size: Int) -> Bool {
+  every j, later in positions {
+    0 <= later < size and every i in 0..j { positions[i] < later }
+  }
+}
+
+// The first `done` of the positions have been relocated, and no other entry has changed.
+spec fn are_relocated(
+  now: [Entry],
+  before: [Entry],
+  positions: [Int],
+  pieces: [Span],
+  targets: [Span],
+  done: Int,
+) -> Bool {
+  now.size == before.size
+    and 0 <= done <= min(positions.size, min(pieces.size, targets.size))
+    and (every i in 0..done {
+      0 <= positions[i] < now.size
+        and is_relocated(now[positions[i]], before[positions[i]], pieces[i], targets[i])
+    })
+    and every at, entry in now {
+      entry == before[at] or any i in 0..done { positions[i] == at }
+    }
+}
+
+const relocation_batch = 1 << 12
+
+// Points each of these entries into the copy of its piece.
+fn relocate(edit entries: [Entry], positions: [Int], pieces: [Span], targets: [Span]) {
+  require pieces.size == positions.size, targets.size == positions.size
+
+  claim if are_places(positions, entries.size) {
+    are_relocated(entries, old entries, positions, pieces, targets, positions.size)
+  }
+
+  spec before = entries
+  var bounds = List.filled_by(
+    positions.size.ceil_div(relocation_batch),
+    batch => positions[batch * relocation_batch],
+  )
   bounds.push(entries.size)
   parallel.parts(edit entries, bounds, (batch, edit part) => {
-    moved = positions.chunk_up_to(batch, batch_size)
-    for index, target in targets.chunk_up_to(batch, batch_size) {
-      if moved.get(index + prefetch_distance) is some(later) { part.prefetch(later - moved[0]) }
-      part[moved[index] - moved[0]].relocate(target)
+    invariant if are_places(positions, before.size) {
+      are_relocated(
+        entries,
+        before,
+        positions,
+        pieces,
+        targets,
+        min(batch * relocation_batch, positions.size),
+      )
     }
+
+    start = batch * relocation_batch
+    relocate_batch(
+      edit part,
+      positions,
+      pieces,
+      targets,
+      start,
+      min(start + relocation_batch, positions.size),
+    )
+  })
+}
+
+// `part` begins with the entry at positions[start].
+fn relocate_batch(
+  edit part: [Entry],
+  positions: [Int],
+  pieces: [Span],
+  targets: [Span],
+  start: Int,
+  end: Int,
+) {
+  require pieces.size == positions.size,
+    targets.size == positions.size,
+    0 <= start < end <= positions.size
+
+  spec rise = every j in start..end {
+    every i in start..j { positions[i] < positions[j] }
+  }
+
+  claim if rise {
+    is_batch_relocated(part, old part, positions, pieces, targets, start, end)
+  }
+
+  first = positions[start]
+  for index in start..end {
+    invariant if rise {
+      is_batch_relocated(part, old part, positions, pieces, targets, start, index)
+    }
+
+    if positions.get(index + prefetch_distance) is some(later) { part.prefetch(later - first) }
+    shift(edit part[positions[index] - first], pieces[index], targets[index])
+  }
+}
+
+spec fn is_batch_relocated(
+  now: [Entry],
+  before: [Entry],
+  positions: [Int],
+  pieces: [Span],
+  targets: [Span],
+  start: Int,
+  done: Int,
+) -> Bool {
+  first = positions.get(start) else return false
+  now.size == before.size
+    and done <= min(positions.size, min(pieces.size, targets.size))
+    and (every i in start..done {
+      at = positions[i] - first
+      0 <= at < now.size and is_relocated(now[at], before[at], pieces[i], targets[i])
+    })
+    and every at, entry in now {
+      entry == before[at] or any i in start..done { positions[i] - first == at }
+    }
+}
+
+inline fn shift(edit entry: Entry, piece: Span, target: Span) {
+  claim is_relocated(entry, old entry, piece, target)
+
+  span = entry.span_or_empty()
+  entry.relocate(Span {
+    block: target.block,
+    offset: target.offset + (span.offset - piece.offset),
+    size: span.size,
   })
 }
