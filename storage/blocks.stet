@@ -1,7 +1,7 @@
 // The blocks that hold the bytes of long strings, and the count of dead bytes in each.
 //
 // Each entry that's made here has to be released exactly once, when it leaves its vector.
-part recounting, repacking, rules, proofs/blocks, proofs/recounting
+part recounting, repacking, rules, proofs/blocks, proofs/recounting, proofs/repacking
 
 import parallel
 import sorted/numbers

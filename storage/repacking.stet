@@ -6,7 +6,7 @@ part of blocks
 pub data Repacked { blocks: Size, moved_bytes: Size, reclaimed_bytes: Size }
 
 // A block that's to be given those of the pieces in start..end that have it as their target.
-type Filling { id: u32, start: Size, end: Size, size: Size, bytes: List<u8> = [] }
+type Filling { id: u32, start: Size, end: Size, size: Size }
 
 // What a run of repacks remembers, so that most of them need no pass over the entries. It's only
 // good until something else changes those.
@@ -113,62 +113,198 @@ fn Blocks.follow_leaders(edit self, edit targets: [Span], parts: [List<Part>]) {
 
 // Copies pieces of blocks that aren't the open one, and returns where each went.
 fn Blocks.copy_pieces(edit self, pieces: [Span]) -> List<Span> {
-  var fillings = List<Filling>()
+  spec was_fit = (old self).is_tidy()
+    and every piece in pieces { (old self).is_closed(piece.block) }
+
+  claim result.size == pieces.size, if was_fit { @has_copied(old self, pieces, result) }
+
   was_open = @open
-  targets = @place_pieces(pieces, edit fillings)
-  for edit filling in fillings {
-    filling.bytes = @contents[filling.id].take()
-    added = filling.size - filling.bytes.size
-    filling.bytes.reserve_exact(added)
+  (targets, fillings) = @place_pieces(pieces)
+  spec placed = self
+  @fill_blocks(fillings, pieces, targets)
+  if was_open is some(id) and @open != id { @contents[id].shrink_to_fit() }
+  proof if was_fit {
+    filling_copies_the_pieces(old self, placed, self, fillings, pieces, targets)
+  }
+
+  targets
+}
+
+// Each block's bytes are lent to its filling, so that one core can add to them.
+fn Blocks.fill_blocks(edit self, fillings: [Filling], pieces: [Span], targets: [Span]) {
+  require targets.size == pieces.size
+
+  spec was_fit = are_apart(fillings) and every filling in fillings {
+    every piece in pieces { piece.block != filling.id }
+  }
+
+  claim if was_fit { @has_filled(old self, fillings, pieces, targets) }
+
+  var lent = @lend_bytes(fillings)
+  spec (lender, unfilled) = (self, lent)
+  lent.parallel_each((index, edit bytes) => {
+    invariant lent.size == fillings.size,
+      every later in index..lent.size { lent[later] == unfilled[later] }
+    invariant every done in 0..index {
+      @fills(fillings[done], pieces, targets, unfilled[done], lent[done])
+    }
+
+    bytes = @filled(bytes.take(), fillings[index], pieces, targets)
+  })
+
+  spec full = lent
+  for index, filling in fillings {
+    invariant self == Blocks { ..lender, contents: @contents }, lent.size == full.size
+    invariant every later in index..lent.size { lent[later] == full[later] }
+    invariant if was_fit {
+      every done in 0..index { @contents[fillings[done].id] == full[done] }
+    }
+
+    invariant every id, bytes in @contents {
+      is_filled(fillings, id) or bytes == lender.contents[id]
+    }
+
+    @contents[filling.id] = lent[index].take()
+  }
+
+  prove every index, filling in fillings {
+    if was_fit {
+      (old self).fills(filling, pieces, targets, unfilled[index], full[index])
+    }
+  } by {
+    same_sources_arrive_alike(
+      lender,
+      old self,
+      pieces,
+      targets,
+      filling.id,
+      filling.start,
+      filling.end,
+    )
+  }
+}
+
+// Takes the bytes out of the blocks that are to be filled, and counts what they'll be given as
+// live.
+fn Blocks.lend_bytes(edit self, fillings: [Filling]) -> List<List<u8>> {
+  claim result.size == fillings.size,
+    if are_apart(fillings) { @has_lent(old self, fillings, result) }
+
+  var lent = List<List<u8>>()
+  for done, filling in fillings {
+    invariant lent.size == done,
+      if are_apart(fillings) { @has_lent(old self, fillings[..done], lent) }
+
+    prove if are_apart(fillings) { not is_filled(fillings[..done], filling.id) }
+    var bytes = @contents[filling.id].take()
+    added = filling.size - bytes.size
+    bytes.reserve_exact(added)
+    lent.push(bytes)
     @slots[filling.id].live_bytes += added
     @live_bytes += added
   }
 
-  fillings.parallel_each((_, edit filling) => {
-    var bytes = filling.bytes.take()
-    for index in filling.start..filling.end {
-      if pieces.get(index + prefetch_distance) is some(later) { @prefetch_span(later) }
-      if targets[index].block == filling.id { bytes.extend(@bytes(pieces[index])) }
-    }
+  lent
+}
 
-    filling.bytes = bytes
-  })
+fn Blocks.filled(
+  self,
+  take start: List<u8>,
+  filling: Filling,
+  pieces: [Span],
+  targets: [Span],
+) -> List<u8> {
+  require targets.size == pieces.size
 
-  for filling in take fillings { @contents[filling.id] = filling.bytes }
-  if was_open is some(id) and @open != id { @contents[id].shrink_to_fit() }
-  targets
+  claim @fills(filling, pieces, targets, start, result)
+
+  spec before = start
+  var bytes = start
+  for index in filling.start..filling.end {
+    invariant bytes == before + @arrivals(pieces, targets, filling.id, filling.start, index)
+
+    if pieces.get(index + prefetch_distance) is some(later) { @prefetch_span(later) }
+    if targets[index].block == filling.id { bytes.extend(@bytes(pieces[index])) }
+  }
+
+  bytes
 }
 
 // Chooses a place for each piece, as `store` would.
-fn Blocks.place_pieces(edit self, pieces: [Span], edit fillings: List<Filling>) -> List<Span> {
-  var targets = List<Span>(), open: Int? = none  // This is an index into `fillings`.
+fn Blocks.place_pieces(edit self, pieces: [Span]) -> (List<Span>, List<Filling>) {
+  spec was_tidy = (old self).is_tidy()
+
+  claim result.0.size == pieces.size, have_sizes_of(result.0, pieces)
+  claim if was_tidy {
+    @has_made_room(old self, result.1) and (old self).is_plan(result.1, result.0)
+  }
+
+  var targets = List<Span>(), fillings = List<Filling>()
+  var open: Size? = none  // This is an index into `fillings`.
   targets.reserve_exact(pieces.size)
   if @open is some(id) {
-    open = fillings.size
+    open = 0
     fillings.push(Filling { id, start: 0, end: 0, size: @contents[id].size })
   }
 
   while pieces.get(targets.size) is some(first) {
+    invariant have_sizes_of(targets, pieces), if open is some(last) { last < fillings.size }
+    invariant if was_tidy {
+      @has_made_room(old self, fillings) and (old self).is_plan(fillings, targets)
+    }
+
+    decreases pieces.size - targets.size
+
     var index = fillings.size
     if open is some(last) and fillings[last].size + first.size <= @block_size {
       index = last
     } else {
-      fillings.push(Filling { id: @new_block(), start: targets.size, end: 0, size: 0 })
-      if first.size <= @block_size { (open, @open) = (index, fillings[index].id) }
+      id = @new_block()
+      proof if was_tidy { plan_takes_a_new_block(old self, fillings, targets, id) }
+      fillings.push(Filling { id, start: targets.size, end: targets.size, size: 0 })
+      if first.size <= @block_size { (open, @open) = (index, id) }
+      prove if was_tidy { @has_made_room(old self, fillings) }
     }
 
-    (block, limit) = (fillings[index].id, max(@block_size, first.size))
-    var size = fillings[index].size
-    for piece in pieces[targets.size..] {
-      if size + piece.size > limit { break }
-      targets.push(Span { block, offset: u32(size), size: piece.size })
-      size += piece.size
+    spec (earlier_fillings, earlier_targets) = (fillings, targets)
+    fillings[index].take_pieces(pieces, max(@block_size, first.size), edit targets)
+    proof if was_tidy {
+      plan_takes_more_pieces(
+        old self,
+        earlier_fillings,
+        earlier_targets,
+        index,
+        fillings[index],
+        targets,
+      )
     }
 
-    (fillings[index].end, fillings[index].size) = (targets.size, size)
+    prove fillings == earlier_fillings.with_item_at(index, fillings[index])
   }
 
-  targets
+  (targets, fillings)
+}
+
+// Gives this block the next pieces that have no target, for as long as they fit within the limit.
+inline fn Filling.take_pieces(edit self, pieces: [Span], limit: Size, edit targets: List<Span>) {
+  require targets.size < pieces.size
+
+  claim if have_sizes_of(old targets, pieces) { have_sizes_of(targets, pieces) }
+  claim @end == targets.size, @has_taken(old self, old targets, targets)
+  claim if old @size + pieces[old targets.size].size <= limit { targets.size > old targets.size }
+
+  var size = @size
+  for done, piece in pieces[targets.size..] {
+    invariant targets.size == old targets.size + done
+    invariant if have_sizes_of(old targets, pieces) { have_sizes_of(targets, pieces) }
+    invariant Filling { ..self, size }.has_taken(self, old targets, targets)
+
+    if size + piece.size > limit { break }
+    targets.push(Span { block: @id, offset: u32(size), size: piece.size })
+    size += piece.size
+  }
+
+  (@end, @size) = (targets.size, size)
 }
 
 // Where a string is once the piece that has it has been copied to `target`.
