@@ -1,7 +1,13 @@
 // The blocks that hold the bytes of long strings, and the count of dead bytes in each.
 //
 // Each entry that's made here has to be released exactly once, when it leaves its vector.
-part recounting, repacking, rules, proofs/blocks, proofs/recounting, proofs/repacking
+part recounting
+part repacking
+part rules
+part proofs/blocks
+part proofs/recounting
+part proofs/copying
+part proofs/repacking
 
 import parallel
 import sorted/numbers
@@ -10,7 +16,7 @@ import ./holdings {
   Held, all_live, entries_stay_alive, live_splits, none_live, plus_counts, same_bytes_live,
 }
 import ./landmark { Landmark }
-import ./overlaps { Part }
+import ./overlaps { Part, all_of, are_pieces_of, leader_of }
 import ./references { BlockSet, Reference, group_by_block, is_group, is_group_of, spans_at }
 import ./selection {
   Selection, is_run_of, is_set, min_shared_size, part_start, picked, positions_before, positions_of,
@@ -272,6 +278,8 @@ inline fn Blocks.release_span(edit self, span: Span) {
 // Frees the block if no byte there is live any more.
 inline fn Blocks.mark_dead(edit self, id: u32, size: Size) {
   claim @has_lost(old self, id, size), @has_shrunk_from(old self)
+  claim @open == old @open or @open is none
+  claim if @slots[id].live_bytes == 0 { @dead_bytes == old @dead_bytes - (old self).dead_in(id) }
   claim if (old self).is_tidy() and (old @slots)[id].live_bytes > 0 { @is_tidy() }
 
   @slots[id].live_bytes -= size

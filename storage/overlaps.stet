@@ -136,7 +136,9 @@ pub spec fn part_at(parts: [Part], index: Int) -> Part? {
 // Each string is inside its leader's piece, and a piece has no byte that its strings don't.
 pub spec fn are_pieces_of(pieces: [Span], spans: [Span], parts: [Part]) -> Bool {
   pieces.size == spans.size
-    and (every part in parts { part_at(parts, part.index) == part })
+    and (every part in parts {
+      part.index < spans.size and part_at(parts, part.index) == part
+    })
     and every index in 0..spans.size {
       is_led(pieces, spans, parts, index) and is_needed(pieces, spans, parts, index)
     }
@@ -152,6 +154,7 @@ pub spec fn is_led(pieces: [Span], spans: [Span], parts: [Part], index: Int) -> 
     and pieces[index].block == spans[index].block
     and pieces[index].offset == pieces[leader].offset
     and (index == leader or pieces[index].size == 0)
+    and (part_at(parts, index) is not none or pieces[index] == spans[index])
 }
 
 pub spec fn is_needed(pieces: [Span], spans: [Span], parts: [Part], index: Int) -> Bool {

@@ -85,7 +85,14 @@ fn Lookahead.take_positions(edit self, ids: [u32]) -> List<Int>? {
 // Empties and frees some blocks. `positions` has to be all the entries that refer to them, in
 // order.
 fn Blocks.evacuate(edit self, edit entries: [Entry], ids: [u32], positions: [Int]) {
+  spec was_fit =
+    (old self).can_evacuate(old entries, ids) and positions == referrers_of(old entries, ids)
+
+  claim if was_fit { @has_evacuated(old self, entries, old entries, ids) }
+  claim @live_bytes == old @live_bytes
+
   var pieces = spans_at(entries, positions)
+  spec spans = pieces
   parts: List<List<Part>> = if ids.any(id => @slots[id].may_overlap()) {
     overlaps.find(pieces)
   } else {
@@ -93,20 +100,84 @@ fn Blocks.evacuate(edit self, edit entries: [Entry], ids: [u32], positions: [Int
   }
 
   overlaps.merge_pieces(edit pieces, parts)
+  prove every index, piece in pieces {
+    if was_fit { ids.has(piece.block) }
+  } by {
+    prove overlaps.is_led(pieces, spans, all_of(parts), index)
+  }
 
   live_before = @live_bytes
   var targets = @copy_pieces(pieces)
+  spec (copied, placed) = (self, targets)
   @follow_leaders(edit targets, parts)
+  spec followed = self
   relocate(edit entries, positions, pieces, targets)
-  for id in ids { @mark_dead(id, @slots[id].live_bytes) }
+  @free_all(ids)
   if @live_bytes != live_before { panic("a repack didn't move exactly the live bytes") }
+
+  proof if was_fit {
+    move = Move {
+      before: old entries,
+      after: entries,
+      ids,
+      spans,
+      pieces,
+      parts: all_of(parts),
+      placed,
+      targets,
+    }
+
+    selection.positions_rise(mask_for(old entries, ids), entries.size)
+    leaders_lead_themselves(pieces, spans, all_of(parts))
+    evacuation_is_sound(move, old self, copied, followed, self)
+  }
 }
 
+fn Blocks.free_all(edit self, ids: [u32]) {
+  spec was_fit = (old self).is_tidy()
+    and are_rising(ids)
+    and every id in ids { (old self).is_closed(id) }
+
+  claim if was_fit { @has_freed(old self, ids) }
+
+  for done, id in ids {
+    invariant if was_fit { @has_freed(old self, ids[..done]) }
+
+    prove ids[..done + 1] == ids[..done] + [id], if was_fit { not ids[..done].has(id) }
+    @mark_dead(id, @slots[id].live_bytes)
+  }
+}
+
+// Gives each part its leader's target. Counting the bytes that they share there is put off.
 fn Blocks.follow_leaders(edit self, edit targets: [Span], parts: [List<Part>]) {
-  for batch in parts {
-    for part in batch {
-      targets[part.index] = targets[part.leader]
-      @slots[targets[part.leader].block].shares = none
+  spec all = all_of(parts)
+
+  claim if have_leaders(all, targets.size) {
+    @has_followed(old self, old targets, all) and are_following(targets, old targets, all, all)
+  }
+
+  for number, batch in parts {
+    spec earlier = all_of(parts[..number])
+
+    invariant if have_leaders(all, targets.size) {
+      @has_followed(old self, old targets, earlier)
+        and are_following(targets, old targets, all, earlier)
+    }
+
+    proof overlaps.batch_is_next(parts, number)
+    for done, part in batch {
+      spec so_far = all_of(parts[..number]) + batch[..done]
+
+      invariant if have_leaders(all, targets.size) {
+        @has_followed(old self, old targets, so_far)
+          and are_following(targets, old targets, all, so_far)
+      }
+
+      prove all.has(part)
+      target = copy targets[part.leader]
+      prove if have_leaders(all, targets.size) { target == (old targets)[part.leader] }
+      targets[part.index] = target
+      @slots[target.block].shares = none
     }
   }
 }

@@ -196,7 +196,9 @@ proof fn parts_make_pieces(parts: [Part], spans: [Span]) {
   spec pieces = pieces_for(parts, spans)
   claim are_pieces_of(pieces, spans, parts)
 
-  prove every part in parts { part_at(parts, part.index) == part } by {
+  prove every part in parts {
+    part.index < spans.size and part_at(parts, part.index) == part
+  } by {
     unfold are_parts_of(parts, spans)
   }
 

@@ -1,443 +1,399 @@
-// A repack copies every byte that an entry refers to, and only then frees the blocks that it left.
+// A repack moves every entry out of the blocks that it frees, and each still has its string.
 part of blocks
 
-spec fn Blocks.size_of(self, id: Int) -> Int {
-  if 0 <= id < @contents.size { @contents[id].size } else { 0 }
+spec fn mask_for(entries: [Entry], ids: [u32]) -> [Bool] {
+  entries.map(entry => not entry.is_inline() and ids.has(entry.place().block))
 }
 
-// Nothing will be added to this block.
-spec fn Blocks.is_closed(self, id: u32) -> Bool { @size_of(id) > 0 and @open != id }
-
-spec fn Blocks.bytes_at(self, span: Span) -> [u8] {
-  if @has(span) {
-    @contents[span.block][span.offset..span.end()]
-  } else {
-    repeated_byte(0, span.size)
-  }
+spec fn referrers_of(entries: [Entry], ids: [u32]) -> [Int] {
+  positions_before(mask_for(entries, ids), entries.size)
 }
 
-// Placing the pieces
-
-spec fn have_sizes_of(targets: [Span], pieces: [Span]) -> Bool {
-  targets.size <= pieces.size
-    and every index, target in targets { target.size == pieces[index].size }
+spec fn is_in_block(entries: [Entry], position: Int, id: u32) -> Bool {
+  0 <= position < entries.size
+    and not entries[position].is_inline()
+    and entries[position].place().block == id
 }
 
-// Each target begins where its block ends, once those before it have been added.
-spec fn Blocks.stacks(self, targets: [Span]) -> Bool {
-  last = targets.last() else return true
-  earlier = targets[..targets.size - 1]
-  @stacks(earlier) and last.offset == @size_with(earlier, last.block)
+spec fn Blocks.dead_in(self, id: u32) -> Int {
+  if id < @slots.size { @contents[id].size - @slots[id].live_bytes } else { 0 }
 }
 
-spec fn Blocks.size_with(self, targets: [Span], id: Int) -> Int {
-  @size_of(id) + Held { spans: targets }.size_in(id)
+spec fn Blocks.dead_among(self, ids: [u32]) -> Int { ids.sum(id => @dead_in(id)) }
+
+spec fn Blocks.can_evacuate(self, entries: [Entry], ids: [u32]) -> Bool {
+  @serves(entries) and are_rising(ids) and every id in ids { @is_closed(id) }
 }
 
-spec fn are_apart(fillings: [Filling]) -> Bool {
-  every j, later in fillings {
-    every i in 0..j { fillings[i].id != later.id }
-  }
-}
-
-spec fn is_filled(fillings: [Filling], id: Int) -> Bool {
-  any filling in fillings { filling.id == id }
-}
-
-spec fn Blocks.is_plan(self, fillings: [Filling], targets: [Span]) -> Bool {
-  opaque
-
-  @stacks(targets)
-    and are_apart(fillings)
-    and (every target in targets { is_filled(fillings, target.block) })
-    and every filling in fillings {
-      filling.size == @size_with(targets, filling.id)
-        and filling.start <= filling.end <= targets.size
-        and every index, target in targets {
-          target.block != filling.id or filling.start <= index < filling.end
-        }
-    }
-}
-
-spec fn Blocks.has_made_room(self, earlier: Blocks, fillings: [Filling]) -> Bool {
-  @is_tidy()
-    and @only_adds_slots_to(earlier)
-    and @landmark == earlier.landmark
-    and (if @open is some(id) { not earlier.is_closed(id) })
-    and every filling in fillings {
-      filling.id < @slots.size and not @vacant.has(filling.id) and not earlier.is_closed(filling.id)
-    }
-}
-
-// The targets that were added follow each other in this block.
-spec fn Filling.has_taken(self, before: Filling, earlier: [Span], targets: [Span]) -> Bool {
-  @id == before.id
-    and @start == before.start
-    and earlier.is_prefix_of(targets)
-    and @size
-      == (if targets.size == earlier.size { before.size } else { targets[targets.size - 1].end() })
-    and every index in earlier.size..targets.size {
-      targets[index].block == @id
-        and targets[index].offset
-          == if index == earlier.size { before.size } else { targets[index - 1].end() }
-    }
-}
-
-proof fn plan_takes_a_new_block(blocks: Blocks, fillings: [Filling], targets: [Span], id: u32) {
-  require blocks.is_plan(fillings, targets),
-    blocks.size_of(id) == 0,
-    not is_filled(fillings, id),
-    targets.size <= 1 << 48
-
-  spec more = fillings + [Filling { id, start: targets.size, end: targets.size, size: 0 }]
-  claim blocks.is_plan(more, targets)
-
-  unfold blocks.is_plan(fillings, targets)
-  prove every target in targets { target.block != id }
-  unfold blocks.is_plan(more, targets)
-}
-
-proof fn taken_targets_stack(
-  blocks: Blocks,
-  before: Filling,
-  after: Filling,
-  earlier: [Span],
-  targets: [Span],
-) {
-  require blocks.stacks(earlier),
-    before.size == blocks.size_with(earlier, before.id),
-    after.has_taken(before, earlier, targets)
-  decreases targets.size
-
-  claim blocks.stacks(targets), after.size == blocks.size_with(targets, after.id)
-  claim every id: u32 {
-    id == after.id or blocks.size_with(targets, id) == blocks.size_with(earlier, id)
-  }
-
-  if targets.size == earlier.size {
-    prove targets == earlier
-    return
-  }
-
-  (rest, last) = (targets[..targets.size - 1], targets[targets.size - 1])
-  taken_targets_stack(blocks, before, Filling { ..after, size: last.offset }, earlier, rest)
-  prove targets == rest + [last]
-}
-
-proof fn plan_takes_more_pieces(
-  blocks: Blocks,
-  fillings: [Filling],
-  earlier: [Span],
-  index: Int,
-  after: Filling,
-  targets: [Span],
-) {
-  require blocks.is_plan(fillings, earlier), 0 <= index < fillings.size
-  require after.has_taken(fillings[index], earlier, targets), after.end == targets.size
-
-  claim blocks.is_plan(fillings.with_item_at(index, after), targets)
-
-  unfold blocks.is_plan(fillings, earlier)
-  taken_targets_stack(blocks, fillings[index], after, earlier, targets)
-  unfold blocks.is_plan(fillings.with_item_at(index, after), targets)
-}
-
-// Copying them
-
-// The bytes of those pieces in start..end whose targets are in this block.
-spec fn Blocks.arrivals(
-  self,
-  pieces: [Span],
-  targets: [Span],
-  id: Int,
-  start: Int,
-  end: Int,
-) -> [u8] {
-  decreases end
-
-  if end <= max(start, 0) or end > min(pieces.size, targets.size) { return [] }
-  earlier = @arrivals(pieces, targets, id, start, end - 1)
-  if targets[end - 1].block == id { earlier + @bytes_at(pieces[end - 1]) } else { earlier }
-}
-
-spec fn Blocks.fills(
-  self,
-  filling: Filling,
-  pieces: [Span],
-  targets: [Span],
-  before: [u8],
-  after: [u8],
-) -> Bool {
-  after == before + @arrivals(pieces, targets, filling.id, filling.start, filling.end)
-}
-
-spec fn Blocks.live_total(self) -> Int { @slots.sum(block => Int(block.live_bytes)) }
-
-// The blocks that are being filled count their new bytes as live, and the others are as they were.
-spec fn Blocks.expects(self, earlier: Blocks, fillings: [Filling]) -> Bool {
-  @slots.size == earlier.slots.size
-    and @landmark == earlier.landmark
-    and @open == earlier.open
-    and @vacant == earlier.vacant
-    and @dead_bytes == earlier.dead_bytes
-    and @live_bytes - @live_total() == earlier.live_bytes - earlier.live_total()
-    and (every id in 0..@slots.size { is_filled(fillings, id) or @has_same_block(earlier, id) })
-    and every filling in fillings {
-      id = filling.id
-      id < @slots.size
-        and @slots[id].shares == earlier.slots[id].shares
-        and @slots[id].live_bytes
-          == earlier.slots[id].live_bytes + filling.size - earlier.contents[id].size
-    }
-}
-
-spec fn Blocks.has_lent(self, earlier: Blocks, fillings: [Filling], lent: [List<u8>]) -> Bool {
-  @expects(earlier, fillings)
-    and lent.size == fillings.size
-    and every index, filling in fillings { lent[index] == earlier.contents[filling.id] }
-}
-
-spec fn Blocks.has_filled(
+spec fn Blocks.has_evacuated(
   self,
   earlier: Blocks,
-  fillings: [Filling],
-  pieces: [Span],
-  targets: [Span],
+  entries: [Entry],
+  earlier_entries: [Entry],
+  ids: [u32],
 ) -> Bool {
-  @expects(earlier, fillings) and every filling in fillings {
-    earlier.fills(filling, pieces, targets, earlier.contents[filling.id], @contents[filling.id])
-  }
-}
-
-// Each target is new, has its piece's bytes, and is accounted for.
-spec fn Blocks.has_copied(self, earlier: Blocks, pieces: [Span], targets: [Span]) -> Bool {
-  opaque
-
-  targets.size == pieces.size
-    and @has_grown_from(earlier)
-    and @landmark == earlier.landmark
-    and @dead_bytes == earlier.dead_bytes
-    and (every id: u32 {
-      if earlier.is_closed(id) { @is_closed(id) and @has_same_block(earlier, id) }
-    })
-    and (every index, target in targets {
-      target.size == pieces[index].size
-        and not earlier.is_closed(target.block)
-        and @has(target)
-        and @bytes_at(target) == earlier.bytes_at(pieces[index])
-    })
-    and every held: Held {
-      if earlier.accounts_for(held) { @accounts_for(held.joined(Held { spans: targets })) }
+  @serves(entries)
+    and @strings_of(entries) == earlier.strings_of(earlier_entries)
+    and @dead_bytes == earlier.dead_bytes - earlier.dead_among(ids)
+    and every id: u32 {
+      if earlier.is_closed(id) and not ids.has(id) {
+        @is_closed(id)
+          and @dead_in(id) == earlier.dead_in(id)
+          and have_same_referrers(entries, earlier_entries, id)
+      }
     }
 }
 
-proof fn same_sources_arrive_alike(
-  a: Blocks,
-  b: Blocks,
-  pieces: [Span],
-  targets: [Span],
-  id: Int,
-  start: Int,
-  end: Int,
-) {
-  require every piece in pieces {
-    a.has_same_block(b, piece.block) or piece.block >= max(a.slots.size, b.slots.size)
-  }
+spec fn have_same_referrers(a: [Entry], b: [Entry], id: u32) -> Bool {
+  every position: Int { is_in_block(a, position, id) == is_in_block(b, position, id) }
+}
 
-  decreases end
+spec fn Blocks.has_freed(self, earlier: Blocks, ids: [u32]) -> Bool {
+  @is_tidy()
+    and @has_shrunk_from(earlier)
+    and (@open == earlier.open or @open is none)
+    and @dead_bytes == earlier.dead_bytes - earlier.dead_among(ids)
+    and every id in 0..@slots.size {
+      if ids.has(u32(id)) { @is_blank(id) } else { @has_same_block(earlier, id) }
+    }
+}
 
-  claim a.arrivals(pieces, targets, id, start, end) == b.arrivals(pieces, targets, id, start, end)
-
-  if end > 0 {
-    same_sources_arrive_alike(a, b, pieces, targets, id, start, end - 1)
+spec fn have_leaders(parts: [Part], count: Int) -> Bool {
+  every part in parts {
+    part.leader < count
+      and leader_of(parts, part.index) == part.leader
+      and leader_of(parts, part.leader) == part.leader
   }
 }
 
-proof fn no_others_arrive(
-  blocks: Blocks,
-  pieces: [Span],
-  targets: [Span],
-  id: Int,
-  start: Int,
-  stop: Int,
-  end: Int,
-) {
-  require pieces.size == targets.size, 0 <= start, 0 <= end <= targets.size
-  require every index, target in targets { target.block != id or start <= index < stop }
-  decreases end
+spec fn Blocks.has_followed(self, earlier: Blocks, placed: [Span], done: [Part]) -> Bool {
+  @has_bytes_of(earlier)
+    and @open == earlier.open
+    and @dead_bytes == earlier.dead_bytes
+    and (if earlier.is_tidy() { @is_tidy() })
+    and (every id, block in @slots {
+      block == earlier.slots[id] or block == Block { ..earlier.slots[id], shares: none }
+    })
+    and every part in done {
+      placed.get(part.leader) is some(target)
+        and target.block < @slots.size
+        and @slots[target.block].shares is none
+    }
+}
 
-  claim blocks.arrivals(pieces, targets, id, 0, end)
-    == blocks.arrivals(pieces, targets, id, start, min(stop, end))
-
-  if end > 0 {
-    no_others_arrive(blocks, pieces, targets, id, start, stop, end - 1)
+spec fn are_following(targets: [Span], placed: [Span], all: [Part], done: [Part]) -> Bool {
+  targets.size == placed.size and every index, target in targets {
+    placed.get(leader_of(all, index)) == target
+      or (target == placed[index]
+        and all.any(part => part.index == index)
+        and every part in done { part.index != index })
   }
 }
 
-// The pieces arrive just where they were placed, and each new byte is in one target.
-proof fn arrivals_meet_their_targets(
-  blocks: Blocks,
-  pieces: [Span],
-  targets: [Span],
-  id: u32,
-  end: Int,
-) {
-  require have_sizes_of(targets, pieces), 0 <= end <= targets.size, blocks.stacks(targets[..end])
-  decreases end
-
-  spec (added, base, placed) = (
-    blocks.arrivals(pieces, targets, id, 0, end),
-    blocks.size_of(id),
-    Held { spans: targets[..end] },
-  )
-  claim added.size == placed.size_in(id)
-  claim every at: Int {
-    placed.count_at(id, at) == Int(base <= at < base + added.size)
-  }
-
-  claim every index in 0..end {
-    target = targets[index]
-    target.block != id
-      or (base <= target.offset
-        and target.end() <= base + added.size
-        and added[target.offset - base..target.end() - base] == blocks.bytes_at(pieces[index]))
-  }
-
-  if end == 0 { return }
-  prove targets[..end][..end - 1] == targets[..end - 1]
-  arrivals_meet_their_targets(blocks, pieces, targets, id, end - 1)
-  prove placed == Held { spans: targets[..end - 1] }.plus(targets[end - 1])
-  plus_counts(Held { spans: targets[..end - 1] }, targets[end - 1])
+// The lists that one call of `evacuate` works out. `placed` is where each piece was copied to.
+spec data Move {
+  before: List<Entry>,
+  after: List<Entry>,
+  ids: List<u32>,
+  spans: List<Span>,
+  pieces: List<Span>,
+  parts: List<Part>,
+  placed: List<Span>,
+  targets: List<Span>,
 }
 
-// One block has gained just the bytes that these spans have in it, and they're live.
-spec fn Blocks.has_gained(self, earlier: Blocks, id: Int, placed: Held) -> Bool {
-  (base, size) = (earlier.size_of(id), @size_of(id))
-  0 <= id < min(@slots.size, earlier.slots.size)
-    and earlier.contents[id].is_prefix_of(@contents[id])
-    and @slots[id].shares == earlier.slots[id].shares
-    and @slots[id].live_bytes == earlier.slots[id].live_bytes + size - base
-    and every at: Int { placed.count_at(id, at) == Int(base <= at < size) }
+spec fn Move.positions(self) -> [Int] { referrers_of(@before, @ids) }
+
+spec fn Move.is_whole(self) -> Bool {
+  count = @spans.size
+  Held { spans: @spans } == Held.picked_from(@before, mask_for(@before, @ids))
+    and are_pieces_of(@pieces, @spans, @parts)
+    and @placed.size == count
+    and are_following(@targets, @placed, @parts, @parts)
+    and are_relocated(@after, @before, @positions(), @pieces, @targets, count)
 }
 
-proof fn filling_copies_to_a_block(
+spec fn Move.moved(self) -> Held { Held.picked_from(@after, mask_for(@before, @ids)) }
+
+proof fn leaders_lead_themselves(pieces: [Span], spans: [Span], parts: [Part]) {
+  require are_pieces_of(pieces, spans, parts)
+
+  claim have_leaders(parts, spans.size)
+
+  prove every part in parts { overlaps.is_led(pieces, spans, parts, part.index) }
+}
+
+proof fn moved_entry_reads_back(
   before: Blocks,
-  placed: Blocks,
   after: Blocks,
-  fillings: [Filling],
-  pieces: [Span],
-  targets: [Span],
-  id: u32,
+  entry: Entry,
+  moved: Entry,
+  piece: Span,
+  target: Span,
 ) {
-  require targets.size == pieces.size,
-    have_sizes_of(targets, pieces),
-    before.is_plan(fillings, targets)
-  require placed.only_adds_slots_to(before), after.has_filled(placed, fillings, pieces, targets)
-  require id < placed.slots.size, every piece in pieces { piece.block < before.slots.size }
+  require before.holds(entry),
+    entry.place().is_within(piece),
+    before.has(piece),
+    is_relocated(moved, entry, piece, target)
+  require after.has(target),
+    after.bytes_at(target) == before.bytes_at(piece),
+    after.landmark == before.landmark
 
-  claim after.has_gained(placed, id, Held { spans: targets })
-  claim every index, target in targets {
-    target.block != id
-      or (after.has(target) and after.bytes_at(target) == before.bytes_at(pieces[index]))
-  }
+  claim after.holds(moved), after.string_of(moved) == before.string_of(entry)
 
-  unfold before.is_plan(fillings, targets)
-  prove targets[..targets.size] == targets, placed.contents[id].size == before.size_of(id)
-  arrivals_meet_their_targets(before, pieces, targets, id, targets.size)
-  same_sources_arrive_alike(placed, before, pieces, targets, id, 0, targets.size)
-  if fillings.first_where(other => other.id == id) is some(filling) {
-    no_others_arrive(placed, pieces, targets, id, filling.start, filling.end, targets.size)
+  unfold moved.is_move_of(entry)
+  unfold entry.place()
+  unfold moved.place()
+  unfold before.holds(entry)
+  start = Int(entry.place().offset) - piece.offset
+  prove before.string_of(entry) == before.bytes_at(piece)[start..start + entry.place().size]
+  prove after.string_of(moved) == after.bytes_at(target)[start..start + entry.place().size]
+  unfold after.holds(moved)
+}
+
+// A piece ends where one of its strings does, so its block has all of it.
+proof fn piece_is_in_its_block(
+  blocks: Blocks,
+  pieces: [Span],
+  spans: [Span],
+  parts: [Part],
+  index: Int,
+) {
+  require 0 <= index < pieces.size,
+    pieces[index].size > 0,
+    overlaps.is_needed(pieces, spans, parts, index)
+  require every span in spans { blocks.has(span) }
+
+  claim blocks.has(pieces[index])
+
+  unfold overlaps.is_needed(pieces, spans, parts, index)
+  prove any span in spans { span.covers(pieces[index].block, pieces[index].end() - 1) }
+}
+
+proof fn each_entry_reads_back(move: Move, before: Blocks, copied: Blocks, position: Int) {
+  require move.is_whole(),
+    before.holds_all(move.before),
+    copied.has_copied(before, move.pieces, move.placed)
+  require 0 <= position < move.before.size
+
+  spec (entry, moved) = (move.before[position], move.after[position])
+  claim copied.holds(moved), copied.string_of(moved) == before.string_of(entry)
+  claim moved == entry
+    or (move.ids.has(entry.place().block) and not before.is_closed(moved.place().block))
+
+  unfold copied.has_copied(before, move.pieces, move.placed)
+  if move.positions().find(position) is some(index) {
+    leader = leader_of(move.parts, index)
+    prove overlaps.is_led(move.pieces, move.spans, move.parts, index),
+      move.spans[index] == entry.place()
+    prove move.targets[index] == move.placed[leader]
+    piece_is_in_its_block(before, move.pieces, move.spans, move.parts, leader)
+    moved_entry_reads_back(before, copied, entry, moved, move.pieces[leader], move.placed[leader])
   } else {
-    no_others_arrive(placed, pieces, targets, id, 0, 0, targets.size)
+    entry_survives(before, copied, entry)
   }
-
-  prove after.contents[id]
-    == placed.contents[id] + before.arrivals(pieces, targets, id, 0, targets.size)
 }
 
-proof fn same_dead_bytes_add_up_alike(a: Blocks, b: Blocks, end: Int) {
-  require a.slots.size == b.slots.size, 0 <= end <= a.slots.size
-  require every id in 0..end {
-    a.contents[id].size - a.slots[id].live_bytes == b.contents[id].size - b.slots[id].live_bytes
-  }
-
-  decreases end
-
-  claim a.contents[..end].sum(bytes => bytes.size)
-      - a.slots[..end].sum(block => Int(block.live_bytes))
-    == b.contents[..end].sum(bytes => bytes.size)
-      - b.slots[..end].sum(block => Int(block.live_bytes))
-
-  if end > 0 { same_dead_bytes_add_up_alike(a, b, end - 1) }
+// Each string lies in the copy of its leader's piece, as it did in that piece.
+spec fn Move.lands(self, moved: [Span]) -> Bool {
+  count = @spans.size
+  moved.size == count
+    and @placed.size == count
+    and are_pieces_of(@pieces, @spans, @parts)
+    and every index in 0..count {
+      leader = leader_of(@parts, index)
+      @placed[index].size == @pieces[index].size
+        and 0 <= leader < count
+        and is_moved(moved[index], @spans[index], @pieces[leader], @placed[leader])
+    }
 }
 
-proof fn gaining_keeps_counts(before: Blocks, after: Blocks, held: Held, placed: Held) {
-  require before.accounts_for(held), after.is_tidy(), after.slots.size == before.slots.size
-  require every id in 0..after.slots.size { after.has_gained(before, id, placed) }
-  require every span in placed.spans { span.block < after.slots.size }
+proof fn moved_strings_use_the_copies(move: Move, moved: [Span], id: Int, at: Int) {
+  require move.lands(moved)
 
-  claim after.accounts_for(held.joined(placed))
+  claim (Held { spans: moved }.count_at(id, at) > 0)
+    == (Held { spans: move.placed }.count_at(id, at) > 0)
 
-  more = held.joined(placed)
-  unfold before.accounts_for(held)
-  holdings.joined_counts(held, placed)
-  prove every id, bytes in after.contents {
-    more.live_in(id, 0, bytes.size) == after.slots[id].live_bytes
+  unfold Held { spans: moved }.count_at(id, at)
+  unfold Held { spans: move.placed }.count_at(id, at)
+  if moved.find_where(span => span.covers(id, at)) is some(index) {
+    prove overlaps.is_led(move.pieces, move.spans, move.parts, index)
+    prove move.placed[leader_of(move.parts, index)].covers(id, at)
+  } else if move.placed.find_where(span => span.covers(id, at)) is some(index) {
+    piece = move.pieces[index]
+    unfold overlaps.is_needed(move.pieces, move.spans, move.parts, index)
+    prove any other, span in move.spans {
+      leader_of(move.parts, other) == index
+        and span.covers(piece.block, at - move.placed[index].offset + piece.offset)
+    }
+  }
+}
+
+proof fn lone_strings_are_their_copies(move: Move, moved: [Span], id: Int, at: Int) {
+  require move.lands(moved),
+    every part in move.parts {
+      move.placed.get(part.leader) is some(target) and target.block != id
+    }
+
+  claim Held { spans: moved }.count_at(id, at) == Held { spans: move.placed }.count_at(id, at)
+
+  prove every index, span in moved { span.covers(id, at) == move.placed[index].covers(id, at) } by {
+    prove overlaps.is_led(move.pieces, move.spans, move.parts, index)
+  }
+
+  unfold Held { spans: moved }.count_at(id, at)
+  unfold Held { spans: move.placed }.count_at(id, at)
+}
+
+proof fn copies_are_accounted_for(move: Move, before: Blocks, copied: Blocks, followed: Blocks) {
+  require move.is_whole(),
+    before.serves(move.before),
+    copied.has_copied(before, move.pieces, move.placed)
+  require followed.has_followed(copied, move.placed, move.parts)
+
+  spec (all, moved, placed) =
+    (Held.by_entries(move.before), move.moved(), Held { spans: move.placed })
+  claim followed.accounts_for(all.joined(moved)),
+    every span in moved.spans { not before.is_closed(span.block) }
+
+  unfold copied.has_copied(before, move.pieces, move.placed)
+  prove every index, span in move.spans {
+    leader = leader_of(move.parts, index)
+    0 <= leader < move.spans.size
+      and is_moved(moved.spans[index], span, move.pieces[leader], move.placed[leader])
   } by {
-    same_bytes_live(held, more, id, 0, before.contents[id].size)
-    all_live(more, id, before.contents[id].size, bytes.size)
-    live_splits(more, id, 0, before.contents[id].size, bytes.size)
+    prove overlaps.is_led(move.pieces, move.spans, move.parts, index)
   }
 
+  prove move.lands(moved.spans)
   prove every id: Int {
-    every at: Int { 0 <= id < after.slots.size or placed.count_at(id, at) == 0 }
+    every at: Int {
+      (moved.count_at(id, at) > 0) == (placed.count_at(id, at) > 0)
+    }
+  } by {
+    moved_strings_use_the_copies(move, moved.spans, id, at)
   }
 
-  unfold after.accounts_for(more)
+  prove every id, block in followed.slots {
+    every at: Int {
+      if block.shares is not none { moved.count_at(id, at) == placed.count_at(id, at) }
+    }
+  } by {
+    lone_strings_are_their_copies(move, moved.spans, id, at)
+  }
+
+  holdings.joined_counts(all, moved)
+  holdings.joined_counts(all, placed)
+  unfold copied.accounts_for(all.joined(placed))
+  resharing_keeps_counts(copied, followed, all.joined(placed), all.joined(moved))
 }
 
-proof fn filling_copies_the_pieces(
+// Nothing is held in these blocks any more, and the same as before in the others.
+spec fn has_left(now: Held, held: Held, ids: [u32]) -> Bool {
+  every id: Int {
+    every at: Int {
+      now.count_at(id, at)
+        == if 0 <= id < 1 << 32 and ids.has(u32(id)) { 0 } else { held.count_at(id, at) }
+    }
+  }
+}
+
+proof fn entries_have_left(move: Move) {
+  require move.is_whole(), every span in move.moved().spans { not move.ids.has(span.block) }
+
+  spec (all, moved) = (Held.by_entries(move.before), move.moved())
+  claim has_left(Held.by_entries(move.after), all.joined(moved), move.ids)
+
+  mask = mask_for(move.before, move.ids)
+  (others, sources) =
+    (mask.map(is_moved_out => not is_moved_out), Held.picked_from(move.before, mask))
+  holdings.masks_split_counts(move.before, mask, others)
+  holdings.masks_split_counts(move.after, mask, others)
+  holdings.joined_counts(all, moved)
+  prove picked(move.before, others) == picked(move.after, others)
+  prove every id in move.ids {
+    every at: Int { sources.count_at(id, at) == all.count_at(id, at) }
+  } by {
+    holdings.picking_a_whole_block(move.before, mask, id)
+  }
+
+  prove every id in move.ids {
+    every at: Int { moved.count_at(id, at) == 0 }
+  } by {
+    unfold moved.count_at(id, at)
+  }
+
+  prove every span in sources.spans { move.ids.has(span.block) }
+  prove every id: Int {
+    every at: Int {
+      if sources.count_at(id, at) > 0 { 0 <= id < 1 << 32 and move.ids.has(u32(id)) }
+    }
+  } by {
+    unfold sources.count_at(id, at)
+  }
+}
+
+proof fn freeing_keeps_counts(before: Blocks, after: Blocks, held: Held, now: Held, ids: [u32]) {
+  require before.accounts_for(held), after.has_freed(before, ids), has_left(now, held, ids)
+
+  claim after.accounts_for(now)
+
+  unfold before.accounts_for(held)
+  prove every id, bytes in before.contents {
+    if not ids.has(u32(id)) {
+      now.live_in(id, 0, bytes.size) == held.live_in(id, 0, bytes.size)
+    }
+  } by {
+    same_bytes_live(held, now, id, 0, bytes.size)
+  }
+
+  unfold after.accounts_for(now)
+}
+
+proof fn evacuation_is_sound(
+  move: Move,
   before: Blocks,
-  placed: Blocks,
+  copied: Blocks,
+  followed: Blocks,
   after: Blocks,
-  fillings: [Filling],
-  pieces: [Span],
-  targets: [Span],
 ) {
-  require before.is_tidy(),
-    targets.size == pieces.size,
-    have_sizes_of(targets, pieces),
-    before.is_plan(fillings, targets)
-  require placed.has_made_room(before, fillings),
-    after.has_filled(placed, fillings, pieces, targets)
-  require placed.dead_bytes == before.dead_bytes,
-    every piece in pieces { before.is_closed(piece.block) }
-
-  claim after.has_copied(before, pieces, targets)
-
-  copies = Held { spans: targets }
-  prove every target in targets { is_filled(fillings, target.block) } by {
-    unfold before.is_plan(fillings, targets)
+  require move.is_whole(), before.can_evacuate(move.before, move.ids)
+  require copied.has_copied(before, move.pieces, move.placed),
+    followed.has_followed(copied, move.placed, move.parts)
+  require if followed.is_tidy() and every id in move.ids { followed.is_closed(id) } {
+    after.has_freed(followed, move.ids)
   }
 
-  prove every id in 0..after.slots.size { after.has_gained(placed, id, copies) } by {
-    filling_copies_to_a_block(before, placed, after, fillings, pieces, targets, u32(id))
-  }
+  claim after.has_evacuated(before, move.after, move.before, move.ids)
 
-  prove every index, target in targets {
-    after.has(target) and after.bytes_at(target) == before.bytes_at(pieces[index])
+  prove every position, entry in move.before {
+    moved = move.after[position]
+    copied.holds(moved)
+      and copied.string_of(moved) == before.string_of(entry)
+      and (moved == entry
+        or (move.ids.has(entry.place().block) and not before.is_closed(moved.place().block)))
   } by {
-    filling_copies_to_a_block(before, placed, after, fillings, pieces, targets, target.block)
+    each_entry_reads_back(move, before, copied, position)
   }
 
-  same_dead_bytes_add_up_alike(after, placed, after.slots.size)
-  prove after.is_tidy()
-  prove every held: Held {
-    if before.accounts_for(held) { after.accounts_for(held.joined(copies)) }
+  prove every id: u32 {
+    if before.is_closed(id) {
+      followed.is_closed(id) and followed.dead_in(id) == before.dead_in(id)
+    }
   } by {
-    empty_slots_count_nothing(before, placed, held)
-    gaining_keeps_counts(placed, after, held, copies)
+    unfold copied.has_copied(before, move.pieces, move.placed)
   }
 
-  unfold after.has_copied(before, pieces, targets)
+  growing_keeps_strings(copied, followed, move.after)
+  copies_are_accounted_for(move, before, copied, followed)
+  entries_have_left(move)
+  freeing_keeps_counts(
+    followed,
+    after,
+    Held.by_entries(move.before).joined(move.moved()),
+    Held.by_entries(move.after),
+    move.ids,
+  )
+  shrinking_keeps_strings(followed, after, move.after)
+  prove followed.dead_among(move.ids) == before.dead_among(move.ids)
 }
