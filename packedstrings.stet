@@ -54,7 +54,7 @@ pub spec fn PackedStrings.is_sound(self) -> Bool {
   @blocks.holds_all(@entries) and match @memo {
     :nothing => @blocks.serves(@entries)
     :sorted(tree) => @blocks.serves(@entries) and tree.indexes(@strings())
-    :repacked(_) => @blocks.serves(@entries)
+    :repacked(lookahead) => @blocks.serves(@entries) and lookahead.is_true_of(@blocks, @entries)
     :substrings_from(start) => @blocks.serves_up_to(@entries, start)
   }
 }
@@ -94,7 +94,7 @@ inline fn PackedStrings.begin_release(edit self) {
 }
 
 fn PackedStrings.drop_memo(edit self) {
-  claim @is_ready_since(old self)
+  claim @is_ready_since(old self), @dead_bytes() == (old self).dead_bytes()
 
   :substrings_from(start) = replace(edit @memo, :nothing) else return
   @blocks.share_from(@entries, start)
@@ -653,7 +653,19 @@ pub fn PackedStrings.block_usage(self) -> List<BlockUsage> { @blocks.usage() }
 pub fn PackedStrings.repack(edit self, max_blocks: Int) -> ignorable Repacked {
   require max_blocks >= 0
 
+  // Every string reads back byte for byte.
+  claim @became(old self, (old self).strings())
+
+  // The dead bytes that it reports are gone, and it only stops early once none are left.
+  claim if (old self).is_sound() {
+    @dead_bytes() == (old self).dead_bytes() - result.reclaimed_bytes
+  }
+
+  claim if (old self).is_sound() { result.blocks == max_blocks or @dead_bytes() == 0 }
+  claim result.blocks <= max_blocks
+
   if @memo is :substrings_from(_) { @drop_memo() }
+  prove @became(old self, (old self).strings())
   var lookahead = Lookahead()
   if edit @memo is :repacked(earlier) { swap(edit earlier, edit lookahead) }
   report = @blocks.repack(edit @entries, max_blocks, edit lookahead)
@@ -664,7 +676,11 @@ pub fn PackedStrings.repack(edit self, max_blocks: Int) -> ignorable Repacked {
 }
 
 // Repacks every block that has any dead bytes.
-pub fn PackedStrings.repack_all(edit self) -> ignorable Repacked { @repack(Int.max_value()) }
+pub fn PackedStrings.repack_all(edit self) -> ignorable Repacked {
+  claim @became(old self, (old self).strings()), if (old self).is_sound() { @dead_bytes() == 0 }
+
+  @repack(Int.max_value())
+}
 
 // Gives back the room that's held for more entries, and anything that a sort kept for searches.
 pub fn PackedStrings.shrink_entries(edit self) {

@@ -7,7 +7,7 @@ part rules
 part proofs/blocks
 part proofs/recounting
 part proofs/copying
-part proofs/repacking
+part proofs/repacking, proofs/choosing
 
 import parallel
 import sorted/numbers
@@ -101,8 +101,23 @@ inline fn Blocks.prefetch_span(self, span: Span) {
 }
 
 pub fn Blocks.usage(self) -> List<BlockUsage> {
+  claim @is_usage(result, @slots.size)
+  claim if @is_tidy() {
+    result.sum(block => Int(block.live_bytes)) == @live_bytes
+      and result.sum(block => Int(block.dead_bytes)) == @dead_bytes
+  }
+
   var usage = List<BlockUsage>()
   for id, block in @slots {
+    spec live = @slots[..id].sum(earlier => Int(earlier.live_bytes))
+
+    invariant @is_usage(usage, id)
+    invariant if @is_tidy() {
+      usage.sum(listed => Int(listed.live_bytes)) == live
+        and usage.sum(listed => Int(listed.dead_bytes))
+          == @contents[..id].sum(bytes => bytes.size) - live
+    }
+
     if @contents[id].is_empty() { continue }
     dead_bytes = @contents[id].size - block.live_bytes
     usage.push(BlockUsage { id: u32(id), live_bytes: block.live_bytes, dead_bytes })

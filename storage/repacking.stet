@@ -15,6 +15,13 @@ pub type Lookahead {
   positions: Map<u32, List<Int>>,  // The entries of each block that's likely to be chosen next.
 }
 
+// It has just the entries of each block that it knows, and none of those can be given any more.
+pub spec fn Lookahead.is_true_of(self, blocks: Blocks, entries: [Entry]) -> Bool {
+  every id, positions in @positions {
+    blocks.is_closed(id) and are_positions_in(positions, entries, id)
+  }
+}
+
 pub fn Lookahead.new() -> Lookahead { Lookahead { blocks_repacked: 0, positions: Map() } }
 
 // `entries` has to be all the entries that refer to these blocks.
@@ -26,10 +33,23 @@ pub fn Blocks.repack(
 ) -> Repacked {
   require max_blocks >= 0
 
-  wasteful = by_waste(@usage())
+  spec was_sound =
+    (old self).serves(old entries) and (old lookahead).is_true_of(old self, old entries)
+
+  claim if was_sound { @serves(entries) and lookahead.is_true_of(self, entries) }
+  claim if was_sound { @strings_of(entries) == (old self).strings_of(old entries) }
+  claim if was_sound { @dead_bytes == old @dead_bytes - result.reclaimed_bytes }
+  claim if was_sound { result.blocks == max_blocks or @dead_bytes == 0 }
+  claim @live_bytes == old @live_bytes, result.blocks <= max_blocks
+
+  usage = @usage()
+  wasteful = by_waste(usage)
   chosen = wasteful.first_items(max_blocks)
-  ids = chosen.map(block => block.id)
+  ids = chosen.map(block => block.id).sorted()
+  proof wasteful_blocks_are_listed(self, usage, wasteful)
+  proof chosen_blocks_are_distinct(self, chosen, ids)
   if @open is some(id) and ids.has(id) { @open = none }
+  proof if was_sound { closing_keeps_counts(old self, self, entries) }
 
   // The longer a run of small repacks has gone on, the further it looks ahead.
   reach = min(8 * lookahead.blocks_repacked, @wave_size())
@@ -37,15 +57,16 @@ pub fn Blocks.repack(
     lookahead.positions = @positions_by_block(entries, wasteful.first_items(reach))
   }
 
-  // Blocks with neighboring ids often have neighboring entries.
-  for wave in ids.sorted().chunks(@wave_size()) {
-    positions =
-      lookahead.take_positions(wave) else BlockSet(@slots.size, wave).positions_in(entries)
-    @evacuate(edit entries, wave, positions)
+  prove if was_sound {
+    @can_evacuate(entries, ids) and lookahead.is_true_of(self, entries)
   }
 
+  prove @dead_among(ids) == (old self).dead_among(ids)
+  @evacuate_in_waves(edit entries, ids, edit lookahead)
+  spec evacuated = self
   lookahead.blocks_repacked += ids.size
   if not ids.is_empty() { @list_uncounted() }
+  proof if was_sound { closing_keeps_counts(evacuated, self, entries) }
   Repacked {
     blocks: chosen.size,
     moved_bytes: chosen.sum(block => Int(block.live_bytes)),
@@ -53,8 +74,80 @@ pub fn Blocks.repack(
   }
 }
 
+// The ids are in order, since blocks with neighboring ids often have neighboring entries.
+fn Blocks.evacuate_in_waves(
+  edit self,
+  edit entries: [Entry],
+  ids: [u32],
+  edit lookahead: Lookahead,
+) {
+  spec was_fit =
+    (old self).can_evacuate(old entries, ids) and (old lookahead).is_true_of(old self, old entries)
+
+  claim if was_fit {
+    @has_evacuated(old self, entries, old entries, ids) and lookahead.is_true_of(self, entries)
+  }
+
+  claim @live_bytes == old @live_bytes
+
+  wave_size = @wave_size()
+  var done: Size = 0
+  while done < ids.size {
+    invariant done <= ids.size, @live_bytes == old @live_bytes
+    invariant if was_fit {
+      @has_evacuated(old self, entries, old entries, ids[..done])
+        and lookahead.is_true_of(self, entries)
+    }
+
+    wave = ids[done..min(done + wave_size, ids.size)]
+    spec (before, earlier_entries, knew) = (self, entries, lookahead)
+    proof if was_fit {
+      next_wave_is_ready(old self, before, old entries, entries, ids, done, done + wave.size)
+    }
+
+    positions = @positions_for(entries, wave, edit lookahead)
+    @evacuate(edit entries, wave, positions)
+    proof if was_fit {
+      lookahead_outlasts_a_wave(knew, lookahead, before, self, earlier_entries, entries, wave)
+      waves_add_up(old self, before, self, old entries, earlier_entries, entries, ids[..done], wave)
+    }
+
+    prove ids[..done + wave.size] == ids[..done] + wave
+    done += wave.size
+  }
+}
+
+fn Blocks.positions_for(
+  self,
+  entries: [Entry],
+  ids: [u32],
+  edit lookahead: Lookahead,
+) -> List<Int> {
+  spec was_true = (old lookahead).is_true_of(self, entries) and are_rising(ids)
+
+  claim if was_true { result == referrers_of(entries, ids) }
+  claim lookahead.has_forgotten(old lookahead, ids)
+
+  if lookahead.take_positions(ids) is some(known) {
+    proof if was_true {
+      known_positions_are_the_referrers(old lookahead, self, entries, ids, known)
+    }
+
+    return known
+  }
+
+  wanted = BlockSet(@slots.size, ids)
+  prove wanted.mask_of(entries) == mask_for(entries, ids)
+  wanted.positions_in(entries)
+}
+
 // The blocks with dead bytes, those with the most first. A tie goes to the one with less to copy.
 fn by_waste(usage: [BlockUsage]) -> List<BlockUsage> {
+  claim is_permutation(result, usage.filter(block => block.dead_bytes > 0))
+  claim every j, later in result {
+    every i in 0..j { result[i].dead_bytes >= later.dead_bytes }
+  }
+
   var wasteful = usage.filter(block => block.dead_bytes > 0)
   wasteful.sort_by_int(block => block.live_bytes)
   wasteful.sort_by_int(block => -block.dead_bytes)
@@ -62,12 +155,38 @@ fn by_waste(usage: [BlockUsage]) -> List<BlockUsage> {
 }
 
 // It leaves out the open block, since a repack may give that more entries.
-fn Blocks.positions_by_block(self, entries: [Entry], wanted: [BlockUsage]) -> Map<u32, List<Int>> {
-  ids = wanted.map(block => block.id).filter(id => @open != id)
-  positions = BlockSet(@slots.size, ids).positions_in(entries)
+fn Blocks.positions_by_block(self, entries: [Entry], blocks: [BlockUsage]) -> Map<u32, List<Int>> {
+  claim every id, positions in result {
+    @open != id and blocks.any(block => block.id == id) and are_positions_in(positions, entries, id)
+  }
+
+  ids = blocks.map(block => block.id).filter(id => @open != id)
+  wanted = BlockSet(@slots.size, ids)
+  positions = wanted.positions_in(entries)
   var lists = List.filled(@slots.size, List<Int>())
-  for index, span in spans_at(entries, positions) { lists[span.block].push(positions[index]) }
-  Map.of(ids, id => (id, lists[id].take()))
+  for index, span in spans_at(entries, positions) {
+    invariant lists.size == @slots.size
+    invariant every id, list in lists {
+      list == positions[..index].filter(at => is_in_block(entries, at, u32(id)))
+    }
+
+    lists[span.block].push(positions[index])
+  }
+
+  spec found = lists
+  var by_block = Map<u32, List<Int>>()
+  for id in ids {
+    invariant lists.size == found.size,
+      every other, list in lists { by_block.has(u32(other)) or list == found[other] }
+    invariant every known, list in by_block {
+      ids.has(known) and are_positions_in(list, entries, known)
+    }
+
+    proof filtering_finds_a_blocks_positions(entries, wanted.mask_of(entries), id)
+    if not by_block.has(id) { by_block[id] = lists[id].take() }
+  }
+
+  by_block
 }
 
 fn Lookahead.has_all(self, ids: [u32]) -> Bool { ids.all(id => @positions.has(id)) }
@@ -75,9 +194,28 @@ fn Lookahead.has_all(self, ids: [u32]) -> Bool { ids.all(id => @positions.has(id
 // Forgets these blocks, whose ids are about to be freed. If it knew them all, it returns the
 // positions of their entries, in order.
 fn Lookahead.take_positions(edit self, ids: [u32]) -> List<Int>? {
-  known = ids.filter_map(id => @positions.swap_remove(id))
-  if known.size < ids.size { return none }
-  var positions = known.flatten()
+  claim @has_forgotten(old self, ids)
+  claim if result is some(known) {
+    (old self).has_all(ids)
+      and known.is_sorted()
+      and is_permutation(known, (old self).positions_of(ids))
+  }
+
+  var positions = List<Int>(), knew_all = true
+  for done, id in ids {
+    invariant @has_forgotten(old self, ids[..done])
+    invariant if knew_all {
+      (old self).has_all(ids[..done]) and positions == (old self).positions_of(ids[..done])
+    }
+
+    if @positions.swap_remove(id) is some(known) {
+      positions.extend(known)
+    } else {
+      knew_all = false
+    }
+  }
+
+  if not knew_all { return none }
   numbers.sort_ints(edit positions)
   positions
 }

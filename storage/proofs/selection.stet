@@ -157,3 +157,12 @@ pub proof fn range_is_picked(mask: [Bool], start: Int, stop: Int, end: Int) {
 
   if end > 0 { range_is_picked(mask, start, stop, end - 1) }
 }
+
+pub proof fn position_is_listed_once(mask: [Bool], end: Int, position: Int) {
+  decreases end
+
+  claim positions_before(mask, end).count_of(position)
+    == Int(position < end and mask.get(position) == true)
+
+  if end > 0 { position_is_listed_once(mask, end - 1, position) }
+}
