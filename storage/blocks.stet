@@ -75,6 +75,10 @@ pub inline fn Blocks.string(self, entry: Entry) -> [u8] {
 
 // A string and whatever follows it in its block, so that it can be loaded in whole words.
 pub inline fn Blocks.string_and_beyond(self, entry: Entry) -> [u8] {
+  claim if @holds(entry) {
+    entry.size() <= result.size and result[..entry.size()] == @string_of(entry)
+  }
+
   if entry.span() is some(span) {
     @contents[span.block][span.offset..]
   } else {

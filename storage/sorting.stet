@@ -11,6 +11,8 @@ import ./blocks { Blocks, prefetch_distance }
 import ./buckets { Batch }
 import ./entry { Entry, prefix_size, word_at }
 import ./order
+import ./runs { Tie }
+import ./windows { window_at, window_size }
 
 // The splitters make a complete binary tree. There's a bucket for the keys that equal each, and one
 // for each gap.
@@ -21,10 +23,6 @@ const samples_per_splitter = 8
 
 // How many times a bucket that's still too large for one core is dealt again.
 const max_redeals = 3
-
-// The strings in start..end have the same first `agreed` bytes, if short ones are padded with
-// zeros. That's either 0, or at least the stored prefix.
-type Tie { start: Size, end: Size, agreed: Size }
 
 // A list of up to `max_undealt` entries is sorted on one core.
 pub fn sort(blocks: Blocks, edit entries: [Entry], max_undealt: Size = 1 << 14) {

@@ -51,3 +51,13 @@ pub proof fn next_word_decides(x: [u8], y: [u8], at: Int) {
   next_half_decides(x, y, at)
   if padded_half(x, at) == padded_half(y, at) { next_half_decides(x, y, at + 4) }
 }
+
+pub proof fn seven_bytes_agree(x: [u8], y: [u8], at: Int) {
+  require at >= 0, agree_for(x, y, at), padded_word(x, at) / 256 == padded_word(y, at) / 256
+
+  claim agree_for(x, y, at + 7)
+
+  unfold padded_word(x, at)
+  unfold padded_word(y, at)
+  next_half_decides(x, y, at)
+}

@@ -1,0 +1,129 @@
+// A list is sorted by putting one tie at a time in order, apart from the smaller ties inside it.
+part of runs
+
+proof fn next_run_is_added(ties: [Tie], keys: [u64], offset: Size, tie: Tie) {
+  spec (start, end) = (tie.start - offset, tie.end - offset)
+
+  require rise(keys),
+    0 <= start < end <= keys.size,
+    are_runs_of(ties, keys[..start], offset, tie.agreed)
+  require start == 0 or keys[start - 1] != keys[start],
+    every at in start..end { keys[at] == keys[start] }
+
+  claim are_runs_of(
+    if end - start > 1 { ties + [tie] } else { ties },
+    keys[..end],
+    offset,
+    tie.agreed,
+  )
+
+  prove every i in 0..start { keys[i] < keys[start] }
+}
+
+// Any two of these are in order, unless they're in the same tie. The first is at `offset`.
+pub spec fn are_sorted_but_for<T: Exact>(
+  items: [T],
+  is_less: fn(T, T) -> Bool,
+  ties: [Tie],
+  offset: Int,
+) -> Bool {
+  every j, later in items {
+    every i in 0..j {
+      not is_less(later, items[i]) or any tie in ties { tie.has_both(offset + i, offset + j) }
+    }
+  }
+}
+
+pub spec fn is_shuffle_within<T: Exact>(after: [T], before: [T], start: Int, end: Int) -> Bool {
+  0 <= start <= end <= before.size
+    and after.size == before.size
+    and is_permutation(after[start..end], before[start..end])
+    and every at, item in after { start <= at < end or identical(item, before[at]) }
+}
+
+pub proof fn shuffling_a_part_shuffles_the_whole<T: Exact>(
+  after: [T],
+  before: [T],
+  start: Int,
+  end: Int,
+) {
+  require is_shuffle_within(after, before, start, end)
+
+  claim is_permutation(after, before)
+  claim every at in start..end {
+    any from in start..end { identical(before[from], after[at]) }
+  }
+
+  prove identical(before, before[..start] + before[start..end] + before[end..])
+  prove identical(after, before[..start] + after[start..end] + before[end..])
+
+  permutation_has_same_items(after[start..end], before[start..end])
+}
+
+pub proof fn smaller_ties_are_in_turn(
+  earlier: [Tie],
+  tie: Tie,
+  later: [Tie],
+  added: [Tie],
+  size: Int,
+) {
+  require are_in_turn(earlier + [tie] + later, 0, size), are_in_turn(added, tie.start, tie.end)
+
+  claim are_in_turn(earlier + added + later, 0, size)
+  claim every other in earlier { other.end <= tie.start },
+    every other in later { tie.end <= other.start }
+
+  prove (earlier + [tie] + later)[earlier.size] == tie
+}
+
+pub proof fn one_tie_is_broken<T: Exact>(
+  before: [T],
+  after: [T],
+  is_less: fn(T, T) -> Bool,
+  earlier: [Tie],
+  tie: Tie,
+  later: [Tie],
+  added: [Tie],
+) {
+  require are_in_turn(earlier + [tie] + later, 0, before.size),
+    are_sorted_but_for(before, is_less, earlier + [tie] + later, 0)
+  require is_shuffle_within(after, before, tie.start, tie.end)
+  require are_sorted_but_for(after[tie.start..tie.end], is_less, added, tie.start)
+
+  claim are_sorted_but_for(after, is_less, earlier + added + later, 0)
+
+  shuffling_a_part_shuffles_the_whole(after, before, tie.start, tie.end)
+  smaller_ties_are_in_turn(earlier, tie, later, [], before.size)
+  prove every j, item in after {
+    every i in 0..j {
+      not is_less(item, after[i]) or any other in earlier + added + later { other.has_both(i, j) }
+    }
+  } by {
+    if tie.has_both(i, j) {
+      own = after[tie.start..tie.end]
+      prove identical(own[i - tie.start], after[i]) and identical(own[j - tie.start], item)
+    }
+  }
+}
+
+// How many neighbors are still tied. It falls whenever a tie is split.
+pub spec fn tied_neighbors(ties: [Tie]) -> Int {
+  claim result >= 0
+
+  ties.sum(tie => max(tie.end - tie.start - 1, 0))
+}
+
+pub proof fn smaller_ties_have_fewer_neighbors(ties: [Tie], start: Int, end: Int) {
+  require are_in_turn(ties, start, end)
+  decreases ties.size
+
+  claim tied_neighbors(ties) <= max(end - start - 1, 0)
+  claim if ties.last() is some(last) and (last.start > start or last.end < end) {
+    tied_neighbors(ties) < end - start - 1
+  }
+
+  if ties.last() is some(last) {
+    prove ties == ties[..ties.size - 1] + [last]
+    smaller_ties_have_fewer_neighbors(ties[..ties.size - 1], start, last.start)
+  }
+}
