@@ -2,17 +2,17 @@
 //
 // A long list is dealt into buckets, between keys that are sampled from it, and the cores share the
 // buckets. Entries are ordered by their stored prefixes first, and only ties are read from blocks.
-part sorting_ties
+part sorting_ties, proofs/sorting_ties
 
 import parallel
 import random
 import sorted/numbers
 import ./blocks { Blocks, prefetch_distance }
 import ./buckets { Batch }
-import ./entry { Entry, prefix_size, word_at }
+import ./entry { Entry, agree_for, prefix_size, word_at }
 import ./order
-import ./runs { Tie }
-import ./windows { window_at, window_size }
+import ./runs { Tie, are_in_turn, are_runs_of, are_sorted_but_for, is_shuffle_within }
+import ./windows { IndexMask, Window, is_window_of, window_at, window_size }
 
 // The splitters make a complete binary tree. There's a bucket for the keys that equal each, and one
 // for each gap.
@@ -23,6 +23,16 @@ const samples_per_splitter = 8
 
 // How many times a bucket that's still too large for one core is dealt again.
 const max_redeals = 3
+
+pub spec fn are_in_order(blocks: Blocks, entries: [Entry]) -> Bool {
+  every j, later in entries {
+    every i in 0..j { not is_before(blocks, later, entries[i]) }
+  }
+}
+
+pub spec fn is_before(blocks: Blocks, a: Entry, b: Entry) -> Bool {
+  blocks.string_of(a).less(blocks.string_of(b))
+}
 
 // A list of up to `max_undealt` entries is sorted on one core.
 pub fn sort(blocks: Blocks, edit entries: [Entry], max_undealt: Size = 1 << 14) {

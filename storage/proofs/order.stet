@@ -126,3 +126,9 @@ pub proof fn differ_across_is_right(a: Entry, b: Entry, x: [u8], y: [u8]) {
   heads_order_strings(b, y, x)
   if a.is_inline() { settled_equal_is_equality(a, b, x, y) }
 }
+
+pub proof fn compare_returns(blocks: Blocks, a: Entry, b: Entry) {
+  require blocks.holds(a), blocks.holds(b)
+
+  claim compare(blocks, a, b) returns _
+}
