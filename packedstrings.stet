@@ -41,6 +41,10 @@ pub type PackedStrings {
   memo: Memo = :nothing,
   last_cut: Size = 0,  // The position that a substring was last taken from.
 }
+  // A new vector is sound, and every change keeps it so. That includes any that's added later.
+  claim every pub method {
+    if (old self).is_sound() { @is_sound() }
+  }
   // No change keeps what a sort or a repack cached.
   claim every pub method except [sort, repack, repack_all] {
     @memo is :nothing | :substrings_from(_) or (fails and identical(self, old self))
@@ -356,10 +360,16 @@ pub fn PackedStrings.reverse(edit self) {
 // Sorts the strings into byte order. A long vector whose prefixes mostly tie then keeps about 6
 // bytes for each string until its next change, which make `lower_bound` faster.
 pub fn PackedStrings.sort(edit self) {
-  claim @memo is :nothing or @memo == :sorted(SearchTree(@blocks, @entries))
+  claim if (old self).is_sound() {
+    searching.are_sorted(@strings()) and is_permutation(@strings(), (old self).strings())
+  }
+
+  claim @memo is :nothing | :sorted(_)
 
   @begin_change()
   sorting.sort(@blocks, edit @entries)
+  proof reordering_is_served(@blocks, old @entries, @entries)
+  proof permutation_map(@entries, old @entries, stored => @blocks.string_of(stored))
   if searching.is_worth_a_tree(@entries) { @memo = :sorted(SearchTree(@blocks, @entries)) }
 }
 

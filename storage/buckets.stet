@@ -5,7 +5,7 @@
 part proofs/buckets
 
 // A batch fits in a core's cache.
-const batch_size = 1 << 15
+pub const batch_size = 1 << 15
 
 pub fn batch_count(size: Size) -> Size { size.ceil_div(batch_size) }
 

@@ -2,14 +2,14 @@
 //
 // A long list is dealt into buckets, between keys that are sampled from it, and the cores share the
 // buckets. Entries are ordered by their stored prefixes first, and only ties are read from blocks.
-part sorting_ties, proofs/sorting_ties
+part sorting_ties, proofs/sorting, proofs/sorting_ties
 
 import parallel
 import random
 import sorted/numbers
 import ./blocks { Blocks, prefetch_distance }
-import ./buckets { Batch }
-import ./entry { Entry, agree_for, prefix_size, word_at }
+import ./buckets { Batch, in_bucket, range_of }
+import ./entry { Entry, agree_for, padded_word, prefix_size, word_at }
 import ./order
 import ./runs { Tie, are_in_turn, are_runs_of, are_sorted_but_for, is_shuffle_within }
 import ./windows { IndexMask, Window, is_window_of, window_at, window_size }
@@ -36,6 +36,9 @@ pub spec fn is_before(blocks: Blocks, a: Entry, b: Entry) -> Bool {
 
 // A list of up to `max_undealt` entries is sorted on one core.
 pub fn sort(blocks: Blocks, edit entries: [Entry], max_undealt: Size = 1 << 14) {
+  claim is_permutation(entries, old entries),
+    if blocks.holds_all(old entries) { are_in_order(blocks, entries) }
+
   if entries.size <= max_undealt { return sort_bucket(blocks, edit entries, 0) }
   sort_by_dealing(blocks, edit entries, 0, max(entries.size / 16, max_undealt), max_redeals)
 }
@@ -45,50 +48,126 @@ fn sort_by_dealing(
   edit entries: [Entry],
   known: Size,
   max_bucket: Size,
-  redeals: Int,
+  redeals: Size,
 ) {
-  first_head = entries[0].head()
-  is_tie = known > 0 or parallel.find_where(entries, entry => entry.head() != first_head) is none
+  require not entries.is_empty(), redeals <= max_redeals
+  decreases redeals
+
+  spec was_fit = are_tied(blocks, old entries, known) and (known == 0 or known >= prefix_size)
+
+  claim is_permutation(entries, old entries), if was_fit { are_in_order(blocks, entries) }
+
+  is_tie = known > 0 or have_one_prefix(entries)
+  proof if was_fit and is_tie and known == 0 { one_prefix_is_a_tie(blocks, entries) }
   if is_tie and sort_without_keys(blocks, edit entries, max(known, prefix_size)) { return }
 
   agreed = if is_tie { common_size(blocks, entries, max(known, prefix_size)) } else { 0 }
-  splitters = Splitters.sample(blocks, entries, agreed)
-  bounds = deal(
-    blocks,
-    edit entries,
-    splitters,
-    agreed,
-    if redeals == 0 { entries.size } else { max_bucket },
-  )
-  for bucket in 0..bucket_count {
-    edit part = entries[bounds[bucket]..bounds[bucket + 1]]
-    if part.size > max_bucket and redeals > 0 {
-      // allow(may-not-terminate): each call has one redeal fewer.
-      sort_by_dealing(blocks, edit part, agreed_in(bucket, agreed), max_bucket, redeals - 1)
+  prove if was_fit { are_tied(blocks, entries, agreed) }
+  max_sorted = if redeals == 0 { entries.size } else { max_bucket }
+  var large = deal(blocks, edit entries, agreed, max_sorted)
+  while not large.is_empty() and redeals > 0 {
+    invariant is_permutation(entries, old entries), are_in_turn(large, 0, entries.size)
+    invariant if was_fit {
+      are_left_tied(blocks, entries, large, 0) and have_whole_prefixes(large)
     }
+
+    decreases large.size
+
+    spec (before, all) = (entries, large)
+    tie = large.remove(large.size - 1)
+    sort_by_dealing(blocks, edit entries[tie.start..tie.end], tie.agreed, max_bucket, redeals - 1)
+
+    prove all == large + [tie]
+    proof runs.shuffling_a_part_shuffles_the_whole(entries, before, tie.start, tie.end)
+    proof if was_fit { last_tie_is_settled(blocks, before, entries, large, tie, []) }
   }
 }
 
-// Puts the entries in order of bucket, and sorts the buckets of up to `max_bucket` entries. Returns
-// where each bucket starts, and where the last ends.
-fn deal(
-  blocks: Blocks,
-  edit entries: [Entry],
-  splitters: Splitters,
-  agreed: Size,
-  max_bucket: Size,
-) -> List<Int> {
+fn have_one_prefix(entries: [Entry]) -> Bool {
+  require not entries.is_empty()
+
+  claim if result {
+    every entry in entries { entry.head() == entries[0].head() }
+  }
+
+  first_head = entries[0].head()
+  parallel.find_where(entries, entry => entry.head() != first_head) is none
+}
+
+// Puts the entries in order of bucket, and sorts the buckets of up to `max_sorted` entries. Returns
+// the others.
+fn deal(blocks: Blocks, edit entries: [Entry], agreed: Size, max_sorted: Size) -> List<Tie> {
+  require not entries.is_empty()
+
+  claim is_permutation(entries, old entries), are_in_turn(result, 0, entries.size)
+  claim max_sorted < entries.size or result.is_empty()
+  claim if agreed == 0 or agreed >= prefix_size { have_whole_prefixes(result) }
+  claim if are_tied(blocks, old entries, agreed) { are_left_tied(blocks, entries, result, 0) }
+
+  splitters = Splitters.sample(blocks, entries, agreed)
+  spec unsorted = entries
+  spec labels = splitters.labels(blocks, unsorted, agreed)
   batches = parallel.filled_by(buckets.batch_count(entries.size), number => {
     splitters.deal_batch(blocks, entries, agreed, number)
   })
 
   bounds = buckets.bounds_of(batches, bucket_count)
+  proof buckets.batches_make_buckets(batches, unsorted, labels, bounds)
   parallel.parts(edit entries, bounds, (bucket, edit part) => {
-    buckets.gather(batches, bucket, edit part)
-    if part.size <= max_bucket { sort_bucket(blocks, edit part, agreed_in(bucket, agreed)) }
+    invariant entries.size == unsorted.size
+    invariant every done in 0..bucket {
+      is_finished(
+        blocks,
+        range_of(entries, bounds, done),
+        in_bucket(unsorted, labels, done, unsorted.size),
+        depth_of(done, agreed),
+        max_sorted,
+      )
+    }
+
+    finish_bucket(blocks, batches, bucket, edit part, agreed, max_sorted)
   })
 
-  bounds
+  large = large_buckets(bounds, agreed, max_sorted)
+  proof finished_buckets_leave_ties(
+    blocks, splitters, unsorted, entries, bounds, agreed, max_sorted, large,
+  )
+  large
+}
+
+fn finish_bucket(
+  blocks: Blocks,
+  batches: [Batch<Entry>],
+  bucket: Size,
+  edit part: [Entry],
+  agreed: Size,
+  max_sorted: Size,
+) {
+  spec dealt = buckets.gathered(batches, bucket, batches.size)
+
+  claim if part.size == dealt.size {
+    is_finished(blocks, part, dealt, depth_of(bucket, agreed), max_sorted)
+  }
+
+  buckets.gather(batches, bucket, edit part)
+  prove if part.size == dealt.size { part == dealt }
+  if part.size <= max_sorted { sort_bucket(blocks, edit part, agreed_in(bucket, agreed)) }
+}
+
+fn large_buckets(bounds: [Int], agreed: Size, max_sorted: Size) -> List<Tie> {
+  require bounds.size == bucket_count + 1
+
+  claim are_large_buckets(result, bounds, agreed, max_sorted, bucket_count)
+
+  var large = List<Tie>()
+  for bucket in 0..bucket_count {
+    invariant are_large_buckets(large, bounds, agreed, max_sorted, bucket)
+
+    tie = Tie { start: bounds[bucket], end: bounds[bucket + 1], agreed: agreed_in(bucket, agreed) }
+    if tie.end - tie.start > max(max_sorted, 1) { large.push(tie) }
+  }
+
+  large
 }
 
 fn Splitters.deal_batch(
@@ -100,37 +179,73 @@ fn Splitters.deal_batch(
 ) -> Batch<Entry> {
   require number < buckets.batch_count(entries.size)
 
+  claim result.is_dealt_from(entries, @labels(blocks, entries, agreed), number, bucket_count)
+
   batch = buckets.batch_of(entries, number)
-  var labels = List.filled(batch.size, u16(0))
-  @classify(keys_of(blocks, batch, agreed), edit labels)
+  labels = @classify(keys_of(blocks, batch, agreed))
+  prove labels == buckets.part_for(@labels(blocks, entries, agreed), number)
   Batch.deal(batch, labels, bucket_count, Entry.short(""))
 }
 
 // How far the strings all agree, given that they do for `known` bytes.
 fn common_size(blocks: Blocks, entries: [Entry], known: Size) -> Size {
+  require not entries.is_empty()
+
+  claim result >= known, if are_tied(blocks, entries, known) { are_tied(blocks, entries, result) }
+
   first = blocks.string(entries[0])
-  sizes = parallel.map(entries.chunks(1 << 14).list(), batch => {
-    var common: Size = first.size
-    for index, entry in batch {
-      if common <= known { break }
-      if batch.get(index + prefetch_distance) is some(later) { blocks.prefetch(later, 0) }
-      string = blocks.string(entry)
-      is_one_word = common <= min(known + 8, string.size)
-      if is_one_word and word_at(string[..common], known) == word_at(first[..common], known) {
-        continue
-      }
-
-      common = first[..common].common_prefix(string).size
-    }
-
-    common
+  sizes = parallel.filled_by(buckets.batch_count(entries.size), number => {
+    common_size_with(first, blocks, buckets.batch_of(entries, number), known)
   })
 
-  max(sizes.min() else 0, known)
+  common = max(sizes.min() else 0, known)
+  proof if are_tied(blocks, entries, known) {
+    batches_agree_with_the_first(blocks, entries, known, sizes, common)
+  }
+
+  common
+}
+
+fn common_size_with(first: [u8], blocks: Blocks, batch: [Entry], known: Size) -> Size {
+  claim if all_agree_with(first, blocks, batch, known) {
+    all_agree_with(first, blocks, batch, result)
+  }
+
+  var common: Size = first.size
+  for index, next in batch {
+    invariant common <= first.size
+    invariant if all_agree_with(first, blocks, batch, known) {
+      all_agree_with(first, blocks, batch[..index], common)
+    }
+
+    if common <= known { return known }
+    if batch.get(index + prefetch_distance) is some(later) { blocks.prefetch(later, 0) }
+    common = agreement(first, blocks.string(next), known, common)
+  }
+
+  common
+}
+
+// How far two strings agree, up to `limit`, given that they do for `known` bytes.
+inline fn agreement(a: [u8], b: [u8], known: Size, limit: Size) -> Size {
+  require limit <= a.size
+
+  claim result <= limit, if agree_for(a, b, known) { agree_for(a, b, result) }
+
+  is_one_word = limit <= min(known + 8, b.size)
+  if is_one_word and word_at(a[..limit], known) == word_at(b[..limit], known) {
+    proof if agree_for(a, b, known) { entry.next_word_decides(a[..limit], b[..limit], known) }
+    return limit
+  }
+
+  a[..limit].common_prefix(b).size
 }
 
 // The stored prefixes, or if those tie, the 8 bytes that follow what's agreed.
 fn keys_of(blocks: Blocks, entries: [Entry], agreed: Size) -> List<u64> {
+  claim result.size == entries.size,
+    every i, key in result { key == key_of(blocks, entries[i], agreed) }
+
   if agreed == 0 { return entries.map(entry => u64(entry.head())) }
   List.filled_by(entries.size, index => {
     if entries.get(index + prefetch_distance) is some(later) { blocks.prefetch(later, agreed) }
@@ -143,39 +258,61 @@ fn agreed_in(bucket: Int, agreed: Size) -> Size {
   if bucket % 2 == 0 { agreed } else if agreed == 0 { prefix_size } else { agreed + 8 }
 }
 
-// In `tree`, the root is at 1, and the children of k are at 2k and 2k + 1.
+// In `tree`, the root is at 1, and the children of k are at 2k and 2k + 1. `rising` has the same
+// keys from left to right, and then the one at 0, which no key is above.
 type Splitters { rising: [u64; tree_size], tree: [u64; tree_size] }
+  claim @tree[0] == u64.max_value()
+  claim every rank in 0..tree_size { @rising[rank] == @tree[node_for(rank)] }
+
+type Rank = Int where 0 <= it < tree_size
+
+inline fn node_for(rank: Rank) -> Rank {
+  leaf = u64(tree_size + rank + 1)
+  Int(leaf >> (leaf.trailing_zeros() + 1))
+}
 
 fn Splitters.sample(blocks: Blocks, entries: [Entry], agreed: Size) -> Splitters {
+  require not entries.is_empty()
+
   var rng = random.new(entries.size)
   count = min(tree_size * samples_per_splitter, entries.size)
   var keys = keys_of(blocks, List.filled_by(count, _ => entries[rng.below(entries.size)]), agreed)
   numbers.sort_u64s(edit keys)
 
-  var rising = [u64.max_value(); tree_size], tree = [u64(0); tree_size]
-  for rank in 1..tree_size {
-    rising[rank - 1] = keys[rank * count / tree_size]
-    tree[(tree_size + rank) >> (u64(rank).trailing_zeros() + 1)] = rising[rank - 1]
-  }
-
+  var rising = [u64(0); tree_size], tree = [u64.max_value(); tree_size]
+  for rank in 0..tree_size - 1 { tree[node_for(rank)] = keys[(rank + 1) * count / tree_size] }
+  for rank in 0..tree_size { rising[rank] = tree[node_for(rank)] }
   Splitters { rising, tree }
 }
 
-// Takes all the keys down the tree a level at a time, so that no step waits for the one before.
-fn Splitters.classify(self, keys: [u64], edit out: [u16]) {
-  require keys.size == out.size
+// Returns each key's bucket. It takes them all down the tree a few levels at a time, so that no
+// step waits for the one before.
+fn Splitters.classify(self, keys: [u64]) -> List<u16> {
+  claim result.size == keys.size, every i, label in result { label == @label(keys[i]) }
 
-  out.fill(1)
-  for _ in 0..tree_depth / 3 {
+  var out = List.filled(keys.size, u16(1))
+  for round in 0..tree_depth / 3 {
+    invariant out.size == keys.size, every i, node in out { node == @descend(keys[i], 3 * round) }
+
     for index, key in keys {
+      invariant out.size == keys.size
+      invariant every i in 0..index { out[i] == @descend(keys[i], 3 * round + 3) }
+      invariant every i in index..keys.size { out[i] == @descend(keys[i], 3 * round) }
+
       out[index] = u16(@child(@child(@child(out[index], key), key), key))
+      prove out[index] == @descend(key, 3 * round + 3) by { unfold @descend(key, 3 * round + 3) 3 }
     }
   }
 
   for index, key in keys {
+    invariant out.size == keys.size, every i in 0..index { out[i] == @label(keys[i]) }
+    invariant every i in index..keys.size { out[i] == @descend(keys[i], tree_depth) }
+
     rank = out[index] - tree_size
     out[index] = 2 * rank + u16(Int(@rising[rank] == key))
   }
+
+  out
 }
 
 inline fn Splitters.child(self, node: Int, key: u64) -> Int { 2 * node + Int(@tree[node] < key) }
