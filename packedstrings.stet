@@ -164,6 +164,9 @@ pub type Iter { vector: read PackedStrings, position: Size }
 
 pub Iter is Iterator {
   inline fn next(edit self) -> [u8]? {
+    claim result == @vector.strings().get(old @position)
+    claim @position == old @position + Int(result is not none)
+
     if @position >= @vector.size() { return none }
     @vector.prefetch_after(@position)
     @position += 1
@@ -183,7 +186,11 @@ inline fn PackedStrings.prefetch_if_in_turn(edit self, position: Size) {
 }
 
 // Lends each string in turn, as in `for name in names.iter()`.
-pub fn PackedStrings.iter(self) -> Iter { Iter { vector: self, position: 0 } }
+pub fn PackedStrings.iter(self) -> Iter {
+  claim result.position == 0
+
+  Iter { vector: self, position: 0 }
+}
 
 // Adding, overwriting and removing
 
@@ -417,14 +424,19 @@ fn entries_at(entries: [Entry], positions: [Int]) -> List<Entry> {
 
 // Keeps the strings that pass a test, in order. If `keep` fails, nothing changes.
 pub fn PackedStrings.retain<E>(edit self, keep: fn([u8]) -> Bool fails E) fails E {
-  claim if (old self).is_sound() { @is_sound() }
+  spec before = (old self).strings()
+  spec positions = range_list(0, (old self).size())
+  spec answers = positions.map(position => keep((old self).at(position)) catch _ { false })
+
   claim if fails { identical(self, old self) }
+  claim if succeeds { @became(old self, picked(before, answers)) }
 
   mask = List.filled_by(@size(), position => {
     @prefetch_after(position)
     keep(@at(position))
   })
 
+  prove mask == answers
   @retain_by_mask(mask)
 }
 
@@ -655,7 +667,34 @@ pub fn PackedStrings.live_bytes(self) -> Size { @blocks.live_bytes }
 pub fn PackedStrings.dead_bytes(self) -> Size { @blocks.dead_bytes }
 
 // The live and dead bytes of each block, in order of id. A freed block's id may be used again.
-pub fn PackedStrings.block_usage(self) -> List<BlockUsage> { @blocks.usage() }
+pub fn PackedStrings.block_usage(self) -> List<BlockUsage> {
+  // A block is kept just while some entry refers to it, and its live bytes are just those in use.
+  claim if @is_sound() { are_blocks_of(result, @entries) }
+  claim if @is_sound() { result.sum(block => Int(block.live_bytes)) == @live_bytes() }
+  claim if @is_sound() { result.sum(block => Int(block.dead_bytes)) == @dead_bytes() }
+  claim every block in result {
+    block.live_bytes + block.dead_bytes == @blocks.size_of(block.id)
+  }
+
+  usage = @blocks.usage()
+  proof if @is_sound() { usage_is_exact(self, usage) }
+  usage
+}
+
+spec fn are_blocks_of(usage: [BlockUsage], entries: [Entry]) -> Bool {
+  (every stored in entries {
+    stored.is_inline() or any block in usage { block.id == stored.place().block }
+  })
+    and every block in usage {
+      offsets = range_list(0, block.live_bytes + block.dead_bytes)
+      block.live_bytes > 0
+        and block.live_bytes == offsets.count(at => is_in_use(entries, block.id, at))
+    }
+}
+
+spec fn is_in_use(entries: [Entry], id: u32, at: Int) -> Bool {
+  entries.any(stored => stored.place().covers(id, at))
+}
 
 // Repacks up to max_blocks blocks, those with the most dead bytes first. Their live bytes move to
 // other blocks, and they're freed. It takes a few passes over the entries for any number of blocks,

@@ -129,3 +129,32 @@ proof fn picked_entry_is_served(
   prove picked(entries, mask)[index] == entries[position]
   prove picked(before.strings_of(entries), mask)[index] == before.string_of(entries[position])
 }
+
+proof fn usage_is_exact(vector: PackedStrings, usage: [BlockUsage]) {
+  require vector.is_sound(), vector.blocks.has_usage(usage)
+
+  claim are_blocks_of(usage, vector.entries)
+
+  entries = vector.entries
+  counted = if vector.memo is :substrings_from(start) { start } else { entries.size }
+  held = Held.by_entries(entries[..counted])
+  holdings.entries_split(entries, counted)
+  holdings.parts_add_no_live_bytes(held, Held.by_entries(entries[counted..]))
+  blocks.usage_has_the_held_bytes(vector.blocks, held, usage)
+  prove every id: u32 {
+    every at: Int { is_in_use(entries, id, at) == (held.count_at(id, at) > 0) }
+  } by {
+    unfold Held.by_entries(entries).count_at(id, at)
+  }
+
+  prove every block in usage {
+    block.live_bytes == range_list(0, block.live_bytes + block.dead_bytes)
+      .count(at => is_in_use(entries, block.id, at))
+  } by {
+    count_same(
+      range_list(0, block.live_bytes + block.dead_bytes),
+      at => is_in_use(entries, block.id, at),
+      at => held.count_at(block.id, at) > 0,
+    )
+  }
+}

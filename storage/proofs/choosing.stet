@@ -17,6 +17,19 @@ spec fn Blocks.is_used_as(self, block: BlockUsage) -> Bool {
     and block.dead_bytes == @dead_in(block.id)
 }
 
+pub spec fn Blocks.has_usage(self, usage: [BlockUsage]) -> Bool { @is_usage(usage, @slots.size) }
+
+pub proof fn usage_has_the_held_bytes(blocks: Blocks, held: Held, usage: [BlockUsage]) {
+  require blocks.accounts_for(held), blocks.has_usage(usage)
+
+  claim every block in usage {
+    block.live_bytes > 0
+      and block.live_bytes == held.live_in(block.id, 0, block.live_bytes + block.dead_bytes)
+  }
+
+  unfold blocks.accounts_for(held)
+}
+
 spec fn Blocks.are_listed_once(self, listed: [BlockUsage]) -> Bool {
   every j, block in listed {
     @is_used_as(block) and every i in 0..j { listed[i].id != block.id }

@@ -1,7 +1,7 @@
 // A repack's pieces are copied to just where they were placed, and are counted as live there.
 part of blocks
 
-spec fn Blocks.size_of(self, id: Int) -> Int {
+pub spec fn Blocks.size_of(self, id: Int) -> Int {
   if 0 <= id < @contents.size { @contents[id].size } else { 0 }
 }
 
