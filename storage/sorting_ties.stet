@@ -20,11 +20,15 @@ fn sort_bucket(blocks: Blocks, edit entries: [Entry], agreed: Size) {
 
   proof if was_fit and agreed == 0 { prefixes_leave_ties(blocks, old entries, entries, ties) }
   limit = agreed + max_windowed
-  while not ties.is_empty() {
+  proof deeper_ties_are_less_work(ties, 0, entries.size, agreed - 1, limit)
+
+  // The last invariant shows that the ties always run out before the passes do.
+  for _passes_left in reverse 0..entries.size * (max_windowed + 1) {
     invariant is_permutation(entries, old entries), are_in_turn(ties, 0, entries.size)
     invariant if was_fit { are_left_tied(blocks, entries, ties, 0) }
-    decreases work_left(ties, limit)
+    invariant work_left(ties, limit) <= _passes_left
 
+    if ties.is_empty() { break }
     spec (before, all) = (entries, ties)
     tie = ties.remove(ties.size - 1)
     spec rest = ties
@@ -40,6 +44,8 @@ fn sort_bucket(blocks: Blocks, edit entries: [Entry], agreed: Size) {
       }
     }
   }
+
+  prove ties.is_empty()
 }
 
 fn sort_by_prefix(edit entries: [Entry]) -> List<Tie> {

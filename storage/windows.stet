@@ -105,11 +105,14 @@ pub inline fn sort(windows: [Window], edit items: [u64], index_mask: IndexMask) 
   claim are_left_to_sort(windows_for(windows, items, index_mask), [], result)
 
   var pending: List<Tie> = [Tie { start: 0, end: items.size, agreed: 0 }], equal = List<Tie>()
-  while not pending.is_empty() {
+
+  // The last invariant shows that the runs always run out before the passes do.
+  for _passes_left in reverse 0..items.size {
     invariant is_permutation(indexes_in(items, index_mask), indexes_in(old items, index_mask))
     invariant are_left_to_sort(windows_for(windows, items, index_mask), pending, equal.reversed())
-    decreases tied_neighbors(pending)
+    invariant tied_neighbors(pending) <= _passes_left
 
+    if pending.is_empty() { break }
     spec (before, earlier, was_pending) = (items, equal.reversed(), pending)
     run = pending.remove(pending.size - 1)
     spec rest = pending
@@ -133,6 +136,7 @@ pub inline fn sort(windows: [Window], edit items: [u64], index_mask: IndexMask) 
     }
   }
 
+  prove pending.is_empty()
   equal.reverse()
   equal
 }
