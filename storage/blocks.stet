@@ -50,8 +50,9 @@ pub type Blocks {
   pub readonly live_bytes: Size = 0,
   pub readonly dead_bytes: Size = 0,
 }
-  claim @slots.size == @contents.size, @slots.size <= 1 << 32
-  claim if @open is some(id) { id < @slots.size }
+  where slots.size == contents.size
+    and slots.size <= 1 << 32
+    and (if open is some(id) { id < slots.size })
   claim @vacant.all(id => id < @slots.size)
 
 pub fn Blocks.new(block_size: BlockSize) -> Blocks {
@@ -243,6 +244,8 @@ pub inline fn Blocks.uncounted_part(self, entry: Entry, start: Int, end: Int) ->
 
 // Adds a reference to each byte of a span, all of which are live.
 fn Blocks.share_span(edit self, span: Span) {
+  require span.size > 0
+
   claim @has_bytes_of(old self)
   claim every held: Held {
     if (old self).accounts_for(held) and held.keeps_alive(span) { @accounts_for(held.plus(span)) }
@@ -308,6 +311,8 @@ inline fn Blocks.mark_dead(edit self, id: u32, size: Size) {
 }
 
 fn Blocks.free(edit self, id: u32) {
+  require id < @slots.size
+
   @dead_bytes -= @contents[id].size
   @slots[id] = Block {}
   @contents[id] = []

@@ -146,7 +146,7 @@ fn Blocks.sizes_by_block(self, entries: [Entry], selected: Selection) -> List<In
     )
   })
 
-  List.filled_by(@slots.size, id => parts[0][id] + parts[1][id] + parts[2][id] + parts[3][id])
+  List.filled_by(@slots.size, id => parts.sum(sizes => sizes[id]))
 }
 
 fn Blocks.sizes_in_words(
@@ -285,7 +285,12 @@ simd fn Blocks.take_census(self, entries: [Entry], kept: Selection, ids: [u32]) 
     invariant done == positions_before(mask, 64 * number).size
     invariant if is_fit { @are_marked(found.up_to(done), ids, tallies, marks) }
 
-    bits = if word == 0 { 0 } else { word & wanted.referrers(entries.chunk_up_to(number, 64)) }
+    bits = if word == 0 {
+      0
+    } else {
+      word & wanted.referrers(entries[64 * number..].first_items(64))
+    }
+
     proof selection.word_lists_its_positions(mask, number, bits)
     for position in positions_of(number, bits) {
       invariant is_run_of(

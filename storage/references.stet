@@ -10,8 +10,8 @@ import ./selection { bits_where, positions_before, positions_of }
 const batch_size = 1 << 15
 
 // It has a flag for each block, and then one that's always false, for inline entries.
-pub type BlockSet { is_member: List<Bool> }
-  claim @is_member.size > 0 and not @is_member[@is_member.size - 1]
+pub type BlockSet { is_member: List<Bool> } where is_member.size > 0
+  claim not @is_member[@is_member.size - 1]
 
 pub spec fn BlockSet.has(self, id: Int) -> Bool { 0 <= id < @is_member.size and @is_member[id] }
 
@@ -110,9 +110,8 @@ pub spec fn references_to(spans: [Span]) -> [Reference] {
 }
 
 // References in a group for each block, with where each group starts, and where the last ends.
-pub type Groups { references: List<Reference>, bounds: List<Size> }
-  claim @bounds.size > 0,
-    every k in 1..@bounds.size { @bounds[k - 1] < @bounds[k] <= @references.size }
+pub type Groups { references: List<Reference>, bounds: List<Size> } where bounds.size > 0
+  claim every k in 1..@bounds.size { @bounds[k - 1] < @bounds[k] <= @references.size }
 
 pub fn Groups.count(self) -> Size { @bounds.size - 1 }
 

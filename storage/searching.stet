@@ -174,6 +174,8 @@ pub type SearchTree { leaves: List<Leaf>, levels: List<Level> }
 // Whether entries leave most neighbors unsettled, by a sample. If not, a search seldom needs a
 // block, and making a tree would read blocks that the sort had no need of.
 pub fn is_worth_a_tree(sorted: [Entry]) -> Bool {
+  claim if result { sorted.size >= min_tree_size }
+
   if sorted.size < min_tree_size { return false }
   var unsettled = 0
   for sample in 0..256 {

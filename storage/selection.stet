@@ -12,7 +12,7 @@ pub const shared_parts = 4
 pub const min_shared_size = batch_words * 64
 
 pub type Selection { pub readonly size: Size, pub readonly words: List<u64> }
-  claim @words.size == @size.ceil_div(64)
+  where words.size == (size + 63) / 64
   claim every position in @size..64 * @words.size { not is_set(@words, position) }
 
 pub spec fn is_set(words: [u64], position: Int) -> Bool {

@@ -128,7 +128,7 @@ proof fn page_has_its_share(shares: Shares, number: Int, low: Int, high: Int) {
 }
 
 // The part of start..end that's in a page, as offsets into that page.
-fn part_in_page(number: Int, start: Size, end: Size) -> (u32, u32) {
+inline fn part_in_page(number: Int, start: Size, end: Size) -> (u32, u32) {
   base = number * page_size
   (u32(max(start - base, 0)), u32(min(end - base, page_size)))
 }
