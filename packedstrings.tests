@@ -187,10 +187,17 @@ test "no comparison reads a block where lengths or prefixes settle it" {
   var names = PackedStrings.of(["Barbara Liskov", "Barbara Liskov, PhD", "Martha Pollack"])
   names.blocks = Blocks(1)  // Reading a block would now panic.
   expect names.compare(0, 2) == :less and not names.are_equal(0, each(1, 2))
-  expect names.compare_to(2, "Barbara Liskov") == :greater
-  expect not names.is_equal_to(0, "Barbara Liskov.") and not names.is_equal_to(0, "Martha Pollack")
-  expect names.starts_with(0, "Barb") and not names.starts_with(0, "Barbara Liskov.")
-  expect names.find("Barbara Liskov.") is none and names.find("Frances Allen.") is none
+}
+
+// --thorough damages these strings into ones that do need a block, so the blocks can't be taken
+// away.
+test "nor does a comparison with outside bytes" {
+  var names = PackedStrings.of(["Barbara Liskov"])
+  names.blocks = PackedStrings.of(["Frances Allen."]).blocks  // Reading one would now mislead.
+  expect names.compare_to(0, "Frances Allen.") == :less
+    and not names.is_equal_to(0, "Frances Allen.")
+  expect names.starts_with(0, "Barb") and not names.starts_with(0, "Frances")
+  expect names.find("Frances Allen.") is none
 }
 
 test "vectors that differ in a length or a prefix are told apart without their blocks" {
