@@ -87,14 +87,7 @@ inline fn PackedStrings.begin_release(edit self) {
   claim @is_ready_since(old self)
 
   @begin_change()
-  spec ready = self
-  if not @blocks.uncounted.is_empty() {
-    @blocks.count_shares(@entries)
-    proof if ready.is_sound() {
-      blocks.counting_shares_keeps_counts(ready.blocks, @blocks, Held.by_entries(@entries))
-      blocks.growing_keeps_strings(ready.blocks, @blocks, @entries)
-    }
-  }
+  if not @blocks.uncounted.is_empty() { @blocks.count_shares(@entries) }
 }
 
 fn PackedStrings.drop_memo(edit self) {
@@ -102,7 +95,6 @@ fn PackedStrings.drop_memo(edit self) {
 
   :substrings_from(start) = replace(edit @memo, :nothing) else return
   @blocks.share_from(@entries, start)
-  proof if (old self).is_sound() { blocks.growing_keeps_strings(old @blocks, @blocks, @entries) }
 }
 
 // Makes an empty vector. A string that's longer than block_size gets a block of its own.
@@ -119,11 +111,7 @@ pub fn PackedStrings.of(strings: [Str], block_size: BlockSize = default_block_si
   }
 
   var vector = PackedStrings(block_size)
-  for done, string in strings {
-    invariant vector.is_sound(), vector.strings() == strings[..done].map(earlier => earlier.bytes)
-
-    vector.push(string)
-  }
+  for string in strings { vector.push(string) }
 
   vector
 }
@@ -201,7 +189,6 @@ pub inline fn PackedStrings.push(edit self, string: [u8]) fails TooLong {
   check_size(string)
   added = @new_entry(string)
   proof insertion_is_served(@blocks, @entries, @entries.size, added)
-  prove @entries[..@entries.size] + [added] + @entries[@entries.size..] == @entries + [added]
   @entries.push(added)
 }
 
@@ -376,7 +363,6 @@ pub fn PackedStrings.sort(edit self) {
   @begin_change()
   sorting.sort(@blocks, edit @entries)
   proof reordering_is_served(@blocks, old @entries, @entries)
-  proof permutation_map(@entries, old @entries, stored => @blocks.string_of(stored))
   if searching.is_worth_a_tree(@entries) { @memo = :sorted(SearchTree(@blocks, @entries)) }
 }
 
@@ -514,7 +500,6 @@ pub fn PackedStrings.set_substring(edit self, position: Int, source: Int, start:
     holdings.entries_stay_alive(@entries)
     blocks.growing_keeps_strings(ready.blocks, @blocks, @entries)
     blocks.growing_keeps_strings(ready.blocks, @blocks, [added])
-    prove @awaits(added) and @blocks.string_of(added) == ready.substring(source, start, end)
   }
 
   @replace_entry(position, added)
@@ -714,7 +699,6 @@ pub fn PackedStrings.repack(edit self, max_blocks: Int) -> ignorable Repacked {
   claim result.blocks <= max_blocks
 
   if @memo is :substrings_from(_) { @drop_memo() }
-  prove @became(old self, (old self).strings())
   var lookahead = Lookahead()
   if edit @memo is :repacked(earlier) { swap(edit earlier, edit lookahead) }
   report = @blocks.repack(edit @entries, max_blocks, edit lookahead)

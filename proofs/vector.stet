@@ -23,9 +23,7 @@ proof fn entry_is_counted_last(store: Blocks, entries: [Entry], position: Int) {
   spec reordered = Held.by_entries(entries.without(position)).plus(entries[position].place())
   claim store.accounts_for(Held.by_entries(entries)) == store.accounts_for(reordered)
 
-  holdings.entry_can_go_last(entries, position)
   blocks.only_counts_matter(store, Held.by_entries(entries), reordered)
-  blocks.only_counts_matter(store, reordered, Held.by_entries(entries))
 }
 
 proof fn insertion_is_served(store: Blocks, entries: [Entry], position: Int, added: Entry) {
@@ -34,7 +32,6 @@ proof fn insertion_is_served(store: Blocks, entries: [Entry], position: Int, add
   spec longer = entries[..position] + [added] + entries[position..]
   claim if counts_one_more(store, entries, added) { store.serves(longer) }
 
-  prove longer.without(position) == entries
   entry_is_counted_last(store, longer, position)
 }
 
@@ -50,13 +47,6 @@ proof fn replaced_entry_is_counted_last(
   claim counts_one_more(store, changed, entries[position])
 
   (before, after) = (Held.by_entries(entries), Held.by_entries(changed))
-  prove changed.without(position) == entries.without(position)
-  others = Held.by_entries(entries.without(position))
-  holdings.entry_can_go_last(entries, position)
-  holdings.entry_can_go_last(changed, position)
-  holdings.plus_counts(others, added.place())
-  holdings.plus_counts(others, entries[position].place())
-  holdings.plus_counts(before, added.place())
   holdings.plus_counts(after, entries[position].place())
   blocks.only_counts_matter(
     store,
@@ -71,7 +61,6 @@ proof fn reordering_is_served(store: Blocks, before: [Entry], after: [Entry]) {
   claim if store.serves(before) { store.serves(after) }
 
   holdings.order_is_ignored(after, before)
-  blocks.only_counts_matter(store, Held.by_entries(before), Held.by_entries(after))
 }
 
 proof fn selection_is_served(
@@ -126,8 +115,6 @@ proof fn picked_entry_is_served(
   index = selection.positions_before(mask, position).size
   selection.ranks_rise(mask, position + 1, mask.size)
   prove selection.positions_before(mask, mask.size)[index] == position
-  prove picked(entries, mask)[index] == entries[position]
-  prove picked(before.strings_of(entries), mask)[index] == before.string_of(entries[position])
 }
 
 proof fn usage_is_exact(vector: PackedStrings, usage: [BlockUsage]) {
@@ -138,23 +125,8 @@ proof fn usage_is_exact(vector: PackedStrings, usage: [BlockUsage]) {
   entries = vector.entries
   counted = if vector.memo is :substrings_from(start) { start } else { entries.size }
   held = Held.by_entries(entries[..counted])
-  holdings.entries_split(entries, counted)
-  holdings.parts_add_no_live_bytes(held, Held.by_entries(entries[counted..]))
   blocks.usage_has_the_held_bytes(vector.blocks, held, usage)
   prove every id: u32 {
     every at: Int { is_in_use(entries, id, at) == (held.count_at(id, at) > 0) }
-  } by {
-    unfold Held.by_entries(entries).count_at(id, at)
-  }
-
-  prove every block in usage {
-    block.live_bytes == range_list(0, block.live_bytes + block.dead_bytes)
-      .count(at => is_in_use(entries, block.id, at))
-  } by {
-    count_same(
-      range_list(0, block.live_bytes + block.dead_bytes),
-      at => is_in_use(entries, block.id, at),
-      at => held.count_at(block.id, at) > 0,
-    )
   }
 }

@@ -116,7 +116,6 @@ pub fn Blocks.usage(self) -> List<BlockUsage> {
   for id, block in @slots {
     spec live = @slots[..id].sum(earlier => Int(earlier.live_bytes))
 
-    invariant @is_usage(usage, id)
     invariant if @is_tidy() {
       usage.sum(listed => Int(listed.live_bytes)) == live
         and usage.sum(listed => Int(listed.dead_bytes))
@@ -200,7 +199,6 @@ pub inline fn Blocks.narrow(edit self, edit entry: Entry, start: Int, end: Int) 
     spec between = self
     if end < span.size { @release_span(span.part(end, span.size)) }
 
-    prove span == entry.place()
     spec kept = narrowed.place()
     spec rest = Span { ..kept, size: u32(span.size - start) }
     prove every held: Held {
@@ -210,7 +208,6 @@ pub inline fn Blocks.narrow(edit self, edit entry: Entry, start: Int, end: Int) 
         splitting_keeps_counts(before, held, span, rest, span.part(0, start))
       }
 
-      prove between.accounts_for(held.plus(rest))
       if end < span.size {
         splitting_keeps_counts(between, held, rest, kept, span.part(end, span.size))
       }
@@ -226,10 +223,7 @@ pub inline fn Blocks.narrow(edit self, edit entry: Entry, start: Int, end: Int) 
 pub inline fn Blocks.uncounted_part(self, entry: Entry, start: Int, end: Int) -> Entry {
   require 0 <= start <= end <= entry.size()
 
-  claim @has_part(entry, start, end, result) by {
-    unfold @holds(entry)
-    unfold @holds(result)
-  }
+  claim @has_part(entry, start, end, result) by { unfold @holds(entry) }
 
   claim result.is_inline()
     or (not entry.is_inline() and result.place().is_part_of(entry.place(), start, end))
@@ -250,9 +244,7 @@ fn Blocks.share_span(edit self, span: Span) {
   claim every held: Held {
     if (old self).accounts_for(held) and held.keeps_alive(span) { @accounts_for(held.plus(span)) }
   } by {
-    unfold (old self).accounts_for(held)
     plus_counts(held, span)
-    resharing_keeps_counts(old self, self, held, held.plus(span))
   }
 
   if edit @slots[span.block].shares is some(shares) { shares.add(span.offset, span.end()) }
@@ -289,9 +281,7 @@ inline fn Blocks.release_span(edit self, span: Span) {
   prove every held: Held {
     if before.accounts_for(held.plus(span)) { @accounts_for(held) }
   } by {
-    unfold before.accounts_for(held.plus(span))
     plus_counts(held, span)
-    prove held.plus(span).count_at(span.block, span.end() - 1) > 0
     shared_bytes_survive(shares_before, held, span, before.contents[span.block].size)
     marking_dead_keeps_counts(before, reshared, self, held.plus(span), held, span.block, died)
   }
@@ -347,11 +337,9 @@ inline fn Blocks.store(edit self, string: [u8]) -> Span {
   @live_bytes += string.size
   span = Span { block: id, offset, size: u32(string.size) }
 
-  prove if (old self).is_tidy() { @is_tidy() }
   prove every held: Held {
     if (old self).accounts_for(held) { @accounts_for(held.plus(span)) }
   } by {
-    empty_slots_count_nothing(old self, ready, held)
     storing_keeps_counts(ready, self, held, span)
   }
 

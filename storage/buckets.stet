@@ -53,9 +53,6 @@ pub fn Batch.deal(source: [T], labels: [u16], bucket_count: Size, blank: T) -> B
   var slots = bucket_ends(labels, bucket_count), items = List.filled(source.size, blank)
   proof bucket_ranges(source, labels, bucket_count + 1)
   for index in reverse 0..source.size {
-    invariant items.size == source.size, slots.size == bucket_count + 1
-    invariant are_dealt_from(index, source, labels, slots, items)
-
     spec (earlier_slots, earlier_items) = (slots, items)
     edit slot = slots[labels[index]]
     slot -= 1
@@ -63,7 +60,6 @@ pub fn Batch.deal(source: [T], labels: [u16], bucket_count: Size, blank: T) -> B
     proof one_more_is_dealt(index, source, labels, earlier_slots, earlier_items, slots, items)
   }
 
-  proof all_are_dealt(Batch { items, starts: slots }, source, labels, bucket_count)
   Batch { items, starts: slots }
 }
 
@@ -73,14 +69,12 @@ fn bucket_ends(labels: [u16], bucket_count: Size) -> List<u32> {
 
   var ends = List.filled(bucket_count + 1, u32(0))
   for done, label in labels {
-    invariant ends.size == bucket_count + 1
     invariant every bucket, count in ends { count == count_in(labels, bucket, done) }
 
     ends[label] += 1
   }
 
   for next in 1..bucket_count + 1 {
-    invariant ends.size == bucket_count + 1
     invariant every bucket in 0..next { ends[bucket] == count_below(labels, bucket + 1) }
     invariant every bucket in next..ends.size {
       ends[bucket] == count_in(labels, bucket, labels.size)
@@ -108,18 +102,8 @@ pub fn bounds_of<T: Plain>(batches: [Batch<T>], bucket_count: Size) -> List<Int>
   claim every bucket, bound in result { bound == total_start(batches, bucket, batches.size) }
 
   var bounds = List.filled(bucket_count + 1, 0)
-  for done, batch in batches {
-    invariant bounds.size == bucket_count + 1
-    invariant every bucket, bound in bounds { bound == total_start(batches, bucket, done) }
-
-    for next, start in batch.starts[..bucket_count + 1] {
-      invariant bounds.size == bucket_count + 1
-      invariant every bucket, bound in bounds {
-        bound == total_start(batches, bucket, done + Int(bucket < next))
-      }
-
-      bounds[next] += start
-    }
+  for batch in batches {
+    for next, start in batch.starts[..bucket_count + 1] { bounds[next] += start }
   }
 
   bounds

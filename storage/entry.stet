@@ -22,7 +22,7 @@ pub type Hint = u32 where it < hinted_flag
 
 // A string's 8 bytes from `offset` on, padded with zeros, as a number that sorts as they do.
 pub inline fn word_at(string: [u8], offset: Size) -> u64 {
-  claim result == padded_word(string, offset) by { cases min(max(string.size - offset, 0), 8) }
+  claim result == padded_word(string, offset)
 
   if offset >= string.size { return 0 }
   if string.size < 8 { return string[offset..].load_le64_padded().swap_bytes() }

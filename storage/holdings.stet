@@ -125,7 +125,6 @@ proof fn plus_adds_to_total(held: Held, span: Span, block: Int, size: Int) {
   if size > 0 {
     plus_adds_to_total(held, span, block, size - 1)
     unfold held.plus(span).count_at(block, size - 1)
-    unfold held.count_at(block, size - 1)
   }
 }
 
@@ -138,13 +137,9 @@ proof fn sizes_are_total_count(held: Held, block: u32, size: Size) {
 
   if held.spans.last() is some(last) {
     rest = held.up_to(held.spans.size - 1)
-    prove held == rest.plus(last)
-    plus_counts(rest, last)
     sizes_are_total_count(rest, block, size)
     plus_adds_to_total(rest, last, block, size)
     prove if last.block == block and last.size > 0 { held.count_at(block, last.end() - 1) > 0 }
-  } else {
-    prove every at in 0..size { held.count_at(block, at) == 0 }
   }
 }
 
@@ -168,7 +163,6 @@ pub proof fn sizes_show_overlap(held: Held, block: u32, size: Size) {
 
   sizes_are_total_count(held, block, size)
   total_count_bounds_live(held, block, size)
-  none_live(held, block, 0, size)
 }
 
 pub spec fn Held.picked_from(entries: [Entry], mask: [Bool]) -> Held {
@@ -199,7 +193,6 @@ proof fn picked_count_by_mask(entries: [Entry], mask: [Bool], block: Int, at: In
   claim Held.picked_from(entries, mask).count_at(block, at)
     == picked_count(entries, mask, entries.size, block, at)
 
-  unfold Held.picked_from(entries, mask).count_at(block, at)
   positions_count_by_mask(entries, mask, entries.size, block, at)
 }
 
@@ -235,10 +228,8 @@ pub proof fn masks_split_counts(entries: [Entry], kept: [Bool], dropped: [Bool])
       Held.by_entries(entries).count_at(block, at) == a.count_at(block, at) + b.count_at(block, at)
     }
   } by {
-    unfold Held.by_entries(entries).count_at(block, at)
     masks_split_a_count(entries, kept, dropped, entries.size, block, at)
     picked_count_by_mask(entries, kept, block, at)
-    picked_count_by_mask(entries, dropped, block, at)
   }
 }
 
@@ -287,9 +278,6 @@ pub proof fn picking_a_whole_block(entries: [Entry], mask: [Bool], block: u32) {
 
   others = mask.map(is_picked => not is_picked)
   masks_split_counts(entries, mask, others)
-  prove every at: Int { Held.picked_from(entries, others).count_at(block, at) == 0 } by {
-    picked_count_by_mask(entries, others, block, at)
-  }
 }
 
 pub proof fn entries_split(entries: [Entry], at: Int) {
@@ -297,9 +285,6 @@ pub proof fn entries_split(entries: [Entry], at: Int) {
 
   spec (front, back) = (Held.by_entries(entries[..at]), Held.by_entries(entries[at..]))
   claim Held.by_entries(entries).is_sum_of(front, back)
-
-  prove Held.by_entries(entries) == front.joined(back)
-  joined_counts(front, back)
 }
 
 pub proof fn parts_add_no_live_bytes(held: Held, parts: Held) {
@@ -317,8 +302,6 @@ pub proof fn entry_can_go_last(entries: [Entry], position: Int) {
 
   claim Held.by_entries(entries)
     .counts_as(Held.by_entries(entries.without(position)).plus(entries[position].place()))
-
-  prove entries == entries[..position] + [entries[position]] + entries[position + 1..]
 }
 
 pub proof fn order_is_ignored(a: [Entry], b: [Entry]) {

@@ -32,7 +32,6 @@ pub inline fn Landmark.hint(self, string: [u8]) -> Hint {
     rank = agreed + Int(word > @words[k]) * 2 * (reach - agreed)
     proof first_differing_byte(word, @words[k], agreed - 8 * k)
     prove @agrees_with(string, agreed)
-    prove @ranks(string, rank)
     return hint_of(rank, word_at(string, prefix_size + agreed))
   }
 

@@ -71,9 +71,7 @@ pub fn is_equal_to(blocks: Blocks, entry: Entry, string: [u8]) -> Bool {
 }
 
 pub fn starts_with(blocks: Blocks, entry: Entry, prefix: [u8]) -> Bool {
-  claim if blocks.holds(entry) { result == blocks.string_of(entry).starts_with(prefix) } by {
-    settled_starts_with_is_right(entry, blocks.string_of(entry), prefix)
-  }
+  claim if blocks.holds(entry) { result == blocks.string_of(entry).starts_with(prefix) }
 
   settled_starts_with(entry, prefix) else blocks.string(entry).starts_with(prefix)
 }
@@ -94,11 +92,7 @@ pub inline fn Probe.new(blocks: Blocks, string: [u8]) -> Probe {
 }
 
 pub inline fn Probe.matches(self, blocks: Blocks, entry: Entry) -> Bool {
-  claim if @suits(blocks) and blocks.holds(entry) {
-    result == (blocks.string_of(entry) == @string)
-  } by {
-    probe_tells_the_truth(blocks, self, entry)
-  }
+  claim if @suits(blocks) and blocks.holds(entry) { result == (blocks.string_of(entry) == @string) }
 
   entry.may_have(@string.size, @head, @hint) and is_equal_to(blocks, entry, @string)
 }
@@ -182,8 +176,6 @@ inline fn order_by_words(a: [u8], b: [u8]) -> Order {
   shorter = min(a.size, b.size)
   var at: Size = if shorter > 64 { a.common_prefix(b).size } else { 0 }
   while at < shorter {
-    invariant agree_for(a, b, at)
-
     proof next_word_decides(a, b, at)
     proof next_word_decides(b, a, at)
     (x, y) = (word_at(a, at), word_at(b, at))

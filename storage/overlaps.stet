@@ -29,8 +29,6 @@ fn find_in_block(group: [Reference], spans: ProofOnly<List<Span>>) -> List<Part>
   proof references.group_has_true_indexes(group, spans)
   var parts = List<Part>(), first: Size = 0
   while first < group.size {
-    invariant first <= group.size, are_parts_of(parts, spans), are_among(parts, group[..first])
-
     run = Run.at_start_of(group[first..])
     members = group[first..first + run.count]
     if run.count > 1 {
@@ -63,7 +61,6 @@ inline fn Run.at_start_of(group: [Reference]) -> Run {
 
   var run = Run { count: 1, leader: group[0].index, union: group[0].span }
   while group.get(run.count) is some(next) and run.union.has_start_of(next.span) {
-    invariant 0 < run.count <= group.size, run.is_of(group[..run.count])
     decreases group.size - run.count
 
     run.union.size = max(run.union.size, u32(next.span.end() - run.union.offset))
@@ -86,9 +83,7 @@ fn Run.part(self, member: Reference) -> Part {
 inline fn Run.add_parts(self, members: [Reference], edit parts: List<Part>) {
   claim parts == old parts + @parts(members)
 
-  for done, member in members {
-    invariant parts == old parts + @parts(members[..done])
-
+  for member in members {
     if @needs_part(member) { parts.push(@part(member)) }
   }
 }
@@ -101,13 +96,9 @@ pub fn merge_pieces(edit pieces: [Span], batches: [List<Part>]) {
   spec (spans, all) = (pieces, all_of(batches))
   proof parts_make_pieces(all, spans)
   for number, batch in batches {
-    invariant are_merged(pieces, spans, all, all_of(batches[..number]))
-
-    proof batch_is_next(batches, number)
     for done, part in batch {
       invariant are_merged(pieces, spans, all, all_of(batches[..number]) + batch[..done])
 
-      prove all.has(part)
       pieces[part.index] = Span { ..pieces[part.index], offset: part.offset, size: part.size }
     }
   }

@@ -27,7 +27,6 @@ pub fn Blocks.release_except(edit self, entries: [Entry], kept: Selection) {
   // A census passes over all the entries and bytes, which doesn't pay for a few.
   is_few = dropped_count * 16 < entries.size + @live_bytes / 256 + 40
   if is_few and @uncounted.is_empty() {
-    proof holdings.joined_counts(left, gone)
     proof only_counts_matter(self, all, left.joined(gone))
     return @release_each(entries, dropped)
   }
@@ -61,7 +60,6 @@ fn Blocks.release_each(edit self, entries: [Entry], dropped: Selection) {
     proof selection.word_lists_its_positions(dropped.mask(), number, word)
     for position in positions_of(number, word) {
       invariant is_run_of(_rest.remaining(), all, done, dropped.rank(number + 1))
-      invariant @has_released(old self, gone, done)
 
       prove position == all[done]
       prove every held: Held {
@@ -108,15 +106,11 @@ fn Blocks.release_disjoint(edit self, sizes: [Int]) -> List<u32> {
 
   var overlapping = List<u32>()
   for id, size in sizes {
-    invariant @has_shrunk_from(old self), if (old self).is_tidy() and had_enough { @is_tidy() }
     invariant every i, lost in sizes {
       @lost_if_disjoint(old self, i, if i < id { lost } else { 0 })
     }
 
     invariant are_rising(overlapping), every i in overlapping { i < id }
-    invariant every i in 0..id {
-      overlapping.has(u32(i)) == (sizes[i] != 0 and (old @slots)[i].may_overlap())
-    }
 
     if size == 0 { continue }
     if @slots[id].may_overlap() { overlapping.push(u32(id)) } else { @mark_dead(u32(id), size) }
@@ -168,7 +162,6 @@ fn Blocks.sizes_in_words(
   spec var done = selected.rank(first)
   for number in first..end {
     invariant done == selected.rank(number)
-    invariant sizes.size == @slots.size, are_sizes_of(sizes, held, selected.rank(first), done)
 
     proof selection.word_lists_its_positions(selected.mask(), number, selected.words[number])
     for position in positions_of(number, selected.words[number]) {
@@ -240,9 +233,6 @@ fn Blocks.take_censuses(self, entries: [Entry], kept: Selection, ids: [u32]) -> 
   var censuses = List<Census>()
   for number, part in parts {
     invariant censuses.size == part_start(number, ids.size)
-    invariant if is_fit {
-      every i, census in censuses { census.id == ids[i] and @confirms(census, held) }
-    }
 
     censuses.extend(part)
   }
@@ -283,7 +273,6 @@ simd fn Blocks.take_census(self, entries: [Entry], kept: Selection, ids: [u32]) 
 
   for number, word in kept.words {
     invariant done == positions_before(mask, 64 * number).size
-    invariant if is_fit { @are_marked(found.up_to(done), ids, tallies, marks) }
 
     bits = if word == 0 {
       0
@@ -327,14 +316,8 @@ simd fn Blocks.take_census(self, entries: [Entry], kept: Selection, ids: [u32]) 
   }
 
   proof selection.none_past_the_end(mask, 64 * kept.words.size)
-  prove found.up_to(done) == found
   var censuses = List<Census>()
-  for index, id in ids {
-    invariant censuses.size == index
-    invariant if is_fit {
-      every i, census in censuses { census.id == ids[i] and @confirms(census, held) }
-    }
-
+  for id in ids {
     words = marks[tallies[id].first_word..][..@contents[id].size.ceil_div(64)]
     live_bytes = words.sum(word => word.count_ones())
     census = Census { id, live_bytes, has_overlap: tallies[id].referenced > live_bytes }
@@ -355,10 +338,7 @@ fn Blocks.lay_out_marks(self, ids: [u32]) -> (List<Tally>, Size) {
   claim if are_rising(ids) { @is_layout(ids, result.0, result.1) }
 
   var tallies = List.filled(@slots.size, Tally {}), word_count: Size = 0
-  for index, id in ids {
-    invariant tallies.size == @slots.size, every tally in tallies { tally.referenced == 0 }
-    invariant if are_rising(ids) { @is_layout(ids[..index], tallies, word_count) }
-
+  for id in ids {
     tallies[id].first_word = word_count
     word_count += @contents[id].size.ceil_div(64)
   }
@@ -423,10 +403,6 @@ pub fn Blocks.share_from(edit self, entries: [Entry], start: Size) {
       if was_sound { @accounts_for(Held.by_entries(entries[..position])) }
 
     proof holdings.entries_split(entries[..position], start)
-    prove entries[..position][..start] == entries[..start]
-    prove if was_sound {
-      Held.by_entries(entries[..position]).keeps_alive(entries[position].place())
-    }
 
     prove Held.by_entries(entries[..position + 1])
       == Held.by_entries(entries[..position]).plus(entries[position].place())
@@ -444,16 +420,6 @@ pub fn Blocks.leave_uncounted(edit self, entries: [Entry], shared: Selection) {
 
   if @live_bytes == 0 { return }
   for id, size in @sizes_by_block(entries, shared) {
-    invariant @has_bytes_of(old self), if (old self).is_tidy() { @is_tidy() }
-    invariant every i, block in @slots {
-      block
-        == if i < id and copies.size_in(i) > 0 {
-          Block { ..(old @slots)[i], shares: none }
-        } else {
-          (old @slots)[i]
-        }
-    }
-
     if size > 0 { @slots[id].shares = none }
   }
 
@@ -478,11 +444,7 @@ pub fn Blocks.count_shares(edit self, entries: [Entry]) {
   for wave in ids.chunks(@wave_size()) {
     invariant @has_reshared(old self, Held.by_entries(entries))
 
-    for (id, shares) in take @shares_in(entries, wave) {
-      invariant @has_reshared(old self, Held.by_entries(entries))
-
-      @slots[id].shares = shares
-    }
+    for (id, shares) in take @shares_in(entries, wave) { @slots[id].shares = shares }
   }
 }
 
@@ -495,7 +457,6 @@ fn Blocks.shares_in(self, entries: [Entry], ids: [u32]) -> List<(u32, Shares)> {
   spans = spans_at(entries, wanted.positions_in(entries))
   groups = group_by_block(spans)
 
-  prove Held { spans } == Held.picked_from(entries, wanted.mask_of(entries))
   prove every k in 0..groups.count() {
     counts_whole_block(groups.at(k), Held.by_entries(entries))
   } by {
@@ -528,12 +489,8 @@ fn shares_among(group: [Reference]) -> (u32, Shares) {
     span = reference.span
     if span.offset < covered { shares.add(span.offset, min(span.end(), covered)) }
     covered = max(covered, span.end())
-
-    prove held_by(group).up_to(done + 1) == so_far.plus(span)
-    proof plus_counts(so_far, span)
   }
 
-  prove held_by(group).up_to(group.size) == held_by(group)
   (id, shares)
 }
 

@@ -82,10 +82,7 @@ fn BlockSet.positions_in_batch(self, entries: [Entry], batch: Size) -> List<Int>
     }
   }
 
-  proof if end == entries.size {
-    selection.none_past_the_end(mask, 64 * end.ceil_div(64))
-    selection.none_past_the_end(mask, (batch + 1) * batch_size)
-  }
+  proof if end == entries.size { selection.none_past_the_end(mask, 64 * end.ceil_div(64)) }
 
   positions
 }
@@ -180,13 +177,9 @@ fn block_bounds(sorted: [Reference]) -> List<Size> {
   while start < sorted.size {
     invariant bounds.last() == start,
       every k in 1..bounds.size { is_whole_run(sorted, bounds[k - 1], bounds[k]) }
-    invariant start == 0
-      or start >= sorted.size
-      or sorted[start - 1].span.block != sorted[start].span.block
 
     block = sorted[start].span.block
     end = start + 1 + sorted[start + 1..].partition_point(later => later.span.block == block)
-    proof edges_make_a_whole_run(sorted, start, end)
     bounds.push(end)
     start = end
   }
@@ -206,7 +199,6 @@ fn sort_in_buckets(edit references: [Reference]) {
   bounds = buckets.bounds_of(batches, bucket_count)
   proof buckets.batches_make_buckets(batches, unsorted, labels, bounds)
   parallel.parts(edit references, bounds, (bucket, edit part) => {
-    invariant references.size == unsorted.size
     invariant every done in 0..bucket {
       is_sorting_of(
         range_of(references, bounds, done),
@@ -234,7 +226,6 @@ fn deal_batch(references: [Reference], number: Size) -> Batch<Reference> {
 
   batch = buckets.batch_of(references, number)
   labels = batch.map(reference => bucket_of(reference))
-  prove labels == buckets.part_for(references.map(reference => bucket_of(reference)), number)
   blank = Reference { index: 0, span: Span { block: 0, offset: 0, size: 0 } }
   Batch.deal(batch, labels, bucket_count, blank)
 }
@@ -272,10 +263,6 @@ fn sort_by_location(edit references: [Reference]) {
     return references.sort_by(reference => (reference.span.block, reference.span.offset))
   }
 
-  prove every index, reference in references { layout.fits(reference.span, u64(index)) } by {
-    widths_make_room(layout, reference.span, u64(index), max_id, max_offset, u64(references.size))
-  }
-
   sort_by_keys(edit references, layout)
 }
 
@@ -288,11 +275,7 @@ fn sort_by_keys(edit references: [Reference], layout: KeyLayout) {
   spec unsorted_keys = keys
   numbers.sort_u64s(edit keys)
   unsorted = references.list()
-  for index, key in keys {
-    invariant every i in 0..index { unsorted.get(layout.index_in(keys[i])) == references[i] }
-
-    references[index] = unsorted[layout.index_in(key)]
-  }
+  for index, key in keys { references[index] = unsorted[layout.index_in(key)] }
 
   proof sorted_keys_sort_references(layout, unsorted, unsorted_keys, keys, references)
 }

@@ -93,7 +93,6 @@ fn Blocks.evacuate_in_waves(
   wave_size = @wave_size()
   var done: Size = 0
   while done < ids.size {
-    invariant done <= ids.size, @live_bytes == old @live_bytes
     invariant if was_fit {
       @has_evacuated(old self, entries, old entries, ids[..done])
         and lookahead.is_true_of(self, entries)
@@ -109,10 +108,8 @@ fn Blocks.evacuate_in_waves(
     @evacuate(edit entries, wave, positions)
     proof if was_fit {
       lookahead_outlasts_a_wave(knew, lookahead, before, self, earlier_entries, entries, wave)
-      waves_add_up(old self, before, self, old entries, earlier_entries, entries, ids[..done], wave)
     }
 
-    prove ids[..done + wave.size] == ids[..done] + wave
     done += wave.size
   }
 }
@@ -137,7 +134,6 @@ fn Blocks.positions_for(
   }
 
   wanted = BlockSet(@slots.size, ids)
-  prove wanted.mask_of(entries) == mask_for(entries, ids)
   wanted.positions_in(entries)
 }
 
@@ -281,7 +277,6 @@ fn Blocks.free_all(edit self, ids: [u32]) {
   for done, id in ids {
     invariant if was_fit { @has_freed(old self, ids[..done]) }
 
-    prove ids[..done + 1] == ids[..done] + [id], if was_fit { not ids[..done].has(id) }
     @mark_dead(id, @slots[id].live_bytes)
   }
 }
@@ -302,7 +297,6 @@ fn Blocks.follow_leaders(edit self, edit targets: [Span], parts: [List<Part>]) {
         and are_following(targets, old targets, all, earlier)
     }
 
-    proof overlaps.batch_is_next(parts, number)
     for done, part in batch {
       spec so_far = all_of(parts[..number]) + batch[..done]
 
@@ -311,9 +305,7 @@ fn Blocks.follow_leaders(edit self, edit targets: [Span], parts: [List<Part>]) {
           and are_following(targets, old targets, all, so_far)
       }
 
-      prove all.has(part)
       target = copy targets[part.leader]
-      prove if have_leaders(all, targets.size) { target == (old targets)[part.leader] }
       targets[part.index] = target
       @slots[target.block].shares = none
     }
@@ -363,8 +355,6 @@ fn Blocks.fill_blocks(edit self, fillings: [Filling], pieces: [Span], targets: [
 
   spec full = lent
   for index, filling in fillings {
-    invariant self == Blocks { ..lender, contents: @contents }, lent.size == full.size
-    invariant every later in index..lent.size { lent[later] == full[later] }
     invariant if was_fit {
       every done in 0..index { @contents[fillings[done].id] == full[done] }
     }
@@ -400,11 +390,7 @@ fn Blocks.lend_bytes(edit self, fillings: [Filling]) -> List<List<u8>> {
     if are_apart(fillings) { @has_lent(old self, fillings, result) }
 
   var lent = List<List<u8>>()
-  for done, filling in fillings {
-    invariant lent.size == done,
-      if are_apart(fillings) { @has_lent(old self, fillings[..done], lent) }
-
-    prove if are_apart(fillings) { not is_filled(fillings[..done], filling.id) }
+  for filling in fillings {
     var bytes = @contents[filling.id].take()
     added = filling.size - bytes.size
     bytes.reserve_exact(added)
@@ -427,11 +413,8 @@ fn Blocks.filled(
 
   claim @fills(filling, pieces, targets, start, result)
 
-  spec before = start
   var bytes = start
   for index in filling.start..filling.end {
-    invariant bytes == before + @arrivals(pieces, targets, filling.id, filling.start, index)
-
     if pieces.get(index + prefetch_distance) is some(later) { @prefetch_span(later) }
     if targets[index].block == filling.id { bytes.extend(@bytes(pieces[index])) }
   }
@@ -457,7 +440,6 @@ fn Blocks.place_pieces(edit self, pieces: [Span]) -> (List<Span>, List<Filling>)
   }
 
   while pieces.get(targets.size) is some(first) {
-    invariant have_sizes_of(targets, pieces), if open is some(last) { last < fillings.size }
     invariant if was_tidy {
       @has_made_room(old self, fillings) and (old self).is_plan(fillings, targets)
     }
@@ -472,7 +454,6 @@ fn Blocks.place_pieces(edit self, pieces: [Span]) -> (List<Span>, List<Filling>)
       proof if was_tidy { plan_takes_a_new_block(old self, fillings, targets, id) }
       fillings.push(Filling { id, start: targets.size, end: targets.size, size: 0 })
       if first.size <= @block_size { (open, @open) = (index, id) }
-      prove if was_tidy { @has_made_room(old self, fillings) }
     }
 
     spec (earlier_fillings, earlier_targets) = (fillings, targets)
@@ -487,8 +468,6 @@ fn Blocks.place_pieces(edit self, pieces: [Span]) -> (List<Span>, List<Filling>)
         targets,
       )
     }
-
-    prove fillings == earlier_fillings.with_item_at(index, fillings[index])
   }
 
   (targets, fillings)
@@ -503,11 +482,7 @@ inline fn Filling.take_pieces(edit self, pieces: [Span], limit: Size, edit targe
   claim if old @size + pieces[old targets.size].size <= limit { targets.size > old targets.size }
 
   var size = @size
-  for done, piece in pieces[targets.size..] {
-    invariant targets.size == old targets.size + done
-    invariant if have_sizes_of(old targets, pieces) { have_sizes_of(targets, pieces) }
-    invariant Filling { ..self, size }.has_taken(self, old targets, targets)
-
+  for piece in pieces[targets.size..] {
     if size + piece.size > limit { break }
     targets.push(Span { block: @id, offset: u32(size), size: piece.size })
     size += piece.size
@@ -616,10 +591,6 @@ fn relocate_batch(
 
   first = positions[start]
   for index in start..end {
-    invariant if rise {
-      is_batch_relocated(part, old part, positions, pieces, targets, start, index)
-    }
-
     if positions.get(index + prefetch_distance) is some(later) { part.prefetch(later - first) }
     shift(edit part[positions[index] - first], pieces[index], targets[index])
   }

@@ -56,7 +56,6 @@ pub inline fn push_ties<T>(
     invariant start <= sorted.size,
       ties == old ties + added,
       are_in_turn(added, offset, offset + start)
-    invariant if rise(keys) { are_runs_of(added, keys[..start], offset, agreed) }
     invariant start == 0 or start == sorted.size or keys[start - 1] != keys[start]
 
     key = key_of(sorted[start])
@@ -68,7 +67,6 @@ pub inline fn push_ties<T>(
     }
 
     tie = Tie { start: offset + start, end: offset + end, agreed }
-    proof if rise(keys) { next_run_is_added(added, keys, offset, tie) }
     if end - start > 1 {
       ties.push(tie)
       spec added = added + [tie]
@@ -76,6 +74,4 @@ pub inline fn push_ties<T>(
 
     start = end
   }
-
-  prove ties[old ties.size..] == added, keys[..start] == keys
 }

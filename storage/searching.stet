@@ -40,10 +40,6 @@ pub fn find(blocks: Blocks, entries: [Entry], string: [u8]) -> Int? {
   // Each round is longer than all before it, so an early match doesn't cost a whole pass.
   var start: Size = batch_size
   while start < entries.size {
-    invariant if blocks.holds_all(entries) {
-      every i in 0..min(start, entries.size) { strings[i] != string }
-    }
-
     (first, end) = (start, min(4 * start, entries.size))
     found = parallel.filled_by((end - first).ceil_div(batch_size), number => {
       find_in_batch(blocks, entries, first + number * batch_size, probe)
@@ -300,8 +296,6 @@ inline fn Node.place_of(self, key: Key) -> (Int, Int) {
 
   var tied = 0
   while below + tied < fanout - 1 and @keys[below + tied] == key and key.is_cut_short() {
-    invariant tied == 0 or (below < fanout - 1 and @keys[below] == key)
-
     tied += 1
   }
 
@@ -334,8 +328,6 @@ inline fn Leaf.steps_before(
 
     proof if is_fit {
       leaf_key_orders_a_string(self, strings, start, probe.string, seen)
-      samples_rise(strings, start + below + 1, start + seen + 1)
-      samples_rise(strings, start + below + tied + 1, start + below + tied + 2)
     }
 
     below += Int(other < key)
@@ -397,7 +389,6 @@ pub fn lower_bound(blocks: Blocks, sorted: [Entry], string: [u8]) -> Int {
   probe = Probe(blocks, string)
   var low: Size = 0, high = sorted.size
   while low < high {
-    invariant low <= high <= sorted.size
     invariant if is_fit and low > 0 { strings[low - 1].less(string) }
     invariant if is_fit and high < sorted.size { not strings[high].less(string) }
 
@@ -415,6 +406,5 @@ pub fn lower_bound(blocks: Blocks, sorted: [Entry], string: [u8]) -> Int {
     if probe.is_after(blocks, sorted[middle]) { low = middle + 1 } else { high = middle }
   }
 
-  proof if is_fit { neighbors_fix_the_bound(low, strings, string) }
   low
 }

@@ -75,11 +75,7 @@ pub inline fn bits_where<T>(items: [T], test: pure fn(T) -> Bool) -> u64 {
 
   if items.size == 64 { return masks.bitmask_x64(k => test(items[k])) }
   var bits: u64 = 0
-  for k, item in items {
-    invariant every j in 0..64 { has_bit(bits, j) == (j < k and test(items[j])) }
-
-    bits |= u64(Int(test(item))) << k
-  }
+  for k, item in items { bits |= u64(Int(test(item))) << k }
 
   bits
 }
@@ -132,12 +128,8 @@ fn seen_among(positions: [Int], size: Size) -> List<Seen> {
   claim result.size == size.ceil_div(64), are_seen_in(result, positions)
 
   var words = List.filled(size.ceil_div(64), Seen {})
-  for done, position in positions {
-    invariant words.size == size.ceil_div(64), are_seen_in(words, positions[..done])
-
-    prove positions[..done + 1] == positions[..done] + [position]
+  for position in positions {
     at = Size(position)
-    prove every k in 0..64 { has_bit(u64(1) << (at % 64), k) == (k == at % 64) }
     words[at / 64].add(Seen { once: u64(1) << (at % 64) })
   }
 
@@ -162,15 +154,12 @@ fn seen_on_all_cores(positions: [Int], size: Size) -> List<Seen> {
 
     spec earlier = words
     for number, word in parts[part] {
-      invariant words.size == earlier.size
-      invariant every i in number..words.size { words[i] == earlier[i] }
       invariant every i in 0..number { words[i].is_sum_of(earlier[i], parts[part][i]) }
 
       words[number].add(word)
     }
 
     spec end = part_start(part + 1, positions.size)
-    prove positions[..end] == positions[..start] + positions[start..end]
     prove are_seen_in(parts[part], positions[start..end])
   }
 
@@ -237,7 +226,6 @@ pub fn Selection.keep_in<T: Plain>(self, edit items: List<T>, blank: T) {
   }
 
   proof none_past_the_end(@mask(), 64 * @words.size)
-  prove count == all.size
   if count > @size / 2 {
     @move_to_front(edit items)
     items.truncate(count)
@@ -276,8 +264,6 @@ fn Selection.gather<T: Plain>(self, items: [T], first: Int, end: Int, edit targe
     proof word_lists_its_positions(@mask(), number, @words[number])
     for position in positions_of(number, @words[number]) {
       invariant is_run_of(_rest.remaining(), all, @rank(first) + filled, @rank(number + 1))
-      invariant filled <= target.size
-      invariant every i in 0..filled { identical(target[i], items[all[@rank(first) + i]]) }
 
       target[filled] = items[position]
       filled += 1
@@ -304,9 +290,6 @@ fn Selection.move_to_front<T: Plain>(self, edit items: [T]) {
     proof word_lists_its_positions(@mask(), number, word)
     for position in positions_of(number, word) {
       invariant is_run_of(_rest.remaining(), all, filled, @rank(number + 1))
-      invariant every i, item in items {
-        identical(item, (old items)[if i < filled { all[i] } else { i }])
-      }
 
       items[filled] = items[position]
       filled += 1

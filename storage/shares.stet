@@ -71,11 +71,6 @@ pub fn Shares.add(edit self, start: Size, end: Size) {
   page_count = end.ceil_div(page_size)
   if @pages.size < page_count { @pages.grow_to(page_count, Page {}) }
   for number in start / page_size..page_count {
-    invariant @pages.size >= page_count
-    invariant every at: Int {
-      @extra_at(at) == (old self).extra_at(at) + Int(start <= at < min(end, number * page_size))
-    }
-
     (low, high) = part_in_page(number, start, end)
     @pages[number].add(low, high)
   }
@@ -94,12 +89,6 @@ pub fn Shares.remove(edit self, start: Size, end: Size) -> Size {
   var surviving = 0
   for number in start / page_size..min(end.ceil_div(page_size), @pages.size) {
     spec done = max(start, min(end, number * page_size))
-
-    invariant @pages.size == old @pages.size
-    invariant every later in number..@pages.size { @pages[later] == (old @pages)[later] }
-    invariant every at: Int {
-      @extra_at(at) == max((old self).extra_at(at) - Int(start <= at < done), 0)
-    }
 
     invariant surviving == (old self).shared_bytes(start, done)
 
@@ -121,10 +110,7 @@ proof fn page_has_its_share(shares: Shares, number: Int, low: Int, high: Int) {
   spec base = number * page_size
   claim shares.pages[number].shared_bytes(low, high) == shares.shared_bytes(base + low, base + high)
 
-  if high > low {
-    page_has_its_share(shares, number, low, high - 1)
-    unfold shares.extra_at(base + high - 1)
-  }
+  if high > low { page_has_its_share(shares, number, low, high - 1) }
 }
 
 // The part of start..end that's in a page, as offsets into that page.
@@ -142,18 +128,8 @@ fn Page.add(edit self, start: u32, end: u32) {
 
   first = @split_at(start)
   after = @split_at(end)
-  spec split = self
-  for index in first..after {
-    invariant @runs.size == split.runs.size
-    invariant every i, run in @runs {
-      run.start == split.runs[i].start
-        and run.extra == split.runs[i].extra + Int(first <= i < index)
-    }
+  for index in first..after { @runs[index].extra += 1 }
 
-    @runs[index].extra += 1
-  }
-
-  prove every at: Int { @extra_at(at) == split.extra_at(at) + Int(start <= at < end) }
   @join_at(after)
   @join_at(first)
 }

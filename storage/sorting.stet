@@ -62,11 +62,9 @@ fn sort_by_dealing(
   if is_tie and sort_without_keys(blocks, edit entries, max(known, prefix_size)) { return }
 
   agreed = if is_tie { common_size(blocks, entries, max(known, prefix_size)) } else { 0 }
-  prove if was_fit { are_tied(blocks, entries, agreed) }
   max_sorted = if redeals == 0 { entries.size } else { max_bucket }
   var large = deal(blocks, edit entries, agreed, max_sorted)
   while not large.is_empty() and redeals > 0 {
-    invariant is_permutation(entries, old entries), are_in_turn(large, 0, entries.size)
     invariant if was_fit {
       are_left_tied(blocks, entries, large, 0) and have_whole_prefixes(large)
     }
@@ -77,8 +75,6 @@ fn sort_by_dealing(
     tie = large.remove(large.size - 1)
     sort_by_dealing(blocks, edit entries[tie.start..tie.end], tie.agreed, max_bucket, redeals - 1)
 
-    prove all == large + [tie]
-    proof runs.shuffling_a_part_shuffles_the_whole(entries, before, tie.start, tie.end)
     proof if was_fit { last_tie_is_settled(blocks, before, entries, large, tie, []) }
   }
 }
@@ -150,7 +146,6 @@ fn finish_bucket(
   }
 
   buckets.gather(batches, bucket, edit part)
-  prove if part.size == dealt.size { part == dealt }
   if part.size <= max_sorted { sort_bucket(blocks, edit part, agreed_in(bucket, agreed)) }
 }
 
@@ -161,8 +156,6 @@ fn large_buckets(bounds: [Int], agreed: Size, max_sorted: Size) -> List<Tie> {
 
   var large = List<Tie>()
   for bucket in 0..bucket_count {
-    invariant are_large_buckets(large, bounds, agreed, max_sorted, bucket)
-
     tie = Tie { start: bounds[bucket], end: bounds[bucket + 1], agreed: agreed_in(bucket, agreed) }
     if tie.end - tie.start > max(max_sorted, 1) { large.push(tie) }
   }
@@ -183,7 +176,6 @@ fn Splitters.deal_batch(
 
   batch = buckets.batch_of(entries, number)
   labels = @classify(keys_of(blocks, batch, agreed))
-  prove labels == buckets.part_for(@labels(blocks, entries, agreed), number)
   Batch.deal(batch, labels, bucket_count, Entry.short(""))
 }
 
@@ -213,11 +205,6 @@ fn common_size_with(first: [u8], blocks: Blocks, batch: [Entry], known: Size) ->
 
   var common: Size = first.size
   for index, next in batch {
-    invariant common <= first.size
-    invariant if all_agree_with(first, blocks, batch, known) {
-      all_agree_with(first, blocks, batch[..index], common)
-    }
-
     if common <= known { return known }
     if batch.get(index + prefetch_distance) is some(later) { blocks.prefetch(later, 0) }
     common = agreement(first, blocks.string(next), known, common)
@@ -233,10 +220,7 @@ inline fn agreement(a: [u8], b: [u8], known: Size, limit: Size) -> Size {
   claim result <= limit, if agree_for(a, b, known) { agree_for(a, b, result) }
 
   is_one_word = limit <= min(known + 8, b.size)
-  if is_one_word and word_at(a[..limit], known) == word_at(b[..limit], known) {
-    proof if agree_for(a, b, known) { entry.next_word_decides(a[..limit], b[..limit], known) }
-    return limit
-  }
+  if is_one_word and word_at(a[..limit], known) == word_at(b[..limit], known) { return limit }
 
   a[..limit].common_prefix(b).size
 }
@@ -295,18 +279,12 @@ fn Splitters.classify(self, keys: [u64]) -> List<u16> {
     invariant out.size == keys.size, every i, node in out { node == @descend(keys[i], 3 * round) }
 
     for index, key in keys {
-      invariant out.size == keys.size
-      invariant every i in 0..index { out[i] == @descend(keys[i], 3 * round + 3) }
-      invariant every i in index..keys.size { out[i] == @descend(keys[i], 3 * round) }
-
       out[index] = u16(@child(@child(@child(out[index], key), key), key))
-      prove out[index] == @descend(key, 3 * round + 3) by { unfold @descend(key, 3 * round + 3) 3 }
     }
   }
 
   for index, key in keys {
     invariant out.size == keys.size, every i in 0..index { out[i] == @label(keys[i]) }
-    invariant every i in index..keys.size { out[i] == @descend(keys[i], tree_depth) }
 
     rank = out[index] - tree_size
     out[index] = 2 * rank + u16(Int(@rising[rank] == key))

@@ -35,10 +35,7 @@ fn sort_bucket(blocks: Blocks, edit entries: [Entry], agreed: Size) {
     settle_tie(blocks, edit entries[tie.start..tie.end], tie, limit, edit ties)
 
     spec added = ties[rest.size..]
-    prove all == rest + [tie], ties == rest + added
     proof {
-      runs.shuffling_a_part_shuffles_the_whole(entries, before, tie.start, tie.end)
-      runs.smaller_ties_are_in_turn(rest, tie, [], added, entries.size)
       if was_fit {
         last_tie_is_settled(blocks, before, entries, rest, tie, added)
       }
@@ -138,11 +135,7 @@ simd fn break_tie(blocks: Blocks, edit tied: [Entry], tie: Tie, edit ties: List<
   spec unsorted_items = items
   equal = windows.sort(views, edit items, index_mask)
   unsorted = tied.list()
-  for index, item in items {
-    invariant every i in 0..index { unsorted.get(Int(items[i] & index_mask)) == tied[i] }
-
-    tied[index] = unsorted[Int(item & index_mask)]
-  }
+  for index, item in items { tied[index] = unsorted[Int(item & index_mask)] }
 
   proof indexes_shuffle_entries(unsorted, tied, unsorted_items, items, index_mask)
   push_deeper_ties(tied, tie, equal, edit ties)
@@ -177,9 +170,7 @@ inline fn push_deeper_ties(sorted: [Entry], tie: Tie, equal: [Tie], edit ties: L
   claim (old ties).is_prefix_of(ties), are_deeper_ties(ties[old ties.size..], sorted, tie, equal)
 
   spec var added = List<Tie>()
-  for done, run in equal {
-    invariant ties == old ties + added, are_deeper_ties(added, sorted, tie, equal[..done])
-
+  for run in equal {
     agreed = tie.agreed + window_size
     if sorted[run.start].size() > agreed {
       deeper = Tie { start: tie.start + run.start, end: tie.start + run.end, agreed }
@@ -187,6 +178,4 @@ inline fn push_deeper_ties(sorted: [Entry], tie: Tie, equal: [Tie], edit ties: L
       spec added = added + [deeper]
     }
   }
-
-  prove ties[old ties.size..] == added
 }

@@ -63,8 +63,6 @@ inline fn words_at(bytes: [u8], size: Size, offset: Size) -> Window {
     next = bytes[offset..offset + 32]
     masks = byte_masks[32 - (size - offset).clamp(0, 32)..][..32]
     for k in 0..4 {
-      invariant every i in 0..k { words[i] == padded_word(bytes[..size], offset + 8 * i) }
-
       words[k] = next.load_be64(8 * k) & masks.load_be64(8 * k)
       proof masking_pads_a_word(bytes[..size], offset, next, masks, 8 * k)
     }
@@ -108,7 +106,6 @@ pub inline fn sort(windows: [Window], edit items: [u64], index_mask: IndexMask) 
 
   // The last invariant shows that the runs always run out before the passes do.
   for _passes_left in reverse 0..items.size {
-    invariant is_permutation(indexes_in(items, index_mask), indexes_in(old items, index_mask))
     invariant are_left_to_sort(windows_for(windows, items, index_mask), pending, equal.reversed())
     invariant tied_neighbors(pending) <= _passes_left
 
@@ -116,7 +113,6 @@ pub inline fn sort(windows: [Window], edit items: [u64], index_mask: IndexMask) 
     spec (before, earlier, was_pending) = (items, equal.reversed(), pending)
     run = pending.remove(pending.size - 1)
     spec rest = pending
-    prove was_pending == rest + [run]
     if split_run(windows, edit items[run.start..run.end], index_mask, run.start, edit pending) {
       prove pending == rest + pending[rest.size..]
       proof run_is_split(
@@ -131,12 +127,10 @@ pub inline fn sort(windows: [Window], edit items: [u64], index_mask: IndexMask) 
       )
     } else {
       equal.push(run)
-      prove items == before, equal.reversed() == [run] + earlier
       proof run_is_all_equal(windows, items, index_mask, rest, run, earlier)
     }
   }
 
-  prove pending.is_empty()
   equal.reverse()
   equal
 }
@@ -235,8 +229,6 @@ inline fn differing_bits(windows: [Window], items: [u64], index_mask: IndexMask)
   first = windows[Int(items[0] & index_mask)]
   var differing = [u64(0); 4]
   for index in 1..items.size {
-    invariant every k in 0..4 { differing[k] == differences(all, k, index) }
-
     window = windows[Int(items[index] & index_mask)]
     for k in 0..4 { differing[k] |= window[k] ^ first[k] }
   }

@@ -61,17 +61,12 @@ proof fn storing_keeps_counts(before: Blocks, after: Blocks, held: Held, span: S
   claim after.accounts_for(held.plus(span))
 
   more = held.plus(span)
-  unfold before.accounts_for(held)
   plus_counts(held, span)
   prove every id, bytes in before.contents {
     more.live_in(id, 0, bytes.size) == held.live_in(id, 0, bytes.size)
-  } by {
-    same_bytes_live(held, more, id, 0, bytes.size)
   }
 
   all_live(more, span.block, span.offset, span.end())
-  live_splits(more, span.block, 0, span.offset, span.end())
-  unfold after.accounts_for(more)
 }
 
 // The same bytes are live, so only the counts of shared bytes need to be right.
@@ -87,24 +82,12 @@ proof fn resharing_keeps_counts(before: Blocks, after: Blocks, held: Held, now: 
   }
 
   claim after.accounts_for(now)
-
-  unfold before.accounts_for(held)
-  prove every id, bytes in before.contents {
-    now.live_in(id, 0, bytes.size) == held.live_in(id, 0, bytes.size)
-  } by {
-    same_bytes_live(held, now, id, 0, bytes.size)
-  }
-
-  unfold after.accounts_for(now)
 }
 
 pub proof fn only_counts_matter(blocks: Blocks, held: Held, now: Held) {
   require held.counts_as(now)
 
   claim if blocks.accounts_for(held) { blocks.accounts_for(now) }
-
-  unfold blocks.accounts_for(held)
-  if blocks.accounts_for(held) { resharing_keeps_counts(blocks, blocks, held, now) }
 }
 
 // The bytes of a span that outlive it are those that were shared.
@@ -122,10 +105,6 @@ proof fn shared_bytes_survive(shares: Shares, held: Held, span: Span, size: Size
   same_bytes_live(held, more, id, end, size)
   all_live(more, id, start, end)
   count_same(range_list(start, end), at => shares.extra_at(at) > 0, at => held.count_at(id, at) > 0)
-  live_splits(held, id, 0, start, end)
-  live_splits(held, id, 0, end, size)
-  live_splits(more, id, 0, start, end)
-  live_splits(more, id, 0, end, size)
 }
 
 // One block has lost references. `reshared` has its new counts, and `after` its new live bytes. If
@@ -152,19 +131,12 @@ proof fn marking_dead_keeps_counts(
 
   claim after.accounts_for(now)
 
-  unfold before.accounts_for(held)
   none_live(now, id, 0, before.contents[id].size)
   prove every other, bytes in before.contents {
     if other != id {
       now.live_in(other, 0, bytes.size) == held.live_in(other, 0, bytes.size)
     }
-  } by {
-    same_bytes_live(held, now, other, 0, bytes.size)
   }
-
-  prove after.has_all(now)
-  prove after.slots[id].accounts_for(now, id, after.contents[id].size)
-  unfold after.accounts_for(now)
 }
 
 proof fn entry_survives(before: Blocks, after: Blocks, entry: Entry) {
@@ -177,23 +149,12 @@ proof fn entry_survives(before: Blocks, after: Blocks, entry: Entry) {
   }
 
   claim after.holds(entry), after.string_of(entry) == before.string_of(entry)
-
-  unfold entry.place()
-  unfold before.holds(entry)
-  prove after.string_of(entry) == before.string_of(entry)
-  unfold after.holds(entry)
 }
 
 pub proof fn growing_keeps_strings(before: Blocks, after: Blocks, entries: [Entry]) {
   require before.holds_all(entries), after.has_grown_from(before) or after.has_bytes_of(before)
 
   claim after.holds_all(entries), after.strings_of(entries) == before.strings_of(entries)
-
-  prove every entry in entries {
-    after.holds(entry) and after.string_of(entry) == before.string_of(entry)
-  } by {
-    entry_survives(before, after, entry)
-  }
 }
 
 pub proof fn shrinking_keeps_strings(before: Blocks, after: Blocks, entries: [Entry]) {
@@ -203,13 +164,10 @@ pub proof fn shrinking_keeps_strings(before: Blocks, after: Blocks, entries: [En
   claim after.serves(entries), after.strings_of(entries) == before.strings_of(entries)
 
   held = Held.by_entries(entries)
-  entries_stay_alive(entries)
-  prove after.has_all(held) by { unfold after.accounts_for(held) }
   prove every entry in entries {
     after.holds(entry) and after.string_of(entry) == before.string_of(entry)
   } by {
     prove entry.is_inline() or held.count_at(entry.place().block, entry.place().offset) > 0
-    entry_survives(before, after, entry)
   }
 }
 
@@ -220,8 +178,6 @@ proof fn empty_span_counts_nothing(blocks: Blocks, held: Held, span: Span) {
 
   if span.size > 0 { return }
   plus_counts(held, span)
-  only_counts_matter(blocks, held, held.plus(span))
-  only_counts_matter(blocks, held.plus(span), held)
 }
 
 proof fn splitting_keeps_counts(blocks: Blocks, held: Held, whole: Span, a: Span, b: Span) {
@@ -231,8 +187,5 @@ proof fn splitting_keeps_counts(blocks: Blocks, held: Held, whole: Span, a: Span
 
   claim blocks.accounts_for(held.plus(a).plus(b))
 
-  plus_counts(held, whole)
-  plus_counts(held, a)
-  plus_counts(held.plus(a), b)
   only_counts_matter(blocks, held.plus(whole), held.plus(a).plus(b))
 }

@@ -121,7 +121,6 @@ proof fn bucket_ranges<T: Exact>(source: [T], labels: [u16], count: Int) {
       }
   } by {
     count_below_counts(labels, bucket)
-    count_below_counts(labels, bucket + 1)
     buckets_grow(source, labels, bucket, 0, source.size)
   }
 }
@@ -150,21 +149,6 @@ proof fn one_more_is_dealt<T: Exact>(
   bucket_ranges(source, labels, slots.size)
   buckets_grow(source, labels, bucket, 0, index)
   buckets_grow(source, labels, bucket, index + 1, source.size)
-  prove count_below(labels, bucket) <= slots[bucket] < count_below(labels, bucket + 1)
-  prove identical(
-    in_bucket(source, labels, bucket, source.size)[count_in(labels, bucket, index)],
-    source[index],
-  )
-}
-
-proof fn all_are_dealt<T: Plain>(batch: Batch<T>, source: [T], labels: [u16], bucket_count: Int) {
-  require batch.starts.size == bucket_count + 1, bucket_count >= 0, labels.size == source.size
-  require are_dealt_from(0, source, labels, batch.starts, batch.items)
-
-  claim batch.deals(source, labels, bucket_count)
-
-  bucket_ranges(source, labels, bucket_count + 1)
-  unfold batch.deals(source, labels, bucket_count)
 }
 
 // These are the batches of a whole list.
@@ -214,7 +198,6 @@ proof fn batches_make_a_bucket<T: Plain>(
   if end == 0 { return }
   (start, stop) = ((end - 1) * batch_size, min(end * batch_size, items.size))
   batches_make_a_bucket(batches, items, labels, bucket_count, bucket, end - 1)
-  unfold batches[end - 1].deals(part_for(items, end - 1), part_for(labels, end - 1), bucket_count)
   buckets_grow(items, labels, bucket, start, stop)
   later_items_are_ignored(items[start..], labels[start..], bucket, stop - start, stop - start)
 }
@@ -251,7 +234,6 @@ pub proof fn batches_make_buckets<T: Plain>(
     identical(gathered(batches, bucket, batches.size), in_bucket(items, labels, bucket, items.size))
   }
 
-  batches_make_a_bucket(batches, items, labels, count, 0, batches.size)
   prove every bucket in 0..count {
     identical(gathered(batches, bucket, batches.size), in_bucket(items, labels, bucket, items.size))
       and bounds[bucket + 1] == bounds[bucket] + in_bucket(items, labels, bucket, items.size).size
@@ -318,8 +300,6 @@ proof fn first_buckets_have_an_item<T: Exact>(
   first_buckets_have_an_item(items, labels, label_of, bounds, dealt, end - 1, item)
   bucket_is_a_filter(items, labels, label_of, end - 1, items.size)
   permutation_count_of(last, own, item)
-  prove identical(dealt[..bounds[end]], dealt[..bounds[end - 1]] + last)
-  prove own.count_of(item) == if label_of(item) == end - 1 { items.count_of(item) } else { 0 }
 }
 
 // If each bucket's range has its items, in any order, the list has all of them in order of bucket.
@@ -351,14 +331,12 @@ pub proof fn buckets_make_the_list<T: Exact>(
     label_of(item) < count and bounds[label_of(item)] <= at < bounds[label_of(item) + 1]
   } by {
     bucket = (bounds.find_where(bound => bound > at) else 0) - 1
-    prove 0 <= bucket < count and bounds[bucket] <= at < bounds[bucket + 1]
     bucket_is_a_filter(items, labels, label_of, bucket, items.size)
     permutation_all(
       range_of(dealt, bounds, bucket),
       in_bucket(items, labels, bucket, items.size),
       other => label_of(other) == bucket,
     )
-    prove identical(range_of(dealt, bounds, bucket)[at - bounds[bucket]], item)
   }
 }
 
@@ -381,9 +359,7 @@ pub proof fn sorting_keys_permutes_items<T: Exact>(
   claim is_permutation(sorted, unsorted),
     every key in keys { unsorted_keys.get(index_in(key)) == key }
 
-  permutation_all(keys, unsorted_keys, key => unsorted_keys.get(index_in(key)) == key)
   if unsorted.size == 0 { return }
-  permutation_map(keys, unsorted_keys, key => unsorted.get(index_in(key)) else unsorted[0])
   prove identical(sorted, keys.map(key => unsorted.get(index_in(key)) else unsorted[0]))
   prove identical(unsorted, unsorted_keys.map(key => unsorted.get(index_in(key)) else unsorted[0]))
 }

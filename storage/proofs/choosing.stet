@@ -26,8 +26,6 @@ pub proof fn usage_has_the_held_bytes(blocks: Blocks, held: Held, usage: [BlockU
     block.live_bytes > 0
       and block.live_bytes == held.live_in(block.id, 0, block.live_bytes + block.dead_bytes)
   }
-
-  unfold blocks.accounts_for(held)
 }
 
 spec fn Blocks.are_listed_once(self, listed: [BlockUsage]) -> Bool {
@@ -43,9 +41,6 @@ proof fn wasteful_blocks_are_listed(blocks: Blocks, usage: [BlockUsage], wastefu
 
   claim blocks.are_listed_once(wasteful)
   claim wasteful.sum(block => Int(block.dead_bytes)) == usage.sum(block => Int(block.dead_bytes))
-
-  permutation_all(wasteful, with_waste, block => blocks.is_used_as(block))
-  permutation_distinct(wasteful, with_waste, block => block.id)
 }
 
 proof fn chosen_blocks_are_distinct(blocks: Blocks, chosen: [BlockUsage], ids: [u32]) {
@@ -60,7 +55,6 @@ proof fn chosen_blocks_are_distinct(blocks: Blocks, chosen: [BlockUsage], ids: [
   claim blocks.dead_among(ids) == chosen.sum(block => Int(block.dead_bytes))
 
   permutation_distinct(ids, unsorted, id => id)
-  permutation_sum(ids, unsorted, id => blocks.dead_in(id))
 }
 
 proof fn closing_keeps_counts(before: Blocks, after: Blocks, entries: [Entry]) {
@@ -70,9 +64,6 @@ proof fn closing_keeps_counts(before: Blocks, after: Blocks, entries: [Entry]) {
     after.slots == before.slots
 
   claim after.serves(entries), after.strings_of(entries) == before.strings_of(entries)
-
-  counting_shares_keeps_counts(before, after, Held.by_entries(entries))
-  growing_keeps_strings(before, after, entries)
 }
 
 proof fn next_wave_is_ready(
@@ -89,25 +80,6 @@ proof fn next_wave_is_ready(
 
   spec wave = ids[start..end]
   claim now.can_evacuate(entries, wave), now.dead_among(wave) == first.dead_among(wave)
-
-  prove every id in wave { first.is_closed(id) and not ids[..start].has(id) }
-  prove every id in wave { now.is_closed(id) and now.dead_in(id) == first.dead_in(id) }
-}
-
-proof fn waves_add_up(
-  first: Blocks,
-  second: Blocks,
-  third: Blocks,
-  a: [Entry],
-  b: [Entry],
-  c: [Entry],
-  earlier: [u32],
-  wave: [u32],
-) {
-  require second.has_evacuated(first, b, a, earlier), third.has_evacuated(second, c, b, wave)
-  require second.dead_among(wave) == first.dead_among(wave)
-
-  claim third.has_evacuated(first, c, a, earlier + wave)
 }
 
 // Each position of an entry in this block is listed once, and no other is.
@@ -143,8 +115,6 @@ proof fn filtering_finds_a_blocks_positions(entries: [Entry], mask: [Bool], id: 
   } by {
     selection.position_is_listed_once(mask, mask.size, position)
   }
-
-  unfold are_positions_in(own, entries, id)
 }
 
 proof fn known_positions_are_listed_once(
@@ -164,7 +134,6 @@ proof fn known_positions_are_listed_once(
     == Int(mask_for(entries, ids).get(position) == true)
 
   if ids.last() is some(id) {
-    prove ids == ids[..ids.size - 1] + [id]
     known_positions_are_listed_once(lookahead, blocks, entries, ids[..ids.size - 1], position)
     unfold are_positions_in(lookahead.positions[id], entries, id)
   }
@@ -192,7 +161,6 @@ proof fn known_positions_are_the_referrers(
   prove every position in known + referrers {
     known.count_of(position) == referrers.count_of(position)
   } by {
-    permutation_count_of(known, lookahead.positions_of(ids), position)
     known_positions_are_listed_once(lookahead, blocks, entries, ids, position)
     selection.position_is_listed_once(mask_for(entries, ids), entries.size, position)
   }
@@ -214,13 +182,4 @@ proof fn lookahead_outlasts_a_wave(
   require after.has_evacuated(before, entries, earlier_entries, wave)
 
   claim knows.is_true_of(after, entries)
-
-  prove every id, positions in knows.positions {
-    after.is_closed(id) and are_positions_in(positions, entries, id)
-  } by {
-    prove before.is_closed(id) and are_positions_in(positions, earlier_entries, id)
-    prove have_same_referrers(entries, earlier_entries, id)
-    unfold are_positions_in(positions, earlier_entries, id)
-    unfold are_positions_in(positions, entries, id)
-  }
 }

@@ -91,10 +91,6 @@ proof fn plan_takes_a_new_block(blocks: Blocks, fillings: [Filling], targets: [S
 
   spec more = fillings + [Filling { id, start: targets.size, end: targets.size, size: 0 }]
   claim blocks.is_plan(more, targets)
-
-  unfold blocks.is_plan(fillings, targets)
-  prove every target in targets { target.block != id }
-  unfold blocks.is_plan(more, targets)
 }
 
 proof fn taken_targets_stack(
@@ -114,14 +110,10 @@ proof fn taken_targets_stack(
     id == after.id or blocks.size_with(targets, id) == blocks.size_with(earlier, id)
   }
 
-  if targets.size == earlier.size {
-    prove targets == earlier
-    return
-  }
+  if targets.size == earlier.size { return }
 
   (rest, last) = (targets[..targets.size - 1], targets[targets.size - 1])
   taken_targets_stack(blocks, before, Filling { ..after, size: last.offset }, earlier, rest)
-  prove targets == rest + [last]
 }
 
 proof fn plan_takes_more_pieces(
@@ -137,9 +129,7 @@ proof fn plan_takes_more_pieces(
 
   claim blocks.is_plan(fillings.with_item_at(index, after), targets)
 
-  unfold blocks.is_plan(fillings, earlier)
   taken_targets_stack(blocks, fillings[index], after, earlier, targets)
-  unfold blocks.is_plan(fillings.with_item_at(index, after), targets)
 }
 
 // Copying them
@@ -304,10 +294,7 @@ proof fn arrivals_meet_their_targets(
   }
 
   if end == 0 { return }
-  prove targets[..end][..end - 1] == targets[..end - 1]
   arrivals_meet_their_targets(blocks, pieces, targets, id, end - 1)
-  prove placed == Held { spans: targets[..end - 1] }.plus(targets[end - 1])
-  plus_counts(Held { spans: targets[..end - 1] }, targets[end - 1])
 }
 
 // One block has gained just the bytes that these spans have in it, and they're live.
@@ -341,18 +328,11 @@ proof fn filling_copies_to_a_block(
       or (after.has(target) and after.bytes_at(target) == before.bytes_at(pieces[index]))
   }
 
-  unfold before.is_plan(fillings, targets)
-  prove targets[..targets.size] == targets, placed.contents[id].size == before.size_of(id)
   arrivals_meet_their_targets(before, pieces, targets, id, targets.size)
   same_sources_arrive_alike(placed, before, pieces, targets, id, 0, targets.size)
   if fillings.first_where(other => other.id == id) is some(filling) {
     no_others_arrive(placed, pieces, targets, id, filling.start, filling.end, targets.size)
-  } else {
-    no_others_arrive(placed, pieces, targets, id, 0, 0, targets.size)
   }
-
-  prove after.contents[id]
-    == placed.contents[id] + before.arrivals(pieces, targets, id, 0, targets.size)
 }
 
 proof fn same_dead_bytes_add_up_alike(a: Blocks, b: Blocks, end: Int) {
@@ -379,12 +359,10 @@ proof fn gaining_keeps_counts(before: Blocks, after: Blocks, held: Held, placed:
   claim after.accounts_for(held.joined(placed))
 
   more = held.joined(placed)
-  unfold before.accounts_for(held)
   holdings.joined_counts(held, placed)
   prove every id, bytes in after.contents {
     more.live_in(id, 0, bytes.size) == after.slots[id].live_bytes
   } by {
-    same_bytes_live(held, more, id, 0, before.contents[id].size)
     all_live(more, id, before.contents[id].size, bytes.size)
     live_splits(more, id, 0, before.contents[id].size, bytes.size)
   }
@@ -392,8 +370,6 @@ proof fn gaining_keeps_counts(before: Blocks, after: Blocks, held: Held, placed:
   prove every id: Int {
     every at: Int { 0 <= id < after.slots.size or placed.count_at(id, at) == 0 }
   }
-
-  unfold after.accounts_for(more)
 }
 
 proof fn filling_copies_the_pieces(

@@ -6,21 +6,15 @@ pub proof fn lower_hint_is_less(landmark: Landmark, x: [u8], y: [u8], low: Hint,
 
   claim if low < high { x.less(y) }
 
-  unfold landmark.gives(x, low)
-  unfold landmark.gives(y, high)
   (x_rank, y_rank) = (Int(low) / (1 << 24), Int(high) / (1 << 24))
   both = min(agreed_at(x_rank), agreed_at(y_rank))
   at = prefix_size + both
-  prove every i in prefix_size..at {
-    padded_byte(x, i) == landmark.byte(i - prefix_size)
-      and padded_byte(y, i) == landmark.byte(i - prefix_size)
-  }
 
-  prove agree_for(x, y, at)
   entry.next_word_decides(x, y, at)
+
+  // Strings of different ranks are on either side of the landmark, where the first leaves it.
   if x_rank < y_rank {
     prove padded_byte(x, at) <= landmark.byte(both) <= padded_byte(y, at)
-    entry.first_byte_decides(x, y, at)
   }
 }
 
@@ -31,17 +25,6 @@ proof fn bytes_of_word(landmark: Landmark, string: [u8], k: Int) {
     landmark.byte(i) == byte_of(landmark.words[k], i - 8 * k)
       and padded_byte(string, prefix_size + i)
         == byte_of(u64(padded_word(string, prefix_size + 8 * k)), i - 8 * k)
-  } by {
-    byte_of_padded(string, prefix_size + 8 * k, i - 8 * k)
-  }
-}
-
-proof fn byte_of_padded(string: [u8], at: Int, index: Int) {
-  require 0 <= index < 8
-
-  claim byte_of(u64(padded_word(string, at)), index) == padded_byte(string, at + index) by {
-    unfold padded_word(string, at)
-    cases index
   }
 }
 

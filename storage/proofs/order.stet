@@ -17,9 +17,6 @@ pub proof fn settled_order_is_byte_order(a: Entry, b: Entry, x: [u8], y: [u8]) {
 
   same = x.common_prefix(y).size
   less_past(x, y, same)
-  prove if settled_order(a, b) is some(order) { (order == :less) == x.less(y) } by {
-    cases min(same, 12)
-  }
 }
 
 // So the shortcut in `compare` is covered too, where it doesn't rest on hints.
@@ -61,9 +58,6 @@ pub proof fn heads_order_strings(a: Entry, x: [u8], y: [u8]) {
   claim if a.head() < padded_half(y, 0) { x.less(y) }
   claim if a.head() > padded_half(y, 0) { y.less(x) }
   claim (a.head() == padded_half(y, 0)) == agree_for(x, y, prefix_size)
-
-  entry.next_half_decides(x, y, 0)
-  entry.next_half_decides(y, x, 0)
 }
 
 proof fn hints_order_strings(mark: Landmark, x: [u8], y: [u8], x_hint: Hint, y_hint: Hint) {
@@ -71,7 +65,6 @@ proof fn hints_order_strings(mark: Landmark, x: [u8], y: [u8], x_hint: Hint, y_h
 
   claim if x_hint != y_hint { x != y and x.less(y) == (x_hint < y_hint) }
 
-  lower_hint_is_less(mark, x, y, x_hint, y_hint)
   lower_hint_is_less(mark, y, x, y_hint, x_hint)
 }
 
@@ -109,7 +102,6 @@ proof fn probe_tells_the_truth(blocks: Blocks, probe: Probe, a: Entry) {
 
   claim if x == y { a.may_have(probe.string.size, probe.head, probe.hint) }
 
-  heads_order_strings(a, x, y)
   if a.head() == probe.head and a.hint() is some(hint) {
     hints_order_strings(blocks.landmark, x, y, hint, probe.hint)
   }
@@ -122,8 +114,6 @@ pub proof fn differ_across_is_right(a: Entry, b: Entry, x: [u8], y: [u8]) {
   claim if not differ_across(a, b) { x.size == y.size and agree_for(x, y, prefix_size) }
   claim if not differ_across(a, b) and a.is_inline() { x == y }
 
-  heads_order_strings(a, x, y)
-  heads_order_strings(b, y, x)
   if a.is_inline() { settled_equal_is_equality(a, b, x, y) }
 }
 

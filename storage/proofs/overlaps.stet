@@ -75,38 +75,7 @@ proof fn run_has_its_parts(run: Run, members: [Reference], spans: [Span]) {
   spec parts = run.parts(members)
   claim are_parts_of(parts, spans), are_among(parts, members)
 
-  prove every part in parts {
-    any member in members { run.needs_part(member) and part == run.part(member) }
-  }
-
-  prove every member in members {
-    if run.needs_part(member) { parts.has(run.part(member)) }
-  }
-
   prove every part in parts { part.has_a_leader(parts, spans) }
-  prove every part in parts { part.is_covered(parts, spans) }
-  prove every part in parts {
-    every other in parts { part.agrees_with(other, spans) }
-  }
-
-  unfold are_parts_of(parts, spans)
-}
-
-proof fn separate_parts_join(a: [Part], b: [Part], spans: [Span]) {
-  require are_parts_of(a, spans), are_parts_of(b, spans)
-  require every x in a {
-    every y in b {
-      x.index != y.index and x.leader != y.index and x.index != y.leader
-    }
-  }
-
-  claim are_parts_of(a + b, spans)
-
-  unfold are_parts_of(a, spans)
-  unfold are_parts_of(b, spans)
-  prove every part in a + b { part.has_a_leader(a + b, spans) }
-  prove every part in a + b { part.is_covered(a + b, spans) }
-  unfold are_parts_of(a + b, spans)
 }
 
 proof fn runs_have_their_own_parts(
@@ -124,8 +93,6 @@ proof fn runs_have_their_own_parts(
   }
 
   claim are_parts_of(earlier + later, spans), are_among(earlier + later, group[..end])
-
-  separate_parts_join(earlier, later, spans)
 }
 
 pub proof fn batch_is_next(batches: [List<Part>], number: Int) {
@@ -157,9 +124,7 @@ proof fn blocks_have_their_own_parts(
   if end == 0 { return }
   blocks_have_their_own_parts(batches, groups, spans, end - 1)
   batch_is_next(batches, end - 1)
-  unfold are_parts_of(all_of(batches[..end - 1]), spans)
   unfold are_parts_of(batches[end - 1], spans)
-  separate_parts_join(all_of(batches[..end - 1]), batches[end - 1], spans)
 }
 
 spec fn piece_for(parts: [Part], spans: [Span], index: Int) -> Span {
@@ -185,9 +150,7 @@ proof fn parts_make_a_piece(parts: [Part], spans: [Span], index: Int) {
   spec pieces = pieces_for(parts, spans)
   claim is_led(pieces, spans, parts, index), is_needed(pieces, spans, parts, index)
 
-  unfold are_parts_of(parts, spans)
   prove every part in parts { part_at(parts, part.index) == part }
-  unfold is_needed(pieces, spans, parts, index)
 }
 
 proof fn parts_make_pieces(parts: [Part], spans: [Span]) {
@@ -195,12 +158,6 @@ proof fn parts_make_pieces(parts: [Part], spans: [Span]) {
 
   spec pieces = pieces_for(parts, spans)
   claim are_pieces_of(pieces, spans, parts)
-
-  prove every part in parts {
-    part.index < spans.size and part_at(parts, part.index) == part
-  } by {
-    unfold are_parts_of(parts, spans)
-  }
 
   prove every index in 0..spans.size {
     is_led(pieces, spans, parts, index) and is_needed(pieces, spans, parts, index)

@@ -91,14 +91,7 @@ proof fn one_more_is_marked(
 
   claim blocks.are_marked(held.plus(span), ids, tallies, marks)
 
-  unfold blocks.are_marked(held, ids, earlier_tallies, earlier_marks)
   plus_counts(held, span)
-  prove blocks.is_layout(ids, tallies, marks.size)
-  prove every id in ids {
-    marks_show(held.plus(span), id, marks, tallies[id].first_word, blocks.mark_words(id))
-  }
-
-  unfold blocks.are_marked(held.plus(span), ids, tallies, marks)
 }
 
 proof fn low_bits_count_live_bytes(held: Held, id: u32, word: u64, start: Int, count: Int) {
@@ -110,9 +103,7 @@ proof fn low_bits_count_live_bytes(held: Held, id: u32, word: u64, start: Int, c
 
   if count == 0 { return }
   prove word.count_ones() == (word >> 1).count_ones() + Int(has_bit(word, 0))
-  prove every k in 0..63 { has_bit(word >> 1, k) == has_bit(word, k + 1) }
   low_bits_count_live_bytes(held, id, word >> 1, start + 1, count - 1)
-  live_splits(held, id, start, start + 1, start + count)
 }
 
 proof fn marks_count_live_bytes(held: Held, id: u32, marks: [u64], first: Int, count: Int) {
@@ -127,7 +118,6 @@ proof fn marks_count_live_bytes(held: Held, id: u32, marks: [u64], first: Int, c
   if count == 0 { return }
   marks_count_live_bytes(held, id, marks, first, count - 1)
   low_bits_count_live_bytes(held, id, marks[first + count - 1], 64 * (count - 1), 64)
-  live_splits(held, id, 0, 64 * (count - 1), 64 * count)
 }
 
 proof fn marks_confirm_a_census(
@@ -155,14 +145,10 @@ proof fn marks_confirm_a_census(
 
   claim blocks.confirms(census, held)
 
-  unfold blocks.are_marked(found, ids, tallies, marks)
   size = blocks.contents[id].size
   marks_count_live_bytes(found, id, marks, first, count)
   live_splits(found, id, 0, size, 64 * count)
-  none_live(found, id, size, 64 * count)
   holdings.sizes_show_overlap(found, id, size)
-  same_bytes_live(found, held, id, 0, size)
-  unfold blocks.confirms(census, held)
 }
 
 proof fn picked_entry_fits(blocks: Blocks, entries: [Entry], mask: [Bool], position: Int) {
@@ -248,9 +234,7 @@ proof fn census_settles_a_block(
 
   claim after.settles(held, census.id)
 
-  unfold counted.confirms(census, held)
   none_live(held, census.id, 0, counted.contents[census.id].size)
-  unfold block_settles(after.slots[census.id], after.contents[census.id].size, held, census.id)
 }
 
 proof fn settled_blocks_account(blocks: Blocks, held: Held) {
@@ -262,15 +246,6 @@ proof fn settled_blocks_account(blocks: Blocks, held: Held) {
   }
 
   claim blocks.accounts_for(held)
-
-  prove every id, block in blocks.slots {
-    block.accounts_for(held, id, blocks.contents[id].size)
-      and held.fits(id, blocks.contents[id].size)
-  } by {
-    unfold block_settles(block, blocks.contents[id].size, held, id)
-  }
-
-  unfold blocks.accounts_for(held)
 }
 
 proof fn no_live_bytes_means_none_held(blocks: Blocks, held: Held) {
@@ -279,8 +254,6 @@ proof fn no_live_bytes_means_none_held(blocks: Blocks, held: Held) {
   claim every id: Int {
     every at: Int { held.count_at(id, at) == 0 }
   }
-
-  unfold blocks.accounts_for(held)
 }
 
 proof fn dropping_nothing_keeps_counts(blocks: Blocks, entries: [Entry], mask: [Bool]) {
@@ -293,10 +266,8 @@ proof fn dropping_nothing_keeps_counts(blocks: Blocks, entries: [Entry], mask: [
   if blocks.live_bytes == 0 {
     holdings.masks_split_counts(entries, mask, mask.map(is_kept => not is_kept))
     no_live_bytes_means_none_held(blocks, all)
-    only_counts_matter(blocks, all, left)
   } else {
     selection.all_are_picked(mask, mask.size)
-    prove picked(entries, mask) == entries
   }
 }
 
@@ -316,18 +287,14 @@ proof fn disjoint_block_is_settled(
     left.fits(id, after.contents[id].size)
   claim if gone.size_in(id) == 0 or not before.slots[id].may_overlap() { after.settles(left, id) }
 
-  unfold before.accounts_for(all)
   size = before.contents[id].size
   holdings.sizes_show_overlap(gone, id, size)
   none_live(left, id, 0, size)
   if gone.size_in(id) == 0 {
     same_bytes_live(all, left, id, 0, size)
   } else if not before.slots[id].may_overlap() {
-    prove all.is_disjoint_in(id) and gone.is_disjoint_in(id)
     holdings.disjoint_live_adds_up(all, left, gone, id, size)
   }
-
-  unfold block_settles(after.slots[id], after.contents[id].size, left, id)
 }
 
 proof fn disjoint_blocks_are_settled(
@@ -352,7 +319,6 @@ proof fn disjoint_blocks_are_settled(
     if size == 0 or not before.slots[id].may_overlap() { after.settles(left, id) }
   }
 
-  prove before.has_all(all) by { unfold before.accounts_for(all) }
   prove every id, size in sizes {
     (size == 0 or before.slots[id].live_bytes > 0)
       and left.fits(id, after.contents[id].size)
@@ -396,18 +362,11 @@ pub proof fn uncounting_keeps_counts(
 
   claim after.accounts_for(now)
 
-  if before.live_bytes == 0 {
-    no_live_bytes_means_none_held(before, held)
-    only_counts_matter(before, held, now)
-    return
-  }
+  if before.live_bytes == 0 { return }
 
-  unfold before.accounts_for(held)
   prove every id, bytes in before.contents { copies.size_in(id) > 0 or copies.fits(id, 0) } by {
     holdings.sizes_show_overlap(copies, u32(id), bytes.size)
   }
-
-  resharing_keeps_counts(before, after, held, now)
 }
 
 // Since `earlier`, some blocks have had their shared bytes counted from scratch.
@@ -423,9 +382,6 @@ pub proof fn counting_shares_keeps_counts(before: Blocks, after: Blocks, held: H
   require before.accounts_for(held), after.has_reshared(before, held)
 
   claim after.accounts_for(held)
-
-  unfold before.accounts_for(held)
-  resharing_keeps_counts(before, after, held, held)
 }
 
 spec fn held_by(group: [Reference]) -> Held { Held { spans: group.map(member => member.span) } }
@@ -443,14 +399,7 @@ proof fn group_counts_a_byte(group: [Reference], spans: [Span], at: Int) {
   claim held_by(group).count_at(id, at) == Held { spans }.count_at(id, at)
 
   unfold is_group_of(group, spans)
-  unfold held_by(group).count_at(id, at)
   unfold Held { spans }.count_at(id, at)
-  all = references.references_to(spans)
-  prove all.map(member => member.span) == spans
-  prove group.count(member => member.span.covers(id, at))
-    == all.filter(other => other.span.block == id).count(member => member.span.covers(id, at))
-  prove group.count(member => member.span.covers(id, at))
-    == all.count(member => member.span.covers(id, at))
 }
 
 proof fn group_counts_whole_block(
@@ -467,7 +416,6 @@ proof fn group_counts_whole_block(
 
   id = group[0].span.block
   references.group_has_true_indexes(group, spans)
-  prove spans[group[0].index] == group[0].span and wanted.has(id)
   holdings.picking_a_whole_block(entries, mask, id)
   prove every at: Int {
     held_by(group).count_at(id, at) == Held { spans }.count_at(id, at)
@@ -491,8 +439,6 @@ proof fn uncounted_tail_is_accounted_for(
 
   (front, tail) = (Held.by_entries(entries[..start]), Held.by_entries(entries[start..]))
   selection.range_is_picked(mask, start, mask.size, mask.size)
-  prove picked(entries, mask) == entries[start..]
-  holdings.entries_split(entries, start)
   holdings.parts_add_no_live_bytes(front, tail)
   uncounting_keeps_counts(before, after, front, tail, Held.by_entries(entries))
 }

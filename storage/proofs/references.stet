@@ -60,17 +60,6 @@ proof fn ordered_blocks_are_together(sorted: [Reference], by_bucket: Bool) {
   claim are_together(sorted)
 }
 
-proof fn edges_make_a_whole_run(sorted: [Reference], start: Int, end: Int) {
-  require are_together(sorted), 0 <= start < end <= sorted.size
-  require start == 0 or sorted[start - 1].span.block != sorted[start].span.block
-  require sorted[end - 1].span.block == sorted[start].span.block
-  require end == sorted.size or sorted[end].span.block != sorted[start].span.block
-
-  claim is_whole_run(sorted, start, end)
-
-  unfold are_together(sorted)
-}
-
 proof fn run_is_a_group(sorted: [Reference], spans: [Span], start: Int, end: Int) {
   require spans.size <= 1 << 48,
     is_permutation(sorted, references_to(spans)),
@@ -80,14 +69,10 @@ proof fn run_is_a_group(sorted: [Reference], spans: [Span], start: Int, end: Int
   claim is_group_of(sorted[start..end], spans)
 
   block = sorted[start].span.block
-  prove is_group(sorted[start..end]) by { unfold are_together(sorted) }
-  prove sorted == sorted[..start] + sorted[start..end] + sorted[end..]
   prove sorted[..start].filter(other => other.span.block == block) == []
   prove sorted[end..].filter(other => other.span.block == block) == []
   prove sorted[start..end].filter(other => other.span.block == block) == sorted[start..end]
   prove sorted.filter(other => other.span.block == block) == sorted[start..end]
-  permutation_filter(sorted, references_to(spans), other => other.span.block == block)
-  unfold is_group_of(sorted[start..end], spans)
 }
 
 proof fn runs_are_groups(groups: Groups, spans: [Span]) {
@@ -100,10 +85,6 @@ proof fn runs_are_groups(groups: Groups, spans: [Span]) {
 
   prove every k in 0..groups.count() { is_group_of(groups.at(k), spans) } by {
     run_is_a_group(sorted, spans, bounds[k], bounds[k + 1])
-  }
-
-  prove every k in 0..bounds.size {
-    every j in 0..k { bounds[j] < bounds[k] }
   }
 }
 
@@ -118,7 +99,6 @@ pub proof fn group_has_true_indexes(group: [Reference], spans: [Span]) {
 
   unfold is_group_of(group, spans)
   own = references_to(spans).filter(other => other.span.block == group[0].span.block)
-  permutation_all(group, own, member => spans.get(member.index) == member.span)
   permutation_distinct(group, own, member => member.index)
 }
 
@@ -142,11 +122,6 @@ proof fn sorted_buckets_are_in_order(unsorted: [Reference], bounds: [Int], sorte
       range_of(sorted, bounds, bucket),
       in_bucket(unsorted, labels, bucket, unsorted.size),
     ) and are_in_order(range_of(sorted, bounds, bucket), false)
-  } by {
-    unfold is_sorting_of(
-      range_of(sorted, bounds, bucket),
-      in_bucket(unsorted, labels, bucket, unsorted.size),
-    )
   }
 
   buckets.buckets_make_the_list(unsorted, labels, reference => bucket_of(reference), bounds, sorted)
@@ -156,7 +131,6 @@ proof fn sorted_buckets_are_in_order(unsorted: [Reference], bounds: [Int], sorte
     }
   } by {
     bucket = Int(bucket_of(later))
-    prove bucket_of(sorted[i]) <= bucket
     if bucket_of(sorted[i]) == bucket {
       own = range_of(sorted, bounds, bucket)
       prove own[i - bounds[bucket]] == sorted[i] and own[j - bounds[bucket]] == later
@@ -171,21 +145,6 @@ spec fn KeyLayout.fits(self, span: Span, index: u64) -> Bool {
     and index >> @index_bits == 0
     and u64(span.offset) >> @offset_bits == 0
     and u64(span.block) >> (63 - @offset_bits - @index_bits) == 0
-}
-
-proof fn widths_make_room(
-  layout: KeyLayout,
-  span: Span,
-  index: u64,
-  max_id: u32,
-  max_offset: u32,
-  count: u64,
-) {
-  require span.block <= max_id, span.offset <= max_offset, index < count
-  require layout.offset_bits == max_offset.bit_width(), layout.index_bits == count.bit_width()
-  require max_id.bit_width() + layout.offset_bits + layout.index_bits < 64
-
-  claim layout.fits(span, index)
 }
 
 proof fn high_bits_decide(a: u64, b: u64, a_low: u64, b_low: u64, shift: BitCount, room: Int) {
@@ -209,8 +168,6 @@ proof fn keys_order_spans(layout: KeyLayout, a: Span, a_index: u64, b: Span, b_i
     place_in_order(a, false) <= place_in_order(b, false)
   }
 
-  unfold layout.fits(a, a_index)
-  unfold layout.fits(b, b_index)
   (shift, room) = (layout.offset_bits, 63 - layout.offset_bits - layout.index_bits)
   high_bits_decide(u64(a.block), u64(b.block), u64(a.offset), u64(b.offset), shift, room)
   high_bits_decide(

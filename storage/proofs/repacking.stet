@@ -119,8 +119,6 @@ proof fn leaders_lead_themselves(pieces: [Span], spans: [Span], parts: [Part]) {
   require are_pieces_of(pieces, spans, parts)
 
   claim have_leaders(parts, spans.size)
-
-  prove every part in parts { overlaps.is_led(pieces, spans, parts, part.index) }
 }
 
 proof fn moved_entry_reads_back(
@@ -142,13 +140,9 @@ proof fn moved_entry_reads_back(
   claim after.holds(moved), after.string_of(moved) == before.string_of(entry)
 
   unfold moved.is_move_of(entry)
-  unfold entry.place()
-  unfold moved.place()
   unfold before.holds(entry)
   start = Int(entry.place().offset) - piece.offset
-  prove before.string_of(entry) == before.bytes_at(piece)[start..start + entry.place().size]
   prove after.string_of(moved) == after.bytes_at(target)[start..start + entry.place().size]
-  unfold after.holds(moved)
 }
 
 // A piece ends where one of its strings does, so its block has all of it.
@@ -165,9 +159,6 @@ proof fn piece_is_in_its_block(
   require every span in spans { blocks.has(span) }
 
   claim blocks.has(pieces[index])
-
-  unfold overlaps.is_needed(pieces, spans, parts, index)
-  prove any span in spans { span.covers(pieces[index].block, pieces[index].end() - 1) }
 }
 
 proof fn each_entry_reads_back(move: Move, before: Blocks, copied: Blocks, position: Int) {
@@ -181,7 +172,6 @@ proof fn each_entry_reads_back(move: Move, before: Blocks, copied: Blocks, posit
   claim moved == entry
     or (move.ids.has(entry.place().block) and not before.is_closed(moved.place().block))
 
-  unfold copied.has_copied(before, move.pieces, move.placed)
   if move.positions().find(position) is some(index) {
     leader = leader_of(move.parts, index)
     prove overlaps.is_led(move.pieces, move.spans, move.parts, index),
@@ -214,12 +204,9 @@ proof fn moved_strings_use_the_copies(move: Move, moved: [Span], id: Int, at: In
   claim (Held { spans: moved }.count_at(id, at) > 0)
     == (Held { spans: move.placed }.count_at(id, at) > 0)
 
-  unfold Held { spans: moved }.count_at(id, at)
-  unfold Held { spans: move.placed }.count_at(id, at)
-  if moved.find_where(span => span.covers(id, at)) is some(index) {
-    prove overlaps.is_led(move.pieces, move.spans, move.parts, index)
-    prove move.placed[leader_of(move.parts, index)].covers(id, at)
-  } else if move.placed.find_where(span => span.covers(id, at)) is some(index) {
+  if moved.find_where(span => span.covers(id, at)) is some(index) {} else if move.placed.find_where(
+    span => span.covers(id, at)
+  ) is some(index) {
     piece = move.pieces[index]
     unfold overlaps.is_needed(move.pieces, move.spans, move.parts, index)
     prove any other, span in move.spans {
@@ -236,13 +223,6 @@ proof fn lone_strings_are_their_copies(move: Move, moved: [Span], id: Int, at: I
     }
 
   claim Held { spans: moved }.count_at(id, at) == Held { spans: move.placed }.count_at(id, at)
-
-  prove every index, span in moved { span.covers(id, at) == move.placed[index].covers(id, at) } by {
-    prove overlaps.is_led(move.pieces, move.spans, move.parts, index)
-  }
-
-  unfold Held { spans: moved }.count_at(id, at)
-  unfold Held { spans: move.placed }.count_at(id, at)
 }
 
 proof fn copies_are_accounted_for(move: Move, before: Blocks, copied: Blocks, followed: Blocks) {
@@ -265,7 +245,6 @@ proof fn copies_are_accounted_for(move: Move, before: Blocks, copied: Blocks, fo
     prove overlaps.is_led(move.pieces, move.spans, move.parts, index)
   }
 
-  prove move.lands(moved.spans)
   prove every id: Int {
     every at: Int {
       (moved.count_at(id, at) > 0) == (placed.count_at(id, at) > 0)
@@ -284,7 +263,6 @@ proof fn copies_are_accounted_for(move: Move, before: Blocks, copied: Blocks, fo
 
   holdings.joined_counts(all, moved)
   holdings.joined_counts(all, placed)
-  unfold copied.accounts_for(all.joined(placed))
   resharing_keeps_counts(copied, followed, all.joined(placed), all.joined(moved))
 }
 
@@ -328,8 +306,6 @@ proof fn entries_have_left(move: Move) {
     every at: Int {
       if sources.count_at(id, at) > 0 { 0 <= id < 1 << 32 and move.ids.has(u32(id)) }
     }
-  } by {
-    unfold sources.count_at(id, at)
   }
 }
 
@@ -337,17 +313,6 @@ proof fn freeing_keeps_counts(before: Blocks, after: Blocks, held: Held, now: He
   require before.accounts_for(held), after.has_freed(before, ids), has_left(now, held, ids)
 
   claim after.accounts_for(now)
-
-  unfold before.accounts_for(held)
-  prove every id, bytes in before.contents {
-    if not ids.has(u32(id)) {
-      now.live_in(id, 0, bytes.size) == held.live_in(id, 0, bytes.size)
-    }
-  } by {
-    same_bytes_live(held, now, id, 0, bytes.size)
-  }
-
-  unfold after.accounts_for(now)
 }
 
 proof fn evacuation_is_sound(
@@ -380,8 +345,6 @@ proof fn evacuation_is_sound(
     if before.is_closed(id) {
       followed.is_closed(id) and followed.dead_in(id) == before.dead_in(id)
     }
-  } by {
-    unfold copied.has_copied(before, move.pieces, move.placed)
   }
 
   growing_keeps_strings(copied, followed, move.after)

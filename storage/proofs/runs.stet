@@ -1,25 +1,6 @@
 // A list is sorted by putting one tie at a time in order, apart from the smaller ties inside it.
 part of runs
 
-proof fn next_run_is_added(ties: [Tie], keys: [u64], offset: Size, tie: Tie) {
-  spec (start, end) = (tie.start - offset, tie.end - offset)
-
-  require rise(keys),
-    0 <= start < end <= keys.size,
-    are_runs_of(ties, keys[..start], offset, tie.agreed)
-  require start == 0 or keys[start - 1] != keys[start],
-    every at in start..end { keys[at] == keys[start] }
-
-  claim are_runs_of(
-    if end - start > 1 { ties + [tie] } else { ties },
-    keys[..end],
-    offset,
-    tie.agreed,
-  )
-
-  prove every i in 0..start { keys[i] < keys[start] }
-}
-
 // Any two of these are in order, unless they're in the same tie. The first is at `offset`.
 pub spec fn are_sorted_but_for<T: Exact>(
   items: [T],
@@ -54,10 +35,7 @@ pub proof fn shuffling_a_part_shuffles_the_whole<T: Exact>(
     any from in start..end { identical(before[from], after[at]) }
   }
 
-  prove identical(before, before[..start] + before[start..end] + before[end..])
   prove identical(after, before[..start] + after[start..end] + before[end..])
-
-  permutation_has_same_items(after[start..end], before[start..end])
 }
 
 pub proof fn smaller_ties_are_in_turn(
@@ -72,8 +50,6 @@ pub proof fn smaller_ties_are_in_turn(
   claim are_in_turn(earlier + added + later, 0, size)
   claim every other in earlier { other.end <= tie.start },
     every other in later { tie.end <= other.start }
-
-  prove (earlier + [tie] + later)[earlier.size] == tie
 }
 
 pub proof fn one_tie_is_broken<T: Exact>(
@@ -92,7 +68,6 @@ pub proof fn one_tie_is_broken<T: Exact>(
 
   claim are_sorted_but_for(after, is_less, earlier + added + later, 0)
 
-  shuffling_a_part_shuffles_the_whole(after, before, tie.start, tie.end)
   smaller_ties_are_in_turn(earlier, tie, later, [], before.size)
   prove every j, item in after {
     every i in 0..j {
@@ -123,7 +98,6 @@ pub proof fn smaller_ties_have_fewer_neighbors(ties: [Tie], start: Int, end: Int
   }
 
   if ties.last() is some(last) {
-    prove ties == ties[..ties.size - 1] + [last]
     smaller_ties_have_fewer_neighbors(ties[..ties.size - 1], start, last.start)
   }
 }

@@ -72,12 +72,6 @@ proof fn neighbors_fix_the_bound(bound: Int, strings: [[u8]], string: [u8]) {
   claim is_lower_bound(bound, strings, string)
 }
 
-proof fn samples_rise(strings: [[u8]], earlier: Int, later: Int) {
-  require are_sorted(strings), earlier <= later
-
-  claim not sample(strings, later).less(sample(strings, earlier))
-}
-
 // A string that's between two others begins with all that both of them do.
 proof fn between_shares_front(low: [u8], x: [u8], high: [u8], size: Int) {
   require share_front(low, high, size), not x.less(low), not high.less(x)
@@ -105,8 +99,6 @@ proof fn range_shares_front(
   claim share_front(sample(strings, at), string, size)
 
   (low, high) = (sample(strings, start), sample(strings, start + width))
-  samples_rise(strings, start, at)
-  samples_rise(strings, at, start + width)
   between_shares_front(low, string, high, size)
   between_shares_front(low, sample(strings, at), high, size)
 }
@@ -117,8 +109,6 @@ proof fn keys_order_strings(x: [u8], y: [u8], skipped: Int, x_key: Key, y_key: K
   claim if x_key.is_below(y_key) { x.less(y) }
   claim if x_key == y_key and not x_key.is_cut_short() { x == y }
 
-  unfold x_key.describes(x, skipped)
-  unfold y_key.describes(y, skipped)
   entry.next_word_decides(x, y, skipped)
   if x_key.high != y_key.high { return }
   entry.next_word_decides(x, y, skipped + 8)
@@ -127,10 +117,7 @@ proof fn keys_order_strings(x: [u8], y: [u8], skipped: Int, x_key: Key, y_key: K
   if x_key.low / 256 != y_key.low / 256 or x.size >= skipped + 24 { return }
 
   // The byte that gave way to the length was only padding.
-  prove padded_word(x, skipped + 16) % 256 == 0 by { unfold padded_word(x, skipped + 16) }
-  prove if y.size < skipped + 24 { padded_word(y, skipped + 16) % 256 == 0 } by {
-    unfold padded_word(y, skipped + 16)
-  }
+  prove padded_word(x, skipped + 16) % 256 == 0
 
   if padded_word(x, skipped + 16) == padded_word(y, skipped + 16) {
     entry.sizes_decide(x, y, skipped + 24)
@@ -157,7 +144,6 @@ proof fn node_key_orders_a_string(
     other.less(string) == node.keys[k].is_below(key)
   }
 
-  unfold node.divides(strings, start, step)
   range_shares_front(strings, start, fanout * step, node.skipped, string, start + (k + 1) * step)
   keys_order_strings(other, string, node.skipped, node.keys[k], key)
   keys_order_strings(string, other, node.skipped, key, node.keys[k])
@@ -200,7 +186,6 @@ proof fn node_keys_place_a_string(
   // A node's keys never fall, so the one after those that tie is above them.
   node_key_orders_a_string(node, strings, start, step, string, key, below)
   (earlier, later) = (start + (below + 1) * step, start + (after + 1) * step)
-  samples_rise(strings, earlier, later)
   keys_order_strings(
     sample(strings, later),
     sample(strings, earlier),
@@ -218,7 +203,6 @@ proof fn leaf_key_orders_a_string(leaf: Leaf, strings: [[u8]], start: Int, strin
   spec key = padded_half(string, leaf.skipped)
   claim if leaf.keys[k] != key { other.less(string) == (leaf.keys[k] < key) }
 
-  unfold leaf.divides(strings, start)
   range_shares_front(strings, start, leaf_size, leaf.skipped, string, start + k + 1)
   entry.next_half_decides(other, string, leaf.skipped)
   entry.next_half_decides(string, other, leaf.skipped)

@@ -53,8 +53,6 @@ pub proof fn none_past_the_end(mask: [Bool], end: Int) {
   require end >= mask.size
 
   claim positions_before(mask, end) == positions_before(mask, mask.size)
-
-  gap_adds_none(mask, mask.size, end)
 }
 
 pub proof fn ranks_rise(mask: [Bool], start: Int, end: Int) {
@@ -63,23 +61,7 @@ pub proof fn ranks_rise(mask: [Bool], start: Int, end: Int) {
 
   claim positions_before(mask, start).is_prefix_of(positions_before(mask, end))
 
-  if end > start { ranks_rise(mask, start, end - 1) } else { gap_adds_none(mask, end, start) }
-}
-
-proof fn lowest_bit(bits: u64) {
-  require bits != 0
-
-  spec lowest = bits.trailing_zeros()
-  claim has_bit(bits, lowest),
-    every k in 0..64 {
-      if k < lowest { not has_bit(bits, k) }
-    }
-
-  claim every k in 0..64 {
-    has_bit(bits & (bits - 1), k) == (has_bit(bits, k) and k != lowest)
-  }
-
-  claim (bits & (bits - 1)).count_ones() == bits.count_ones() - 1
+  if end > start { ranks_rise(mask, start, end - 1) }
 }
 
 proof fn bits_continue_positions(mask: [Bool], number: Int, bits: u64, from: Int) {
@@ -98,7 +80,6 @@ proof fn bits_continue_positions(mask: [Bool], number: Int, bits: u64, from: Int
     gap_adds_none(mask, from, 64 * number + 64)
   } else {
     next = 64 * number + bits.trailing_zeros()
-    lowest_bit(bits)
     prove from <= next < mask.size and mask[next]
     gap_adds_none(mask, from, next)
     bits_continue_positions(mask, number, bits & (bits - 1), next + 1)

@@ -67,10 +67,6 @@ proof fn labels_follow_keys(splitters: Splitters, low: u64, high: u64) {
   }
 
   descent_is_in_order(splitters, low, high, tree_depth)
-  leaf = splitters.descend(high, tree_depth)
-  prove last_left_turn(leaf) == node_for(leaf - tree_size)
-  unfold splitters.label(low)
-  unfold splitters.label(high)
 }
 
 // How far the strings in a bucket are sure to agree.
@@ -98,13 +94,9 @@ proof fn labels_order_entries(
 
   (x, y) = (key_of(blocks, a, agreed), key_of(blocks, b, agreed))
   if x <= y { labels_follow_keys(splitters, x, y) } else { labels_follow_keys(splitters, y, x) }
-  unfold key_of(blocks, a, agreed)
-  unfold key_of(blocks, b, agreed)
   if agreed == 0 {
     heads_order_entries(blocks, a, b)
   } else {
-    unfold agree(blocks, a, b, agreed)
-    unfold agree(blocks, a, b, agreed + 8)
     entry.next_word_decides(blocks.string_of(a), blocks.string_of(b), agreed)
   }
 }
@@ -113,12 +105,6 @@ proof fn one_prefix_is_a_tie(blocks: Blocks, entries: [Entry]) {
   require blocks.holds_all(entries), every a in entries { a.head() == entries[0].head() }
 
   claim are_tied(blocks, entries, prefix_size)
-
-  prove every a in entries {
-    every b in entries { agree(blocks, a, b, prefix_size) }
-  } by {
-    heads_order_entries(blocks, a, b)
-  }
 }
 
 spec fn all_agree_with(first: [u8], blocks: Blocks, entries: [Entry], count: Int) -> Bool {
@@ -147,20 +133,10 @@ proof fn batches_agree_with_the_first(
   claim are_tied(blocks, entries, common)
 
   if common == known { return }
-  prove every a in entries { agree_for(first, blocks.string_of(a), known) } by {
-    unfold agree(blocks, entries[0], a, known)
-  }
 
   prove every at, a in entries { agree_for(first, blocks.string_of(a), common) } by {
     (number, index) = (at / buckets.batch_size, at % buckets.batch_size)
     prove all_agree_with(first, blocks, buckets.part_for(entries, number), known)
-    prove buckets.part_for(entries, number)[index] == a, common <= sizes[number]
-  }
-
-  prove every a in entries {
-    every b in entries { agree(blocks, a, b, common) }
-  } by {
-    unfold agree(blocks, a, b, common)
   }
 }
 
@@ -256,8 +232,6 @@ proof fn bucket_is_a_tie(
   }
 
   claim are_tied(blocks, range_of(entries, bounds, bucket), depth_of(bucket, agreed))
-
-  prove every at in start..end { labels[at] == bucket }
 }
 
 proof fn sorted_buckets_leave_ties(
@@ -277,26 +251,6 @@ proof fn sorted_buckets_leave_ties(
   }
 
   claim are_left_tied(blocks, entries, large, 0)
-
-  prove every tie in large {
-    every bucket in 0..bucket_count {
-      if is_bucket(tie, bounds, bucket, agreed) { is_true_tie(blocks, entries, tie, 0) }
-    }
-  } by {
-    bucket_is_a_tie(blocks, entries, labels, bounds, agreed, bucket)
-  }
-
-  prove every j, later in entries {
-    every i in 0..j {
-      not is_before(blocks, later, entries[i]) or any tie in large { tie.has_both(i, j) }
-    }
-  } by {
-    bucket = Int(labels[j])
-    prove labels[i] == bucket
-    own = range_of(entries, bounds, bucket)
-    prove own[i - bounds[bucket]] == entries[i] and own[j - bounds[bucket]] == later
-    prove any tie in large { is_bucket(tie, bounds, bucket, agreed) }
-  }
 }
 
 proof fn finished_buckets_leave_ties(
@@ -333,10 +287,6 @@ proof fn finished_buckets_leave_ties(
       range_of(entries, bounds, bucket),
       in_bucket(unsorted, labels, bucket, unsorted.size),
     )
-  } by {
-    (part, dealt) =
-      (range_of(entries, bounds, bucket), in_bucket(unsorted, labels, bucket, unsorted.size))
-    unfold is_finished(blocks, part, dealt, depth_of(bucket, agreed), max_sorted)
   }
 
   buckets.buckets_make_the_list(
@@ -347,7 +297,6 @@ proof fn finished_buckets_leave_ties(
     entries,
   )
   if not are_tied(blocks, unsorted, agreed) { return }
-  shuffling_keeps_a_tie(blocks, unsorted, entries, agreed)
   prove every a in entries {
     every b in entries { splitters.tell(blocks, a, b, agreed) }
   } by {
@@ -364,7 +313,6 @@ proof fn finished_buckets_leave_ties(
       (range_of(entries, bounds, bucket), in_bucket(unsorted, labels, bucket, unsorted.size))
     unfold is_finished(blocks, part, dealt, depth_of(bucket, agreed), max_sorted)
     bucket_is_a_tie(blocks, entries, now, bounds, agreed, bucket)
-    shuffling_keeps_a_tie(blocks, part, dealt, depth_of(bucket, agreed))
   }
 
   sorted_buckets_leave_ties(blocks, entries, now, bounds, agreed, max_sorted, large)

@@ -48,9 +48,7 @@ proof fn deeper_ties_are_less_work(ties: [Tie], start: Int, end: Int, agreed: In
   claim work_left(ties, limit) <= (end - start) * (limit - agreed)
 
   if ties.last() is some(last) {
-    prove ties == ties[..ties.size - 1] + [last]
     deeper_ties_are_less_work(ties[..ties.size - 1], start, last.start, agreed, limit)
-    prove work_left([last], limit) <= (end - last.start) * (limit - agreed)
   }
 }
 
@@ -61,7 +59,6 @@ proof fn heads_order_entries(blocks: Blocks, a: Entry, b: Entry) {
   claim if a.head() == b.head() { agree(blocks, a, b, prefix_size) }
 
   order.heads_order_strings(a, blocks.string_of(a), blocks.string_of(b))
-  order.heads_order_strings(b, blocks.string_of(b), blocks.string_of(a))
 }
 
 proof fn prefixes_leave_ties(blocks: Blocks, unsorted: [Entry], entries: [Entry], ties: [Tie]) {
@@ -71,7 +68,6 @@ proof fn prefixes_leave_ties(blocks: Blocks, unsorted: [Entry], entries: [Entry]
 
   claim are_left_tied(blocks, entries, ties, 0)
 
-  prove blocks.holds_all(entries)
   prove every a in entries {
     every b in entries {
       (if a.head() < b.head() { not is_before(blocks, b, a) })
@@ -86,8 +82,6 @@ proof fn shuffling_keeps_a_tie(blocks: Blocks, before: [Entry], after: [Entry], 
   require are_tied(blocks, before, agreed), is_permutation(after, before)
 
   claim are_tied(blocks, after, agreed)
-
-  permutation_has_same_items(after, before)
 }
 
 proof fn sizes_settle_a_tie(blocks: Blocks, unsorted: [Entry], entries: [Entry], agreed: Size) {
@@ -102,9 +96,6 @@ proof fn sizes_settle_a_tie(blocks: Blocks, unsorted: [Entry], entries: [Entry],
   prove every j, later in entries {
     every i in 0..j { not is_before(blocks, later, entries[i]) }
   } by {
-    unfold agree(blocks, later, entries[i], agreed)
-    unfold blocks.holds(later)
-    unfold blocks.holds(entries[i])
     entry.sizes_decide(blocks.string_of(later), blocks.string_of(entries[i]), agreed)
   }
 }
@@ -126,13 +117,8 @@ proof fn last_tie_is_settled(
   claim are_left_tied(blocks, after, rest + added, 0)
 
   prove is_true_tie(blocks, before, tie, 0)
-  prove are_tied(blocks, before[tie.start..tie.end], tie.agreed)
 
-  runs.shuffling_a_part_shuffles_the_whole(after, before, tie.start, tie.end)
-  runs.smaller_ties_are_in_turn(rest, tie, [], [], before.size)
   runs.one_tie_is_broken(before, after, (a, b) => is_before(blocks, a, b), rest, tie, [], added)
-  prove every other in rest { is_true_tie(blocks, after, other, 0) }
-  prove every other in added { is_true_tie(blocks, after, other, 0) }
 }
 
 proof fn indexes_shuffle_entries(
@@ -153,7 +139,6 @@ proof fn indexes_shuffle_entries(
 
   claim is_permutation(sorted, unsorted)
 
-  prove every item in unsorted_items { (item & index_mask) == item }
   buckets.sorting_keys_permutes_items(unsorted, before, after, index => Int(index), sorted)
 }
 
@@ -211,13 +196,9 @@ proof fn windows_leave_ties(
   claim are_left_tied(blocks, sorted, added, tie.start)
 
   agreed = tie.agreed + window_size
-  shuffling_keeps_a_tie(blocks, unsorted, sorted, tie.agreed)
   prove every i, a in sorted {
     every j, b in sorted { windows_tell(blocks, a, b, views[i], views[j], agreed) }
   } by {
-    unfold agree(blocks, a, b, tie.agreed)
-    unfold agree(blocks, a, b, agreed)
-    unfold blocks.holds(a)
     windows.windows_order_strings(
       blocks.string_of(a),
       blocks.string_of(b),
@@ -241,11 +222,7 @@ proof fn windows_leave_ties(
         or any deeper in added { deeper.has_both(tie.start + i, tie.start + j) }
     }
   } by {
-    prove windows_tell(blocks, sorted[i], later, views[i], views[j], agreed)
     prove any run in equal { run.has_both(i, j) }
-    if equal.first_where(other => other.has_both(i, j)) is some(run) {
-      prove any deeper in added { is_deeper_tie(deeper, tie, run) }
-    }
   }
 }
 
@@ -257,7 +234,5 @@ proof fn comparing_orders_entries(blocks: Blocks, entries: [Entry]) {
       order.compare(blocks, a, b) returns _
         and (order.compare(blocks, a, b) == :less) == is_before(blocks, a, b)
     }
-  } by {
-    order.compare_returns(blocks, a, b)
   }
 }

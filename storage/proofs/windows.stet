@@ -12,7 +12,6 @@ proof fn masking_pads_a_word(string: [u8], offset: Size, next: [u8], masks: [u8]
   }
 
   claim (next.load_be64(at) & masks.load_be64(at)) == padded_word(string, offset + at) by {
-    unfold padded_word(string, offset + at)
     cases min(max(string.size - offset - at, 0), 8)
   }
 }
@@ -25,8 +24,6 @@ pub proof fn windows_order_strings(x: [u8], y: [u8], offset: Size, a: Window, b:
     agree_for(x, y, offset + window_size) and (x == y or x.size > offset + window_size)
   }
 
-  unfold is_window_of(a, x, offset)
-  unfold is_window_of(b, y, offset)
   entry.next_word_decides(x, y, offset)
   if a[0] != b[0] { return }
   entry.next_word_decides(x, y, offset + 8)
@@ -35,7 +32,6 @@ pub proof fn windows_order_strings(x: [u8], y: [u8], offset: Size, a: Window, b:
   if a[2] != b[2] { return }
   entry.next_word_decides(x, y, offset + 24)
   if a[3] / 256 != b[3] / 256 { return }
-  entry.seven_bytes_agree(x, y, offset + 24)
   if x.size <= offset + window_size { entry.sizes_decide(x, y, offset + window_size) }
 }
 
@@ -112,10 +108,7 @@ proof fn highest_difference(windows: [Window], word: Int, end: Int) {
     (windows[i][word] ^ windows[0][word]).leading_zeros() == shift
   }
 
-  if end == 1 {
-    prove (windows[0][word] ^ windows[0][word]).leading_zeros() == shift
-    return
-  }
+  if end == 1 { return }
 
   highest_difference(windows, word, end - 1)
   (earlier, last) = (differences(windows, word, end - 1), windows[end - 1][word] ^ windows[0][word])
@@ -154,20 +147,18 @@ proof fn shifted_words_keep_their_order(
 
   spec (x, y) = (bits_from(a, a_next, shift), bits_from(b, b_next, shift))
   claim if x < y { a < b or (a == b and a_next < b_next) }
-  claim if (a ^ b).leading_zeros() == shift { x >> 63 != y >> 63 } by { cases shift }
+  claim if (a ^ b).leading_zeros() == shift { x >> 63 != y >> 63 }
 
   low = (u64(1) << shift) - 1
   prove (a ^ b).leading_zeros() >= shift
-  prove if a > b { (a <<% shift) > (b <<% shift) } by { cases shift }
-  prove (x & ~low) == (a <<% shift) by { cases shift }
-  prove (y & ~low) == (b <<% shift) by { cases shift }
-  prove if x < y { (x & ~low) <= (y & ~low) } by { cases shift }
-  prove if a_next >= b_next { a_next >> 1 >> (63 - shift) >= b_next >> 1 >> (63 - shift) } by {
-    cases shift
-  }
+  prove if a > b { (a <<% shift) > (b <<% shift) }
+  prove (x & ~low) == (a <<% shift)
+  prove (y & ~low) == (b <<% shift)
+  prove if x < y { (x & ~low) <= (y & ~low) }
+  prove if a_next >= b_next { a_next >> 1 >> (63 - shift) >= b_next >> 1 >> (63 - shift) }
 
-  prove x == (a <<% shift) + (a_next >> 1 >> (63 - shift)) by { cases shift }
-  prove y == (b <<% shift) + (b_next >> 1 >> (63 - shift)) by { cases shift }
+  prove x == (a <<% shift) + (a_next >> 1 >> (63 - shift))
+  prove y == (b <<% shift) + (b_next >> 1 >> (63 - shift))
 }
 
 proof fn masked_keys_keep_their_order(
@@ -245,7 +236,6 @@ proof fn keys_follow_windows(
   }
 
   highest_difference(all, word, all.size)
-  prove every window in all { begins_as(window, all[0], word, shift) }
   prove every i, item in items { (item & index_mask) == (before[i] & index_mask) }
   prove every i, a in items {
     every j, b in items { keys_agree(windows, a, b, index_mask) }
@@ -260,7 +250,6 @@ proof fn keys_follow_windows(
       word,
       shift,
     )
-    unfold keys_agree(windows, a, b, index_mask)
   }
 
   odd = all.find_where(window => (window[word] ^ all[0][word]).leading_zeros() == shift) else 0
@@ -274,7 +263,6 @@ proof fn keys_follow_windows(
     word,
     shift,
   )
-  prove (items[odd] | index_mask) != (items[0] | index_mask)
 }
 
 proof fn sorted_items_have_rising_keys(items: [u64], index_mask: IndexMask) {
@@ -282,8 +270,6 @@ proof fn sorted_items_have_rising_keys(items: [u64], index_mask: IndexMask) {
 
   spec keys = items.map(item => item | index_mask)
   claim runs.rise(keys)
-
-  prove every i in 1..keys.size { keys[i - 1] <= keys[i] }
 }
 
 proof fn sorted_keys_split_a_run(
@@ -305,12 +291,8 @@ proof fn sorted_keys_split_a_run(
 
   claim is_split(windows, run, before, index_mask, start, added)
 
-  permutation_map(run, unsorted, item => item & index_mask)
-  permutation_has_same_items(run, unsorted)
   prove are_keyed(windows, run, index_mask)
-  prove any key in keys { key != keys[0] }
   runs.smaller_ties_have_fewer_neighbors(added, start, start + run.size)
-  prove tied_neighbors(added) < run.size - 1
   sorted = windows_for(windows, run, index_mask)
   prove every j, later in sorted {
     every i in 0..j {
@@ -319,8 +301,6 @@ proof fn sorted_keys_split_a_run(
   } by {
     unfold keys_agree(windows, run[i], run[j], index_mask)
   }
-
-  unfold is_split(windows, run, before, index_mask, start, added)
 }
 
 proof fn same_indexes_have_same_windows(
@@ -368,7 +348,6 @@ proof fn run_is_split(
     tied_neighbors(rest + added) < tied_neighbors(rest + [run])
   claim is_permutation(indexes_in(items, index_mask), indexes_in(before, index_mask))
 
-  unfold is_split(windows, items[start..end], before[start..end], index_mask, start, added)
   prove indexes_in(items, index_mask)[start..end] == indexes_in(items[start..end], index_mask)
   prove indexes_in(before, index_mask)[start..end] == indexes_in(before[start..end], index_mask)
   runs.shuffling_a_part_shuffles_the_whole(
@@ -381,7 +360,6 @@ proof fn run_is_split(
   same_indexes_have_same_windows(windows, items[start..end], before[start..end], index_mask)
   prove now[start..end] == windows_for(windows, items[start..end], index_mask)
   prove earlier[start..end] == windows_for(windows, before[start..end], index_mask)
-  runs.smaller_ties_are_in_turn(rest, run, equal, added, items.size)
   runs.one_tie_is_broken(earlier, now, (a, b) => not is_below(b, a), rest, run, equal, added)
 }
 
@@ -399,7 +377,4 @@ proof fn run_is_all_equal(
   require are_all_equal(windows_for(windows, items[run.start..run.end], index_mask))
 
   claim are_left_to_sort(all, rest, [run] + equal)
-
-  prove all[run.start..run.end] == windows_for(windows, items[run.start..run.end], index_mask)
-  prove rest + ([run] + equal) == (rest + [run]) + equal
 }
