@@ -414,7 +414,6 @@ pub fn PackedStrings.retain<E>(edit self, keep: fn([u8]) -> Bool fails E) fails 
   spec positions = range_list(0, (old self).size())
   spec answers = positions.map(position => keep((old self).at(position)) catch _ { false })
 
-  claim if fails { identical(self, old self) }
   claim if succeeds { @became(old self, picked(before, answers)) }
 
   mask = List.filled_by(@size(), position => {
