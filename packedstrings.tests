@@ -74,6 +74,16 @@ test "select reorders, repeats and drops strings, and copies no bytes" {
   expect names.texts() == ["Alan", "Ada", "Margaret Hamilton"] and names.tallies() == [(17, 14)]
 }
 
+test "a filter is asked about each string once, in order" {
+  var names = PackedStrings.of(["Barbara Liskov", "Ada", "Alan"]), asked = List<Text>()
+  names.retain(name => {
+    asked.push(name.utf8_lossy())
+    name != "Ada"
+  })
+
+  expect asked == ["Barbara Liskov", "Ada", "Alan"]
+}
+
 data Unreadable {}
 
 test "a filter that fails changes nothing" {
@@ -259,6 +269,7 @@ test "a run of small repacks reads back, though ids are reused and the open bloc
   while vector.dead_bytes() > 0 {
     repack_and_audit(edit vector, u8(1 + rng.below(3)))
     expect vector.texts() == before
+    expect vector.tallies().all(((live, dead)) => live + dead <= 200)
   }
 }
 
@@ -403,7 +414,10 @@ fn take_step(edit vector: PackedStrings, edit model: Model, step: Step) {
 fn repack_and_audit(edit vector: PackedStrings, max_blocks: u8) {
   waste = vector.block_usage().map(block => Int(block.dead_bytes)).sorted()
   worst = waste.last_items(max_blocks)
+  wasteful = vector.tallies().filter(((_, dead)) => dead > 0)
+  chosen = wasteful.sorted_by(((live, dead)) => (-dead, live)).first_items(max_blocks).list()
   report = vector.repack(max_blocks)
+  expect report.moved_bytes == chosen.sum(((live, _)) => Int(live))
   expect report.reclaimed_bytes == worst.sum() and report.blocks == worst.count(dead => dead > 0)
   expect vector.dead_bytes() == waste.sum() - worst.sum()
 }
