@@ -106,6 +106,7 @@ pub fn PackedStrings.new(block_size: BlockSize = default_block_size) -> PackedSt
 
 pub fn PackedStrings.of(strings: [Str], block_size: BlockSize = default_block_size) -> PackedStrings
     fails TooLong {
+  claim fails == strings.any(string => string.size > max_string_size)
   claim if succeeds {
     result.is_sound() and result.strings() == strings.map(string => string.bytes)
   }
