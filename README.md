@@ -74,16 +74,27 @@ Ten million made-up names of about 16 bytes, and then as many web addresses of a
 
 ## What's proved, and what's tested
 
-**Proved,** for the calls that return:
-- An entry that's made for a string has its length and either all of its bytes, or its prefix and the location it was given. Moving an entry keeps its length and prefix.
-- Whenever entries' lengths, stored bytes and locations settle an order, an equality of two positions or a `starts_with`, the answer is the one that the whole strings would give. That assumes that each entry still matches the bytes in its block, which is only tested. What hints settle is only tested too, as are the shortcuts that `sort`, `find` and `lower_bound` take.
+**Proved,** of the code that ships, for every vector that these calls can make. The claims are on the methods in packedstrings.stet.
+- Every string reads back byte for byte. Each change leaves just the strings that it says it does, and a repack changes none. A string is refused only if it's too long, and that changes nothing.
+- Every comparison, `==`, `find` and `lower_bound` give the answers that byte order does. `sort` leaves the same strings, in that order.
+- A block is kept for exactly as long as an entry refers to it.
+- A block's live bytes are exactly those that some string uses, the rest are dead, and the totals add up.
+- A repack gives back the dead bytes that it reports. It takes as many blocks as you ask for unless no dead bytes are left, and `repack_all` leaves none.
+- Nothing that a sort or a repack cached is ever out of date.
+- `compare` and `compare_to` read a string from a block only if the prefixes tie. For `are_equal` and `is_equal_to` the lengths have to match too, and for `==` those of every pair. `starts_with` reads one only for a prefix that ties, is over 4 bytes and isn't longer than the string.
 
-**Tested** against a plain list of strings, through generated sequences of changes:
-- Every string reads back byte for byte, after any change or repacking.
-- Comparing, sorting and searching agree with byte order.
-- Each block's live and dead bytes match a count from scratch, and a block stays exactly as long as an entry refers to it.
-- Repacking takes the blocks with the most dead bytes, gives all of those back, and keeps shared bytes shared.
+**Where the proofs stop:**
+- They're about the calls that return. That a valid call doesn't panic is only tested.
+- `retain` is proved for a test that neither fails nor changes anything. `retain_by_mask`, which it calls, has no such limit.
+- A prefetch isn't counted as reading a block.
+- They say nothing of time or memory.
 
-That a comparison reads no block needlessly is **tested** too, by taking the blocks away wherever the prefixes and lengths leave only one possible answer. test/ has a run on ten million strings, and one that compares long vectors with a plain list on several threads. slow/ has one on the largest string.
+**Only tested:**
+- Sorting keeps equal strings in their order.
+- Repacking takes the blocks with the most dead bytes, keeps to the block size, and reports the bytes that it moved.
+- The rest of the rule about reading blocks: where prefixes tie but leave only one possible answer, and in `sort`, `find` and `lower_bound`. Those tests take the blocks away.
+- A filter is asked about each string once, in order, and one that fails changes nothing.
 
-Positions, ranges, and the package's own indexes and sums are **checked at run time**.
+The tests also compare the vector with a plain list, through generated sequences of changes. test/ does that with long vectors on several threads, and has a run on ten million strings. slow/ has one on the largest string.
+
+**Checked at run time:** your positions and ranges, and the package's own indexes and sums. Those are the 157 unproved guards that `stet add` mentions. With valid arguments, one should fail only if more than 2³² entries share a byte, or a vector needs more than 2³² blocks. The two calls of `panic` are checks on the package itself: that a repack leaves as many live bytes as it found, so that shared bytes stay shared, and that those are counted before a string is released.
