@@ -47,7 +47,6 @@ proof fn replaced_entry_is_counted_last(
   claim counts_one_more(store, changed, entries[position])
 
   (before, after) = (Held.by_entries(entries), Held.by_entries(changed))
-  holdings.plus_counts(after, entries[position].place())
   blocks.only_counts_matter(
     store,
     before.plus(added.place()),

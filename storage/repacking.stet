@@ -344,8 +344,6 @@ fn Blocks.fill_blocks(edit self, fillings: [Filling], pieces: [Span], targets: [
   var lent = @lend_bytes(fillings)
   spec (lender, unfilled) = (self, lent)
   lent.parallel_each((index, edit bytes) => {
-    invariant lent.size == fillings.size,
-      every later in index..lent.size { lent[later] == unfilled[later] }
     invariant every done in 0..index {
       @fills(fillings[done], pieces, targets, unfilled[done], lent[done])
     }
@@ -440,10 +438,6 @@ fn Blocks.place_pieces(edit self, pieces: [Span]) -> (List<Span>, List<Filling>)
   }
 
   while pieces.get(targets.size) is some(first) {
-    invariant if was_tidy {
-      @has_made_room(old self, fillings) and (old self).is_plan(fillings, targets)
-    }
-
     decreases pieces.size - targets.size
 
     var index = fillings.size

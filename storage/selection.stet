@@ -158,9 +158,6 @@ fn seen_on_all_cores(positions: [Int], size: Size) -> List<Seen> {
 
       words[number].add(word)
     }
-
-    spec end = part_start(part + 1, positions.size)
-    prove are_seen_in(parts[part], positions[start..end])
   }
 
   words

@@ -284,8 +284,6 @@ fn Splitters.classify(self, keys: [u64]) -> List<u16> {
   }
 
   for index, key in keys {
-    invariant out.size == keys.size, every i in 0..index { out[i] == @label(keys[i]) }
-
     rank = out[index] - tree_size
     out[index] = 2 * rank + u16(Int(@rising[rank] == key))
   }

@@ -114,7 +114,6 @@ pub inline fn sort(windows: [Window], edit items: [u64], index_mask: IndexMask) 
     run = pending.remove(pending.size - 1)
     spec rest = pending
     if split_run(windows, edit items[run.start..run.end], index_mask, run.start, edit pending) {
-      prove pending == rest + pending[rest.size..]
       proof run_is_split(
         windows,
         before,

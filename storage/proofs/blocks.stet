@@ -132,11 +132,6 @@ proof fn marking_dead_keeps_counts(
   claim after.accounts_for(now)
 
   none_live(now, id, 0, before.contents[id].size)
-  prove every other, bytes in before.contents {
-    if other != id {
-      now.live_in(other, 0, bytes.size) == held.live_in(other, 0, bytes.size)
-    }
-  }
 }
 
 proof fn entry_survives(before: Blocks, after: Blocks, entry: Entry) {

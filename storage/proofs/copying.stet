@@ -366,10 +366,6 @@ proof fn gaining_keeps_counts(before: Blocks, after: Blocks, held: Held, placed:
     all_live(more, id, before.contents[id].size, bytes.size)
     live_splits(more, id, 0, before.contents[id].size, bytes.size)
   }
-
-  prove every id: Int {
-    every at: Int { 0 <= id < after.slots.size or placed.count_at(id, at) == 0 }
-  }
 }
 
 proof fn filling_copies_the_pieces(

@@ -363,10 +363,6 @@ pub proof fn uncounting_keeps_counts(
   claim after.accounts_for(now)
 
   if before.live_bytes == 0 { return }
-
-  prove every id, bytes in before.contents { copies.size_in(id) > 0 or copies.fits(id, 0) } by {
-    holdings.sizes_show_overlap(copies, u32(id), bytes.size)
-  }
 }
 
 // Since `earlier`, some blocks have had their shared bytes counted from scratch.

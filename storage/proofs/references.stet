@@ -98,8 +98,6 @@ pub proof fn group_has_true_indexes(group: [Reference], spans: [Span]) {
   }
 
   unfold is_group_of(group, spans)
-  own = references_to(spans).filter(other => other.span.block == group[0].span.block)
-  permutation_distinct(group, own, member => member.index)
 }
 
 proof fn sorted_buckets_are_in_order(unsorted: [Reference], bounds: [Int], sorted: [Reference]) {

@@ -139,8 +139,6 @@ proof fn moved_entry_reads_back(
 
   claim after.holds(moved), after.string_of(moved) == before.string_of(entry)
 
-  unfold moved.is_move_of(entry)
-  unfold before.holds(entry)
   start = Int(entry.place().offset) - piece.offset
   prove after.string_of(moved) == after.bytes_at(target)[start..start + entry.place().size]
 }
@@ -236,7 +234,6 @@ proof fn copies_are_accounted_for(move: Move, before: Blocks, copied: Blocks, fo
   claim followed.accounts_for(all.joined(moved)),
     every span in moved.spans { not before.is_closed(span.block) }
 
-  unfold copied.has_copied(before, move.pieces, move.placed)
   prove every index, span in move.spans {
     leader = leader_of(move.parts, index)
     0 <= leader < move.spans.size

@@ -34,8 +34,6 @@ pub proof fn shuffling_a_part_shuffles_the_whole<T: Exact>(
   claim every at in start..end {
     any from in start..end { identical(before[from], after[at]) }
   }
-
-  prove identical(after, before[..start] + after[start..end] + before[end..])
 }
 
 pub proof fn smaller_ties_are_in_turn(
@@ -68,15 +66,9 @@ pub proof fn one_tie_is_broken<T: Exact>(
 
   claim are_sorted_but_for(after, is_less, earlier + added + later, 0)
 
-  smaller_ties_are_in_turn(earlier, tie, later, [], before.size)
   prove every j, item in after {
     every i in 0..j {
       not is_less(item, after[i]) or any other in earlier + added + later { other.has_both(i, j) }
-    }
-  } by {
-    if tie.has_both(i, j) {
-      own = after[tie.start..tie.end]
-      prove identical(own[i - tie.start], after[i]) and identical(own[j - tie.start], item)
     }
   }
 }

@@ -282,13 +282,6 @@ proof fn finished_buckets_leave_ties(
   claim is_permutation(entries, unsorted)
   claim if are_tied(blocks, unsorted, agreed) { are_left_tied(blocks, entries, large, 0) }
 
-  prove every bucket in 0..bucket_count {
-    is_permutation(
-      range_of(entries, bounds, bucket),
-      in_bucket(unsorted, labels, bucket, unsorted.size),
-    )
-  }
-
   buckets.buckets_make_the_list(
     unsorted,
     labels,

@@ -291,15 +291,12 @@ proof fn sorted_keys_split_a_run(
 
   claim is_split(windows, run, before, index_mask, start, added)
 
-  prove are_keyed(windows, run, index_mask)
   runs.smaller_ties_have_fewer_neighbors(added, start, start + run.size)
   sorted = windows_for(windows, run, index_mask)
   prove every j, later in sorted {
     every i in 0..j {
       if keys[i] < keys[j] { is_below(sorted[i], later) }
     }
-  } by {
-    unfold keys_agree(windows, run[i], run[j], index_mask)
   }
 }
 
