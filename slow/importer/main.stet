@@ -1,13 +1,114 @@
-// A user's program whose own claims rest on the package's. ../importer.sh proves it.
-import packedstrings { PackedStrings }
+// A user's program whose own claims rest on those of every public call. ../importer.sh proves it.
+import packedstrings { Order, PackedStrings }
+
+fn first_of(first: Str, second: Str) -> List<u8> {
+  claim if succeeds { result == first.bytes }
+
+  var vector = PackedStrings.of([first, second])
+  vector.remove(1)
+  vector.at(0).list()
+}
+
+fn moved_about(string: [u8], other: [u8]) -> List<u8> {
+  claim if succeeds { result == string }
+
+  var vector = PackedStrings()
+  vector.push(other)
+  vector.set(0, string)
+  vector.insert(0, other)
+  vector.swap(0, 1)
+  vector.reverse()
+  (vector.get(1) else other).list()
+}
+
+fn cut_up(edit vector: PackedStrings) {
+  claim if (old vector).is_sound() { vector.is_sound() and vector.size() == 1 }
+
+  vector.push_substring(0, 0, 1)
+  vector.set_substring(0, 1, 0, 1)
+  vector.narrow(0, 0, vector.size_at(0))
+  vector.select([0, 0, 1])
+  vector.retain_by_mask([true, false, true])
+  vector.truncate(1)
+}
+
+fn drop_empty(edit vector: PackedStrings) {
+  claim if (old vector).is_sound() { vector.strings().all(string => string.size > 0) }
+
+  vector.retain(string => string.size > 0)
+}
+
+data Blank {}
+
+// This filter both changes something and fails.
+fn drop_repeats(edit vector: PackedStrings) {
+  claim if (old vector).is_sound() { vector.is_sound() }
+
+  var seen = Set<List<u8>>()
+  vector.retain(string => {
+    if string.is_empty() { fail Blank {} }
+    seen.add(string.list())
+  })
+}
+
+fn rank(edit vector: PackedStrings, wanted: [u8]) -> Int {
+  claim if (old vector).is_sound() {
+    every position, string in vector.strings() { string.less(wanted) == (position < result) }
+  }
+
+  vector.sort()
+  vector.lower_bound(wanted)
+}
+
+fn begins_twice_with(vector: PackedStrings, string: [u8]) -> Bool {
+  require vector.size() >= 2
+
+  claim if vector.is_sound() {
+    result == (vector.strings()[0] == string and vector.strings()[1] == string)
+  }
+
+  vector.compare(0, 1) == Order.equal
+    and vector.are_equal(0, 1)
+    and vector.compare_to(0, string) == :equal
+    and vector.is_equal_to(0, string)
+    and vector.starts_with(0, string)
+    and vector.find(string) == 0
+}
+
+fn are_the_same(a: PackedStrings, b: PackedStrings) -> Bool {
+  claim if a.is_sound() and b.is_sound() { result == (a.strings() == b.strings()) }
+
+  a == b
+}
+
+fn listed(vector: PackedStrings) -> List<List<u8>> {
+  claim result == vector.strings()
+
+  var all = List<List<u8>>()
+  for string in vector.iter() { all.push(string.list()) }
+  all
+}
+
+fn keeps_an_unused_block(vector: PackedStrings) -> Bool {
+  claim if vector.is_sound() { not result }
+
+  vector.block_usage().any(block => block.live_bytes == 0)
+}
 
 fn tidy(edit vector: PackedStrings) {
   claim if (old vector).is_sound() { vector.strings() == (old vector).strings() }
 
+  vector.shrink_entries()
   vector.repack_all()
 }
 
 fn main() {
   var names = PackedStrings.of(["Dr. Margaret Hamilton", "Charles Babbage", "Ada"])
+  _ = (first_of("Ada", "Alan"), moved_about("Ada", "Alan"), listed(names))
+  _ = (begins_twice_with(names, "Ada"), are_the_same(names, names), keeps_an_unused_block(names))
+  _ = rank(edit names, "Ada")
+  drop_empty(edit names)
+  drop_repeats(edit names)
+  cut_up(edit names)
   tidy(edit names)
 }
