@@ -54,6 +54,17 @@ pub spec fn agree_for(x: [u8], y: [u8], count: Int) -> Bool {
   every i in 0..count { padded_byte(x, i) == padded_byte(y, i) }
 }
 
+// The size of `common_prefix`, which a lemma can't call, since its lists may be of any length.
+pub spec fn shared_size(x: [u8], y: [u8]) -> Int {
+  opaque
+
+  claim 0 <= result <= min(x.size, y.size), x[..result] == y[..result]
+  claim result == min(x.size, y.size) or x[result] != y[result]
+
+  shorter = min(x.size, y.size)
+  range_list(0, shorter).find_where(i => x.get(i) != y.get(i)) else shorter
+}
+
 // Where a long string's bytes are. They include its prefix, so that it can be lent as one slice.
 pub data Span { block: u32, offset: u32, size: u32 }
 

@@ -103,7 +103,13 @@ pub data Reference { index: Size, span: Span }
 pub spec fn references_to(spans: [Span]) -> [Reference] {
   require spans.size <= 1 << 48
 
-  range_list(0, spans.size).map(index => Reference { index, span: spans[index] })
+  claim result.size == spans.size
+  claim every index, reference in result {
+    reference.index == index and reference.span == spans[index]
+  }
+
+  span = spans.last() else return []
+  references_to(spans[..spans.size - 1]) + [Reference { index: spans.size - 1, span }]
 }
 
 // References in a group for each block, with where each group starts, and where the last ends.

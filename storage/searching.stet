@@ -6,7 +6,7 @@ part proofs/searching
 
 import parallel
 import ./blocks { Blocks }
-import ./entry { Entry, agree_for, padded_byte, padded_half, padded_word, word_at }
+import ./entry { Entry, agree_for, padded_byte, padded_half, padded_word, shared_size, word_at }
 import ./order { Probe }
 
 pub spec fn is_first_place(place: Int?, strings: [[u8]], string: [u8]) -> Bool {

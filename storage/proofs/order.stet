@@ -15,7 +15,7 @@ pub proof fn settled_order_is_byte_order(a: Entry, b: Entry, x: [u8], y: [u8]) {
     (order == :less) == x.less(y) and (order == :equal) == (x == y)
   }
 
-  same = x.common_prefix(y).size
+  same = shared_size(x, y)
   less_past(x, y, same)
 }
 
@@ -33,15 +33,15 @@ pub proof fn settled_equal_is_equality(a: Entry, b: Entry, x: [u8], y: [u8]) {
 }
 
 pub proof fn settled_order_to_is_byte_order(entry: Entry, x: [u8], y: [u8]) {
-  require entry.describes(x)
+  require entry.describes(x), y.size <= Size.max_items()
 
   claim if settled_order_to(entry, y) is some(order) {
     (order == :less) == x.less(y) and (order == :equal) == (x == y)
   }
 
   stored = entry.stored_bytes()
-  less_past(x, y, x.common_prefix(y).size)
-  less_past(stored, y, stored.common_prefix(y).size)
+  less_past(x, y, shared_size(x, y))
+  less_past(stored, y, shared_size(stored, y))
 }
 
 pub proof fn settled_starts_with_is_right(entry: Entry, x: [u8], prefix: [u8]) {

@@ -78,7 +78,7 @@ proof fn between_shares_front(low: [u8], x: [u8], high: [u8], size: Int) {
 
   claim share_front(low, x, size)
 
-  same = min(low.common_prefix(x).size, size)
+  same = min(shared_size(low, x), size)
   less_past(x, low, same)
   less_past(high, x, same)
 }
