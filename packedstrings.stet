@@ -681,6 +681,10 @@ spec fn is_in_use(entries: [Entry], id: u32, at: Int) -> Bool {
   entries.any(stored => stored.place().covers(id, at))
 }
 
+spec fn PackedStrings.repacked_in_a_row(self) -> Int {
+  if @memo is :repacked(lookahead) { lookahead.blocks_repacked } else { 0 }
+}
+
 // Repacks up to max_blocks blocks, those with the most dead bytes first. Their live bytes move to
 // other blocks, and they're freed. It takes a few passes over the entries for any number of blocks,
 // and calls with no other change between them share their passes.
@@ -697,6 +701,9 @@ pub fn PackedStrings.repack(edit self, max_blocks: Int) -> ignorable Repacked {
 
   claim if (old self).is_sound() { result.blocks == max_blocks or @dead_bytes() == 0 }
   claim result.blocks <= max_blocks
+
+  // Whatever came before, it adds to a run of repacks that the next one can carry on.
+  claim @repacked_in_a_row() == (old self).repacked_in_a_row() + result.blocks
 
   if @memo is :substrings_from(_) { @drop_memo() }
   var lookahead = Lookahead()

@@ -11,7 +11,7 @@ type Filling { id: u32, start: Size, end: Size, size: Size }
 // What a run of repacks remembers, so that most of them need no pass over the entries. It's only
 // good until something else changes those.
 pub type Lookahead {
-  blocks_repacked: Size,
+  pub readonly blocks_repacked: Size,
   positions: Map<u32, List<Int>>,  // The entries of each block that's likely to be chosen next.
 }
 
@@ -41,6 +41,7 @@ pub fn Blocks.repack(
   claim if was_sound { @dead_bytes == old @dead_bytes - result.reclaimed_bytes }
   claim if was_sound { result.blocks == max_blocks or @dead_bytes == 0 }
   claim @live_bytes == old @live_bytes, result.blocks <= max_blocks
+  claim lookahead.blocks_repacked == old lookahead.blocks_repacked + result.blocks
 
   usage = @usage()
   wasteful = by_waste(usage)
