@@ -57,8 +57,9 @@ pub spec fn PackedStrings.strings(self) -> [[u8]] { @blocks.strings_of(@entries)
 pub spec fn PackedStrings.is_sound(self) -> Bool {
   @blocks.holds_all(@entries) and match @memo {
     :nothing => @blocks.serves(@entries)
-    :sorted(tree) => @blocks.serves(@entries) and tree.indexes(@strings())
-    :repacked(lookahead) => @blocks.serves(@entries) and lookahead.is_true_of(@blocks, @entries)
+    :cached(cache) => @blocks.serves(@entries)
+      and cache.lookahead.is_true_of(@blocks, @entries)
+      and (if cache.tree is some(tree) { tree.indexes(@strings()) })
     :substrings_from(start) => @blocks.serves_up_to(@entries, start)
   }
 }
@@ -71,9 +72,11 @@ pub spec fn PackedStrings.became(self, before: PackedStrings, strings: [[u8]]) -
 // What the last change left for later calls. It only holds until the next change.
 type Memo =
   | nothing
-  | sorted(SearchTree)
-  | repacked(Lookahead)
+  | cached(Cache)
   | substrings_from(Size)  // The entries from here on are substrings that the blocks don't know of.
+
+// A sort may leave a tree, and repacks keep it, since they change no string.
+type Cache { tree: SearchTree? = none, lookahead: Lookahead = Lookahead() }
 
 // Each method that changes the entries begins with this.
 inline fn PackedStrings.begin_change(edit self) {
@@ -359,12 +362,14 @@ pub fn PackedStrings.sort(edit self) {
     searching.are_sorted(@strings()) and is_permutation(@strings(), (old self).strings())
   }
 
-  claim @memo is :nothing | :sorted(_)
+  claim @memo is not :substrings_from(_), @repacked_in_a_row() == 0
 
   @begin_change()
   sorting.sort(@blocks, edit @entries)
   proof reordering_is_served(@blocks, old @entries, @entries)
-  if searching.is_worth_a_tree(@entries) { @memo = :sorted(SearchTree(@blocks, @entries)) }
+  if searching.is_worth_a_tree(@entries) {
+    @memo = :cached(Cache { tree: SearchTree(@blocks, @entries) })
+  }
 }
 
 // Keeps the strings at these positions, in this order. A position may be repeated or left out.
@@ -591,7 +596,10 @@ pub fn PackedStrings.lower_bound(self, string: [u8]) -> Int {
     searching.is_lower_bound(result, @strings(), string)
   }
 
-  if @memo is :sorted(tree) { return tree.lower_bound(@blocks, @entries, string) }
+  if @memo is :cached(cache) and cache.tree is some(tree) {
+    return tree.lower_bound(@blocks, @entries, string)
+  }
+
   searching.lower_bound(@blocks, @entries, string)
 }
 
@@ -682,7 +690,7 @@ spec fn is_in_use(entries: [Entry], id: u32, at: Int) -> Bool {
 }
 
 spec fn PackedStrings.repacked_in_a_row(self) -> Int {
-  if @memo is :repacked(lookahead) { lookahead.blocks_repacked } else { 0 }
+  if @memo is :cached(cache) { cache.lookahead.blocks_repacked } else { 0 }
 }
 
 // Repacks up to max_blocks blocks, those with the most dead bytes first. Their live bytes move to
@@ -706,12 +714,10 @@ pub fn PackedStrings.repack(edit self, max_blocks: Int) -> ignorable Repacked {
   claim @repacked_in_a_row() == (old self).repacked_in_a_row() + result.blocks
 
   if @memo is :substrings_from(_) { @drop_memo() }
-  var lookahead = Lookahead()
-  if edit @memo is :repacked(earlier) { swap(edit earlier, edit lookahead) }
-  report = @blocks.repack(edit @entries, max_blocks, edit lookahead)
-
-  // A repack changes no string, so a search tree is still good.
-  if @memo is not :sorted(_) { @memo = :repacked(lookahead) }
+  var cache = Cache {}
+  if edit @memo is :cached(earlier) { swap(edit earlier, edit cache) }
+  report = @blocks.repack(edit @entries, max_blocks, edit cache.lookahead)
+  @memo = :cached(cache)
   report
 }
 
@@ -722,7 +728,7 @@ pub fn PackedStrings.repack_all(edit self) -> ignorable Repacked {
   @repack(Int.max_value())
 }
 
-// Gives back the room that's held for more entries, and anything that a sort kept for searches.
+// Gives back the room that's held for more entries, and anything that a sort or a repack cached.
 pub fn PackedStrings.shrink_entries(edit self) {
   claim @became(old self, (old self).strings())
 

@@ -148,12 +148,16 @@ test "strings are compared and found by their bytes" {
     == [0, 1, 3, 4]
 }
 
+fn PackedStrings.tree(self) -> SearchTree? {
+  if @memo is :cached(cache) { cache.tree } else { none }
+}
+
 test "a change after a sort is seen by the next search" {
   var vector = PackedStrings()
   for number in 0..searching.min_tree_size { vector.push("the string {number.zero_pad(5)}") }
   vector.sort()
   last = vector.size() - 1
-  expect vector.memo is :sorted(_) and vector.lower_bound("the string 04000") == 4000
+  expect vector.tree() is not none and vector.lower_bound("the string 04000") == 4000
   match each(0..6) {
     0 => vector.insert(0, "a")
     1 => vector.remove(0)
@@ -271,6 +275,16 @@ test "a run of small repacks reads back, though ids are reused and the open bloc
     expect vector.texts() == before
     expect vector.tallies().all(((live, dead)) => live + dead <= 200)
   }
+}
+
+test "a run of repacks after a sort keeps its search tree" {
+  var vector = PackedStrings(block_size: 1000)
+  for number in 0..10_000 { vector.push("the string {number.zero_pad(5)}") }
+  vector.retain(string => not string.ends_with("7"))
+  vector.sort()
+  for _ in 0..5 { repack_and_audit(edit vector, 1) }
+  expect vector.tree() == SearchTree(vector.blocks, vector.entries)
+  expect vector.lower_bound("the string 04000") == 3600
 }
 
 test "a copy of a vector is untouched by repacking the original" {
@@ -562,13 +576,13 @@ test "no change is misled by what an earlier call left, or leaves that to mislea
 
   // A vector this short wouldn't keep a tree by itself.
   if leftover is :search_tree {
-    vector.memo = :sorted(SearchTree(vector.blocks, vector.entries))
+    vector.memo = :cached(Cache { tree: SearchTree(vector.blocks, vector.entries) })
   }
 
   for step in [each(every_change)] + steps_that_leave(leftover) + [:remove(0), :repack(9)] {
     take_step(edit vector, edit model, step)
     expect_agreement(vector, model)
-    if vector.memo is :sorted(tree) { expect tree == SearchTree(vector.blocks, vector.entries) }
+    if vector.tree() is some(tree) { expect tree == SearchTree(vector.blocks, vector.entries) }
   }
 }
 
