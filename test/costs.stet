@@ -44,8 +44,32 @@ fn Report.try_repacks_after_a_sort(edit self) {
   @compare("small repacks after a sort", repack_block_by_block(sorted), usual, max_factor: 4)
 }
 
+const text_size = 400_000
+
+// Each suffix of one text, cut to at most `max_size` bytes, in byte order.
+fn suffixes(max_size: Int) -> PackedStrings {
+  var vector = PackedStrings(), rng = random.new(1)
+  vector.push(rng.bytes(text_size))
+  for start in 1..text_size {
+    vector.push_substring(0, start, min(start + max_size, text_size))
+  }
+
+  vector.sort()
+  vector
+}
+
+fn drop_a_few(take vector: PackedStrings) -> Duration {
+  cost_of(() => vector.retain_by_mask(List.filled_by(vector.size(), position => position % 50 > 0)))
+}
+
+fn Report.try_long_substrings(edit self) {
+  usual = drop_a_few(suffixes(8192))
+  @compare("filter suffixes", drop_a_few(suffixes(text_size)), usual, max_factor: 4)
+}
+
 fn main() -> u8 {
   var report = Report {}
   report.try_repacks_after_a_sort()
+  report.try_long_substrings()
   if report.is_fine { 0 } else { 1 }
 }
