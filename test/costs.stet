@@ -1,7 +1,7 @@
 // Times pairs of jobs that should cost about the same. It compares their CPU times, so that neither
 // a slow machine nor a busy one matters.
 import packedstrings { PackedStrings }
-import random
+import random { Rng }
 import unix
 
 fn cpu_time() -> Duration {
@@ -9,7 +9,7 @@ fn cpu_time() -> Duration {
   1us * (user + system)
 }
 
-fn cost_of(work: fn()) -> Duration {
+fn cost_of<E>(work: fn() fails E) -> Duration fails E {
   start = cpu_time()
   work()
   cpu_time() - start
@@ -46,25 +46,79 @@ fn Report.try_repacks_after_a_sort(edit self) {
 
 const text_size = 400_000
 
-// Each suffix of one text, cut to at most `max_size` bytes, in byte order.
-fn suffixes(max_size: Int) -> PackedStrings {
+// Which parts of one text a vector has. There are as many as the text has bytes.
+type Shape = suffixes | prefixes | scattered | repeats
+
+fn Shape.range(self, number: Int, max_size: Int, edit rng: Rng) -> (Int, Int) {
+  match self {
+    :suffixes => (number, min(number + max_size, text_size))
+    :prefixes => (max(number - max_size, 0), number)
+    :scattered => (number, min(number + rng.below(max_size), text_size))
+    :repeats => (0, max_size)
+  }
+}
+
+fn substrings(shape: Shape, max_size: Int) -> PackedStrings {
   var vector = PackedStrings(), rng = random.new(1)
   vector.push(rng.bytes(text_size))
-  for start in 1..text_size {
-    vector.push_substring(0, start, min(start + max_size, text_size))
+  for _ in 1..text_size {
+    (start, end) = shape.range(rng.below(text_size), max_size, edit rng)
+    vector.push_substring(0, start, end)
   }
 
-  vector.sort()
   vector
 }
 
-fn drop_a_few(take vector: PackedStrings) -> Duration {
-  cost_of(() => vector.retain_by_mask(List.filled_by(vector.size(), position => position % 50 > 0)))
+// Where a call goes another way for many strings, or once shared bytes are counted, both are here.
+type Change =
+  | filter_a_few
+  | overwrite
+  | filter_a_few_more
+  | narrow
+  | set_substrings
+  | push_substrings
+  | truncate_a_few
+  | select
+  | truncate_most
+  | repack
+
+fn Change.make(self, edit vector: PackedStrings) {
+  size = vector.size()
+  few = size / 50
+  match self {
+    :filter_a_few | :filter_a_few_more =>
+      vector.retain_by_mask(List.filled_by(size, i => i % 50 > 0))
+    :overwrite => {
+      for i in 0..few { vector.set(i, "") }
+    }
+    :narrow => {
+      for i in 0..few { vector.narrow(i, vector.size_at(i) / 2, vector.size_at(i)) }
+    }
+    :set_substrings => {
+      for i in 0..few { vector.set_substring(i, few + i, 0, vector.size_at(few + i)) }
+    }
+    :push_substrings => {
+      for i in 0..few { vector.push_substring(i, 0, vector.size_at(i)) }
+      vector.remove(0)
+    }
+    :truncate_a_few => vector.truncate(size - few)
+
+    // allow(slow-guard): checking the positions is part of what select costs.
+    :select => vector.select(List.filled_by(size, i => i / 2))
+    :truncate_most => vector.truncate(size / 3)
+    :repack => { vector.repack_all() }
+  }
 }
 
+// A change to entries shouldn't cost much more because their strings are long.
 fn Report.try_long_substrings(edit self) {
-  usual = drop_a_few(suffixes(8192))
-  @compare("filter suffixes", drop_a_few(suffixes(text_size)), usual, max_factor: 4)
+  for shape in Shape.all {
+    var short = substrings(shape, 8192), long = substrings(shape, text_size)
+    for change in Change.all {
+      usual = cost_of(() => change.make(edit short))
+      @compare("{change} of {shape}", cost_of(() => change.make(edit long)), usual, max_factor: 4)
+    }
+  }
 }
 
 fn main() -> u8 {
