@@ -16,6 +16,7 @@ import ./holdings {
   Held, all_live, entries_stay_alive, live_splits, none_live, plus_counts, same_bytes_live,
 }
 import ./landmark { Landmark }
+import ./marks { Marks }
 import ./overlaps { Part, all_of, are_pieces_of, leader_of }
 import ./references { BlockSet, Reference, group_by_block, is_group, is_group_of, spans_at }
 import ./selection {

@@ -259,7 +259,7 @@ simd fn Blocks.take_census(self, entries: [Entry], kept: Selection, ids: [u32]) 
 
   if ids.is_empty() { return [] }
   (layout, word_count) = @lay_out_marks(ids)
-  var tallies = layout, marks = List.filled(word_count + 1, u64(0))
+  var tallies = layout, marks = Marks(word_count)
   wanted = BlockSet(@slots.size, ids)
 
   spec mask =
@@ -268,7 +268,7 @@ simd fn Blocks.take_census(self, entries: [Entry], kept: Selection, ids: [u32]) 
   spec found = Held.picked_from(entries, mask)
   spec var done = 0
   proof if is_fit {
-    nothing_is_marked_at_first(self, ids, tallies, marks, found.up_to(0))
+    nothing_is_marked_at_first(self, ids, tallies, marks.bits(), found.up_to(0))
   }
 
   for number, word in kept.words {
@@ -288,13 +288,13 @@ simd fn Blocks.take_census(self, entries: [Entry], kept: Selection, ids: [u32]) 
         done,
         positions_before(mask, 64 * (number + 1)).size,
       )
-      invariant if is_fit { @are_marked(found.up_to(done), ids, tallies, marks) }
+      invariant if is_fit { @are_marked(found.up_to(done), ids, tallies, marks.bits()) }
 
-      spec (earlier_tallies, earlier_marks) = (tallies, marks)
+      spec (earlier_tallies, earlier_marks) = (tallies, marks.bits())
       span = entries[position].span_or_empty()
       edit tally = tallies[span.block]
       tally.referenced += span.size
-      mark(edit marks, tally.first_word * 64 + span.offset, span.size)
+      marks.add(tally.first_word * 64 + span.offset, span.size)
 
       prove position == all[done] and found.up_to(done + 1) == found.up_to(done).plus(span)
       proof if is_fit {
@@ -307,7 +307,7 @@ simd fn Blocks.take_census(self, entries: [Entry], kept: Selection, ids: [u32]) 
           earlier_tallies,
           earlier_marks,
           tallies,
-          marks,
+          marks.bits(),
         )
       }
 
@@ -316,14 +316,15 @@ simd fn Blocks.take_census(self, entries: [Entry], kept: Selection, ids: [u32]) 
   }
 
   proof selection.none_past_the_end(mask, 64 * kept.words.size)
+  marked = marks.into_words()
   var censuses = List<Census>()
   for id in ids {
-    words = marks[tallies[id].first_word..][..@contents[id].size.ceil_div(64)]
+    words = marked[tallies[id].first_word..][..@contents[id].size.ceil_div(64)]
     live_bytes = words.sum(word => word.count_ones())
     census = Census { id, live_bytes, has_overlap: tallies[id].referenced > live_bytes }
     proof if is_fit {
       holdings.masks_agree_on_a_block(entries, mask, kept.mask(), id)
-      marks_confirm_a_census(self, found, held, ids, tallies, marks, census)
+      marks_confirm_a_census(self, found, held, ids, tallies, marked, census)
     }
 
     censuses.push(census)
@@ -344,39 +345,6 @@ fn Blocks.lay_out_marks(self, ids: [u32]) -> (List<Tally>, Size) {
   }
 
   (tallies, word_count)
-}
-
-// Sets a range of bits. There has to be a spare word after it.
-inline fn mark(edit marks: [u64], start: Size, size: Size) {
-  claim every at in 0..64 * marks.size {
-    is_set(marks, at) == (is_set(old marks, at) or start <= at < start + size)
-  }
-
-  var number = start / 64, left: Int = size
-  shift = start % 64
-  while left > 0 {
-    invariant left <= size, 64 * number + shift == start + size - left
-    invariant every at in 0..64 * marks.size {
-      is_set(marks, at) == (is_set(old marks, at) or start <= at < start + size - max(left, 0))
-    }
-
-    (low, high) = bits_across(shift, min(left, 64))
-    marks[number] |= low
-    marks[number + 1] |= high
-    number += 1
-    left -= 64
-  }
-}
-
-// Two words that have `count` bits set, from bit `shift` of the first on.
-inline fn bits_across(shift: Int, count: Int) -> (u64, u64) {
-  require 0 <= shift < 64, 0 < count <= 64
-
-  claim every k in 0..64 { has_bit(result.0, k) == (shift <= k < shift + count) }
-  claim every k in 0..64 { has_bit(result.1, k) == (k + 64 < shift + count) }
-
-  bits = u64.max_value() >> (64 - count)
-  (bits <<% shift, bits >> 1 >> (63 - shift))
 }
 
 // Accounts for the entries from `start` on, which came from `uncounted_part`.
