@@ -9,12 +9,12 @@ type Run { start: u32, extra: u32 }
 
 // The runs are in order of start, and neighbors have different counts. The count is 0 before the
 // first run, and in the last.
-type Page { runs: List<Run> = [] }
+type Runs { runs: List<Run> = [] }
   claim every j in 0..@runs.size {
     every i in 0..j { @runs[i].start < @runs[j].start }
   }
 
-spec fn Page.extra_at(self, at: Int) -> Int {
+spec fn Runs.extra_at(self, at: Int) -> Int {
   opaque
 
   claim result >= 0
@@ -23,7 +23,7 @@ spec fn Page.extra_at(self, at: Int) -> Int {
   if after == 0 { 0 } else { @runs[after - 1].extra }
 }
 
-spec fn Page.runs_up_to(self, at: Int) -> Int {
+spec fn Runs.runs_up_to(self, at: Int) -> Int {
   opaque
 
   claim 0 <= result <= @runs.size
@@ -31,6 +31,16 @@ spec fn Page.runs_up_to(self, at: Int) -> Int {
 
   @runs.find_where(run => run.start > at) else @runs.size
 }
+
+spec fn Runs.shared_bytes(self, start: Int, end: Int) -> Int {
+  range_list(start, end).count(at => @extra_at(at) > 0)
+}
+
+// A reference to the whole of a page is counted apart, so that a long string needn't visit the runs
+// of all the others that begin or end inside it.
+type Page { whole: Size = 0, uneven: Runs = Runs {} }
+
+spec fn Page.extra_at(self, at: Int) -> Int { @whole + @uneven.extra_at(at) }
 
 spec fn Page.shared_bytes(self, start: Int, end: Int) -> Int {
   range_list(start, end).count(at => @extra_at(at) > 0)
@@ -70,10 +80,12 @@ pub fn Shares.add(edit self, start: Size, end: Size) {
 
   page_count = end.ceil_div(page_size)
   if @pages.size < page_count { @pages.grow_to(page_count, Page {}) }
-  for number in start / page_size..page_count {
-    (low, high) = part_in_page(number, start, end)
-    @pages[number].add(low, high)
-  }
+  (first, last) = (start / page_size, page_count - 1)
+  (low, high) = part_in_page(first, start, end)
+  @pages[first].add(low, high)
+  if first == last { return }
+  for edit page in @pages[first + 1..last] { page.whole += 1 }
+  @pages[last].add(0, u32(end - last * page_size))
 }
 
 // Drops a reference to each of the bytes in start..end. Returns how many of them lost their last.
@@ -119,7 +131,36 @@ inline fn part_in_page(number: Int, start: Size, end: Size) -> (u32, u32) {
   (u32(max(start - base, 0)), u32(min(end - base, page_size)))
 }
 
-fn Page.add(edit self, start: u32, end: u32) {
+inline fn Page.add(edit self, start: u32, end: u32) {
+  require start < end <= page_size
+
+  claim every at in 0..page_size {
+    @extra_at(at) == (old self).extra_at(at) + Int(start <= at < end)
+  }
+
+  if end - start == page_size { @whole += 1 } else { @uneven.add(start, end) }
+}
+
+// Returns how many of the bytes still have a reference.
+inline fn Page.remove(edit self, start: u32, end: u32) -> Int {
+  require start < end <= page_size
+
+  claim every at in 0..page_size {
+    @extra_at(at) == max((old self).extra_at(at) - Int(start <= at < end), 0)
+  }
+
+  claim result == (old self).shared_bytes(start, end)
+
+  if @whole == 0 { return @uneven.remove(start, end) }
+
+  // One reference to the whole page gives way to the parts of it that are left.
+  @whole -= 1
+  if start > 0 { @uneven.add(0, start) }
+  if end < page_size { @uneven.add(end, page_size) }
+  end - start
+}
+
+fn Runs.add(edit self, start: u32, end: u32) {
   require start < end
 
   claim every at: Int {
@@ -135,7 +176,7 @@ fn Page.add(edit self, start: u32, end: u32) {
 }
 
 // Returns how many of the bytes still have a reference.
-fn Page.remove(edit self, start: u32, end: u32) -> Int {
+fn Runs.remove(edit self, start: u32, end: u32) -> Int {
   require start < end
 
   claim every at: Int {
@@ -183,7 +224,7 @@ fn Page.remove(edit self, start: u32, end: u32) -> Int {
 }
 
 // Makes a run begin at `start`, without changing any count, and returns its index.
-fn Page.split_at(edit self, start: u32) -> Int {
+fn Runs.split_at(edit self, start: u32) -> Int {
   claim 0 <= result < @runs.size, @runs.size >= old @runs.size
   claim @runs[result].start == start, every i in 0..result { @runs[i] == (old @runs)[i] }
   claim every i, run in old @runs { (run.start < start) == (i < result) }
@@ -198,7 +239,7 @@ fn Page.split_at(edit self, start: u32) -> Int {
 }
 
 // Merges a run into the one before it, if they have the same count.
-fn Page.join_at(edit self, index: Int) {
+fn Runs.join_at(edit self, index: Int) {
   require 0 <= index < @runs.size
 
   claim @runs.size >= index
@@ -207,7 +248,7 @@ fn Page.join_at(edit self, index: Int) {
   if @runs[index].extra == @extra_before(index) { @runs.remove(index) }
 }
 
-fn Page.extra_before(self, index: Int) -> u32 {
+fn Runs.extra_before(self, index: Int) -> u32 {
   require 0 <= index <= @runs.size
 
   if index == 0 { 0 } else { @runs[index - 1].extra }

@@ -10,7 +10,7 @@ test "a byte dies with its last reference" {
 test "many references to the same bytes take no more room than one" {
   var shares = Shares()
   for _ in 0..1000 { shares.add(10, 40) }
-  expect shares.pages[0].runs.size == 2
+  expect shares.pages[0].uneven.runs.size == 2
 }
 
 // Ranges begin and end only at these offsets, which crowd around the edges of pages. So the bytes
@@ -54,5 +54,5 @@ test "it agrees with a plain count for each cell" (steps: List<Step>) {
     expect shares.remove(edges[first], edges[after]) == drop_cells(edit counts, first, after)
   }
 
-  expect shares.pages.all(page => page.runs.is_empty())
+  expect shares.pages.all(page => page == Page {})
 }

@@ -89,7 +89,7 @@ fn Change.make(self, edit vector: PackedStrings) {
     :filter_a_few | :filter_a_few_more =>
       vector.retain_by_mask(List.filled_by(size, i => i % 50 > 0))
     :overwrite => {
-      for i in 0..few { vector.set(i, "") }
+      for i in 0..few { vector.set(size / 2 + i, "") }
     }
     :narrow => {
       for i in 0..few { vector.narrow(i, vector.size_at(i) / 2, vector.size_at(i)) }
