@@ -516,6 +516,11 @@ pub fn PackedStrings.set_substring(edit self, position: Int, source: Int, start:
 
 spec fn prefixes_tie(x: [u8], y: [u8]) -> Bool { padded_half(x, 0) == padded_half(y, 0) }
 
+// A string that ends within its prefix is ordered by the lengths.
+spec fn go_on_past_a_tie(x: [u8], y: [u8]) -> Bool {
+  prefixes_tie(x, y) and min(x.size, y.size) > 4
+}
+
 spec fn look_alike(x: [u8], y: [u8]) -> Bool { x.size == y.size and prefixes_tie(x, y) }
 
 pub inline fn PackedStrings.compare(self, a: Int, b: Int) -> Order {
@@ -523,7 +528,7 @@ pub inline fn PackedStrings.compare(self, a: Int, b: Int) -> Order {
 
   claim if @is_sound() { result == true_order(@strings()[a], @strings()[b]) }
   claim before Blocks.bytes {
-    if @is_sound() { prefixes_tie(@strings()[a], @strings()[b]) }
+    if @is_sound() { go_on_past_a_tie(@strings()[a], @strings()[b]) }
   }
 
   order.compare(@blocks, @entries[a], @entries[b])
@@ -534,7 +539,7 @@ pub fn PackedStrings.compare_to(self, position: Int, string: [u8]) -> Order {
 
   claim if @is_sound() { result == true_order(@strings()[position], string) }
   claim before Blocks.bytes {
-    if @is_sound() { prefixes_tie(@strings()[position], string) }
+    if @is_sound() { go_on_past_a_tie(@strings()[position], string) }
   }
 
   order.compare_to(@blocks, @entries[position], string)

@@ -62,7 +62,7 @@ pub fn Blocks.new(block_size: BlockSize) -> Blocks {
   Blocks { block_size }
 }
 
-// All reading of a block's bytes goes through here.
+// All reading of a block's bytes goes through here, so that claims can say when it may happen.
 pub fn Blocks.bytes(self, span: Span) -> [u8] {
   from self
 
@@ -81,11 +81,8 @@ pub inline fn Blocks.string_and_beyond(self, entry: Entry) -> [u8] {
     entry.size() <= result.size and result[..entry.size()] == @string_of(entry)
   }
 
-  if entry.span() is some(span) {
-    @contents[span.block][span.offset..]
-  } else {
-    entry.stored_bytes()
-  }
+  span = entry.span() else return entry.stored_bytes()
+  @bytes(Span { ..span, size: u32(@contents[span.block].size - span.offset) })
 }
 
 // A hint that a string will soon be read, from `offset` on.
