@@ -715,6 +715,9 @@ pub fn PackedStrings.repack(edit self, max_blocks: Int) -> ignorable Repacked {
   claim if (old self).is_sound() { result.blocks == max_blocks or @dead_bytes() == 0 }
   claim result.blocks <= max_blocks
 
+  // No block is passed over for one with fewer dead bytes.
+  claim (old @blocks).has_its_worst_in(result)
+
   // Whatever came before, it adds to a run of repacks that the next one can carry on.
   claim @repacked_in_a_row() == (old self).repacked_in_a_row() + result.blocks
 

@@ -39,6 +39,7 @@ pub fn Blocks.repack(
   claim if was_sound { @serves(entries) and lookahead.is_true_of(self, entries) }
   claim if was_sound { @strings_of(entries) == (old self).strings_of(old entries) }
   claim if was_sound { @dead_bytes == old @dead_bytes - result.reclaimed_bytes }
+  claim (old self).has_its_worst_in(result)
   claim if was_sound { result.blocks == max_blocks or @dead_bytes == 0 }
   claim @live_bytes == old @live_bytes, result.blocks <= max_blocks
   claim lookahead.blocks_repacked == old lookahead.blocks_repacked + result.blocks
@@ -68,11 +69,14 @@ pub fn Blocks.repack(
   lookahead.blocks_repacked += ids.size
   if not ids.is_empty() { @list_uncounted() }
   proof if was_sound { closing_keeps_counts(evacuated, self, entries) }
-  Repacked {
+  report = Repacked {
     blocks: chosen.size,
     moved_bytes: chosen.sum(block => Int(block.live_bytes)),
     reclaimed_bytes: chosen.sum(block => Int(block.dead_bytes)),
   }
+
+  proof the_first_are_the_worst(old self, usage, wasteful, report)
+  report
 }
 
 // The ids are in order, since blocks with neighboring ids often have neighboring entries.

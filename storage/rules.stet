@@ -110,3 +110,25 @@ pub spec fn Blocks.has_shrunk_from(self, earlier: Blocks) -> Bool {
 pub spec fn Blocks.has_bytes_of(self, earlier: Blocks) -> Bool {
   @landmark == earlier.landmark and @contents == earlier.contents
 }
+
+// The report adds up some of these blocks, and those are the most wasteful.
+pub spec fn Blocks.has_its_worst_in(self, report: Repacked) -> Bool {
+  opaque
+
+  any chosen: List<BlockUsage> { report.adds_up(chosen) and @are_the_worst(chosen) }
+}
+
+spec fn Repacked.adds_up(self, chosen: [BlockUsage]) -> Bool {
+  @blocks == chosen.size
+    and @moved_bytes == chosen.sum(block => Int(block.live_bytes))
+    and @reclaimed_bytes == chosen.sum(block => Int(block.dead_bytes))
+}
+
+// Each has dead bytes, and no block that's left out has more.
+spec fn Blocks.are_the_worst(self, chosen: [BlockUsage]) -> Bool {
+  @are_listed_once(chosen) and every block in chosen {
+    block.dead_bytes > 0 and every id: u32 {
+      @dead_in(id) <= block.dead_bytes or any other in chosen { other.id == id }
+    }
+  }
+}

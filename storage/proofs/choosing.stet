@@ -43,6 +43,29 @@ proof fn wasteful_blocks_are_listed(blocks: Blocks, usage: [BlockUsage], wastefu
   claim wasteful.sum(block => Int(block.dead_bytes)) == usage.sum(block => Int(block.dead_bytes))
 }
 
+proof fn the_first_are_the_worst(
+  blocks: Blocks,
+  usage: [BlockUsage],
+  wasteful: [BlockUsage],
+  report: Repacked,
+) {
+  require blocks.has_usage(usage),
+    is_permutation(wasteful, usage.filter(block => block.dead_bytes > 0))
+  require every j, later in wasteful {
+    every i in 0..j { wasteful[i].dead_bytes >= later.dead_bytes }
+  }
+
+  require report.blocks <= wasteful.size <= Size.max_items(),
+    report.adds_up(wasteful[..report.blocks])
+
+  claim blocks.has_its_worst_in(report)
+
+  wasteful_blocks_are_listed(blocks, usage, wasteful)
+  prove every block in wasteful { block.dead_bytes > 0 }
+  prove every block in usage { block.dead_bytes == 0 or wasteful.has(block) }
+  prove blocks.are_the_worst(wasteful[..report.blocks])
+}
+
 proof fn chosen_blocks_are_distinct(blocks: Blocks, chosen: [BlockUsage], ids: [u32]) {
   spec unsorted = chosen.map(block => block.id)
 
