@@ -45,6 +45,10 @@ pub type PackedStrings {
   claim every pub method {
     if (old self).is_sound() { @is_sound() }
   }
+  // Only these copy any bytes into a block. The rest change entries, and free blocks.
+  claim every pub method except [push, insert, set, repack, repack_all] {
+    if (old self).is_sound() { @blocks.has_shrunk_from(old @blocks) }
+  }
   // No change keeps what a sort or a repack cached.
   claim every pub method except [sort, repack, repack_all] {
     @memo is :nothing | :substrings_from(_) or (fails and identical(self, old self))
@@ -122,9 +126,17 @@ pub fn PackedStrings.of(strings: [Str], block_size: BlockSize = default_block_si
 
 // Reading
 
-pub fn PackedStrings.size(self) -> Size { @entries.size }
+pub fn PackedStrings.size(self) -> Size {
+  claim result == @strings().size
 
-pub fn PackedStrings.is_empty(self) -> Bool { @entries.is_empty() }
+  @entries.size
+}
+
+pub fn PackedStrings.is_empty(self) -> Bool {
+  claim result == (@strings().size == 0)
+
+  @entries.is_empty()
+}
 
 // Lends a string's bytes, without copying them.
 pub inline fn PackedStrings.at(self, position: Int) -> [u8] {
@@ -243,6 +255,7 @@ inline fn PackedStrings.remove_entry(edit self, position: Int) {
   require 0 <= position < @size()
 
   claim @memo == old @memo, @entries == (old @entries).without(position)
+  claim @blocks.has_shrunk_from(old @blocks)
   claim if (old @blocks).serves(old @entries) {
     @blocks.serves(@entries) and @strings() == (old self).strings().without(position)
   } by {
@@ -273,6 +286,7 @@ pub fn PackedStrings.truncate(edit self, count: Int) {
   while @size() > count {
     invariant @memo is :nothing, min(count, (old self).size()) <= @size() <= (old self).size()
     invariant @became(old self, (old self).strings()[..@size()])
+    invariant @blocks.has_shrunk_from(old @blocks)
 
     @remove_entry(@size() - 1)
   }
@@ -285,6 +299,7 @@ fn PackedStrings.release_except(edit self, kept: Selection) {
   spec left = picked(old @entries, kept.mask())
 
   claim @entries == old @entries, @memo == old @memo
+  claim if (old @blocks).serves(@entries) { @blocks.has_shrunk_from(old @blocks) }
   claim if (old @blocks).serves(@entries) {
     @blocks.serves(left) and @blocks.strings_of(left) == picked((old self).strings(), kept.mask())
   } by {
@@ -319,7 +334,7 @@ inline fn PackedStrings.new_entry(edit self, string: [u8]) -> Entry {
 inline fn PackedStrings.replace_entry(edit self, position: Int, added: Entry) {
   require 0 <= position < @size()
 
-  claim @memo == old @memo
+  claim @memo == old @memo, @blocks.has_shrunk_from(old @blocks)
   claim if (old self).awaits(added) {
     @blocks.serves(@entries)
       and @strings() == (old self).strings().with_item_at(position, (old @blocks).string_of(added))

@@ -3,7 +3,10 @@ part of packedstrings
 
 // The memo has been settled, and no string has changed.
 spec fn PackedStrings.is_ready_since(self, before: PackedStrings) -> Bool {
-  @memo is :nothing and @entries == before.entries and @became(before, before.strings())
+  @memo is :nothing
+    and @entries == before.entries
+    and @blocks.has_bytes_of(before.blocks)
+    and @became(before, before.strings())
 }
 
 // The blocks already count this entry, which isn't in the vector yet.
