@@ -4,8 +4,6 @@ import packedstrings { Order, PackedStrings }
 import random { Rng }
 import /bench/samples { Source }
 
-const count = 90_000
-
 fn ensure(holds: Bool, rule: Str) {
   if not holds { panic("broken: {rule}") }
 }
@@ -25,6 +23,7 @@ type Supply =
   | branches(List<u8>)  // Each is a front part of this stem and then a few bytes, so ties are deep.
   | endings(List<u8>)   // Each is all of this stem and then a few bytes, so many are equal.
   | noise
+  | pages
 
 // These look like padding, or would be put out of order by a signed comparison.
 const awkward_bytes = [u8(0), 0, 1, 127, 128, 255]
@@ -46,6 +45,7 @@ fn Supply.next(edit self, edit rng: Rng) -> List<u8> {
 
     // A few are too long to have a hint, or for one page of counts.
     :noise => rng.bytes(rng.below(if rng.below(1000) == 0 { 5000 } else { 30 }))
+    :pages => rng.bytes(rng.below(40_000))
   }
 }
 
@@ -53,6 +53,8 @@ type Trial {
   vector: PackedStrings,
   supply: Supply,
   rng: Rng,
+  count: Int = 90_000,
+  max_margin: Int = 2,  // How many bytes a substring may leave off each end.
   text: List<u8> = [],
   ranges: List<Range> = [],
 }
@@ -66,8 +68,8 @@ fn Trial.new_string(edit self) -> Range {
 // Returns offsets into a string, and the range that they make.
 fn Trial.cut(edit self, position: Int) -> (Int, Int, Range) {
   whole = @ranges[position]
-  start = min(whole.start + @rng.below(3), whole.end)
-  end = max(whole.end - @rng.below(3), start)
+  start = min(whole.start + @rng.below(@max_margin + 1), whole.end)
+  end = max(whole.end - @rng.below(@max_margin + 1), start)
   (start - whole.start, end - whole.start, Range { start, end })
 }
 
@@ -78,7 +80,7 @@ fn Trial.apply(edit self, change: Change, rarity: Int) {
   size = @ranges.size
   match change {
     :fill => {
-      for _ in size..count {
+      for _ in size..@count {
         range = @new_string()
         @vector.push(range.of_text(@text))
         @ranges.push(range)
@@ -120,7 +122,7 @@ fn Trial.apply(edit self, change: Change, rarity: Int) {
       @ranges = positions.map(position => @ranges[position])
     }
     :substrings => {
-      for _ in 0..min(size, count) / rarity {
+      for _ in 0..min(size, @count) / rarity {
         source = @rng.below(@ranges.size)
         (start, end, range) = @cut(source)
         @vector.push_substring(source, start, end)
@@ -153,7 +155,7 @@ fn Trial.repack(edit self, max_blocks: Int) {
 }
 
 fn Trial.check_searches(edit self) {
-  for round in 0..2000 {
+  for round in 0..min(@count, 2000) {
     is_new = round % 2 == 0 or @ranges.is_empty()
     range = if is_new { @new_string() } else { @ranges[@rng.below(@ranges.size)] }
     wanted = range.of_text(@text)
@@ -181,7 +183,7 @@ fn Trial.check_pair(self, a: Int, b: Int) {
 // Neighbors in a sorted vector tie for longest, and other pairs are more often settled by hints.
 fn Trial.check_comparisons(edit self) {
   if @ranges.is_empty() { return }
-  for _ in 0..2000 {
+  for _ in 0..min(@count, 2000) {
     (a, b) = (@rng.below(@ranges.size), @rng.below(@ranges.size))
     @check_pair(a, b)
     @check_pair(a, max(a - 1, 0))
@@ -243,5 +245,18 @@ fn main() {
 
       trial.run(steps)
     }
+  }
+
+  // A few strings of many pages, whose substrings overlap by whole pages and by parts of them.
+  for block_size in [1000, 65_536, 4_000_000] {
+    var trial = Trial {
+      vector: PackedStrings(block_size),
+      supply: :pages,
+      rng: random.new(block_size),
+      count: 30,
+      max_margin: 6000,
+    }
+
+    trial.run(200)
   }
 }
