@@ -286,7 +286,6 @@ pub fn PackedStrings.truncate(edit self, count: Int) {
   while @size() > count {
     invariant @memo is :nothing, min(count, (old self).size()) <= @size() <= (old self).size()
     invariant @became(old self, (old self).strings()[..@size()])
-    invariant @blocks.has_shrunk_from(old @blocks)
 
     @remove_entry(@size() - 1)
   }
@@ -518,7 +517,6 @@ pub fn PackedStrings.set_substring(edit self, position: Int, source: Int, start:
   added = @blocks.share_part(@entries[source], start, end)
   proof if ready.is_sound() {
     holdings.entries_stay_alive(@entries)
-    blocks.growing_keeps_strings(ready.blocks, @blocks, @entries)
     blocks.growing_keeps_strings(ready.blocks, @blocks, [added])
   }
 

@@ -159,7 +159,6 @@ pub fn group_by_block(spans: [Span]) -> Groups {
   claim result.are_of(spans)
 
   var references = parallel.filled_by(spans.size, index => Reference { index, span: spans[index] })
-  prove references == references_to(spans)
   if spans.size <= batch_size {
     sort_by_location(edit references)
   } else {

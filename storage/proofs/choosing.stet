@@ -61,9 +61,6 @@ proof fn the_first_are_the_worst(
   claim blocks.has_its_worst_in(report)
 
   wasteful_blocks_are_listed(blocks, usage, wasteful)
-  prove every block in wasteful { block.dead_bytes > 0 }
-  prove every block in usage { block.dead_bytes == 0 or wasteful.has(block) }
-  prove blocks.are_the_worst(wasteful[..report.blocks])
 }
 
 proof fn chosen_blocks_are_distinct(blocks: Blocks, chosen: [BlockUsage], ids: [u32]) {

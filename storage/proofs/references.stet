@@ -96,8 +96,6 @@ pub proof fn group_has_true_indexes(group: [Reference], spans: [Span]) {
   claim every j, later in group {
     every i in 0..j { group[i].index != later.index }
   }
-
-  unfold is_group_of(group, spans)
 }
 
 proof fn sorted_buckets_are_in_order(unsorted: [Reference], bounds: [Int], sorted: [Reference]) {

@@ -138,9 +138,6 @@ proof fn moved_entry_reads_back(
     after.landmark == before.landmark
 
   claim after.holds(moved), after.string_of(moved) == before.string_of(entry)
-
-  start = Int(entry.place().offset) - piece.offset
-  prove after.string_of(moved) == after.bytes_at(target)[start..start + entry.place().size]
 }
 
 // A piece ends where one of its strings does, so its block has all of it.
