@@ -4,7 +4,8 @@
 - **Is a string text or bytes?** SPEC.md speaks of bytes and byte order, so it's any bytes. A substring is cut at byte offsets, even inside a UTF-8 character.
 - **Which block is "most wasteful"?** We take the one with the most dead bytes, and not the largest share of them, since that gives back the most memory.
 - **Does a substring replace its string, or stand beside it?** Both are offered, so several entries may refer to the same bytes. A byte is dead once none does.
-- **Does rule 3 cover reading ahead?** We take it to be about each comparison, and `==` on two vectors is one, so it looks at all their entries before any block. A long sort whose prefixes mostly tie reads every string once more to index it, and a search may prefetch a string that ties with its target and then not need it.
+- **Does rule 3 cover reading ahead?** We take it to be about each comparison, and `==` on two vectors is one, so it looks at all their entries before any block. A long sort whose prefixes mostly tie reads every string once more to index it, a search may prefetch a string that ties with its target and then not need it, and `are_equal` on neighbors prefetches later ones that tie.
+- **Are millions of huge, overlapping substrings in scope, as in a suffix array?** We take them to be allowed, but not to be the main use. Keeping dead bytes exact costs a step for each 4 KiB of such a string (README.md has times). A tree of counts would remove that, at some cost to short strings.
 
 ## Rules that must always hold
 1. Every string reads back byte for byte, whatever I do to the others, and after any repacking.

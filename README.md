@@ -43,9 +43,10 @@ packedstrings.stet documents them.
 - A string can have up to 2³² − 1 bytes, and a longer one fails with `TooLong`. Up to 2³² entries can share one byte.
 - A position or a range that's out of bounds panics, as with a List. `get` returns none instead.
 - `sort`, `find`, `select`, the filters and repacking use several cores on a long vector, with the same results as on one. `retain` calls your test in order, on your thread.
-- A repack passes over all the entries, so ask for many blocks at a time, or make your calls in a row, which then share their passes.
-- Where entries share bytes, removing them one at a time takes up to two 8-byte counts for each shared range in each 4 KiB of a block. Bulk changes put off making those, so the first `set`, `set_substring`, `remove`, `narrow` or `truncate` after one may take a few passes over the entries. Live and dead bytes are exact throughout.
-- `sort` needs room for a second copy of the entries, and up to about as much again for ties. If most prefixes tie, a long vector then keeps about 6 bytes a string to speed up `lower_bound`, until you change a string or its position, or call `shrink_entries`.
+- A repack ranks all the blocks and passes over all the entries, so ask for many blocks at a time. Calls in a row share their passes, by keeping the positions of some entries until your next change.
+- Where entries share bytes, removing them one at a time takes up to two 8-byte counts for each shared range in each 4 KiB of a block. Bulk changes put off making those, so the first `set`, `set_substring`, `remove`, `narrow` or `truncate` after one may take a few passes over the entries, with up to about 80 bytes of room for each. Live and dead bytes are exact throughout.
+- Counting a shared string takes a step for each 4 KiB of it. That only shows with millions of huge substrings: on all ten million suffixes of a 10 MB text, a filter takes a second or two, and the first `set` after it about 13 s.
+- `sort` needs room for a second copy of the entries, and usually up to as much again for ties. If nearly all the strings share a long beginning that a few break off from, the ties can take about four times as much, and are sorted on one core. If most prefixes tie, a long vector then keeps about 6 bytes a string to speed up `lower_bound`, until you change a string or its position, or call `shrink_entries`.
 
 ## Speed
 
@@ -74,14 +75,15 @@ Ten million made-up names of about 16 bytes, and then as many web addresses of a
 
 ## What's proved, and what's tested
 
-**Proved,** of the code that ships, for every vector that these calls can make. The claims are on the methods in packedstrings.stet.
+**Proved,** of the code that ships, for every vector that these calls can make. The claims are on the methods in packedstrings.stet, and your own can rest on them, as those in slow/importer/ do.
 - Every string reads back byte for byte. Each change leaves just the strings that it says it does, and a repack changes none. A string is refused only if it's too long, and that changes nothing.
 - Every comparison, `==`, `find` and `lower_bound` give the answers that byte order does. `sort` leaves the same strings, in that order.
 - A block is kept for exactly as long as an entry refers to it.
 - A block's live bytes are exactly those that some string uses, the rest are dead, and the totals add up.
-- A repack gives back the dead bytes that it reports. It takes as many blocks as you ask for unless no dead bytes are left, and `repack_all` leaves none.
+- Reordering, filtering and taking substrings copy nothing into a block.
+- A repack reports the live and dead bytes of the blocks that had the most dead ones, and gives back that many dead bytes. It takes as many blocks as you ask for unless no dead bytes are left, and `repack_all` leaves none.
 - Nothing that a sort or a repack cached is ever out of date.
-- `compare` and `compare_to` read a string from a block only if the prefixes tie. For `are_equal` and `is_equal_to` the lengths have to match too, and for `==` those of every pair. `starts_with` reads one only for a prefix that ties, is over 4 bytes and isn't longer than the string.
+- `compare` and `compare_to` read a string from a block only if the prefixes tie and both strings go on past them. For `are_equal` and `is_equal_to` the prefixes and the lengths have to match, and for `==` those of every pair. `starts_with` reads one only for a prefix that ties, is over 4 bytes and isn't longer than the string.
 
 **Where the proofs stop:**
 - They're about the calls that return. That a valid call doesn't panic is only tested.
@@ -91,10 +93,10 @@ Ten million made-up names of about 16 bytes, and then as many web addresses of a
 
 **Only tested:**
 - Sorting keeps equal strings in their order.
-- Repacking takes the blocks with the most dead bytes, keeps to the block size, and reports the bytes that it moved.
-- The rest of the rule about reading blocks: where prefixes tie but leave only one possible answer, and in `sort`, `find` and `lower_bound`. Those tests take the blocks away.
+- Repacking keeps to the block size, moves no bytes but those that it reports, and of two blocks with as many dead bytes takes the one with less to copy.
+- The rest of the rule about reading blocks: where strings go on past a tie but only one answer is possible, and in `sort`, `find` and `lower_bound`. Those tests take the blocks away.
 - A filter is asked about each string once, in order, and one that fails changes nothing.
 
-The tests also compare the vector with a plain list, through generated sequences of changes. test/ does that with long vectors on several threads, and has a run on ten million strings. slow/ has one on the largest string.
+The tests also compare the vector with a plain list, through generated sequences of changes. test/ does that with long vectors on several threads, has a run on ten million strings, and checks that long substrings and runs of repacks stay cheap. slow/ has a run on the largest string, and proves a user's program in a project of its own.
 
-**Checked at run time:** your positions and ranges, and the package's own indexes and sums. Those are the 157 unproved guards that `stet add` mentions. With valid arguments, one should fail only if more than 2³² entries share a byte, or a vector needs more than 2³² blocks. The two calls of `panic` are checks on the package itself: that a repack leaves as many live bytes as it found, so that shared bytes stay shared, and that those are counted before a string is released.
+**Checked at run time:** your positions and ranges, and the package's own indexes and sums. Those are the 161 unproved guards that `stet add` mentions. With valid arguments, one should fail only if more than 2³² entries share a byte, or a vector needs more than 2³² blocks. The two calls of `panic` are checks on the package itself: that a repack leaves as many live bytes as it found, so that shared bytes stay shared, and that those are counted before a string is released.
