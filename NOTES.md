@@ -1,22 +1,26 @@
 # Notes
 
 ## Open questions
-- **Is a string text or bytes?** SPEC.md speaks of bytes and byte order, so it's any bytes. A substring is cut at byte offsets, even inside a UTF-8 character.
-- **Which block is "most wasteful"?** We take the one with the most dead bytes, and not the largest share of them, since that gives back the most memory.
-- **Does a substring replace its string, or stand beside it?** Both are offered, so several entries may refer to the same bytes. A byte is dead once none does.
-- **Does rule 3 cover reading ahead?** We take it to be about each comparison, and `==` on two vectors is one, so it looks at all their entries before any block. A long sort whose prefixes mostly tie reads every string once more to index it, a search may prefetch a string that ties with its target and then not need it, and `are_equal` on neighbors prefetches later ones that tie.
-- **Are millions of huge, overlapping substrings in scope, as in a suffix array?** We take them to be allowed, but not to be the main use. Keeping dead bytes exact costs a step for each 4 KiB of such a string (README.md has times). A tree of counts would remove that, at some cost to short strings.
+- **Must a vector that's matched in itself read no block?** A call can't tell that its two vectors are one. So a long string is read to confirm that it matches itself, as it would be in a copy. We take it that prefixes and lengths don't settle that answer. `groups` gives the same first positions without those reads.
 
 ## Rules that must always hold
 1. Every string reads back byte for byte, whatever I do to the others, and after any repacking.
 2. Comparing and sorting agree with ordinary byte order.
-3. A comparison reads a block only when the stored prefixes and lengths can't settle it.
+3. A comparison reads a block only when the stored prefixes and lengths can't settle it. Ordering, grouping and matching read none when those settle the whole answer.
 4. A block is never freed while one of my strings is in it, and never kept once none is.
 5. A block's dead bytes are exactly those that none of my strings uses.
 6. Repacking takes the most wasteful blocks first, and gives back all of their dead bytes. Strings that shared bytes still share them.
+7. An ordering has just the positions that I gave, in byte order or its reverse, with ties in the order that I gave.
+8. Two positions have the same group exactly when their strings are equal. A match is the first equal string, and is none only if there isn't one.
+9. Sharing repeats changes no string and never raises the live bytes, and equal strings then use one copy, also after repacking.
 
 ## Other rules
-- Of two blocks with as many dead bytes, the one with fewer live bytes is repacked first.
+- The most wasteful block is the one with the most dead bytes. Of two with as many, the one with fewer live bytes is repacked first.
 - A block with no dead bytes is never repacked, and the room left in a block isn't counted as dead.
 - Sorting keeps equal strings in their order.
 - A repack doesn't promise which block a string moves to.
+- A substring is cut at byte offsets, even inside a UTF-8 character.
+- Rule 3 is about each comparison, and `==` on two vectors is one, so it looks at all their entries before any block. It allows reading ahead: a long sort whose prefixes mostly tie reads every string once more to index it, a search may prefetch a string that ties with its target and then not need it, and `are_equal` on neighbors prefetches later ones that tie.
+- Once any part of an ordering, a grouping or a match needs a block, that call may read any of its strings.
+- Sharing repeats keeps the copy at the lowest position, even where another would free more. It shares only what's there: an equal string that's added later gets a copy of its own.
+- Suffix arrays are allowed, but aren't the main use, so their cost in README.md is accepted.
