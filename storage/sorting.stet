@@ -1,17 +1,18 @@
-// Sorts entries into byte order, and keeps equal strings in the order that they had.
+// Sorts rows into the byte order of their strings, and keeps equal ones in the order that they had.
 //
 // A long list is dealt into buckets, between keys that are sampled from it, and the cores share the
-// buckets. Entries are ordered by their stored prefixes first, and only ties are read from blocks.
+// buckets. Rows are ordered by their stored prefixes first, and only ties are read from blocks.
 part sorting_ties, proofs/sorting, proofs/sorting_ties
 
 import parallel
 import random
 import sorted/numbers
-import ./blocks { Blocks, prefetch_distance }
+import ./blocks { prefetch_distance }
 import ./buckets { Batch, in_bucket, range_of }
-import ./entry { Entry, agree_for, padded_word, prefix_size, word_at }
+import ./entry { agree_for, padded_word, prefix_size, word_at }
 import ./order
 import ./runs { Tie, are_in_turn, are_runs_of, are_sorted_but_for, is_shuffle_within }
+import ./sources { Source }
 import ./windows { IndexMask, Window, is_window_of, window_at, window_size }
 
 // The splitters make a complete binary tree. There's a bucket for the keys that equal each, and one
@@ -24,129 +25,130 @@ const samples_per_splitter = 8
 // How many times a bucket that's still too large for one core is dealt again.
 const max_redeals = 3
 
-pub spec fn are_in_order(blocks: Blocks, entries: [Entry]) -> Bool {
-  every j, later in entries {
-    every i in 0..j { not is_before(blocks, later, entries[i]) }
+pub spec fn are_in_order<S: Source>(source: S, rows: [S.Row]) -> Bool {
+  every j, later in rows {
+    every i in 0..j { not is_before(source, later, rows[i]) }
   }
 }
 
-pub spec fn is_before(blocks: Blocks, a: Entry, b: Entry) -> Bool {
-  blocks.string_of(a).less(blocks.string_of(b))
+pub spec fn is_before<S: Source>(source: S, a: S.Row, b: S.Row) -> Bool {
+  source.string_of(a).less(source.string_of(b))
 }
 
-// A list of up to `max_undealt` entries is sorted on one core.
-pub fn sort(blocks: Blocks, edit entries: [Entry], max_undealt: Size = 1 << 14) {
-  claim is_permutation(entries, old entries),
-    if blocks.holds_all(old entries) { are_in_order(blocks, entries) }
+// A list of up to `max_undealt` rows is sorted on one core.
+pub fn sort<S: Source>(source: S, edit rows: [S.Row], max_undealt: Size = 1 << 14) {
+  claim is_permutation(rows, old rows), if source.holds_all(old rows) { are_in_order(source, rows) }
 
-  if entries.size <= max_undealt { return sort_bucket(blocks, edit entries, 0) }
-  sort_by_dealing(blocks, edit entries, 0, max(entries.size / 16, max_undealt), max_redeals)
+  if rows.size <= max_undealt { return sort_bucket(source, edit rows, 0) }
+  sort_by_dealing(source, edit rows, 0, max(rows.size / 16, max_undealt), max_redeals)
 }
 
-fn sort_by_dealing(
-  blocks: Blocks,
-  edit entries: [Entry],
+fn sort_by_dealing<S: Source>(
+  source: S,
+  edit rows: [S.Row],
   known: Size,
   max_bucket: Size,
   redeals: Size,
 ) {
-  require not entries.is_empty(), redeals <= max_redeals
+  require not rows.is_empty(), redeals <= max_redeals
   decreases redeals
 
-  spec was_fit = are_tied(blocks, old entries, known) and (known == 0 or known >= prefix_size)
+  spec was_fit = are_tied(source, old rows, known) and (known == 0 or known >= prefix_size)
 
-  claim is_permutation(entries, old entries), if was_fit { are_in_order(blocks, entries) }
+  claim is_permutation(rows, old rows), if was_fit { are_in_order(source, rows) }
 
-  is_tie = known > 0 or have_one_prefix(entries)
-  proof if was_fit and is_tie and known == 0 { one_prefix_is_a_tie(blocks, entries) }
-  if is_tie and sort_without_keys(blocks, edit entries, max(known, prefix_size)) { return }
+  is_tie = known > 0 or have_one_prefix(source, rows)
+  proof if was_fit and is_tie and known == 0 { one_prefix_is_a_tie(source, rows) }
+  if is_tie and sort_without_keys(source, edit rows, max(known, prefix_size)) { return }
 
-  agreed = if is_tie { common_size(blocks, entries, max(known, prefix_size)) } else { 0 }
-  max_sorted = if redeals == 0 { entries.size } else { max_bucket }
-  var large = deal(blocks, edit entries, agreed, max_sorted)
+  agreed = if is_tie { common_size(source, rows, max(known, prefix_size)) } else { 0 }
+  max_sorted = if redeals == 0 { rows.size } else { max_bucket }
+  var large = deal(source, edit rows, agreed, max_sorted)
   while not large.is_empty() and redeals > 0 {
     invariant if was_fit {
-      are_left_tied(blocks, entries, large, 0) and have_whole_prefixes(large)
+      are_left_tied(source, rows, large, 0) and have_whole_prefixes(large)
     }
 
     decreases large.size
 
-    spec (before, all) = (entries, large)
+    spec (before, all) = (rows, large)
     tie = large.remove(large.size - 1)
-    sort_by_dealing(blocks, edit entries[tie.start..tie.end], tie.agreed, max_bucket, redeals - 1)
+    sort_by_dealing(source, edit rows[tie.start..tie.end], tie.agreed, max_bucket, redeals - 1)
 
-    proof if was_fit { last_tie_is_settled(blocks, before, entries, large, tie, []) }
+    proof if was_fit { last_tie_is_settled(source, before, rows, large, tie, []) }
   }
 }
 
-fn have_one_prefix(entries: [Entry]) -> Bool {
-  require not entries.is_empty()
+fn have_one_prefix<S: Source>(source: S, rows: [S.Row]) -> Bool {
+  require not rows.is_empty()
 
   claim if result {
-    every entry in entries { entry.head() == entries[0].head() }
+    every row in rows {
+      source.entry_of(row).head() == source.entry_of(rows[0]).head()
+    }
   }
 
-  first_head = entries[0].head()
-  parallel.find_where(entries, entry => entry.head() != first_head) is none
+  first_head = source.entry(rows[0]).head()
+  parallel.find_where(rows, row => source.entry(row).head() != first_head) is none
 }
 
-// Puts the entries in order of bucket, and sorts the buckets of up to `max_sorted` entries. Returns
+// Puts the rows in order of bucket, and sorts the buckets of up to `max_sorted` rows. Returns
 // the others.
-fn deal(blocks: Blocks, edit entries: [Entry], agreed: Size, max_sorted: Size) -> List<Tie> {
-  require not entries.is_empty()
+fn deal<S: Source>(source: S, edit rows: [S.Row], agreed: Size, max_sorted: Size) -> List<Tie> {
+  require not rows.is_empty()
 
-  claim is_permutation(entries, old entries), are_in_turn(result, 0, entries.size)
-  claim max_sorted < entries.size or result.is_empty()
+  claim is_permutation(rows, old rows), are_in_turn(result, 0, rows.size)
+  claim max_sorted < rows.size or result.is_empty()
   claim if agreed == 0 or agreed >= prefix_size { have_whole_prefixes(result) }
-  claim if are_tied(blocks, old entries, agreed) { are_left_tied(blocks, entries, result, 0) }
+  claim if are_tied(source, old rows, agreed) { are_left_tied(source, rows, result, 0) }
 
-  splitters = Splitters.sample(blocks, entries, agreed)
-  spec unsorted = entries
-  spec labels = splitters.labels(blocks, unsorted, agreed)
-  batches = parallel.filled_by(buckets.batch_count(entries.size), number => {
-    splitters.deal_batch(blocks, entries, agreed, number)
+  splitters = Splitters.sample(source, rows, agreed)
+  spec unsorted = rows
+  spec labels = splitters.labels(source, unsorted, agreed)
+  batches = parallel.filled_by(buckets.batch_count(rows.size), number => {
+    splitters.deal_batch(source, rows, agreed, number)
   })
 
   bounds = buckets.bounds_of(batches, bucket_count)
   proof buckets.batches_make_buckets(batches, unsorted, labels, bounds)
-  parallel.parts(edit entries, bounds, (bucket, edit part) => {
-    invariant entries.size == unsorted.size
+  parallel.parts(edit rows, bounds, (bucket, edit part) => {
+    invariant rows.size == unsorted.size
     invariant every done in 0..bucket {
       is_finished(
-        blocks,
-        range_of(entries, bounds, done),
+        source,
+        range_of(rows, bounds, done),
         in_bucket(unsorted, labels, done, unsorted.size),
         depth_of(done, agreed),
         max_sorted,
       )
     }
 
-    finish_bucket(blocks, batches, bucket, edit part, agreed, max_sorted)
+    finish_bucket(source, batches, bucket, edit part, agreed, max_sorted)
   })
 
   large = large_buckets(bounds, agreed, max_sorted)
   proof finished_buckets_leave_ties(
-    blocks, splitters, unsorted, entries, bounds, agreed, max_sorted, large,
+    source, splitters, unsorted, rows, bounds, agreed, max_sorted, large,
   )
   large
 }
 
-fn finish_bucket(
-  blocks: Blocks,
-  batches: [Batch<Entry>],
+fn finish_bucket<S: Source>(
+  source: S,
+  batches: [Batch<S.Row>],
   bucket: Size,
-  edit part: [Entry],
+  edit part: [S.Row],
   agreed: Size,
   max_sorted: Size,
 ) {
   spec dealt = buckets.gathered(batches, bucket, batches.size)
 
   claim if part.size == dealt.size {
-    is_finished(blocks, part, dealt, depth_of(bucket, agreed), max_sorted)
+    is_finished(source, part, dealt, depth_of(bucket, agreed), max_sorted)
   }
 
   buckets.gather(batches, bucket, edit part)
-  if part.size <= max_sorted { sort_bucket(blocks, edit part, agreed_in(bucket, agreed)) }
+  if part.size <= max_sorted { sort_bucket(source, edit part, agreed_in(bucket, agreed)) }
 }
 
 fn large_buckets(bounds: [Int], agreed: Size, max_sorted: Size) -> List<Tie> {
@@ -163,51 +165,54 @@ fn large_buckets(bounds: [Int], agreed: Size, max_sorted: Size) -> List<Tie> {
   large
 }
 
-fn Splitters.deal_batch(
+fn Splitters.deal_batch<S: Source>(
   self,
-  blocks: Blocks,
-  entries: [Entry],
+  source: S,
+  rows: [S.Row],
   agreed: Size,
   number: Size,
-) -> Batch<Entry> {
-  require number < buckets.batch_count(entries.size)
+) -> Batch<S.Row> {
+  require number < buckets.batch_count(rows.size)
 
-  claim result.is_dealt_from(entries, @labels(blocks, entries, agreed), number, bucket_count)
+  claim result.is_dealt_from(rows, @labels(source, rows, agreed), number, bucket_count)
 
-  batch = buckets.batch_of(entries, number)
-  labels = @classify(keys_of(blocks, batch, agreed))
-  Batch.deal(batch, labels, bucket_count, Entry.short(""))
+  batch = buckets.batch_of(rows, number)
+  labels = @classify(keys_of(source, batch, agreed))
+  Batch.deal(batch, labels, bucket_count, batch[0])
 }
 
 // How far the strings all agree, given that they do for `known` bytes.
-fn common_size(blocks: Blocks, entries: [Entry], known: Size) -> Size {
-  require not entries.is_empty()
+fn common_size<S: Source>(source: S, rows: [S.Row], known: Size) -> Size {
+  require not rows.is_empty()
 
-  claim result >= known, if are_tied(blocks, entries, known) { are_tied(blocks, entries, result) }
+  claim result >= known, if are_tied(source, rows, known) { are_tied(source, rows, result) }
 
-  first = blocks.string(entries[0])
-  sizes = parallel.filled_by(buckets.batch_count(entries.size), number => {
-    common_size_with(first, blocks, buckets.batch_of(entries, number), known)
+  first = source.string(rows[0])
+  sizes = parallel.filled_by(buckets.batch_count(rows.size), number => {
+    common_size_with(first, source, buckets.batch_of(rows, number), known)
   })
 
   common = max(sizes.min() else 0, known)
-  proof if are_tied(blocks, entries, known) {
-    batches_agree_with_the_first(blocks, entries, known, sizes, common)
+  proof if are_tied(source, rows, known) {
+    batches_agree_with_the_first(source, rows, known, sizes, common)
   }
 
   common
 }
 
-fn common_size_with(first: [u8], blocks: Blocks, batch: [Entry], known: Size) -> Size {
-  claim if all_agree_with(first, blocks, batch, known) {
-    all_agree_with(first, blocks, batch, result)
+fn common_size_with<S: Source>(first: [u8], source: S, batch: [S.Row], known: Size) -> Size {
+  claim if all_agree_with(first, source, batch, known) {
+    all_agree_with(first, source, batch, result)
   }
 
   var common: Size = first.size
   for index, next in batch {
     if common <= known { return known }
-    if batch.get(index + prefetch_distance) is some(later) { blocks.prefetch(later, 0) }
-    common = agreement(first, blocks.string(next), known, common)
+    if batch.get(index + prefetch_distance) is some(later) {
+      source.blocks().prefetch(source.entry(later), 0)
+    }
+
+    common = agreement(first, source.string(next), known, common)
   }
 
   common
@@ -226,14 +231,16 @@ inline fn agreement(a: [u8], b: [u8], known: Size, limit: Size) -> Size {
 }
 
 // The stored prefixes, or if those tie, the 8 bytes that follow what's agreed.
-fn keys_of(blocks: Blocks, entries: [Entry], agreed: Size) -> List<u64> {
-  claim result.size == entries.size,
-    every i, key in result { key == key_of(blocks, entries[i], agreed) }
+fn keys_of<S: Source>(source: S, rows: [S.Row], agreed: Size) -> List<u64> {
+  claim result.size == rows.size, every i, key in result { key == key_of(source, rows[i], agreed) }
 
-  if agreed == 0 { return entries.map(entry => u64(entry.head())) }
-  List.filled_by(entries.size, index => {
-    if entries.get(index + prefetch_distance) is some(later) { blocks.prefetch(later, agreed) }
-    word_at(blocks.string(entries[index]), agreed)
+  if agreed == 0 { return rows.map(row => u64(source.entry(row).head())) }
+  List.filled_by(rows.size, index => {
+    if rows.get(index + prefetch_distance) is some(later) {
+      source.blocks().prefetch(source.entry(later), agreed)
+    }
+
+    word_at(source.string(rows[index]), agreed)
   })
 }
 
@@ -255,12 +262,12 @@ inline fn node_for(rank: Rank) -> Rank {
   Int(leaf >> (leaf.trailing_zeros() + 1))
 }
 
-fn Splitters.sample(blocks: Blocks, entries: [Entry], agreed: Size) -> Splitters {
-  require not entries.is_empty()
+fn Splitters.sample<S: Source>(source: S, rows: [S.Row], agreed: Size) -> Splitters {
+  require not rows.is_empty()
 
-  var rng = random.new(entries.size)
-  count = min(tree_size * samples_per_splitter, entries.size)
-  var keys = keys_of(blocks, List.filled_by(count, _ => entries[rng.below(entries.size)]), agreed)
+  var rng = random.new(rows.size)
+  count = min(tree_size * samples_per_splitter, rows.size)
+  var keys = keys_of(source, List.filled_by(count, _ => rows[rng.below(rows.size)]), agreed)
   numbers.sort_u64s(edit keys)
 
   var rising = [u64(0); tree_size], tree = [u64.max_value(); tree_size]

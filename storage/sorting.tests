@@ -1,4 +1,6 @@
 import random
+import ./blocks { Blocks }
+import ./entry { Entry }
 
 fn expect_sorts(strings: [List<u8>]) {
   var blocks = Blocks(256)

@@ -6,58 +6,56 @@ part of sorting
 // which cross a long common prefix much faster than windows do.
 const max_windowed = 256
 
-fn sort_bucket(blocks: Blocks, edit entries: [Entry], agreed: Size) {
-  spec was_fit = are_tied(blocks, old entries, agreed)
+fn sort_bucket<S: Source>(source: S, edit rows: [S.Row], agreed: Size) {
+  spec was_fit = are_tied(source, old rows, agreed)
 
-  claim is_permutation(entries, old entries), if was_fit { are_in_order(blocks, entries) }
+  claim is_permutation(rows, old rows), if was_fit { are_in_order(source, rows) }
 
-  if entries.size < 2 { return }
+  if rows.size < 2 { return }
   var ties: List<Tie> = if agreed > 0 {
-    [Tie { start: 0, end: entries.size, agreed }]
+    [Tie { start: 0, end: rows.size, agreed }]
   } else {
-    sort_by_prefix(edit entries)
+    sort_by_prefix(source, edit rows)
   }
 
-  proof if was_fit and agreed == 0 { prefixes_leave_ties(blocks, old entries, entries, ties) }
+  proof if was_fit and agreed == 0 { prefixes_leave_ties(source, old rows, rows, ties) }
   limit = agreed + max_windowed
-  proof deeper_ties_are_less_work(ties, 0, entries.size, agreed - 1, limit)
+  proof deeper_ties_are_less_work(ties, 0, rows.size, agreed - 1, limit)
 
   // The last invariant shows that the ties always run out before the passes do.
-  for _passes_left in reverse 0..entries.size * (max_windowed + 1) {
-    invariant is_permutation(entries, old entries), are_in_turn(ties, 0, entries.size)
-    invariant if was_fit { are_left_tied(blocks, entries, ties, 0) }
+  for _passes_left in reverse 0..rows.size * (max_windowed + 1) {
+    invariant is_permutation(rows, old rows), are_in_turn(ties, 0, rows.size)
+    invariant if was_fit { are_left_tied(source, rows, ties, 0) }
     invariant work_left(ties, limit) <= _passes_left
 
     if ties.is_empty() { break }
-    spec (before, all) = (entries, ties)
+    spec (before, all) = (rows, ties)
     tie = ties.remove(ties.size - 1)
     spec rest = ties
-    settle_tie(blocks, edit entries[tie.start..tie.end], tie, limit, edit ties)
+    settle_tie(source, edit rows[tie.start..tie.end], tie, limit, edit ties)
 
     spec added = ties[rest.size..]
     proof {
-      if was_fit {
-        last_tie_is_settled(blocks, before, entries, rest, tie, added)
-      }
+      if was_fit { last_tie_is_settled(source, before, rows, rest, tie, added) }
     }
   }
 
   prove ties.is_empty()
 }
 
-fn sort_by_prefix(edit entries: [Entry]) -> List<Tie> {
-  claim is_permutation(entries, old entries), are_runs_of(result, heads_of(entries), 0, prefix_size)
+fn sort_by_prefix<S: Source>(source: S, edit rows: [S.Row]) -> List<Tie> {
+  claim is_permutation(rows, old rows), are_runs_of(result, heads_of(source, rows), 0, prefix_size)
 
   var ties = List<Tie>()
-  entries.sort_by_int(entry => entry.head())
-  runs.push_ties(entries, entry => u64(entry.head()), 0, prefix_size, edit ties)
+  rows.sort_by_int(row => source.entry(row).head())
+  runs.push_ties(rows, row => u64(source.entry(row).head()), 0, prefix_size, edit ties)
   ties
 }
 
 // Sorts a tie, apart from any deeper ties in it, which it adds to `ties`.
-inline fn settle_tie(
-  blocks: Blocks,
-  edit tied: [Entry],
+inline fn settle_tie<S: Source>(
+  source: S,
+  edit tied: [S.Row],
   tie: Tie,
   limit: Int,
   edit ties: List<Tie>,
@@ -70,39 +68,38 @@ inline fn settle_tie(
     work_left(ties[old ties.size..], limit) < work_left([tie], limit)
   }
 
-  claim if are_tied(blocks, old tied, tie.agreed) {
-    are_left_tied(blocks, tied, ties[old ties.size..], tie.start)
+  claim if are_tied(source, old tied, tie.agreed) {
+    are_left_tied(source, tied, ties[old ties.size..], tie.start)
   }
 
   if tied.size <= 3 or tie.agreed >= limit {
-    sort_by_comparing(blocks, edit tied)
-  } else if not sort_without_keys(blocks, edit tied, tie.agreed) {
-    break_tie(blocks, edit tied, tie, edit ties)
+    sort_by_comparing(source, edit tied)
+  } else if not sort_without_keys(source, edit tied, tie.agreed) {
+    break_tie(source, edit tied, tie, edit ties)
     proof deeper_ties_are_less_work(ties[old ties.size..], tie.start, tie.end, tie.agreed, limit)
   }
 }
 
-fn sort_by_comparing(blocks: Blocks, edit entries: [Entry]) {
-  claim is_permutation(entries, old entries),
-    if blocks.holds_all(old entries) { are_in_order(blocks, entries) }
+fn sort_by_comparing<S: Source>(source: S, edit rows: [S.Row]) {
+  claim is_permutation(rows, old rows), if source.holds_all(old rows) { are_in_order(source, rows) }
 
-  proof if blocks.holds_all(entries) { comparing_orders_entries(blocks, entries) }
-  entries.sort_with((a, b) => order.compare(blocks, a, b) == :less)
+  proof if source.holds_all(rows) { comparing_orders_rows(source, rows) }
+  rows.sort_with((a, b) => source.compare(a, b) == :less)
 }
 
 // Sorts a tie if its entries may settle the whole order, so that making keys could read a block
 // needlessly. Returns whether it did.
-fn sort_without_keys(blocks: Blocks, edit tied: [Entry], agreed: Size) -> Bool {
+fn sort_without_keys<S: Source>(source: S, edit tied: [S.Row], agreed: Size) -> Bool {
   claim is_permutation(tied, old tied), result or tied == old tied
-  claim if result and are_tied(blocks, old tied, agreed) { are_in_order(blocks, tied) }
+  claim if result and are_tied(source, old tied, agreed) { are_in_order(source, tied) }
 
-  if tied.all(entry => entry.size() <= agreed) {
-    tied.sort_by_int(entry => entry.size())
-    proof if are_tied(blocks, old tied, agreed) {
-      sizes_settle_a_tie(blocks, old tied, tied, agreed)
+  if tied.all(row => source.entry(row).size() <= agreed) {
+    tied.sort_by_int(row => source.entry(row).size())
+    proof if are_tied(source, old tied, agreed) {
+      sizes_settle_a_tie(source, old tied, tied, agreed)
     }
-  } else if has_one_location(tied) {
-    sort_by_comparing(blocks, edit tied)
+  } else if has_one_location(source, tied) {
+    sort_by_comparing(source, edit tied)
   } else {
     return false
   }
@@ -111,25 +108,27 @@ fn sort_without_keys(blocks: Blocks, edit tied: [Entry], agreed: Size) -> Bool {
 }
 
 // Whether there are long strings here, and they all begin at one place.
-fn has_one_location(entries: [Entry]) -> Bool {
-  first = entries.first_where(entry => not entry.is_inline()) else return false
-  entries.all(entry => entry.is_inline() or entry.has_place_of(first))
+fn has_one_location<S: Source>(source: S, rows: [S.Row]) -> Bool {
+  first = rows.first_where(row => not source.entry(row).is_inline()) else return false
+  rows.all(
+    row => source.entry(row).is_inline() or source.entry(row).has_place_of(source.entry(first))
+  )
 }
 
 // Sorts a tie by its next windows, and adds any ties that are left in it to `ties`.
-simd fn break_tie(blocks: Blocks, edit tied: [Entry], tie: Tie, edit ties: List<Tie>) {
+simd fn break_tie<S: Source>(source: S, edit tied: [S.Row], tie: Tie, edit ties: List<Tie>) {
   require tied.size >= 2, tied.size == tie.end - tie.start
 
-  spec was_fit = are_tied(blocks, old tied, tie.agreed)
+  spec was_fit = are_tied(source, old tied, tie.agreed)
 
   claim is_permutation(tied, old tied), (old ties).is_prefix_of(ties)
   claim are_in_turn(ties[old ties.size..], tie.start, tie.end)
   claim every added in ties[old ties.size..] { added.agreed > tie.agreed }
   claim if was_fit {
-    are_left_tied(blocks, tied, ties[old ties.size..], tie.start)
+    are_left_tied(source, tied, ties[old ties.size..], tie.start)
   }
 
-  views = windows_of(blocks, tied, tie.agreed)
+  views = windows_of(source, tied, tie.agreed)
   index_mask = windows.index_mask_for(tied.size)
   var items = List.filled_by(tied.size, index => u64(index))
   spec unsorted_items = items
@@ -137,11 +136,11 @@ simd fn break_tie(blocks: Blocks, edit tied: [Entry], tie: Tie, edit ties: List<
   unsorted = tied.list()
   for index, item in items { tied[index] = unsorted[Int(item & index_mask)] }
 
-  proof indexes_shuffle_entries(unsorted, tied, unsorted_items, items, index_mask)
-  push_deeper_ties(tied, tie, equal, edit ties)
+  proof indexes_shuffle_rows(unsorted, tied, unsorted_items, items, index_mask)
+  push_deeper_ties(source, tied, tie, equal, edit ties)
   proof if was_fit {
     windows_leave_ties(
-      blocks,
+      source,
       unsorted,
       tied,
       windows.windows_for(views, items, index_mask),
@@ -152,27 +151,37 @@ simd fn break_tie(blocks: Blocks, edit tied: [Entry], tie: Tie, edit ties: List<
   }
 }
 
-inline fn windows_of(blocks: Blocks, entries: [Entry], offset: Size) -> List<Window> {
-  claim result.size == entries.size
+inline fn windows_of<S: Source>(source: S, rows: [S.Row], offset: Size) -> List<Window> {
+  claim result.size == rows.size
   claim every i, window in result {
-    if blocks.holds(entries[i]) { is_window_of(window, blocks.string_of(entries[i]), offset) }
+    if source.holds(rows[i]) { is_window_of(window, source.string_of(rows[i]), offset) }
   }
 
-  List.filled_by(entries.size, index => {
-    if entries.get(index + prefetch_distance) is some(later) { blocks.prefetch_rest(later, offset) }
-    window_at(blocks, entries[index], offset)
+  List.filled_by(rows.size, index => {
+    if rows.get(index + prefetch_distance) is some(later) {
+      source.blocks().prefetch_rest(source.entry(later), offset)
+    }
+
+    window_at(source.blocks(), source.entry(rows[index]), offset)
   })
 }
 
 // A run of equal windows is still a tie if its strings go on past them.
-inline fn push_deeper_ties(sorted: [Entry], tie: Tie, equal: [Tie], edit ties: List<Tie>) {
+inline fn push_deeper_ties<S: Source>(
+  source: S,
+  sorted: [S.Row],
+  tie: Tie,
+  equal: [Tie],
+  edit ties: List<Tie>,
+) {
   proved require are_in_turn(equal, 0, sorted.size)
-  claim (old ties).is_prefix_of(ties), are_deeper_ties(ties[old ties.size..], sorted, tie, equal)
+  claim (old ties).is_prefix_of(ties),
+    are_deeper_ties(source, ties[old ties.size..], sorted, tie, equal)
 
   spec var added = List<Tie>()
   for run in equal {
     agreed = tie.agreed + window_size
-    if sorted[run.start].size() > agreed {
+    if source.entry(sorted[run.start]).size() > agreed {
       deeper = Tie { start: tie.start + run.start, end: tie.start + run.end, agreed }
       ties.push(deeper)
       spec added = added + [deeper]

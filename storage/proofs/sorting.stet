@@ -1,10 +1,14 @@
 // Whatever keys are sampled, buckets are in byte order, and those for one key are ties.
 part of sorting
 
-spec fn key_of(blocks: Blocks, a: Entry, agreed: Int) -> u64 {
+spec fn key_of<S: Source>(source: S, a: S.Row, agreed: Int) -> u64 {
   opaque
 
-  if agreed == 0 { u64(a.head()) } else { u64(padded_word(blocks.string_of(a), agreed)) }
+  if agreed == 0 {
+    u64(source.entry_of(a).head())
+  } else {
+    u64(padded_word(source.string_of(a), agreed))
+  }
 }
 
 // The node that a key reaches after this many steps down the tree.
@@ -26,8 +30,8 @@ spec fn Splitters.label(self, key: u64) -> u16 {
   if 0 <= rank < tree_size { u16(2 * rank + Int(@rising[rank] == key)) } else { 0 }
 }
 
-spec fn Splitters.labels(self, blocks: Blocks, entries: [Entry], agreed: Int) -> [u16] {
-  entries.map(a => @label(key_of(blocks, a, agreed)))
+spec fn Splitters.labels<S: Source>(self, source: S, rows: [S.Row], agreed: Int) -> [u16] {
+  rows.map(a => @label(key_of(source, a, agreed)))
 }
 
 // A key is at most the splitter where it last went left.
@@ -75,68 +79,67 @@ spec fn depth_of(bucket: Int, agreed: Int) -> Int {
   if bucket % 2 == 0 { agreed } else { agreed + key_size }
 }
 
-spec fn Splitters.tell(self, blocks: Blocks, a: Entry, b: Entry, agreed: Int) -> Bool {
-  (x, y) = (@label(key_of(blocks, a, agreed)), @label(key_of(blocks, b, agreed)))
-  (if x < y { not is_before(blocks, b, a) })
-    and if x == y { agree(blocks, a, b, depth_of(x, agreed)) }
+spec fn Splitters.tell<S: Source>(self, source: S, a: S.Row, b: S.Row, agreed: Int) -> Bool {
+  (x, y) = (@label(key_of(source, a, agreed)), @label(key_of(source, b, agreed)))
+  (if x < y { not is_before(source, b, a) })
+    and if x == y { agree(source, a, b, depth_of(x, agreed)) }
 }
 
-proof fn labels_order_entries(
+proof fn labels_order_rows<S: Source>(
   splitters: Splitters,
-  blocks: Blocks,
-  a: Entry,
-  b: Entry,
+  source: S,
+  a: S.Row,
+  b: S.Row,
   agreed: Size,
 ) {
-  require blocks.holds(a), blocks.holds(b), agree(blocks, a, b, agreed)
+  require source.holds(a), source.holds(b), agree(source, a, b, agreed)
 
-  claim splitters.tell(blocks, a, b, agreed)
+  claim splitters.tell(source, a, b, agreed)
 
-  (x, y) = (key_of(blocks, a, agreed), key_of(blocks, b, agreed))
+  (x, y) = (key_of(source, a, agreed), key_of(source, b, agreed))
   if x <= y { labels_follow_keys(splitters, x, y) } else { labels_follow_keys(splitters, y, x) }
   if agreed == 0 {
-    heads_order_entries(blocks, a, b)
+    heads_order_rows(source, a, b)
   } else {
-    entry.next_word_decides(blocks.string_of(a), blocks.string_of(b), agreed)
+    entry.next_word_decides(source.string_of(a), source.string_of(b), agreed)
   }
 }
 
-proof fn one_prefix_is_a_tie(blocks: Blocks, entries: [Entry]) {
-  require blocks.holds_all(entries), every a in entries { a.head() == entries[0].head() }
+proof fn one_prefix_is_a_tie<S: Source>(source: S, rows: [S.Row]) {
+  require source.holds_all(rows),
+    every a in rows { source.entry_of(a).head() == source.entry_of(rows[0]).head() }
 
-  claim are_tied(blocks, entries, prefix_size)
+  claim are_tied(source, rows, prefix_size)
 }
 
-spec fn all_agree_with(first: [u8], blocks: Blocks, entries: [Entry], count: Int) -> Bool {
-  every a in entries { agree_for(first, blocks.string_of(a), count) }
+spec fn all_agree_with<S: Source>(first: [u8], source: S, rows: [S.Row], count: Int) -> Bool {
+  every a in rows { agree_for(first, source.string_of(a), count) }
 }
 
-proof fn batches_agree_with_the_first(
-  blocks: Blocks,
-  entries: [Entry],
+proof fn batches_agree_with_the_first<S: Source>(
+  source: S,
+  rows: [S.Row],
   known: Size,
   sizes: [Size],
   common: Size,
 ) {
-  require entries.size > 0,
-    are_tied(blocks, entries, known),
-    sizes.size == buckets.batch_count(entries.size)
+  require rows.size > 0, are_tied(source, rows, known), sizes.size == buckets.batch_count(rows.size)
   require common == known or every size in sizes { common <= size }
 
-  spec first = blocks.string_of(entries[0])
+  spec first = source.string_of(rows[0])
 
   require every number, size in sizes {
-    batch = buckets.part_for(entries, number)
-    if all_agree_with(first, blocks, batch, known) { all_agree_with(first, blocks, batch, size) }
+    batch = buckets.part_for(rows, number)
+    if all_agree_with(first, source, batch, known) { all_agree_with(first, source, batch, size) }
   }
 
-  claim are_tied(blocks, entries, common)
+  claim are_tied(source, rows, common)
 
   if common == known { return }
 
-  prove every at, a in entries { agree_for(first, blocks.string_of(a), common) } by {
+  prove every at, a in rows { agree_for(first, source.string_of(a), common) } by {
     (number, index) = (at / buckets.batch_size, at % buckets.batch_size)
-    prove all_agree_with(first, blocks, buckets.part_for(entries, number), known)
+    prove all_agree_with(first, source, buckets.part_for(rows, number), known)
   }
 }
 
@@ -144,18 +147,18 @@ spec fn have_whole_prefixes(ties: [Tie]) -> Bool {
   every tie in ties { tie.agreed == 0 or tie.agreed >= prefix_size }
 }
 
-spec fn is_finished(
-  blocks: Blocks,
-  part: [Entry],
-  dealt: [Entry],
+spec fn is_finished<S: Source>(
+  source: S,
+  part: [S.Row],
+  dealt: [S.Row],
   agreed: Int,
   max_sorted: Int,
 ) -> Bool {
   opaque
 
   is_permutation(part, dealt)
-    and if part.size <= max_sorted and are_tied(blocks, dealt, agreed) {
-      are_in_order(blocks, part)
+    and if part.size <= max_sorted and are_tied(source, dealt, agreed) {
+      are_in_order(source, part)
     }
 }
 
@@ -188,125 +191,123 @@ spec fn are_large_buckets(
     }
 }
 
-// Each entry is in the range of the bucket that it's labeled for, and the labels tell the truth.
-spec fn are_dealt(
-  blocks: Blocks,
-  entries: [Entry],
+// Each row is in the range of the bucket that it's labeled for, and the labels tell the truth.
+spec fn are_dealt<S: Source>(
+  source: S,
+  rows: [S.Row],
   labels: [u16],
   bounds: [Int],
   agreed: Int,
 ) -> Bool {
-  labels.size == entries.size
+  labels.size == rows.size
     and bounds.size == bucket_count + 1
     and (every j, bound in bounds {
-      0 <= bound <= entries.size and every i in 0..j { bounds[i] <= bound }
+      0 <= bound <= rows.size and every i in 0..j { bounds[i] <= bound }
     })
     and (every at, label in labels {
       label < bucket_count and bounds[label] <= at < bounds[label + 1]
     })
-    and every i, a in entries {
-      every j, b in entries {
-        (if labels[i] < labels[j] { not is_before(blocks, b, a) })
-          and if labels[i] == labels[j] { agree(blocks, a, b, depth_of(labels[i], agreed)) }
+    and every i, a in rows {
+      every j, b in rows {
+        (if labels[i] < labels[j] { not is_before(source, b, a) })
+          and if labels[i] == labels[j] { agree(source, a, b, depth_of(labels[i], agreed)) }
       }
     }
 }
 
-proof fn bucket_is_a_tie(
-  blocks: Blocks,
-  entries: [Entry],
+proof fn bucket_is_a_tie<S: Source>(
+  source: S,
+  rows: [S.Row],
   labels: [u16],
   bounds: [Int],
   agreed: Size,
   bucket: Int,
 ) {
-  require blocks.holds_all(entries),
-    are_dealt(blocks, entries, labels, bounds, agreed),
+  require source.holds_all(rows),
+    are_dealt(source, rows, labels, bounds, agreed),
     0 <= bucket < bucket_count
 
   spec (start, end) = (bounds[bucket], bounds[bucket + 1])
   claim every i in start..end {
-    every j in start..end {
-      agree(blocks, entries[i], entries[j], depth_of(bucket, agreed))
-    }
+    every j in start..end { agree(source, rows[i], rows[j], depth_of(bucket, agreed)) }
   }
 
-  claim are_tied(blocks, range_of(entries, bounds, bucket), depth_of(bucket, agreed))
+  claim are_tied(source, range_of(rows, bounds, bucket), depth_of(bucket, agreed))
 }
 
-proof fn sorted_buckets_leave_ties(
-  blocks: Blocks,
-  entries: [Entry],
+proof fn sorted_buckets_leave_ties<S: Source>(
+  source: S,
+  rows: [S.Row],
   labels: [u16],
   bounds: [Int],
   agreed: Size,
   max_sorted: Size,
   large: [Tie],
 ) {
-  require blocks.holds_all(entries), are_dealt(blocks, entries, labels, bounds, agreed)
+  require source.holds_all(rows), are_dealt(source, rows, labels, bounds, agreed)
   require are_large_buckets(large, bounds, agreed, max_sorted, bucket_count)
   require every bucket in 0..bucket_count {
-    range_of(entries, bounds, bucket).size > max_sorted
-      or are_in_order(blocks, range_of(entries, bounds, bucket))
+    range_of(rows, bounds, bucket).size > max_sorted
+      or are_in_order(source, range_of(rows, bounds, bucket))
   }
 
-  claim are_left_tied(blocks, entries, large, 0)
+  claim are_left_tied(source, rows, large, 0)
 }
 
-proof fn finished_buckets_leave_ties(
-  blocks: Blocks,
+proof fn finished_buckets_leave_ties<S: Source>(
+  source: S,
   splitters: Splitters,
-  unsorted: [Entry],
-  entries: [Entry],
+  unsorted: [S.Row],
+  rows: [S.Row],
   bounds: [Int],
   agreed: Size,
   max_sorted: Size,
   large: [Tie],
 ) {
-  spec labels = splitters.labels(blocks, unsorted, agreed)
+  spec labels = splitters.labels(source, unsorted, agreed)
 
   require bounds.size == bucket_count + 1,
     buckets.are_bounds(bounds, unsorted, labels),
-    entries.size == unsorted.size
+    rows.size == unsorted.size
   require are_large_buckets(large, bounds, agreed, max_sorted, bucket_count)
   require every bucket in 0..bucket_count {
     is_finished(
-      blocks,
-      range_of(entries, bounds, bucket),
+      source,
+      range_of(rows, bounds, bucket),
       in_bucket(unsorted, labels, bucket, unsorted.size),
       depth_of(bucket, agreed),
       max_sorted,
     )
   }
 
-  claim is_permutation(entries, unsorted)
-  claim if are_tied(blocks, unsorted, agreed) { are_left_tied(blocks, entries, large, 0) }
+  claim is_permutation(rows, unsorted)
+  claim if are_tied(source, unsorted, agreed) { are_left_tied(source, rows, large, 0) }
 
   buckets.buckets_make_the_list(
     unsorted,
     labels,
-    a => splitters.label(key_of(blocks, a, agreed)),
+    a => splitters.label(key_of(source, a, agreed)),
     bounds,
-    entries,
+    rows,
   )
-  if not are_tied(blocks, unsorted, agreed) { return }
-  prove every a in entries {
-    every b in entries { splitters.tell(blocks, a, b, agreed) }
+  if not are_tied(source, unsorted, agreed) { return }
+  prove every a in rows {
+    every b in rows { splitters.tell(source, a, b, agreed) }
   } by {
-    labels_order_entries(splitters, blocks, a, b, agreed)
+    labels_order_rows(splitters, source, a, b, agreed)
   }
 
-  now = splitters.labels(blocks, entries, agreed)
-  prove are_dealt(blocks, entries, now, bounds, agreed)
+  now = splitters.labels(source, rows, agreed)
+  prove are_dealt(source, rows, now, bounds, agreed)
   prove every bucket in 0..bucket_count {
-    range_of(entries, bounds, bucket).size > max_sorted
-      or are_in_order(blocks, range_of(entries, bounds, bucket))
+    range_of(rows, bounds, bucket).size > max_sorted
+      or are_in_order(source, range_of(rows, bounds, bucket))
   } by {
     (part, dealt) =
-      (range_of(entries, bounds, bucket), in_bucket(unsorted, labels, bucket, unsorted.size))
-    unfold is_finished(blocks, part, dealt, depth_of(bucket, agreed), max_sorted)
-    bucket_is_a_tie(blocks, entries, now, bounds, agreed, bucket)
+      (range_of(rows, bounds, bucket), in_bucket(unsorted, labels, bucket, unsorted.size))
+    unfold is_finished(source, part, dealt, depth_of(bucket, agreed), max_sorted)
+    bucket_is_a_tie(source, rows, now, bounds, agreed, bucket)
   }
 
-  sorted_buckets_leave_ties(blocks, entries, now, bounds, agreed, max_sorted, large)
+  sorted_buckets_leave_ties(source, rows, now, bounds, agreed, max_sorted, large)
 }

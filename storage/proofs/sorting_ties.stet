@@ -1,37 +1,39 @@
-// Each way of breaking a tie leaves the entries in order, apart from deeper ties.
+// Each way of breaking a tie leaves the rows in order, apart from deeper ties.
 part of sorting
 
-spec fn are_tied(blocks: Blocks, entries: [Entry], agreed: Int) -> Bool {
-  blocks.holds_all(entries) and every a in entries {
-    every b in entries { agree(blocks, a, b, agreed) }
+spec fn are_tied<S: Source>(source: S, rows: [S.Row], agreed: Int) -> Bool {
+  source.holds_all(rows) and every a in rows {
+    every b in rows { agree(source, a, b, agreed) }
   }
 }
 
-spec fn agree(blocks: Blocks, a: Entry, b: Entry, count: Int) -> Bool {
+spec fn agree<S: Source>(source: S, a: S.Row, b: S.Row, count: Int) -> Bool {
   opaque
 
   claim result or count > 0
 
-  agree_for(blocks.string_of(a), blocks.string_of(b), count)
+  agree_for(source.string_of(a), source.string_of(b), count)
 }
 
-// The entries, which begin at `offset`, are in order except within these ties.
-spec fn are_left_tied(blocks: Blocks, entries: [Entry], ties: [Tie], offset: Int) -> Bool {
-  blocks.holds_all(entries)
-    and are_sorted_but_for(entries, (a, b) => is_before(blocks, a, b), ties, offset)
-    and every tie in ties { is_true_tie(blocks, entries, tie, offset) }
+// The rows, which begin at `offset`, are in order except within these ties.
+spec fn are_left_tied<S: Source>(source: S, rows: [S.Row], ties: [Tie], offset: Int) -> Bool {
+  source.holds_all(rows)
+    and are_sorted_but_for(rows, (a, b) => is_before(source, a, b), ties, offset)
+    and every tie in ties { is_true_tie(source, rows, tie, offset) }
 }
 
-spec fn is_true_tie(blocks: Blocks, entries: [Entry], tie: Tie, offset: Int) -> Bool {
+spec fn is_true_tie<S: Source>(source: S, rows: [S.Row], tie: Tie, offset: Int) -> Bool {
   (start, end) = (tie.start - offset, tie.end - offset)
-  0 <= start and end <= entries.size and every i in start..end {
-    every j in start..end { agree(blocks, entries[i], entries[j], tie.agreed) }
+  0 <= start and end <= rows.size and every i in start..end {
+    every j in start..end { agree(source, rows[i], rows[j], tie.agreed) }
   }
 }
 
-spec fn heads_of(entries: [Entry]) -> [u64] { entries.map(entry => u64(entry.head())) }
+spec fn heads_of<S: Source>(source: S, rows: [S.Row]) -> [u64] {
+  rows.map(row => u64(source.entry_of(row).head()))
+}
 
-// Each entry counts for the bytes that it may yet be tied for.
+// Each row counts for the bytes that it may yet be tied for.
 spec fn work_left(ties: [Tie], limit: Int) -> Int {
   claim result >= 0
 
@@ -52,78 +54,84 @@ proof fn deeper_ties_are_less_work(ties: [Tie], start: Int, end: Int, agreed: In
   }
 }
 
-proof fn heads_order_entries(blocks: Blocks, a: Entry, b: Entry) {
-  require blocks.holds(a), blocks.holds(b)
+proof fn heads_order_rows<S: Source>(source: S, a: S.Row, b: S.Row) {
+  require source.holds(a), source.holds(b)
 
-  claim if a.head() < b.head() { not is_before(blocks, b, a) }
-  claim if a.head() == b.head() { agree(blocks, a, b, prefix_size) }
+  claim if source.entry_of(a).head() < source.entry_of(b).head() { not is_before(source, b, a) }
+  claim if source.entry_of(a).head() == source.entry_of(b).head() {
+    agree(source, a, b, prefix_size)
+  }
 
-  order.heads_order_strings(a, blocks.string_of(a), blocks.string_of(b))
+  order.heads_order_strings(source.entry_of(a), source.string_of(a), source.string_of(b))
 }
 
-proof fn prefixes_leave_ties(blocks: Blocks, unsorted: [Entry], entries: [Entry], ties: [Tie]) {
-  require blocks.holds_all(unsorted),
-    is_permutation(entries, unsorted),
-    are_runs_of(ties, heads_of(entries), 0, prefix_size)
+proof fn prefixes_leave_ties<S: Source>(source: S, unsorted: [S.Row], rows: [S.Row], ties: [Tie]) {
+  require source.holds_all(unsorted),
+    is_permutation(rows, unsorted),
+    are_runs_of(ties, heads_of(source, rows), 0, prefix_size)
 
-  claim are_left_tied(blocks, entries, ties, 0)
+  claim are_left_tied(source, rows, ties, 0)
 
-  prove every a in entries {
-    every b in entries {
-      (if a.head() < b.head() { not is_before(blocks, b, a) })
-        and if a.head() == b.head() { agree(blocks, a, b, prefix_size) }
+  prove every a in rows {
+    every b in rows {
+      (if source.entry_of(a).head() < source.entry_of(b).head() { not is_before(source, b, a) })
+        and if source.entry_of(a).head() == source.entry_of(b).head() {
+          agree(source, a, b, prefix_size)
+        }
     }
   } by {
-    heads_order_entries(blocks, a, b)
+    heads_order_rows(source, a, b)
   }
 }
 
-proof fn shuffling_keeps_a_tie(blocks: Blocks, before: [Entry], after: [Entry], agreed: Int) {
-  require are_tied(blocks, before, agreed), is_permutation(after, before)
+proof fn shuffling_keeps_a_tie<S: Source>(source: S, before: [S.Row], after: [S.Row], agreed: Int) {
+  require are_tied(source, before, agreed), is_permutation(after, before)
 
-  claim are_tied(blocks, after, agreed)
+  claim are_tied(source, after, agreed)
 }
 
-proof fn sizes_settle_a_tie(blocks: Blocks, unsorted: [Entry], entries: [Entry], agreed: Size) {
-  require are_tied(blocks, unsorted, agreed), is_permutation(entries, unsorted)
-  require every j, later in entries {
-    later.size() <= agreed and every i in 0..j { entries[i].size() <= later.size() }
+proof fn sizes_settle_a_tie<S: Source>(source: S, unsorted: [S.Row], rows: [S.Row], agreed: Size) {
+  require are_tied(source, unsorted, agreed), is_permutation(rows, unsorted)
+  require every j, later in rows {
+    source.entry_of(later).size() <= agreed and every i in 0..j {
+      source.entry_of(rows[i]).size() <= source.entry_of(later).size()
+    }
   }
 
-  claim are_in_order(blocks, entries)
+  claim are_in_order(source, rows)
 
-  shuffling_keeps_a_tie(blocks, unsorted, entries, agreed)
-  prove every j, later in entries {
-    every i in 0..j { not is_before(blocks, later, entries[i]) }
+  shuffling_keeps_a_tie(source, unsorted, rows, agreed)
+  prove every j, later in rows {
+    every i in 0..j { not is_before(source, later, rows[i]) }
   } by {
-    entry.sizes_decide(blocks.string_of(later), blocks.string_of(entries[i]), agreed)
+    entry.sizes_decide(source.string_of(later), source.string_of(rows[i]), agreed)
   }
 }
 
-proof fn last_tie_is_settled(
-  blocks: Blocks,
-  before: [Entry],
-  after: [Entry],
+proof fn last_tie_is_settled<S: Source>(
+  source: S,
+  before: [S.Row],
+  after: [S.Row],
   rest: [Tie],
   tie: Tie,
   added: [Tie],
 ) {
-  require are_in_turn(rest + [tie], 0, before.size), are_left_tied(blocks, before, rest + [tie], 0)
+  require are_in_turn(rest + [tie], 0, before.size), are_left_tied(source, before, rest + [tie], 0)
   require is_shuffle_within(after, before, tie.start, tie.end)
-  require if are_tied(blocks, before[tie.start..tie.end], tie.agreed) {
-    are_left_tied(blocks, after[tie.start..tie.end], added, tie.start)
+  require if are_tied(source, before[tie.start..tie.end], tie.agreed) {
+    are_left_tied(source, after[tie.start..tie.end], added, tie.start)
   }
 
-  claim are_left_tied(blocks, after, rest + added, 0)
+  claim are_left_tied(source, after, rest + added, 0)
 
-  prove is_true_tie(blocks, before, tie, 0)
+  prove is_true_tie(source, before, tie, 0)
 
-  runs.one_tie_is_broken(before, after, (a, b) => is_before(blocks, a, b), rest, tie, [], added)
+  runs.one_tie_is_broken(before, after, (a, b) => is_before(source, a, b), rest, tie, [], added)
 }
 
-proof fn indexes_shuffle_entries(
-  unsorted: [Entry],
-  sorted: [Entry],
+proof fn indexes_shuffle_rows<T: Exact>(
+  unsorted: [T],
+  sorted: [T],
   unsorted_items: [u64],
   items: [u64],
   index_mask: IndexMask,
@@ -148,77 +156,84 @@ spec fn is_deeper_tie(deeper: Tie, tie: Tie, run: Tie) -> Bool {
     and deeper.agreed == tie.agreed + window_size
 }
 
-spec fn are_deeper_ties(added: [Tie], sorted: [Entry], tie: Tie, equal: [Tie]) -> Bool {
+spec fn are_deeper_ties<S: Source>(
+  source: S,
+  added: [Tie],
+  sorted: [S.Row],
+  tie: Tie,
+  equal: [Tie],
+) -> Bool {
   are_in_turn(added, tie.start, tie.start + sorted.size)
     and (every deeper in added {
       any run in equal { is_deeper_tie(deeper, tie, run) }
     })
     and every run in equal {
       run.start < sorted.size
-        and (sorted[run.start].size() <= tie.agreed + window_size
+        and (source.entry_of(sorted[run.start]).size() <= tie.agreed + window_size
           or any deeper in added { is_deeper_tie(deeper, tie, run) })
     }
 }
 
-spec fn windows_tell(
-  blocks: Blocks,
-  a: Entry,
-  b: Entry,
+spec fn windows_tell<S: Source>(
+  source: S,
+  a: S.Row,
+  b: S.Row,
   x: Window,
   y: Window,
   agreed: Int,
 ) -> Bool {
-  (if windows.is_below(x, y) { not is_before(blocks, b, a) })
+  (if windows.is_below(x, y) { not is_before(source, b, a) })
     and if x == y {
-      agree(blocks, a, b, agreed)
-        and (a.size() > agreed or blocks.string_of(a) == blocks.string_of(b))
+      agree(source, a, b, agreed)
+        and (source.entry_of(a).size() > agreed or source.string_of(a) == source.string_of(b))
     }
 }
 
-proof fn windows_leave_ties(
-  blocks: Blocks,
-  unsorted: [Entry],
-  sorted: [Entry],
+proof fn windows_leave_ties<S: Source>(
+  source: S,
+  unsorted: [S.Row],
+  sorted: [S.Row],
   views: [Window],
   tie: Tie,
   equal: [Tie],
   added: [Tie],
 ) {
-  require are_tied(blocks, unsorted, tie.agreed),
+  require are_tied(source, unsorted, tie.agreed),
     is_permutation(sorted, unsorted),
     views.size == sorted.size
   require every i, window in views {
-    is_window_of(window, blocks.string_of(sorted[i]), tie.agreed)
+    is_window_of(window, source.string_of(sorted[i]), tie.agreed)
   }
 
-  require windows.are_left_to_sort(views, [], equal), are_deeper_ties(added, sorted, tie, equal)
+  require windows.are_left_to_sort(views, [], equal),
+    are_deeper_ties(source, added, sorted, tie, equal)
 
-  claim are_left_tied(blocks, sorted, added, tie.start)
+  claim are_left_tied(source, sorted, added, tie.start)
 
   agreed = tie.agreed + window_size
   prove every i, a in sorted {
-    every j, b in sorted { windows_tell(blocks, a, b, views[i], views[j], agreed) }
+    every j, b in sorted { windows_tell(source, a, b, views[i], views[j], agreed) }
   } by {
     windows.windows_order_strings(
-      blocks.string_of(a),
-      blocks.string_of(b),
+      source.string_of(a),
+      source.string_of(b),
       tie.agreed,
       views[i],
       views[j],
     )
   }
 
-  prove every deeper in added { is_true_tie(blocks, sorted, deeper, tie.start) }
+  prove every deeper in added { is_true_tie(source, sorted, deeper, tie.start) }
   prove every run in equal {
     every at in run.start..run.end {
-      sorted[run.start].size() > agreed
-        or blocks.string_of(sorted[at]) == blocks.string_of(sorted[run.start])
+      source.entry_of(sorted[run.start]).size() > agreed
+        or source.string_of(sorted[at]) == source.string_of(sorted[run.start])
     }
   }
 
   prove every j, later in sorted {
     every i in 0..j {
-      not is_before(blocks, later, sorted[i])
+      not is_before(source, later, sorted[i])
         or any deeper in added { deeper.has_both(tie.start + i, tie.start + j) }
     }
   } by {
@@ -226,13 +241,12 @@ proof fn windows_leave_ties(
   }
 }
 
-proof fn comparing_orders_entries(blocks: Blocks, entries: [Entry]) {
-  require blocks.holds_all(entries)
+proof fn comparing_orders_rows<S: Source>(source: S, rows: [S.Row]) {
+  require source.holds_all(rows)
 
-  claim every a in entries {
-    every b in entries {
-      order.compare(blocks, a, b) returns _
-        and (order.compare(blocks, a, b) == :less) == is_before(blocks, a, b)
+  claim every a in rows {
+    every b in rows {
+      source.compare(a, b) returns _ and (source.compare(a, b) == :less) == is_before(source, a, b)
     }
   }
 }
