@@ -7,6 +7,7 @@ pub module
 
 part proofs/vector
 
+import parallel
 import ./storage/blocks { Blocks, Lookahead }
 import ./storage/entry { Entry, padded_half }
 import ./storage/holdings { Held }
@@ -14,6 +15,7 @@ import ./storage/order { true_order }
 import ./storage/searching { SearchTree }
 import ./storage/selection { Selection, picked }
 import ./storage/sorting
+import ./storage/sources { Column }
 
 pub const max_string_size = entry.max_size
 pub const default_block_size = 64 * 1024
@@ -667,6 +669,55 @@ pub PackedStrings is Equal {
 
     true
   }
+}
+
+// As a column of a table
+//
+// These leave each string at its position, and need nothing sorted. If prefixes and lengths settle
+// the whole answer, they read no block.
+
+pub type Direction = ascending | descending
+
+// These are just the positions that were given, and their strings run in this direction.
+pub spec fn PackedStrings.orders(self, given: [Int], direction: Direction, rows: [Int]) -> Bool {
+  is_permutation(rows, given) and every j, later in rows {
+    every i in 0..j {
+      (x, y) = (@strings().get(rows[i]) else [], @strings().get(later) else [])
+      not if direction is :ascending { y.less(x) } else { x.less(y) }
+    }
+  }
+}
+
+fn PackedStrings.column(self) -> Column { Column { blocks: @blocks, entries: @entries } }
+
+// Returns these positions in the byte order of their strings. A position may be repeated or left
+// out. In both directions, those with equal strings stay in the order given. So to order a table by
+// several columns, begin with the one that matters least, and pass each result to the next.
+pub fn PackedStrings.order(self, positions: [Int], direction: Direction = :ascending) -> List<Int> {
+  require every position in positions { 0 <= position < @size() }
+
+  claim if @is_sound() { @orders(positions, direction, result) }
+
+  @put_in_order(parallel.map(positions, position => position), direction)
+}
+
+// The same, for all the positions from 0 up.
+pub fn PackedStrings.order_all(self, direction: Direction = :ascending) -> List<Int> {
+  claim if @is_sound() { @orders(range_list(0, @size()), direction, result) }
+
+  @put_in_order(parallel.filled_by(@size(), position => position), direction)
+}
+
+fn PackedStrings.put_in_order(self, take positions: List<Int>, direction: Direction) -> List<Int> {
+  proved require every position in positions { 0 <= position < @size() }
+  claim if @is_sound() { @orders(old positions, direction, result) }
+
+  // Ties are reversed twice, so they end up as they were.
+  var rows = positions
+  if direction is :descending { rows.reverse() }
+  sorting.sort(@column(), edit rows)
+  if direction is :descending { rows.reverse() }
+  rows
 }
 
 // Memory

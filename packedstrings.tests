@@ -1,4 +1,6 @@
 import random { Rng }
+import sim
+import tasks
 
 fn PackedStrings.texts(self) -> List<Text> { @iter().map(string => string.utf8_lossy()) }
 
@@ -295,6 +297,49 @@ test "a copy of a vector is untouched by repacking the original" {
   expect snapshot == letters([20, 20], 60) and snapshot.tallies() == [(40, 0)]
 }
 
+// As a column of a table
+
+fn people() -> PackedStrings {
+  PackedStrings.of([
+    "Margaret Hamilton", "Ada", "Margaret Burbidge", "", "Ada", "Margaret Hamilton",
+  ])
+}
+
+test "rows are ordered by their strings, and in both directions ties stay as they were given" {
+  names = people()
+  expect names.order_all() == [3, 1, 4, 2, 0, 5]
+  expect names.order_all(:descending) == [0, 5, 2, 1, 4, 3]
+  expect names.order([5, 4, 0, 1, 5]) == [4, 1, 5, 0, 5]
+  expect names.order([5, 4, 0, 1, 5], :descending) == [5, 0, 5, 4, 1]
+}
+
+test "no rows have an empty order" {
+  direction = each(Direction.all)
+  expect people().order([], direction).is_empty()
+    and PackedStrings().order_all(direction).is_empty()
+}
+
+test "a position that's out of bounds can't be ordered, even by itself" {
+  sim.allow_panics(1)
+  expect tasks.isolated(() => people().order([each(6, -1)])) fails _
+}
+
+test "a table is ordered by two columns in turn" {
+  cities = PackedStrings.of(["Paris", "London", "Paris", "London", "Paris", "London"])
+  expect cities.order(people().order_all(:descending), :ascending) == [5, 1, 3, 0, 2, 4]
+}
+
+test "rows are ordered without the blocks, if the prefixes of those that are listed settle it" {
+  var names = people()
+  names.blocks = Blocks(1)  // Reading a block would now panic.
+  expect names.order([0, 1, 0, 3, 0, 0, 0]) == [3, 1, 0, 0, 0, 0, 0]
+
+  var vector = PackedStrings()
+  for number in 0..20_000 { vector.push("{number.to_radix(16, 4)} is a long string") }
+  vector.blocks = Blocks(1)
+  expect vector.order_all(:descending) == List.filled_by(20_000, rank => 19_999 - rank)
+}
+
 // The model
 
 // Strings are mostly a's, so that they often agree for a long way. The odd bytes include 0, which
@@ -470,6 +515,31 @@ fn expect_byte_order(vector: PackedStrings, model: Model) {
   }
 }
 
+// An insertion sort, in which a position only passes those that it has to.
+fn plain_order(strings: [List<u8>], positions: [Int], direction: Direction) -> List<Int> {
+  var ordered = List<Int>()
+  for position in positions {
+    place = ordered.find_where(other => match direction {
+      :ascending => strings[position] < strings[other]
+      :descending => strings[position] > strings[other]
+    })
+
+    ordered.insert(place else ordered.size, position)
+  }
+
+  ordered
+}
+
+fn expect_a_column(vector: PackedStrings, model: Model) {
+  strings = model.strings.map(string => untagged(string))
+  all = List.filled_by(strings.size, position => position)
+  listed = all.map(position => position * position % all.size)
+  for direction in Direction.all {
+    expect vector.order_all(direction) == plain_order(strings, all, direction)
+    expect vector.order(listed, direction) == plain_order(strings, listed, direction)
+  }
+}
+
 type SmallBlock = Int where 1 <= it <= 200
 
 test "the vector agrees with a list of strings" (block_size: SmallBlock, steps: List<Step>) {
@@ -480,6 +550,7 @@ test "the vector agrees with a list of strings" (block_size: SmallBlock, steps: 
   }
 
   expect_byte_order(vector, model)
+  expect_a_column(vector, model)
 }
 
 // Generated lists of steps are short, and often empty the vector. This mix keeps a few dozen
@@ -517,6 +588,7 @@ test "they still agree after a long, busy run" (block_size: SmallBlock, seed: u3
   }
 
   expect_byte_order(vector, model)
+  expect_a_column(vector, model)
   vector.truncate(0)
   expect vector.block_usage().is_empty() and vector.dead_bytes() == 0
 }
@@ -560,7 +632,7 @@ const every_change: List<Step> = [
   :repack(9),
 ]
 
-test "no change is misled by what an earlier call left, or leaves that to mislead a later one" {
+fn vector_with(leftover: Leftover) -> (PackedStrings, Model) {
   var vector = PackedStrings(block_size: 100), model = Model {}
   for number in 0..60 {
     kind: u8 = if number % 10 == 0 { 0 } else if number == 7 { 'b' } else { 254 + u8(number % 2) }
@@ -571,7 +643,6 @@ test "no change is misled by what an earlier call left, or leaves that to mislea
   }
 
   take_step(edit vector, edit model, :drop_those_with(:zero))
-  leftover = each(Leftover.all)
   for step in steps_that_leave(leftover) { take_step(edit vector, edit model, step) }
 
   // A vector this short wouldn't keep a tree by itself.
@@ -579,6 +650,17 @@ test "no change is misled by what an earlier call left, or leaves that to mislea
     vector.memo = :cached(Cache { tree: SearchTree(vector.blocks, vector.entries) })
   }
 
+  (vector, model)
+}
+
+test "a column isn't misled by what an earlier call left" {
+  (vector, model) = vector_with(each(Leftover.all))
+  expect_a_column(vector, model)
+}
+
+test "no change is misled by what an earlier call left, or leaves that to mislead a later one" {
+  leftover = each(Leftover.all)
+  var (vector, model) = vector_with(leftover)
   for step in [each(every_change)] + steps_that_leave(leftover) + [:remove(0), :repack(9)] {
     take_step(edit vector, edit model, step)
     expect_agreement(vector, model)

@@ -27,7 +27,7 @@ spec fn Batch.piece(self, bucket: Int) -> [T] {
 }
 
 // Those of the first `end` items that are in a bucket, in order. `labels` has each item's bucket.
-pub spec fn in_bucket<T: Exact>(items: [T], labels: [u16], bucket: Int, end: Int) -> [T] {
+pub spec fn in_bucket<T: Plain>(items: [T], labels: [u16], bucket: Int, end: Int) -> [T] {
   decreases end
 
   if end <= 0 or end > min(items.size, labels.size) { return [] }

@@ -7,7 +7,6 @@ part sorting_ties, proofs/sorting, proofs/sorting_ties
 import parallel
 import random
 import sorted/numbers
-import ./blocks { prefetch_distance }
 import ./buckets { Batch, in_bucket, range_of }
 import ./entry { agree_for, padded_word, prefix_size, word_at }
 import ./order
@@ -83,9 +82,7 @@ fn have_one_prefix<S: Source>(source: S, rows: [S.Row]) -> Bool {
   require not rows.is_empty()
 
   claim if result {
-    every row in rows {
-      source.entry_of(row).head() == source.entry_of(rows[0]).head()
-    }
+    every row in rows { source.entry(row).head() == source.entry(rows[0]).head() }
   }
 
   first_head = source.entry(rows[0]).head()
@@ -208,9 +205,7 @@ fn common_size_with<S: Source>(first: [u8], source: S, batch: [S.Row], known: Si
   var common: Size = first.size
   for index, next in batch {
     if common <= known { return known }
-    if batch.get(index + prefetch_distance) is some(later) {
-      source.blocks().prefetch(source.entry(later), 0)
-    }
+    if source.entry_ahead(batch, index) is some(later) { source.blocks().prefetch(later, 0) }
 
     common = agreement(first, source.string(next), known, common)
   }
@@ -236,9 +231,7 @@ fn keys_of<S: Source>(source: S, rows: [S.Row], agreed: Size) -> List<u64> {
 
   if agreed == 0 { return rows.map(row => u64(source.entry(row).head())) }
   List.filled_by(rows.size, index => {
-    if rows.get(index + prefetch_distance) is some(later) {
-      source.blocks().prefetch(source.entry(later), agreed)
-    }
+    if source.entry_ahead(rows, index) is some(later) { source.blocks().prefetch(later, agreed) }
 
     word_at(source.string(rows[index]), agreed)
   })

@@ -158,8 +158,8 @@ inline fn windows_of<S: Source>(source: S, rows: [S.Row], offset: Size) -> List<
   }
 
   List.filled_by(rows.size, index => {
-    if rows.get(index + prefetch_distance) is some(later) {
-      source.blocks().prefetch_rest(source.entry(later), offset)
+    if source.entry_ahead(rows, index) is some(later) {
+      source.blocks().prefetch_rest(later, offset)
     }
 
     window_at(source.blocks(), source.entry(rows[index]), offset)

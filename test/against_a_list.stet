@@ -1,6 +1,6 @@
 // Takes long vectors through random runs of changes, beside a plain list. They're long enough for
 // the code that only runs at scale, and a built program runs that on several threads.
-import packedstrings { Order, PackedStrings }
+import packedstrings { Direction, Order, PackedStrings }
 import random { Rng }
 import /bench/samples { Source }
 
@@ -193,6 +193,23 @@ fn Trial.check_comparisons(edit self) {
   @check_find(@ranges[position].of_text(@text))
 }
 
+fn Trial.string(self, position: Int) -> [u8] { @ranges[position].of_text(@text) }
+
+fn Trial.check_order(edit self) {
+  (size, is_all) = (@ranges.size, @rng.chance(0.5))
+  direction = Direction.all[@rng.below(2)]
+  var rows = List.filled_by(size, position => if is_all { position } else { @rng.below(size) })
+
+  // allow(slow-guard): checking the positions is part of what order does.
+  ordered = if is_all { @vector.order_all(direction) } else { @vector.order(rows, direction) }
+  rows.sort_with((a, b) => match direction {
+    :ascending => @string(a).less(@string(b))
+    :descending => @string(b).less(@string(a))
+  })
+
+  ensure(ordered == rows, "orders agree")
+}
+
 fn Trial.check(self) {
   ensure(@vector.size() == @ranges.size, "the sizes agree")
   for position, string in @vector.iter().list() {
@@ -221,6 +238,7 @@ fn Trial.run(edit self, steps: Int) {
     @apply(change, rarity)
     @check()
     @check_comparisons()
+    if step % 8 == 3 { @check_order() }
   }
 }
 

@@ -31,7 +31,7 @@ pub spec fn total_start<T: Plain>(batches: [Batch<T>], bucket: Int, end: Int) ->
 }
 
 // The items from `index` on are in place, at the ends of their buckets.
-spec fn are_dealt_from<T: Exact>(
+spec fn are_dealt_from<T: Plain>(
   index: Int,
   source: [T],
   labels: [u16],
@@ -47,7 +47,7 @@ spec fn are_dealt_from<T: Exact>(
   }
 }
 
-proof fn buckets_grow<T: Exact>(items: [T], labels: [u16], bucket: Int, start: Int, end: Int) {
+proof fn buckets_grow<T: Plain>(items: [T], labels: [u16], bucket: Int, start: Int, end: Int) {
   require labels.size == items.size, 0 <= start <= end <= items.size
   decreases end
 
@@ -63,7 +63,7 @@ proof fn buckets_grow<T: Exact>(items: [T], labels: [u16], bucket: Int, start: I
   }
 }
 
-proof fn later_items_are_ignored<T: Exact>(
+proof fn later_items_are_ignored<T: Plain>(
   items: [T],
   labels: [u16],
   bucket: Int,
@@ -107,7 +107,7 @@ proof fn count_below_counts(labels: [u16], bucket: Int) {
   }
 }
 
-proof fn bucket_ranges<T: Exact>(source: [T], labels: [u16], count: Int) {
+proof fn bucket_ranges<T: Plain>(source: [T], labels: [u16], count: Int) {
   require labels.size == source.size
 
   claim every bucket in 0..count {
@@ -125,7 +125,7 @@ proof fn bucket_ranges<T: Exact>(source: [T], labels: [u16], count: Int) {
   }
 }
 
-proof fn one_more_is_dealt<T: Exact>(
+proof fn one_more_is_dealt<T: Plain>(
   index: Int,
   source: [T],
   labels: [u16],
@@ -173,7 +173,7 @@ pub spec fn Batch.is_dealt_from(
   @deals(part_for(items, number), part_for(labels, number), bucket_count)
 }
 
-pub spec fn part_for<T: Exact>(items: [T], number: Int) -> [T] {
+pub spec fn part_for<T: Plain>(items: [T], number: Int) -> [T] {
   start = number * batch_size
   if 0 <= start <= items.size { items[start..min(start + batch_size, items.size)] } else { [] }
 }
@@ -203,7 +203,7 @@ proof fn batches_make_a_bucket<T: Plain>(
 }
 
 // Each bucket has a range of just its size, and together they fill the list.
-pub spec fn are_bounds<T: Exact>(bounds: [Int], items: [T], labels: [u16]) -> Bool {
+pub spec fn are_bounds<T: Plain>(bounds: [Int], items: [T], labels: [u16]) -> Bool {
   bounds.size > 0
     and bounds[0] == 0
     and bounds[bounds.size - 1] == items.size
@@ -247,7 +247,7 @@ pub proof fn batches_make_buckets<T: Plain>(
 }
 
 // The range of a list that a bucket was given.
-pub spec fn range_of<T: Exact>(items: [T], bounds: [Int], bucket: Int) -> [T] {
+pub spec fn range_of<T: Plain>(items: [T], bounds: [Int], bucket: Int) -> [T] {
   if 0 <= bucket < bounds.size - 1 and 0 <= bounds[bucket] <= bounds[bucket + 1] <= items.size {
     items[bounds[bucket]..bounds[bucket + 1]]
   } else {
@@ -255,7 +255,7 @@ pub spec fn range_of<T: Exact>(items: [T], bounds: [Int], bucket: Int) -> [T] {
   }
 }
 
-pub proof fn bucket_is_a_filter<T: Exact>(
+pub proof fn bucket_is_a_filter<T: Plain>(
   items: [T],
   labels: [u16],
   label_of: fn(T) -> u16,
@@ -273,7 +273,7 @@ pub proof fn bucket_is_a_filter<T: Exact>(
   if end > 0 { bucket_is_a_filter(items, labels, label_of, bucket, end - 1) }
 }
 
-proof fn first_buckets_have_an_item<T: Exact>(
+proof fn first_buckets_have_an_item<T: Plain>(
   items: [T],
   labels: [u16],
   label_of: fn(T) -> u16,
@@ -303,7 +303,7 @@ proof fn first_buckets_have_an_item<T: Exact>(
 }
 
 // If each bucket's range has its items, in any order, the list has all of them in order of bucket.
-pub proof fn buckets_make_the_list<T: Exact>(
+pub proof fn buckets_make_the_list<T: Plain>(
   items: [T],
   labels: [u16],
   label_of: fn(T) -> u16,

@@ -5,7 +5,7 @@ spec fn key_of<S: Source>(source: S, a: S.Row, agreed: Int) -> u64 {
   opaque
 
   if agreed == 0 {
-    u64(source.entry_of(a).head())
+    u64(source.entry(a).head())
   } else {
     u64(padded_word(source.string_of(a), agreed))
   }
@@ -107,7 +107,7 @@ proof fn labels_order_rows<S: Source>(
 
 proof fn one_prefix_is_a_tie<S: Source>(source: S, rows: [S.Row]) {
   require source.holds_all(rows),
-    every a in rows { source.entry_of(a).head() == source.entry_of(rows[0]).head() }
+    every a in rows { source.entry(a).head() == source.entry(rows[0]).head() }
 
   claim are_tied(source, rows, prefix_size)
 }

@@ -30,7 +30,7 @@ spec fn is_true_tie<S: Source>(source: S, rows: [S.Row], tie: Tie, offset: Int) 
 }
 
 spec fn heads_of<S: Source>(source: S, rows: [S.Row]) -> [u64] {
-  rows.map(row => u64(source.entry_of(row).head()))
+  rows.map(row => u64(source.entry(row).head()))
 }
 
 // Each row counts for the bytes that it may yet be tied for.
@@ -57,12 +57,10 @@ proof fn deeper_ties_are_less_work(ties: [Tie], start: Int, end: Int, agreed: In
 proof fn heads_order_rows<S: Source>(source: S, a: S.Row, b: S.Row) {
   require source.holds(a), source.holds(b)
 
-  claim if source.entry_of(a).head() < source.entry_of(b).head() { not is_before(source, b, a) }
-  claim if source.entry_of(a).head() == source.entry_of(b).head() {
-    agree(source, a, b, prefix_size)
-  }
+  claim if source.entry(a).head() < source.entry(b).head() { not is_before(source, b, a) }
+  claim if source.entry(a).head() == source.entry(b).head() { agree(source, a, b, prefix_size) }
 
-  order.heads_order_strings(source.entry_of(a), source.string_of(a), source.string_of(b))
+  order.heads_order_strings(source.entry(a), source.string_of(a), source.string_of(b))
 }
 
 proof fn prefixes_leave_ties<S: Source>(source: S, unsorted: [S.Row], rows: [S.Row], ties: [Tie]) {
@@ -74,10 +72,8 @@ proof fn prefixes_leave_ties<S: Source>(source: S, unsorted: [S.Row], rows: [S.R
 
   prove every a in rows {
     every b in rows {
-      (if source.entry_of(a).head() < source.entry_of(b).head() { not is_before(source, b, a) })
-        and if source.entry_of(a).head() == source.entry_of(b).head() {
-          agree(source, a, b, prefix_size)
-        }
+      (if source.entry(a).head() < source.entry(b).head() { not is_before(source, b, a) })
+        and if source.entry(a).head() == source.entry(b).head() { agree(source, a, b, prefix_size) }
     }
   } by {
     heads_order_rows(source, a, b)
@@ -93,9 +89,8 @@ proof fn shuffling_keeps_a_tie<S: Source>(source: S, before: [S.Row], after: [S.
 proof fn sizes_settle_a_tie<S: Source>(source: S, unsorted: [S.Row], rows: [S.Row], agreed: Size) {
   require are_tied(source, unsorted, agreed), is_permutation(rows, unsorted)
   require every j, later in rows {
-    source.entry_of(later).size() <= agreed and every i in 0..j {
-      source.entry_of(rows[i]).size() <= source.entry_of(later).size()
-    }
+    source.entry(later).size() <= agreed
+      and every i in 0..j { source.entry(rows[i]).size() <= source.entry(later).size() }
   }
 
   claim are_in_order(source, rows)
@@ -169,7 +164,7 @@ spec fn are_deeper_ties<S: Source>(
     })
     and every run in equal {
       run.start < sorted.size
-        and (source.entry_of(sorted[run.start]).size() <= tie.agreed + window_size
+        and (source.entry(sorted[run.start]).size() <= tie.agreed + window_size
           or any deeper in added { is_deeper_tie(deeper, tie, run) })
     }
 }
@@ -185,7 +180,7 @@ spec fn windows_tell<S: Source>(
   (if windows.is_below(x, y) { not is_before(source, b, a) })
     and if x == y {
       agree(source, a, b, agreed)
-        and (source.entry_of(a).size() > agreed or source.string_of(a) == source.string_of(b))
+        and (source.entry(a).size() > agreed or source.string_of(a) == source.string_of(b))
     }
 }
 
@@ -226,7 +221,7 @@ proof fn windows_leave_ties<S: Source>(
   prove every deeper in added { is_true_tie(source, sorted, deeper, tie.start) }
   prove every run in equal {
     every at in run.start..run.end {
-      source.entry_of(sorted[run.start]).size() > agreed
+      source.entry(sorted[run.start]).size() > agreed
         or source.string_of(sorted[at]) == source.string_of(sorted[run.start])
     }
   }
