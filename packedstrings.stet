@@ -11,6 +11,7 @@ import parallel
 import ./storage/blocks { Blocks, Lookahead }
 import ./storage/entry { Entry, padded_half }
 import ./storage/holdings { Held }
+import ./storage/matching { Pair }
 import ./storage/order { true_order }
 import ./storage/searching { SearchTree }
 import ./storage/selection { Selection, picked }
@@ -718,6 +719,13 @@ fn PackedStrings.put_in_order(self, take positions: List<Int>, direction: Direct
   sorting.sort(@column(), edit rows)
   if direction is :descending { rows.reverse() }
   rows
+}
+
+// For each position, the first position in `other` that has the same string, or none. The other
+// vector may be this one.
+pub fn PackedStrings.matches_in(self, other: PackedStrings) -> List<Int?> {
+  firsts = Pair { ours: @column(), theirs: other.column(), is_one: false }.first_matches()
+  parallel.map(firsts, first => if first < other.size() { some(first) } else { none })
 }
 
 // Memory

@@ -340,6 +340,31 @@ test "rows are ordered without the blocks, if the prefixes of those that are lis
   expect vector.order_all(:descending) == List.filled_by(20_000, rank => 19_999 - rank)
 }
 
+test "each string is matched with its first equal in another vector, however that's stored" {
+  names = people()
+  var others =
+    PackedStrings.of(["Dr. Margaret Hamilton", "Ada", "Margaret Hamilton", ""], block_size: 16)
+  others.narrow(0, 4, 21)
+  expect names.matches_in(others) == [0, 1, none, 3, 1, 0]
+  expect names.matches_in(names) == [0, 1, 2, 3, 1, 0]
+  expect names.matches_in(PackedStrings()) == [none, none, none, none, none, none]
+  expect PackedStrings().matches_in(names).is_empty()
+}
+
+test "strings at the same place in two vectors don't match because of that" {
+  names = PackedStrings.of(["Margaret Hamilton"])
+  expect names.matches_in(PackedStrings.of(["Margaret Burbidge"])) == [none]
+}
+
+test "no block is read for a match, if strings only look like others in their own vector" {
+  var names = people()
+  var others =
+    PackedStrings.of(["Margaret Mead, PhD", "Margaret Mead, MSc", "Ada", "Barbara Liskov, Dr"])
+  (names.blocks, others.blocks) = (Blocks(1), Blocks(1))  // Reading a block would now panic.
+  expect names.matches_in(others) == [none, 2, none, none, 2, none]
+  expect others.matches_in(names) == [none, none, 1, none]
+}
+
 // The model
 
 // Strings are mostly a's, so that they often agree for a long way. The odd bytes include 0, which
@@ -538,6 +563,14 @@ fn expect_a_column(vector: PackedStrings, model: Model) {
     expect vector.order_all(direction) == plain_order(strings, all, direction)
     expect vector.order(listed, direction) == plain_order(strings, listed, direction)
   }
+
+  // This has some of the same strings, with other places and hints.
+  var other = PackedStrings(block_size: 50)
+  others = listed.map(position => strings[strings.size - 1 - position])
+  for string in others { other.push(string) }
+  expect vector.matches_in(other) == strings.map(string => others.find(string))
+  expect other.matches_in(vector) == others.map(string => strings.find(string))
+  expect vector.matches_in(vector) == strings.map(string => strings.find(string))
 }
 
 type SmallBlock = Int where 1 <= it <= 200
