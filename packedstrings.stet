@@ -10,6 +10,7 @@ part proofs/vector
 import parallel
 import ./storage/blocks { Blocks, Lookahead }
 import ./storage/entry { Entry, padded_half }
+import ./storage/grouping
 import ./storage/holdings { Held }
 import ./storage/matching { Pair }
 import ./storage/order { true_order }
@@ -24,6 +25,7 @@ pub const default_block_size = 64 * 1024
 pub type BlockSize = blocks.BlockSize
 pub type BlockUsage = blocks.BlockUsage
 pub type Repacked = blocks.Repacked
+pub type Groups = grouping.Groups
 pub type Order = order.Order
 
 // The string has more than max_string_size bytes, which is all that an entry can describe.
@@ -719,6 +721,15 @@ fn PackedStrings.put_in_order(self, take positions: List<Int>, direction: Direct
   sorting.sort(@column(), edit rows)
   if direction is :descending { rows.reverse() }
   rows
+}
+
+// Puts equal strings in a group. Groups are numbered from 0, in order of first appearance. The
+// result has each position's group in `numbers`, and each group's `first_positions` and `counts`.
+pub fn PackedStrings.groups(self) -> Groups { grouping.number_groups(@first_equals()) }
+
+// For each position, the first that has the same string.
+fn PackedStrings.first_equals(self) -> List<Int> {
+  Pair { ours: @column(), theirs: @column(), is_one: true }.first_matches()
 }
 
 // For each position, the first position in `other` that has the same string, or none. The other

@@ -340,6 +340,23 @@ test "rows are ordered without the blocks, if the prefixes of those that are lis
   expect vector.order_all(:descending) == List.filled_by(20_000, rank => 19_999 - rank)
 }
 
+test "groups are numbered in order of first appearance" {
+  expect people().groups()
+    == Groups { numbers: [0, 1, 2, 3, 1, 0], first_positions: [0, 1, 2, 3], counts: [2, 2, 1, 1] }
+  expect PackedStrings().groups() == Groups { numbers: [], first_positions: [], counts: [] }
+}
+
+test "a zero byte isn't taken for padding in a group" {
+  expect PackedStrings.of(["ab", "ab\0", "ab", "Ab"]).groups().numbers == [0, 1, 0, 2]
+}
+
+test "strings are grouped without the blocks, if prefixes, lengths and places settle it" {
+  var names = PackedStrings.of(["Margaret Hamilton", "Margaret Mead", "Marg", "Frances Allen"])
+  names.select([0, 1, 2, 3, 0, 2])
+  names.blocks = Blocks(1)  // Reading a block would now panic.
+  expect names.groups().numbers == [0, 1, 2, 3, 0, 2]
+}
+
 test "each string is matched with its first equal in another vector, however that's stored" {
   names = people()
   var others =
@@ -563,6 +580,12 @@ fn expect_a_column(vector: PackedStrings, model: Model) {
     expect vector.order_all(direction) == plain_order(strings, all, direction)
     expect vector.order(listed, direction) == plain_order(strings, listed, direction)
   }
+
+  distinct = Set.of(strings).keys()
+  groups = vector.groups()
+  expect groups.numbers.map(number => distinct[number]) == strings
+  expect groups.first_positions == distinct.filter_map(string => strings.find(string))
+  expect groups.counts == distinct.map(string => strings.count(other => other == string))
 
   // This has some of the same strings, with other places and hints.
   var other = PackedStrings(block_size: 50)
