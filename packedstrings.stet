@@ -54,8 +54,8 @@ pub type PackedStrings {
   claim every pub method except [push, insert, set, repack, repack_all] {
     if (old self).is_sound() { @blocks.has_shrunk_from(old @blocks) }
   }
-  // No change keeps what a sort or a repack cached.
-  claim every pub method except [sort, repack, repack_all] {
+  // No change to a string or its position keeps what a sort or a repack cached.
+  claim every pub method except [sort, repack, repack_all, share_repeats] {
     @memo is :nothing | :substrings_from(_) or (fails and identical(self, old self))
   }
 
@@ -84,7 +84,7 @@ type Memo =
   | cached(Cache)
   | substrings_from(Size)  // The entries from here on are substrings that the blocks don't know of.
 
-// A sort may leave a tree, and repacks keep it, since they change no string.
+// A sort may leave a tree. Repacking and sharing repeats keep it, since they change no string.
 type Cache { tree: SearchTree? = none, lookahead: Lookahead = Lookahead() }
 
 // Each method that changes the entries begins with this.
@@ -817,6 +817,21 @@ pub fn PackedStrings.repack_all(edit self) -> ignorable Repacked {
   claim @became(old self, (old self).strings()), if (old self).is_sound() { @dead_bytes() == 0 }
 
   @repack(Int.max_value())
+}
+
+// Points each string that's in a block at the bytes of the equal string at the lowest position, and
+// returns how far the live bytes fell. It copies nothing. Bytes that no string uses any longer are
+// dead, and a block that's emptied is freed. Any of the strings can still be changed by itself.
+pub fn PackedStrings.share_repeats(edit self) -> ignorable Size {
+  claim @became(old self, (old self).strings())
+  claim @repacked_in_a_row() == 0
+
+  // A sort's tree stays true, since no string changes. What a repack cached doesn't.
+  tree = if edit @memo is :cached(cache) { cache.tree.take() } else { none }
+  live_before = @live_bytes()
+  @select(@first_equals())
+  if tree is not none { @memo = :cached(Cache { tree }) }
+  live_before - @live_bytes()
 }
 
 // Gives back the room that's held for more entries, and anything that a sort or a repack cached.

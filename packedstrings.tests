@@ -382,6 +382,53 @@ test "no block is read for a match, if strings only look like others in their ow
   expect others.matches_in(names) == [none, none, 1, none]
 }
 
+// Sharing repeats
+
+test "repeats come to use one copy, which outlasts a repack and a change to its first string" {
+  var names = people()
+  expect names.share_repeats() == 17 and names.tallies() == [(34, 17)] and names == people()
+  expect names.share_repeats() == 0
+  names.repack_all()
+  expect names.live_bytes() == 34 and names.dead_bytes() == 0
+  names.set(0, "x")
+  expect names.at(5) == "Margaret Hamilton" and names.live_bytes() == 34
+}
+
+test "sharing frees a block that it empties, and keeps the bytes that a substring uses" {
+  var names = PackedStrings(block_size: 17)
+  for _ in 0..3 { names.push("Margaret Hamilton") }
+  names.push_substring(1, 2, 17)
+  expect names.block_usage().size == 3
+  expect names.share_repeats() == 19 and names.tallies() == [(17, 0), (15, 2)]
+  expect names.at(3) == "rgaret Hamilton"
+}
+
+test "the copy at the lowest position is kept, even if another would free more" {
+  (is_swapped, freed, live) = each((false, 17, 21), (true, 0, 38))
+  var names = PackedStrings.of(["Dr. Margaret Hamilton"])
+  names.push_substring(0, 4, 21)
+  names.push("Margaret Hamilton")
+  if is_swapped { names.swap(1, 2) }
+  expect names.share_repeats() == freed and names.live_bytes() == live
+  expect names.entries[1].span() == names.entries[2].span()
+}
+
+test "a vector with nothing in blocks has nothing to share" {
+  var empty = PackedStrings(), short = PackedStrings.of(["Ada", "Ada"])
+  expect empty.share_repeats() == 0 and empty.is_empty()
+  expect short.share_repeats() == 0 and short.texts() == ["Ada", "Ada"]
+}
+
+test "sharing repeats after a sort keeps its search tree" {
+  var vector = PackedStrings(block_size: 1000)
+  for number in 0..10_000 { vector.push("the string {(number % 2500).zero_pad(5)}") }
+  vector.sort()
+  expect vector.share_repeats() == 7500 * 16
+  vector.repack_all()
+  expect vector.tree() == SearchTree(vector.blocks, vector.entries)
+  expect vector.lower_bound("the string 00007") == 28
+}
+
 // The model
 
 // Strings are mostly a's, so that they often agree for a long way. The odd bytes include 0, which
@@ -426,6 +473,7 @@ type Step =
   | push_substring(u8, Cut)
   | set_substring(u8, u8, Cut)
   | repack(u8)
+  | share_repeats
 
 // The model tags each byte that it's given, so that it can count the distinct ones still in use.
 type Tagged { value: u8, tag: Int }
@@ -508,6 +556,12 @@ fn take_step(edit vector: PackedStrings, edit model: Model, step: Step) {
       model.strings[pick % count] = model.strings[source % count][start..end].list()
     }
     :repack(max_blocks) => repack_and_audit(edit vector, max_blocks)
+    :share_repeats => {
+      live_before = model.live_bytes()
+      strings = model.strings.map(string => untagged(string))
+      model.strings = strings.filter_map(string => model.strings[try strings.find(string)].list())
+      expect vector.share_repeats() == live_before - model.live_bytes()
+    }
   }
 }
 
@@ -616,7 +670,7 @@ fn random_step(edit rng: Rng) -> Step {
   sample = Sample { size: 8 + rng.below(38), odd_at: rng.below(46), odd_byte }
   cut = Cut { front: rng.below(9), back: rng.below(9) }
   (a, b) = (u8(rng.below(256)), u8(rng.below(256)))
-  match rng.below(32) {
+  match rng.below(34) {
     0..=3 => :push_bytes(rng.bytes(a % 90))
     4..=5 => :push(sample)
     6 => :insert(a, sample)
@@ -632,6 +686,7 @@ fn random_step(edit rng: Rng) -> Step {
     23..=25 => :set_substring(a, b, cut)
     26 => :sort
     27 => :shrink_entries
+    28..=29 => :share_repeats
     else => :repack(a % 6)
   }
 }
@@ -658,9 +713,16 @@ table steps_that_leave(leftover: Leftover) -> List<Step> {
   :few_substrings  => List.filled_by(3, at => Step.push_substring(u8(at), trim))
   :many_substrings => List.filled_by(40, at => Step.push_substring(u8(at), trim))
   :repeats         => [:select(List.filled_by(60, at => u8(at / 2)))]
+  :shared_repeats  => [:push(long_sample), :insert(2, long_sample), :share_repeats]
 }
 
-type Leftover = search_tree | lookahead | few_substrings | many_substrings | repeats
+type Leftover =
+  | search_tree
+  | lookahead
+  | few_substrings
+  | many_substrings
+  | repeats
+  | shared_repeats
 
 const trim = Cut { front: 1, back: 1 }
 const long_sample = Sample { size: 20, odd_at: 7, odd_byte: :letter }
@@ -686,6 +748,7 @@ const every_change: List<Step> = [
   :set_substring(2, 40, trim),
   :repack(1),
   :repack(9),
+  :share_repeats,
 ]
 
 fn vector_with(leftover: Leftover) -> (PackedStrings, Model) {
@@ -722,6 +785,17 @@ test "no change is misled by what an earlier call left, or leaves that to mislea
     expect_agreement(vector, model)
     if vector.tree() is some(tree) { expect tree == SearchTree(vector.blocks, vector.entries) }
   }
+}
+
+test "strings read back after sharing in the middle of a run of repacks" {
+  var vector = PackedStrings(block_size: 200)
+  for number in 0..500 { vector.push("the long string {(number % 333).zero_pad(4)}") }
+  vector.retain_by_mask(List.filled_by(500, position => position % 10 != 0))
+  before = vector.texts()
+  for _ in 0..2 { vector.repack(1) }
+  vector.share_repeats()
+  while vector.dead_bytes() > 0 { repack_and_audit(edit vector, 1) }
+  expect vector.texts() == before and vector.live_bytes() == 20 * Set.of(before).size
 }
 
 test "strings read back after a reversal in the middle of a run of repacks" {
