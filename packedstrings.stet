@@ -829,6 +829,8 @@ pub fn PackedStrings.share_repeats(edit self) -> ignorable Size {
   // A sort's tree stays true, since no string changes. What a repack cached doesn't.
   tree = if edit @memo is :cached(cache) { cache.tree.take() } else { none }
   live_before = @live_bytes()
+
+  // allow(slow-guard): checking the positions takes little beside finding them.
   @select(@first_equals())
   if tree is not none { @memo = :cached(Cache { tree }) }
   live_before - @live_bytes()

@@ -26,6 +26,12 @@ spec fn Batch.piece(self, bucket: Int) -> [T] {
   }
 }
 
+pub inline fn Batch.items_in(self, bucket: Size) -> [T] {
+  claim identical(result, @piece(bucket))
+
+  @items[@starts[bucket]..@starts[bucket + 1]]
+}
+
 // Those of the first `end` items that are in a bucket, in order. `labels` has each item's bucket.
 pub spec fn in_bucket<T: Plain>(items: [T], labels: [u16], bucket: Int, end: Int) -> [T] {
   decreases end

@@ -8,8 +8,14 @@ const prefetch_distance = 16
 // `firsts` has, for each position, the first that has the same string.
 pub fn number_groups(take firsts: List<Int>) -> Groups {
   var numbers = firsts, first_positions = List<Int>(), counts = List<Int>()
+  var group_count = 0
+  for position, first in numbers { group_count += Int(first == position) }
+  first_positions.reserve_exact(group_count)
+  counts.reserve_exact(group_count)
+
   for position in 0..numbers.size {
-    if numbers.get(position + prefetch_distance) is some(later) { numbers.prefetch(later) }
+    if numbers.get(position + 2 * prefetch_distance) is some(later) { numbers.prefetch(later) }
+    if numbers.get(position + prefetch_distance) is some(later) { counts.prefetch(numbers[later]) }
     first = numbers[position]
     if first == position {
       numbers[position] = counts.size
