@@ -73,7 +73,17 @@ fn Trial.cut(edit self, position: Int) -> (Int, Int, Range) {
   (start - whole.start, end - whole.start, Range { start, end })
 }
 
-type Change = fill | overwrite | sort | filter | select | substrings | narrow | truncate | repack
+type Change =
+  | fill
+  | overwrite
+  | sort
+  | filter
+  | select
+  | substrings
+  | narrow
+  | truncate
+  | repack
+  | share
 
 // `rarity` is about how many strings there are for each one that's changed.
 fn Trial.apply(edit self, change: Change, rarity: Int) {
@@ -144,6 +154,13 @@ fn Trial.apply(edit self, change: Change, rarity: Int) {
     :repack => {
       for _ in 0..min(rarity, 30) { @repack(@vector.block_usage().size * 2 / rarity + 1) }
     }
+    :share => {
+      firsts = @first_positions()
+      @ranges = List.filled_by(size, position => @ranges[firsts[@string(position)]])
+      live_before = @vector.live_bytes()
+      fall = @vector.share_repeats()
+      ensure(fall == live_before - @vector.live_bytes(), "sharing reports what it saved")
+    }
   }
 }
 
@@ -210,6 +227,46 @@ fn Trial.check_order(edit self) {
   ensure(ordered == rows, "orders agree")
 }
 
+// Where each distinct string first is, in that order.
+fn Trial.first_positions(self) -> Map<List<u8>, Int> {
+  var firsts = Map<List<u8>, Int>()
+  for position in 0..@ranges.size { _ = firsts.get_or_insert(@string(position), position) }
+  firsts
+}
+
+fn Trial.check_groups(self) {
+  (groups, firsts) = (@vector.groups(), @first_positions())
+  ensure(groups.first_positions == firsts.values(), "groups begin where their strings first are")
+  ensure(groups.numbers.size == @ranges.size, "each position has a group")
+  var counts = List.filled(firsts.size, 0)
+  for position, number in groups.numbers {
+    ensure(firsts.position(@string(position)) == number, "groups agree")
+    counts[number] += 1
+  }
+
+  ensure(groups.counts == counts, "counts agree")
+}
+
+// Half of the other vector's strings are new, and the rest are ours.
+fn Trial.check_matches(edit self) {
+  var other = Trial { ..copy self, vector: PackedStrings(block_size: 500), ranges: [] }
+  for _ in 0..@rng.below(@count) {
+    is_new = @ranges.is_empty() or @rng.chance(0.5)
+    range = if is_new { other.new_string() } else { @ranges[@rng.below(@ranges.size)] }
+    other.vector.push(range.of_text(other.text))
+    other.ranges.push(range)
+  }
+
+  @check_matches_in(other)
+  @check_matches_in(self)
+}
+
+fn Trial.check_matches_in(self, other: Trial) {
+  firsts = other.first_positions()
+  expected: List<Int?> = List.filled_by(@ranges.size, position => firsts.get(@string(position)))
+  ensure(@vector.matches_in(other.vector) == expected, "matches agree")
+}
+
 fn Trial.check(self) {
   ensure(@vector.size() == @ranges.size, "the sizes agree")
   for position, string in @vector.iter().list() {
@@ -238,7 +295,12 @@ fn Trial.run(edit self, steps: Int) {
     @apply(change, rarity)
     @check()
     @check_comparisons()
-    if step % 8 == 3 { @check_order() }
+    match step % 12 {
+      3 => @check_order()
+      6 => @check_groups()
+      9 => @check_matches()
+      else => {}
+    }
   }
 }
 

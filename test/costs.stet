@@ -121,9 +121,63 @@ fn Report.try_long_substrings(edit self) {
   }
 }
 
+type Column =
+  | all_equal
+  | all_but_the_first_equal
+  | differing_ends
+  | differing_middles
+  | suffixes
+  | one_huge_string
+
+fn Column.make(self) -> PackedStrings {
+  var vector = PackedStrings()
+  (count, stem) = (1_000_000, "https://example.com/".repeat(5))
+  match self {
+    :all_equal | :all_but_the_first_equal => {
+      for i in 0..count {
+        vector.push("{stem}{Int(i == 0 and self is :all_but_the_first_equal)}")
+      }
+    }
+    :differing_ends | :differing_middles => {
+      rest = if self is :differing_middles { stem } else { "" }
+      for i in 0..count {
+        vector.push("{stem}{(i * 654_321 % count).zero_pad(6)}{rest}")
+      }
+    }
+    :suffixes => vector = substrings(:suffixes, text_size)
+    :one_huge_string => vector = substrings(:repeats, text_size)
+  }
+
+  vector
+}
+
+fn Report.try_columns(edit self) {
+  for column in Column.all {
+    var vector = column.make(), sorted = copy vector
+    usual = cost_of(() => sorted.sort())
+    @compare(
+      "order of {column}",
+      cost_of(() => { _ = vector.order_all(:descending) }),
+      usual,
+      max_factor: 4,
+    )
+    @compare("groups of {column}", cost_of(() => { _ = vector.groups() }), usual, max_factor: 4)
+
+    // A match has two vectors to read.
+    @compare(
+      "matches of {column}",
+      cost_of(() => { _ = vector.matches_in(vector) }),
+      usual,
+      max_factor: 8,
+    )
+    @compare("sharing of {column}", cost_of(() => { vector.share_repeats() }), usual, max_factor: 4)
+  }
+}
+
 fn main() -> u8 {
   var report = Report {}
   report.try_repacks_after_a_sort()
   report.try_long_substrings()
+  report.try_columns()
   if report.is_fine { 0 } else { 1 }
 }

@@ -1,4 +1,4 @@
-// Runs the vector at the size that SPEC.md speaks of, on two awkward kinds of data.
+// Runs the vector at the size that SPEC.md speaks of, on two awkward kinds of data, and on a log.
 import packedstrings { PackedStrings }
 
 const count = 10_000_000
@@ -52,7 +52,41 @@ fn share_one_text() {
   ensure(windows.block_usage().is_empty(), "the block goes with its last window")
 }
 
+const item_count = 250_000
+
+fn item(number: Int) -> Text { "https://www.shop.example/items/{number.zero_pad(6)}" }
+
+// Each address is in the log 40 times, and they only differ near their ends.
+fn tabulate_a_log() {
+  var log = PackedStrings()
+  for position in 0..count { log.push(item(position % item_count)) }
+  firsts = List.filled_by(count, position => position % item_count)
+  groups = log.groups()
+  ensure(groups.numbers == firsts, "equal addresses have one group")
+  ensure(groups.first_positions == firsts[..item_count], "each group begins with its first")
+  ensure(groups.counts == List.filled(item_count, 40), "groups are counted")
+  ensure(log.matches_in(log) == firsts.map(first => some(first)), "a match is the first")
+
+  rising = List.filled_by(count, rank => rank / 40 + rank % 40 * item_count)
+  falling = List.filled_by(count, rank => item_count - 1 - rank / 40 + rank % 40 * item_count)
+  ensure(log.order_all() == rising, "ties ascend in their order")
+  ensure(log.order_all(:descending) == falling, "ties descend in their order")
+
+  var sorted = copy log
+  ensure(log.share_repeats() == 360_750_000 and log.live_bytes() == 9_250_000, "one copy is left")
+  for position, first in firsts {
+    ensure(log.at(position) == item(first).bytes, "the log reads back")
+  }
+
+  sorted.sort()
+  sorted.share_repeats()
+  sorted.repack_all()
+  ensure(sorted.live_bytes() == 9_250_000 and sorted.dead_bytes() == 0, "a repack keeps one copy")
+  ensure(sorted.lower_bound(item(7)) == 280, "it can still be searched")
+}
+
 fn main() {
   sort_addresses()
   share_one_text()
+  tabulate_a_log()
 }
