@@ -302,7 +302,7 @@ fn PackedStrings.release_except(edit self, kept: Selection) {
 
   spec left = picked(old @entries, kept.mask())
 
-  claim @entries == old @entries, @memo == old @memo
+  claim @entries == old @entries, @memo == old @memo, @live_bytes() <= (old self).live_bytes()
   claim if (old @blocks).serves(@entries) { @blocks.has_shrunk_from(old @blocks) }
   claim if (old @blocks).serves(@entries) {
     @blocks.serves(left) and @blocks.strings_of(left) == picked((old self).strings(), kept.mask())
@@ -396,6 +396,8 @@ pub fn PackedStrings.select(edit self, positions: [Int]) {
   require every position in positions { 0 <= position < @size() }
 
   claim @became(old self, positions.map(position => (old self).strings()[position]))
+  claim @entries == positions.map(position => (old @entries)[position])
+  claim @live_bytes() <= (old self).live_bytes(), @memo is :nothing
 
   @begin_change()
   spec ready = self
@@ -725,16 +727,44 @@ fn PackedStrings.put_in_order(self, take positions: List<Int>, direction: Direct
 
 // Puts equal strings in a group. Groups are numbered from 0, in order of first appearance. The
 // result has each position's group in `numbers`, and each group's `first_positions` and `counts`.
-pub fn PackedStrings.groups(self) -> Groups { grouping.number_groups(@first_equals()) }
+pub fn PackedStrings.groups(self) -> Groups {
+  spec strings = @strings()
+
+  // Two positions have the same group exactly when their strings are equal.
+  claim if @is_sound() {
+    result.numbers.size == @size() and every a in 0..@size() {
+      every b in 0..@size() {
+        (result.numbers[a] == result.numbers[b]) == (strings[a] == strings[b])
+      }
+    }
+  }
+
+  claim if @is_sound() { result.are_numbered_in_turn() }
+
+  grouping.number_groups(@first_equals())
+}
 
 // For each position, the first that has the same string.
 fn PackedStrings.first_equals(self) -> List<Int> {
+  claim if @is_sound() {
+    result.size == @size() and every position, first in result {
+      searching.is_first_place(first, @strings(), @strings()[position])
+    }
+  }
+
   Pair { ours: @column(), theirs: @column(), is_one: true }.first_matches()
 }
 
 // For each position, the first position in `other` that has the same string, or none. The other
 // vector may be this one.
 pub fn PackedStrings.matches_in(self, other: PackedStrings) -> List<Int?> {
+  // A match is the first equal string, and is none only if there isn't one.
+  claim if @is_sound() and other.is_sound() {
+    result.size == @size() and every position, found in result {
+      searching.is_first_place(found, other.strings(), @strings()[position])
+    }
+  }
+
   firsts = Pair { ours: @column(), theirs: other.column(), is_one: false }.first_matches()
   parallel.map(firsts, first => if first < other.size() { some(first) } else { none })
 }
@@ -819,20 +849,37 @@ pub fn PackedStrings.repack_all(edit self) -> ignorable Repacked {
   @repack(Int.max_value())
 }
 
+// Each string is at the very place where the first that equals it was.
+pub spec fn PackedStrings.has_first_copies_of(self, before: PackedStrings) -> Bool {
+  @entries.size == before.entries.size and every position, stored in @entries {
+    every first, earlier in before.entries {
+      if searching.is_first_place(first, before.strings(), @strings()[position]) {
+        stored.place() == earlier.place()
+      }
+    }
+  }
+}
+
 // Points each string that's in a block at the bytes of the equal string at the lowest position, and
 // returns how far the live bytes fell. It copies nothing. Bytes that no string uses any longer are
 // dead, and a block that's emptied is freed. Any of the strings can still be changed by itself.
 pub fn PackedStrings.share_repeats(edit self) -> ignorable Size {
   claim @became(old self, (old self).strings())
   claim @repacked_in_a_row() == 0
+  claim @live_bytes() == (old self).live_bytes() - result
+  claim if (old self).is_sound() { @has_first_copies_of(old self) }
 
   // A sort's tree stays true, since no string changes. What a repack cached doesn't.
   tree = if edit @memo is :cached(cache) { cache.tree.take() } else { none }
+  prove @became(old self, (old self).strings())
+  prove if (old self).is_sound() and tree is some(kept) { kept.indexes(@strings()) }
   live_before = @live_bytes()
 
   // allow(slow-guard): checking the positions takes little beside finding them.
   @select(@first_equals())
+  prove @became(old self, (old self).strings()), @memo is :nothing
   if tree is not none { @memo = :cached(Cache { tree }) }
+  prove @live_bytes() <= live_before
   live_before - @live_bytes()
 }
 

@@ -18,7 +18,7 @@ pub inline fn batch_of<T>(items: [T], number: Size) -> [T] {
 // Items in order of bucket, with where each bucket starts, and where the last ends.
 pub type Batch<T: Plain> { items: List<T>, starts: List<u32> }
 
-spec fn Batch.piece(self, bucket: Int) -> [T] {
+pub spec fn Batch.piece(self, bucket: Int) -> [T] {
   if 0 <= bucket < @starts.size - 1 and @starts[bucket] <= @starts[bucket + 1] <= @items.size {
     @items[@starts[bucket]..@starts[bucket + 1]]
   } else {

@@ -4,12 +4,16 @@
 // A slot has only part of a key, and a key is left out if its slots are all taken. Either just
 // makes the answer too early. So keys that were chosen to collide can't make the table wrong, or
 // slow.
+part proofs/key_table
+
 import parallel
 import ./buckets { Batch }
 
 // Each core fills a bucket at a time, which at this size stays in its cache.
 const keys_per_bucket = 1 << 14
 const max_buckets = 1 << 10
+
+type BucketCount = Int where 0 < it <= max_buckets
 
 // A key is in one of this many slots in a row, if it's in any.
 const max_probes = 64
@@ -23,12 +27,21 @@ inline fn Slot.new(key: u64, position: Size) -> Slot {
   Slot { tag: tag_of(key), position: u32(min(position, vacant - 1)) }
 }
 
+// Whether a search for this tag ends here.
+inline fn Slot.stops(self, tag: u32) -> Bool { (@tag == tag) | (@position == vacant) }
+
 inline fn tag_of(key: u64) -> u32 { u32.wrap(key) }
 
 // Maps a random number to one below `count`.
-inline fn scaled(number: u32, count: Size) -> Int { Int((u64(number) << 32).mul_high(u64(count))) }
+inline fn scaled(number: u32, count: Size) -> Int {
+  require count > 0
 
-inline fn bucket_of(key: u64, count: Size) -> u16 { u16(scaled(u32(key >> 32), count)) }
+  claim 0 <= result < count
+
+  Int((u64(number) << 32).mul_high(u64(count)))
+}
+
+inline fn bucket_of(key: u64, count: BucketCount) -> u16 { u16(scaled(u32(key >> 32), count)) }
 
 type Bucket { slots: List<Slot> } where slots.size > max_probes
 
@@ -41,13 +54,18 @@ inline fn Bucket.home(self, tag: u32) -> Int { scaled(tag, @slots.size - max_pro
 
 // The slot that has this tag, or else the one that it would be given.
 inline fn Bucket.find(self, tag: u32) -> Int? {
+  claim result == @slot_for(tag)
+
   home = @home(tag)
-  home + try @slots[home..home + max_probes].find_where(
-    slot => (slot.tag == tag) | (slot.position == vacant)
-  )
+  home + try @slots[home..home + max_probes].find_where(slot => slot.stops(tag))
 }
 
 inline fn Bucket.add(edit self, added: Slot) {
+  claim added.position == vacant or @covers(added)
+  claim every slot: Slot {
+    if (old self).covers(slot) { @covers(slot) }
+  }
+
   at = @find(added.tag) else return
   @slots[at] = Slot { tag: added.tag, position: min(@slots[at].position, added.position) }
 }
@@ -55,20 +73,31 @@ inline fn Bucket.add(edit self, added: Slot) {
 pub type KeyTable { size: Size, buckets: List<Bucket> } where 0 < buckets.size <= max_buckets
 
 pub fn KeyTable.new(keys: [u64]) -> KeyTable {
+  claim result.is_of(keys)
+
   count = min(keys.size / keys_per_bucket + 1, max_buckets)
   batches =
     parallel.filled_by(buckets.batch_count(keys.size), number => deal_batch(keys, number, count))
 
   // A bucket that's dealt more than its share mostly has repeats, which take no room.
   share = keys.size.ceil_div(count)
-  KeyTable {
-    size: keys.size,
-    buckets: parallel.filled_by(count, number => fill_bucket(batches, number, share)),
+  filled = parallel.filled_by(count, number => fill_bucket(batches, number, share))
+  table = KeyTable { size: keys.size, buckets: filled }
+  prove every position, key in keys { table.bound_for(key) <= position } by {
+    batch = batches[position / buckets.batch_size]
+    prove has_batch(batch, keys, position / buckets.batch_size, count)
+    prove batch.piece(bucket_of(key, count)).has(Slot(key, position))
+    prove table.buckets[bucket_of(key, count)].covers(Slot(key, position))
+    unfold table.bound_for(key)
   }
+
+  table
 }
 
-fn deal_batch(keys: [u64], number: Size, bucket_count: Size) -> Batch<Slot> {
+fn deal_batch(keys: [u64], number: Size, bucket_count: BucketCount) -> Batch<Slot> {
   require number < buckets.batch_count(keys.size)
+
+  claim has_batch(result, keys, number, bucket_count)
 
   batch = buckets.batch_of(keys, number)
   slots =
@@ -77,6 +106,10 @@ fn deal_batch(keys: [u64], number: Size, bucket_count: Size) -> Batch<Slot> {
 }
 
 fn fill_bucket(batches: [Batch<Slot>], number: Size, share: Size) -> Bucket {
+  claim every batch in batches {
+    every slot in batch.piece(number) { slot.position == vacant or result.covers(slot) }
+  }
+
   var bucket = Bucket(min(batches.sum(batch => batch.items_in(number).size), share))
   for done, batch in batches {
     if batches.get(done + 4) is some(later) { later.items_in(number).prefetch(0) }
@@ -88,6 +121,8 @@ fn fill_bucket(batches: [Batch<Slot>], number: Size, share: Size) -> Bucket {
 
 // No position before this one has the key.
 pub inline fn KeyTable.earliest(self, key: u64) -> Size {
+  claim result == @bound_for(key)
+
   bucket = @buckets[bucket_of(key, @buckets.size)]
   at = bucket.find(tag_of(key)) else return 0
   position = bucket.slots[at].position

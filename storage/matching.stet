@@ -2,12 +2,14 @@
 //
 // Each string is hashed to a key, and a table of their keys proposes a match, which is then
 // compared. The few proposals that turn out wrong are settled by a Map, on one core.
+part proofs/matching
+
 import parallel
 import random
 import ./blocks { prefetch_distance }
 import ./buckets
 import ./entry { Entry }
-import ./hashing { Look, Reach, key_of, write_keys }
+import ./hashing { Look, Reach, are_keys, key_for, key_of, look_of, write_keys }
 import ./key_table { KeyTable }
 import ./order
 import ./sources { Column, Source }
@@ -22,28 +24,20 @@ const chunk_size = 1 << 11
 const in_doubt = -1
 
 // For each of our positions, the first of theirs that has its string, or their size if none does.
-pub fn Pair.first_matches(self) -> List<Int> { @first_matches_by(@choose_reach()) }
+pub fn Pair.first_matches(self) -> List<Int> {
+  claim if @is_sound() { @are_first_matches(result) }
+
+  @first_matches_by(@choose_reach())
+}
 
 // Any reach gives the same answer.
 fn Pair.first_matches_by(self, reach: Reach) -> List<Int> {
-  var their_keys = List.filled(@theirs.entries.size, u64(0))
-  their_keys.parallel_chunks(chunk_size, (start, edit chunk) => {
-    write_keys(@theirs, start, reach, edit chunk)
-  })
+  claim if @is_sound() { @are_first_matches(result) }
 
+  their_keys = hashing.all_keys(@theirs, reach)
   table = KeyTable(their_keys)
-  var firsts = List.filled(@ours.entries.size, 0)
-  firsts.parallel_chunks(chunk_size, (start, edit chunk) => {
-    var keys = List.filled(chunk.size, u64(0))
-    if @is_one {
-      keys.copy_from(their_keys[start..][..chunk.size])
-    } else {
-      write_keys(@ours, start, reach, edit keys)
-    }
-
-    @match_chunk(table, keys, start, edit chunk)
-  })
-
+  var firsts = @propose(table, their_keys, reach)
+  proof if @is_sound() { verdicts_are_true(self, table, their_keys, reach, firsts) }
   doubts = positions_where(firsts, first => first == in_doubt)
   if doubts.is_empty() { return firsts }
 
@@ -58,8 +52,46 @@ fn Pair.first_matches_by(self, reach: Reach) -> List<Int> {
   firsts
 }
 
+// The table's answer for each of our strings, or `in_doubt` where that isn't a match.
+fn Pair.propose(self, table: KeyTable, their_keys: [u64], reach: Reach) -> List<Int> {
+  spec is_fit = @is_sound()
+    and their_keys.size == @theirs.entries.size
+    and are_keys(their_keys, @theirs, 0, reach)
+
+  claim result.size == @ours.entries.size
+  claim if is_fit {
+    every position, first in result { first == @verdict(table, reach, position) }
+  }
+
+  var firsts = List.filled(@ours.entries.size, 0)
+  firsts.parallel_chunks(chunk_size, (start, edit chunk) => {
+    invariant if is_fit {
+      every position in 0..min(start, firsts.size) {
+        firsts[position] == @verdict(table, reach, position)
+      }
+    }
+
+    var keys = List.filled(chunk.size, u64(0))
+    if @is_one {
+      keys.copy_from(their_keys[start..][..chunk.size])
+    } else {
+      write_keys(@ours, start, reach, edit keys)
+    }
+
+    @match_chunk(table, keys, start, edit chunk)
+  })
+
+  firsts
+}
+
 fn Pair.match_chunk(self, table: KeyTable, keys: [u64], start: Size, edit firsts: [Int]) {
   require firsts.size == keys.size
+
+  claim if @is_sound() {
+    every index, first in firsts {
+      first == @checked(start + index, table.bound_for(keys[index]))
+    }
+  }
 
   for index, key in keys {
     if keys.get(index + 2 * prefetch_distance) is some(later) { table.prefetch(later) }
@@ -92,16 +124,35 @@ inline fn Pair.need_blocks(self, a: Entry, b: Entry) -> Bool {
 }
 
 inline fn positions_where<T>(items: [T], test: pure fn(T) -> Bool) -> List<Int> {
-  parallel
-    .filled_by(buckets.batch_count(items.size), number => {
-      var positions = List<Int>()
-      for index, item in buckets.batch_of(items, number) {
-        if test(item) { positions.push(number * buckets.batch_size + index) }
-      }
+  claim every position in result { 0 <= position < items.size and test(items[position]) }
+  claim every position, item in items {
+    if test(item) { result.has(position) }
+  }
 
-      positions
-    })
-    .flatten()
+  batches = parallel.filled_by(
+    buckets.batch_count(items.size),
+    number => positions_in_batch(items, number, test),
+  )
+  prove every position, item in items {
+    if test(item) { batches[position / buckets.batch_size].has(position) }
+  }
+
+  batches.flatten()
+}
+
+inline fn positions_in_batch<T>(items: [T], number: Size, test: pure fn(T) -> Bool) -> List<Int> {
+  claim every position in result { 0 <= position < items.size and test(items[position]) }
+  claim every position, item in items {
+    if position / buckets.batch_size == number and test(item) { result.has(position) }
+  }
+
+  var positions = List<Int>()
+  start = number * buckets.batch_size
+  for position in start..min(start + buckets.batch_size, items.size) {
+    if test(items[position]) { positions.push(position) }
+  }
+
+  positions
 }
 
 const min_reach = 64
@@ -148,30 +199,87 @@ fn Pair.has_tie(
 
 // Reads the blocks only if both strings are long, and have the same prefix and length.
 inline fn Pair.are_equal(self, ours: Int, theirs: Int) -> Bool {
+  claim @ours.has(ours) and @theirs.has(theirs)
+  claim if @is_sound() {
+    result == (@ours.string_of(ours) == @theirs.string_of(theirs))
+  }
+
   (a, b) = (@ours.entries[ours], @theirs.entries[theirs])
+  proof if @is_sound() {
+    order.differ_across_is_right(a, b, @ours.string_of(ours), @theirs.string_of(theirs))
+  }
+
   if @is_one { return order.are_equal(@ours.blocks, a, b) }
   not order.differ_across(a, b)
     and (a.is_inline() or @ours.blocks.string(a) == @theirs.blocks.string(b))
 }
 
-// Finds the matches of some of our positions. `rivals` has to have all that they could be, in
-// order.
+// Finds the matches of some of our positions. `rivals` has to have all that they could be.
 fn Pair.settle(self, doubts: [Int], rivals: [Int], edit firsts: [Int]) {
+  spec is_fit = @is_sound() and @has_rivals_of(doubts, rivals)
+
+  claim every position, first in firsts { doubts.has(position) or first == (old firsts)[position] }
+  claim if is_fit {
+    every doubt in doubts {
+      doubt < firsts.size and @is_first_match(doubt, firsts[doubt])
+    }
+  }
+
   missing = @theirs.entries.size
   var by_look = Map<Look, Int>(), tied = List<Int>()
-  for rival in reverse rivals { by_look[Look(@theirs.entries[rival])] = rival }
-  for doubt in doubts {
-    first = by_look.get(Look(@ours.entries[doubt])) else missing
+  for done, rival in rivals {
+    invariant if is_fit { @indexes_looks(by_look, rivals[..done]) }
+
+    keep_least(edit by_look, Look(@theirs, rival), rival)
+  }
+
+  for done, doubt in doubts {
+    invariant every position in tied { doubts.has(position) }
+    invariant every position, first in firsts {
+      doubts.has(position) or first == (old firsts)[position]
+    }
+
+    invariant if is_fit {
+      every position in doubts[..done] {
+        position < firsts.size
+          and (tied.has(position) or @is_first_match(position, firsts[position]))
+      }
+    }
+
+    first = by_look.get(Look(@ours, doubt)) else missing
     firsts[doubt] = first
-    if first < missing and not @are_equal(doubt, first) { tied.push(doubt) }
+    if not @confirms(doubt, first) { tied.push(doubt) }
   }
 
   if tied.is_empty() { return }
 
   // These keys are borrowed from the blocks.
   var by_string = Map<[u8], Int>()
-  for rival in reverse rivals { by_string[@theirs.string(rival)] = rival }
-  for doubt in tied {
+  for done, rival in rivals {
+    invariant if is_fit { @indexes_strings(by_string, rivals[..done]) }
+
+    keep_least(edit by_string, @theirs.string(rival), rival)
+  }
+
+  for done, doubt in tied {
+    invariant every position, first in firsts {
+      doubts.has(position) or first == (old firsts)[position]
+    }
+
+    invariant if is_fit {
+      every position in doubts {
+        position < firsts.size
+          and (tied[done..].has(position) or @is_first_match(position, firsts[position]))
+      }
+    }
+
     firsts[doubt] = by_string.get(@ours.string(doubt)) else missing
   }
+}
+
+inline fn keep_least<K: Key + Copy>(edit map: Map<K, Int>, key: K, position: Int) {
+  from key
+
+  edit least = map.get_or_insert(key, position)
+  least = min(least, position)
 }

@@ -13,6 +13,7 @@ pub fn Blocks.release_except(edit self, entries: [Entry], kept: Selection) {
   spec was_sound = (old self).serves(entries)
 
   claim if was_sound { @has_shrunk_from(old self) and @accounts_for(left) }
+  claim @live_bytes <= old @live_bytes
 
   dropped_count = entries.size - kept.count()
   if @live_bytes == 0 or dropped_count == 0 {
@@ -48,7 +49,7 @@ fn Blocks.release_each(edit self, entries: [Entry], dropped: Selection) {
   spec all = positions_before(dropped.mask(), entries.size)
   spec gone = Held.picked_from(entries, dropped.mask())
 
-  claim @has_shrunk_from(old self)
+  claim @has_shrunk_from(old self), @live_bytes <= old @live_bytes
   claim every held: Held {
     if (old self).accounts_for(held.joined(gone)) { @accounts_for(held) }
   }
@@ -56,10 +57,12 @@ fn Blocks.release_each(edit self, entries: [Entry], dropped: Selection) {
   spec var done = 0
   for number, word in dropped.words {
     invariant done == dropped.rank(number), @has_released(old self, gone, done)
+    invariant @live_bytes <= old @live_bytes
 
     proof selection.word_lists_its_positions(dropped.mask(), number, word)
     for position in positions_of(number, word) {
       invariant is_run_of(_rest.remaining(), all, done, dropped.rank(number + 1))
+      invariant @live_bytes <= old @live_bytes
 
       prove position == all[done]
       prove every held: Held {
@@ -99,6 +102,7 @@ fn Blocks.release_disjoint(edit self, sizes: [Int]) -> List<u32> {
 
   claim @has_shrunk_from(old self), if (old self).is_tidy() and had_enough { @is_tidy() }
   claim every id, size in sizes { @lost_if_disjoint(old self, id, size) }
+  claim @live_bytes <= old @live_bytes
   claim are_rising(result), every id in result { id < sizes.size }
   claim every id, size in sizes {
     result.has(u32(id)) == (size != 0 and (old @slots)[id].may_overlap())
@@ -189,6 +193,7 @@ fn Blocks.recount(edit self, entries: [Entry], kept: Selection, ids: [u32]) {
     and every id in ids { id < old @slots.size and (old @slots)[id].live_bytes > 0 }
 
   claim if was_fit { @has_recounted(old self, held, ids) }
+  claim @live_bytes <= old @live_bytes
 
   censuses = @take_censuses(entries, kept, ids)
   for index, census in censuses {

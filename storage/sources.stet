@@ -55,3 +55,5 @@ pub Column is Source {
 
   inline fn prefetch_entry(self, row: Int) { @entries.prefetch(row) }
 }
+
+pub spec fn Column.has(self, position: Int) -> Bool { 0 <= position < @entries.size }
