@@ -17,7 +17,8 @@ import ./storage/order { true_order }
 import ./storage/searching { SearchTree }
 import ./storage/selection { Selection, picked }
 import ./storage/sorting
-import ./storage/sources { Column }
+import ./storage/sources { Column, Source }
+import ./storage/stability
 
 pub const max_string_size = entry.max_size
 pub const default_block_size = 64 * 1024
@@ -683,14 +684,23 @@ pub PackedStrings is Equal {
 
 pub type Direction = ascending | descending
 
-// These are just the positions that were given, and their strings run in this direction.
+// These are just the positions that were given, their strings run in this direction, and those that
+// have any one string are in the order given.
 pub spec fn PackedStrings.orders(self, given: [Int], direction: Direction, rows: [Int]) -> Bool {
-  is_permutation(rows, given) and every j, later in rows {
-    every i in 0..j {
-      (x, y) = (@strings().get(rows[i]) else [], @strings().get(later) else [])
-      not if direction is :ascending { y.less(x) } else { x.less(y) }
-    }
-  }
+  is_permutation(rows, given)
+    and (every j, later in rows {
+      every i in 0..j {
+        (x, y) = (@strings().get(rows[i]) else [], @strings().get(later) else [])
+        not if direction is :ascending { y.less(x) } else { x.less(y) }
+      }
+    })
+    and every string: List<u8> { @those_with(rows, string) == @those_with(given, string) }
+}
+
+pub spec fn PackedStrings.those_with(self, positions: [Int], string: [u8]) -> [Int] {
+  opaque
+
+  positions.filter(position => @strings().get(position) == string)
 }
 
 fn PackedStrings.column(self) -> Column { Column { blocks: @blocks, entries: @entries } }
@@ -720,8 +730,14 @@ fn PackedStrings.put_in_order(self, take positions: List<Int>, direction: Direct
   // Ties are reversed twice, so they end up as they were.
   var rows = positions
   if direction is :descending { rows.reverse() }
+  spec unsorted = rows
   sorting.sort(@column(), edit rows)
+  spec sorted = rows
   if direction is :descending { rows.reverse() }
+  proof if @is_sound() {
+    ties_are_as_given(self, old positions, unsorted, sorted, rows)
+  }
+
   rows
 }
 

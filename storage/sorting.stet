@@ -3,6 +3,7 @@
 // A long list is dealt into buckets, between keys that are sampled from it, and the cores share the
 // buckets. Rows are ordered by their stored prefixes first, and only ties are read from blocks.
 part sorting_ties, proofs/sorting, proofs/sorting_ties
+part proofs/sorting_stably
 
 import parallel
 import random
@@ -12,6 +13,7 @@ import ./entry { agree_for, padded_word, prefix_size, word_at }
 import ./order
 import ./runs { Tie, are_in_turn, are_runs_of, are_sorted_but_for, is_shuffle_within }
 import ./sources { Source }
+import ./stability
 import ./windows { IndexMask, Window, is_window_of, window_at, window_size }
 
 // The splitters make a complete binary tree. There's a bucket for the keys that equal each, and one
@@ -34,9 +36,23 @@ pub spec fn is_before<S: Source>(source: S, a: S.Row, b: S.Row) -> Bool {
   source.string_of(a).less(source.string_of(b))
 }
 
+// Rows with equal strings are in the order that they had before.
+pub spec fn keeps_equals<S: Source>(source: S, rows: [S.Row], before: [S.Row]) -> Bool {
+  every string: List<u8> {
+    identical(rows_with(source, rows, string), rows_with(source, before, string))
+  }
+}
+
+pub spec fn rows_with<S: Source>(source: S, rows: [S.Row], string: [u8]) -> [S.Row] {
+  opaque
+
+  rows.filter(row => source.string_of(row) == string)
+}
+
 // A list of up to `max_undealt` rows is sorted on one core.
 pub fn sort<S: Source>(source: S, edit rows: [S.Row], max_undealt: Size = 1 << 14) {
   claim is_permutation(rows, old rows), if source.holds_all(old rows) { are_in_order(source, rows) }
+  claim if source.holds_all(old rows) { keeps_equals(source, rows, old rows) }
 
   if rows.size <= max_undealt { return sort_bucket(source, edit rows, 0) }
   sort_by_dealing(source, edit rows, 0, max(rows.size / 16, max_undealt), max_redeals)
@@ -55,6 +71,7 @@ fn sort_by_dealing<S: Source>(
   spec was_fit = are_tied(source, old rows, known) and (known == 0 or known >= prefix_size)
 
   claim is_permutation(rows, old rows), if was_fit { are_in_order(source, rows) }
+  claim if source.holds_all(old rows) { keeps_equals(source, rows, old rows) }
 
   is_tie = known > 0 or have_one_prefix(source, rows)
   proof if was_fit and is_tie and known == 0 { one_prefix_is_a_tie(source, rows) }
@@ -68,12 +85,22 @@ fn sort_by_dealing<S: Source>(
       are_left_tied(source, rows, large, 0) and have_whole_prefixes(large)
     }
 
+    invariant is_permutation(rows, old rows)
+    invariant if source.holds_all(old rows) { keeps_equals(source, rows, old rows) }
+
     decreases large.size
 
     spec (before, all) = (rows, large)
+    prove if source.holds_all(old rows) { source.holds_all(rows) }
     tie = large.remove(large.size - 1)
     sort_by_dealing(source, edit rows[tie.start..tie.end], tie.agreed, max_bucket, redeals - 1)
 
+    prove if source.holds_all(old rows) {
+      source.holds_all(before[tie.start..tie.end])
+        and keeps_equals(source, rows[tie.start..tie.end], before[tie.start..tie.end])
+    }
+
+    proof keeping_a_part_keeps_the_whole(source, before, rows, tie.start, tie.end)
     proof if was_fit { last_tie_is_settled(source, before, rows, large, tie, []) }
   }
 }
@@ -98,6 +125,7 @@ fn deal<S: Source>(source: S, edit rows: [S.Row], agreed: Size, max_sorted: Size
   claim max_sorted < rows.size or result.is_empty()
   claim if agreed == 0 or agreed >= prefix_size { have_whole_prefixes(result) }
   claim if are_tied(source, old rows, agreed) { are_left_tied(source, rows, result, 0) }
+  claim if source.holds_all(old rows) { keeps_equals(source, rows, old rows) }
 
   splitters = Splitters.sample(source, rows, agreed)
   spec unsorted = rows
@@ -122,6 +150,10 @@ fn deal<S: Source>(source: S, edit rows: [S.Row], agreed: Size, max_sorted: Size
 
     finish_bucket(source, batches, bucket, edit part, agreed, max_sorted)
   })
+
+  proof if source.holds_all(unsorted) {
+    finished_buckets_keep_equals(source, splitters, unsorted, rows, bounds, agreed, max_sorted)
+  }
 
   large = large_buckets(bounds, agreed, max_sorted)
   proof finished_buckets_leave_ties(

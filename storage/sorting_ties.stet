@@ -10,6 +10,7 @@ fn sort_bucket<S: Source>(source: S, edit rows: [S.Row], agreed: Size) {
   spec was_fit = are_tied(source, old rows, agreed)
 
   claim is_permutation(rows, old rows), if was_fit { are_in_order(source, rows) }
+  claim if source.holds_all(old rows) { keeps_equals(source, rows, old rows) }
 
   if rows.size < 2 { return }
   var ties: List<Tie> = if agreed > 0 {
@@ -26,6 +27,7 @@ fn sort_bucket<S: Source>(source: S, edit rows: [S.Row], agreed: Size) {
   for _passes_left in reverse 0..rows.size * (max_windowed + 1) {
     invariant is_permutation(rows, old rows), are_in_turn(ties, 0, rows.size)
     invariant if was_fit { are_left_tied(source, rows, ties, 0) }
+    invariant if source.holds_all(old rows) { keeps_equals(source, rows, old rows) }
     invariant work_left(ties, limit) <= _passes_left
 
     if ties.is_empty() { break }
@@ -34,6 +36,7 @@ fn sort_bucket<S: Source>(source: S, edit rows: [S.Row], agreed: Size) {
     spec rest = ties
     settle_tie(source, edit rows[tie.start..tie.end], tie, limit, edit ties)
 
+    proof keeping_a_part_keeps_the_whole(source, before, rows, tie.start, tie.end)
     spec added = ties[rest.size..]
     proof {
       if was_fit { last_tie_is_settled(source, before, rows, rest, tie, added) }
@@ -45,9 +48,19 @@ fn sort_bucket<S: Source>(source: S, edit rows: [S.Row], agreed: Size) {
 
 fn sort_by_prefix<S: Source>(source: S, edit rows: [S.Row]) -> List<Tie> {
   claim is_permutation(rows, old rows), are_runs_of(result, heads_of(source, rows), 0, prefix_size)
+  claim if source.holds_all(old rows) { keeps_equals(source, rows, old rows) }
 
   var ties = List<Tie>()
   rows.sort_by_int(row => source.entry(row).head())
+  proof if source.holds_all(old rows) {
+    stable_sort_keeps_equals(
+      source,
+      old rows,
+      rows,
+      (a, b) => source.entry(a).head() < source.entry(b).head(),
+    )
+  }
+
   runs.push_ties(rows, row => u64(source.entry(row).head()), 0, prefix_size, edit ties)
   ties
 }
@@ -64,6 +77,7 @@ inline fn settle_tie<S: Source>(
 
   claim is_permutation(tied, old tied), (old ties).is_prefix_of(ties)
   claim are_in_turn(ties[old ties.size..], tie.start, tie.end)
+  claim if source.holds_all(old tied) { keeps_equals(source, tied, old tied) }
   claim if tied.size >= 2 {
     work_left(ties[old ties.size..], limit) < work_left([tie], limit)
   }
@@ -82,9 +96,19 @@ inline fn settle_tie<S: Source>(
 
 fn sort_by_comparing<S: Source>(source: S, edit rows: [S.Row]) {
   claim is_permutation(rows, old rows), if source.holds_all(old rows) { are_in_order(source, rows) }
+  claim if source.holds_all(old rows) { keeps_equals(source, rows, old rows) }
 
   proof if source.holds_all(rows) { comparing_orders_rows(source, rows) }
+  prove if source.holds_all(rows) {
+    is_strict_weak_order(rows, (a, b) => source.compare(a, b) == :less)
+  }
+
   rows.sort_with((a, b) => source.compare(a, b) == :less)
+  proof if source.holds_all(old rows) {
+    prove keeps_ties(rows, old rows, (a, b) => source.compare(a, b) == :less)
+    prove are_in_order(source, rows)
+    comparing_keeps_equals(source, old rows, rows)
+  }
 }
 
 // Sorts a tie if its entries may settle the whole order, so that making keys could read a block
@@ -92,9 +116,19 @@ fn sort_by_comparing<S: Source>(source: S, edit rows: [S.Row]) {
 fn sort_without_keys<S: Source>(source: S, edit tied: [S.Row], agreed: Size) -> Bool {
   claim is_permutation(tied, old tied), result or tied == old tied
   claim if result and are_tied(source, old tied, agreed) { are_in_order(source, tied) }
+  claim if source.holds_all(old tied) { keeps_equals(source, tied, old tied) }
 
   if tied.all(row => source.entry(row).size() <= agreed) {
     tied.sort_by_int(row => source.entry(row).size())
+    proof if source.holds_all(old tied) {
+      stable_sort_keeps_equals(
+        source,
+        old tied,
+        tied,
+        (a, b) => source.entry(a).size() < source.entry(b).size(),
+      )
+    }
+
     proof if are_tied(source, old tied, agreed) {
       sizes_settle_a_tie(source, old tied, tied, agreed)
     }
@@ -123,6 +157,7 @@ simd fn break_tie<S: Source>(source: S, edit tied: [S.Row], tie: Tie, edit ties:
 
   claim is_permutation(tied, old tied), (old ties).is_prefix_of(ties)
   claim are_in_turn(ties[old ties.size..], tie.start, tie.end)
+  claim if source.holds_all(old tied) { keeps_equals(source, tied, old tied) }
   claim every added in ties[old ties.size..] { added.agreed > tie.agreed }
   claim if was_fit {
     are_left_tied(source, tied, ties[old ties.size..], tie.start)
@@ -132,11 +167,18 @@ simd fn break_tie<S: Source>(source: S, edit tied: [S.Row], tie: Tie, edit ties:
   index_mask = windows.index_mask_for(tied.size)
   var items = List.filled_by(tied.size, index => u64(index))
   spec unsorted_items = items
+  prove windows.keep_their_order(views, items, index_mask)
   equal = windows.sort(views, edit items, index_mask)
   unsorted = tied.list()
   for index, item in items { tied[index] = unsorted[Int(item & index_mask)] }
 
   proof indexes_shuffle_rows(unsorted, tied, unsorted_items, items, index_mask)
+  proof if source.holds_all(unsorted) {
+    windows_keep_equals(
+      source, unsorted, tied, views, tie.agreed, unsorted_items, items, index_mask,
+    )
+  }
+
   push_deeper_ties(source, tied, tie, equal, edit ties)
   proof if was_fit {
     windows_leave_ties(

@@ -94,6 +94,19 @@ pub spec fn windows_for(windows: [Window], items: [u64], index_mask: u64) -> [Wi
   items.map(item => window_for(windows, item, index_mask))
 }
 
+// Items with equal windows are in order of index.
+pub spec fn keep_their_order(windows: [Window], items: [u64], index_mask: u64) -> Bool {
+  opaque
+
+  every j, later in items {
+    every i in 0..j {
+      if window_for(windows, items[i], index_mask) == window_for(windows, later, index_mask) {
+        (items[i] & index_mask) <= (later & index_mask)
+      }
+    }
+  }
+}
+
 // Sorts items by the windows whose indexes are in their low bits. The high bits take a key, so that
 // the items sort as plain numbers. Returns the runs of equal windows, in order.
 pub inline fn sort(windows: [Window], edit items: [u64], index_mask: IndexMask) -> List<Tie> {
@@ -101,6 +114,9 @@ pub inline fn sort(windows: [Window], edit items: [u64], index_mask: IndexMask) 
 
   claim is_permutation(indexes_in(items, index_mask), indexes_in(old items, index_mask))
   claim are_left_to_sort(windows_for(windows, items, index_mask), [], result)
+  claim if keep_their_order(windows, old items, index_mask) {
+    keep_their_order(windows, items, index_mask)
+  }
 
   var pending: List<Tie> = [Tie { start: 0, end: items.size, agreed: 0 }], equal = List<Tie>()
 
@@ -108,6 +124,9 @@ pub inline fn sort(windows: [Window], edit items: [u64], index_mask: IndexMask) 
   for _passes_left in reverse 0..items.size {
     invariant are_left_to_sort(windows_for(windows, items, index_mask), pending, equal.reversed())
     invariant tied_neighbors(pending) <= _passes_left
+    invariant if keep_their_order(windows, old items, index_mask) {
+      keep_their_order(windows, items, index_mask)
+    }
 
     if pending.is_empty() { break }
     spec (before, earlier, was_pending) = (items, equal.reversed(), pending)
@@ -124,6 +143,7 @@ pub inline fn sort(windows: [Window], edit items: [u64], index_mask: IndexMask) 
         pending[rest.size..],
         earlier,
       )
+      proof split_run_keeps_the_order(windows, before, items, index_mask, rest, run, earlier)
     } else {
       equal.push(run)
       proof run_is_all_equal(windows, items, index_mask, rest, run, earlier)
@@ -148,6 +168,7 @@ inline fn split_run(
   claim (old pending).is_prefix_of(pending)
   claim if result {
     is_split(windows, run, old run, index_mask, start, pending[old pending.size..])
+      and keep_their_order(windows, run, index_mask)
   } else {
     run == old run
       and pending == old pending
@@ -165,6 +186,7 @@ inline fn split_run(
     runs.push_ties(run, item => item | index_mask, start, 0, edit pending)
   }
 
+  proof sorted_keys_keep_the_order(windows, keyed, run, index_mask)
   proof sorted_keys_split_a_run(
     windows,
     old run,

@@ -157,6 +157,7 @@ spec fn is_finished<S: Source>(
   opaque
 
   is_permutation(part, dealt)
+    and (if source.holds_all(dealt) { keeps_equals(source, part, dealt) })
     and if part.size <= max_sorted and are_tied(source, dealt, agreed) {
       are_in_order(source, part)
     }
