@@ -382,6 +382,20 @@ test "no block is read for a match, if strings only look like others in their ow
   expect others.matches_in(names) == [none, none, 1, none]
 }
 
+test "nor is one read for a long vector, whose strings share prefixes or lengths but not both" {
+  var vector = PackedStrings(), other = PackedStrings()
+  for number in 0..40_000 {
+    prefix = (number / 2).to_radix(16, 4)
+    vector.push("{prefix} is a long string{"!".repeat(number % 2)}")
+    other.push("{prefix} is the same length as its twin{number % 2}")
+  }
+
+  (vector.blocks, other.blocks) = (Blocks(1), Blocks(1))
+  expect vector.groups().numbers == List.filled_by(40_000, position => position)
+  expect vector.matches_in(other).all(found => found is none)
+  expect other.matches_in(vector).all(found => found is none)
+}
+
 // Sharing repeats
 
 test "repeats come to use one copy, which outlasts a repack and a change to its first string" {
