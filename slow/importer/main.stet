@@ -102,10 +102,68 @@ fn tidy(edit vector: PackedStrings) {
   vector.repack_all()
 }
 
+fn last_in_order(vector: PackedStrings) -> Int {
+  require vector.size() > 0
+
+  claim if vector.is_sound() {
+    0 <= result < vector.size()
+      and every string in vector.strings() { not vector.strings()[result].less(string) }
+  }
+
+  rows = vector.order_all(:descending)
+  prove if vector.is_sound() {
+    every position in 0..vector.size() { rows.has(position) }
+  }
+
+  rows[0]
+}
+
+fn order_of_equals(vector: PackedStrings) -> List<Int> {
+  require vector.size() >= 2
+
+  claim if vector.is_sound() and vector.strings()[0] == vector.strings()[1] { result == [1, 0] }
+
+  rows = vector.order([1, 0])
+  prove if vector.is_sound() and vector.strings()[0] == vector.strings()[1] {
+    vector.those_with(rows, vector.at(0).list()) == [1, 0]
+  }
+
+  rows
+}
+
+fn repeats_its_first(vector: PackedStrings) -> Bool {
+  require vector.size() >= 2
+
+  claim if vector.is_sound() { result == (vector.strings()[0] == vector.strings()[1]) }
+
+  groups = vector.groups()
+  groups.numbers[0] == groups.numbers[1]
+}
+
+fn has_first_of(vector: PackedStrings, other: PackedStrings) -> Bool {
+  require other.size() > 0
+
+  claim if vector.is_sound() and other.is_sound() {
+    result == vector.strings().has(other.strings()[0])
+  }
+
+  other.matches_in(vector)[0] is not none
+}
+
+fn share(edit vector: PackedStrings) {
+  claim if (old vector).is_sound() { vector.strings() == (old vector).strings() }
+  claim vector.live_bytes() <= (old vector).live_bytes()
+
+  vector.share_repeats()
+}
+
 fn main() {
   var names = PackedStrings.of(["Dr. Margaret Hamilton", "Charles Babbage", "Ada"])
   _ = (first_of("Ada", "Alan"), moved_about("Ada", "Alan"), listed(names))
   _ = (begins_twice_with(names, "Ada"), are_the_same(names, names), keeps_an_unused_block(names))
+  _ = (last_in_order(names), order_of_equals(names))
+  _ = (repeats_its_first(names), has_first_of(names, names))
+  share(edit names)
   _ = rank(edit names, "Ada")
   drop_empty(edit names)
   drop_repeats(edit names)
