@@ -75,6 +75,14 @@ fn sort_by_dealing<S: Source>(
 
   is_tie = known > 0 or have_one_prefix(source, rows)
   proof if was_fit and is_tie and known == 0 { one_prefix_is_a_tie(source, rows) }
+  if is_tie and end_together(source, rows, max(known, prefix_size)) {
+    proof if was_fit {
+      sizes_settle_a_tie(source, rows, rows, max(known, prefix_size))
+    }
+
+    return
+  }
+
   if is_tie and sort_without_keys(source, edit rows, max(known, prefix_size)) { return }
 
   agreed = if is_tie { common_size(source, rows, max(known, prefix_size)) } else { 0 }
@@ -114,6 +122,20 @@ fn have_one_prefix<S: Source>(source: S, rows: [S.Row]) -> Bool {
 
   first_head = source.entry(rows[0]).head()
   parallel.find_where(rows, row => source.entry(row).head() != first_head) is none
+}
+
+// Whether the strings all have one size, of at most `agreed`, so that a tie of them is all equal.
+fn end_together<S: Source>(source: S, rows: [S.Row], agreed: Size) -> Bool {
+  require not rows.is_empty()
+
+  claim if result {
+    every row in rows {
+      source.entry(row).size() == source.entry(rows[0]).size() <= agreed
+    }
+  }
+
+  size = source.entry(rows[0]).size()
+  size <= agreed and parallel.find_where(rows, row => source.entry(row).size() != size) is none
 }
 
 // Puts the rows in order of bucket, and sorts the buckets of up to `max_sorted` rows. Returns
