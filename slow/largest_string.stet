@@ -22,9 +22,23 @@ fn with_largest_string(ending: Str) -> PackedStrings {
   vector
 }
 
+// Two substrings of nearly all its a's are equal, though they're a byte apart.
+fn use_as_a_column(edit vector: PackedStrings) {
+  for start in 0..2 {
+    vector.push_substring(0, start, max_string_size - 100 + start)
+  }
+
+  ensure(vector.order_all(:descending) == [0, 1, 2], "the longest comes first")
+  ensure(vector.groups().numbers == [0, 1, 1], "the substrings are one group")
+  ensure(vector.matches_in(vector) == [0, 1, 1], "they match")
+  ensure(vector.share_repeats() == 0, "the whole string keeps its bytes alive")
+  vector.truncate(1)
+}
+
 fn main() {
   ending = "and this is how it ends"
   var vector = with_largest_string(ending)
+  use_as_a_column(edit vector)
   vector.push_substring(0, max_string_size - ending.size, max_string_size)
   vector.narrow(0, 1, max_string_size)
   ensure(vector.repack_all().reclaimed_bytes == 1, "one byte was dead")
