@@ -22,6 +22,27 @@ fn main() {
 
 demo/main.stet is a longer example, which shows the blocks as they change: `stet build demo/main.stet -o tmp/demo && tmp/demo`.
 
+## A column of a table
+
+Keep a vector for each column. These calls work on row numbers, so each string stays with its row.
+
+```stet
+names = PackedStrings.of(["Margaret Hamilton", "Ada", "Margaret Burbidge", "Alan", "Ada"])
+cities = PackedStrings.of(["Paris", "London", "Paris", "London", "Turin"])
+
+// By city, and within a city by name, from Z to A. The column that matters most comes last.
+for row in cities.order(names.order_all(:descending)) {  // 3, 1, 0, 2, 4
+  Console.print("{cities.at(row).utf8_lossy()}: {names.at(row).utf8_lossy()}")
+}
+
+groups = cities.groups()  // groups.numbers is 0, 1, 0, 1, 2.
+for number, row in groups.first_positions {  // 2 in Paris, 2 in London, 1 in Turin
+  Console.print("{groups.counts[number]} in {cities.at(row).utf8_lossy()}")
+}
+```
+
+demo/table.stet runs that, and joins the table with another by `matches_in`.
+
 ## Calls
 
 packedstrings.stet documents them.
@@ -36,13 +57,17 @@ packedstrings.stet documents them.
 | Take a substring | `narrow(i, start, end)`, `push_substring(source, start, end)`, `set_substring(i, source, start, end)` |
 | Compare | `compare(i, j)`, `are_equal(i, j)`, `compare_to(i, s)`, `is_equal_to(i, s)`, `starts_with(i, s)`, and `==` on whole vectors |
 | Search | `find(s)`, and once it's sorted, `lower_bound(s)` |
+| Order rows | `order(positions, direction)`, `order_all(direction)`. The direction is `:ascending`, the default, or `:descending` |
+| Count or join | `groups()`, `matches_in(other)` |
 | See the waste | `live_bytes()`, `dead_bytes()`, `block_usage()` |
-| Get memory back | `repack(max_blocks)`, `repack_all()`, `shrink_entries()` |
+| Get memory back | `share_repeats()`, `repack(max_blocks)`, `repack_all()`, `shrink_entries()` |
 
 - Strings are bytes. Pass text or bytes in, and call `utf8()` or `utf8_lossy()` on what you read. A substring's offsets count bytes.
 - A string can have up to 2³² − 1 bytes, and a longer one fails with `TooLong`. Up to 2³² entries can share one byte.
 - A position or a range that's out of bounds panics, as with a List. `get` returns none instead.
-- `sort`, `find`, `select`, the filters and repacking use several cores on a long vector, with the same results as on one. `retain` calls your test in order, on your thread.
+- `sort`, `find`, `select`, the filters, ordering, grouping, matching, sharing and repacking use several cores on a long vector, with the same results as on one. `retain` calls your test in order, on your thread.
+- Ordering, grouping and matching only read, and need nothing sorted. If prefixes and lengths settle the whole answer, they read no block.
+- `share_repeats` points each long string at the bytes of the first that equals it, and returns how far the live bytes fell. It frees the blocks that it empties, and leaves the other dead bytes for a repack. It's a bulk change, as below.
 - A repack ranks all the blocks and passes over all the entries, so ask for many blocks at a time. Calls in a row share their passes, by keeping the positions of some entries until your next change.
 - Where entries share bytes, removing them one at a time takes up to two 8-byte counts for each shared range in each 4 KiB of a block. Bulk changes put off making those, so the first `set`, `set_substring`, `remove`, `narrow` or `truncate` after one may take a few passes over the entries, with up to about 80 bytes of room for each. Live and dead bytes are exact throughout.
 - Counting a shared string takes a step for each 4 KiB of it. That only shows with millions of huge substrings: on all ten million suffixes of a 10 MB text, a filter takes a second or two, and the first `set` after it about 13 s.
@@ -73,14 +98,35 @@ Ten million made-up names of about 16 bytes, and then as many web addresses of a
 | Memory once loaded | 321 MB | 668 MB |
 | Peak memory | 534 MB | 1003 MB |
 
+A column's calls, on ten million strings: the same names and addresses, a log of 250,000 addresses in turn, one address throughout, and addresses that differ only in their last 7 bytes. Each has its time and how far it raised the peak memory, which includes its result. To measure one, run `stet build bench/column.stet -o tmp/column && tmp/column log groups`.
+
+| Median of five runs | Names | Addresses | Log | All equal | Differing ends |
+|-|-:|-:|-:|-:|-:|
+| `sort`, to compare | 370 ms, 210 MB | 420 ms, 210 MB | 250 ms, 180 MB | 200 ms, 160 MB | 350 ms, 180 MB |
+| `order_all` | 310 ms, 200 MB | 320 ms, 210 MB | 190 ms, 170 MB | 140 ms, 160 MB | 260 ms, 170 MB |
+| `order`, of ten million random positions | 330 ms, 200 MB | 580 ms, 210 MB | 470 ms, 170 MB | 410 ms, 160 MB | 580 ms, 180 MB |
+| `groups` | 490 ms, 340 MB | 410 ms, 370 MB | 320 ms, 350 MB | 300 ms, 180 MB | 360 ms, 360 MB |
+| `matches_in`, a copy | 400 ms, 340 MB | 360 ms, 360 MB | 320 ms, 350 MB | 270 ms, 200 MB | 350 ms, 360 MB |
+| `share_repeats` | 380 ms, 340 MB | 330 ms, 370 MB | 310 ms, 350 MB | 280 ms, 180 MB | 340 ms, 360 MB |
+
+- None copies the strings, and each frees its working room before it returns. As after a sort, the allocator may hold on to some of that for reuse.
+- Ordering is a sort of positions. It takes 8 bytes for each in its result, 8 more as it works, and the same room for ties as `sort`.
+- The other three hash the strings, and take about 35 bytes for each as they work. `groups` returns 8 bytes for each string and 16 for each group.
+- A sample decides how much of each string is hashed. Strings whose hashes then collide are settled on one core, by a Map. That's usually a few dozen, but data that misleads the sample is slower, and takes a Map's entry for each such string.
+- After sharing, the first `set` took 200 to 650 ms on these, and repacking everything up to 840 ms.
+
 ## What's proved, and what's tested
 
 **Proved,** of the code that ships, for every vector that these calls can make. The claims are on the methods in packedstrings.stet, and your own can rest on them, as those in slow/importer/ do.
 - Every string reads back byte for byte. Each change leaves just the strings that it says it does, and a repack changes none. A string is refused only if it's too long, and that changes nothing.
 - Every comparison, `==`, `find` and `lower_bound` give the answers that byte order does. `sort` leaves the same strings, in that order.
+- An ordering has just the positions that you gave, in byte order or its reverse, with ties in the order that you gave. `sort` shares its code, and storage/sorting.stet claims that both keep equal strings in their order.
+- Two positions have the same group exactly when their strings are equal. Groups are numbered in order of first appearance, with their true first positions and counts.
+- A match is the first equal string, and is none only if there isn't one.
+- Sharing repeats changes no string, and leaves each long one on the very bytes that its first equal had. It never raises the live bytes, and reports how far they fell.
 - A block is kept for exactly as long as an entry refers to it.
 - A block's live bytes are exactly those that some string uses, the rest are dead, and the totals add up.
-- Reordering, filtering and taking substrings copy nothing into a block.
+- Reordering, filtering, taking substrings and sharing repeats copy nothing into a block.
 - A repack reports the live and dead bytes of the blocks that had the most dead ones, and gives back that many dead bytes. It takes as many blocks as you ask for unless no dead bytes are left, and `repack_all` leaves none.
 - Nothing that a sort or a repack cached is ever out of date.
 - `compare` and `compare_to` read a string from a block only if the prefixes tie and both strings go on past them. For `are_equal` and `is_equal_to` the prefixes and the lengths have to match, and for `==` those of every pair. `starts_with` reads one only for a prefix that ties, is over 4 bytes and isn't longer than the string.
@@ -92,11 +138,11 @@ Ten million made-up names of about 16 bytes, and then as many web addresses of a
 - They say nothing of time or memory.
 
 **Only tested:**
-- Sorting keeps equal strings in their order.
+- Repeats that share one copy still do after a repack. Each repack also checks that, as below.
 - Repacking keeps to the block size, moves no bytes but those that it reports, and of two blocks with as many dead bytes takes the one with less to copy.
-- The rest of the rule about reading blocks: where strings go on past a tie but only one answer is possible, and in `sort`, `find` and `lower_bound`. Those tests take the blocks away.
+- The rest of the rule about reading blocks: where strings go on past a tie but only one answer is possible, and in `sort`, `find`, `lower_bound`, ordering, grouping and matching. Those tests take the blocks away.
 - A filter is asked about each string once, in order, and one that fails changes nothing.
 
-The tests also compare the vector with a plain list, through generated sequences of changes. test/ does that with long vectors on several threads, has a run on ten million strings, and checks that long substrings and runs of repacks stay cheap. slow/ has a run on the largest string, and proves a user's program in a project of its own.
+The tests also compare the vector with a plain list, through generated sequences of changes. test/ does that with long vectors on several threads, has a run on ten million strings, and checks that long substrings, runs of repacks and a column's calls stay cheap. slow/ has a run on the largest string, and proves a user's program in a project of its own.
 
 **Checked at run time:** your positions and ranges, and the package's own indexes and sums. Those are the 161 unproved guards that `stet add` mentions. With valid arguments, one should fail only if more than 2³² entries share a byte, or a vector needs more than 2³² blocks. The two calls of `panic` are checks on the package itself: that a repack leaves as many live bytes as it found, so that shared bytes stay shared, and that those are counted before a string is released.
