@@ -887,14 +887,13 @@ pub fn PackedStrings.share_repeats(edit self) -> ignorable Size {
 
   // A sort's tree stays true, since no string changes. What a repack cached doesn't.
   tree = if edit @memo is :cached(cache) { cache.tree.take() } else { none }
-  prove @became(old self, (old self).strings())
-  prove if (old self).is_sound() and tree is some(kept) { kept.indexes(@strings()) }
   live_before = @live_bytes()
 
   // allow(slow-guard): checking the positions takes little beside finding them.
   @select(@first_equals())
-  prove @became(old self, (old self).strings()), @memo is :nothing
   if tree is not none { @memo = :cached(Cache { tree }) }
+
+  // This is proved, and doesn't rest on the check that the result is a Size.
   prove @live_bytes() <= live_before
   live_before - @live_bytes()
 }

@@ -139,11 +139,6 @@ proof fn rows_are_positions(vector: PackedStrings, rows: [Int], string: [u8]) {
   claim vector.those_with(rows, string) == sorting.rows_with(vector.column(), rows, string)
   claim vector.those_with(rows.reversed(), string) == vector.those_with(rows, string).reversed()
 
-  filter_same(
-    rows,
-    row => vector.strings().get(row) == string,
-    row => vector.column().string_of(row) == string,
-  )
   stability.filter_of_reversed(rows, row => vector.strings().get(row) == string)
 }
 

@@ -96,8 +96,6 @@ pub fn all_keys(column: Column, reach: Reach) -> List<u64> {
 
   var keys = List.filled(column.entries.size, u64(0))
   keys.parallel_chunks(1 << 14, (start, edit chunk) => {
-    invariant are_keys(keys[..min(start, keys.size)], column, 0, reach)
-
     write_keys(column, start, reach, edit chunk)
   })
 

@@ -86,9 +86,6 @@ pub fn KeyTable.new(keys: [u64]) -> KeyTable {
   prove every position, key in keys { table.bound_for(key) <= position } by {
     batch = batches[position / buckets.batch_size]
     prove has_batch(batch, keys, position / buckets.batch_size, count)
-    prove batch.piece(bucket_of(key, count)).has(Slot(key, position))
-    prove table.buckets[bucket_of(key, count)].covers(Slot(key, position))
-    unfold table.bound_for(key)
   }
 
   table

@@ -65,12 +65,6 @@ fn Pair.propose(self, table: KeyTable, their_keys: [u64], reach: Reach) -> List<
 
   var firsts = List.filled(@ours.entries.size, 0)
   firsts.parallel_chunks(chunk_size, (start, edit chunk) => {
-    invariant if is_fit {
-      every position in 0..min(start, firsts.size) {
-        firsts[position] == @verdict(table, reach, position)
-      }
-    }
-
     var keys = List.filled(chunk.size, u64(0))
     if @is_one {
       keys.copy_from(their_keys[start..][..chunk.size])

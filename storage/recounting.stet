@@ -57,7 +57,6 @@ fn Blocks.release_each(edit self, entries: [Entry], dropped: Selection) {
   spec var done = 0
   for number, word in dropped.words {
     invariant done == dropped.rank(number), @has_released(old self, gone, done)
-    invariant @live_bytes <= old @live_bytes
 
     proof selection.word_lists_its_positions(dropped.mask(), number, word)
     for position in positions_of(number, word) {

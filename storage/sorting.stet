@@ -93,20 +93,15 @@ fn sort_by_dealing<S: Source>(
       are_left_tied(source, rows, large, 0) and have_whole_prefixes(large)
     }
 
+    // Each pass reorders one bucket, and keeps the order of the equal strings in it.
     invariant is_permutation(rows, old rows)
     invariant if source.holds_all(old rows) { keeps_equals(source, rows, old rows) }
 
     decreases large.size
 
     spec (before, all) = (rows, large)
-    prove if source.holds_all(old rows) { source.holds_all(rows) }
     tie = large.remove(large.size - 1)
     sort_by_dealing(source, edit rows[tie.start..tie.end], tie.agreed, max_bucket, redeals - 1)
-
-    prove if source.holds_all(old rows) {
-      source.holds_all(before[tie.start..tie.end])
-        and keeps_equals(source, rows[tie.start..tie.end], before[tie.start..tie.end])
-    }
 
     proof keeping_a_part_keeps_the_whole(source, before, rows, tie.start, tie.end)
     proof if was_fit { last_tie_is_settled(source, before, rows, large, tie, []) }

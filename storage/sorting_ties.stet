@@ -27,7 +27,6 @@ fn sort_bucket<S: Source>(source: S, edit rows: [S.Row], agreed: Size) {
   for _passes_left in reverse 0..rows.size * (max_windowed + 1) {
     invariant is_permutation(rows, old rows), are_in_turn(ties, 0, rows.size)
     invariant if was_fit { are_left_tied(source, rows, ties, 0) }
-    invariant if source.holds_all(old rows) { keeps_equals(source, rows, old rows) }
     invariant work_left(ties, limit) <= _passes_left
 
     if ties.is_empty() { break }

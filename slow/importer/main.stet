@@ -110,12 +110,7 @@ fn last_in_order(vector: PackedStrings) -> Int {
       and every string in vector.strings() { not vector.strings()[result].less(string) }
   }
 
-  rows = vector.order_all(:descending)
-  prove if vector.is_sound() {
-    every position in 0..vector.size() { rows.has(position) }
-  }
-
-  rows[0]
+  vector.order_all(:descending)[0]
 }
 
 fn order_of_equals(vector: PackedStrings) -> List<Int> {

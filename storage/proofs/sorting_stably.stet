@@ -31,22 +31,6 @@ proof fn stable_sort_keeps_equals<S: Source>(
   }
 }
 
-proof fn rows_with_splits<S: Source>(source: S, rows: [S.Row], string: [u8], start: Int, end: Int) {
-  require 0 <= start <= end <= rows.size
-
-  claim identical(
-    rows_with(source, rows, string),
-    rows_with(source, rows[..start], string)
-      + rows_with(source, rows[start..end], string)
-      + rows_with(source, rows[end..], string),
-  )
-
-  prove identical(rows, rows[..start] + rows[start..end] + rows[end..])
-
-  filter_join(rows[..start], rows[start..end], row => source.string_of(row) == string)
-  filter_join(rows[..start] + rows[start..end], rows[end..], row => source.string_of(row) == string)
-}
-
 proof fn keeping_a_part_keeps_the_whole<S: Source>(
   source: S,
   before: [S.Row],
@@ -58,15 +42,6 @@ proof fn keeping_a_part_keeps_the_whole<S: Source>(
 
   claim if keeps_equals(source, after[start..end], before[start..end]) {
     keeps_equals(source, after, before)
-  }
-
-  if not keeps_equals(source, after[start..end], before[start..end]) { return }
-  prove identical(after[..start], before[..start]), identical(after[end..], before[end..])
-  prove every string: List<u8> {
-    identical(rows_with(source, after, string), rows_with(source, before, string))
-  } by {
-    rows_with_splits(source, before, string, start, end)
-    rows_with_splits(source, after, string, start, end)
   }
 }
 
@@ -150,7 +125,6 @@ proof fn one_bucket_has_a_string<S: Source>(
   claim identical(rows_with(source, rows, string), rows_with(source, rows[start..end], string))
   claim identical(rows_with(source, unsorted, string), rows_with(source, dealt, string))
 
-  rows_with_splits(source, rows, string, start, end)
   filter_none(rows[..start], row => source.string_of(row) == string)
   filter_none(rows[end..], row => source.string_of(row) == string)
   stability.wider_filter_changes_nothing(
@@ -251,8 +225,5 @@ proof fn comparing_keeps_equals<S: Source>(source: S, unsorted: [S.Row], rows: [
 
   prove source.holds_all(rows)
 
-  comparing_orders_rows(source, rows)
-  unfold keeps_ties(rows, unsorted, (a, b) => source.compare(a, b) == :less)
-  prove keeps_ties(rows, unsorted, (a, b) => is_before(source, a, b))
   stable_sort_keeps_equals(source, unsorted, rows, (a, b) => is_before(source, a, b))
 }

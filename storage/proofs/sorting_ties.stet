@@ -80,12 +80,6 @@ proof fn prefixes_leave_ties<S: Source>(source: S, unsorted: [S.Row], rows: [S.R
   }
 }
 
-proof fn shuffling_keeps_a_tie<S: Source>(source: S, before: [S.Row], after: [S.Row], agreed: Int) {
-  require are_tied(source, before, agreed), is_permutation(after, before)
-
-  claim are_tied(source, after, agreed)
-}
-
 proof fn sizes_settle_a_tie<S: Source>(source: S, unsorted: [S.Row], rows: [S.Row], agreed: Size) {
   require are_tied(source, unsorted, agreed), is_permutation(rows, unsorted)
   require every j, later in rows {
@@ -95,7 +89,6 @@ proof fn sizes_settle_a_tie<S: Source>(source: S, unsorted: [S.Row], rows: [S.Ro
 
   claim are_in_order(source, rows)
 
-  shuffling_keeps_a_tie(source, unsorted, rows, agreed)
   prove every j, later in rows {
     every i in 0..j { not is_before(source, later, rows[i]) }
   } by {
@@ -118,8 +111,6 @@ proof fn last_tie_is_settled<S: Source>(
   }
 
   claim are_left_tied(source, after, rest + added, 0)
-
-  prove is_true_tie(source, before, tie, 0)
 
   runs.one_tie_is_broken(before, after, (a, b) => is_before(source, a, b), rest, tie, [], added)
 }

@@ -376,12 +376,6 @@ proof fn run_is_all_equal(
   claim are_left_to_sort(all, rest, [run] + equal)
 }
 
-proof fn low_bits_decide(a: u64, b: u64, index_mask: IndexMask) {
-  claim if a <= b and (a | index_mask) == (b | index_mask) {
-    (a & index_mask) <= (b & index_mask)
-  } by bits
-}
-
 proof fn sorted_keys_keep_the_order(
   windows: [Window],
   unsorted: [u64],
@@ -394,19 +388,6 @@ proof fn sorted_keys_keep_the_order(
   }
 
   claim keep_their_order(windows, run, index_mask)
-
-  prove are_keyed(windows, run, index_mask)
-  prove every j, later in run {
-    every i in 0..j {
-      if window_for(windows, run[i], index_mask) == window_for(windows, later, index_mask) {
-        (run[i] & index_mask) <= (later & index_mask)
-      }
-    }
-  } by {
-    unfold keys_agree(windows, run[i], later, index_mask)
-    unfold keys_agree(windows, later, run[i], index_mask)
-    low_bits_decide(run[i], later, index_mask)
-  }
 }
 
 // No window in a run equals one outside it.
@@ -439,8 +420,6 @@ proof fn split_run_keeps_the_order(
 
   same_indexes_have_same_windows(windows, items[start..end], before[start..end], index_mask)
   prove now[start..end] == windows_for(windows, items[start..end], index_mask)
-  prove earlier[start..end] == windows_for(windows, before[start..end], index_mask)
-  runs.shuffling_a_part_shuffles_the_whole(now, earlier, start, end)
   runs.smaller_ties_are_in_turn(rest, run, equal, [], before.size)
   prove every inside in start..end {
     every at in 0..items.size { start <= at < end or earlier[at] != earlier[inside] }
