@@ -145,4 +145,4 @@ A column's calls, on ten million strings: the same names and addresses, a log of
 
 The tests also compare the vector with a plain list, through generated sequences of changes. test/ does that with long vectors on several threads, has a run on ten million strings, and checks that long substrings, runs of repacks and a column's calls stay cheap. slow/ has a run on the largest string, and proves a user's program in a project of its own.
 
-**Checked at run time:** your positions and ranges, and the package's own indexes and sums. Those are the 161 unproved guards that `stet add` mentions. With valid arguments, one should fail only if more than 2³² entries share a byte, or a vector needs more than 2³² blocks. The two calls of `panic` are checks on the package itself: that a repack leaves as many live bytes as it found, so that shared bytes stay shared, and that those are counted before a string is released.
+**Checked at run time:** your positions and ranges, and the package's own indexes and sums. Those are the 181 unproved guards that `stet add` mentions. With valid arguments, one should fail only if more than 2³² entries share a byte, or a vector needs more than 2³² blocks. The two calls of `panic` are checks on the package itself: that a repack leaves as many live bytes as it found, so that shared bytes stay shared, and that those are counted before a string is released.
