@@ -1,7 +1,7 @@
 # Notes
 
 ## Open questions
-- **Must a vector that's matched in itself read no block?** A call can't tell that its two vectors are one. So a long string is read to confirm that it matches itself, as it would be in a copy. We take it that prefixes and lengths don't settle that answer. `groups` gives the same first positions without those reads.
+- **What should lower-casing do to a capital that another string uses too?** The ticket has the bytes changed where they lie, after any other call. But `select`, `share_repeats` and substrings leave strings on the same bytes, so that would change the other string, against rule 1. We keep rule 1: just such a string gets a lowered copy, as `set` would give it, and its live and dead bytes move as they would then. One that shares only bytes that stay as they are is changed where it lies.
 
 ## Rules that must always hold
 1. Every string reads back byte for byte, whatever I do to the others, and after any repacking.
@@ -13,6 +13,8 @@
 7. An ordering has just the positions that I gave, in byte order or its reverse, with ties in the order that I gave.
 8. Two positions have the same group exactly when their strings are equal. A match is the first equal string, and is none only if there isn't one.
 9. Sharing repeats changes no string and never raises the live bytes, and equal strings then use one copy, also after repacking.
+10. A lower-cased string reads back with its "A" to "Z" lowered and its other bytes as they were, also after repacking.
+11. Lower-casing a string that has none of "A" to "Z" changes nothing, and says so.
 
 ## Other rules
 - The most wasteful block is the one with the most dead bytes. Of two with as many, the one with fewer live bytes is repacked first.
@@ -22,5 +24,7 @@
 - A substring is cut at byte offsets, even inside a UTF-8 character.
 - Rule 3 is about each comparison, and `==` on two vectors is one, so it looks at all their entries before any block. It allows reading ahead: a long sort whose prefixes mostly tie reads every string once more to index it, a search may prefetch a string that ties with its target and then not need it, and `are_equal` on neighbors prefetches later ones that tie.
 - Once any part of an ordering, a grouping or a match needs a block, that call may read any of its strings.
+- A vector that's matched in itself may read its blocks just as it would if it were matched in a copy.
+- Lower-casing changes the bytes where they lie, and leaves the live and dead bytes as they were, unless another string uses one of the capitals.
 - Sharing repeats keeps the copy at the lowest position, even where another would free more. It shares only what's there: an equal string that's added later gets a copy of its own.
 - Suffix arrays are allowed, but aren't the main use, so their cost in README.md is accepted.
