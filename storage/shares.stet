@@ -70,6 +70,18 @@ pub fn Shares.new() -> Shares { Shares { pages: [] } }
 // If this is false, no two references to the block overlap.
 pub fn Shares.was_used(self) -> Bool { not @pages.is_empty() }
 
+// How far a stretch of bytes with no extra references goes from `start`. It's `start` itself just
+// if that byte is shared. Otherwise it may stop early, at the edge of a page.
+pub fn Shares.unshared_until(self, start: Size) -> Int {
+  claim result >= start, (result == start) == (@extra_at(start) > 0)
+  claim every at in start..result { @extra_at(at) == 0 }
+
+  page = @pages.get(start / page_size) else return Int.max_value()
+  if page.whole > 0 { return start }
+  offset = start % page_size
+  start - offset + min(page.uneven.unshared_until(u32(offset)), page_size)
+}
+
 // Adds a reference to each of the bytes in start..end, which must all have one already.
 pub fn Shares.add(edit self, start: Size, end: Size) {
   require start < end
@@ -158,6 +170,15 @@ inline fn Page.remove(edit self, start: u32, end: u32) -> Int {
   if start > 0 { @uneven.add(0, start) }
   if end < page_size { @uneven.add(end, page_size) }
   end - start
+}
+
+fn Runs.unshared_until(self, start: u32) -> Int {
+  claim result >= start, (result == start) == (@extra_at(start) > 0)
+  claim every at in Int(start)..result { @extra_at(at) == 0 }
+
+  next = @runs.partition_point(run => run.start <= start)
+  if @extra_before(next) > 0 { return start }
+  if next < @runs.size { @runs[next].start } else { Int.max_value() }
 }
 
 fn Runs.add(edit self, start: u32, end: u32) {

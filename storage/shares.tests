@@ -13,6 +13,15 @@ test "many references to the same bytes take no more room than one" {
   expect shares.pages[0].uneven.runs.size == 2
 }
 
+test "a stretch of unshared bytes ends at the next shared one, or with its page" {
+  var shares = Shares()
+  shares.add(10, 40)
+  shares.add(8000, 13_000)
+  expect [0, 9, 10, 39, 40].map(start => shares.unshared_until(start)) == [10, 10, 10, 39, 4096]
+  expect [4096, 9000, 12_999].map(start => shares.unshared_until(start)) == [8000, 9000, 12_999]
+  expect shares.unshared_until(16_384) == Int.max_value()
+}
+
 // Ranges begin and end only at these offsets, which crowd around the edges of pages. So the bytes
 // between two neighbors, called a cell here, always have the same count.
 const edges = [0, 1, 20, 4095, 4096, 4097, 6000, 8192, 16_383, 16_384]
