@@ -469,6 +469,9 @@ fn Cut.range(self, size: Int) -> (Int, Int) {
   (start, max(start, size - @back))
 }
 
+// Every pair of strings is compared at the end, so thousands of long ones would take minutes.
+type Picks = List<u8> where it.size <= 300
+
 // A step's u8 picks one of the positions that the vector has by then.
 type Step =
   | push(Sample)
@@ -481,7 +484,7 @@ type Step =
   | swap(u8, u8)
   | reverse
   | sort
-  | select(List<u8>)
+  | select(Picks)
   | drop_those_with(OddByte)
   | narrow(u8, Cut)
   | push_substring(u8, Cut)
