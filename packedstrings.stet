@@ -247,6 +247,27 @@ pub inline fn PackedStrings.set(edit self, position: Int, string: [u8]) fails To
   @replace_entry(position, added)
 }
 
+// Lowers a string's "A" to "Z", and returns whether it had any. Every other byte stays.
+//
+// The bytes are changed where they lie, unless another string uses one of those capitals, as it may
+// after `select`, `share_repeats` or taking a substring. That string has to stay as it is, so this
+// one then gets a lowered copy, as by `set`.
+pub inline fn PackedStrings.lower_case(edit self, position: Int) -> ignorable Bool {
+  require 0 <= position < @size()
+
+  if not blocks.has_capital(@at(position)) { return false }
+  @begin_release()
+  if @blocks.shares_a_capital(@entries[position]) {
+    lowered = @at(position).lower_ascii()
+    added = @new_entry(lowered)
+    @replace_entry(position, added)
+  } else {
+    @blocks.lower_in_place(edit @entries[position])
+  }
+
+  true
+}
+
 // Removes a string, and moves the later entries down.
 pub fn PackedStrings.remove(edit self, position: Int) {
   require 0 <= position < @size()

@@ -443,10 +443,145 @@ test "sharing repeats after a sort keeps its search tree" {
   expect vector.lower_bound("the string 00007") == 28
 }
 
+// Lower-casing
+
+fn PackedStrings.lower_each(edit self) -> List<Bool> {
+  List.filled_by(@size(), position => @lower_case(position))
+}
+
+test "lower-casing says whether each string changed, and leaves no dead bytes" {
+  var names = PackedStrings.of(["Ada", "MARGARET Hamilton", "", "alan turing, 1912"])
+  expect names.lower_each() == [true, true, false, false]
+  expect names.texts() == ["ada", "margaret hamilton", "", "alan turing, 1912"]
+  expect names.live_bytes() == 34 and names.dead_bytes() == 0
+  expect names.lower_each() == [false, false, false, false]
+}
+
+test "a position that's out of bounds can't be lower-cased" {
+  sim.allow_panics(1)
+  expect tasks.isolated(() => {
+    var names = PackedStrings.of(["Ada", "MARGARET Hamilton", "", "alan turing, 1912"])
+    names.lower_case(each(4, -1))
+  }) fails _
+}
+
+test "only A to Z are lowered" {
+  var vector = PackedStrings.of(["@AZ[`az\{", "ÉMILIE du Châtelet"])
+  vector.push([0x00, 0xc1, 0xda, 0xff, 0x41])
+  expect vector.lower_each() == [true, true, true]
+  expect vector.at(0) == "@az[`az\{" and vector.at(1) == "Émilie du châtelet"
+  expect vector.at(2) == [0x00, 0xc1, 0xda, 0xff, 0x61]
+}
+
+test "every byte is lowered or left, wherever it is in a string of any size" {
+  size = each(1, 4, 7, 8, 9, 12, 13, 16, 17, 33, 70)
+  var vector = PackedStrings()
+  for byte in 0..256 {
+    for at in 0..size {
+      var string = List.filled(size, u8('-'))
+      string[at] = u8(byte)
+      vector.push(string)
+      if 65 <= byte <= 90 { string[at] += 32 }
+      last = vector.size() - 1
+      expect vector.lower_case(last) == (65 <= byte <= 90) and vector.at(last) == string
+    }
+  }
+}
+
+test "strings on either side of the inline size are lower-cased" {
+  var vector = PackedStrings.of(["ABCDEFGHIJKL", "ABCDEFGHIJKLM", "abcdefghijklM"])
+  expect vector.lower_each() == [true, true, true]
+  expect vector.texts() == ["abcdefghijkl", "abcdefghijklm", "abcdefghijklm"]
+  expect vector.live_bytes() == 26 and vector.dead_bytes() == 0
+}
+
+test "a lower-cased string stays in its block" {
+  var names = PackedStrings.of(["Margaret Hamilton", "Margaret Burbidge"], block_size: 17)
+  before = names.block_usage()
+  names.lower_case(0)
+  expect names.texts() == ["margaret hamilton", "Margaret Burbidge"]
+  expect names.block_usage() == before and names.tallies() == [(17, 0), (17, 0)]
+}
+
+test "a narrowed string is lower-cased where it lies, and outlasts a repack" {
+  var names = PackedStrings.of(["Dr. Margaret Hamilton"])
+  names.narrow(0, 4, 21)
+  names.lower_case(0)
+  expect names.texts() == ["margaret hamilton"] and names.tallies() == [(17, 4)]
+  names.repack_all()
+  expect names.texts() == ["margaret hamilton"] and names.tallies() == [(17, 0)]
+}
+
+test "strings that differ only in case are one group once they're lower-cased" {
+  var names = PackedStrings.of(["Ada", "ADA", "Alan", "ada"])
+  expect names.groups().numbers == [0, 1, 2, 3]
+  _ = names.lower_each()
+  expect names.groups().numbers == [0, 0, 1, 0]
+}
+
+test "a lower-cased string is compared and found by its new prefix and hint" {
+  var sites = PackedStrings.of(["www.EXAMPLE.com", "www.example.com", "WWW.EXAMPLE.COM"])
+  _ = sites.lower_each()
+  expect sites.compare(each(0, 2), 1) == :equal and sites.find("www.example.com") == 0
+}
+
+test "a string whose capitals are shared gets a copy, and the last to use them doesn't" {
+  var names = PackedStrings.of(["Margaret Hamilton"])
+  match each(0..4) {
+    0 => names.select([0, 0])
+    1 => names.push_substring(0, 0, 17)
+    2 => {
+      names.push("")
+      names.set_substring(1, 0, 0, 17)
+    }
+    else => {
+      names.push("Margaret Hamilton")
+      names.share_repeats()
+      names.repack_all()
+    }
+  }
+
+  first = each(0, 1)
+  expect names.lower_case(first) and names.tallies() == [(34, 0)]
+  expect names.at(first) == "margaret hamilton" and names.at(1 - first) == "Margaret Hamilton"
+  expect names.lower_case(1 - first) and names.tallies() == [(34, 0)]
+  expect names.texts() == ["margaret hamilton", "margaret hamilton"]
+}
+
+test "a string that shares only bytes that stay is lower-cased where it lies" {
+  (start, end, tally) = each((1, 14, (15, 0)), (0, 14, (29, 1)), (1, 15, (29, 1)))
+  var vector = PackedStrings.of(["AbcdefghijklmnO"])
+  vector.push_substring(0, start, end)
+  expect vector.lower_case(0) and vector.tallies() == [tally]
+  expect vector.texts() == ["abcdefghijklmno", "AbcdefghijklmnO"[start..end]]
+}
+
+test "a shared capital is found past other pages and other shared bytes" {
+  (start, dead) = each((12_271, 0), (12_270, 0), (8000, 0), (12_272, 19_942), (12_288, 19_942))
+  var string = List.filled(20_000, u8('a')), vector = PackedStrings()
+  for at in [0, 4095, 4096, 7999, 12_300, 19_999] { string[at] = 'A' }
+  vector.push(string)
+  vector.push_substring(0, 1, 30)
+  vector.push_substring(0, start, start + 29)
+  expect vector.lower_case(0) and vector.at(0) == List.filled(20_000, u8('a'))
+  expect vector.at(2) == string[start..start + 29] and vector.dead_bytes() == dead
+}
+
+test "a string with no capitals stays shared, and only a change drops a sort's tree" {
+  var vector = PackedStrings.of(["the string Z"])
+  for number in 0..10_000 { vector.push("the string {(number / 2).zero_pad(5)}") }
+  vector.sort()
+  vector.share_repeats()
+  before = vector.block_usage()
+  expect not vector.lower_case(0) and vector.block_usage() == before and vector.tree() is not none
+  expect vector.lower_case(10_000) and vector.lower_bound("the string a") == 10_000
+  expect vector.tree() is none
+}
+
 // The model
 
 // Strings are mostly a's, so that they often agree for a long way. The odd bytes include 0, which
-// looks like padding, and 255, which a signed comparison would get wrong.
+// looks like padding, 255, which a signed comparison would get wrong, and a capital.
 type Length = Int where 0 <= it <= 45
 type Sample { size: Length, odd_at: Length, odd_byte: OddByte }
 
@@ -454,6 +589,7 @@ table OddByte | value: u8 {
   zero        | 0
   letter      | 'b'
   high        | 255
+  capital     | 'A'
 }
 
 fn Sample.bytes(self) -> List<u8> {
@@ -478,6 +614,7 @@ type Step =
   | push_bytes(List<u8>)
   | insert(u8, Sample)
   | set(u8, Sample)
+  | lower_case(u8)
   | remove(u8)
   | truncate(u8)
   | shrink_entries
@@ -509,6 +646,19 @@ fn Model.live_bytes(self) -> Int {
   Set.of(long.flatten().map(byte => byte.tag)).size
 }
 
+// The bytes keep their tags, unless another long string has one of the capitals. Then it's a copy.
+fn Model.lower_case(edit self, position: Int) -> Bool {
+  var string = @strings[position].list()
+  tags = string.filter(byte => 'A' <= byte.value <= 'Z').map(byte => byte.tag)
+  for edit byte in string {
+    if tags.has(byte.tag) { byte.value += 32 }
+  }
+
+  users = @strings.count(other => other.size > 12 and other.any(byte => tags.has(byte.tag)))
+  @strings[position] = if users > 1 { @tagged(untagged(string)) } else { string }
+  not tags.is_empty()
+}
+
 fn take_step(edit vector: PackedStrings, edit model: Model, step: Step) {
   count = model.strings.size
   match step {
@@ -526,6 +676,13 @@ fn take_step(edit vector: PackedStrings, edit model: Model, step: Step) {
     :set(pick, sample) => if count > 0 {
       vector.set(pick % count, sample.bytes())
       model.strings[pick % count] = model.tagged(sample.bytes())
+    }
+    :lower_case(pick) => if count > 0 {
+      (usage, live_before) = (vector.block_usage(), model.live_bytes())
+      expect vector.lower_case(pick % count) == model.lower_case(pick % count)
+
+      // A copy would have raised the live bytes.
+      if model.live_bytes() == live_before { expect vector.block_usage() == usage }
     }
     :remove(pick) => if count > 0 {
       vector.remove(pick % count)
@@ -683,11 +840,11 @@ test "the vector agrees with a list of strings" (block_size: SmallBlock, steps: 
 // Generated lists of steps are short, and often empty the vector. This mix keeps a few dozen
 // strings going, so that blocks are shared, repacked, freed and reused many times over.
 fn random_step(edit rng: Rng) -> Step {
-  odd_byte = OddByte.all[rng.below(3)]
+  odd_byte = OddByte.all[rng.below(OddByte.all.size)]
   sample = Sample { size: 8 + rng.below(38), odd_at: rng.below(46), odd_byte }
   cut = Cut { front: rng.below(9), back: rng.below(9) }
   (a, b) = (u8(rng.below(256)), u8(rng.below(256)))
-  match rng.below(34) {
+  match rng.below(38) {
     0..=3 => :push_bytes(rng.bytes(a % 90))
     4..=5 => :push(sample)
     6 => :insert(a, sample)
@@ -704,6 +861,7 @@ fn random_step(edit rng: Rng) -> Step {
     26 => :sort
     27 => :shrink_entries
     28..=29 => :share_repeats
+    30..=33 => :lower_case(a)
     else => :repack(a % 6)
   }
 }
@@ -749,6 +907,8 @@ const every_change: List<Step> = [
   :push(long_sample),
   :insert(2, long_sample),
   :set(2, long_sample),
+  :lower_case(2),
+  :lower_case(40),
   :remove(2),
   :truncate(20),
   :truncate(52),
@@ -773,7 +933,7 @@ fn vector_with(leftover: Leftover) -> (PackedStrings, Model) {
   for number in 0..60 {
     kind: u8 = if number % 10 == 0 { 0 } else if number == 7 { 'b' } else { 254 + u8(number % 2) }
     take_step(edit vector, edit model, :push_bytes(concat([
-      "the long string {number + 100}",
+      "the Long string {number + 100}",
       [kind],
     ])))
   }

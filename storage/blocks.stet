@@ -1,6 +1,7 @@
 // The blocks that hold the bytes of long strings, and the count of dead bytes in each.
 //
 // Each entry that's made here has to be released exactly once, when it leaves its vector.
+part lowering
 part recounting
 part repacking
 part rules

@@ -142,6 +142,13 @@ pub inline fn Entry.relocate(edit self, span: Span) {
   self = Entry.located(@head(), span, @hint())
 }
 
+// Lower-cases a short string. Its padding stays zeros.
+pub inline fn Entry.lower_short(edit self) {
+  require @is_inline()
+
+  for edit byte in @payload { byte = byte.lower_ascii() }
+}
+
 // It says all that the other does about its string, except perhaps for the hint.
 pub spec fn Entry.is_move_of(self, other: Entry) -> Bool {
   opaque

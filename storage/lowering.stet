@@ -1,0 +1,34 @@
+// Lower-cases a string where it lies, which is only safe if no other string uses its capitals.
+part of blocks
+
+const capitals = ascii_set_where(byte => byte is 'A'..='Z')
+
+pub inline fn has_capital(string: [u8]) -> Bool { string.find_in(capitals) is not none }
+
+// Whether another entry refers to one of this one's capitals. Shared bytes have to be counted.
+pub inline fn Blocks.shares_a_capital(self, entry: Entry) -> Bool {
+  span = entry.span() else return false
+  shares = @slots[span.block].shares else panic("a string was lower-cased before count_shares")
+  shares.was_used() and has_shared_capital(@bytes(span), span.offset, shares)
+}
+
+// The string begins at `offset` in its block. Each unshared stretch of it is looked up only once.
+fn has_shared_capital(string: [u8], offset: u32, shares: Shares) -> Bool {
+  var done = 0
+  while string[done..].find_in(capitals) is some(skipped) {
+    capital = offset + done + skipped
+    end = shares.unshared_until(capital)
+    if end == capital { return true }
+    done = min(end - offset, string.size)
+  }
+
+  false
+}
+
+// Lowers a string's capitals, and gives its entry the new prefix and hint.
+pub inline fn Blocks.lower_in_place(edit self, edit entry: Entry) {
+  span = entry.span() else return entry.lower_short()
+  edit string = @contents[span.block][span.offset..span.end()]
+  for edit byte in string { byte = byte.lower_ascii() }
+  entry = Entry.hinted(string, span, @landmark.hint(string))
+}
