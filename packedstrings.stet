@@ -255,9 +255,10 @@ pub inline fn PackedStrings.set(edit self, position: Int, string: [u8]) fails To
 pub inline fn PackedStrings.lower_case(edit self, position: Int) -> ignorable Bool {
   require 0 <= position < @size()
 
-  if not blocks.has_capital(@at(position)) { return false }
+  @prefetch_after(position)
+  first = blocks.find_capital(@at(position)) else return false
   @begin_release()
-  if @blocks.shares_a_capital(@entries[position]) {
+  if @blocks.shares_a_capital(@entries[position], first) {
     lowered = @at(position).lower_ascii()
     added = @new_entry(lowered)
     @replace_entry(position, added)

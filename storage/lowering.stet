@@ -3,26 +3,24 @@ part of blocks
 
 const capitals = ascii_set_where(byte => byte is 'A'..='Z')
 
-pub inline fn has_capital(string: [u8]) -> Bool { string.find_in(capitals) is not none }
+pub inline fn find_capital(string: [u8]) -> Int? { string.find_in(capitals) }
 
-// Whether another entry refers to one of this one's capitals. Shared bytes have to be counted.
-pub inline fn Blocks.shares_a_capital(self, entry: Entry) -> Bool {
+// Whether another entry refers to one of this one's capitals, of which the first is at `first`.
+pub inline fn Blocks.shares_a_capital(self, entry: Entry, first: Int) -> Bool {
   span = entry.span() else return false
   shares = @slots[span.block].shares else panic("a string was lower-cased before count_shares")
-  shares.was_used() and has_shared_capital(@bytes(span), span.offset, shares)
+  shares.was_used() and has_shared_capital(@bytes(span), span.offset, first, shares)
 }
 
 // The string begins at `offset` in its block. Each unshared stretch of it is looked up only once.
-fn has_shared_capital(string: [u8], offset: u32, shares: Shares) -> Bool {
-  var done = 0
-  while string[done..].find_in(capitals) is some(skipped) {
-    capital = offset + done + skipped
-    end = shares.unshared_until(capital)
+inline fn has_shared_capital(string: [u8], offset: u32, first: Int, shares: Shares) -> Bool {
+  var capital = first
+  loop {
+    end = min(shares.unshared_until(offset + capital) - offset, string.size)
     if end == capital { return true }
-    done = min(end - offset, string.size)
+    skipped = find_capital(string[end..]) else return false
+    capital = end + skipped
   }
-
-  false
 }
 
 // Lowers a string's capitals, and gives its entry the new prefix and hint.

@@ -72,7 +72,7 @@ pub fn Shares.was_used(self) -> Bool { not @pages.is_empty() }
 
 // How far a stretch of bytes with no extra references goes from `start`. It's `start` itself just
 // if that byte is shared. Otherwise it may stop early, at the edge of a page.
-pub fn Shares.unshared_until(self, start: Size) -> Int {
+pub inline fn Shares.unshared_until(self, start: Size) -> Int {
   claim result >= start, (result == start) == (@extra_at(start) > 0)
   claim every at in start..result { @extra_at(at) == 0 }
 
@@ -172,7 +172,7 @@ inline fn Page.remove(edit self, start: u32, end: u32) -> Int {
   end - start
 }
 
-fn Runs.unshared_until(self, start: u32) -> Int {
+inline fn Runs.unshared_until(self, start: u32) -> Int {
   claim result >= start, (result == start) == (@extra_at(start) > 0)
   claim every at in Int(start)..result { @extra_at(at) == 0 }
 
