@@ -35,9 +35,18 @@ fn use_as_a_column(edit vector: PackedStrings) {
   vector.truncate(1)
 }
 
+// Its one capital is near its end, and a substring shares some other bytes.
+fn lower_case(edit vector: PackedStrings) {
+  vector.push_substring(0, 1, 100)
+  ensure(vector.lower_case(0) and not vector.lower_case(0), "it's lower-cased once")
+  ensure(vector.live_bytes() == max_string_size and vector.dead_bytes() == 0, "nothing is copied")
+  vector.truncate(1)
+}
+
 fn main() {
   ending = "and this is how it ends"
-  var vector = with_largest_string(ending)
+  var vector = with_largest_string("and this is how it endS")
+  lower_case(edit vector)
   use_as_a_column(edit vector)
   vector.push_substring(0, max_string_size - ending.size, max_string_size)
   vector.narrow(0, 1, max_string_size)

@@ -25,8 +25,8 @@ type Supply =
   | noise
   | pages
 
-// These look like padding, or would be put out of order by a signed comparison.
-const awkward_bytes = [u8(0), 0, 1, 127, 128, 255]
+// These look like padding, would be put out of order by a signed comparison, or can be lowered.
+const awkward_bytes = [u8(0), 0, 1, 'A', 127, 128, 255]
 
 fn awkward_string(size: Int, edit rng: Rng) -> List<u8> {
   List.filled_by(size, _ => awkward_bytes[rng.below(awkward_bytes.size)])
@@ -76,6 +76,7 @@ fn Trial.cut(edit self, position: Int) -> (Int, Int, Range) {
 type Change =
   | fill
   | overwrite
+  | lower_case
   | sort
   | filter
   | select
@@ -102,6 +103,11 @@ fn Trial.apply(edit self, change: Change, rarity: Int) {
         @ranges[position] = @new_string()
         @vector.set(position, @ranges[position].of_text(@text))
       }
+    }
+    :lower_case => {
+      @copy_short_strings()
+      var users = @users()
+      for position in 0..size by rarity { @lower_case(position, edit users) }
     }
     :sort => {
       @vector.sort()
@@ -161,6 +167,43 @@ fn Trial.apply(edit self, change: Change, rarity: Int) {
       fall = @vector.share_repeats()
       ensure(fall == live_before - @vector.live_bytes(), "sharing reports what it saved")
     }
+  }
+}
+
+// A short string has bytes of its own in the vector, even if it was cut from another.
+fn Trial.copy_short_strings(edit self) {
+  for position in 0..@ranges.size {
+    if @string(position).size <= 12 { @replace(position, @string(position).list()) }
+  }
+}
+
+fn Trial.replace(edit self, position: Int, string: [u8]) {
+  @ranges[position] = Range { start: @text.size, end: @text.size + string.size }
+  @text.extend(string)
+}
+
+// How many strings have each byte of the text.
+fn Trial.users(self) -> List<Int> {
+  var users = List.filled(@text.size, 0)
+  for range in @ranges {
+    for edit count in users[range.start..range.end] { count += 1 }
+  }
+
+  users
+}
+
+fn Trial.lower_case(edit self, position: Int, edit users: [Int]) {
+  range = copy @ranges[position]
+  lowered = @string(position).lower_ascii()
+  changed = List
+    .filled_by(lowered.size, i => range.start + i)
+    .filter(at => @text[at] != lowered[at - range.start])
+  ensure(@vector.lower_case(position) != changed.is_empty(), "lower-casing reports a change")
+  if changed.all(at => users[at] == 1) {
+    @text[range.start..range.end].copy_from(lowered)
+  } else {
+    for edit count in users[range.start..range.end] { count -= 1 }
+    @replace(position, lowered)
   }
 }
 

@@ -174,10 +174,32 @@ fn Report.try_columns(edit self) {
   }
 }
 
+// Only the last byte of each string is a capital, so every string is read to its end.
+fn Report.try_lower_casing(edit self) {
+  for uses in [1, 4] {
+    var vector = PackedStrings()
+    for i in 0..500_000 { vector.push("https://example.com/{i.zero_pad(30)}/A") }
+
+    // allow(slow-guard): this isn't timed.
+    vector.select(List.filled_by(uses * vector.size(), i => i / uses))
+    var overwritten = copy vector
+    usual = cost_of(() => {
+      for i in 0..vector.size() { overwritten.set(i, overwritten.at(i).lower_ascii()) }
+    })
+
+    cost = cost_of(() => {
+      for i in 0..vector.size() { vector.lower_case(i) }
+    })
+
+    @compare("lower-casing bytes with {uses.with_noun("use", "uses")}", cost, usual, max_factor: 2)
+  }
+}
+
 fn main() -> u8 {
   var report = Report {}
   report.try_repacks_after_a_sort()
   report.try_long_substrings()
   report.try_columns()
+  report.try_lower_casing()
   if report.is_fine { 0 } else { 1 }
 }

@@ -1,4 +1,4 @@
-// Runs the vector at the size that SPEC.md speaks of, on two awkward kinds of data, and on a log.
+// Runs the vector at the size that SPEC.md speaks of, on two awkward kinds of data and on logs.
 import packedstrings { PackedStrings }
 
 const count = 10_000_000
@@ -85,8 +85,27 @@ fn tabulate_a_log() {
   ensure(sorted.lower_bound(item(7)) == 280, "it can still be searched")
 }
 
+fn loud_item(number: Int) -> Text { "HTTPS://WWW.SHOP.EXAMPLE/Items/{number.zero_pad(7)}" }
+
+fn lower_every_second() {
+  var items = PackedStrings()
+  for position in 0..count { items.push(loud_item(position)) }
+  before = items.block_usage()
+  ensure(items.live_bytes() == 380_000_000 and items.dead_bytes() == 0, "all bytes start live")
+
+  for position in 0..count by 2 { ensure(items.lower_case(position), "each has capitals") }
+  ensure(items.live_bytes() == 380_000_000 and items.dead_bytes() == 0, "all bytes stay live")
+  ensure(items.block_usage() == before, "the blocks are the same")
+  for position in 0..count by 2 {
+    lowered = "https://www.shop.example/items/{position.zero_pad(7)}"
+    ensure(items.at(position) == lowered.bytes, "even positions are lowered")
+    ensure(items.at(position + 1) == loud_item(position + 1).bytes, "odd ones aren't")
+  }
+}
+
 fn main() {
   sort_addresses()
   share_one_text()
   tabulate_a_log()
+  lower_every_second()
 }
