@@ -51,12 +51,13 @@ pub type PackedStrings {
   claim every pub method {
     if (old self).is_sound() { @is_sound() }
   }
-  // Only these copy any bytes into a block. The rest change entries, and free blocks.
-  claim every pub method except [push, insert, set, repack, repack_all] {
+  // Only these write any bytes in a block. The rest change entries, and free blocks.
+  claim every pub method except [push, insert, set, lower_case, repack, repack_all] {
     if (old self).is_sound() { @blocks.has_shrunk_from(old @blocks) }
   }
-  // No change to a string or its position keeps what a sort or a repack cached.
-  claim every pub method except [sort, repack, repack_all, share_repeats] {
+  // No change to a string or its position keeps what a sort or a repack cached. `lower_case` may
+  // change nothing without failing, so it claims this for itself.
+  claim every pub method except [lower_case, sort, repack, repack_all, share_repeats] {
     @memo is :nothing | :substrings_from(_) or (fails and identical(self, old self))
   }
 
@@ -247,6 +248,19 @@ pub inline fn PackedStrings.set(edit self, position: Int, string: [u8]) fails To
   @replace_entry(position, added)
 }
 
+// Another string is stored in one of the very bytes where this one has a capital.
+pub spec fn PackedStrings.shares_a_capital(self, position: Int) -> Bool {
+  0 <= position < @entries.size and any other, stored in @entries {
+    other != position and @blocks.has_capital_in_both(@entries[position].place(), stored.place())
+  }
+}
+
+// Each string is where it was, and each block has the same live and dead bytes.
+pub spec fn PackedStrings.has_layout_of(self, before: PackedStrings) -> Bool {
+  Held.by_entries(@entries) == Held.by_entries(before.entries)
+    and @blocks.has_usage_of(before.blocks)
+}
+
 // Lowers a string's "A" to "Z", and returns whether it had any. Every other byte stays.
 //
 // The bytes are changed where they lie, unless another string uses one of those capitals, as it may
@@ -255,15 +269,27 @@ pub inline fn PackedStrings.set(edit self, position: Int, string: [u8]) fails To
 pub inline fn PackedStrings.lower_case(edit self, position: Int) -> ignorable Bool {
   require 0 <= position < @size()
 
+  spec before = (old self).strings()
+
+  claim @became(old self, before.with_item_at(position, blocks.lowered(before[position])))
+  claim result == before[position].any(byte => blocks.is_capital(byte))
+  claim if result { @memo is :nothing } else { identical(self, old self) }
+  claim if (old self).is_sound() and not (old self).shares_a_capital(position) {
+    @has_layout_of(old self)
+  }
+
   @prefetch_after(position)
   first = blocks.find_capital(@at(position)) else return false
   @begin_release()
+  spec ready = self
+  proof capitals_are_shared_by_count(self, position)
   if @blocks.shares_a_capital(@entries[position], first) {
     lowered = @at(position).lower_ascii()
     added = @new_entry(lowered)
     @replace_entry(position, added)
   } else {
     @blocks.lower_in_place(edit @entries[position])
+    proof if (old self).is_sound() { lowering_is_served(ready, self, position) }
   }
 
   true

@@ -57,6 +57,49 @@ proof fn replaced_entry_is_counted_last(
   )
 }
 
+proof fn capitals_are_shared_by_count(vector: PackedStrings, position: Int) {
+  require 0 <= position < vector.entries.size
+
+  spec (span, held) = (vector.entries[position].place(), Held.by_entries(vector.entries))
+  claim vector.shares_a_capital(position) == vector.blocks.has_capital_held_twice(span, held)
+
+  prove every at in Int(span.offset)..span.end() {
+    (held.count_at(span.block, at) > 1) == any other, stored in vector.entries {
+      other != position and stored.place().covers(span.block, at)
+    }
+  } by {
+    holdings.second_count_is_another_entry(vector.entries, position, span.block, at)
+  }
+}
+
+proof fn lowering_is_served(before: PackedStrings, after: PackedStrings, position: Int) {
+  require 0 <= position < before.entries.size, after.entries.size == before.entries.size
+
+  spec changed = after.entries[position]
+
+  require before.blocks.serves(before.entries), not before.shares_a_capital(position)
+  require after.entries == before.entries.with_item_at(position, changed)
+  require changed.place() == before.entries[position].place(), after.blocks.holds(changed)
+  require after.blocks.has_lowered(before.blocks, changed.place())
+
+  claim after.blocks.serves(after.entries), after.has_layout_of(before)
+  claim after.strings() == before.strings().with_item_at(position, after.blocks.string_of(changed))
+
+  held = Held.by_entries(before.entries)
+  prove Held.by_entries(after.entries) == held
+  blocks.lowering_keeps_counts(before.blocks, after.blocks, changed.place(), held)
+  prove every other, stored in before.entries {
+    if other != position {
+      after.blocks.holds(stored)
+        and after.blocks.string_of(stored) == before.blocks.string_of(stored)
+    }
+  } by {
+    if other != position {
+      blocks.lowering_keeps_a_string(before.blocks, after.blocks, changed.place(), stored)
+    }
+  }
+}
+
 proof fn reordering_is_served(store: Blocks, before: [Entry], after: [Entry]) {
   require is_permutation(after, before)
 

@@ -6,6 +6,7 @@ part recounting
 part repacking
 part rules
 part proofs/blocks
+part proofs/lowering
 part proofs/recounting
 part proofs/copying
 part proofs/repacking, proofs/choosing

@@ -146,6 +146,8 @@ pub inline fn Entry.relocate(edit self, span: Span) {
 pub inline fn Entry.lower_short(edit self) {
   require @is_inline()
 
+  claim @is_inline(), @stored_bytes() == (old self).stored_bytes().map(byte => byte.lower_ascii())
+
   for edit byte in @payload { byte = byte.lower_ascii() }
 }
 
