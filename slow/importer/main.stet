@@ -152,6 +152,20 @@ fn share(edit vector: PackedStrings) {
   vector.share_repeats()
 }
 
+fn lower_the_first(edit vector: PackedStrings) {
+  require vector.size() >= 2
+
+  spec before = (old vector).strings()
+
+  claim if (old vector).is_sound() {
+    vector.strings()[1] == before[1]
+      and vector.strings()[0] == before[0].map(byte => byte.lower_ascii())
+  }
+
+  vector.lower_case(0)
+  vector.repack_all()
+}
+
 fn main() {
   var names = PackedStrings.of(["Dr. Margaret Hamilton", "Charles Babbage", "Ada"])
   _ = (first_of("Ada", "Alan"), moved_about("Ada", "Alan"), listed(names))
@@ -159,6 +173,7 @@ fn main() {
   _ = (last_in_order(names), order_of_equals(names))
   _ = (repeats_its_first(names), has_first_of(names, names))
   share(edit names)
+  lower_the_first(edit names)
   _ = rank(edit names, "Ada")
   drop_empty(edit names)
   drop_repeats(edit names)
