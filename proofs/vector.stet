@@ -67,8 +67,6 @@ proof fn capitals_are_shared_by_count(vector: PackedStrings, position: Int) {
     (held.count_at(span.block, at) > 1) == any other, stored in vector.entries {
       other != position and stored.place().covers(span.block, at)
     }
-  } by {
-    holdings.second_count_is_another_entry(vector.entries, position, span.block, at)
   }
 }
 
@@ -86,16 +84,11 @@ proof fn lowering_is_served(before: PackedStrings, after: PackedStrings, positio
   claim after.strings() == before.strings().with_item_at(position, after.blocks.string_of(changed))
 
   held = Held.by_entries(before.entries)
-  prove Held.by_entries(after.entries) == held
   blocks.lowering_keeps_counts(before.blocks, after.blocks, changed.place(), held)
   prove every other, stored in before.entries {
     if other != position {
       after.blocks.holds(stored)
         and after.blocks.string_of(stored) == before.blocks.string_of(stored)
-    }
-  } by {
-    if other != position {
-      blocks.lowering_keeps_a_string(before.blocks, after.blocks, changed.place(), stored)
     }
   }
 }

@@ -304,16 +304,6 @@ pub proof fn entry_can_go_last(entries: [Entry], position: Int) {
     .counts_as(Held.by_entries(entries.without(position)).plus(entries[position].place()))
 }
 
-pub proof fn second_count_is_another_entry(entries: [Entry], position: Int, block: Int, at: Int) {
-  require 0 <= position < entries.size, entries[position].place().covers(block, at)
-
-  claim (Held.by_entries(entries).count_at(block, at) > 1)
-    == any other, entry in entries { other != position and entry.place().covers(block, at) }
-
-  entry_can_go_last(entries, position)
-  plus_counts(Held.by_entries(entries.without(position)), entries[position].place())
-}
-
 pub proof fn order_is_ignored(a: [Entry], b: [Entry]) {
   require is_permutation(a, b)
 

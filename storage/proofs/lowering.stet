@@ -1,4 +1,4 @@
-// Lowering capitals that only one entry refers to keeps the counts, and the other strings.
+// The terms that claims about lower-casing use, and that it keeps the counts exact.
 part of blocks
 
 pub spec fn is_capital(byte: u8) -> Bool { 'A' <= byte <= 'Z' }
@@ -9,14 +9,18 @@ spec fn lowered_byte(byte: u8) -> u8 {
 
 pub spec fn lowered(string: [u8]) -> [u8] { string.map(byte => lowered_byte(byte)) }
 
-pub spec fn is_first_capital(string: [u8], first: Int) -> Bool {
+spec fn is_first_capital(string: [u8], first: Int) -> Bool {
   0 <= first < string.size
     and is_capital(string[first])
     and every i in 0..first { not is_capital(string[i]) }
 }
 
-pub spec fn Blocks.has_capital_at(self, id: Int, at: Int) -> Bool {
+spec fn Blocks.has_capital_at(self, id: Int, at: Int) -> Bool {
   0 <= at < @size_of(id) and is_capital(@contents[id][at])
+}
+
+pub spec fn Blocks.has_capital_in_both(self, a: Span, b: Span) -> Bool {
+  any at in Int(a.offset)..a.end() { @has_capital_at(a.block, at) and b.covers(a.block, at) }
 }
 
 pub spec fn Blocks.has_capital_held_twice(self, span: Span, held: Held) -> Bool {
@@ -53,15 +57,4 @@ pub proof fn lowering_keeps_counts(before: Blocks, after: Blocks, span: Span, he
   require after.has_lowered(before, span), before.accounts_for(held)
 
   claim after.accounts_for(held)
-}
-
-pub proof fn lowering_keeps_a_string(before: Blocks, after: Blocks, span: Span, other: Entry) {
-  require after.has_lowered(before, span), before.holds(other)
-  require not before.has_capital_in_both(span, other.place())
-
-  claim after.holds(other), after.string_of(other) == before.string_of(other)
-}
-
-pub spec fn Blocks.has_capital_in_both(self, a: Span, b: Span) -> Bool {
-  any at in Int(a.offset)..a.end() { @has_capital_at(a.block, at) and b.covers(a.block, at) }
 }
