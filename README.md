@@ -52,6 +52,7 @@ packedstrings.stet documents them.
 | Make one | `PackedStrings()`, `PackedStrings.of(texts)`. Both take a `block_size`, which is 64 KiB by default |
 | Read | `size()`, `is_empty()`, `at(i)`, `get(i)`, `size_at(i)`, `iter()` |
 | Add, overwrite or remove | `push(s)`, `insert(i, s)`, `set(i, s)`, `remove(i)`, `truncate(count)` |
+| Lower-case | `lower_case(i)`, which returns whether the string changed |
 | Reorder | `swap(i, j)`, `reverse()`, `sort()`, `select(positions)` |
 | Filter | `retain(keep)`, `retain_by_mask(mask)` |
 | Take a substring | `narrow(i, start, end)`, `push_substring(source, start, end)`, `set_substring(i, source, start, end)` |
@@ -68,8 +69,9 @@ packedstrings.stet documents them.
 - `sort`, `find`, `select`, the filters, ordering, grouping, matching, sharing and repacking use several cores on a long vector, with the same results as on one. `retain` calls your test in order, on your thread.
 - Ordering, grouping and matching only read, and need nothing sorted. If prefixes and lengths settle the whole answer, they read no block.
 - `share_repeats` points each long string at the bytes of the first that equals it, and returns how far the live bytes fell. It frees the blocks that it empties, and leaves the other dead bytes for a repack. It's a bulk change, as below.
+- `lower_case` turns "A" to "Z" into "a" to "z" where they lie, so the live and dead bytes stay as they were. The exception is a string with a capital that another string uses too, after `select`, `share_repeats` or taking a substring. It gets a lowered copy, as by `set`, so that the other doesn't change. So lower-case a column before you share its repeats.
 - A repack ranks all the blocks and passes over all the entries, so ask for many blocks at a time. Calls in a row share their passes, by keeping the positions of some entries until your next change.
-- Where entries share bytes, removing them one at a time takes up to two 8-byte counts for each shared range in each 4 KiB of a block. Bulk changes put off making those, so the first `set`, `set_substring`, `remove`, `narrow` or `truncate` after one may take a few passes over the entries, with up to about 80 bytes of room for each. Live and dead bytes are exact throughout.
+- Where entries share bytes, removing them one at a time takes up to two 8-byte counts for each shared range in each 4 KiB of a block. Bulk changes put off making those, so the first `set`, `set_substring`, `lower_case`, `remove`, `narrow` or `truncate` after one may take a few passes over the entries, with up to about 80 bytes of room for each. Live and dead bytes are exact throughout.
 - Counting a shared string takes a step for each 4 KiB of it. That only shows with millions of huge substrings: on all ten million suffixes of a 10 MB text, a filter takes a second or two, and the first `set` after it about 13 s.
 - `sort` needs room for a second copy of the entries, and usually up to as much again for ties. If nearly all the strings share a long beginning that a few break off from, the ties can take about four times as much, and are sorted on one core. If most prefixes tie, a long vector then keeps about 6 bytes a string to speed up `lower_bound`, until you change a string or its position, or call `shrink_entries`.
 
@@ -115,6 +117,22 @@ A column's calls, on ten million strings: the same names and addresses, a log of
 - A sample decides how much of each string is hashed. Strings whose hashes then collide are settled on one core, by a Map. That's usually a few dozen, but data that misleads the sample is slower, and takes a Map's entry for each such string.
 - After sharing, the first `set` took 200 to 650 ms on these, and repacking everything up to 840 ms.
 
+Lower-casing ten million strings in turn, beside `set(i, at(i).lower_ascii())`. To measure one, run `stet build bench/lowering.stet -o tmp/lowering && tmp/lowering names lower_case 2`, where 2 means every second string.
+
+| Median of five runs | `lower_case` | Overwriting |
+|-|-:|-:|
+| Every name | 390 ms | 490 ms |
+| Every second name | 240 ms | 400 ms |
+| Every name, after a sort | 590 ms | 1830 ms |
+| Every name, with no capitals left | 140 ms | 500 ms |
+| Every address, in capitals | 360 ms | 520 ms |
+| Every name, after `share_repeats` | 2220 ms | 2600 ms |
+| Every address of a log, after `share_repeats` | 950 ms | 890 ms |
+| Every second one of those | 870 ms | 610 ms |
+
+- On every second name, overwriting leaves 75 MB of dead bytes, and with a repack raises the peak by 140 MB. `lower_case` leaves none, and doesn't raise it.
+- A string that needs a copy costs an overwrite and the check that found it shared. So where nearly all of them do, as in that log, it takes up to about 1.5 times as long as overwriting.
+
 ## What's proved, and what's tested
 
 **Proved,** of the code that ships, for every vector that these calls can make. The claims are on the methods in packedstrings.stet, and your own can rest on them, as those in slow/importer/ do.
@@ -124,6 +142,7 @@ A column's calls, on ten million strings: the same names and addresses, a log of
 - Two positions have the same group exactly when their strings are equal. Groups are numbered in order of first appearance, with their true first positions and counts.
 - A match is the first equal string, and is none only if there isn't one.
 - Sharing repeats changes no string, and leaves each long one on the very bytes that its first equal had. It never raises the live bytes, and reports how far they fell.
+- Lower-casing lowers just that string's "A" to "Z", and says whether it had any. If it had none, nothing changes. Unless another string uses one of its capitals, no string moves and every block keeps its live and dead bytes.
 - A block is kept for exactly as long as an entry refers to it.
 - A block's live bytes are exactly those that some string uses, the rest are dead, and the totals add up.
 - Reordering, filtering, taking substrings and sharing repeats copy nothing into a block.
@@ -143,6 +162,6 @@ A column's calls, on ten million strings: the same names and addresses, a log of
 - The rest of the rule about reading blocks: where strings go on past a tie but only one answer is possible, and in `sort`, `find`, `lower_bound`, ordering, grouping and matching. Those tests take the blocks away.
 - A filter is asked about each string once, in order, and one that fails changes nothing.
 
-The tests also compare the vector with a plain list, through generated sequences of changes. test/ does that with long vectors on several threads, has a run on ten million strings, and checks that long substrings, runs of repacks and a column's calls stay cheap. slow/ has a run on the largest string, and proves a user's program in a project of its own.
+The tests also compare the vector with a plain list, through generated sequences of changes. test/ does that with long vectors on several threads, has a run on ten million strings, and checks that long substrings, runs of repacks, a column's calls and lower-casing stay cheap. slow/ has a run on the largest string, and proves a user's program in a project of its own.
 
-**Checked at run time:** your positions and ranges, and the package's own indexes and sums. Those are the 181 unproved guards that `stet add` mentions. With valid arguments, one should fail only if more than 2³² entries share a byte, or a vector needs more than 2³² blocks. The two calls of `panic` are checks on the package itself: that a repack leaves as many live bytes as it found, so that shared bytes stay shared, and that those are counted before a string is released.
+**Checked at run time:** your positions and ranges, and the package's own indexes and sums. Those are the 186 unproved guards that `stet add` mentions. With valid arguments, one should fail only if more than 2³² entries share a byte, or a vector needs more than 2³² blocks. The three calls of `panic` are checks on the package itself: that a repack leaves as many live bytes as it found, so that shared bytes stay shared, and that those are counted before a string is released or lower-cased.
