@@ -135,33 +135,39 @@ Lower-casing ten million strings in turn, beside `set(i, at(i).lower_ascii())`. 
 
 ## What's proved, and what's tested
 
-**Proved,** of the code that ships, for every vector that these calls can make. The claims are on the methods in packedstrings.stet, and your own can rest on them, as those in slow/importer/ do.
+**Proved,** of the code that ships, for every vector that these calls can make. The claims are on the methods in packedstrings.stet, apart from the one on `sort`'s equal strings, which is in storage/sorting.stet. Your own proofs can use the methods' claims, as those in slow/importer/ do.
 - Every string reads back byte for byte. Each change leaves just the strings that it says it does, and a repack changes none. A string is refused only if it's too long, and that changes nothing.
-- Every comparison, `==`, `find` and `lower_bound` give the answers that byte order does. `sort` leaves the same strings, in that order.
-- An ordering has just the positions that you gave, in byte order or its reverse, with ties in the order that you gave. `sort` shares its code, and storage/sorting.stet claims that both keep equal strings in their order.
+- Every comparison, `==` and `find` give the answers that byte order does. So does `lower_bound`, if the vector is sorted, which it doesn't check.
+- `sort` leaves the same strings in byte order, and equal ones in the order that they had.
+- An ordering has just the positions that you gave, in byte order or its reverse, with ties in the order that you gave.
 - Two positions have the same group exactly when their strings are equal. Groups are numbered in order of first appearance, with their true first positions and counts.
 - A match is the first equal string, and is none only if there isn't one.
-- Sharing repeats changes no string, and leaves each long one on the very bytes that its first equal had. It never raises the live bytes, and reports how far they fell.
+- Sharing repeats changes no string, and points each long one at the bytes of the first string that equals it. It never raises the live bytes, and reports how far they fell.
 - Lower-casing lowers just that string's "A" to "Z", and says whether it had any. If it had none, nothing changes. Unless another string uses one of its capitals, no string moves and every block keeps its live and dead bytes.
 - A block is kept for exactly as long as an entry refers to it.
 - A block's live bytes are exactly those that some string uses, the rest are dead, and the totals add up.
 - Reordering, filtering, taking substrings and sharing repeats copy nothing into a block.
-- A repack reports the live and dead bytes of the blocks that had the most dead ones, and gives back that many dead bytes. It takes as many blocks as you ask for unless no dead bytes are left, and `repack_all` leaves none.
+- A repack's report adds up the blocks that had the most dead bytes, and the vector's dead bytes fall by just what it reports. It takes as many blocks as you ask for unless no dead bytes are left, and `repack_all` leaves none.
 - Nothing that a sort or a repack cached is ever out of date.
-- `compare` and `compare_to` read a string from a block only if the prefixes tie and both strings go on past them. For `are_equal` and `is_equal_to` the prefixes and the lengths have to match, and for `==` those of every pair. `starts_with` reads one only for a prefix that ties, is over 4 bytes and isn't longer than the string.
+- A comparison reads a block only if both sides have the same first 4 bytes, and also:
+  - for `compare` and `compare_to`, both are longer than that;
+  - for `are_equal` and `is_equal_to`, both have the same length;
+  - for `==`, every pair of strings has the same first 4 bytes and the same length;
+  - for `starts_with`, your prefix is over 4 bytes, and no longer than the string.
 
 **Where the proofs stop:**
 - They're about the calls that return. That a valid call doesn't panic is only tested.
-- `retain` is proved for a test that neither fails nor changes anything. `retain_by_mask`, which it calls, has no such limit.
+- `retain` is proved only if the function that you give it neither fails nor changes anything. `retain_by_mask` has no such limit.
 - A prefetch isn't counted as reading a block.
-- They say nothing of time or memory.
+- They count the bytes in blocks, but say nothing of time or of any other memory.
+- They don't limit the bytes that lower-casing adds when a capital is shared. Each such string gets a copy of its own, so a column with many repeats can grow to its full, unshared size.
 
 **Only tested:**
-- Repeats that share one copy still do after a repack. Each repack also checks that, as below.
+- Repeats and substrings that share bytes still do after a repack. Every repack also checks that, as below.
 - Repacking keeps to the block size, moves no bytes but those that it reports, and of two blocks with as many dead bytes takes the one with less to copy.
-- The rest of the rule about reading blocks: where strings go on past a tie but only one answer is possible, and in `sort`, `find`, `lower_bound`, ordering, grouping and matching. Those tests take the blocks away.
+- No block is read in the other cases that prefixes and lengths settle. That covers `sort`, `find`, `lower_bound`, ordering, grouping and matching, and comparisons whose first 4 bytes tie but which can have only one answer. Those tests take the blocks away.
 - A filter is asked about each string once, in order, and one that fails changes nothing.
 
 The tests also compare the vector with a plain list, through generated sequences of changes. test/ does that with long vectors on several threads, has a run on ten million strings, and checks that long substrings, runs of repacks, a column's calls and lower-casing stay cheap. slow/ has a run on the largest string, and proves a user's program in a project of its own.
 
-**Checked at run time:** your positions and ranges, and the package's own indexes and sums. Those are the 186 unproved guards that `stet add` mentions. With valid arguments, one should fail only if more than 2³² entries share a byte, or a vector needs more than 2³² blocks. The three calls of `panic` are checks on the package itself: that a repack leaves as many live bytes as it found, so that shared bytes stay shared, and that those are counted before a string is released or lower-cased.
+**Checked at run time:** your positions and ranges, and the package's own indexes and sums. Those are the 186 unproved guards that `stet add` mentions. With valid arguments, one should fail only if more than 2³² entries share a byte, or a vector needs more than 2³² blocks. The three calls of `panic` are checks on the package itself. One is that a repack leaves as many live bytes as it found, so that shared bytes stay shared. The other two are that shared bytes have been counted before a string is dropped or lower-cased.
