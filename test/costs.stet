@@ -2,26 +2,7 @@
 // a slow machine nor a busy one matters.
 import packedstrings { PackedStrings }
 import random { Rng }
-import unix
-
-fn cpu_time() -> Duration {
-  :ok(user, system, _) = Process.resource_usage() else panic("the CPU time can't be read")
-  1us * (user + system)
-}
-
-fn cost_of<E>(work: fn() fails E) -> Duration fails E {
-  start = cpu_time()
-  work()
-  cpu_time() - start
-}
-
-type Report { is_fine: Bool = true }
-
-fn Report.compare(edit self, job: Str, cost: Duration, usual: Duration, max_factor: Int) {
-  is_fine = cost <= usual * max_factor + 50ms
-  Console.print("{if is_fine { "fine" } else { "TOO SLOW" }}: {job}: {cost} against {usual}")
-  @is_fine = @is_fine and is_fine
-}
+import ./support/timing { Report, cost_of }
 
 fn repack_block_by_block(take vector: PackedStrings) -> Duration {
   cost_of(() => {
@@ -29,7 +10,7 @@ fn repack_block_by_block(take vector: PackedStrings) -> Duration {
   })
 }
 
-fn Report.try_repacks_after_a_sort(edit self) {
+fn try_repacks_after_a_sort(edit report: Report) {
   var sorted = PackedStrings(), rng = random.new(1)
   for _ in 0..3_000_000 {
     sorted.push("https://example.com/{rng.below(1 << 30)}/index.html")
@@ -41,7 +22,7 @@ fn Report.try_repacks_after_a_sort(edit self) {
   var without_tree = copy sorted
   without_tree.shrink_entries()
   usual = repack_block_by_block(without_tree)
-  @compare("small repacks after a sort", repack_block_by_block(sorted), usual, max_factor: 4)
+  report.compare("small repacks after a sort", repack_block_by_block(sorted), usual, max_factor: 4)
 }
 
 const text_size = 400_000
@@ -111,12 +92,17 @@ fn Change.make(self, edit vector: PackedStrings) {
 }
 
 // A change to entries shouldn't cost much more because their strings are long.
-fn Report.try_long_substrings(edit self) {
+fn try_long_substrings(edit report: Report) {
   for shape in Shape.all {
     var short = substrings(shape, 8192), long = substrings(shape, text_size)
     for change in Change.all {
       usual = cost_of(() => change.make(edit short))
-      @compare("{change} of {shape}", cost_of(() => change.make(edit long)), usual, max_factor: 4)
+      report.compare(
+        "{change} of {shape}",
+        cost_of(() => change.make(edit long)),
+        usual,
+        max_factor: 4,
+      )
     }
   }
 }
@@ -151,31 +137,41 @@ fn Column.make(self) -> PackedStrings {
   vector
 }
 
-fn Report.try_columns(edit self) {
+fn try_columns(edit report: Report) {
   for column in Column.all {
     var vector = column.make(), sorted = copy vector
     usual = cost_of(() => sorted.sort())
-    @compare(
+    report.compare(
       "order of {column}",
       cost_of(() => { _ = vector.order_all(:descending) }),
       usual,
       max_factor: 4,
     )
-    @compare("groups of {column}", cost_of(() => { _ = vector.groups() }), usual, max_factor: 4)
+    report.compare(
+      "groups of {column}",
+      cost_of(() => { _ = vector.groups() }),
+      usual,
+      max_factor: 4,
+    )
 
     // A match has two vectors to read.
-    @compare(
+    report.compare(
       "matches of {column}",
       cost_of(() => { _ = vector.matches_in(vector) }),
       usual,
       max_factor: 8,
     )
-    @compare("sharing of {column}", cost_of(() => { vector.share_repeats() }), usual, max_factor: 4)
+    report.compare(
+      "sharing of {column}",
+      cost_of(() => { vector.share_repeats() }),
+      usual,
+      max_factor: 4,
+    )
   }
 }
 
 // Only the last byte of each string is a capital, so every string is read to its end.
-fn Report.try_lower_casing(edit self) {
+fn try_lower_casing(edit report: Report) {
   for uses in [1, 4] {
     var vector = PackedStrings()
     for i in 0..500_000 { vector.push("https://example.com/{i.zero_pad(30)}/A") }
@@ -191,15 +187,20 @@ fn Report.try_lower_casing(edit self) {
       for i in 0..vector.size() { vector.lower_case(i) }
     })
 
-    @compare("lower-casing bytes with {uses.with_noun("use", "uses")}", cost, usual, max_factor: 2)
+    report.compare(
+      "lower-casing bytes with {uses.with_noun("use", "uses")}",
+      cost,
+      usual,
+      max_factor: 2,
+    )
   }
 }
 
 fn main() -> u8 {
   var report = Report {}
-  report.try_repacks_after_a_sort()
-  report.try_long_substrings()
-  report.try_columns()
-  report.try_lower_casing()
+  try_repacks_after_a_sort(edit report)
+  try_long_substrings(edit report)
+  try_columns(edit report)
+  try_lower_casing(edit report)
   if report.is_fine { 0 } else { 1 }
 }
