@@ -18,6 +18,15 @@ pub fn Report.compare(edit self, job: Str, cost: Duration, usual: Duration, max_
   @add(cost <= usual * max_factor + 50ms, "{job}: {cost} against {usual}")
 }
 
+// The clock overstates a job's time on a busy machine, and CPU time does on several cores. So a job
+// is only too slow if both say so.
+pub fn Report.limit<E>(edit self, job: Str, limit: Duration, work: fn() fails E) fails E {
+  start = Clock.monotonic()
+  cost = cost_of(() => work())
+  time = min(cost, Clock.monotonic() - start)
+  @add(time < limit, "{job}: {time}, with a limit of {limit}")
+}
+
 fn Report.add(edit self, is_fine: Bool, line: Str) {
   Console.print("{if is_fine { "fine" } else { "TOO SLOW" }}: {line}")
   @is_fine = @is_fine and is_fine

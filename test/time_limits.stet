@@ -1,0 +1,69 @@
+// Jobs at full size that the owner has given a time limit for, with their answers.
+import packedstrings { PackedStrings }
+import ./support/timing { Report }
+
+fn ensure(holds: Bool, rule: Str) {
+  if not holds { panic("broken: {rule}") }
+}
+
+fn ensure_usage(vector: PackedStrings, live: Int, dead: Int, blocks: Int) {
+  ensure(vector.live_bytes() == live and vector.dead_bytes() == dead, "the bytes are counted")
+  ensure(vector.block_usage().size == blocks, "just the blocks in use are kept")
+}
+
+const line = "customer-0000000001,order-number-0000000007,Paris\n"
+
+const fields: List<(Int, Text)> = [
+  (0, "customer-0000000001"),
+  (20, "order-number-0000000007"),
+  (44, "Paris"),
+]
+
+type Drop = truncating | masking | selecting | removing
+
+fn cut_into_fields(edit report: Report, drop: Drop) {
+  var vector = PackedStrings.of([line.repeat(400_000)])
+  report.limit("cutting into fields and {drop}", 2s, () => {
+    for at in 0..20_000_000 by line.size {
+      for (start, field) in fields {
+        vector.push_substring(0, at + start, at + start + field.size)
+        ensure(vector.at(vector.size() - 1) == field.bytes, "a field reads back")
+        ensure_usage(vector, live: 20_000_000, dead: 0, blocks: 1)
+      }
+
+      while vector.size() > 1 {
+        match drop {
+          :truncating => vector.truncate(1)
+          :masking => vector.retain_by_mask([true, false, false, false])
+          :selecting => vector.select([0])
+          :removing => vector.remove(1)
+        }
+
+        ensure_usage(vector, live: 20_000_000, dead: 0, blocks: 1)
+      }
+    }
+  })
+
+  ensure(vector.at(0) == line.repeat(400_000).bytes, "the text reads back")
+}
+
+fn cut_off_lines(edit report: Report) {
+  var vector = PackedStrings.of([line.repeat(800_000)])
+  report.limit("overwriting a text with the rest of itself", 2s, () => {
+    for done in 0..800_000 {
+      ensure_usage(vector, live: 40_000_000 - 50 * done, dead: 50 * done, blocks: 1)
+      ensure(vector.starts_with(0, line), "the next line reads back")
+      vector.set_substring(0, 0, 50, vector.size_at(0))
+    }
+  })
+
+  ensure(vector.at(0).is_empty(), "nothing is left")
+  ensure_usage(vector, live: 0, dead: 0, blocks: 0)
+}
+
+fn main() -> u8 {
+  var report = Report {}
+  for drop in Drop.all { cut_into_fields(edit report, drop) }
+  cut_off_lines(edit report)
+  if report.is_fine { 0 } else { 1 }
+}
