@@ -455,7 +455,13 @@ pub fn PackedStrings.select(edit self, positions: [Int]) {
   (used, repeated) = selection.used_and_repeated(positions, @size())
   @release_except(used)
   spec released = @blocks
-  @blocks.leave_uncounted(@entries, repeated)
+  selected = entries_at(@entries, positions)
+  if @blocks.are_cheap_to_count(selected, selected.size) {
+    @blocks.share_each(@entries, selection.later_uses(positions))
+  } else {
+    @blocks.leave_uncounted(@entries, repeated)
+  }
+
   proof if ready.is_sound() {
     selection_is_served(
       ready.blocks,
@@ -468,7 +474,7 @@ pub fn PackedStrings.select(edit self, positions: [Int]) {
     )
   }
 
-  @entries = entries_at(@entries, positions)
+  @entries = selected
 }
 
 // `parallel.map` would hold two copies of its result, since an Entry has a claim.
@@ -567,6 +573,9 @@ pub fn PackedStrings.set_substring(edit self, position: Int, source: Int, start:
     old self,
     (old self).strings().with_item_at(position, (old self).substring(source, start, end)),
   )
+
+  // This only visits the bytes that are cut off, and not all that are left.
+  if position == source { return @narrow(position, start, end) }
 
   @begin_release()
   spec ready = self

@@ -131,6 +131,21 @@ test "a byte dies with its last string, though counting its strings was put off"
   }
 }
 
+test "a byte of a large text dies with its last string, whether or not counting was put off" {
+  var vector = letters([1_000_000], 100)
+  copies = each(1, 100)
+  for start in [0, 10, 500_000] { vector.push_substring(0, start, start + 20) }
+  vector.select([0, 1, 2] + List.filled(copies, 3))
+  expect vector.blocks.uncounted.is_empty() == (copies == 1)
+
+  vector.select([0, 1, 2, 3, 2, 3, 3])
+  expect vector.tallies() == [(1_000_000, 0)]
+  for live in [50, 40, 40, 40, 20, 20] {
+    vector.retain_by_mask(List.filled_by(vector.size(), position => position > 0))
+    expect vector.tallies() == [(live, 1_000_000 - live)] and vector.blocks.uncounted.is_empty()
+  }
+}
+
 test "a string can be overwritten with a substring of itself" {
   var vector = PackedStrings.of(["abcdefghijklmnopqrstuvwxyz"])
   vector.set_substring(0, 0, 13, 26)

@@ -2,7 +2,26 @@
 //
 // Live and dead bytes are always exact. But the counts of shared bytes are only needed to release
 // one entry at a time, so bulk changes leave a block uncounted until that next happens.
+//
+// A bulk change passes over all the entries, and a census over all of a block's bytes. That doesn't
+// pay for a few entries, so each choice between the two ways has to weigh `bulk_cost`.
 part of blocks
+
+// Roughly what a bulk change to a vector of this size may cost, if it spends 1 on each entry.
+fn Blocks.bulk_cost(self, entry_count: Size) -> Int {
+  entry_count + (@live_bytes + @dead_bytes) / 256 + 40
+}
+
+// What it costs, by that measure, to release one entry, and to count one and later release it.
+const release_cost = 16
+const count_cost = 64
+
+// Whether counting these one at a time costs less than a bulk change. A huge string costs more,
+// since it takes a step for each page.
+pub fn Blocks.are_cheap_to_count(self, counted: [Entry], entry_count: Size) -> Bool {
+  left = @bulk_cost(entry_count) - counted.size * count_cost
+  left > 0 and counted.sum(entry => Int(entry.size()) / 16_384) < left
+}
 
 // Releases the entries that aren't kept. `entries` has to be all that refer to these blocks.
 pub fn Blocks.release_except(edit self, entries: [Entry], kept: Selection) {
@@ -25,9 +44,9 @@ pub fn Blocks.release_except(edit self, entries: [Entry], kept: Selection) {
   spec gone = Held.picked_from(entries, dropped.mask())
   proof holdings.masks_split_counts(entries, kept.mask(), dropped.mask())
 
-  // A census passes over all the entries and bytes, which doesn't pay for a few.
-  is_few = dropped_count * 16 < entries.size + @live_bytes / 256 + 40
-  if is_few and @uncounted.is_empty() {
+  is_few = dropped_count * release_cost < @bulk_cost(entries.size)
+  if is_few and (@uncounted.is_empty() or @are_cheap_to_count(entries, entries.size)) {
+    if not @uncounted.is_empty() { @count_shares(entries) }
     proof only_counts_matter(self, all, left.joined(gone))
     return @release_each(entries, dropped)
   }
@@ -360,7 +379,8 @@ pub fn Blocks.share_from(edit self, entries: [Entry], start: Size) {
   claim @has_bytes_of(old self), if was_sound { @accounts_for(Held.by_entries(entries)) }
 
   // Counting later takes a pass over all the entries, so it's only put off if these are many.
-  if entries.size - start > entries.size / 4 {
+  if entries.size - start > entries.size / 4
+      and not @are_cheap_to_count(entries[start..], entries.size) {
     tail = Selection.of_tail(start, entries.size)
     @leave_uncounted(entries, tail)
     proof if was_sound {
@@ -380,6 +400,11 @@ pub fn Blocks.share_from(edit self, entries: [Entry], start: Size) {
       == Held.by_entries(entries[..position]).plus(entries[position].place())
     @share(entries[position])
   }
+}
+
+// Counts another copy of the entry at each of these positions.
+pub fn Blocks.share_each(edit self, entries: [Entry], positions: [Int]) {
+  for position in positions { @share(entries[position]) }
 }
 
 // Notes that the selected entries now have copies, or substrings, that `share` wasn't given.

@@ -124,6 +124,20 @@ pub fn used_and_repeated(positions: [Int], size: Size) -> (Selection, Selection)
   (used, Selection { size, words: seen.map(word => word.twice) })
 }
 
+// The positions in a list, without the first use of each.
+pub fn later_uses(positions: [Int]) -> List<Int> {
+  claim every position: Int {
+    result.count_of(position) == max(positions.count_of(position) - 1, 0)
+  }
+
+  var seen = Set<Int>(), later = List<Int>()
+  for position in positions {
+    if not seen.add(position) { later.push(position) }
+  }
+
+  later
+}
+
 fn seen_among(positions: [Int], size: Size) -> List<Seen> {
   claim result.size == size.ceil_div(64), are_seen_in(result, positions)
 

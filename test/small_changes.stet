@@ -77,7 +77,9 @@ fn Change.make(self, edit vector: PackedStrings, field: Int, edit rng: Rng) {
 
     // allow(slow-guard): checking the positions is part of what select costs.
     :repeat => vector.select(List.filled_by(size + 1, position => min(position, size - 1)))
-    :share_repeats => { vector.share_repeats() }
+
+    // Sharing would count a repeat of the text again, which isn't a change to a short string.
+    :share_repeats => if not vector.are_equal(0, 1) { vector.share_repeats() }
     :trim_the_text => vector.set_substring(0, 0, 0, vector.size_at(0) - 1)
   }
 }
