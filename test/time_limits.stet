@@ -61,9 +61,26 @@ fn cut_off_lines(edit report: Report) {
   ensure_usage(vector, live: 0, dead: 0, blocks: 0)
 }
 
+fn reuse_after_many_blocks(edit report: Report) {
+  address = "https://www.shop.example/items/0000001"
+  var vector = PackedStrings(block_size: 64)
+  for _ in 0..10_000_000 { vector.push(address) }
+  vector.truncate(0)
+  vector.shrink_entries()
+  report.limit("small batches after many blocks", 200ms, () => {
+    for _ in 0..2000 {
+      for _ in 0..10 { vector.push(address) }
+      vector.truncate(0)
+    }
+  })
+
+  ensure_usage(vector, live: 0, dead: 0, blocks: 0)
+}
+
 fn main() -> u8 {
   var report = Report {}
   for drop in Drop.all { cut_into_fields(edit report, drop) }
   cut_off_lines(edit report)
+  reuse_after_many_blocks(edit report)
   if report.is_fine { 0 } else { 1 }
 }
