@@ -1,27 +1,53 @@
-// A change to a few short strings has to cost about the same whatever else the vector holds. This
-// draws runs of such changes, and times each beside a little ballast and beside a lot.
+// A change to a few short strings has to cost about the same whatever else the vector holds, or
+// once held. This draws runs of such changes, and times each beside a little ballast and a lot.
 import packedstrings { PackedStrings }
 import random { Rng }
 import ./support/timing { Report, cost_of }
 
 // What a vector has before the changes. They take substrings of its first string.
-type Ballast = text | text_twice | text_and_substrings | rest_of_a_text
+type Ballast =
+  | text
+  | text_twice
+  | text_and_substrings
+  | rest_of_a_text
+  | first_of_many_blocks
+  | last_of_many_blocks
+  | shrunk_from_many_blocks
+
+const little = 20_000
+const a_lot = 40_000_000
 
 fn Ballast.make(self, size: Int) -> PackedStrings {
-  var vector = PackedStrings.of(["Lorem ipsum dolor sit amet. ".repeat(size / 28)])
+  if self is :first_of_many_blocks | :last_of_many_blocks | :shrunk_from_many_blocks {
+    return @make_with_blocks(size / 100)
+  }
+
+  var vector = PackedStrings.of([text_of(size)])
   end = vector.size_at(0)
   match self {
-    :text => {}
     :text_twice => vector.select([0, 0])
     :text_and_substrings => {
       for start in 0..10 { vector.push_substring(0, start, end - start) }
       vector.shrink_entries()
     }
     :rest_of_a_text => vector.narrow(0, end - 10_000, end)
+    else => {}
   }
 
   vector
 }
+
+fn Ballast.make_with_blocks(self, count: Int) -> PackedStrings {
+  var vector = PackedStrings.of([text_of(little)], block_size: 64)
+  for _ in 0..count { vector.push(text_of(56)) }
+  vector.push(text_of(little))
+  if self is :last_of_many_blocks { vector.reverse() }
+  vector.truncate(1)
+  if self is :shrunk_from_many_blocks { vector.shrink_entries() }
+  vector
+}
+
+fn text_of(size: Int) -> Text { "Lorem ipsum dolor sit amet. ".repeat(size / 28) }
 
 type Change =
   | push
@@ -34,6 +60,7 @@ type Change =
   | repeat
   | share_repeats
   | trim_the_text
+  | rank_blocks
 
 type Drop = truncate | mask | select | remove
 
@@ -81,6 +108,7 @@ fn Change.make(self, edit vector: PackedStrings, field: Int, edit rng: Rng) {
     // Sharing would count a repeat of the text again, which isn't a change to a short string.
     :share_repeats => if not vector.are_equal(0, 1) { vector.share_repeats() }
     :trim_the_text => vector.set_substring(0, 0, 0, vector.size_at(0) - 1)
+    :rank_blocks => { vector.repack(0) }
   }
 }
 
@@ -96,11 +124,18 @@ fn Round.cost_in(self, take vector: PackedStrings) -> Duration {
 fn main() -> u8 {
   var report = Report {}, rng = random.new(1)
   for ballast in Ballast.all {
+    (small, large) = (ballast.make(little), ballast.make(a_lot))
     for _ in 0..25 {
-      round = Round.draw(edit rng)
+      var round = Round.draw(edit rng)
+
+      // Listing the blocks visits the ids of freed ones too, until those are given back.
+      if ballast is :first_of_many_blocks | :last_of_many_blocks {
+        round.changes.retain(change => change is not :rank_blocks)
+      }
+
       job = "{round.field_count} fields of {ballast}, {round.changes}, {round.drop}"
-      usual = round.cost_in(ballast.make(20_000))
-      report.compare(job, round.cost_in(ballast.make(40_000_000)), usual, max_factor: 4)
+      usual = round.cost_in(copy small)
+      report.compare(job, round.cost_in(copy large), usual, max_factor: 4)
     }
   }
 
