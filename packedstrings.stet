@@ -955,10 +955,11 @@ pub fn PackedStrings.share_repeats(edit self) -> ignorable Size {
   live_before - @live_bytes()
 }
 
-// Gives back the room that's held for more entries, and anything that a sort or a repack cached.
+// Gives back the room that's held for more entries and blocks, and anything that was cached.
 pub fn PackedStrings.shrink_entries(edit self) {
   claim @became(old self, (old self).strings())
 
   @begin_change()
   @entries.shrink_to_fit()
+  @blocks.shrink_slots()
 }

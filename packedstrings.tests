@@ -65,6 +65,16 @@ test "a steady turnover of strings reuses the ids of freed blocks" {
   expect vector.block_usage() is [block] and block.id <= 1
 }
 
+test "shrinking forgets the freed blocks after the last one, and moves none" {
+  var vector = letters([20, 20, 20, 20, 20, 20], 20)
+  vector.select([1, 3])
+  before = vector.block_usage()
+  vector.shrink_entries()
+  expect vector.block_usage() == before and vector.at(1) == "d".repeat(20)
+  for _ in 0..3 { vector.push("the next long string") }
+  expect vector.block_usage().map(block => block.id) == [0, 1, 2, 3, 4]
+}
+
 // Reordering and filtering
 
 test "select reorders, repeats and drops strings, and copies no bytes" {

@@ -310,6 +310,19 @@ fn Blocks.free(edit self, id: u32) {
   if @open == id { @open = none }
 }
 
+// Gives back the vacant slots that come after the last block. No block's id changes.
+pub fn Blocks.shrink_slots(edit self) {
+  count = (@contents.find_last_where(bytes => not bytes.is_empty()) else -1) + 1
+  if count == @slots.size { return }
+  if @open is some(id) and id >= count { @open = none }
+  @vacant.retain(id => id < count)
+  @slots.truncate(count)
+  @contents.truncate(count)
+  @vacant.shrink_to_fit()
+  @slots.shrink_to_fit()
+  @contents.shrink_to_fit()
+}
+
 inline fn Blocks.store(edit self, string: [u8]) -> Span {
   require string.size <= max_size
 

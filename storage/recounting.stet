@@ -3,13 +3,13 @@
 // Live and dead bytes are always exact. But the counts of shared bytes are only needed to release
 // one entry at a time, so bulk changes leave a block uncounted until that next happens.
 //
-// A bulk change passes over all the entries, and a census over all of a block's bytes. That doesn't
-// pay for a few entries, so each choice between the two ways has to weigh `bulk_cost`.
+// A bulk change passes over all the entries and slots, and a census over all of a block's bytes.
+// That doesn't pay for a few entries, so each choice between the two ways weighs `bulk_cost`.
 part of blocks
 
 // Roughly what a bulk change to a vector of this size may cost, if it spends 1 on each entry.
 fn Blocks.bulk_cost(self, entry_count: Size) -> Int {
-  entry_count + (@live_bytes + @dead_bytes) / 256 + 40
+  entry_count + (@live_bytes + @dead_bytes) / 256 + @vacant.size + 40
 }
 
 // What it costs, by that measure, to release one entry, and to count one and later release it.
