@@ -61,6 +61,47 @@ fn cut_off_lines(edit report: Report) {
   ensure_usage(vector, live: 0, dead: 0, blocks: 0)
 }
 
+const row_count = 10_000_000
+
+// String k is all a's, but for one other byte at step × (k + 1).
+fn versions(count: Int, size: Int, step: Int, odd_byte: u8 = 'b') -> PackedStrings {
+  var vector = PackedStrings()
+  for k in 0..count {
+    vector.push(List.filled_by(size, at => if at == step * (k + 1) { odd_byte } else { 'a' }))
+  }
+
+  vector
+}
+
+fn spread(take vector: PackedStrings, rows: Int) -> PackedStrings {
+  // allow(slow-guard): this isn't timed.
+  vector.select(List.filled_by(rows, row => row % vector.size()))
+  vector
+}
+
+// A later version comes before an earlier one.
+fn sort_versions(edit report: Report, count: Int, size: Int, step: Int) {
+  distinct = versions(count, size, step)
+  var column = spread(copy distinct, row_count), rising = List<Int>(), falling = List<Int>()
+  report.limit("ordering {count} versions", 5s, () => { rising = column.order_all() })
+  report.limit("ordering them in reverse", 5s, () => { falling = column.order_all(:descending) })
+  report.limit("sorting them", 5s, () => column.sort())
+
+  uses = row_count / count
+  for rank in 0..row_count {
+    (version, first_row) = (rank / uses, rank % uses * count)
+    ensure(rising[rank] == first_row + count - 1 - version, "rows ascend, with ties in order")
+    ensure(falling[rank] == first_row + version, "rows descend, with ties in order")
+    ensure(column.are_equal(rank, version * uses), "a version's rows are together")
+  }
+
+  for version in 0..count {
+    ensure(column.at(version * uses) == distinct.at(count - 1 - version), "versions are sorted")
+  }
+
+  ensure(column.live_bytes() == count * size and column.dead_bytes() == 0, "nothing is copied")
+}
+
 fn reuse_after_many_blocks(edit report: Report) {
   address = "https://www.shop.example/items/0000001"
   var vector = PackedStrings(block_size: 64)
@@ -81,6 +122,8 @@ fn main() -> u8 {
   var report = Report {}
   for drop in Drop.all { cut_into_fields(edit report, drop) }
   cut_off_lines(edit report)
+  sort_versions(edit report, count: 100, size: 2000, step: 19)
+  sort_versions(edit report, count: 20, size: 500_000, step: 20_000)
   reuse_after_many_blocks(edit report)
   if report.is_fine { 0 } else { 1 }
 }
