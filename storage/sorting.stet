@@ -2,14 +2,15 @@
 //
 // A long list is dealt into buckets, between keys that are sampled from it, and the cores share the
 // buckets. Rows are ordered by their stored prefixes first, and only ties are read from blocks.
-part sorting_ties, proofs/sorting, proofs/sorting_ties
-part proofs/sorting_stably
+part sorting_repeats, sorting_ties, proofs/sorting, proofs/sorting_ties
+part proofs/sorting_repeats, proofs/sorting_stably
 
 import parallel
 import random
 import sorted/numbers
+import ./blocks { Blocks, prefetch_distance }
 import ./buckets { Batch, in_bucket, range_of }
-import ./entry { agree_for, padded_word, prefix_size, word_at }
+import ./entry { Entry, agree_for, padded_word, prefix_size, word_at }
 import ./order
 import ./runs { Tie, are_in_turn, are_runs_of, are_sorted_but_for, is_shuffle_within }
 import ./sources { Source }
@@ -25,6 +26,13 @@ const samples_per_splitter = 8
 
 // How many times a bucket that's still too large for one core is dealt again.
 const max_redeals = 3
+
+// Sorting by rank compares whole strings on one core. It only beats dealing, or windows, if each
+// entry has about this many rows.
+const min_repeats = 64
+
+// Reading this much of each row's string, on all cores, takes about as long as sorting by rank.
+const max_reread = 4096
 
 pub spec fn are_in_order<S: Source>(source: S, rows: [S.Row]) -> Bool {
   every j, later in rows {
@@ -85,7 +93,11 @@ fn sort_by_dealing<S: Source>(
 
   if is_tie and sort_without_keys(source, edit rows, max(known, prefix_size)) { return }
 
-  agreed = if is_tie { common_size(source, rows, max(known, prefix_size)) } else { 0 }
+  most = if is_tie { max_common_size(source, rows, max(known, prefix_size)) } else { 0 }
+  is_deep = most > max_reread or redeals == 0
+  if is_deep and sort_repeats(source, edit rows, rows.size / min_repeats) { return }
+
+  agreed = if is_tie { common_size(source, rows, max(known, prefix_size), most) } else { 0 }
   max_sorted = if redeals == 0 { rows.size } else { max_bucket }
   var large = deal(source, edit rows, agreed, max_sorted)
   while not large.is_empty() and redeals > 0 {
@@ -227,15 +239,38 @@ fn Splitters.deal_batch<S: Source>(
   Batch.deal(batch, labels, bucket_count, batch[0])
 }
 
-// How far the strings all agree, given that they do for `known` bytes.
-fn common_size<S: Source>(source: S, rows: [S.Row], known: Size) -> Size {
+// A quick limit on how far the strings can all agree. If it's over `max_reread`, none of them is
+// shorter than that limit.
+fn max_common_size<S: Source>(source: S, rows: [S.Row], known: Size) -> Size {
+  require not rows.is_empty()
+
+  first = source.string(rows[0])
+  sampled = common_size_with(first, source, sample_of(rows, 16), known, first.size)
+  if sampled <= max_reread { return sampled }
+  parallel.reduce(
+    rows,
+    sampled,
+    (most, row) => min(most, Size(source.entry(row).size())),
+    (a, b) => min(a, b),
+  )
+}
+
+fn sample_of<Row: Plain>(rows: [Row], count: Size) -> List<Row> {
+  require not rows.is_empty()
+
+  var rng = random.new(rows.size)
+  List.filled_by(count, _ => rows[rng.below(rows.size)])
+}
+
+// How far the strings all agree, given that they do for `known` bytes. It stops at `most`.
+fn common_size<S: Source>(source: S, rows: [S.Row], known: Size, most: Size) -> Size {
   require not rows.is_empty()
 
   claim result >= known, if are_tied(source, rows, known) { are_tied(source, rows, result) }
 
   first = source.string(rows[0])
   sizes = parallel.filled_by(buckets.batch_count(rows.size), number => {
-    common_size_with(first, source, buckets.batch_of(rows, number), known)
+    common_size_with(first, source, buckets.batch_of(rows, number), known, most)
   })
 
   common = max(sizes.min() else 0, known)
@@ -246,12 +281,18 @@ fn common_size<S: Source>(source: S, rows: [S.Row], known: Size) -> Size {
   common
 }
 
-fn common_size_with<S: Source>(first: [u8], source: S, batch: [S.Row], known: Size) -> Size {
+fn common_size_with<S: Source>(
+  first: [u8],
+  source: S,
+  batch: [S.Row],
+  known: Size,
+  most: Size,
+) -> Size {
   claim if all_agree_with(first, source, batch, known) {
     all_agree_with(first, source, batch, result)
   }
 
-  var common: Size = first.size
+  var common: Size = min(first.size, most)
   for index, next in batch {
     if common <= known { return known }
     if source.entry_ahead(batch, index) is some(later) { source.blocks().prefetch(later, 0) }
@@ -307,9 +348,8 @@ inline fn node_for(rank: Rank) -> Rank {
 fn Splitters.sample<S: Source>(source: S, rows: [S.Row], agreed: Size) -> Splitters {
   require not rows.is_empty()
 
-  var rng = random.new(rows.size)
   count = min(tree_size * samples_per_splitter, rows.size)
-  var keys = keys_of(source, List.filled_by(count, _ => rows[rng.below(rows.size)]), agreed)
+  var keys = keys_of(source, sample_of(rows, count), agreed)
   numbers.sort_u64s(edit keys)
 
   var rising = [u64(0); tree_size], tree = [u64.max_value(); tree_size]

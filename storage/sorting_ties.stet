@@ -85,12 +85,22 @@ inline fn settle_tie<S: Source>(
     are_left_tied(source, tied, ties[old ties.size..], tie.start)
   }
 
+  max_distinct = max_distinct_in(tie, limit)
+  if max_distinct > 0 and sort_repeats(source, edit tied, max_distinct) { return }
   if tied.size <= 3 or tie.agreed >= limit {
     sort_by_comparing(source, edit tied)
   } else if not sort_without_keys(source, edit tied, tie.agreed) {
     break_tie(source, edit tied, tie, edit ties)
     proof deeper_ties_are_less_work(ties[old ties.size..], tie.start, tie.end, tie.agreed, limit)
   }
+}
+
+// With how many different entries a tie is still best sorted by rank. Most ties end within two
+// windows, so those aren't counted. Comparing has no limit on its cost, so any repeat pays there.
+inline fn max_distinct_in(tie: Tie, limit: Int) -> Int {
+  size = tie.end - tie.start
+  if size <= 3 or limit - tie.agreed > max_windowed - 2 * window_size { return 0 }
+  if tie.agreed >= limit { size - 1 } else { size / min_repeats }
 }
 
 fn sort_by_comparing<S: Source>(source: S, edit rows: [S.Row]) {
