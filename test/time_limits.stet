@@ -102,6 +102,29 @@ fn sort_versions(edit report: Report, count: Int, size: Int, step: Int) {
   ensure(column.live_bytes() == count * size and column.dead_bytes() == 0, "nothing is copied")
 }
 
+fn group_versions(edit report: Report) {
+  distinct = versions(2, size: 200_000, step: 66_666)
+  var column = spread(copy distinct, row_count)
+  numbers = List.filled_by(row_count, row => row % 2)
+  matches = numbers.map(number => some(number))
+  report.limit("grouping two versions", 5s, () => {
+    groups = column.groups()
+    ensure(groups.numbers == numbers and groups.first_positions == [0, 1], "there are two groups")
+    ensure(groups.counts == [5_000_000, 5_000_000], "each has half of the rows")
+  })
+
+  report.limit("matching them in themselves", 5s, () => {
+    ensure(column.matches_in(column) == matches, "a row matches the first with its version")
+  })
+
+  report.limit("matching them in a vector of the two", 5s, () => {
+    ensure(column.matches_in(distinct) == matches, "a row matches its version")
+  })
+
+  report.limit("sharing them", 5s, () => ensure(column.share_repeats() == 0, "nothing is saved"))
+  ensure_usage(column, live: 400_000, dead: 0, blocks: 2)
+}
+
 fn reuse_after_many_blocks(edit report: Report) {
   address = "https://www.shop.example/items/0000001"
   var vector = PackedStrings(block_size: 64)
@@ -124,6 +147,7 @@ fn main() -> u8 {
   cut_off_lines(edit report)
   sort_versions(edit report, count: 100, size: 2000, step: 19)
   sort_versions(edit report, count: 20, size: 500_000, step: 20_000)
+  group_versions(edit report)
   reuse_after_many_blocks(edit report)
   if report.is_fine { 0 } else { 1 }
 }
