@@ -94,21 +94,37 @@ fn joined(take vector: PackedStrings, rows: [Int]) -> PackedStrings {
 // Some rows, and the strings that they were selected from.
 type Table { rows: PackedStrings, strings: PackedStrings }
 
-type Call = order_all | order_in_reverse | sort
+type Call =
+  | order_all
+  | order_in_reverse
+  | sort
+  | groups
+  | match_in_itself
+  | match_in_the_strings
+  | match_the_strings
+  | share_repeats
+  | find
+  | compare_with_a_copy
 
 // Returns what the call costs, and its answer.
-fn Call.make(self, take table: Table) -> (Duration, List<Int>) {
-  var answer = List<Int>()
+fn Call.make(self, take table: Table) -> (Duration, List<Int?>) {
+  (rows, strings) = (copy table.rows, table.strings)
+  var answer = List<Int?>()
   cost = cost_of(() => match self {
-    :order_all => answer = table.rows.order_all()
-    :order_in_reverse => answer = table.rows.order_all(:descending)
+    :order_all => answer = rows.order_all().map(row => some(row))
+    :order_in_reverse => answer = rows.order_all(:descending).map(row => some(row))
     :sort => table.rows.sort()
+    :groups => answer = rows.groups().numbers.map(number => some(number))
+    :match_in_itself => answer = rows.matches_in(rows)
+    :match_in_the_strings => answer = rows.matches_in(strings)
+    :match_the_strings => answer = strings.matches_in(rows)
+    :share_repeats => { table.rows.share_repeats() }
+    :find => answer = [rows.find(concat([rows.at(0)[..rows.size_at(0) - 5], "?????"]))]
+    :compare_with_a_copy => answer = [Int(rows == table.rows)]
   })
 
-  if self is :sort {
-    answer = List.filled_by(100, k => {
-      table.strings.find(table.rows.at(k * table.rows.size() / 100)) else -1
-    })
+  if self is :sort | :share_repeats {
+    answer = List.filled_by(100, k => strings.find(table.rows.at(k * rows.size() / 100)))
   }
 
   (cost, answer)
