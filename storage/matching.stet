@@ -2,6 +2,8 @@
 //
 // Each string is hashed to a key, and a table of their keys proposes a match, which is then
 // compared. The few proposals that turn out wrong are settled by a Map, on one core.
+//
+// That reads a string for each row, so rows that repeat a large entry are left out first.
 part proofs/matching
 
 import parallel
@@ -13,6 +15,7 @@ import ./hashing { Look, Reach, are_keys, key_for, key_of, look_of, write_keys }
 import ./key_table { KeyTable }
 import ./order
 import ./sources { Column, Source }
+import ./thinning { Thinned, thin }
 
 // If `is_one`, the two are the same vector, so entries that have the same place have equal strings.
 pub data Pair { ours: Column, theirs: Column, is_one: Bool }
@@ -25,6 +28,41 @@ const in_doubt = -1
 
 // For each of our positions, the first of theirs that has its string, or their size if none does.
 pub fn Pair.first_matches(self) -> List<Int> {
+  claim if @is_sound() { @are_first_matches(result) }
+
+  thinned = thin(@ours.entries) else {
+    return if @is_one { @match_each() } else { @match_in_thinned() }
+  }
+
+  ours = Column { blocks: @ours.blocks, entries: thinned.entries }
+  firsts = if @is_one {
+    found = Pair { ours, theirs: ours, is_one: true }.match_each()
+    proof if @is_sound() {
+      thinning_theirs_keeps_matches(Pair { ours, theirs: @theirs, is_one: false }, thinned, found)
+    }
+
+    thinned.positions_of(found)
+  } else {
+    Pair { ours, theirs: @theirs, is_one: false }.match_in_thinned()
+  }
+
+  proof if @is_sound() { thinning_ours_keeps_matches(self, thinned, firsts) }
+  parallel.map(thinned.numbers, number => firsts[number])
+}
+
+// The same, where our side needs no more thinning.
+fn Pair.match_in_thinned(self) -> List<Int> {
+  claim if @is_sound() { @are_first_matches(result) }
+
+  thinned = thin(@theirs.entries) else return @match_each()
+  theirs = Column { blocks: @theirs.blocks, entries: thinned.entries }
+  found = Pair { ours: @ours, theirs, is_one: false }.match_each()
+  proof if @is_sound() { thinning_theirs_keeps_matches(self, thinned, found) }
+  thinned.positions_of(found)
+}
+
+// The same, where neither side does.
+fn Pair.match_each(self) -> List<Int> {
   claim if @is_sound() { @are_first_matches(result) }
 
   @first_matches_by(@choose_reach())

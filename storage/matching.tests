@@ -37,6 +37,38 @@ test "the matches are the first equal strings, however little of each is hashed"
   }
 }
 
+// Rows of a few strings, of which some are large, and some are equal but stored apart.
+fn joined(edit rng: Rng) -> Stored {
+  var stored = Stored(List.filled_by(1 + rng.below(6), _ => {
+    var string = List.filled([5, 40, 3000, 3000][rng.below(4)], u8('a'))
+    string[string.size / 2] = u8(rng.below(2))
+    string
+  }))
+
+  stored.entries =
+    List.filled_by(rng.below(200), _ => stored.entries[rng.below(stored.entries.size)])
+  stored
+}
+
+fn Stored.strings(self) -> List<List<u8>> { @entries.map(stored => @blocks.string(stored).list()) }
+
+test "the matches are the first equal strings, whichever side has repeats left out" (seed: u32) {
+  var rng = random.new(seed)
+  (a, b) = (joined(edit rng), joined(edit rng))
+  (ours, theirs) = (a.strings(), b.strings())
+  expect a.beside(b).first_matches() == ours.map(string => theirs.find(string) else theirs.size)
+  expect a.with_itself().first_matches() == ours.filter_map(string => ours.find(string))
+}
+
+test "repeats are left out only of large strings, and without the blocks" {
+  var stored = Stored([List.filled(3000, u8('a')), List.filled(40, u8('a'))])
+  expect thin(stored.entries) is none
+  stored.entries = List.filled_by(100, row => stored.entries[Int(row < 2)])
+  stored.blocks = Blocks(1)  // Reading a block would now panic.
+  expect thin(stored.entries)?.positions == [0, 1, 2]
+  expect stored.with_itself().first_matches() == [0, 0] + List.filled(98, 2)
+}
+
 test "strings are hashed only as far as it takes to tell them apart" {
   (odd_at, reach) = each((2, 0), (50, 64), (1990, 64), (200, 256), (1000, 1024))
   stored = Stored(List.filled_by(50, number => {

@@ -82,3 +82,24 @@ spec fn Pair.indexes_strings(self, by_string: Map<[u8], Int>, rivals: [Int]) -> 
       @theirs.has(first) and @theirs.string_of(first) == string
     }
 }
+
+proof fn thinning_ours_keeps_matches(pair: Pair, thinned: Thinned, firsts: [Int]) {
+  spec ours = Column { blocks: pair.ours.blocks, entries: thinned.entries }
+
+  require thinned.is_of(pair.ours.entries)
+  require Pair { ours, theirs: pair.theirs, is_one: false }.are_first_matches(firsts)
+
+  claim every position, number in thinned.numbers { pair.is_first_match(position, firsts[number]) }
+}
+
+// A row that's left out has the entry of an earlier one, so it isn't the first with its string.
+proof fn thinning_theirs_keeps_matches(pair: Pair, thinned: Thinned, found: [Int]) {
+  spec theirs = Column { blocks: pair.theirs.blocks, entries: thinned.entries }
+
+  require thinned.is_of(pair.theirs.entries)
+  require Pair { ours: pair.ours, theirs, is_one: false }.are_first_matches(found)
+
+  claim every position, number in found {
+    pair.is_first_match(position, thinned.positions.get(number) else thinned.numbers.size)
+  }
+}
