@@ -14,6 +14,7 @@ import ./storage/grouping
 import ./storage/holdings { Held }
 import ./storage/matching { Pair }
 import ./storage/order { true_order }
+import ./storage/rereads { Rereads }
 import ./storage/searching { SearchTree }
 import ./storage/selection { Selection, picked }
 import ./storage/sorting
@@ -726,8 +727,15 @@ pub PackedStrings is Equal {
     }
 
     // Only now that no pair of entries has settled it are the blocks read.
+    var rereads = Rereads<(Entry, Entry)>(@live_bytes())
     for position, ours in @entries {
-      if not ours.is_inline() and @at(position) != other.at(position) { return false }
+      invariant every (a, b) in rereads.seen { @blocks.string_of(a) == other.blocks.string_of(b) }
+
+      if ours.is_inline() or rereads.is_repeat((ours, other.entries[position]), ours.size()) {
+        continue
+      }
+
+      if @at(position) != other.at(position) { return false }
     }
 
     true

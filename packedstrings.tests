@@ -224,6 +224,14 @@ test "vectors are equal by their strings, and not by where those are stored" {
   expect names == PackedStrings.of(["Margaret Hamilton"], block_size: 1)
 }
 
+test "a large string that's skipped as a repeat doesn't hide a later one that differs" {
+  var vector = PackedStrings.of(["a".repeat(2000), "a".repeat(1999) + "b"]), other = copy vector
+  vector.select(List.filled(9, 0) + [1])
+  other.select(List.filled(10, 0))
+  expect vector.find("a".repeat(1999) + "b") == 9 and other.find(vector.at(9)) is none
+  expect vector == copy vector and vector != other and other != vector
+}
+
 test "no comparison reads a block where lengths or prefixes settle it" {
   var names = PackedStrings.of(["Barbara Liskov", "Barbara Liskov, PhD", "Martha Pollack"])
   names.blocks = Blocks(1)  // Reading a block would now panic.

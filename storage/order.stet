@@ -92,10 +92,19 @@ pub inline fn Probe.new(blocks: Blocks, string: [u8]) -> Probe {
   Probe { string, head: u32(word_at(string, 0) >> 32), hint: blocks.landmark.hint(string) }
 }
 
+// If this is false, the entry has some other string.
+pub inline fn Probe.may_match(self, entry: Entry) -> Bool {
+  claim every blocks: Blocks {
+    if @suits(blocks) and blocks.holds(entry) and blocks.string_of(entry) == @string { result }
+  }
+
+  entry.may_have(@string.size, @head, @hint)
+}
+
 pub inline fn Probe.matches(self, blocks: Blocks, entry: Entry) -> Bool {
   claim if @suits(blocks) and blocks.holds(entry) { result == (blocks.string_of(entry) == @string) }
 
-  entry.may_have(@string.size, @head, @hint) and is_equal_to(blocks, entry, @string)
+  @may_match(entry) and is_equal_to(blocks, entry, @string)
 }
 
 pub inline fn Probe.is_after(self, blocks: Blocks, entry: Entry) -> Bool {

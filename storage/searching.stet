@@ -8,6 +8,7 @@ import parallel
 import ./blocks { Blocks }
 import ./entry { Entry, agree_for, padded_byte, padded_half, padded_word, shared_size, word_at }
 import ./order { Probe }
+import ./rereads { Rereads }
 
 pub spec fn is_first_place(place: Int?, strings: [[u8]], string: [u8]) -> Bool {
   (if place is some(found) { 0 <= found < strings.size and strings[found] == string })
@@ -68,9 +69,16 @@ fn find_in_batch(blocks: Blocks, entries: [Entry], start: Size, probe: Probe) ->
       and every i in start..(result else end) { blocks.string_of(entries[i]) != probe.string }
   }
 
+  var rereads = Rereads<Entry>(blocks.live_bytes / (entries.size / batch_size + 1))
   for position in start..min(start + batch_size, entries.size) {
+    invariant if blocks.holds_all(entries) {
+      every earlier in rereads.seen { blocks.string_of(earlier) != probe.string }
+    }
+
     entries.prefetch(position + 128)
-    if probe.matches(blocks, entries[position]) { return position }
+    next = entries[position]
+    if not probe.may_match(next) or rereads.is_repeat(next, probe.string.size) { continue }
+    if probe.matches(blocks, next) { return position }
   }
 
   none

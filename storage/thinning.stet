@@ -10,7 +10,7 @@ const weight_unit = 256
 // Thinning takes one core. It only pays if the rows weigh this much on average, and the distinct
 // entries weigh this many times less in all.
 const min_mean_weight = 2
-const min_repeats = 16
+const min_repeats = 32
 
 inline fn weight_of(entry: Entry) -> Int { entry.size() / weight_unit }
 
