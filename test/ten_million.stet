@@ -103,9 +103,51 @@ fn lower_every_second() {
   }
 }
 
+fn lower_a_shared_log() {
+  var log = PackedStrings()
+  for position in 0..count { log.push(loud_item(position % item_count)) }
+  log.share_repeats()
+  ensure(log.live_bytes() == 9_500_000, "one copy of each is left")
+
+  for position in 0..count { ensure(log.lower_case(position), "each has capitals") }
+  ensure(log.live_bytes() <= 19_000_000, "the live bytes at most double")
+  for position in 0..count {
+    lowered = "https://www.shop.example/items/{(position % item_count).zero_pad(7)}"
+    ensure(log.at(position) == lowered.bytes, "each is lowered")
+  }
+}
+
+// The odd rows have their one other byte twice as far in.
+fn document(row: Int, odd_byte: u8) -> List<u8> {
+  List.filled_by(200_000, at => if at == 66_666 * (row % 2 + 1) { odd_byte } else { 'a' })
+}
+
+fn lower_shared_documents() {
+  var rows = PackedStrings()
+  for row in 0..2 { rows.push(document(row, 'B')) }
+
+  // allow(slow-guard): this isn't timed.
+  rows.select(List.filled_by(10_000, row => row % 2))
+  rows.lower_case(0)
+  ensure(rows.at(0) == document(0, 'b') and rows.at(2) == document(2, 'B'), "just one is lowered")
+  ensure(rows.live_bytes() == 600_000, "it gets a copy")
+  rows.lower_case(2)
+  ensure(rows.live_bytes() == 600_000, "the next uses that copy")
+
+  for row in 0..10_000 { rows.lower_case(row) }
+  lowered = [document(0, 'b'), document(1, 'b')]
+  for _ in 0..2 {
+    ensure(rows.live_bytes() <= 800_000, "the live bytes at most double")
+    for row in 0..10_000 { ensure(rows.at(row) == lowered[row % 2], "each is lowered") }
+    rows.repack_all()
+  }
+}
+
 fn main() {
   sort_addresses()
   share_one_text()
   tabulate_a_log()
   lower_every_second()
+  lower_a_shared_log()
+  lower_shared_documents()
 }
