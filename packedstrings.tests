@@ -664,7 +664,13 @@ type Step =
 
 // The model tags each byte that it's given, so that it can count the distinct ones still in use.
 type Tagged { value: u8, tag: Int }
-type Model { strings: List<List<Tagged>> = [], tags_used: Int = 0 }
+
+type Model {
+  strings: List<List<Tagged>> = [],
+  tags_used: Int = 0,
+  // What lower-casing has made of the bytes with these tags.
+  copies: Map<List<Int>, List<Tagged>> = Map(),
+}
 
 fn Model.tagged(edit self, bytes: [u8]) -> List<Tagged> {
   first = @tags_used
@@ -679,7 +685,8 @@ fn Model.live_bytes(self) -> Int {
   Set.of(long.flatten().map(byte => byte.tag)).size
 }
 
-// The bytes keep their tags, unless another long string has one of the capitals. Then it's a copy.
+// The bytes keep their tags, unless another long string has one of the capitals. Then it's a copy,
+// which is the same for all that had the very same bytes, until there's another kind of change.
 fn Model.lower_case(edit self, position: Int) -> Bool {
   var string = @strings[position].list()
   tags = string.filter(byte => 'A' <= byte.value <= 'Z').map(byte => byte.tag)
@@ -688,12 +695,18 @@ fn Model.lower_case(edit self, position: Int) -> Bool {
   }
 
   users = @strings.count(other => other.size > 12 and other.any(byte => tags.has(byte.tag)))
-  @strings[position] = if users > 1 { @tagged(untagged(string)) } else { string }
+  if users > 1 {
+    (place, fresh) = (string.map(byte => byte.tag), @tagged(untagged(string)))
+    string = @copies.get_or_insert(place, fresh)
+  }
+
+  @strings[position] = string
   not tags.is_empty()
 }
 
 fn take_step(edit vector: PackedStrings, edit model: Model, step: Step) {
   count = model.strings.size
+  if step is not :lower_case(_) { model.copies.clear() }
   match step {
     :push(sample) => take_step(edit vector, edit model, :push_bytes(sample.bytes()))
     :push_bytes(bytes) => {
@@ -714,7 +727,7 @@ fn take_step(edit vector: PackedStrings, edit model: Model, step: Step) {
       (usage, live_before) = (vector.block_usage(), model.live_bytes())
       expect vector.lower_case(pick % count) == model.lower_case(pick % count)
 
-      // A copy would have raised the live bytes.
+      // A new copy would have raised the live bytes.
       if model.live_bytes() == live_before { expect vector.block_usage() == usage }
     }
     :remove(pick) => if count > 0 {
@@ -912,6 +925,64 @@ test "they still agree after a long, busy run" (block_size: SmallBlock, seed: u3
   expect vector.block_usage().is_empty() and vector.dead_bytes() == 0
 }
 
+// Rows come to share whole strings in each way that they can.
+type Sharing = select(Picks) | push_whole(u8) | set_whole(u8, u8) | share_repeats | repack
+
+const whole = Cut { front: 0, back: 0 }
+
+test "lower-casing every row at most doubles the live bytes, if rows share only whole strings" (
+  block_size: SmallBlock,
+  samples: List<Sample>,
+  sharings: List<Sharing>,
+) {
+  var vector = PackedStrings(block_size), model = Model {}
+  for sample in samples {
+    take_step(edit vector, edit model, :push_bytes(sample.bytes() + ['Z']))
+  }
+
+  for sharing in sharings {
+    take_step(edit vector, edit model, match sharing {
+      :select(picks) => :select(picks)
+      :push_whole(source) => :push_substring(source, whole)
+      :set_whole(pick, source) => :set_substring(pick, source, whole)
+      :share_repeats => :share_repeats
+      :repack => :repack(255)
+    })
+  }
+
+  (before, live_before) = (vector.iter().map(string => string.list()), vector.live_bytes())
+  for position, string in before {
+    expect vector.lower_case(position) and vector.at(position) == string.lower_ascii()
+    expect vector.live_bytes() <= 2 * live_before
+  }
+}
+
+// Steps seldom lower-case twice in a row, so this does little else, on rows that overlap.
+test "a run of lower-casing agrees with the model" (block_size: SmallBlock, seed: u32) {
+  var vector = PackedStrings(block_size), model = Model {}, rng = random.new(seed)
+  for _ in 0..3 {
+    string = List.filled_by(30, _ => if rng.below(8) == 0 { u8('A') } else { 'a' })
+    take_step(edit vector, edit model, :push_bytes(string))
+  }
+
+  for _ in 0..6 {
+    cut = Cut { front: 6 * rng.below(3), back: 5 * rng.below(2) }
+    take_step(edit vector, edit model, :push_substring(u8(rng.below(3)), cut))
+  }
+
+  take_step(edit vector, edit model, :select(rng.bytes(30)))
+  for _ in 0..80 {
+    step: Step = if rng.below(20) == 0 {
+      random_step(edit rng)
+    } else {
+      :lower_case(u8(rng.below(256)))
+    }
+
+    take_step(edit vector, edit model, step)
+    expect_agreement(vector, model)
+  }
+}
+
 // What a call leaves for later ones
 
 // Makes the calls that leave each kind of memo, or put off counting shared bytes.
@@ -922,6 +993,7 @@ table steps_that_leave(leftover: Leftover) -> List<Step> {
   :many_substrings => List.filled_by(40, at => Step.push_substring(u8(at), trim))
   :repeats         => [:select(List.filled_by(60, at => u8(at / 2)))]
   :shared_repeats  => [:push(long_sample), :insert(2, long_sample), :share_repeats]
+  :lowered_copy    => [:select(List.filled_by(60, at => u8(at / 6))), :lower_case(0)]
 }
 
 type Leftover =
@@ -931,6 +1003,7 @@ type Leftover =
   | many_substrings
   | repeats
   | shared_repeats
+  | lowered_copy
 
 const trim = Cut { front: 1, back: 1 }
 const long_sample = Sample { size: 20, odd_at: 7, odd_byte: :letter }

@@ -106,8 +106,11 @@ fn Trial.apply(edit self, change: Change, rarity: Int) {
     }
     :lower_case => {
       @copy_short_strings()
-      var users = @users()
-      for position in 0..size by rarity { @lower_case(position, edit users) }
+      var users = @users(), copies = Map<Range, Range>()
+      for position in 0..size by rarity { @lower_case(position, edit users, edit copies) }
+
+      // This ends the run, since the next change may turn out to make no call.
+      if size > 0 { @vector.swap(0, 0) }
     }
     :sort => {
       @vector.sort()
@@ -192,7 +195,8 @@ fn Trial.users(self) -> List<Int> {
   users
 }
 
-fn Trial.lower_case(edit self, position: Int, edit users: [Int]) {
+// `copies` has what this run has made of each range that needed one.
+fn Trial.lower_case(edit self, position: Int, edit users: [Int], edit copies: Map<Range, Range>) {
   range = copy @ranges[position]
   lowered = @string(position).lower_ascii()
   changed = List
@@ -204,6 +208,7 @@ fn Trial.lower_case(edit self, position: Int, edit users: [Int]) {
   } else {
     for edit count in users[range.start..range.end] { count -= 1 }
     @replace(position, lowered)
+    @ranges[position] = copies.get_or_insert(range, @ranges[position])
   }
 }
 
