@@ -8,8 +8,9 @@ pub module
 part proofs/vector
 
 import parallel
-import ./storage/blocks { Blocks, Lookahead }
-import ./storage/entry { Entry, padded_half }
+import ./storage/blocks { Blocks, Lookahead, Lowering }
+import ./storage/copies { Copies }
+import ./storage/entry { Entry, Span, padded_half }
 import ./storage/grouping
 import ./storage/holdings { Held }
 import ./storage/matching { Pair }
@@ -73,6 +74,7 @@ pub spec fn PackedStrings.is_sound(self) -> Bool {
       and cache.lookahead.is_true_of(@blocks, @entries)
       and (if cache.tree is some(tree) { tree.indexes(@strings()) })
     :substrings_from(start) => @blocks.serves_up_to(@entries, start)
+    :lowering(run) => @blocks.serves(@entries) and @has_lowered_copies(run.copies)
   }
 }
 
@@ -86,6 +88,7 @@ type Memo =
   | nothing
   | cached(Cache)
   | substrings_from(Size)  // The entries from here on are substrings that the blocks don't know of.
+  | lowering(Lowering)
 
 // A sort may leave a tree. Repacking and sharing repeats keep it, since they change no string.
 type Cache { tree: SearchTree? = none, lookahead: Lookahead = Lookahead() }
@@ -266,7 +269,8 @@ pub spec fn PackedStrings.has_layout_of(self, before: PackedStrings) -> Bool {
 //
 // The bytes are changed where they lie, unless another string uses one of those capitals, as it may
 // after `select`, `share_repeats` or taking a substring. That string has to stay as it is, so this
-// one then gets a lowered copy, as by `set`.
+// one then gets a lowered copy. Until another kind of change, strings that were on the very same
+// bytes get one copy between them.
 pub inline fn PackedStrings.lower_case(edit self, position: Int) -> ignorable Bool {
   require 0 <= position < @size()
 
@@ -274,26 +278,77 @@ pub inline fn PackedStrings.lower_case(edit self, position: Int) -> ignorable Bo
 
   claim @became(old self, before.with_item_at(position, blocks.lowered(before[position])))
   claim result == before[position].any(byte => blocks.is_capital(byte))
-  claim if result { @memo is :nothing } else { identical(self, old self) }
+  claim if result { @memo is :nothing | :lowering(_) } else { identical(self, old self) }
   claim if (old self).is_sound() and not (old self).shares_a_capital(position) {
     @has_layout_of(old self)
   }
 
   @prefetch_after(position)
   first = blocks.find_capital(@at(position)) else return false
-  @begin_release()
+
+  // A run only has to begin once, and doesn't settle what it has put off itself.
+  if @memo is not :lowering(_) { @begin_release() }
   spec ready = self
   proof capitals_are_shared_by_count(self, position)
   if @blocks.shares_a_capital(@entries[position], first) {
-    lowered = @at(position).lower_ascii()
-    added = @new_entry(lowered)
-    @replace_entry(position, added)
+    @lower_by_copy(position, first)
   } else {
     @blocks.lower_in_place(edit @entries[position])
     proof if (old self).is_sound() { lowering_is_served(ready, self, position) }
+    proof if (old self).is_sound() and @memo is :lowering(run) {
+      lowering_keeps_copies(ready, self, position, run.copies)
+    }
   }
 
   true
+}
+
+// The string's first capital is at `first`.
+fn PackedStrings.lower_by_copy(edit self, position: Int, first: Int) {
+  require 0 <= position < @size(), not @entries[position].is_inline()
+
+  spec before = (old self).strings()
+  spec was_fit =
+    (old self).is_sound() and old @memo is :nothing | :lowering(_) and has_capital(before[position])
+
+  claim @memo is :lowering(_)
+  claim if was_fit {
+    @became(old self, before.with_item_at(position, blocks.lowered(before[position])))
+  }
+
+  var run = if replace(edit @memo, :nothing) is :lowering(earlier) {
+    earlier
+  } else {
+    Lowering(@blocks)
+  }
+
+  spec (ready, copies) = (self, run.copies)
+  prove if was_fit { ready.is_sound() and ready.has_lowered_copies(copies) }
+  original = @entries[position]
+  place = original.span_or_empty()
+  if run.copies.get(place) is some(known) {
+    @blocks.reuse(known, edit run, @size())
+    proof if was_fit {
+      holdings.entries_stay_alive(@entries)
+      blocks.growing_keeps_strings(ready.blocks, @blocks, @entries)
+    }
+
+    @replace_entry(position, known)
+    proof if was_fit { lowering_keeps_copies(ready, self, position, copies) }
+  } else {
+    lowered = @at(position).lower_ascii()
+    added = @new_entry(lowered)
+    @replace_entry(position, added)
+    proof if was_fit { lowering_keeps_copies(ready, self, position, copies) }
+
+    // Once these capitals have only one string left, no other will need this copy.
+    if @blocks.shares_a_capital(original, first) {
+      run.copies.put(place, added)
+      proof if was_fit { new_copy_is_true(ready, self, position) }
+    }
+  }
+
+  @memo = :lowering(run)
 }
 
 // Removes a string, and moves the later entries down.
@@ -309,7 +364,7 @@ pub fn PackedStrings.remove(edit self, position: Int) {
 inline fn PackedStrings.remove_entry(edit self, position: Int) {
   require 0 <= position < @size()
 
-  claim @memo == old @memo, @entries == (old @entries).without(position)
+  claim identical(@memo, old @memo), @entries == (old @entries).without(position)
   claim @blocks.has_shrunk_from(old @blocks)
   claim if (old @blocks).serves(old @entries) {
     @blocks.serves(@entries) and @strings() == (old self).strings().without(position)
@@ -352,7 +407,9 @@ fn PackedStrings.release_except(edit self, kept: Selection) {
 
   spec left = picked(old @entries, kept.mask())
 
-  claim @entries == old @entries, @memo == old @memo, @live_bytes() <= (old self).live_bytes()
+  claim @entries == old @entries,
+    identical(@memo, old @memo),
+    @live_bytes() <= (old self).live_bytes()
   claim if (old @blocks).serves(@entries) { @blocks.has_shrunk_from(old @blocks) }
   claim if (old @blocks).serves(@entries) {
     @blocks.serves(left) and @blocks.strings_of(left) == picked((old self).strings(), kept.mask())
@@ -388,7 +445,8 @@ inline fn PackedStrings.new_entry(edit self, string: [u8]) -> Entry {
 inline fn PackedStrings.replace_entry(edit self, position: Int, added: Entry) {
   require 0 <= position < @size()
 
-  claim @memo == old @memo, @blocks.has_shrunk_from(old @blocks)
+  claim identical(@memo, old @memo), @blocks.has_shrunk_from(old @blocks)
+  claim @entries == (old @entries).with_item_at(position, added)
   claim if (old self).awaits(added) {
     @blocks.serves(@entries)
       and @strings() == (old self).strings().with_item_at(position, (old @blocks).string_of(added))

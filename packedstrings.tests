@@ -581,6 +581,20 @@ test "a string whose capitals are shared gets a copy, and the last to use them d
   expect names.texts() == ["margaret hamilton", "margaret hamilton"]
 }
 
+test "rows on the same bytes get one copy between them, until another kind of change" {
+  var names = PackedStrings.of(["Margaret Hamilton"], block_size: each(17, 1000))
+  names.select(List.filled(6, 0))
+  for (position, live) in [(0, 34), (0, 34), (1, 34), (2, 34)] {
+    names.lower_case(position)
+    expect names.at(position) == "margaret hamilton" and names.live_bytes() == live
+  }
+
+  names.set(0, "Ada")
+  expect names.at(3) == "Margaret Hamilton" and names.lower_case(3) and names.live_bytes() == 51
+  expect names.lower_each() == [true, false, false, false, true, true] and names.live_bytes() == 51
+  expect names.texts()[1..] == List.filled(5, "margaret hamilton") and names.dead_bytes() == 0
+}
+
 test "a string that shares only bytes that stay is lower-cased where it lies" {
   (start, end, tally) = each((1, 14, (15, 0)), (0, 14, (29, 1)), (1, 15, (29, 1)))
   var vector = PackedStrings.of(["AbcdefghijklmnO"])

@@ -13,6 +13,7 @@ part proofs/repacking, proofs/choosing
 
 import parallel
 import sorted/numbers
+import ./copies { Copies }
 import ./entry { Entry, Span, max_inline_size, max_size }
 import ./holdings {
   Held, all_live, entries_stay_alive, live_splits, none_live, plus_counts, same_bytes_live,

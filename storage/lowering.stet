@@ -1,4 +1,5 @@
 // Lower-cases a string where it lies, which is only safe if no other string uses its capitals.
+// Otherwise it gets a copy, which later strings from the same place share.
 part of blocks
 
 const capitals = ascii_set_where(byte => byte is 'A'..='Z')
@@ -66,4 +67,36 @@ inline fn lower(edit string: [u8]) {
   claim string == lowered(old string)
 
   for edit byte in string { byte = byte.lower_ascii() }
+}
+
+// What a run of lower-casing remembers. It's only good until another kind of change.
+pub type Lowering {
+  pub copies: Copies,
+  reuses: Size,
+  mixed_block: u32?,  // The one block that may have both copies and strings with capitals.
+}
+
+pub fn Lowering.new(blocks: Blocks) -> Lowering {
+  claim every place: Span { result.copies.get(place) is none }
+
+  Lowering { copies: Copies(u32(blocks.block_size)), reuses: 0, mixed_block: blocks.open }
+}
+
+// Accounts for one more use of a copy. The run never releases or lowers a string in a block of
+// copies, so a long one puts off counting there, as a bulk change would.
+pub inline fn Blocks.reuse(edit self, lowered_copy: Entry, edit run: Lowering, entry_count: Size) {
+  claim @has_bytes_of(old self), identical(run.copies, old run.copies)
+  claim every held: Held {
+    if (old self).accounts_for(held) and held.keeps_alive(lowered_copy.place()) {
+      @accounts_for(held.plus(lowered_copy.place()))
+    }
+  }
+
+  run.reuses += 1
+  is_long = run.reuses > @bulk_cost(entry_count) / count_cost
+  if is_long and lowered_copy.span_or_empty().block != run.mixed_block {
+    @leave_one_uncounted(lowered_copy)
+  } else {
+    @share(lowered_copy)
+  }
 }

@@ -423,6 +423,24 @@ pub fn Blocks.leave_uncounted(edit self, entries: [Entry], shared: Selection) {
   @list_uncounted()
 }
 
+// The same for one copy of an entry.
+inline fn Blocks.leave_one_uncounted(edit self, entry: Entry) {
+  claim @has_bytes_of(old self)
+  claim every held: Held {
+    if (old self).accounts_for(held) and held.keeps_alive(entry.place()) {
+      @accounts_for(held.plus(entry.place()))
+    }
+  } by {
+    plus_counts(held, entry.place())
+    empty_span_counts_nothing(self, held, entry.place())
+  }
+
+  span = entry.span() else return
+  if @slots[span.block].shares is none { return }
+  @slots[span.block].shares = none
+  @uncounted.push(span.block)
+}
+
 fn Blocks.list_uncounted(edit self) {
   claim self == Blocks { ..old self, uncounted: @uncounted }
 
