@@ -55,7 +55,7 @@ pub type PackedStrings {
   }
   // Only these write any bytes in a block. The rest change entries, and free blocks.
   claim every pub method except [push, insert, set, lower_case, repack, repack_all] {
-    if (old self).is_sound() { @blocks.has_shrunk_from(old @blocks) }
+    if (old self).is_sound() { @blocks.has_no_new_bytes_since(old @blocks) }
   }
   // No change to a string or its position keeps what a sort or a repack cached. `lower_case` may
   // change nothing without failing, so it claims this for itself.
@@ -516,9 +516,29 @@ pub fn PackedStrings.select(edit self, positions: [Int]) {
   spec released = @blocks
   selected = entries_at(@entries, positions)
   if @blocks.are_cheap_to_count(selected, selected.size) {
-    @blocks.share_each(@entries, selection.later_uses(positions))
+    later = selection.later_uses(positions)
+    @blocks.share_each(@entries, later)
+    proof if ready.is_sound() {
+      holdings.later_uses_are_the_copies(@entries, positions, used.mask(), repeated.mask(), later)
+      blocks.only_counts_matter(
+        @blocks,
+        Held.picked_from(@entries, used.mask())
+          .joined(Held.by_entries(later.map(position => @entries[position]))),
+        Held.by_entries(selected),
+      )
+    }
   } else {
     @blocks.leave_uncounted(@entries, repeated)
+    proof if ready.is_sound() {
+      uncounted_selection_is_accounted_for(
+        released,
+        @blocks,
+        @entries,
+        positions,
+        used.mask(),
+        repeated.mask(),
+      )
+    }
   }
 
   proof if ready.is_sound() {
@@ -1027,5 +1047,9 @@ pub fn PackedStrings.shrink_entries(edit self) {
 
   @begin_change()
   @entries.shrink_to_fit()
+  spec ready = self
   @blocks.shrink_slots()
+  proof if ready.is_sound() {
+    blocks.dropping_slots_keeps_strings(ready.blocks, @blocks, @entries)
+  }
 }

@@ -193,6 +193,31 @@ proof fn reordering_is_served(store: Blocks, before: [Entry], after: [Entry]) {
   holdings.order_is_ignored(after, before)
 }
 
+proof fn uncounted_selection_is_accounted_for(
+  released: Blocks,
+  after: Blocks,
+  entries: [Entry],
+  positions: [Int],
+  used: [Bool],
+  repeated: [Bool],
+) {
+  require holdings.are_used_and_repeated(used, repeated, positions, entries.size)
+  require released.serves(picked(entries, used))
+  require after.has_uncounted(released, Held.picked_from(entries, repeated))
+
+  spec selected = Held.by_entries(positions.map(position => entries[position]))
+  claim after.accounts_for(selected)
+
+  holdings.repeats_only_add_copies(entries, positions, used, repeated)
+  blocks.uncounting_keeps_counts(
+    released,
+    after,
+    Held.picked_from(entries, used),
+    Held.picked_from(entries, repeated),
+    selected,
+  )
+}
+
 proof fn selection_is_served(
   ready: Blocks,
   released: Blocks,
@@ -205,19 +230,13 @@ proof fn selection_is_served(
   require holdings.are_used_and_repeated(used, repeated, positions, entries.size)
   require released.serves(picked(entries, used)), after.has_bytes_of(released)
   require released.strings_of(picked(entries, used)) == picked(ready.strings_of(entries), used)
-  require after.has_uncounted(released, Held.picked_from(entries, repeated))
 
   spec selected = positions.map(position => entries[position])
+
+  require after.accounts_for(Held.by_entries(selected))
+
   claim after.serves(selected), after.strings_of(selected) == ready.strings_of(selected)
 
-  holdings.repeats_only_add_copies(entries, positions, used, repeated)
-  blocks.uncounting_keeps_counts(
-    released,
-    after,
-    Held.picked_from(entries, used),
-    Held.picked_from(entries, repeated),
-    Held.by_entries(selected),
-  )
   prove every position in positions {
     released.holds(entries[position])
       and released.string_of(entries[position]) == ready.string_of(entries[position])

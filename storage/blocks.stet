@@ -313,6 +313,9 @@ fn Blocks.free(edit self, id: u32) {
 
 // Gives back the vacant slots that come after the last block. No block's id changes.
 pub fn Blocks.shrink_slots(edit self) {
+  claim @has_dropped_slots_of(old self), @has_no_new_bytes_since(old self)
+  claim if (old self).is_tidy() { @is_tidy() }
+
   count = (@contents.find_last_where(bytes => not bytes.is_empty()) else -1) + 1
   if count == @slots.size { return }
   if @open is some(id) and id >= count { @open = none }
@@ -322,6 +325,7 @@ pub fn Blocks.shrink_slots(edit self) {
   @vacant.shrink_to_fit()
   @slots.shrink_to_fit()
   @contents.shrink_to_fit()
+  proof if (old self).is_tidy() { empty_slots_add_nothing(old self, count) }
 }
 
 inline fn Blocks.store(edit self, string: [u8]) -> Span {

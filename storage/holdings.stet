@@ -384,3 +384,66 @@ pub proof fn repeats_only_add_copies(
     picked_count_by_mask(entries, repeated, block, at)
   }
 }
+
+pub spec fn are_later_uses(later: [Int], positions: [Int]) -> Bool {
+  every position: Int {
+    later.count_of(position) == max(positions.count_of(position) - 1, 0)
+  }
+}
+
+proof fn later_uses_count_a_byte(
+  entries: [Entry],
+  positions: [Int],
+  used: [Bool],
+  repeated: [Bool],
+  later: [Int],
+  end: Int,
+  block: Int,
+  at: Int,
+) {
+  require are_used_and_repeated(used, repeated, positions, entries.size), 0 <= end <= entries.size
+  require are_later_uses(later, positions)
+  decreases end
+
+  claim selected_count(entries, positions, end, block, at)
+    == picked_count(entries, used, end, block, at) + selected_count(entries, later, end, block, at)
+
+  if end == 0 { return }
+  later_uses_count_a_byte(entries, positions, used, repeated, later, end - 1, block, at)
+  selected_count_steps(entries, positions, end - 1, block, at)
+  selected_count_steps(entries, later, end - 1, block, at)
+}
+
+// A selection has each entry that it uses once, and then once more for each later use.
+pub proof fn later_uses_are_the_copies(
+  entries: [Entry],
+  positions: [Int],
+  used: [Bool],
+  repeated: [Bool],
+  later: [Int],
+) {
+  require are_used_and_repeated(used, repeated, positions, entries.size)
+  require are_later_uses(later, positions), every position in later { 0 <= position < entries.size }
+
+  spec once = Held.picked_from(entries, used)
+  spec copies = Held.by_entries(later.map(position => entries[position]))
+  spec all = Held.by_entries(positions.map(position => entries[position]))
+  claim once.joined(copies).counts_as(all), every span in copies.spans { once.keeps_alive(span) }
+
+  joined_counts(once, copies)
+  prove every block: Int {
+    every at: Int {
+      all.count_at(block, at) == once.count_at(block, at) + copies.count_at(block, at)
+    }
+  } by {
+    unfold all.count_at(block, at)
+    unfold copies.count_at(block, at)
+    prove all.count_at(block, at) == selected_count(entries, positions, entries.size, block, at)
+    prove copies.count_at(block, at) == selected_count(entries, later, entries.size, block, at)
+    later_uses_count_a_byte(entries, positions, used, repeated, later, entries.size, block, at)
+    picked_count_by_mask(entries, used, block, at)
+  }
+
+  repeats_only_add_copies(entries, positions, used, repeated)
+  entries_stay_alive(later.map(position => entries[position]))
+}

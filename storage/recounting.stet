@@ -46,7 +46,11 @@ pub fn Blocks.release_except(edit self, entries: [Entry], kept: Selection) {
 
   is_few = dropped_count * release_cost < @bulk_cost(entries.size)
   if is_few and (@uncounted.is_empty() or @are_cheap_to_count(entries, entries.size)) {
-    if not @uncounted.is_empty() { @count_shares(entries) }
+    if not @uncounted.is_empty() {
+      @count_shares(entries)
+      proof if was_sound { counting_shares_keeps_counts(old self, self, all) }
+    }
+
     proof only_counts_matter(self, all, left.joined(gone))
     return @release_each(entries, dropped)
   }
@@ -404,7 +408,38 @@ pub fn Blocks.share_from(edit self, entries: [Entry], start: Size) {
 
 // Counts another copy of the entry at each of these positions.
 pub fn Blocks.share_each(edit self, entries: [Entry], positions: [Int]) {
-  for position in positions { @share(entries[position]) }
+  proved require every position in positions { 0 <= position < entries.size }
+
+  spec copies = Held.by_entries(positions.map(position => entries[position]))
+
+  claim @has_bytes_of(old self), @live_bytes == old @live_bytes
+  claim every held: Held {
+    if (old self).accounts_for(held) and every span in copies.spans { held.keeps_alive(span) } {
+      @accounts_for(held.joined(copies))
+    }
+  }
+
+  for done, position in positions {
+    invariant @has_bytes_of(old self), @live_bytes == old @live_bytes
+    invariant every held: Held {
+      if (old self).accounts_for(held) and every span in copies.spans { held.keeps_alive(span) } {
+        @accounts_for(held.joined(copies.up_to(done)))
+      }
+    }
+
+    spec earlier = self
+    @share(entries[position])
+    prove every held: Held {
+      if earlier.accounts_for(held.joined(copies.up_to(done)))
+          and held.keeps_alive(copies.spans[done]) {
+        @accounts_for(held.joined(copies.up_to(done + 1)))
+      }
+    } by {
+      holdings.joined_counts(held, copies.up_to(done))
+      prove held.joined(copies.up_to(done + 1))
+        == held.joined(copies.up_to(done)).plus(entries[position].place())
+    }
+  }
 }
 
 // Notes that the selected entries now have copies, or substrings, that `share` wasn't given.
@@ -453,7 +488,7 @@ fn Blocks.list_uncounted(edit self) {
 // Counts the shared bytes in the blocks that were left uncounted, which has to be done before an
 // entry is released by itself. `entries` has to be all that refer to these blocks.
 pub fn Blocks.count_shares(edit self, entries: [Entry]) {
-  claim @has_reshared(old self, Held.by_entries(entries))
+  claim @has_reshared(old self, Held.by_entries(entries)), @live_bytes == old @live_bytes
 
   ids = @uncounted.take()
   for wave in ids.chunks(@wave_size()) {

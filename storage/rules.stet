@@ -106,6 +106,13 @@ pub spec fn Blocks.has_shrunk_from(self, earlier: Blocks) -> Bool {
     and every id, bytes in @contents { bytes.size == 0 or bytes == earlier.contents[id] }
 }
 
+// The same, but the slots of freed blocks may have gone too.
+pub spec fn Blocks.has_no_new_bytes_since(self, earlier: Blocks) -> Bool {
+  @landmark == earlier.landmark
+    and @contents.size <= earlier.contents.size
+    and every id, bytes in @contents { bytes.size == 0 or bytes == earlier.contents[id] }
+}
+
 // Only counts have changed since `earlier`.
 pub spec fn Blocks.has_bytes_of(self, earlier: Blocks) -> Bool {
   @landmark == earlier.landmark and @contents == earlier.contents

@@ -126,12 +126,18 @@ pub fn used_and_repeated(positions: [Int], size: Size) -> (Selection, Selection)
 
 // The positions in a list, without the first use of each.
 pub fn later_uses(positions: [Int]) -> List<Int> {
+  claim every position in result { positions.has(position) }
   claim every position: Int {
     result.count_of(position) == max(positions.count_of(position) - 1, 0)
   }
 
   var seen = Set<Int>(), later = List<Int>()
-  for position in positions {
+  for done, position in positions {
+    invariant every other: Int {
+      uses = positions[..done].count_of(other)
+      seen.has(other) == (uses > 0) and later.count_of(other) == max(uses - 1, 0)
+    }
+
     if not seen.add(position) { later.push(position) }
   }
 

@@ -184,3 +184,35 @@ proof fn splitting_keeps_counts(blocks: Blocks, held: Held, whole: Span, a: Span
 
   only_counts_matter(blocks, held.plus(whole), held.plus(a).plus(b))
 }
+
+// Only empty slots have gone since `earlier`, from the end.
+pub spec fn Blocks.has_dropped_slots_of(self, earlier: Blocks) -> Bool {
+  @landmark == earlier.landmark
+    and @slots.size <= earlier.slots.size
+    and @slots == earlier.slots[..@slots.size]
+    and @contents == earlier.contents[..@slots.size]
+    and every id in @slots.size..earlier.slots.size { earlier.contents[id].size == 0 }
+}
+
+proof fn empty_slots_add_nothing(blocks: Blocks, count: Int) {
+  require blocks.is_tidy(), 0 <= count <= blocks.slots.size
+  require every id in count..blocks.slots.size { blocks.contents[id].size == 0 }
+
+  claim blocks.slots[..count].sum(block => Int(block.live_bytes)) == blocks.live_bytes
+  claim blocks.contents[..count].sum(bytes => bytes.size) == blocks.live_bytes + blocks.dead_bytes
+
+  prove blocks.slots[count..].sum(block => Int(block.live_bytes)) == 0
+  prove blocks.contents[count..].sum(bytes => bytes.size) == 0
+}
+
+pub proof fn dropping_slots_keeps_strings(before: Blocks, after: Blocks, entries: [Entry]) {
+  require before.serves(entries), after.has_dropped_slots_of(before), after.is_tidy()
+
+  claim after.serves(entries), after.strings_of(entries) == before.strings_of(entries)
+
+  prove every entry in entries {
+    after.holds(entry) and after.string_of(entry) == before.string_of(entry)
+  } by {
+    entry_survives(before, after, entry)
+  }
+}
