@@ -29,4 +29,5 @@ None.
 - Lower-casing changes the bytes where they lie, and leaves the live and dead bytes as they were, unless another string uses one of the capitals. Just then it gets a copy, so the last string on some bytes gets none.
 - While I make no change except lower-casing, rows that were on the very same bytes and need a copy get one between them. Strings that only overlap each get their own. Any other call that edits the vector ends that, even if it changes no string.
 - Sharing repeats keeps the copy at the lowest position, even where another would free more. It shares only what's there: an equal string that's added later gets a copy of its own.
-- Suffix arrays are allowed, but aren't the main use, so their cost in README.md is accepted.
+- Suffix arrays are allowed, but aren't the main use, so their costs in README.md are accepted. So is the memory that the largest block size takes.
+- `shrink_entries` changes no block's id, so it can't give back the ids below the highest in use.

@@ -69,10 +69,14 @@ packedstrings.stet documents them.
 - `sort`, `find`, `select`, the filters, ordering, grouping, matching, sharing and repacking use several cores on a long vector, with the same results as on one. `retain` calls your test in order, on your thread.
 - Ordering, grouping and matching only read, and need nothing sorted. If prefixes and lengths settle the whole answer, they read no block.
 - `share_repeats` points each long string at the bytes of the first that equals it, and returns how far the live bytes fell. It frees the blocks that it empties, and leaves the other dead bytes for a repack. It's a bulk change, as below.
-- `lower_case` turns "A" to "Z" into "a" to "z" where they lie, so the live and dead bytes stay as they were. The exception is a string with a capital that another string uses too, after `select`, `share_repeats` or taking a substring. It gets a lowered copy, as by `set`, so that the other doesn't change. So lower-case a column before you share its repeats.
+- `lower_case` turns "A" to "Z" into "a" to "z" where they lie, so the live and dead bytes stay as they were. The exception is a string with a capital that another string uses too, after `select`, `share_repeats` or taking a substring. It gets a lowered copy, so that the other doesn't change. While you make no other change, rows that were on the very same bytes get one copy between them. So if rows share only whole strings, lower-casing them all at most doubles the live bytes. Strings that only overlap each get their own.
 - A repack ranks all the blocks and passes over all the entries, so ask for many blocks at a time. Calls in a row share their passes, by keeping the positions of some entries until your next change.
-- Where entries share bytes, removing them one at a time takes up to two 8-byte counts for each shared range in each 4 KiB of a block. Bulk changes put off making those, so the first `set`, `set_substring`, `lower_case`, `remove`, `narrow` or `truncate` after one may take a few passes over the entries, with up to about 80 bytes of room for each. Live and dead bytes are exact throughout.
-- Counting a shared string takes a step for each 4 KiB of it. That only shows with millions of huge substrings: on all ten million suffixes of a 10 MB text, a filter takes a second or two, and the first `set` after it about 13 s.
+- Where entries share bytes, removing them one at a time takes up to two 8-byte counts for each shared range in each 4 KiB of a block. Bulk changes, and a long run of lower-casing shared rows, put off making those, so the first `set`, `set_substring`, `lower_case`, `remove`, `narrow` or `truncate` after one may take a few passes over the entries, with up to about 80 bytes of room for each. Live and dead bytes are exact throughout.
+- A change to a few strings doesn't cost more because their block is large, or because the vector once had many blocks. So cutting a text into fields a line at a time takes time in proportion to the text.
+- The vector keeps about 70 bytes for each block that it has had at one time, and a repack and `block_usage` pass over them all. `shrink_entries` gives back those with higher ids than any block in use.
+- Counting a shared string takes a step for each 4 KiB of it. That shows when you make or drop millions of huge substrings: on all ten million suffixes of a 10 MB text, a filter takes a second or two, and the first `set` after it about 13 s. `narrow`, and `set_substring` from a string to itself, only pay for the bytes that they cut off.
+- Sorting the suffixes of a text that repeats itself is slow: those of 1 MB twice over take 7 s, against 0.1 s without the repeat.
+- A very large block size can double the memory: with the largest, 4.4 GB of strings take over 8 GB.
 - `sort` needs room for a second copy of the entries, and usually up to as much again for ties. If nearly all the strings share a long beginning that a few break off from, the ties can take about four times as much, and are sorted on one core. If most prefixes tie, a long vector then keeps about 6 bytes a string to speed up `lower_bound`, until you change a string or its position, or call `shrink_entries`.
 
 ## Speed
@@ -117,21 +121,37 @@ A column's calls, on ten million strings: the same names and addresses, a log of
 - A sample decides how much of each string is hashed. Strings whose hashes then collide are settled on one core, by a Map. That's usually a few dozen, but data that misleads the sample is slower, and takes a Map's entry for each such string.
 - After sharing, the first `set` took 200 to 650 ms on these, and repacking everything up to 840 ms.
 
+Ten million rows that share a few large strings, as after a join. The strings differ in one byte each. test/time_limits.stet times most of these.
+
+| One run | 20 of 500 KB | 100 of 2 KB | 2 of 200 KB |
+|-|-:|-:|-:|
+| `sort` | 750 ms, 160 MB | 1230 ms, 160 MB | 430 ms, 160 MB |
+| `order_all` | 710 ms, 240 MB | 1130 ms, 240 MB | 410 ms, 240 MB |
+| `groups` | 260 ms, 80 MB | 260 ms, 80 MB | 190 ms, 80 MB |
+| `matches_in`, itself | 450 ms, 90 MB | 430 ms, 90 MB | 280 ms, 90 MB |
+| `share_repeats` | 300 ms, 160 MB | 290 ms, 160 MB | 210 ms, 160 MB |
+
+- These work on the distinct entries, once the strings are large and each is in dozens of rows. That's for rows on the very same bytes. Strings that only overlap are each read.
+- Finding those entries takes one core. In grouping, matching and sharing, it adds about 35 bytes for each other row on each side.
+- `==` skips a pair of large strings that it has already compared, and `find` one that it has met in the same 16,384 rows.
+
 Lower-casing ten million strings in turn, beside `set(i, at(i).lower_ascii())`. To measure one, run `stet build bench/lowering.stet -o tmp/lowering && tmp/lowering names lower_case 2`, where 2 means every second string.
 
-| Median of five runs | `lower_case` | Overwriting |
+| Median of three runs, on a slower machine than the first two tables | `lower_case` | Overwriting |
 |-|-:|-:|
-| Every name | 390 ms | 490 ms |
-| Every second name | 240 ms | 400 ms |
-| Every name, after a sort | 590 ms | 1830 ms |
-| Every name, with no capitals left | 140 ms | 500 ms |
-| Every address, in capitals | 360 ms | 520 ms |
-| Every name, after `share_repeats` | 2220 ms | 2600 ms |
-| Every address of a log, after `share_repeats` | 950 ms | 890 ms |
-| Every second one of those | 870 ms | 610 ms |
+| Every name | 650 ms | 830 ms |
+| Every second name | 320 ms | 470 ms |
+| Every name, after a sort | 850 ms | 2790 ms |
+| Every name, with no capitals left | 240 ms | 840 ms |
+| Every address, in capitals | 700 ms | 990 ms |
+| Every name, after `share_repeats` | 3790 ms | 4200 ms |
+| Every address of a log, after `share_repeats` | 1640 ms | 1460 ms |
+| Every second one of those | 1130 ms | 1000 ms |
 
 - On every second name, overwriting leaves 75 MB of dead bytes, and with a repack raises the peak by 140 MB. `lower_case` leaves none, and doesn't raise it.
-- A string that needs a copy costs an overwrite and the check that found it shared. So where nearly all of them do, as in that log, it takes up to about 1.5 times as long as overwriting.
+- A string that needs a copy costs the check that found it shared, a search for an earlier copy, and an overwrite. So where nearly all of them do, it can take up to about twice as long as overwriting.
+- Each copy that another row may yet need is remembered, in about 60 bytes, until your next change of another kind, or `shrink_entries`.
+- Each call reads its string as far as the first capital, even if other rows have the same bytes.
 
 ## What's proved, and what's tested
 
@@ -148,7 +168,7 @@ Lower-casing ten million strings in turn, beside `set(i, at(i).lower_ascii())`. 
 - A block's live bytes are exactly those that some string uses, the rest are dead, and the totals add up.
 - Reordering, filtering, taking substrings and sharing repeats copy nothing into a block.
 - A repack's report adds up the blocks that had the most dead bytes, and the vector's dead bytes fall by just what it reports. It takes as many blocks as you ask for unless no dead bytes are left, and `repack_all` leaves none.
-- Nothing that a sort or a repack cached is ever out of date.
+- Nothing that a sort, a repack or lower-casing cached is ever out of date.
 - A comparison reads a block only if both sides have the same first 4 bytes, and also:
   - for `compare` and `compare_to`, both are longer than that;
   - for `are_equal` and `is_equal_to`, both have the same length;
@@ -160,14 +180,15 @@ Lower-casing ten million strings in turn, beside `set(i, at(i).lower_ascii())`. 
 - `retain` is proved only if the function that you give it neither fails nor changes anything. `retain_by_mask` has no such limit.
 - A prefetch isn't counted as reading a block.
 - They count the bytes in blocks, but say nothing of time or of any other memory.
-- They don't limit the bytes that lower-casing adds when a capital is shared. Each such string gets a copy of its own, so a column with many repeats can grow to its full, unshared size.
+- They don't limit the bytes that lower-casing adds when a capital is shared. That's only tested, as below.
 
 **Only tested:**
 - Repeats and substrings that share bytes still do after a repack. Every repack also checks that, as below.
 - Repacking keeps to the block size, moves no bytes but those that it reports, and of two blocks with as many dead bytes takes the one with less to copy.
 - No block is read in the other cases that prefixes and lengths settle. That covers `sort`, `find`, `lower_bound`, ordering, grouping and matching, and comparisons whose first 4 bytes tie but which can have only one answer. Those tests take the blocks away.
+- Rows on the very same bytes get one lowered copy between them, and lower-casing every row at most doubles the live bytes if rows share only whole strings.
 - A filter is asked about each string once, in order, and one that fails changes nothing.
 
-The tests also compare the vector with a plain list, through generated sequences of changes. test/ does that with long vectors on several threads, has a run on ten million strings, and checks that long substrings, runs of repacks, a column's calls and lower-casing stay cheap. slow/ has a run on the largest string, and proves a user's program in a project of its own.
+The tests also compare the vector with a plain list, through generated sequences of changes. test/ does that with long vectors on several threads, has a run on ten million strings, and checks that long substrings, runs of repacks, a column's calls and lower-casing stay cheap. It also draws runs of small changes beside large or freed blocks, and columns that share large strings, and checks that neither costs much more for that. slow/ has a run on the largest string, and proves a user's program in a project of its own.
 
 **Checked at run time:** your positions and ranges, and the package's own indexes and sums. Those are the 186 unproved guards that `stet add` mentions. With valid arguments, one should fail only if more than 2³² entries share a byte, or a vector needs more than 2³² blocks. The three calls of `panic` are checks on the package itself. One is that a repack leaves as many live bytes as it found, so that shared bytes stay shared. The other two are that shared bytes have been counted before a string is dropped or lower-cased.
