@@ -110,16 +110,6 @@ proof fn lowering_keeps_a_copy(
     is_lowered_copy(before.blocks, before.entries, place, lowered)
 
   claim is_lowered_copy(after.blocks, after.entries, place, lowered)
-
-  unfold is_lowered_copy(before.blocks, before.entries, place, lowered)
-  prove not has_capital(after.strings()[position])
-  prove every other, stored in after.entries {
-    after.blocks.string_of(stored) == after.strings()[other]
-      and (other == position or after.blocks.string_of(stored) == before.blocks.string_of(stored))
-  }
-
-  holder = before.entries.find(lowered) else return
-  prove holder != position and after.entries[holder] == lowered
 }
 
 proof fn lowering_keeps_copies(
@@ -148,18 +138,6 @@ proof fn new_copy_is_true(before: PackedStrings, after: PackedStrings, position:
 
   spec place = before.entries[position].place()
   claim is_lowered_copy(after.blocks, after.entries, place, after.entries[position])
-
-  prove not has_capital(after.strings()[position])
-  prove every other, stored in after.entries {
-    after.blocks.string_of(stored) == after.strings()[other]
-      and (other == position or after.blocks.string_of(stored) == before.blocks.string_of(stored))
-  }
-
-  prove every stored in before.entries {
-    if stored.place() == place {
-      before.blocks.string_of(stored) == before.strings()[position]
-    }
-  }
 }
 
 proof fn lowering_is_served(before: PackedStrings, after: PackedStrings, position: Int) {

@@ -411,7 +411,6 @@ proof fn later_uses_count_a_byte(
   if end == 0 { return }
   later_uses_count_a_byte(entries, positions, used, repeated, later, end - 1, block, at)
   selected_count_steps(entries, positions, end - 1, block, at)
-  selected_count_steps(entries, later, end - 1, block, at)
 }
 
 // A selection has each entry that it uses once, and then once more for each later use.
@@ -430,14 +429,11 @@ pub proof fn later_uses_are_the_copies(
   spec all = Held.by_entries(positions.map(position => entries[position]))
   claim once.joined(copies).counts_as(all), every span in copies.spans { once.keeps_alive(span) }
 
-  joined_counts(once, copies)
   prove every block: Int {
     every at: Int {
       all.count_at(block, at) == once.count_at(block, at) + copies.count_at(block, at)
     }
   } by {
-    unfold all.count_at(block, at)
-    unfold copies.count_at(block, at)
     prove all.count_at(block, at) == selected_count(entries, positions, entries.size, block, at)
     prove copies.count_at(block, at) == selected_count(entries, later, entries.size, block, at)
     later_uses_count_a_byte(entries, positions, used, repeated, later, entries.size, block, at)

@@ -46,10 +46,7 @@ pub fn Blocks.release_except(edit self, entries: [Entry], kept: Selection) {
 
   is_few = dropped_count * release_cost < @bulk_cost(entries.size)
   if is_few and (@uncounted.is_empty() or @are_cheap_to_count(entries, entries.size)) {
-    if not @uncounted.is_empty() {
-      @count_shares(entries)
-      proof if was_sound { counting_shares_keeps_counts(old self, self, all) }
-    }
+    if not @uncounted.is_empty() { @count_shares(entries) }
 
     proof only_counts_matter(self, all, left.joined(gone))
     return @release_each(entries, dropped)
@@ -420,7 +417,6 @@ pub fn Blocks.share_each(edit self, entries: [Entry], positions: [Int]) {
   }
 
   for done, position in positions {
-    invariant @has_bytes_of(old self), @live_bytes == old @live_bytes
     invariant every held: Held {
       if (old self).accounts_for(held) and every span in copies.spans { held.keeps_alive(span) } {
         @accounts_for(held.joined(copies.up_to(done)))
@@ -467,7 +463,6 @@ inline fn Blocks.leave_one_uncounted(edit self, entry: Entry) {
     }
   } by {
     plus_counts(held, entry.place())
-    empty_span_counts_nothing(self, held, entry.place())
   }
 
   span = entry.span() else return

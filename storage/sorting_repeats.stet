@@ -70,23 +70,9 @@ fn order_by_rank(ranks: [Int]) -> List<Int> {
   claim is_order_by(result, ranks)
 
   var indexes = List.filled_by(ranks.size, index => index)
-  spec unsorted = indexes
 
   // This can't index, since std's sorts are only proved for a key that never panics.
   indexes.sort_by_int(index => ranks.get(index) else 0)
-  prove every j, later in indexes {
-    every i in 0..j {
-      if ranks.get(indexes[i]) == ranks.get(later) { indexes[i] <= later }
-    }
-  } by {
-    tied_items_kept_order(
-      indexes,
-      unsorted,
-      i,
-      j,
-      (a, b) => (ranks.get(a) else 0) < (ranks.get(b) else 0),
-    )
-  }
 
   indexes
 }

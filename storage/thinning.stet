@@ -58,6 +58,7 @@ fn thin_within(all: [Entry], max_weight: Int) -> Thinned? {
   var thinned = Thinned { entries: [], positions: [], numbers: [] }
   var by_entry = Map<Entry, Int>(), weight = 0
   for position, entry in all {
+    // The rows so far are thinned, and each large entry among them can be looked up.
     invariant thinned.is_of(all[..position])
     invariant every known, number in by_entry { thinned.entries.get(number) == known }
 

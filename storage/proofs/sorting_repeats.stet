@@ -50,7 +50,6 @@ proof fn ranks_sort_rows<S: Source>(
   all = range_list(0, unsorted.size)
   prove identical(rows, origins.map(index => unsorted.get(index) else unsorted[0]))
   prove identical(unsorted, all.map(index => unsorted.get(index) else unsorted[0]))
-  prove is_permutation(rows, unsorted)
   if not source.holds_all(unsorted) { return }
   prove every string: List<u8> {
     identical(rows_with(source, rows, string), rows_with(source, unsorted, string))
