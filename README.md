@@ -191,4 +191,4 @@ Lower-casing ten million strings in turn, beside `set(i, at(i).lower_ascii())`. 
 
 The tests also compare the vector with a plain list, through generated sequences of changes. test/ does that with long vectors on several threads, has a run on ten million strings, and checks that long substrings, runs of repacks, a column's calls and lower-casing stay cheap. It also draws runs of small changes beside large or freed blocks, and columns that share large strings, and checks that neither costs much more for that. slow/ has a run on the largest string, and proves a user's program in a project of its own.
 
-**Checked at run time:** your positions and ranges, and the package's own indexes and sums. Those are the 186 unproved guards that `stet add` mentions. With valid arguments, one should fail only if more than 2³² entries share a byte, or a vector needs more than 2³² blocks. The three calls of `panic` are checks on the package itself. One is that a repack leaves as many live bytes as it found, so that shared bytes stay shared. The other two are that shared bytes have been counted before a string is dropped or lower-cased.
+**Checked at run time:** your positions and ranges, and the package's own indexes and sums. Those are the 197 unproved guards that `stet add` mentions. With valid arguments, one should fail only if more than 2³² entries share a byte, or a vector needs more than 2³² blocks. The three calls of `panic` are checks on the package itself. One is that a repack leaves as many live bytes as it found, so that shared bytes stay shared. The other two are that shared bytes have been counted before a string is dropped or lower-cased.

@@ -410,7 +410,10 @@ proof fn later_uses_count_a_byte(
 
   if end == 0 { return }
   later_uses_count_a_byte(entries, positions, used, repeated, later, end - 1, block, at)
+
+  // Both lists gain the uses of the last position. A user's project needs both of these steps.
   selected_count_steps(entries, positions, end - 1, block, at)
+  selected_count_steps(entries, later, end - 1, block, at)
 }
 
 // A selection has each entry that it uses once, and then once more for each later use.
