@@ -385,10 +385,17 @@ pub proof fn repeats_only_add_copies(
   }
 }
 
-pub spec fn are_later_uses(later: [Int], positions: [Int]) -> Bool {
-  every position: Int {
-    later.count_of(position) == max(positions.count_of(position) - 1, 0)
-  }
+// Each position that's used has one use fewer among the later ones.
+pub spec fn are_later_uses(later: [Int], positions: [Int], used: [Bool]) -> Bool {
+  every at, is_used in used { positions.count_of(at) == Int(is_used) + later.count_of(at) }
+}
+
+proof fn picked_count_steps(entries: [Entry], mask: [Bool], last: Int, block: Int, at: Int) {
+  require 0 <= last < entries.size, mask.size == entries.size
+
+  claim picked_count(entries, mask, last + 1, block, at)
+    == picked_count(entries, mask, last, block, at)
+      + Int(mask[last] and entries[last].place().covers(block, at))
 }
 
 proof fn later_uses_count_a_byte(
@@ -402,7 +409,7 @@ proof fn later_uses_count_a_byte(
   at: Int,
 ) {
   require are_used_and_repeated(used, repeated, positions, entries.size), 0 <= end <= entries.size
-  require are_later_uses(later, positions)
+  require are_later_uses(later, positions, used)
   decreases end
 
   claim selected_count(entries, positions, end, block, at)
@@ -411,9 +418,11 @@ proof fn later_uses_count_a_byte(
   if end == 0 { return }
   later_uses_count_a_byte(entries, positions, used, repeated, later, end - 1, block, at)
 
-  // Both lists gain the uses of the last position. A user's project needs both of these steps.
-  selected_count_steps(entries, positions, end - 1, block, at)
-  selected_count_steps(entries, later, end - 1, block, at)
+  // Each count gains its uses of the last position. A user's project needs all of these steps.
+  last = end - 1
+  selected_count_steps(entries, positions, last, block, at)
+  selected_count_steps(entries, later, last, block, at)
+  picked_count_steps(entries, used, last, block, at)
 }
 
 // A selection has each entry that it uses once, and then once more for each later use.
@@ -425,18 +434,22 @@ pub proof fn later_uses_are_the_copies(
   later: [Int],
 ) {
   require are_used_and_repeated(used, repeated, positions, entries.size)
-  require are_later_uses(later, positions), every position in later { 0 <= position < entries.size }
+  require are_later_uses(later, positions, used),
+    every position in later { 0 <= position < entries.size }
 
   spec once = Held.picked_from(entries, used)
   spec copies = Held.by_entries(later.map(position => entries[position]))
   spec all = Held.by_entries(positions.map(position => entries[position]))
   claim once.joined(copies).counts_as(all), every span in copies.spans { once.keeps_alive(span) }
 
+  joined_counts(once, copies)
   prove every block: Int {
     every at: Int {
       all.count_at(block, at) == once.count_at(block, at) + copies.count_at(block, at)
     }
   } by {
+    unfold all.count_at(block, at)
+    unfold copies.count_at(block, at)
     prove all.count_at(block, at) == selected_count(entries, positions, entries.size, block, at)
     prove copies.count_at(block, at) == selected_count(entries, later, entries.size, block, at)
     later_uses_count_a_byte(entries, positions, used, repeated, later, entries.size, block, at)
