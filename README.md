@@ -121,7 +121,7 @@ A column's calls, on ten million strings: the same names and addresses, a log of
 - A sample decides how much of each string is hashed. Strings whose hashes then collide are settled on one core, by a Map. That's usually a few dozen, but data that misleads the sample is slower, and takes a Map's entry for each such string.
 - After sharing, the first `set` took 200 to 650 ms on these, and repacking everything up to 840 ms.
 
-Ten million rows that share a few large strings, as after a join. The strings differ in one byte each. test/time_limits.stet times most of these.
+Ten million rows that share a few large strings, as after a join. The strings differ in one byte each. test/built/time_limits.stet times most of these.
 
 | One run | 20 of 500 KB | 100 of 2 KB | 2 of 200 KB |
 |-|-:|-:|-:|

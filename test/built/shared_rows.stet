@@ -3,7 +3,7 @@
 // strings are in the same order, and compares their answers and their times.
 import packedstrings { PackedStrings }
 import random { Rng }
-import ./support/timing { Report, cost_of }
+import /test/support/timing { Report, cost_of }
 
 const row_count = 400_000
 

@@ -1,6 +1,6 @@
 // Jobs at full size that the owner has given a time limit for, with their answers.
 import packedstrings { PackedStrings }
-import ./support/timing { Report }
+import /test/support/timing { Report }
 
 fn ensure(holds: Bool, rule: Str) {
   if not holds { panic("broken: {rule}") }
