@@ -63,7 +63,7 @@ packedstrings.stet documents them.
 | See the waste | `live_bytes()`, `dead_bytes()`, `block_usage()` |
 | Get memory back | `share_repeats()`, `repack(max_blocks)`, `repack_all()`, `shrink_entries()` |
 
-- Strings are bytes. Pass text or bytes in, and call `utf8()` or `utf8_lossy()` on what you read. A substring's offsets count bytes.
+- Strings are bytes. Pass text or bytes in, and call `utf8()` or `utf8_lossy()` on what you read. A substring's offsets count bytes, so it can be cut inside a UTF-8 character.
 - A string can have up to 2³² − 1 bytes, and a longer one fails with `TooLong`. Up to 2³² entries can share one byte.
 - A position or a range that's out of bounds panics, as with a List. `get` returns none instead.
 - `sort`, `find`, `select`, the filters, ordering, grouping, matching, sharing and repacking use several cores on a long vector, with the same results as on one. `retain` calls your test in order, on your thread.
