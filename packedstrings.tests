@@ -30,6 +30,35 @@ test "a refusal names the limit" {
   expect "{refusal}" == "a string of 4294967296 bytes is over the limit of 4294967295"
 }
 
+test "a position, range, mask or count that's out of bounds panics" {
+  sim.allow_panics(1)
+  call = each(0..9)
+  expect tasks.isolated(() => {
+    var names = PackedStrings.of(["Ada", "Margaret Hamilton"])
+    match call {
+      0 => names.insert(3, "A")
+      1 => names.remove(2)
+      2 => names.swap(0, 2)
+      3 => names.narrow(1, 5, 4)
+      4 => names.push_substring(1, 0, 18)
+      5 => names.select([0, 2])
+      6 => names.retain_by_mask([true])
+      7 => names.truncate(-1)
+      else => _ = names.repack(-1)
+    }
+  }) fails _
+}
+
+test "inserting at the end, truncating past it and selecting nothing are allowed" {
+  var names = PackedStrings.of(["Ada", "Margaret Hamilton"])
+  names.insert(2, "A")
+  names.truncate(9)
+  expect names.texts() == ["Ada", "Margaret Hamilton", "A"]
+  names.select([])
+  expect names.is_empty() and names.block_usage().is_empty() and names.live_bytes() == 0
+  expect names.find("") is none and names.lower_bound("Ada") == 0
+}
+
 // Dead bytes
 
 // Each block's live and dead bytes.
@@ -160,6 +189,16 @@ test "a string can be overwritten with a substring of itself" {
   var vector = PackedStrings.of(["abcdefghijklmnopqrstuvwxyz"])
   vector.set_substring(0, 0, 13, 26)
   expect vector.texts() == ["nopqrstuvwxyz"] and vector.tallies() == [(13, 13)]
+}
+
+test "a substring may be empty, or cut inside a character" {
+  var names = PackedStrings.of(["Émilie du Châtelet"])
+  names.push_substring(0, 1, 14)
+  names.push_substring(0, 20, 20)
+  expect names.size_at(0) == 20 and names.at(1) == concat([[0x89], "milie du Ch", [0xc3]])
+  expect names.at(2).is_empty() and names.find("") == 2 and names.order_all() == [2, 1, 0]
+  names.remove(0)
+  expect names.live_bytes() == 13 and names.dead_bytes() == 7
 }
 
 // Comparing
@@ -460,6 +499,19 @@ test "the copy at the lowest position is kept, even if another would free more" 
   expect names.entries[1].span() == names.entries[2].span()
 }
 
+test "rows on large strings that are equal but stored apart are ordered, grouped and shared" {
+  var rows = PackedStrings.of(["a".repeat(2000), "a".repeat(1999) + "b", "a".repeat(2000)])
+  all = List.filled_by(30_000, row => row)
+  rows.select(all.map(row => row % 3))
+  expect rows.order_all(:descending)
+    == all.filter(row => row % 3 == 1) + all.filter(row => row % 3 != 1)
+
+  groups = rows.groups()
+  expect groups.first_positions == [0, 1] and groups.counts == [20_000, 10_000]
+  expect rows.share_repeats() == 2000
+  expect rows.repack_all() == Repacked { blocks: 1, moved_bytes: 4000, reclaimed_bytes: 2000 }
+}
+
 test "a vector with nothing in blocks has nothing to share" {
   var empty = PackedStrings(), short = PackedStrings.of(["Ada", "Ada"])
   expect empty.share_repeats() == 0 and empty.is_empty()
@@ -593,6 +645,76 @@ test "rows on the same bytes get one copy between them, until another kind of ch
   expect names.at(3) == "Margaret Hamilton" and names.lower_case(3) and names.live_bytes() == 51
   expect names.lower_each() == [true, false, false, false, true, true] and names.live_bytes() == 51
   expect names.texts()[1..] == List.filled(5, "margaret hamilton") and names.dead_bytes() == 0
+}
+
+// Four rows are on the same bytes, and the first has just been given a lowered copy.
+fn with_one_of_four_lowered() -> PackedStrings {
+  var names = PackedStrings.of(["Margaret Hamilton"])
+  names.select([0, 0, 0, 0])
+  names.lower_case(0)
+  expect names.live_bytes() == 34
+  names
+}
+
+test "an edit that changes no string still ends a run of lower-casing" {
+  var names = with_one_of_four_lowered()
+  match each(0..4) {
+    0 => names.swap(0, 0)
+    1 => names.truncate(4)
+    2 => { names.repack(0) }
+    else => names.shrink_entries()
+  }
+
+  expect names.lower_case(1) and names.live_bytes() == 51
+}
+
+test "reading, or lower-casing a string again, doesn't end a run" {
+  var names = with_one_of_four_lowered()
+  match each(0..4) {
+    0 => _ = names.groups()
+    1 => _ = names.order_all()
+    2 => _ = names.find("Margaret Hamilton")
+    else => { names.lower_case(0) }
+  }
+
+  expect names.lower_case(1) and names.live_bytes() == 34
+}
+
+test "a copy of a vector carries on a run of lower-casing by itself" {
+  var names = with_one_of_four_lowered(), other = copy names
+  for row in 1..4 { names.lower_case(row) }
+  expect names.texts() == List.filled(4, "margaret hamilton")
+  expect names.live_bytes() == 34 and names.dead_bytes() == 0
+  expect other.texts()[1..] == List.filled(3, "Margaret Hamilton")
+  other.lower_case(3)
+  expect other.at(2) == "Margaret Hamilton" and other.live_bytes() == 34
+}
+
+test "strings that only overlap each get a lowered copy of their own" {
+  alphabet = "ABCDEFGHIJKLMNOPQRSTUVWXYZ"
+  var vector = PackedStrings.of([alphabet])
+  for (start, end) in [(0, 20), (0, 20), (6, 26)] { vector.push_substring(0, start, end) }
+  for (row, live) in [(1, 46), (2, 46), (3, 66), (0, 66)] {
+    expect vector.at(0) == alphabet
+    expect vector.lower_case(row) and vector.live_bytes() == live and vector.dead_bytes() == 0
+  }
+
+  expect vector.at(3) == "ghijklmnopqrstuvwxyz"
+}
+
+test "the copies of a long run are freed with their last rows" {
+  var items = PackedStrings(block_size: 64)
+  for number in 0..3 { items.push("HTTPS://WWW.SHOP.EXAMPLE/Items/000000{number}") }
+  items.select(List.filled_by(30_000, row => row % 3))
+  _ = items.lower_each()
+  expect items.live_bytes() == 228 and items.tallies() == List.filled(6, (38, 0))
+  for (count, block_count) in [(29_997, 3), (1, 1)] {
+    items.truncate(count)
+    expect items.live_bytes() == 38 * block_count and items.dead_bytes() == 0
+    expect items.block_usage().size == block_count
+  }
+
+  expect items.texts() == ["https://www.shop.example/items/0000000"]
 }
 
 test "a string that shares only bytes that stay is lower-cased where it lies" {
