@@ -53,9 +53,18 @@ pub type PackedStrings {
   claim every pub method {
     if (old self).is_sound() { @is_sound() }
   }
-  // Only these write any bytes in a block. The rest change entries, and free blocks.
-  claim every pub method except [push, insert, set, lower_case, repack, repack_all] {
-    if (old self).is_sound() { @blocks.has_no_new_bytes_since(old @blocks) }
+  // Only the first six write any bytes in a block, and only `shrink_entries` drops slots. The rest
+  // change entries, and free blocks.
+  claim every pub method except [
+    push,
+    insert,
+    set,
+    lower_case,
+    repack,
+    repack_all,
+    shrink_entries,
+  ] {
+    if (old self).is_sound() { @blocks.has_shrunk_from(old @blocks) }
   }
   // No change to a string or its position keeps what a sort or a repack cached. `lower_case` may
   // change nothing without failing, so it claims this for itself.
@@ -1044,6 +1053,7 @@ pub fn PackedStrings.share_repeats(edit self) -> ignorable Size {
 // Gives back the room that's held for more entries and blocks, and anything that was cached.
 pub fn PackedStrings.shrink_entries(edit self) {
   claim @became(old self, (old self).strings())
+  claim if (old self).is_sound() { @blocks.has_no_new_bytes_since(old @blocks) }
 
   @begin_change()
   @entries.shrink_to_fit()
