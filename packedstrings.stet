@@ -10,12 +10,12 @@ part proofs/vector
 import parallel
 import ./storage/blocks { Blocks, Lookahead, Lowering }
 import ./storage/copies { Copies }
+import ./storage/distinct { Rereads }
 import ./storage/entry { Entry, Span, padded_half }
 import ./storage/grouping
 import ./storage/holdings { Held }
 import ./storage/matching { Pair }
 import ./storage/order { true_order }
-import ./storage/rereads { Rereads }
 import ./storage/searching { SearchTree }
 import ./storage/selection { Selection, picked }
 import ./storage/sorting

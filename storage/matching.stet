@@ -10,12 +10,12 @@ import parallel
 import random
 import ./blocks { prefetch_distance }
 import ./buckets
+import ./distinct { Distinct }
 import ./entry { Entry }
 import ./hashing { Look, Reach, are_keys, key_for, key_of, look_of, write_keys }
 import ./key_table { KeyTable }
 import ./order
 import ./sources { Column, Source }
-import ./thinning { Thinned, thin }
 
 // If `is_one`, the two are the same vector, so entries that have the same place have equal strings.
 pub data Pair { ours: Column, theirs: Column, is_one: Bool }
@@ -30,42 +30,32 @@ const in_doubt = -1
 pub fn Pair.first_matches(self) -> List<Int> {
   claim if @is_sound() { @are_first_matches(result) }
 
-  thinned = thin(@ours.entries) else {
-    return if @is_one { @match_each() } else { @match_in_thinned() }
+  // One vector is thinned only once.
+  ours = Distinct.thinned(@ours.blocks, @ours.entries)
+  others = if @is_one { none } else { Distinct.thinned(@theirs.blocks, @theirs.entries) }
+  theirs = if @is_one { ours } else { others }
+  pair = Pair { ours: thinned(@ours, ours), theirs: thinned(@theirs, theirs), is_one: @is_one }
+  var firsts = pair.first_matches_by(pair.choose_reach())
+
+  // The matches become rows of their whole column, and then each of our rows gets one.
+  spec half_thinned = Pair { ours: pair.ours, theirs: @theirs, is_one: false }
+  if theirs is some(kept) {
+    proof if @is_sound() { thinning_theirs_keeps_matches(half_thinned, kept, firsts) }
+    firsts = kept.positions_of(firsts)
   }
 
-  ours = Column { blocks: @ours.blocks, entries: thinned.entries }
-  firsts = if @is_one {
-    found = Pair { ours, theirs: ours, is_one: true }.match_each()
-    proof if @is_sound() {
-      thinning_theirs_keeps_matches(Pair { ours, theirs: @theirs, is_one: false }, thinned, found)
-    }
+  kept = ours else return firsts
+  proof if @is_sound() { thinning_ours_keeps_matches(self, kept, firsts) }
+  kept.spread(firsts)
+}
 
-    thinned.positions_of(found)
+// The rows of a column that are left to be matched.
+fn thinned(column: Column, kept: Distinct?) -> Column {
+  if kept is some(found) {
+    Column { blocks: column.blocks, entries: found.entries }
   } else {
-    Pair { ours, theirs: @theirs, is_one: false }.match_in_thinned()
+    column
   }
-
-  proof if @is_sound() { thinning_ours_keeps_matches(self, thinned, firsts) }
-  parallel.map(thinned.numbers, number => firsts[number])
-}
-
-// The same, where our side needs no more thinning.
-fn Pair.match_in_thinned(self) -> List<Int> {
-  claim if @is_sound() { @are_first_matches(result) }
-
-  thinned = thin(@theirs.entries) else return @match_each()
-  theirs = Column { blocks: @theirs.blocks, entries: thinned.entries }
-  found = Pair { ours: @ours, theirs, is_one: false }.match_each()
-  proof if @is_sound() { thinning_theirs_keeps_matches(self, thinned, found) }
-  thinned.positions_of(found)
-}
-
-// The same, where neither side does.
-fn Pair.match_each(self) -> List<Int> {
-  claim if @is_sound() { @are_first_matches(result) }
-
-  @first_matches_by(@choose_reach())
 }
 
 // Any reach gives the same answer.

@@ -62,10 +62,10 @@ test "the matches are the first equal strings, whichever side has repeats left o
 
 test "repeats are left out only of large strings, and without the blocks" {
   var stored = Stored([List.filled(3000, u8('a')), List.filled(40, u8('a'))])
-  expect thin(stored.entries) is none
+  expect Distinct.thinned(stored.blocks, stored.entries) is none
   stored.entries = List.filled_by(100, row => stored.entries[Int(row < 2)])
   stored.blocks = Blocks(1)  // Reading a block would now panic.
-  expect thin(stored.entries)?.positions == [0, 1, 2]
+  expect Distinct.thinned(stored.blocks, stored.entries)?.positions == [0, 1, 2]
   expect stored.with_itself().first_matches() == [0, 0] + List.filled(98, 2)
 }
 

@@ -6,9 +6,9 @@ part proofs/searching
 
 import parallel
 import ./blocks { Blocks }
+import ./distinct { Rereads }
 import ./entry { Entry, agree_for, padded_byte, padded_half, padded_word, shared_size, word_at }
 import ./order { Probe }
-import ./rereads { Rereads }
 
 pub spec fn is_first_place(place: Int?, strings: [[u8]], string: [u8]) -> Bool {
   (if place is some(found) { 0 <= found < strings.size and strings[found] == string })

@@ -2,14 +2,15 @@
 //
 // A long list is dealt into buckets, between keys that are sampled from it, and the cores share the
 // buckets. Rows are ordered by their stored prefixes first, and only ties are read from blocks.
-part sorting_repeats, sorting_ties, proofs/sorting, proofs/sorting_ties
-part proofs/sorting_repeats, proofs/sorting_stably
+part sorting_by_rank, sorting_ties, proofs/sorting, proofs/sorting_ties
+part proofs/sorting_by_rank, proofs/sorting_stably
 
 import parallel
 import random
 import sorted/numbers
 import ./blocks { Blocks, prefetch_distance }
 import ./buckets { Batch, in_bucket, range_of }
+import ./distinct { Distinct, max_dealt_agreement, min_rows_per_rank }
 import ./entry { Entry, agree_for, padded_word, prefix_size, word_at }
 import ./order
 import ./runs { Tie, are_in_turn, are_runs_of, are_sorted_but_for, is_shuffle_within }
@@ -26,13 +27,6 @@ const samples_per_splitter = 8
 
 // How many times a bucket that's still too large for one core is dealt again.
 const max_redeals = 3
-
-// Sorting by rank compares whole strings on one core. It only beats dealing, or windows, if each
-// entry has about this many rows.
-const min_repeats = 64
-
-// Reading this much of each row's string, on all cores, takes about as long as sorting by rank.
-const max_reread = 4096
 
 pub spec fn are_in_order<S: Source>(source: S, rows: [S.Row]) -> Bool {
   every j, later in rows {
@@ -94,8 +88,8 @@ fn sort_by_dealing<S: Source>(
   if is_tie and sort_without_keys(source, edit rows, max(known, prefix_size)) { return }
 
   most = if is_tie { max_common_size(source, rows, max(known, prefix_size)) } else { 0 }
-  is_deep = most > max_reread or redeals == 0
-  if is_deep and sort_repeats(source, edit rows, rows.size / min_repeats) { return }
+  is_deep = most > max_dealt_agreement or redeals == 0
+  if is_deep and sort_by_rank(source, edit rows, rows.size / min_rows_per_rank) { return }
 
   agreed = if is_tie { common_size(source, rows, max(known, prefix_size), most) } else { 0 }
   max_sorted = if redeals == 0 { rows.size } else { max_bucket }
@@ -239,14 +233,14 @@ fn Splitters.deal_batch<S: Source>(
   Batch.deal(batch, labels, bucket_count, batch[0])
 }
 
-// A quick limit on how far the strings can all agree. If it's over `max_reread`, none of them is
-// shorter than that limit.
+// A quick limit on how far the strings can all agree. If it's over `max_dealt_agreement`, none of
+// them is shorter than that limit.
 fn max_common_size<S: Source>(source: S, rows: [S.Row], known: Size) -> Size {
   require not rows.is_empty()
 
   first = source.string(rows[0])
   sampled = common_size_with(first, source, sample_of(rows, 16), known, first.size)
-  if sampled <= max_reread { return sampled }
+  if sampled <= max_dealt_agreement { return sampled }
   parallel.reduce(
     rows,
     sampled,

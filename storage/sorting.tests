@@ -33,7 +33,7 @@ test "strings that agree for a long way sort as a plain list does" (seed: u32) {
 // Some versions are equal but stored apart, so their rows have to stay mixed as they were.
 test "rows that share strings that agree for a long way sort as a plain list does" (seed: u32) {
   var rng = random.new(seed), blocks = Blocks(256)
-  size = [100, 400, 2 * max_reread][rng.below(3)]
+  size = [100, 400, 2 * max_dealt_agreement][rng.below(3)]
   versions = List.filled_by(1 + rng.below(8), _ => {
     var string = List.filled(size - rng.below(2), u8('a'))
     string[[5, 40, 70, size - 3, size - 2][rng.below(5)]] = 'b'

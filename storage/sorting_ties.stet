@@ -86,7 +86,7 @@ inline fn settle_tie<S: Source>(
   }
 
   max_distinct = max_distinct_in(tie, limit)
-  if max_distinct > 0 and sort_repeats(source, edit tied, max_distinct) { return }
+  if max_distinct > 0 and sort_by_rank(source, edit tied, max_distinct) { return }
   if tied.size <= 3 or tie.agreed >= limit {
     sort_by_comparing(source, edit tied)
   } else if not sort_without_keys(source, edit tied, tie.agreed) {
@@ -100,7 +100,7 @@ inline fn settle_tie<S: Source>(
 inline fn max_distinct_in(tie: Tie, limit: Int) -> Int {
   size = tie.end - tie.start
   if size <= 3 or limit - tie.agreed > max_windowed - 2 * window_size { return 0 }
-  if tie.agreed >= limit { size - 1 } else { size / min_repeats }
+  if tie.agreed >= limit { size - 1 } else { size / min_rows_per_rank }
 }
 
 fn sort_by_comparing<S: Source>(source: S, edit rows: [S.Row]) {

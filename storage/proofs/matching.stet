@@ -83,7 +83,7 @@ spec fn Pair.indexes_strings(self, by_string: Map<[u8], Int>, rivals: [Int]) -> 
     }
 }
 
-proof fn thinning_ours_keeps_matches(pair: Pair, thinned: Thinned, firsts: [Int]) {
+proof fn thinning_ours_keeps_matches(pair: Pair, thinned: Distinct, firsts: [Int]) {
   spec ours = Column { blocks: pair.ours.blocks, entries: thinned.entries }
 
   require thinned.is_of(pair.ours.entries)
@@ -93,7 +93,7 @@ proof fn thinning_ours_keeps_matches(pair: Pair, thinned: Thinned, firsts: [Int]
 }
 
 // A row that's left out has the entry of an earlier one, so it isn't the first with its string.
-proof fn thinning_theirs_keeps_matches(pair: Pair, thinned: Thinned, found: [Int]) {
+proof fn thinning_theirs_keeps_matches(pair: Pair, thinned: Distinct, found: [Int]) {
   spec theirs = Column { blocks: pair.theirs.blocks, entries: thinned.entries }
 
   require thinned.is_of(pair.theirs.entries)

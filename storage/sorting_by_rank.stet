@@ -3,35 +3,21 @@
 part of sorting
 
 // Sorts the rows if they have at most `max_distinct` different entries. Returns whether it did.
-fn sort_repeats<S: Source>(source: S, edit rows: [S.Row], max_distinct: Int) -> Bool {
+fn sort_by_rank<S: Source>(source: S, edit rows: [S.Row], max_distinct: Int) -> Bool {
   claim is_permutation(rows, old rows), result or rows == old rows
   claim if result and source.holds_all(old rows) { are_in_order(source, rows) }
   claim if source.holds_all(old rows) { keeps_equals(source, rows, old rows) }
 
-  distinct = distinct_entries(source, rows, max_distinct) else return false
-  by_entry = ranks_of(source.blocks(), distinct)
-  ranks = parallel.map(rows, row => by_entry[source.entry(row)])
+  found = Distinct.up_to(max_distinct, source, rows) else return false
+  by_entry = ranks_of(source.blocks(), found.entries)
+  found_ranks = found.entries.map(stored => by_entry[stored])
+  ranks = found.spread(found_ranks)
   origins = order_by_rank(ranks)
   unsorted = rows.list()
   for index, origin in origins { rows[index] = unsorted[origin] }
 
   proof ranks_sort_rows(source, unsorted, rows, ranks, origins)
   true
-}
-
-fn distinct_entries<S: Source>(source: S, rows: [S.Row], max_count: Int) -> List<Entry>? {
-  claim if result is some(distinct) and source.holds_all(rows) {
-    source.blocks().holds_all(distinct)
-  }
-
-  var seen = Set<Entry>()
-  for index, row in rows {
-    if rows.get(index + prefetch_distance) is some(later) { source.prefetch_entry(later) }
-    seen.add(source.entry(row))
-    if seen.size > max_count { return none }
-  }
-
-  seen.keys()
 }
 
 // Ranks are in the order of the strings, and equal strings have the same one, wherever they are.
