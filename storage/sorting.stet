@@ -75,23 +75,24 @@ fn sort_by_dealing<S: Source>(
   claim is_permutation(rows, old rows), if was_fit { are_in_order(source, rows) }
   claim if source.holds_all(old rows) { keeps_equals(source, rows, old rows) }
 
-  is_tie = known > 0 or have_one_prefix(source, rows)
-  proof if was_fit and is_tie and known == 0 { one_prefix_is_a_tie(source, rows) }
-  if is_tie and end_together(source, rows, max(known, prefix_size)) {
-    proof if was_fit {
-      sizes_settle_a_tie(source, rows, rows, max(known, prefix_size))
+  // Rows that don't all tie are dealt by their prefixes. A tie may need no dealing, and otherwise
+  // is dealt by the bytes that follow all that it agrees on.
+  var agreed: Size = 0
+  if known > 0 or have_one_prefix(source, rows) {
+    proof if was_fit and known == 0 { one_prefix_is_a_tie(source, rows) }
+    tied = max(known, prefix_size)
+    if end_together(source, rows, tied) {
+      proof if was_fit { sizes_settle_a_tie(source, rows, rows, tied) }
+      return
     }
 
-    return
+    if sort_without_keys(source, edit rows, tied) { return }
+    most = max_common_size(source, rows, tied)
+    is_deep = most > max_dealt_agreement or redeals == 0
+    if is_deep and sort_by_rank(source, edit rows, rows.size / min_rows_per_rank) { return }
+    agreed = common_size(source, rows, tied, most)
   }
 
-  if is_tie and sort_without_keys(source, edit rows, max(known, prefix_size)) { return }
-
-  most = if is_tie { max_common_size(source, rows, max(known, prefix_size)) } else { 0 }
-  is_deep = most > max_dealt_agreement or redeals == 0
-  if is_deep and sort_by_rank(source, edit rows, rows.size / min_rows_per_rank) { return }
-
-  agreed = if is_tie { common_size(source, rows, max(known, prefix_size), most) } else { 0 }
   max_sorted = if redeals == 0 { rows.size } else { max_bucket }
   var large = deal(source, edit rows, agreed, max_sorted)
   while not large.is_empty() and redeals > 0 {
