@@ -114,7 +114,7 @@ inline fn PackedStrings.begin_release(edit self) {
   claim @is_ready_since(old self)
 
   @begin_change()
-  if not @blocks.uncounted.is_empty() { @blocks.count_shares(@entries) }
+  @blocks.count_shares(@entries)
 }
 
 fn PackedStrings.drop_memo(edit self) {
@@ -336,7 +336,7 @@ fn PackedStrings.lower_by_copy(edit self, position: Int, first: Int) {
   original = @entries[position]
   place = original.span_or_empty()
   if run.copies.get(place) is some(known) {
-    @blocks.reuse(known, edit run, @size())
+    @blocks.reuse(known, edit run, @entries)
     proof if was_fit {
       holdings.entries_stay_alive(@entries)
       blocks.growing_keeps_strings(ready.blocks, @blocks, @entries)
@@ -367,22 +367,12 @@ pub fn PackedStrings.remove(edit self, position: Int) {
   claim @became(old self, (old self).strings().without(position))
 
   @begin_release()
-  @remove_entry(position)
-}
-
-inline fn PackedStrings.remove_entry(edit self, position: Int) {
-  require 0 <= position < @size()
-
-  claim identical(@memo, old @memo), @entries == (old @entries).without(position)
-  claim @blocks.has_shrunk_from(old @blocks)
-  claim if (old @blocks).serves(old @entries) {
-    @blocks.serves(@entries) and @strings() == (old self).strings().without(position)
-  } by {
-    entry_is_counted_last(old @blocks, old @entries, position)
-    blocks.shrinking_keeps_strings(old @blocks, @blocks, @entries)
-  }
-
+  spec ready = self
   @blocks.release(@entries.remove(position))
+  proof if (old self).is_sound() {
+    entry_is_counted_last(ready.blocks, ready.entries, position)
+    blocks.shrinking_keeps_strings(ready.blocks, @blocks, @entries)
+  }
 }
 
 // Keeps at most the first `count` strings.
@@ -391,42 +381,10 @@ pub fn PackedStrings.truncate(edit self, count: Int) {
 
   claim @became(old self, (old self).strings()[..min(count, (old self).size())])
 
-  if count < @size() / 2 {
-    @begin_change()
-    kept = Selection.of_tail(count, @size()).complement()
-    @release_except(kept)
-    proof selection.range_is_picked(kept.mask(), 0, count, @size())
-    prove picked(@entries, kept.mask()) == @entries[..count]
-    @entries.truncate(count)
-    return
-  }
-
-  @begin_release()
-  while @size() > count {
-    invariant @memo is :nothing, min(count, (old self).size()) <= @size() <= (old self).size()
-    invariant @became(old self, (old self).strings()[..@size()])
-
-    @remove_entry(@size() - 1)
-  }
-}
-
-// The caller then has to drop the entries that aren't kept.
-fn PackedStrings.release_except(edit self, kept: Selection) {
-  require kept.size == @size()
-
-  spec left = picked(old @entries, kept.mask())
-
-  claim @entries == old @entries,
-    identical(@memo, old @memo),
-    @live_bytes() <= (old self).live_bytes()
-  claim if (old @blocks).serves(@entries) { @blocks.has_shrunk_from(old @blocks) }
-  claim if (old @blocks).serves(@entries) {
-    @blocks.serves(left) and @blocks.strings_of(left) == picked((old self).strings(), kept.mask())
-  } by {
-    blocks.shrinking_keeps_strings(old @blocks, @blocks, left)
-  }
-
-  @blocks.release_except(@entries, kept)
+  @begin_change()
+  kept = min(count, @size())
+  @blocks.release_from(@entries, kept)
+  @entries.truncate(kept)
 }
 
 inline fn check_size(string: [u8]) fails TooLong {
@@ -517,65 +475,7 @@ pub fn PackedStrings.select(edit self, positions: [Int]) {
   claim @live_bytes() <= (old self).live_bytes(), @memo is :nothing
 
   @begin_change()
-  spec ready = self
-
-  // An entry's first use takes over its reference, so a permutation changes no counts.
-  (used, repeated) = selection.used_and_repeated(positions, @size())
-  @release_except(used)
-  spec released = @blocks
-  selected = entries_at(@entries, positions)
-  if @blocks.are_cheap_to_count(selected, selected.size) {
-    later = selection.later_uses(positions)
-    @blocks.share_each(@entries, later)
-    proof if ready.is_sound() {
-      holdings.later_uses_are_the_copies(@entries, positions, used.mask(), repeated.mask(), later)
-      blocks.only_counts_matter(
-        @blocks,
-        Held.picked_from(@entries, used.mask())
-          .joined(Held.by_entries(later.map(position => @entries[position]))),
-        Held.by_entries(selected),
-      )
-    }
-  } else {
-    @blocks.leave_uncounted(@entries, repeated)
-    proof if ready.is_sound() {
-      uncounted_selection_is_accounted_for(
-        released,
-        @blocks,
-        @entries,
-        positions,
-        used.mask(),
-        repeated.mask(),
-      )
-    }
-  }
-
-  proof if ready.is_sound() {
-    selection_is_served(
-      ready.blocks,
-      released,
-      @blocks,
-      @entries,
-      positions,
-      used.mask(),
-      repeated.mask(),
-    )
-  }
-
-  @entries = selected
-}
-
-// `parallel.map` would hold two copies of its result, since an Entry has a claim.
-fn entries_at(entries: [Entry], positions: [Int]) -> List<Entry> {
-  proved require every position in positions { 0 <= position < entries.size }
-  claim result == positions.map(position => entries[position])
-
-  var selected = List.filled(positions.size, Entry.short(""))
-  selected.parallel_chunks(1 << 14, (start, edit batch) => {
-    for index, position in positions[start..][..batch.size] { batch[index] = entries[position] }
-  })
-
-  selected
+  @entries = @blocks.select(@entries, positions)
 }
 
 // Keeps the strings that pass a test, in order. If `keep` fails, nothing changes.
@@ -603,7 +503,7 @@ pub fn PackedStrings.retain_by_mask(edit self, mask: [Bool]) {
 
   @begin_change()
   kept = Selection.of_mask(mask)
-  @release_except(kept)
+  @blocks.release_except(@entries, kept)
   kept.keep_in(edit @entries, Entry.short(""))
 }
 

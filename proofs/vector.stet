@@ -171,79 +171,6 @@ proof fn reordering_is_served(store: Blocks, before: [Entry], after: [Entry]) {
   holdings.order_is_ignored(after, before)
 }
 
-proof fn uncounted_selection_is_accounted_for(
-  released: Blocks,
-  after: Blocks,
-  entries: [Entry],
-  positions: [Int],
-  used: [Bool],
-  repeated: [Bool],
-) {
-  require holdings.are_used_and_repeated(used, repeated, positions, entries.size)
-  require released.serves(picked(entries, used))
-  require after.has_uncounted(released, Held.picked_from(entries, repeated))
-
-  spec selected = Held.by_entries(positions.map(position => entries[position]))
-  claim after.accounts_for(selected)
-
-  holdings.repeats_only_add_copies(entries, positions, used, repeated)
-  blocks.uncounting_keeps_counts(
-    released,
-    after,
-    Held.picked_from(entries, used),
-    Held.picked_from(entries, repeated),
-    selected,
-  )
-}
-
-proof fn selection_is_served(
-  ready: Blocks,
-  released: Blocks,
-  after: Blocks,
-  entries: [Entry],
-  positions: [Int],
-  used: [Bool],
-  repeated: [Bool],
-) {
-  require holdings.are_used_and_repeated(used, repeated, positions, entries.size)
-  require released.serves(picked(entries, used)), after.has_bytes_of(released)
-  require released.strings_of(picked(entries, used)) == picked(ready.strings_of(entries), used)
-
-  spec selected = positions.map(position => entries[position])
-
-  require after.accounts_for(Held.by_entries(selected))
-
-  claim after.serves(selected), after.strings_of(selected) == ready.strings_of(selected)
-
-  prove every position in positions {
-    released.holds(entries[position])
-      and released.string_of(entries[position]) == ready.string_of(entries[position])
-  } by {
-    picked_entry_is_served(ready, released, entries, used, position)
-  }
-
-  blocks.growing_keeps_strings(released, after, selected)
-}
-
-proof fn picked_entry_is_served(
-  before: Blocks,
-  after: Blocks,
-  entries: [Entry],
-  mask: [Bool],
-  position: Int,
-) {
-  require mask.size == entries.size, 0 <= position < mask.size, mask[position]
-  require after.holds_all(picked(entries, mask))
-  require after.strings_of(picked(entries, mask)) == picked(before.strings_of(entries), mask)
-
-  claim after.holds(entries[position]),
-    after.string_of(entries[position]) == before.string_of(entries[position])
-
-  index = selection.positions_before(mask, position).size
-  selection.ranks_rise(mask, position + 1, mask.size)
-  prove selection.positions_before(mask, mask.size)[index] == position
-}
-
 proof fn usage_is_exact(vector: PackedStrings, usage: [BlockUsage]) {
   require vector.is_sound(), vector.blocks.has_usage(usage)
 

@@ -1,6 +1,8 @@
 // The blocks that hold the bytes of long strings, and the count of dead bytes in each.
 //
 // Each entry that's made here has to be released exactly once, when it leaves its vector.
+part costs
+part edits
 part lowering
 part recounting
 part repacking

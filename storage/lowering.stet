@@ -84,7 +84,7 @@ pub fn Lowering.new(blocks: Blocks) -> Lowering {
 
 // Accounts for one more use of a copy. The run never releases or lowers a string in a block of
 // copies, so a long one puts off counting there, as a bulk change would.
-pub inline fn Blocks.reuse(edit self, lowered_copy: Entry, edit run: Lowering, entry_count: Size) {
+pub inline fn Blocks.reuse(edit self, lowered_copy: Entry, edit run: Lowering, entries: [Entry]) {
   claim @has_bytes_of(old self), identical(run.copies, old run.copies)
   claim every held: Held {
     if (old self).accounts_for(held) and held.keeps_alive(lowered_copy.place()) {
@@ -93,7 +93,7 @@ pub inline fn Blocks.reuse(edit self, lowered_copy: Entry, edit run: Lowering, e
   }
 
   run.reuses += 1
-  is_long = run.reuses > @bulk_cost(entry_count) / count_cost
+  is_long = not @is_small(:reuse(run.reuses), entries)
   if is_long and lowered_copy.span_or_empty().block != run.mixed_block {
     @leave_one_uncounted(lowered_copy)
   } else {

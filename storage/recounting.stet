@@ -2,26 +2,8 @@
 //
 // Live and dead bytes are always exact. But the counts of shared bytes are only needed to release
 // one entry at a time, so bulk changes leave a block uncounted until that next happens.
-//
-// A bulk change passes over all the entries and slots, and a census over all of a block's bytes.
-// That doesn't pay for a few entries, so each choice between the two ways weighs `bulk_cost`.
+// costs.stet decides which changes those are.
 part of blocks
-
-// Roughly what a bulk change to a vector of this size may cost, if it spends 1 on each entry.
-fn Blocks.bulk_cost(self, entry_count: Size) -> Int {
-  entry_count + (@live_bytes + @dead_bytes) / 256 + @vacant.size + 40
-}
-
-// What it costs, by that measure, to release one entry, and to count one and later release it.
-const release_cost = 16
-const count_cost = 64
-
-// Whether counting these one at a time costs less than a bulk change. A huge string costs more,
-// since it takes a step for each page.
-pub fn Blocks.are_cheap_to_count(self, counted: [Entry], entry_count: Size) -> Bool {
-  left = @bulk_cost(entry_count) - counted.size * count_cost
-  left > 0 and counted.sum(entry => Int(entry.size()) / 16_384) < left
-}
 
 // Releases the entries that aren't kept. `entries` has to be all that refer to these blocks.
 pub fn Blocks.release_except(edit self, entries: [Entry], kept: Selection) {
@@ -31,7 +13,11 @@ pub fn Blocks.release_except(edit self, entries: [Entry], kept: Selection) {
   spec left = Held.picked_from(entries, kept.mask())
   spec was_sound = (old self).serves(entries)
 
-  claim if was_sound { @has_shrunk_from(old self) and @accounts_for(left) }
+  claim if was_sound { @accounts_for(left) }
+  claim if was_sound { @keeps_serving(old self, picked(entries, kept.mask())) } by {
+    shrinking_keeps_strings(old self, self, picked(entries, kept.mask()))
+  }
+
   claim @live_bytes <= old @live_bytes
 
   dropped_count = entries.size - kept.count()
@@ -44,10 +30,8 @@ pub fn Blocks.release_except(edit self, entries: [Entry], kept: Selection) {
   spec gone = Held.picked_from(entries, dropped.mask())
   proof holdings.masks_split_counts(entries, kept.mask(), dropped.mask())
 
-  is_few = dropped_count * release_cost < @bulk_cost(entries.size)
-  if is_few and (@uncounted.is_empty() or @are_cheap_to_count(entries, entries.size)) {
-    if not @uncounted.is_empty() { @count_shares(entries) }
-
+  if @is_small(:drop(dropped_count), entries) {
+    @count_shares(entries)
     proof only_counts_matter(self, all, left.joined(gone))
     return @release_each(entries, dropped)
   }
@@ -379,9 +363,7 @@ pub fn Blocks.share_from(edit self, entries: [Entry], start: Size) {
 
   claim @has_bytes_of(old self), if was_sound { @accounts_for(Held.by_entries(entries)) }
 
-  // Counting later takes a pass over all the entries, so it's only put off if these are many.
-  if entries.size - start > entries.size / 4
-      and not @are_cheap_to_count(entries[start..], entries.size) {
+  if not @is_small(:add_tail(entries.size - start), entries) {
     tail = Selection.of_tail(start, entries.size)
     @leave_uncounted(entries, tail)
     proof if was_sound {
@@ -403,8 +385,54 @@ pub fn Blocks.share_from(edit self, entries: [Entry], start: Size) {
   }
 }
 
+// Accounts for the later uses of each position in a selection, whose first uses are accounted for.
+fn Blocks.share_repeated(
+  edit self,
+  entries: [Entry],
+  positions: [Int],
+  repeated: Selection,
+  selected: [Entry],
+) {
+  require repeated.size == entries.size
+
+  proved require every position in positions { 0 <= position < entries.size }
+  spec used = range_list(0, entries.size).map(at => positions.count_of(at) > 0)
+  spec was_fit = holdings.are_used_and_repeated(used, repeated.mask(), positions, entries.size)
+    and selected == positions.map(position => entries[position])
+    and (old self).accounts_for(Held.picked_from(entries, used))
+
+  claim @has_bytes_of(old self), @live_bytes == old @live_bytes
+  claim if was_fit { @accounts_for(Held.by_entries(selected)) }
+
+  if @is_small(:select, selected) {
+    later = selection.later_uses(positions)
+    @share_each(entries, later)
+    proof if was_fit {
+      holdings.later_uses_are_the_copies(entries, positions, used, repeated.mask(), later)
+      copies = Held.by_entries(later.map(position => entries[position]))
+      only_counts_matter(
+        self,
+        Held.picked_from(entries, used).joined(copies),
+        Held.by_entries(selected),
+      )
+    }
+  } else {
+    @leave_uncounted(entries, repeated)
+    proof if was_fit {
+      uncounted_selection_is_accounted_for(
+        old self,
+        self,
+        entries,
+        positions,
+        used,
+        repeated.mask(),
+      )
+    }
+  }
+}
+
 // Counts another copy of the entry at each of these positions.
-pub fn Blocks.share_each(edit self, entries: [Entry], positions: [Int]) {
+fn Blocks.share_each(edit self, entries: [Entry], positions: [Int]) {
   proved require every position in positions { 0 <= position < entries.size }
 
   spec copies = Held.by_entries(positions.map(position => entries[position]))
@@ -439,7 +467,7 @@ pub fn Blocks.share_each(edit self, entries: [Entry], positions: [Int]) {
 }
 
 // Notes that the selected entries now have copies, or substrings, that `share` wasn't given.
-pub fn Blocks.leave_uncounted(edit self, entries: [Entry], shared: Selection) {
+fn Blocks.leave_uncounted(edit self, entries: [Entry], shared: Selection) {
   require shared.size == entries.size
 
   spec copies = Held.picked_from(entries, shared.mask())
@@ -482,7 +510,13 @@ fn Blocks.list_uncounted(edit self) {
 
 // Counts the shared bytes in the blocks that were left uncounted, which has to be done before an
 // entry is released by itself. `entries` has to be all that refer to these blocks.
-pub fn Blocks.count_shares(edit self, entries: [Entry]) {
+pub inline fn Blocks.count_shares(edit self, entries: [Entry]) {
+  claim @has_reshared(old self, Held.by_entries(entries)), @live_bytes == old @live_bytes
+
+  if not @uncounted.is_empty() { @count_in_waves(entries) }
+}
+
+fn Blocks.count_in_waves(edit self, entries: [Entry]) {
   claim @has_reshared(old self, Held.by_entries(entries)), @live_bytes == old @live_bytes
 
   ids = @uncounted.take()

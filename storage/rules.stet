@@ -6,6 +6,14 @@ pub spec fn Blocks.serves(self, entries: [Entry]) -> Bool {
   @holds_all(entries) and @accounts_for(Held.by_entries(entries))
 }
 
+// Some blocks may have been freed since `earlier`, but these are now all the entries, and each has
+// the string that it had.
+pub spec fn Blocks.keeps_serving(self, earlier: Blocks, entries: [Entry]) -> Bool {
+  @has_shrunk_from(earlier)
+    and @serves(entries)
+    and @strings_of(entries) == earlier.strings_of(entries)
+}
+
 // The counts leave out the entries from `start` on, which only have bytes that the others do.
 pub spec fn Blocks.serves_up_to(self, entries: [Entry], start: Size) -> Bool {
   if start > entries.size { return false }

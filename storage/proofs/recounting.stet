@@ -438,3 +438,28 @@ proof fn uncounted_tail_is_accounted_for(
   holdings.parts_add_no_live_bytes(front, tail)
   uncounting_keeps_counts(before, after, front, tail, Held.by_entries(entries))
 }
+
+proof fn uncounted_selection_is_accounted_for(
+  released: Blocks,
+  after: Blocks,
+  entries: [Entry],
+  positions: [Int],
+  used: [Bool],
+  repeated: [Bool],
+) {
+  require holdings.are_used_and_repeated(used, repeated, positions, entries.size)
+  require released.accounts_for(Held.picked_from(entries, used))
+  require after.has_uncounted(released, Held.picked_from(entries, repeated))
+
+  spec selected = Held.by_entries(positions.map(position => entries[position]))
+  claim after.accounts_for(selected)
+
+  holdings.repeats_only_add_copies(entries, positions, used, repeated)
+  uncounting_keeps_counts(
+    released,
+    after,
+    Held.picked_from(entries, used),
+    Held.picked_from(entries, repeated),
+    selected,
+  )
+}
