@@ -223,8 +223,9 @@ pub inline fn PackedStrings.push(edit self, string: [u8]) fails TooLong {
   claim if succeeds { @became(old self, (old self).strings() + [string]) }
 
   check_size(string)
-  added = @new_entry(string)
-  proof insertion_is_served(@blocks, @entries, @entries.size, added)
+  @begin_change()
+  added = @blocks.new_entry(@entries, string)
+  proof blocks.insertion_is_served(@blocks, @entries, @entries.size, added)
   @entries.push(added)
 }
 
@@ -240,8 +241,9 @@ pub fn PackedStrings.insert(edit self, position: Int, string: [u8]) fails TooLon
   }
 
   check_size(string)
-  added = @new_entry(string)
-  proof insertion_is_served(@blocks, @entries, position, added)
+  @begin_change()
+  added = @blocks.new_entry(@entries, string)
+  proof blocks.insertion_is_served(@blocks, @entries, position, added)
   @entries.insert(position, added)
 }
 
@@ -257,8 +259,8 @@ pub inline fn PackedStrings.set(edit self, position: Int, string: [u8]) fails To
   @entries.prefetch(position)
   check_size(string)
   @begin_release()
-  added = @new_entry(string)
-  @replace_entry(position, added)
+  added = @blocks.new_entry(@entries, string)
+  @blocks.replace_entry(edit @entries, position, added)
 }
 
 // Another string is stored in one of the very bytes where this one has a capital.
@@ -342,12 +344,12 @@ fn PackedStrings.lower_by_copy(edit self, position: Int, first: Int) {
       blocks.growing_keeps_strings(ready.blocks, @blocks, @entries)
     }
 
-    @replace_entry(position, known)
+    @blocks.replace_entry(edit @entries, position, known)
     proof if was_fit { lowering_keeps_copies(ready, self, position, copies) }
   } else {
     lowered = @at(position).lower_ascii()
-    added = @new_entry(lowered)
-    @replace_entry(position, added)
+    added = @blocks.new_entry(@entries, lowered)
+    @blocks.replace_entry(edit @entries, position, added)
     proof if was_fit { lowering_keeps_copies(ready, self, position, copies) }
 
     // Once these capitals have only one string left, no other will need this copy.
@@ -370,7 +372,7 @@ pub fn PackedStrings.remove(edit self, position: Int) {
   spec ready = self
   @blocks.release(@entries.remove(position))
   proof if (old self).is_sound() {
-    entry_is_counted_last(ready.blocks, ready.entries, position)
+    blocks.entry_is_counted_last(ready.blocks, ready.entries, position)
     blocks.shrinking_keeps_strings(ready.blocks, @blocks, @entries)
   }
 }
@@ -391,40 +393,6 @@ inline fn check_size(string: [u8]) fails TooLong {
   if string.size > max_string_size { fail TooLong { size: string.size } }
 }
 
-inline fn PackedStrings.new_entry(edit self, string: [u8]) -> Entry {
-  require string.size <= max_string_size
-
-  claim @memo is :nothing, @entries == old @entries
-  claim if (old self).is_sound() {
-    @awaits(result) and @strings() == (old self).strings() and @blocks.string_of(result) == string
-  }
-
-  @begin_change()
-  spec ready = self
-  added = @blocks.add(string)
-  proof if ready.is_sound() {
-    blocks.growing_keeps_strings(ready.blocks, @blocks, @entries)
-  }
-
-  added
-}
-
-inline fn PackedStrings.replace_entry(edit self, position: Int, added: Entry) {
-  require 0 <= position < @size()
-
-  claim identical(@memo, old @memo), @blocks.has_shrunk_from(old @blocks)
-  claim @entries == (old @entries).with_item_at(position, added)
-  claim if (old self).awaits(added) {
-    @blocks.serves(@entries)
-      and @strings() == (old self).strings().with_item_at(position, (old @blocks).string_of(added))
-  } by {
-    replaced_entry_is_counted_last(old @blocks, old @entries, position, added)
-    blocks.shrinking_keeps_strings(old @blocks, @blocks, @entries)
-  }
-
-  @blocks.release(replace(edit @entries[position], added))
-}
-
 // Reordering and filtering
 //
 // These move entries, and leave the bytes in blocks where they are.
@@ -438,7 +406,7 @@ pub fn PackedStrings.swap(edit self, a: Int, b: Int) {
 
   @begin_change()
   @entries.swap(a, b)
-  proof reordering_is_served(@blocks, old @entries, @entries)
+  proof blocks.reordering_is_served(@blocks, old @entries, @entries)
 }
 
 pub fn PackedStrings.reverse(edit self) {
@@ -446,7 +414,7 @@ pub fn PackedStrings.reverse(edit self) {
 
   @begin_change()
   @entries.reverse()
-  proof reordering_is_served(@blocks, old @entries, @entries)
+  proof blocks.reordering_is_served(@blocks, old @entries, @entries)
 }
 
 // Sorts the strings into byte order. A long vector whose prefixes mostly tie then keeps about 6
@@ -460,7 +428,7 @@ pub fn PackedStrings.sort(edit self) {
 
   @begin_change()
   sorting.sort(@blocks, edit @entries)
-  proof reordering_is_served(@blocks, old @entries, @entries)
+  proof blocks.reordering_is_served(@blocks, old @entries, @entries)
   if searching.is_worth_a_tree(@entries) {
     @memo = :cached(Cache { tree: SearchTree(@blocks, @entries) })
   }
@@ -532,8 +500,8 @@ pub inline fn PackedStrings.narrow(edit self, position: Int, start: Int, end: In
   @blocks.narrow(edit @entries[position], start, end)
   proof if (old self).is_sound() {
     prove @entries.without(position) == ready.entries.without(position)
-    entry_is_counted_last(ready.blocks, ready.entries, position)
-    entry_is_counted_last(@blocks, @entries, position)
+    blocks.entry_is_counted_last(ready.blocks, ready.entries, position)
+    blocks.entry_is_counted_last(@blocks, @entries, position)
     blocks.shrinking_keeps_strings(ready.blocks, @blocks, @entries)
   }
 }
@@ -573,7 +541,7 @@ pub fn PackedStrings.set_substring(edit self, position: Int, source: Int, start:
     blocks.growing_keeps_strings(ready.blocks, @blocks, [added])
   }
 
-  @replace_entry(position, added)
+  @blocks.replace_entry(edit @entries, position, added)
 }
 
 // Comparing

@@ -1,4 +1,4 @@
-// How each edit of the list of entries changes the spans that the blocks have to account for.
+// What the blocks and the sort claim, put in the terms of the vector's own claims.
 part of packedstrings
 
 // The memo has been settled, and no string has changed.
@@ -7,54 +7,6 @@ spec fn PackedStrings.is_ready_since(self, before: PackedStrings) -> Bool {
     and @entries == before.entries
     and @blocks.has_bytes_of(before.blocks)
     and @became(before, before.strings())
-}
-
-// The blocks already count this entry, which isn't in the vector yet.
-spec fn PackedStrings.awaits(self, added: Entry) -> Bool {
-  counts_one_more(@blocks, @entries, added)
-}
-
-spec fn counts_one_more(store: Blocks, entries: [Entry], added: Entry) -> Bool {
-  store.holds_all(entries)
-    and store.holds(added)
-    and store.accounts_for(Held.by_entries(entries).plus(added.place()))
-}
-
-proof fn entry_is_counted_last(store: Blocks, entries: [Entry], position: Int) {
-  require 0 <= position < entries.size
-
-  spec reordered = Held.by_entries(entries.without(position)).plus(entries[position].place())
-  claim store.accounts_for(Held.by_entries(entries)) == store.accounts_for(reordered)
-
-  blocks.only_counts_matter(store, Held.by_entries(entries), reordered)
-}
-
-proof fn insertion_is_served(store: Blocks, entries: [Entry], position: Int, added: Entry) {
-  require 0 <= position <= entries.size
-
-  spec longer = entries[..position] + [added] + entries[position..]
-  claim if counts_one_more(store, entries, added) { store.serves(longer) }
-
-  entry_is_counted_last(store, longer, position)
-}
-
-proof fn replaced_entry_is_counted_last(
-  store: Blocks,
-  entries: [Entry],
-  position: Int,
-  added: Entry,
-) {
-  require 0 <= position < entries.size, counts_one_more(store, entries, added)
-
-  spec changed = entries.with_item_at(position, added)
-  claim counts_one_more(store, changed, entries[position])
-
-  (before, after) = (Held.by_entries(entries), Held.by_entries(changed))
-  blocks.only_counts_matter(
-    store,
-    before.plus(added.place()),
-    after.plus(entries[position].place()),
-  )
 }
 
 proof fn capitals_are_shared_by_count(vector: PackedStrings, position: Int) {
@@ -161,14 +113,6 @@ proof fn lowering_is_served(before: PackedStrings, after: PackedStrings, positio
         and after.blocks.string_of(stored) == before.blocks.string_of(stored)
     }
   }
-}
-
-proof fn reordering_is_served(store: Blocks, before: [Entry], after: [Entry]) {
-  require is_permutation(after, before)
-
-  claim if store.serves(before) { store.serves(after) }
-
-  holdings.order_is_ignored(after, before)
 }
 
 proof fn usage_is_exact(vector: PackedStrings, usage: [BlockUsage]) {

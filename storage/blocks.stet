@@ -8,6 +8,7 @@ part recounting
 part repacking
 part rules
 part proofs/blocks
+part proofs/edits
 part proofs/lowering
 part proofs/recounting
 part proofs/copying

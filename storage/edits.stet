@@ -2,6 +2,39 @@
 // always has to be all that refer to these blocks.
 part of blocks
 
+// Makes a string's entry, which the caller then has to put among the others.
+pub inline fn Blocks.new_entry(edit self, entries: [Entry], string: [u8]) -> Entry {
+  require string.size <= max_size
+
+  claim if (old self).serves(entries) {
+    @awaits(entries, result)
+      and @strings_of(entries) == (old self).strings_of(entries)
+      and @string_of(result) == string
+  }
+
+  added = @add(string)
+  proof if (old self).serves(entries) { growing_keeps_strings(old self, self, entries) }
+  added
+}
+
+// Puts an entry that's already accounted for in place of another, which is released.
+pub inline fn Blocks.replace_entry(edit self, edit entries: [Entry], position: Int, added: Entry) {
+  require 0 <= position < entries.size
+
+  spec before = (old self).strings_of(old entries)
+
+  claim entries == (old entries).with_item_at(position, added), @has_shrunk_from(old self)
+  claim if (old self).awaits(old entries, added) {
+    @serves(entries)
+      and @strings_of(entries) == before.with_item_at(position, (old self).string_of(added))
+  } by {
+    replaced_entry_is_counted_last(old self, old entries, position, added)
+    shrinking_keeps_strings(old self, self, entries)
+  }
+
+  @release(replace(edit entries[position], added))
+}
+
 // Releases the entries from `start` on. The caller then has to drop them.
 pub inline fn Blocks.release_from(edit self, entries: [Entry], start: Size) {
   require start <= entries.size

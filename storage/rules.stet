@@ -14,6 +14,13 @@ pub spec fn Blocks.keeps_serving(self, earlier: Blocks, entries: [Entry]) -> Boo
     and @strings_of(entries) == earlier.strings_of(entries)
 }
 
+// They also account for this entry, which isn't in the vector yet.
+pub spec fn Blocks.awaits(self, entries: [Entry], added: Entry) -> Bool {
+  @holds_all(entries)
+    and @holds(added)
+    and @accounts_for(Held.by_entries(entries).plus(added.place()))
+}
+
 // The counts leave out the entries from `start` on, which only have bytes that the others do.
 pub spec fn Blocks.serves_up_to(self, entries: [Entry], start: Size) -> Bool {
   if start > entries.size { return false }
