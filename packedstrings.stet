@@ -9,7 +9,6 @@ part proofs/vector
 
 import parallel
 import ./storage/blocks { Blocks, Lookahead, Lowering }
-import ./storage/copies { Copies }
 import ./storage/distinct { Rereads }
 import ./storage/entry { Entry, Span, padded_half }
 import ./storage/grouping
@@ -83,7 +82,7 @@ pub spec fn PackedStrings.is_sound(self) -> Bool {
       and cache.lookahead.is_true_of(@blocks, @entries)
       and (if cache.tree is some(tree) { tree.indexes(@strings()) })
     :substrings_from(start) => @blocks.serves_up_to(@entries, start)
-    :lowering(run) => @blocks.serves(@entries) and @has_lowered_copies(run.copies)
+    :lowering(run) => @blocks.serves(@entries) and run.is_true_of(@blocks, @entries)
   }
 }
 
@@ -115,6 +114,28 @@ inline fn PackedStrings.begin_release(edit self) {
 
   @begin_change()
   @blocks.count_shares(@entries)
+}
+
+// `lower_case` releases entries too. But it carries on its run, which keeps the blocks that it
+// needs counted.
+inline fn PackedStrings.begin_lowering(edit self) {
+  claim @memo is :nothing | :lowering(_),
+    @entries == old @entries,
+    @blocks.has_bytes_of(old @blocks)
+  claim @became(old self, (old self).strings())
+
+  if @memo is not :lowering(_) { @begin_release() }
+}
+
+// Gives a string a lowered copy. A run has no memo until its first, so that the next change usually
+// has none to drop.
+inline fn PackedStrings.lower_in_run(edit self, position: Int, first: Int) {
+  require 0 <= position < @size(), not @entries[position].is_inline()
+
+  if @memo is :nothing { @memo = :lowering(Lowering(@blocks)) }
+  if edit @memo is :lowering(run) {
+    @blocks.lower_by_copy(edit @entries, position, first, edit run)
+  }
 }
 
 fn PackedStrings.drop_memo(edit self) {
@@ -265,9 +286,7 @@ pub inline fn PackedStrings.set(edit self, position: Int, string: [u8]) fails To
 
 // Another string is stored in one of the very bytes where this one has a capital.
 pub spec fn PackedStrings.shares_a_capital(self, position: Int) -> Bool {
-  0 <= position < @entries.size and any other, stored in @entries {
-    other != position and @blocks.has_capital_in_both(@entries[position].place(), stored.place())
-  }
+  @blocks.has_shared_capital_at(@entries, position)
 }
 
 // Each string is where it was, and each block has the same live and dead bytes.
@@ -296,70 +315,12 @@ pub inline fn PackedStrings.lower_case(edit self, position: Int) -> ignorable Bo
 
   @prefetch_after(position)
   first = blocks.find_capital(@at(position)) else return false
-
-  // A run only has to begin once, and doesn't settle what it has put off itself.
-  if @memo is not :lowering(_) { @begin_release() }
-  spec ready = self
-  proof capitals_are_shared_by_count(self, position)
-  if @blocks.shares_a_capital(@entries[position], first) {
-    @lower_by_copy(position, first)
-  } else {
-    @blocks.lower_in_place(edit @entries[position])
-    proof if (old self).is_sound() { lowering_is_served(ready, self, position) }
-    proof if (old self).is_sound() and @memo is :lowering(run) {
-      lowering_keeps_copies(ready, self, position, run.copies)
-    }
+  @begin_lowering()
+  if not @blocks.lower_if_unshared(edit @entries, position, first) {
+    @lower_in_run(position, first)
   }
 
   true
-}
-
-// The string's first capital is at `first`.
-fn PackedStrings.lower_by_copy(edit self, position: Int, first: Int) {
-  require 0 <= position < @size(), not @entries[position].is_inline()
-
-  spec before = (old self).strings()
-  spec was_fit =
-    (old self).is_sound() and old @memo is :nothing | :lowering(_) and has_capital(before[position])
-
-  claim @memo is :lowering(_)
-  claim if was_fit {
-    @became(old self, before.with_item_at(position, blocks.lowered(before[position])))
-  }
-
-  var run = if replace(edit @memo, :nothing) is :lowering(earlier) {
-    earlier
-  } else {
-    Lowering(@blocks)
-  }
-
-  spec (ready, copies) = (self, run.copies)
-  prove if was_fit { ready.is_sound() and ready.has_lowered_copies(copies) }
-  original = @entries[position]
-  place = original.span_or_empty()
-  if run.copies.get(place) is some(known) {
-    @blocks.reuse(known, edit run, @entries)
-    proof if was_fit {
-      holdings.entries_stay_alive(@entries)
-      blocks.growing_keeps_strings(ready.blocks, @blocks, @entries)
-    }
-
-    @blocks.replace_entry(edit @entries, position, known)
-    proof if was_fit { lowering_keeps_copies(ready, self, position, copies) }
-  } else {
-    lowered = @at(position).lower_ascii()
-    added = @blocks.new_entry(@entries, lowered)
-    @blocks.replace_entry(edit @entries, position, added)
-    proof if was_fit { lowering_keeps_copies(ready, self, position, copies) }
-
-    // Once these capitals have only one string left, no other will need this copy.
-    if @blocks.shares_a_capital(original, first) {
-      run.copies.put(place, added)
-      proof if was_fit { new_copy_is_true(ready, self, position) }
-    }
-  }
-
-  @memo = :lowering(run)
 }
 
 // Removes a string, and moves the later entries down.

@@ -16,7 +16,6 @@ part proofs/repacking, proofs/choosing
 
 import parallel
 import sorted/numbers
-import ./copies { Copies }
 import ./entry { Entry, Span, max_inline_size, max_size }
 import ./holdings {
   Held, all_live, entries_stay_alive, live_splits, none_live, plus_counts, same_bytes_live,
@@ -265,7 +264,9 @@ pub inline fn Blocks.release(edit self, entry: Entry) {
   if entry.span() is some(span) { @release_span(span) }
 }
 
-// Drops one reference to each byte of a span.
+// Drops one reference to each byte of a span. Its block has to be counted, so a caller either calls
+// `count_shares` first, or is a run of lower-casing, which keeps its `mixed_block` counted for
+// this.
 inline fn Blocks.release_span(edit self, span: Span) {
   require span.size > 0
 
