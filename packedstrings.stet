@@ -5,7 +5,7 @@
 
 pub module
 
-part proofs/vector
+part vector/memo, proofs/vector
 
 import parallel
 import ./storage/blocks { Blocks, Lookahead, Lowering }
@@ -89,60 +89,6 @@ pub spec fn PackedStrings.is_sound(self) -> Bool {
 // If the vector was sound it still is, and it now has these strings.
 pub spec fn PackedStrings.became(self, before: PackedStrings, strings: [[u8]]) -> Bool {
   if before.is_sound() { @is_sound() and @strings() == strings }
-}
-
-// What the last change left for later calls. It only holds until the next change.
-type Memo =
-  | nothing
-  | cached(Cache)
-  | substrings_from(Size)  // The entries from here on are substrings that the blocks don't know of.
-  | lowering(Lowering)
-
-// A sort may leave a tree. Repacking and sharing repeats keep it, since they change no string.
-type Cache { tree: SearchTree? = none, lookahead: Lookahead = Lookahead() }
-
-// Each method that changes the entries begins with this.
-inline fn PackedStrings.begin_change(edit self) {
-  claim @is_ready_since(old self)
-
-  if @memo is not :nothing { @drop_memo() }
-}
-
-// One that releases entries one at a time begins with this instead.
-inline fn PackedStrings.begin_release(edit self) {
-  claim @is_ready_since(old self)
-
-  @begin_change()
-  @blocks.count_shares(@entries)
-}
-
-// `lower_case` releases entries too. But it carries on its run, which keeps the blocks that it
-// needs counted.
-inline fn PackedStrings.begin_lowering(edit self) {
-  claim @memo is :nothing | :lowering(_),
-    @entries == old @entries,
-    @blocks.has_bytes_of(old @blocks)
-  claim @became(old self, (old self).strings())
-
-  if @memo is not :lowering(_) { @begin_release() }
-}
-
-// Gives a string a lowered copy. A run has no memo until its first, so that the next change usually
-// has none to drop.
-inline fn PackedStrings.lower_in_run(edit self, position: Int, first: Int) {
-  require 0 <= position < @size(), not @entries[position].is_inline()
-
-  if @memo is :nothing { @memo = :lowering(Lowering(@blocks)) }
-  if edit @memo is :lowering(run) {
-    @blocks.lower_by_copy(edit @entries, position, first, edit run)
-  }
-}
-
-fn PackedStrings.drop_memo(edit self) {
-  claim @is_ready_since(old self), @dead_bytes() == (old self).dead_bytes()
-
-  :substrings_from(start) = replace(edit @memo, :nothing) else return
-  @blocks.share_from(@entries, start)
 }
 
 // Makes an empty vector. A string that's longer than block_size gets a block of its own.
@@ -390,9 +336,7 @@ pub fn PackedStrings.sort(edit self) {
   @begin_change()
   sorting.sort(@blocks, edit @entries)
   proof blocks.reordering_is_served(@blocks, old @entries, @entries)
-  if searching.is_worth_a_tree(@entries) {
-    @memo = :cached(Cache { tree: SearchTree(@blocks, @entries) })
-  }
+  if searching.is_worth_a_tree(@entries) { @keep(Cache { tree: SearchTree(@blocks, @entries) }) }
 }
 
 // Keeps the strings at these positions, in this order. A position may be repeated or left out.
@@ -473,7 +417,7 @@ pub inline fn PackedStrings.push_substring(edit self, source: Int, start: Int, e
 
   claim @became(old self, (old self).strings() + [(old self).substring(source, start, end)])
 
-  if @memo is not :substrings_from(_) { @memo = :substrings_from(@size()) }
+  @begin_substring()
   @prefetch_if_in_turn(source)
   @entries.push(@blocks.uncounted_part(@entries[source], start, end))
   prove if (old self).is_sound() and @memo is :substrings_from(first) {
@@ -596,10 +540,7 @@ pub fn PackedStrings.lower_bound(self, string: [u8]) -> Int {
     searching.is_lower_bound(result, @strings(), string)
   }
 
-  if @memo is :cached(cache) and cache.tree is some(tree) {
-    return tree.lower_bound(@blocks, @entries, string)
-  }
-
+  if @tree() is some(tree) { return tree.lower_bound(@blocks, @entries, string) }
   searching.lower_bound(@blocks, @entries, string)
 }
 
@@ -804,10 +745,6 @@ spec fn is_in_use(entries: [Entry], id: u32, at: Int) -> Bool {
   entries.any(stored => stored.place().covers(id, at))
 }
 
-spec fn PackedStrings.repacked_in_a_row(self) -> Int {
-  if @memo is :cached(cache) { cache.lookahead.blocks_repacked } else { 0 }
-}
-
 // Repacks up to max_blocks blocks, those with the most dead bytes first. Their live bytes move to
 // other blocks, and they're freed. It takes a few passes over the entries for any number of blocks,
 // and calls with no other change between them share their passes.
@@ -831,11 +768,9 @@ pub fn PackedStrings.repack(edit self, max_blocks: Int) -> ignorable Repacked {
   // Whatever came before, it adds to a run of repacks that the next one can carry on.
   claim @repacked_in_a_row() == (old self).repacked_in_a_row() + result.blocks
 
-  if @memo is :substrings_from(_) { @drop_memo() }
-  var cache = Cache {}
-  if edit @memo is :cached(earlier) { swap(edit earlier, edit cache) }
+  var cache = @begin_with_cache()
   report = @blocks.repack(edit @entries, max_blocks, edit cache.lookahead)
-  @memo = :cached(cache)
+  @keep(cache)
   report
 }
 
@@ -867,12 +802,12 @@ pub fn PackedStrings.share_repeats(edit self) -> ignorable Size {
   claim if (old self).is_sound() { @has_first_copies_of(old self) }
 
   // A sort's tree stays true, since no string changes. What a repack cached doesn't.
-  tree = if edit @memo is :cached(cache) { cache.tree.take() } else { none }
+  tree = @begin_with_cache().tree
   live_before = @live_bytes()
 
   // allow(slow-guard): checking the positions takes little beside finding them.
   @select(@first_equals())
-  if tree is not none { @memo = :cached(Cache { tree }) }
+  if tree is not none { @keep(Cache { tree }) }
 
   // This is proved, and doesn't rest on the check that the result is a Size.
   prove @live_bytes() <= live_before

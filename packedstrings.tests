@@ -214,10 +214,6 @@ test "strings are compared and found by their bytes" {
     == [0, 1, 3, 4]
 }
 
-fn PackedStrings.tree(self) -> SearchTree? {
-  if @memo is :cached(cache) { cache.tree } else { none }
-}
-
 test "a change after a sort is seen by the next search" {
   var vector = PackedStrings()
   for number in 0..searching.min_tree_size { vector.push("the string {number.zero_pad(5)}") }

@@ -1,14 +1,6 @@
 // What the blocks and the sort claim, put in the terms of the vector's own claims.
 part of packedstrings
 
-// The memo has been settled, and no string has changed.
-spec fn PackedStrings.is_ready_since(self, before: PackedStrings) -> Bool {
-  @memo is :nothing
-    and @entries == before.entries
-    and @blocks.has_bytes_of(before.blocks)
-    and @became(before, before.strings())
-}
-
 proof fn usage_is_exact(vector: PackedStrings, usage: [BlockUsage]) {
   require vector.is_sound(), vector.blocks.has_usage(usage)
 
