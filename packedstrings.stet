@@ -1,11 +1,12 @@
 // A vector of many strings, each held in an entry of 16 bytes. A string of up to 12 bytes is stored
 // in its entry. A longer one is in a shared block, and its entry has its first 4 bytes.
 //
-// A string is any bytes, and text can be passed wherever one is expected.
+// A string is any bytes, and text can be passed wherever one is expected. The claims at the top of
+// each call are proved, and vector/terms.stet defines their terms.
 
 pub module
 
-part vector/memo, proofs/vector
+part vector/memo, vector/terms, proofs/vector
 
 import parallel
 import ./storage/blocks { Blocks, Lookahead, Lowering }
@@ -70,26 +71,6 @@ pub type PackedStrings {
   claim every pub method except [lower_case, sort, repack, repack_all, share_repeats] {
     @memo is :nothing | :substrings_from(_) or (fails and identical(self, old self))
   }
-
-// All the strings in order, as claims speak of them. `at` is proved to return these.
-pub spec fn PackedStrings.strings(self) -> [[u8]] { @blocks.strings_of(@entries) }
-
-// Each entry matches the bytes in its block, each count is exact, and the memo isn't out of date.
-pub spec fn PackedStrings.is_sound(self) -> Bool {
-  @blocks.holds_all(@entries) and match @memo {
-    :nothing => @blocks.serves(@entries)
-    :cached(cache) => @blocks.serves(@entries)
-      and cache.lookahead.is_true_of(@blocks, @entries)
-      and (if cache.tree is some(tree) { tree.indexes(@strings()) })
-    :substrings_from(start) => @blocks.serves_up_to(@entries, start)
-    :lowering(run) => @blocks.serves(@entries) and run.is_true_of(@blocks, @entries)
-  }
-}
-
-// If the vector was sound it still is, and it now has these strings.
-pub spec fn PackedStrings.became(self, before: PackedStrings, strings: [[u8]]) -> Bool {
-  if before.is_sound() { @is_sound() and @strings() == strings }
-}
 
 // Makes an empty vector. A string that's longer than block_size gets a block of its own.
 pub fn PackedStrings.new(block_size: BlockSize = default_block_size) -> PackedStrings {
@@ -228,17 +209,6 @@ pub inline fn PackedStrings.set(edit self, position: Int, string: [u8]) fails To
   @begin_release()
   added = @blocks.new_entry(@entries, string)
   @blocks.replace_entry(edit @entries, position, added)
-}
-
-// Another string is stored in one of the very bytes where this one has a capital.
-pub spec fn PackedStrings.shares_a_capital(self, position: Int) -> Bool {
-  @blocks.has_shared_capital_at(@entries, position)
-}
-
-// Each string is where it was, and each block has the same live and dead bytes.
-pub spec fn PackedStrings.has_layout_of(self, before: PackedStrings) -> Bool {
-  Held.by_entries(@entries) == Held.by_entries(before.entries)
-    and @blocks.has_usage_of(before.blocks)
 }
 
 // Lowers a string's "A" to "Z", and returns whether it had any. Every other byte stays.
@@ -385,11 +355,6 @@ pub fn PackedStrings.retain_by_mask(edit self, mask: [Bool]) {
 // A substring is the bytes start..end. It's stored inline if it fits, and otherwise refers to the
 // bytes where they are, so nothing is added to a block.
 
-pub spec fn PackedStrings.substring(self, position: Int, start: Int, end: Int) -> [u8] {
-  string = @strings().get(position) else return []
-  if 0 <= start <= end <= string.size { string[start..end] } else { [] }
-}
-
 // Replaces a string with a substring of itself.
 pub inline fn PackedStrings.narrow(edit self, position: Int, start: Int, end: Int) {
   require 0 <= position < @size(), 0 <= start <= end <= @size_at(position)
@@ -452,15 +417,6 @@ pub fn PackedStrings.set_substring(edit self, position: Int, source: Int, start:
 // Comparing
 //
 // The order is that of unsigned bytes, with a string before any longer one that begins with it.
-
-spec fn prefixes_tie(x: [u8], y: [u8]) -> Bool { padded_half(x, 0) == padded_half(y, 0) }
-
-// A string that ends within its prefix is ordered by the lengths.
-spec fn go_on_past_a_tie(x: [u8], y: [u8]) -> Bool {
-  prefixes_tie(x, y) and min(x.size, y.size) > 4
-}
-
-spec fn look_alike(x: [u8], y: [u8]) -> Bool { x.size == y.size and prefixes_tie(x, y) }
 
 pub inline fn PackedStrings.compare(self, a: Int, b: Int) -> Order {
   require 0 <= a < @size(), 0 <= b < @size()
@@ -606,25 +562,6 @@ pub PackedStrings is Equal {
 
 pub type Direction = ascending | descending
 
-// These are just the positions that were given, their strings run in this direction, and those that
-// have any one string are in the order given.
-pub spec fn PackedStrings.orders(self, given: [Int], direction: Direction, rows: [Int]) -> Bool {
-  is_permutation(rows, given)
-    and (every j, later in rows {
-      every i in 0..j {
-        (x, y) = (@strings().get(rows[i]) else [], @strings().get(later) else [])
-        not if direction is :ascending { y.less(x) } else { x.less(y) }
-      }
-    })
-    and every string: List<u8> { @those_with(rows, string) == @those_with(given, string) }
-}
-
-pub spec fn PackedStrings.those_with(self, positions: [Int], string: [u8]) -> [Int] {
-  opaque
-
-  positions.filter(position => @strings().get(position) == string)
-}
-
 fn PackedStrings.column(self) -> Column { Column { blocks: @blocks, entries: @entries } }
 
 // Returns these positions in the byte order of their strings. A position may be repeated or left
@@ -730,21 +667,6 @@ pub fn PackedStrings.block_usage(self) -> List<BlockUsage> {
   usage
 }
 
-spec fn are_blocks_of(usage: [BlockUsage], entries: [Entry]) -> Bool {
-  (every stored in entries {
-    stored.is_inline() or any block in usage { block.id == stored.place().block }
-  })
-    and every block in usage {
-      offsets = range_list(0, block.live_bytes + block.dead_bytes)
-      block.live_bytes > 0
-        and block.live_bytes == offsets.count(at => is_in_use(entries, block.id, at))
-    }
-}
-
-spec fn is_in_use(entries: [Entry], id: u32, at: Int) -> Bool {
-  entries.any(stored => stored.place().covers(id, at))
-}
-
 // Repacks up to max_blocks blocks, those with the most dead bytes first. Their live bytes move to
 // other blocks, and they're freed. It takes a few passes over the entries for any number of blocks,
 // and calls with no other change between them share their passes.
@@ -779,17 +701,6 @@ pub fn PackedStrings.repack_all(edit self) -> ignorable Repacked {
   claim @became(old self, (old self).strings()), if (old self).is_sound() { @dead_bytes() == 0 }
 
   @repack(Int.max_value())
-}
-
-// Each string is at the very place where the first that equals it was.
-pub spec fn PackedStrings.has_first_copies_of(self, before: PackedStrings) -> Bool {
-  @entries.size == before.entries.size and every position, stored in @entries {
-    every first, earlier in before.entries {
-      if searching.is_first_place(first, before.strings(), @strings()[position]) {
-        stored.place() == earlier.place()
-      }
-    }
-  }
 }
 
 // Points each string that's in a block at the bytes of the equal string at the lowest position, and
