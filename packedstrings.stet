@@ -405,7 +405,7 @@ pub fn PackedStrings.set_substring(edit self, position: Int, source: Int, start:
 
   @begin_release()
   spec ready = self
-  added = @blocks.share_part(@entries[source], start, end)
+  added = @blocks.counted_part(@entries[source], start, end)
   proof if ready.is_sound() {
     holdings.entries_stay_alive(@entries)
     blocks.growing_keeps_strings(ready.blocks, @blocks, [added])
@@ -669,7 +669,7 @@ pub fn PackedStrings.block_usage(self) -> List<BlockUsage> {
 
 // Repacks up to max_blocks blocks, those with the most dead bytes first. Their live bytes move to
 // other blocks, and they're freed. It takes a few passes over the entries for any number of blocks,
-// and calls with no other change between them share their passes.
+// and calls with no other change between them reuse their passes.
 pub fn PackedStrings.repack(edit self, max_blocks: Int) -> ignorable Repacked {
   require max_blocks >= 0
 

@@ -25,8 +25,8 @@ import ./marks { Marks }
 import ./overlaps { Part, all_of, are_pieces_of, leader_of }
 import ./references { BlockSet, Reference, group_by_block, is_group, is_group_of, spans_at }
 import ./selection {
-  Selection, is_run_of, is_set, min_shared_size, part_start, picked, positions_before, positions_of,
-  shared_parts,
+  Selection, is_run_of, is_set, min_parallel_size, part_start, picked, positions_before,
+  positions_of, parallel_parts,
 }
 import ./shares { Shares }
 
@@ -153,7 +153,7 @@ pub inline fn Blocks.add(edit self, string: [u8]) -> Entry {
 }
 
 // Counts an entry that's a copy of another, or that came from `uncounted_part`.
-pub fn Blocks.share(edit self, entry: Entry) {
+pub fn Blocks.count_entry(edit self, entry: Entry) {
   claim @has_bytes_of(old self)
   claim every held: Held {
     if (old self).accounts_for(held) and held.keeps_alive(entry.place()) {
@@ -163,11 +163,11 @@ pub fn Blocks.share(edit self, entry: Entry) {
     empty_span_counts_nothing(self, held, entry.place())
   }
 
-  if entry.span() is some(span) { @share_span(span) }
+  if entry.span() is some(span) { @count_span(span) }
 }
 
 // Makes an entry for part of a string, beside the string's own.
-pub fn Blocks.share_part(edit self, entry: Entry, start: Int, end: Int) -> Entry {
+pub fn Blocks.counted_part(edit self, entry: Entry, start: Int, end: Int) -> Entry {
   require 0 <= start <= end <= entry.size()
 
   claim @has_bytes_of(old self), (old self).has_part(entry, start, end, result)
@@ -178,7 +178,7 @@ pub fn Blocks.share_part(edit self, entry: Entry, start: Int, end: Int) -> Entry
   }
 
   added = @uncounted_part(entry, start, end)
-  @share(added)
+  @count_entry(added)
   added
 }
 
@@ -240,7 +240,7 @@ pub inline fn Blocks.uncounted_part(self, entry: Entry, start: Int, end: Int) ->
 }
 
 // Adds a reference to each byte of a span, all of which are live.
-fn Blocks.share_span(edit self, span: Span) {
+fn Blocks.count_span(edit self, span: Span) {
   require span.size > 0
 
   claim @has_bytes_of(old self)

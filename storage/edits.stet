@@ -72,7 +72,7 @@ pub fn Blocks.select(edit self, entries: [Entry], positions: [Int]) -> List<Entr
   (used, repeated) = selection.used_and_repeated(positions, entries.size)
   @release_except(entries, used)
   selected = entries_at(entries, positions)
-  @share_repeated(entries, positions, repeated, selected)
+  @count_repeated(entries, positions, repeated, selected)
   proof if (old self).serves(entries) { shrinking_keeps_strings(old self, self, selected) }
   selected
 }

@@ -55,7 +55,7 @@ pub spec fn agree_for(x: [u8], y: [u8], count: Int) -> Bool {
 }
 
 // The size of `common_prefix`, which a lemma can't call, since its lists may be of any length.
-pub spec fn shared_size(x: [u8], y: [u8]) -> Int {
+pub spec fn common_prefix_size(x: [u8], y: [u8]) -> Int {
   opaque
 
   claim 0 <= result <= min(x.size, y.size), x[..result] == y[..result]

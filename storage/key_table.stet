@@ -79,7 +79,7 @@ pub fn KeyTable.new(keys: [u64]) -> KeyTable {
   batches =
     parallel.filled_by(buckets.batch_count(keys.size), number => deal_batch(keys, number, count))
 
-  // A bucket that's dealt more than its share mostly has repeats, which take no room.
+  // A bucket that's dealt more than usual mostly has repeats, which take no room.
   share = keys.size.ceil_div(count)
   filled = parallel.filled_by(count, number => fill_bucket(batches, number, share))
   table = KeyTable { size: keys.size, buckets: filled }

@@ -200,7 +200,7 @@ inline fn Blocks.reuse_copy(edit self, entries: [Entry], lowered_copy: Entry, ed
   run.reuses += 1
   must_stay_counted = lowered_copy.span_or_empty().block == run.mixed_block
   if must_stay_counted or @is_small(:reuse(run.reuses), entries) {
-    @share(lowered_copy)
+    @count_entry(lowered_copy)
   } else {
     @leave_one_uncounted(lowered_copy)
   }

@@ -4,8 +4,8 @@ part proofs/order
 
 import ./blocks { Blocks }
 import ./entry {
-  Entry, Hint, agree_for, next_word_decides, padded_half, prefix_size, shared_size, sizes_decide,
-  word_at,
+  Entry, Hint, agree_for, next_word_decides, padded_half, prefix_size, common_prefix_size,
+  sizes_decide, word_at,
 }
 import ./landmark { Landmark, lower_hint_is_less }
 

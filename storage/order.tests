@@ -112,7 +112,7 @@ test "entries that begin at the same place are settled by their lengths" {
   var blocks = Blocks(64)
   no_blocks = Blocks(64)
   whole = blocks.add("abcdefghijklmnopqrstuvwxyz")
-  front = blocks.share_part(whole, 0, 20)
+  front = blocks.counted_part(whole, 0, 20)
   expect compare(no_blocks, front, whole) == :less and compare(no_blocks, whole, front) == :greater
   expect compare(no_blocks, whole, whole) == :equal and are_equal(no_blocks, whole, whole)
 }

@@ -137,8 +137,8 @@ fn Blocks.sizes_by_block(self, entries: [Entry], selected: Selection) -> List<In
   word_count = selected.words.size
   proof selection.none_past_the_end(selected.mask(), 64 * word_count)
   prove held.up_to(selected.rank(word_count)) == held
-  if entries.size < min_shared_size { return @sizes_in_words(entries, selected, 0, word_count) }
-  parts = parallel.filled_by(shared_parts, part => {
+  if entries.size < min_parallel_size { return @sizes_in_words(entries, selected, 0, word_count) }
+  parts = parallel.filled_by(parallel_parts, part => {
     @sizes_in_words(
       entries,
       selected,
@@ -221,7 +221,7 @@ fn Blocks.apply_census(edit self, census: Census) {
   @mark_dead(census.id, @slots[census.id].live_bytes - census.live_bytes)
 }
 
-// On a long vector, the cores share the blocks.
+// On a long vector, the blocks are divided among the cores.
 fn Blocks.take_censuses(self, entries: [Entry], kept: Selection, ids: [u32]) -> List<Census> {
   require kept.size == entries.size
 
@@ -233,8 +233,8 @@ fn Blocks.take_censuses(self, entries: [Entry], kept: Selection, ids: [u32]) -> 
     every i, census in result { census.id == ids[i] and @confirms(census, held) }
   }
 
-  if entries.size < min_shared_size { return @take_census(entries, kept, ids) }
-  parts = parallel.filled_by(shared_parts, part => {
+  if entries.size < min_parallel_size { return @take_census(entries, kept, ids) }
+  parts = parallel.filled_by(parallel_parts, part => {
     @take_census(entries, kept, ids[part_start(part, ids.size)..part_start(part + 1, ids.size)])
   })
 
@@ -356,7 +356,7 @@ fn Blocks.lay_out_marks(self, ids: [u32]) -> (List<Tally>, Size) {
 }
 
 // Accounts for the entries from `start` on, which came from `uncounted_part`.
-pub fn Blocks.share_from(edit self, entries: [Entry], start: Size) {
+pub fn Blocks.count_from(edit self, entries: [Entry], start: Size) {
   require start <= entries.size
 
   spec was_sound = (old self).serves_up_to(entries, start)
@@ -381,12 +381,12 @@ pub fn Blocks.share_from(edit self, entries: [Entry], start: Size) {
 
     prove Held.by_entries(entries[..position + 1])
       == Held.by_entries(entries[..position]).plus(entries[position].place())
-    @share(entries[position])
+    @count_entry(entries[position])
   }
 }
 
 // Accounts for the later uses of each position in a selection, whose first uses are accounted for.
-fn Blocks.share_repeated(
+fn Blocks.count_repeated(
   edit self,
   entries: [Entry],
   positions: [Int],
@@ -406,7 +406,7 @@ fn Blocks.share_repeated(
 
   if @is_small(:select, selected) {
     later = selection.later_uses(positions)
-    @share_each(entries, later)
+    @count_each(entries, later)
     proof if was_fit {
       holdings.later_uses_are_the_copies(entries, positions, used, repeated.mask(), later)
       copies = Held.by_entries(later.map(position => entries[position]))
@@ -432,7 +432,7 @@ fn Blocks.share_repeated(
 }
 
 // Counts another copy of the entry at each of these positions.
-fn Blocks.share_each(edit self, entries: [Entry], positions: [Int]) {
+fn Blocks.count_each(edit self, entries: [Entry], positions: [Int]) {
   proved require every position in positions { 0 <= position < entries.size }
 
   spec copies = Held.by_entries(positions.map(position => entries[position]))
@@ -452,7 +452,7 @@ fn Blocks.share_each(edit self, entries: [Entry], positions: [Int]) {
     }
 
     spec earlier = self
-    @share(entries[position])
+    @count_entry(entries[position])
     prove every held: Held {
       if earlier.accounts_for(held.joined(copies.up_to(done)))
           and held.keeps_alive(copies.spans[done]) {
@@ -466,7 +466,7 @@ fn Blocks.share_each(edit self, entries: [Entry], positions: [Int]) {
   }
 }
 
-// Notes that the selected entries now have copies, or substrings, that `share` wasn't given.
+// Notes that the selected entries now have copies, or substrings, that `count_entry` wasn't given.
 fn Blocks.leave_uncounted(edit self, entries: [Entry], shared: Selection) {
   require shared.size == entries.size
 

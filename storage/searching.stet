@@ -7,7 +7,9 @@ part proofs/searching
 import parallel
 import ./blocks { Blocks }
 import ./distinct { Rereads }
-import ./entry { Entry, agree_for, padded_byte, padded_half, padded_word, shared_size, word_at }
+import ./entry {
+  Entry, agree_for, padded_byte, padded_half, padded_word, common_prefix_size, word_at,
+}
 import ./order { Probe }
 
 pub spec fn is_first_place(place: Int?, strings: [[u8]], string: [u8]) -> Bool {
@@ -165,7 +167,7 @@ fn Leaf.new(blocks: Blocks, entries: [Entry], start: Size) -> Leaf {
 
 fn skipped_between(blocks: Blocks, first: Entry, last: Entry) -> Size {
   claim result <= max_skipped
-  claim share_front(blocks.string_of(first), blocks.string_of(last), result)
+  claim begin_alike(blocks.string_of(first), blocks.string_of(last), result)
 
   blocks.string(first).first_items(max_skipped).common_prefix(blocks.string(last)).size
 }

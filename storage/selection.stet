@@ -4,12 +4,12 @@ part proofs/selection
 import masks
 import parallel
 
-// Cores share the work in batches of this many words.
+// Cores take the work in batches of this many words.
 const batch_words = 1 << 10
 
 // Work that needs a table for each core is divided into this many parts, if it's long enough.
-pub const shared_parts = 4
-pub const min_shared_size = batch_words * 64
+pub const parallel_parts = 4
+pub const min_parallel_size = batch_words * 64
 
 pub type Selection { pub readonly size: Size, pub readonly words: List<u64> }
   where words.size == (size + 63) / 64
@@ -113,7 +113,7 @@ pub fn used_and_repeated(positions: [Int], size: Size) -> (Selection, Selection)
   claim every at in 0..size { result.0.mask()[at] == (positions.count_of(at) > 0) }
   claim every at in 0..size { result.1.mask()[at] == (positions.count_of(at) > 1) }
 
-  seen = if positions.size < min_shared_size {
+  seen = if positions.size < min_parallel_size {
     seen_among(positions, size)
   } else {
     seen_on_all_cores(positions, size)
@@ -159,7 +159,7 @@ fn seen_among(positions: [Int], size: Size) -> List<Seen> {
 fn seen_on_all_cores(positions: [Int], size: Size) -> List<Seen> {
   claim result.size == size.ceil_div(64), are_seen_in(result, positions)
 
-  var parts = parallel.filled_by(shared_parts, part => {
+  var parts = parallel.filled_by(parallel_parts, part => {
     seen_among(
       positions[part_start(part, positions.size)..part_start(part + 1, positions.size)],
       size,
@@ -167,7 +167,7 @@ fn seen_on_all_cores(positions: [Int], size: Size) -> List<Seen> {
   })
 
   var words = parts[0].take()
-  for part in 1..shared_parts {
+  for part in 1..parallel_parts {
     spec start = part_start(part, positions.size)
 
     invariant words.size == size.ceil_div(64), are_seen_in(words, positions[..start])
@@ -194,11 +194,11 @@ fn Seen.add(edit self, other: Seen) {
 
 // Where one of the parts of 0..size begins.
 pub fn part_start(part: Int, size: Size) -> Size {
-  require 0 <= part <= shared_parts
+  require 0 <= part <= parallel_parts
 
-  claim result <= size, result == size * part / shared_parts
+  claim result <= size, result == size * part / parallel_parts
 
-  size * part / shared_parts
+  size * part / parallel_parts
 }
 
 pub fn Selection.count(self) -> Int {

@@ -117,7 +117,7 @@ pub fn Shares.remove(edit self, start: Size, end: Size) -> Size {
     invariant surviving == (old self).shared_bytes(start, done)
 
     (low, high) = part_in_page(number, start, end)
-    proof page_has_its_share(old self, number, low, high)
+    proof page_counts_its_bytes(old self, number, low, high)
     surviving += @pages[number].remove(low, high)
   }
 
@@ -127,14 +127,14 @@ pub fn Shares.remove(edit self, start: Size, end: Size) -> Size {
   end - start - surviving
 }
 
-proof fn page_has_its_share(shares: Shares, number: Int, low: Int, high: Int) {
+proof fn page_counts_its_bytes(shares: Shares, number: Int, low: Int, high: Int) {
   require 0 <= number < shares.pages.size, 0 <= low <= high <= page_size
   decreases high
 
   spec base = number * page_size
   claim shares.pages[number].shared_bytes(low, high) == shares.shared_bytes(base + low, base + high)
 
-  if high > low { page_has_its_share(shares, number, low, high - 1) }
+  if high > low { page_counts_its_bytes(shares, number, low, high - 1) }
 }
 
 // The part of start..end that's in a page, as offsets into that page.

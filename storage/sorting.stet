@@ -1,6 +1,6 @@
 // Sorts rows into the byte order of their strings, and keeps equal ones in the order that they had.
 //
-// A long list is dealt into buckets, between keys that are sampled from it, and the cores share the
+// A long list is dealt into buckets, between keys that are sampled from it, and the cores take the
 // buckets. Rows are ordered by their stored prefixes first, and only ties are read from blocks.
 part sorting_by_rank, sorting_ties, proofs/sorting, proofs/sorting_ties
 part proofs/sorting_by_rank, proofs/sorting_stably

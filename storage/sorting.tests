@@ -75,7 +75,7 @@ test "no block is read when the entries settle the order" {
 test "nor is one read when every string begins at the same place" {
   var blocks = Blocks(256)
   whole = blocks.add("a".repeat(60))
-  var entries = List.filled_by(40, cut => blocks.share_part(whole, 0, 60 - cut))
+  var entries = List.filled_by(40, cut => blocks.counted_part(whole, 0, 60 - cut))
   expected = entries.reversed()
   sort(Blocks(256), edit entries, max_undealt: each(8, 1000))
   expect entries == expected

@@ -37,7 +37,7 @@ fn PackedStrings.drop_memo(edit self) {
   claim @is_ready_since(old self), @dead_bytes() == (old self).dead_bytes()
 
   :substrings_from(start) = replace(edit @memo, :nothing) else return
-  @blocks.share_from(@entries, start)
+  @blocks.count_from(@entries, start)
 }
 
 // One that releases entries one at a time also needs every block to be counted.

@@ -1,4 +1,4 @@
-// Storing, sharing or releasing one span keeps the counts exact, and the other strings as they
+// Storing, counting or releasing one span keeps the counts exact, and the other strings as they
 // were.
 part of blocks
 

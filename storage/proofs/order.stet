@@ -15,7 +15,7 @@ pub proof fn settled_order_is_byte_order(a: Entry, b: Entry, x: [u8], y: [u8]) {
     (order == :less) == x.less(y) and (order == :equal) == (x == y)
   }
 
-  same = shared_size(x, y)
+  same = common_prefix_size(x, y)
   less_past(x, y, same)
 }
 
@@ -40,8 +40,8 @@ pub proof fn settled_order_to_is_byte_order(entry: Entry, x: [u8], y: [u8]) {
   }
 
   stored = entry.stored_bytes()
-  less_past(x, y, shared_size(x, y))
-  less_past(stored, y, shared_size(stored, y))
+  less_past(x, y, common_prefix_size(x, y))
+  less_past(stored, y, common_prefix_size(stored, y))
 }
 
 pub proof fn settled_starts_with_is_right(entry: Entry, x: [u8], prefix: [u8]) {

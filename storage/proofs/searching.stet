@@ -25,7 +25,7 @@ spec fn Level.divides(self, strings: [[u8]]) -> Bool {
 spec fn Node.divides(self, strings: [[u8]], start: Int, step: Int) -> Bool {
   opaque
 
-  share_front(sample(strings, start), sample(strings, start + fanout * step), @skipped)
+  begin_alike(sample(strings, start), sample(strings, start + fanout * step), @skipped)
     and every k, key in @keys {
       key.describes(sample(strings, start + (k + 1) * step), @skipped)
     }
@@ -34,7 +34,7 @@ spec fn Node.divides(self, strings: [[u8]], start: Int, step: Int) -> Bool {
 spec fn Leaf.divides(self, strings: [[u8]], start: Int) -> Bool {
   opaque
 
-  share_front(sample(strings, start), sample(strings, start + leaf_size), @skipped)
+  begin_alike(sample(strings, start), sample(strings, start + leaf_size), @skipped)
     and every k, key in @keys { key == padded_half(sample(strings, start + k + 1), @skipped) }
 }
 
@@ -56,7 +56,7 @@ spec fn falls_within(string: [u8], strings: [[u8]], start: Int, width: Int) -> B
   sample(strings, start).less(string) and not sample(strings, start + width).less(string)
 }
 
-spec fn share_front(x: [u8], y: [u8], size: Int) -> Bool {
+spec fn begin_alike(x: [u8], y: [u8], size: Int) -> Bool {
   0 <= size <= min(x.size, y.size) and every i in 0..size { x[i] == y[i] }
 }
 
@@ -73,18 +73,18 @@ proof fn neighbors_fix_the_bound(bound: Int, strings: [[u8]], string: [u8]) {
 }
 
 // A string that's between two others begins with all that both of them do.
-proof fn between_shares_front(low: [u8], x: [u8], high: [u8], size: Int) {
-  require share_front(low, high, size), not x.less(low), not high.less(x)
+proof fn between_begins_alike(low: [u8], x: [u8], high: [u8], size: Int) {
+  require begin_alike(low, high, size), not x.less(low), not high.less(x)
 
-  claim share_front(low, x, size)
+  claim begin_alike(low, x, size)
 
-  same = min(shared_size(low, x), size)
+  same = min(common_prefix_size(low, x), size)
   less_past(x, low, same)
   less_past(high, x, same)
 }
 
-// So a string shares what a range's keys skip with each sample in that range.
-proof fn range_shares_front(
+// So a string agrees with each sample in a range on all that the range's keys skip.
+proof fn range_begins_alike(
   strings: [[u8]],
   start: Int,
   width: Int,
@@ -93,18 +93,18 @@ proof fn range_shares_front(
   at: Int,
 ) {
   require are_sorted(strings), falls_within(string, strings, start, width)
-  require share_front(sample(strings, start), sample(strings, start + width), size)
+  require begin_alike(sample(strings, start), sample(strings, start + width), size)
   require start <= at <= start + width
 
-  claim share_front(sample(strings, at), string, size)
+  claim begin_alike(sample(strings, at), string, size)
 
   (low, high) = (sample(strings, start), sample(strings, start + width))
-  between_shares_front(low, string, high, size)
-  between_shares_front(low, sample(strings, at), high, size)
+  between_begins_alike(low, string, high, size)
+  between_begins_alike(low, sample(strings, at), high, size)
 }
 
 proof fn keys_order_strings(x: [u8], y: [u8], skipped: Int, x_key: Key, y_key: Key) {
-  require share_front(x, y, skipped), x_key.describes(x, skipped), y_key.describes(y, skipped)
+  require begin_alike(x, y, skipped), x_key.describes(x, skipped), y_key.describes(y, skipped)
 
   claim if x_key.is_below(y_key) { x.less(y) }
   claim if x_key == y_key and not x_key.is_cut_short() { x == y }
@@ -139,12 +139,12 @@ proof fn node_key_orders_a_string(
   require falls_within(string, strings, start, fanout * step), 0 <= k < fanout - 1
 
   spec other = sample(strings, start + (k + 1) * step)
-  claim share_front(other, string, node.skipped), node.keys[k].describes(other, node.skipped)
+  claim begin_alike(other, string, node.skipped), node.keys[k].describes(other, node.skipped)
   claim if node.keys[k] != key or not key.is_cut_short() {
     other.less(string) == node.keys[k].is_below(key)
   }
 
-  range_shares_front(strings, start, fanout * step, node.skipped, string, start + (k + 1) * step)
+  range_begins_alike(strings, start, fanout * step, node.skipped, string, start + (k + 1) * step)
   keys_order_strings(other, string, node.skipped, node.keys[k], key)
   keys_order_strings(string, other, node.skipped, key, node.keys[k])
 }
@@ -203,7 +203,7 @@ proof fn leaf_key_orders_a_string(leaf: Leaf, strings: [[u8]], start: Int, strin
   spec key = padded_half(string, leaf.skipped)
   claim if leaf.keys[k] != key { other.less(string) == (leaf.keys[k] < key) }
 
-  range_shares_front(strings, start, leaf_size, leaf.skipped, string, start + k + 1)
+  range_begins_alike(strings, start, leaf_size, leaf.skipped, string, start + k + 1)
   entry.next_half_decides(other, string, leaf.skipped)
   entry.next_half_decides(string, other, leaf.skipped)
 }
