@@ -23,7 +23,7 @@ import ./holdings {
 import ./landmark { Landmark }
 import ./marks { Marks }
 import ./overlaps { Part, all_of, are_pieces_of, leader_of }
-import ./references { BlockSet, Reference, group_by_block, is_group, is_group_of, spans_at }
+import ./references { BlockSet, Reference, bundle_by_block, is_bundle, is_bundle_of, spans_at }
 import ./selection {
   Selection, is_run_of, is_set, min_parallel_size, part_start, picked, positions_before,
   positions_of, parallel_parts,

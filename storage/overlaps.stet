@@ -5,7 +5,7 @@ part proofs/overlaps
 
 import parallel
 import ./entry { Span }
-import ./references { Groups, Reference, group_by_block, is_group, is_group_of }
+import ./references { Bundles, Reference, bundle_by_block, is_bundle, is_bundle_of }
 
 // The string at `index` moves in a piece that begins at `offset`, and it brings `size` bytes of
 // that. So the size is 0 unless it's the leader. A leader that covers the rest needs no Part.
@@ -15,72 +15,72 @@ pub data Part { index: Size, leader: Size, offset: u32, size: u32 }
 pub fn find(spans: [Span]) -> List<List<Part>> {
   claim are_parts_of(all_of(result), spans)
 
-  groups = group_by_block(spans)
+  bundles = bundle_by_block(spans)
   all: ProofOnly<List<Span>> = proof_only(spans)
-  batches = parallel.filled_by(groups.count(), k => find_in_block(groups.at(k), all))
-  proof blocks_have_their_own_parts(batches, groups, spans, batches.size)
+  batches = parallel.filled_by(bundles.count(), k => find_in_block(bundles.at(k), all))
+  proof blocks_have_their_own_parts(batches, bundles, spans, batches.size)
   batches
 }
 
-fn find_in_block(group: [Reference], spans: ProofOnly<List<Span>>) -> List<Part> {
-  proved require is_group_of(group, spans)
-  claim are_parts_of(result, spans), are_in_block(result, spans, group[0].span.block)
+fn find_in_block(bundle: [Reference], spans: ProofOnly<List<Span>>) -> List<Part> {
+  proved require is_bundle_of(bundle, spans)
+  claim are_parts_of(result, spans), are_in_block(result, spans, bundle[0].span.block)
 
-  proof references.group_has_true_indexes(group, spans)
+  proof references.bundle_has_true_indexes(bundle, spans)
   var parts = List<Part>(), first: Size = 0
-  while first < group.size {
-    run = Run.at_start_of(group[first..])
-    members = group[first..first + run.count]
-    if run.count > 1 {
+  while first < bundle.size {
+    cluster = Cluster.at_start_of(bundle[first..])
+    members = bundle[first..first + cluster.count]
+    if cluster.count > 1 {
       spec earlier = parts
-      run.add_parts(members, edit parts)
-      proof run_has_its_parts(run, members, spans)
-      proof runs_have_their_own_parts(
+      cluster.add_parts(members, edit parts)
+      proof cluster_has_its_parts(cluster, members, spans)
+      proof clusters_have_their_own_parts(
         earlier,
-        run.parts(members),
-        group,
+        cluster.parts(members),
+        bundle,
         first,
-        first + run.count,
+        first + cluster.count,
         spans,
       )
     }
 
-    first += run.count
+    first += cluster.count
   }
 
   parts
 }
 
 // Some strings that are joined by their overlaps, with the bytes that they cover between them.
-type Run { count: Size, leader: Size, union: Span }
+type Cluster { count: Size, leader: Size, union: Span }
 
-inline fn Run.at_start_of(group: [Reference]) -> Run {
-  require not group.is_empty()
+inline fn Cluster.at_start_of(bundle: [Reference]) -> Cluster {
+  require not bundle.is_empty()
 
-  claim 0 < result.count <= group.size, result.is_of(group[..result.count])
+  claim 0 < result.count <= bundle.size, result.is_of(bundle[..result.count])
 
-  var run = Run { count: 1, leader: group[0].index, union: group[0].span }
-  while group.get(run.count) is some(next) and run.union.has_start_of(next.span) {
-    decreases group.size - run.count
+  var cluster = Cluster { count: 1, leader: bundle[0].index, union: bundle[0].span }
+  while bundle.get(cluster.count) is some(next) and cluster.union.has_start_of(next.span) {
+    decreases bundle.size - cluster.count
 
-    run.union.size = max(run.union.size, u32(next.span.end() - run.union.offset))
-    run.leader = min(run.leader, next.index)
-    run.count += 1
+    cluster.union.size = max(cluster.union.size, u32(next.span.end() - cluster.union.offset))
+    cluster.leader = min(cluster.leader, next.index)
+    cluster.count += 1
   }
 
-  run
+  cluster
 }
 
-fn Run.needs_part(self, member: Reference) -> Bool {
+fn Cluster.needs_part(self, member: Reference) -> Bool {
   member.index != @leader or member.span != @union
 }
 
-fn Run.part(self, member: Reference) -> Part {
+fn Cluster.part(self, member: Reference) -> Part {
   size = if member.index == @leader { @union.size } else { 0 }
   Part { index: member.index, leader: @leader, offset: @union.offset, size }
 }
 
-inline fn Run.add_parts(self, members: [Reference], edit parts: List<Part>) {
+inline fn Cluster.add_parts(self, members: [Reference], edit parts: List<Part>) {
   claim parts == old parts + @parts(members)
 
   for member in members {

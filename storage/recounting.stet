@@ -534,33 +534,33 @@ fn Blocks.shares_in(self, entries: [Entry], ids: [u32]) -> List<(u32, Shares)> {
 
   wanted = BlockSet(@slots.size, ids)
   spans = spans_at(entries, wanted.positions_in(entries))
-  groups = group_by_block(spans)
+  bundles = bundle_by_block(spans)
 
-  prove every k in 0..groups.count() {
-    counts_whole_block(groups.at(k), Held.by_entries(entries))
+  prove every k in 0..bundles.count() {
+    counts_whole_block(bundles.at(k), Held.by_entries(entries))
   } by {
-    group_counts_whole_block(groups.at(k), spans, entries, wanted)
+    bundle_counts_whole_block(bundles.at(k), spans, entries, wanted)
   }
 
-  parallel.filled_by(groups.count(), k => shares_among(groups.at(k)))
+  parallel.filled_by(bundles.count(), k => shares_among(bundles.at(k)))
 }
 
 // The id and counts of one block, from all the references to it in order of offset.
-fn shares_among(group: [Reference]) -> (u32, Shares) {
-  require not group.is_empty()
+fn shares_among(bundle: [Reference]) -> (u32, Shares) {
+  require not bundle.is_empty()
 
-  claim result.0 == group[0].span.block
-  claim if is_group(group) { are_shares_of(result.1, held_by(group), result.0) }
+  claim result.0 == bundle[0].span.block
+  claim if is_bundle(bundle) { are_shares_of(result.1, held_by(bundle), result.0) }
 
-  id = group[0].span.block
+  id = bundle[0].span.block
   var shares = Shares(), covered = 0
-  for done, reference in group {
-    spec so_far = held_by(group).up_to(done)
+  for done, reference in bundle {
+    spec so_far = held_by(bundle).up_to(done)
 
-    invariant if is_group(group) { are_shares_of(shares, so_far, id) }
-    invariant if is_group(group) and done < group.size {
+    invariant if is_bundle(bundle) { are_shares_of(shares, so_far, id) }
+    invariant if is_bundle(bundle) and done < bundle.size {
       every at: Int {
-        if at >= group[done].span.offset { (so_far.count_at(id, at) > 0) == (at < covered) }
+        if at >= bundle[done].span.offset { (so_far.count_at(id, at) > 0) == (at < covered) }
       }
     }
 

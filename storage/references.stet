@@ -112,13 +112,13 @@ pub spec fn references_to(spans: [Span]) -> [Reference] {
   references_to(spans[..spans.size - 1]) + [Reference { index: spans.size - 1, span }]
 }
 
-// References in a group for each block, with where each group starts, and where the last ends.
-pub type Groups { references: List<Reference>, bounds: List<Size> } where bounds.size > 0
+// References in a bundle for each block, with where each bundle starts, and where the last ends.
+pub type Bundles { references: List<Reference>, bounds: List<Size> } where bounds.size > 0
   claim every k in 1..@bounds.size { @bounds[k - 1] < @bounds[k] <= @references.size }
 
-pub fn Groups.count(self) -> Size { @bounds.size - 1 }
+pub fn Bundles.count(self) -> Size { @bounds.size - 1 }
 
-pub fn Groups.at(self, number: Size) -> [Reference] {
+pub fn Bundles.at(self, number: Size) -> [Reference] {
   require number < @count()
 
   claim result.size > 0
@@ -126,36 +126,36 @@ pub fn Groups.at(self, number: Size) -> [Reference] {
   @references[@bounds[number]..@bounds[number + 1]]
 }
 
-// Each group has all the spans that are in one block, in order of offset.
-pub spec fn Groups.are_of(self, spans: [Span]) -> Bool {
+// Each bundle has all the spans that are in one block, in order of offset.
+pub spec fn Bundles.are_of(self, spans: [Span]) -> Bool {
   every k in 0..@count() {
-    is_group_of(@at(k), spans) and every j in 0..k { @at(j)[0].span.block != @at(k)[0].span.block }
+    is_bundle_of(@at(k), spans) and every j in 0..k { @at(j)[0].span.block != @at(k)[0].span.block }
   }
 }
 
-pub spec fn is_group_of(group: [Reference], spans: [Span]) -> Bool {
+pub spec fn is_bundle_of(bundle: [Reference], spans: [Span]) -> Bool {
   opaque
 
-  claim if result { is_group(group) }
+  claim if result { is_bundle(bundle) }
 
-  is_group(group)
+  is_bundle(bundle)
     and spans.size <= 1 << 48
     and is_permutation(
-      group,
-      references_to(spans).filter(other => other.span.block == group[0].span.block),
+      bundle,
+      references_to(spans).filter(other => other.span.block == bundle[0].span.block),
     )
 }
 
-pub spec fn is_group(group: [Reference]) -> Bool {
-  group.size > 0 and every j, later in group {
-    later.span.block == group[0].span.block
-      and every i in 0..j { group[i].span.offset <= later.span.offset }
+pub spec fn is_bundle(bundle: [Reference]) -> Bool {
+  bundle.size > 0 and every j, later in bundle {
+    later.span.block == bundle[0].span.block
+      and every i in 0..j { bundle[i].span.offset <= later.span.offset }
   }
 }
 
 const bucket_count = 1 << 9
 
-pub fn group_by_block(spans: [Span]) -> Groups {
+pub fn bundle_by_block(spans: [Span]) -> Bundles {
   claim result.are_of(spans)
 
   var references = parallel.filled_by(spans.size, index => Reference { index, span: spans[index] })
@@ -168,9 +168,9 @@ pub fn group_by_block(spans: [Span]) -> Groups {
   proof ordered_blocks_are_together(references, spans.size > batch_size)
 
   bounds = block_bounds(references)
-  groups = Groups { references, bounds }
-  proof runs_are_groups(groups, spans)
-  groups
+  bundles = Bundles { references, bounds }
+  proof runs_are_bundles(bundles, spans)
+  bundles
 }
 
 fn block_bounds(sorted: [Reference]) -> List<Size> {

@@ -4,41 +4,41 @@
 // The counts are kept by page, so that changing one costs the same in a block of any size.
 const page_size = 4096
 
-// The bytes from `start` up to the next run's each have this many extra references.
-type Run { start: u32, extra: u32 }
+// The bytes from `start` up to the next stretch's each have this many extra references.
+type Stretch { start: u32, extra: u32 }
 
-// The runs are in order of start, and neighbors have different counts. The count is 0 before the
-// first run, and in the last.
-type Runs { runs: List<Run> = [] }
-  claim every j in 0..@runs.size {
-    every i in 0..j { @runs[i].start < @runs[j].start }
+// The stretches are in order of start, and neighbors have different counts. The count is 0 before
+// the first stretch, and in the last.
+type Stretches { stretches: List<Stretch> = [] }
+  claim every j in 0..@stretches.size {
+    every i in 0..j { @stretches[i].start < @stretches[j].start }
   }
 
-spec fn Runs.extra_at(self, at: Int) -> Int {
+spec fn Stretches.extra_at(self, at: Int) -> Int {
   opaque
 
   claim result >= 0
 
-  after = @runs_up_to(at)
-  if after == 0 { 0 } else { @runs[after - 1].extra }
+  after = @stretches_up_to(at)
+  if after == 0 { 0 } else { @stretches[after - 1].extra }
 }
 
-spec fn Runs.runs_up_to(self, at: Int) -> Int {
+spec fn Stretches.stretches_up_to(self, at: Int) -> Int {
   opaque
 
-  claim 0 <= result <= @runs.size
-  claim every i, run in @runs { (run.start <= at) == (i < result) }
+  claim 0 <= result <= @stretches.size
+  claim every i, stretch in @stretches { (stretch.start <= at) == (i < result) }
 
-  @runs.find_where(run => run.start > at) else @runs.size
+  @stretches.find_where(stretch => stretch.start > at) else @stretches.size
 }
 
-spec fn Runs.shared_bytes(self, start: Int, end: Int) -> Int {
+spec fn Stretches.shared_bytes(self, start: Int, end: Int) -> Int {
   range_list(start, end).count(at => @extra_at(at) > 0)
 }
 
-// A reference to the whole of a page is counted apart, so that a long string needn't visit the runs
-// of all the others that begin or end inside it.
-type Page { whole: Size = 0, uneven: Runs = Runs {} }
+// A reference to the whole of a page is counted apart, so that a long string needn't visit the
+// stretches of all the others that begin or end inside it.
+type Page { whole: Size = 0, uneven: Stretches = Stretches {} }
 
 spec fn Page.extra_at(self, at: Int) -> Int { @whole + @uneven.extra_at(at) }
 
@@ -172,16 +172,16 @@ inline fn Page.remove(edit self, start: u32, end: u32) -> Int {
   end - start
 }
 
-inline fn Runs.unshared_until(self, start: u32) -> Int {
+inline fn Stretches.unshared_until(self, start: u32) -> Int {
   claim result >= start, (result == start) == (@extra_at(start) > 0)
   claim every at in Int(start)..result { @extra_at(at) == 0 }
 
-  next = @runs.partition_point(run => run.start <= start)
+  next = @stretches.partition_point(stretch => stretch.start <= start)
   if @extra_before(next) > 0 { return start }
-  if next < @runs.size { @runs[next].start } else { Int.max_value() }
+  if next < @stretches.size { @stretches[next].start } else { Int.max_value() }
 }
 
-fn Runs.add(edit self, start: u32, end: u32) {
+fn Stretches.add(edit self, start: u32, end: u32) {
   require start < end
 
   claim every at: Int {
@@ -190,14 +190,14 @@ fn Runs.add(edit self, start: u32, end: u32) {
 
   first = @split_at(start)
   after = @split_at(end)
-  for index in first..after { @runs[index].extra += 1 }
+  for index in first..after { @stretches[index].extra += 1 }
 
   @join_at(after)
   @join_at(first)
 }
 
 // Returns how many of the bytes still have a reference.
-fn Runs.remove(edit self, start: u32, end: u32) -> Int {
+fn Stretches.remove(edit self, start: u32, end: u32) -> Int {
   require start < end
 
   claim every at: Int {
@@ -206,26 +206,27 @@ fn Runs.remove(edit self, start: u32, end: u32) -> Int {
 
   claim result == (old self).shared_bytes(start, end)
 
-  if @runs.is_empty() { return 0 }
+  if @stretches.is_empty() { return 0 }
   first = @split_at(start)
   after = @split_at(end)
   spec split = self
   var surviving = 0
   for index in first..after {
-    invariant @runs.size == split.runs.size
-    invariant every i, run in @runs {
-      run.start == split.runs[i].start
-        and run.extra == max(split.runs[i].extra - Int(first <= i < index), 0)
+    invariant @stretches.size == split.stretches.size
+    invariant every i, stretch in @stretches {
+      stretch.start == split.stretches[i].start
+        and stretch.extra == max(split.stretches[i].extra - Int(first <= i < index), 0)
     }
 
-    invariant surviving == (old self).shared_bytes(start, split.runs[index].start)
+    invariant surviving == (old self).shared_bytes(start, split.stretches[index].start)
 
-    spec (low, high) = (split.runs[index].start, split.runs[index + 1].start)
-    prove every at in low..high { split.extra_at(at) == split.runs[index].extra }
-    prove (old self).shared_bytes(low, high) == if @runs[index].extra == 0 { 0 } else { high - low }
-    if @runs[index].extra == 0 { continue }
-    @runs[index].extra -= 1
-    surviving += @runs[index + 1].start - @runs[index].start
+    spec (low, high) = (split.stretches[index].start, split.stretches[index + 1].start)
+    prove every at in low..high { split.extra_at(at) == split.stretches[index].extra }
+    prove (old self).shared_bytes(low, high)
+      == if @stretches[index].extra == 0 { 0 } else { high - low }
+    if @stretches[index].extra == 0 { continue }
+    @stretches[index].extra -= 1
+    surviving += @stretches[index + 1].start - @stretches[index].start
   }
 
   spec lowered = self
@@ -240,37 +241,38 @@ fn Runs.remove(edit self, start: u32, end: u32) -> Int {
     @join_at(index)
   }
 
-  if @runs.is_empty() { @runs.shrink_to_fit() }
+  if @stretches.is_empty() { @stretches.shrink_to_fit() }
   surviving
 }
 
-// Makes a run begin at `start`, without changing any count, and returns its index.
-fn Runs.split_at(edit self, start: u32) -> Int {
-  claim 0 <= result < @runs.size, @runs.size >= old @runs.size
-  claim @runs[result].start == start, every i in 0..result { @runs[i] == (old @runs)[i] }
-  claim every i, run in old @runs { (run.start < start) == (i < result) }
+// Makes a stretch begin at `start`, without changing any count, and returns its index.
+fn Stretches.split_at(edit self, start: u32) -> Int {
+  claim 0 <= result < @stretches.size, @stretches.size >= old @stretches.size
+  claim @stretches[result].start == start,
+    every i in 0..result { @stretches[i] == (old @stretches)[i] }
+  claim every i, stretch in old @stretches { (stretch.start < start) == (i < result) }
   claim every at: Int { @extra_at(at) == (old self).extra_at(at) }
 
-  index = @runs.partition_point(run => run.start < start)
-  if index == @runs.size or @runs[index].start != start {
-    @runs.insert(index, Run { start, extra: @extra_before(index) })
+  index = @stretches.partition_point(stretch => stretch.start < start)
+  if index == @stretches.size or @stretches[index].start != start {
+    @stretches.insert(index, Stretch { start, extra: @extra_before(index) })
   }
 
   index
 }
 
-// Merges a run into the one before it, if they have the same count.
-fn Runs.join_at(edit self, index: Int) {
-  require 0 <= index < @runs.size
+// Merges a stretch into the one before it, if they have the same count.
+fn Stretches.join_at(edit self, index: Int) {
+  require 0 <= index < @stretches.size
 
-  claim @runs.size >= index
+  claim @stretches.size >= index
   claim every at: Int { @extra_at(at) == (old self).extra_at(at) }
 
-  if @runs[index].extra == @extra_before(index) { @runs.remove(index) }
+  if @stretches[index].extra == @extra_before(index) { @stretches.remove(index) }
 }
 
-fn Runs.extra_before(self, index: Int) -> u32 {
-  require 0 <= index <= @runs.size
+fn Stretches.extra_before(self, index: Int) -> u32 {
+  require 0 <= index <= @stretches.size
 
-  if index == 0 { 0 } else { @runs[index - 1].extra }
+  if index == 0 { 0 } else { @stretches[index - 1].extra }
 }

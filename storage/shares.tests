@@ -10,7 +10,7 @@ test "a byte dies with its last reference" {
 test "many references to the same bytes take no more room than one" {
   var shares = Shares()
   for _ in 0..1000 { shares.add(10, 40) }
-  expect shares.pages[0].uneven.runs.size == 2
+  expect shares.pages[0].uneven.stretches.size == 2
 }
 
 test "a stretch of unshared bytes ends at the next shared one, or with its page" {

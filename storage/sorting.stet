@@ -13,9 +13,12 @@ import ./buckets { Batch, in_bucket, range_of }
 import ./distinct { Distinct, max_dealt_agreement, min_rows_per_rank }
 import ./entry { Entry, agree_for, padded_word, prefix_size, word_at }
 import ./order
-import ./runs { Tie, are_in_turn, are_runs_of, are_sorted_but_for, is_shuffle_within }
 import ./sources { Source }
 import ./stability
+import ./ties {
+  Tie, are_in_turn, are_runs_of, are_sorted_but_for, is_shuffle_within, one_tie_is_broken,
+  push_ties,
+}
 import ./windows { IndexMask, Window, is_window_of, window_at, window_size }
 
 // The splitters make a complete binary tree. There's a bucket for the keys that equal each, and one

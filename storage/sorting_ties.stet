@@ -60,7 +60,7 @@ fn sort_by_prefix<S: Source>(source: S, edit rows: [S.Row]) -> List<Tie> {
     )
   }
 
-  runs.push_ties(rows, row => u64(source.entry(row).head()), 0, prefix_size, edit ties)
+  push_ties(rows, row => u64(source.entry(row).head()), 0, prefix_size, edit ties)
   ties
 }
 

@@ -4,8 +4,10 @@ part proofs/windows
 import sorted/numbers
 import ./blocks { Blocks }
 import ./entry { Entry, agree_for, padded_byte, padded_word, word_at }
-import ./runs {
-  Tie, are_in_turn, are_runs_of, are_sorted_but_for, is_shuffle_within, tied_neighbors,
+import ./ties {
+  Tie, are_in_turn, are_runs_of, are_sorted_but_for, is_shuffle_within, one_tie_is_broken,
+  push_ties, rise, shuffling_a_part_shuffles_the_whole, smaller_ties_are_in_turn,
+  smaller_ties_have_fewer_neighbors, tied_neighbors,
 }
 
 // A string's next bytes, padded with zeros, and then a byte for its length, to tell real zeros from
@@ -183,7 +185,7 @@ inline fn split_run(
   } else {
     numbers.sort_u64s(edit run)
     proof sorted_items_have_rising_keys(run, index_mask)
-    runs.push_ties(run, item => item | index_mask, start, 0, edit pending)
+    push_ties(run, item => item | index_mask, start, 0, edit pending)
   }
 
   proof sorted_keys_keep_the_order(windows, keyed, run, index_mask)

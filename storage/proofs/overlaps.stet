@@ -1,7 +1,7 @@
-// The parts that are found for each run, and for each block, agree with each other.
+// The parts that are found for each cluster, and for each block, agree with each other.
 part of overlaps
 
-spec fn Run.is_of(self, members: [Reference]) -> Bool {
+spec fn Cluster.is_of(self, members: [Reference]) -> Bool {
   (any member in members { member.index == @leader })
     and (every member in members { member.span.is_within(@union) })
     and every at in Int(@union.offset)..@union.end() {
@@ -9,7 +9,7 @@ spec fn Run.is_of(self, members: [Reference]) -> Bool {
     }
 }
 
-spec fn Run.parts(self, members: [Reference]) -> [Part] {
+spec fn Cluster.parts(self, members: [Reference]) -> [Part] {
   members.filter(member => @needs_part(member)).map(member => @part(member))
 }
 
@@ -69,30 +69,30 @@ spec fn are_in_block(parts: [Part], spans: [Span], block: u32) -> Bool {
   every part in parts { part.index < spans.size and spans[part.index].block == block }
 }
 
-proof fn run_has_its_parts(run: Run, members: [Reference], spans: [Span]) {
-  require run.is_of(members), every member in members { spans.get(member.index) == member.span }
+proof fn cluster_has_its_parts(cluster: Cluster, members: [Reference], spans: [Span]) {
+  require cluster.is_of(members), every member in members { spans.get(member.index) == member.span }
 
-  spec parts = run.parts(members)
+  spec parts = cluster.parts(members)
   claim are_parts_of(parts, spans), are_among(parts, members)
 
   prove every part in parts { part.has_a_leader(parts, spans) }
 }
 
-proof fn runs_have_their_own_parts(
+proof fn clusters_have_their_own_parts(
   earlier: [Part],
   later: [Part],
-  group: [Reference],
+  bundle: [Reference],
   start: Int,
   end: Int,
   spans: [Span],
 ) {
-  require are_parts_of(earlier, spans), are_parts_of(later, spans), 0 <= start <= end <= group.size
-  require are_among(earlier, group[..start]), are_among(later, group[start..end])
-  require every j, member in group {
-    every i in 0..j { group[i].index != member.index }
+  require are_parts_of(earlier, spans), are_parts_of(later, spans), 0 <= start <= end <= bundle.size
+  require are_among(earlier, bundle[..start]), are_among(later, bundle[start..end])
+  require every j, member in bundle {
+    every i in 0..j { bundle[i].index != member.index }
   }
 
-  claim are_parts_of(earlier + later, spans), are_among(earlier + later, group[..end])
+  claim are_parts_of(earlier + later, spans), are_among(earlier + later, bundle[..end])
 }
 
 pub proof fn batch_is_next(batches: [List<Part>], number: Int) {
@@ -104,13 +104,13 @@ pub proof fn batch_is_next(batches: [List<Part>], number: Int) {
 
 proof fn blocks_have_their_own_parts(
   batches: [List<Part>],
-  groups: Groups,
+  bundles: Bundles,
   spans: [Span],
   end: Int,
 ) {
-  require groups.are_of(spans), batches.size == groups.count(), 0 <= end <= batches.size
+  require bundles.are_of(spans), batches.size == bundles.count(), 0 <= end <= batches.size
   require every k, batch in batches {
-    are_parts_of(batch, spans) and are_in_block(batch, spans, groups.at(k)[0].span.block)
+    are_parts_of(batch, spans) and are_in_block(batch, spans, bundles.at(k)[0].span.block)
   }
 
   decreases end
@@ -118,11 +118,11 @@ proof fn blocks_have_their_own_parts(
   claim are_parts_of(all_of(batches[..end]), spans)
   claim every part in all_of(batches[..end]) {
     part.index < spans.size
-      and any k in 0..end { spans[part.index].block == groups.at(k)[0].span.block }
+      and any k in 0..end { spans[part.index].block == bundles.at(k)[0].span.block }
   }
 
   if end == 0 { return }
-  blocks_have_their_own_parts(batches, groups, spans, end - 1)
+  blocks_have_their_own_parts(batches, bundles, spans, end - 1)
   batch_is_next(batches, end - 1)
   unfold are_parts_of(batches[end - 1], spans)
 }

@@ -380,43 +380,43 @@ pub proof fn counting_shares_keeps_counts(before: Blocks, after: Blocks, held: H
   claim after.accounts_for(held)
 }
 
-spec fn held_by(group: [Reference]) -> Held { Held { spans: group.map(member => member.span) } }
+spec fn held_by(bundle: [Reference]) -> Held { Held { spans: bundle.map(member => member.span) } }
 
-spec fn counts_whole_block(group: [Reference], held: Held) -> Bool {
-  group.size > 0 and every at: Int {
-    held_by(group).count_at(group[0].span.block, at) == held.count_at(group[0].span.block, at)
+spec fn counts_whole_block(bundle: [Reference], held: Held) -> Bool {
+  bundle.size > 0 and every at: Int {
+    held_by(bundle).count_at(bundle[0].span.block, at) == held.count_at(bundle[0].span.block, at)
   }
 }
 
-proof fn group_counts_a_byte(group: [Reference], spans: [Span], at: Int) {
-  require is_group_of(group, spans)
+proof fn bundle_counts_a_byte(bundle: [Reference], spans: [Span], at: Int) {
+  require is_bundle_of(bundle, spans)
 
-  spec id = group[0].span.block
-  claim held_by(group).count_at(id, at) == Held { spans }.count_at(id, at)
+  spec id = bundle[0].span.block
+  claim held_by(bundle).count_at(id, at) == Held { spans }.count_at(id, at)
 
-  unfold is_group_of(group, spans)
+  unfold is_bundle_of(bundle, spans)
   unfold Held { spans }.count_at(id, at)
 }
 
-proof fn group_counts_whole_block(
-  group: [Reference],
+proof fn bundle_counts_whole_block(
+  bundle: [Reference],
   spans: [Span],
   entries: [Entry],
   wanted: BlockSet,
 ) {
   spec mask = wanted.mask_of(entries)
 
-  require is_group_of(group, spans), Held { spans } == Held.picked_from(entries, mask)
+  require is_bundle_of(bundle, spans), Held { spans } == Held.picked_from(entries, mask)
 
-  claim counts_whole_block(group, Held.by_entries(entries))
+  claim counts_whole_block(bundle, Held.by_entries(entries))
 
-  id = group[0].span.block
-  references.group_has_true_indexes(group, spans)
+  id = bundle[0].span.block
+  references.bundle_has_true_indexes(bundle, spans)
   holdings.picking_a_whole_block(entries, mask, id)
   prove every at: Int {
-    held_by(group).count_at(id, at) == Held { spans }.count_at(id, at)
+    held_by(bundle).count_at(id, at) == Held { spans }.count_at(id, at)
   } by {
-    group_counts_a_byte(group, spans, at)
+    bundle_counts_a_byte(bundle, spans, at)
   }
 }
 

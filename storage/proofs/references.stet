@@ -60,13 +60,13 @@ proof fn ordered_blocks_are_together(sorted: [Reference], by_bucket: Bool) {
   claim are_together(sorted)
 }
 
-proof fn run_is_a_group(sorted: [Reference], spans: [Span], start: Int, end: Int) {
+proof fn run_is_a_bundle(sorted: [Reference], spans: [Span], start: Int, end: Int) {
   require spans.size <= 1 << 48,
     is_permutation(sorted, references_to(spans)),
     are_together(sorted),
     is_whole_run(sorted, start, end)
 
-  claim is_group_of(sorted[start..end], spans)
+  claim is_bundle_of(sorted[start..end], spans)
 
   block = sorted[start].span.block
   prove sorted[..start].filter(other => other.span.block == block) == []
@@ -75,26 +75,26 @@ proof fn run_is_a_group(sorted: [Reference], spans: [Span], start: Int, end: Int
   prove sorted.filter(other => other.span.block == block) == sorted[start..end]
 }
 
-proof fn runs_are_groups(groups: Groups, spans: [Span]) {
-  spec (sorted, bounds) = (groups.references, groups.bounds)
+proof fn runs_are_bundles(bundles: Bundles, spans: [Span]) {
+  spec (sorted, bounds) = (bundles.references, bundles.bounds)
 
   require spans.size <= 1 << 48, is_permutation(sorted, references_to(spans)), are_together(sorted)
   require every k in 1..bounds.size { is_whole_run(sorted, bounds[k - 1], bounds[k]) }
 
-  claim groups.are_of(spans)
+  claim bundles.are_of(spans)
 
-  prove every k in 0..groups.count() { is_group_of(groups.at(k), spans) } by {
-    run_is_a_group(sorted, spans, bounds[k], bounds[k + 1])
+  prove every k in 0..bundles.count() { is_bundle_of(bundles.at(k), spans) } by {
+    run_is_a_bundle(sorted, spans, bounds[k], bounds[k + 1])
   }
 }
 
-// A group names each of its spans once, by its true index.
-pub proof fn group_has_true_indexes(group: [Reference], spans: [Span]) {
-  require is_group_of(group, spans)
+// A bundle names each of its spans once, by its true index.
+pub proof fn bundle_has_true_indexes(bundle: [Reference], spans: [Span]) {
+  require is_bundle_of(bundle, spans)
 
-  claim every member in group { spans.get(member.index) == member.span }
-  claim every j, later in group {
-    every i in 0..j { group[i].index != later.index }
+  claim every member in bundle { spans.get(member.index) == member.span }
+  claim every j, later in bundle {
+    every i in 0..j { bundle[i].index != later.index }
   }
 }
 

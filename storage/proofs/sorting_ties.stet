@@ -112,7 +112,7 @@ proof fn last_tie_is_settled<S: Source>(
 
   claim are_left_tied(source, after, rest + added, 0)
 
-  runs.one_tie_is_broken(before, after, (a, b) => is_before(source, a, b), rest, tie, [], added)
+  one_tie_is_broken(before, after, (a, b) => is_before(source, a, b), rest, tie, [], added)
 }
 
 proof fn indexes_shuffle_rows<T: Exact>(

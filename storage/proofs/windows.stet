@@ -269,7 +269,7 @@ proof fn sorted_items_have_rising_keys(items: [u64], index_mask: IndexMask) {
   require every i in 1..items.size { items[i - 1] <= items[i] }
 
   spec keys = items.map(item => item | index_mask)
-  claim runs.rise(keys)
+  claim rise(keys)
 }
 
 proof fn sorted_keys_split_a_run(
@@ -291,7 +291,7 @@ proof fn sorted_keys_split_a_run(
 
   claim is_split(windows, run, before, index_mask, start, added)
 
-  runs.smaller_ties_have_fewer_neighbors(added, start, start + run.size)
+  smaller_ties_have_fewer_neighbors(added, start, start + run.size)
   sorted = windows_for(windows, run, index_mask)
   prove every j, later in sorted {
     every i in 0..j {
@@ -347,7 +347,7 @@ proof fn run_is_split(
 
   prove indexes_in(items, index_mask)[start..end] == indexes_in(items[start..end], index_mask)
   prove indexes_in(before, index_mask)[start..end] == indexes_in(before[start..end], index_mask)
-  runs.shuffling_a_part_shuffles_the_whole(
+  shuffling_a_part_shuffles_the_whole(
     indexes_in(items, index_mask),
     indexes_in(before, index_mask),
     start,
@@ -357,7 +357,7 @@ proof fn run_is_split(
   same_indexes_have_same_windows(windows, items[start..end], before[start..end], index_mask)
   prove now[start..end] == windows_for(windows, items[start..end], index_mask)
   prove earlier[start..end] == windows_for(windows, before[start..end], index_mask)
-  runs.one_tie_is_broken(earlier, now, (a, b) => not is_below(b, a), rest, run, equal, added)
+  one_tie_is_broken(earlier, now, (a, b) => not is_below(b, a), rest, run, equal, added)
 }
 
 proof fn run_is_all_equal(
@@ -420,7 +420,7 @@ proof fn split_run_keeps_the_order(
 
   same_indexes_have_same_windows(windows, items[start..end], before[start..end], index_mask)
   prove now[start..end] == windows_for(windows, items[start..end], index_mask)
-  runs.smaller_ties_are_in_turn(rest, run, equal, [], before.size)
+  smaller_ties_are_in_turn(rest, run, equal, [], before.size)
   prove every inside in start..end {
     every at in 0..items.size { start <= at < end or earlier[at] != earlier[inside] }
   }

@@ -1,5 +1,5 @@
 // A list is sorted by putting one tie at a time in order, apart from the smaller ties inside it.
-part of runs
+part of ties
 
 // Any two of these are in order, unless they're in the same tie. The first is at `offset`.
 pub spec fn are_sorted_but_for<T: Exact>(

@@ -1,5 +1,5 @@
 // The ranges that a sort has yet to put in order.
-part proofs/runs
+part proofs/ties
 
 // The strings in start..end have the same first `agreed` bytes, if short ones are padded with
 // zeros.
