@@ -85,7 +85,7 @@ pub spec fn Span.is_within(self, whole: Span) -> Bool {
   @block == whole.block and whole.offset <= @offset and @end() <= whole.end()
 }
 
-pub fn Span.has_start_of(self, other: Span) -> Bool {
+pub fn Span.covers_start_of(self, other: Span) -> Bool {
   other.block == @block and @offset <= other.offset < @end()
 }
 
@@ -260,8 +260,8 @@ pub fn Entry.head(self) -> u32 { @payload.load_be32(0) }
 // The same for the next 8 bytes of a short string.
 pub fn Entry.tail(self) -> u64 { @payload.load_be64(prefix_size) }
 
-// Whether both are long, and begin at the same place in a block.
-pub inline fn Entry.has_place_of(self, other: Entry) -> Bool {
+// Whether both are long, and begin at the same byte of a block. Their sizes may differ.
+pub inline fn Entry.has_same_start(self, other: Entry) -> Bool {
   @span() is some(a) and other.span() is some(b) and a.block == b.block and a.offset == b.offset
 }
 

@@ -1,4 +1,5 @@
 // Numbers the groups of equal strings.
+import ./blocks { prefetch_distance }
 
 // `numbers` has each position's group, and the others have an item for each group.
 pub data Groups { numbers: List<Int>, first_positions: List<Int>, counts: List<Int> }
@@ -19,8 +20,6 @@ pub spec fn Groups.are_numbered_in_turn(self) -> Bool {
 spec fn are_firsts(firsts: [Int]) -> Bool {
   every position, first in firsts { 0 <= first <= position and firsts[first] == first }
 }
-
-const prefetch_distance = 16
 
 // `firsts` has, for each position, the first that has the same string.
 pub fn number_groups(take firsts: List<Int>) -> Groups {

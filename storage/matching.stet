@@ -142,7 +142,7 @@ inline fn Pair.prefetch(self, ours: Int, theirs: Int) {
 }
 
 inline fn Pair.need_blocks(self, a: Entry, b: Entry) -> Bool {
-  not a.is_inline() and not order.differ_across(a, b) and not (@is_one and a.has_place_of(b))
+  not a.is_inline() and not order.differ_across(a, b) and not (@is_one and a.has_same_start(b))
 }
 
 inline fn positions_where<T>(items: [T], test: pure fn(T) -> Bool) -> List<Int> {

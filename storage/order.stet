@@ -138,7 +138,7 @@ fn settled_order(a: Entry, b: Entry) -> Order? {
     (false, true) => if b.tail() == 0 { :greater } else { none }
 
     // If they begin at the same place in a block, one is a prefix of the other.
-    (false, false) => if a.has_place_of(b) { number_order(a.size(), b.size()) } else { none }
+    (false, false) => if a.has_same_start(b) { number_order(a.size(), b.size()) } else { none }
   }
 }
 
@@ -158,7 +158,7 @@ fn settled_order_to(entry: Entry, string: [u8]) -> Order? {
 fn settled_equal(a: Entry, b: Entry) -> Bool? {
   if a.size() != b.size() or a.head() != b.head() { return false }
   if a.is_inline() { return a.tail() == b.tail() }
-  if a.has_place_of(b) { true } else { none }
+  if a.has_same_start(b) { true } else { none }
 }
 
 fn settled_starts_with(entry: Entry, prefix: [u8]) -> Bool? {

@@ -60,7 +60,7 @@ inline fn Cluster.at_start_of(bundle: [Reference]) -> Cluster {
   claim 0 < result.count <= bundle.size, result.is_of(bundle[..result.count])
 
   var cluster = Cluster { count: 1, leader: bundle[0].index, union: bundle[0].span }
-  while bundle.get(cluster.count) is some(next) and cluster.union.has_start_of(next.span) {
+  while bundle.get(cluster.count) is some(next) and cluster.union.covers_start_of(next.span) {
     decreases bundle.size - cluster.count
 
     cluster.union.size = max(cluster.union.size, u32(next.span.end() - cluster.union.offset))

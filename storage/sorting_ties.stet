@@ -154,7 +154,7 @@ fn sort_without_keys<S: Source>(source: S, edit tied: [S.Row], agreed: Size) -> 
 fn has_one_location<S: Source>(source: S, rows: [S.Row]) -> Bool {
   first = rows.first_where(row => not source.entry(row).is_inline()) else return false
   rows.all(
-    row => source.entry(row).is_inline() or source.entry(row).has_place_of(source.entry(first))
+    row => source.entry(row).is_inline() or source.entry(row).has_same_start(source.entry(first))
   )
 }
 
