@@ -1,10 +1,7 @@
 // Tries the largest string that an entry can describe, and one a byte longer. It's kept apart from
 // the other scripts because it needs about 9 GB of memory.
 import packedstrings { PackedStrings, max_string_size }
-
-fn ensure(holds: Bool, rule: Str) {
-  if not holds { panic("broken: {rule}") }
-}
+import /test/support/checks { ensure }
 
 fn is_accepted(edit vector: PackedStrings, string: [u8]) -> Bool {
   vector.set(0, string) catch _ { return false }

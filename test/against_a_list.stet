@@ -3,10 +3,7 @@
 import packedstrings { Direction, Order, PackedStrings }
 import random { Rng }
 import /bench/samples { Source }
-
-fn ensure(holds: Bool, rule: Str) {
-  if not holds { panic("broken: {rule}") }
-}
+import ./support/checks { ensure }
 
 // The plain version: each string is a range of all the text that was ever added.
 type Range { start: Int, end: Int }

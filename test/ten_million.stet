@@ -1,11 +1,9 @@
 // Runs the vector at the size that SPEC.md speaks of, on two awkward kinds of data and on logs.
 import packedstrings { PackedStrings }
+import ./support/checks { ensure }
+import ./support/versions { spread, versions }
 
 const count = 10_000_000
-
-fn ensure(holds: Bool, rule: Str) {
-  if not holds { panic("broken: {rule}") }
-}
 
 // As the position goes through 0..count, so does this, in a scattered order.
 fn scattered(position: Int) -> Int { position * 7_654_321 % count }
@@ -117,28 +115,22 @@ fn lower_a_shared_log() {
   }
 }
 
-// The odd rows have their one other byte twice as far in.
-fn document(row: Int, odd_byte: u8) -> List<u8> {
-  List.filled_by(200_000, at => if at == 66_666 * (row % 2 + 1) { odd_byte } else { 'a' })
-}
-
 fn lower_shared_documents() {
-  var rows = PackedStrings()
-  for row in 0..2 { rows.push(document(row, 'B')) }
-
-  // allow(slow-guard): this isn't timed.
-  rows.select(List.filled_by(10_000, row => row % 2))
+  (loud, lowered) = (versions(2, 200_000, 66_666, 'B'), versions(2, 200_000, 66_666, 'b'))
+  var rows = spread(copy loud, 10_000)
   rows.lower_case(0)
-  ensure(rows.at(0) == document(0, 'b') and rows.at(2) == document(2, 'B'), "just one is lowered")
+  ensure(rows.at(0) == lowered.at(0) and rows.at(2) == loud.at(0), "just one is lowered")
   ensure(rows.live_bytes() == 600_000, "it gets a copy")
   rows.lower_case(2)
   ensure(rows.live_bytes() == 600_000, "the next uses that copy")
 
   for row in 0..10_000 { rows.lower_case(row) }
-  lowered = [document(0, 'b'), document(1, 'b')]
   for _ in 0..2 {
     ensure(rows.live_bytes() <= 800_000, "the live bytes at most double")
-    for row in 0..10_000 { ensure(rows.at(row) == lowered[row % 2], "each is lowered") }
+    for row in 0..10_000 {
+      ensure(rows.at(row) == lowered.at(row % 2), "each is lowered")
+    }
+
     rows.repack_all()
   }
 }

@@ -1,10 +1,8 @@
 // Jobs at full size that the owner has given a time limit for, with their answers.
 import packedstrings { PackedStrings }
+import /test/support/checks { ensure }
 import /test/support/timing { Report }
-
-fn ensure(holds: Bool, rule: Str) {
-  if not holds { panic("broken: {rule}") }
-}
+import /test/support/versions { spread, versions }
 
 fn ensure_usage(vector: PackedStrings, live: Int, dead: Int, blocks: Int) {
   ensure(vector.live_bytes() == live and vector.dead_bytes() == dead, "the bytes are counted")
@@ -62,22 +60,6 @@ fn cut_off_lines(edit report: Report) {
 }
 
 const row_count = 10_000_000
-
-// String k is all a's, but for one other byte at step × (k + 1).
-fn versions(count: Int, size: Int, step: Int, odd_byte: u8 = 'b') -> PackedStrings {
-  var vector = PackedStrings()
-  for k in 0..count {
-    vector.push(List.filled_by(size, at => if at == step * (k + 1) { odd_byte } else { 'a' }))
-  }
-
-  vector
-}
-
-fn spread(take vector: PackedStrings, rows: Int) -> PackedStrings {
-  // allow(slow-guard): this isn't timed.
-  vector.select(List.filled_by(rows, row => row % vector.size()))
-  vector
-}
 
 // A later version comes before an earlier one.
 fn sort_versions(edit report: Report, count: Int, size: Int, step: Int) {
