@@ -2,7 +2,7 @@
 // peak never falls, so each call needs a run of its own.
 import packedstrings { PackedStrings }
 import random
-import unix
+import ./memory { peak_megabytes }
 import ./samples { Source }
 
 const count = 10_000_000
@@ -30,11 +30,6 @@ fn make(data: Data) -> PackedStrings {
 
 fn item(number: Int, digits: Size) -> Text {
   "https://www.shop.example/items/{number.zero_pad(digits)}"
-}
-
-fn peak_megabytes() -> Int {
-  :ok(_, _, bytes) = Process.resource_usage() else panic("the peak memory can't be read")
-  bytes / 1_000_000
 }
 
 fn usage() -> u8 {

@@ -1,7 +1,7 @@
 // Times lower-casing a column of ten million strings, by `lower_case` or by overwriting each with a
 // lowered copy. A peak of memory never falls, so each way needs a run of its own.
 import packedstrings { PackedStrings }
-import unix
+import ./memory { peak_megabytes }
 import ./samples { Source }
 
 const count = 10_000_000
@@ -26,11 +26,6 @@ fn make(data: Data) -> PackedStrings {
   if data is :sorted_names { column.sort() }
   if data is :shared_names | :shared_addresses { column.share_repeats() }
   column
-}
-
-fn peak_megabytes() -> Int {
-  :ok(_, _, bytes) = Process.resource_usage() else panic("the peak memory can't be read")
-  bytes / 1_000_000
 }
 
 fn usage() -> u8 {

@@ -3,7 +3,7 @@
 // `stet profile` can check that two builds agree.
 import packedstrings { PackedStrings }
 import random
-import unix
+import ./memory { peak_megabytes }
 import ./samples { Kind, Source }
 
 const default_count = 10_000_000
@@ -44,12 +44,7 @@ fn Report.add(edit self, label: Str, elapsed: Duration) {
 }
 
 fn log_time(label: Str, elapsed: Duration) {
-  peak = if Process.resource_usage() is :ok(_, _, bytes) {
-    "{bytes / 1_000_000} MB"
-  } else {
-    "unknown"
-  }
-
+  peak = "{peak_megabytes()} MB"
   _ = Stderr.write("{label.pad_end(24)}{"{elapsed.ms()}".pad_start(6)} ms   peak {peak}\n")
 }
 
