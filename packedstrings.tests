@@ -1,8 +1,12 @@
 import random { Rng }
 import sim
 import tasks
+import ./storage/blocks { unreadable_blocks }
 
 fn PackedStrings.texts(self) -> List<Text> { @iter().map(string => string.utf8_lossy()) }
+
+// Takes the blocks away, so that a call panics if it reads one.
+fn PackedStrings.forbid_block_reads(edit self) { @blocks = unreadable_blocks() }
 
 test "an empty vector has nothing to read" {
   names = PackedStrings()
@@ -246,7 +250,7 @@ test "a search sees strings that were overwritten with substrings after a sort" 
 test "a long vector is sorted and searched without its blocks, if prefixes settle its order" {
   var vector = PackedStrings()
   for number in reverse 0..9000 { vector.push("{number.zero_pad(4)} is a long string") }
-  vector.blocks = Blocks(1)  // Reading a block would now panic.
+  vector.forbid_block_reads()
   vector.sort()
   expect vector.lower_bound("4000") == 4000
 }
@@ -269,7 +273,7 @@ test "a large string that's skipped as a repeat doesn't hide a later one that di
 
 test "no comparison reads a block where lengths or prefixes settle it" {
   var names = PackedStrings.of(["Barbara Liskov", "Barbara Liskov, PhD", "Martha Pollack"])
-  names.blocks = Blocks(1)  // Reading a block would now panic.
+  names.forbid_block_reads()
   expect names.compare(0, 2) == :less and not names.are_equal(0, each(1, 2))
 }
 
@@ -287,14 +291,15 @@ test "nor does a comparison with outside bytes" {
 test "vectors that differ in a length or a prefix are told apart without their blocks" {
   var names = PackedStrings.of(["Ada", "Barbara Liskov"])
   var others = PackedStrings.of(["Ada", each("Barbara Liskov, PhD", "Barbara", "Martha Pollack")])
-  (names.blocks, others.blocks) = (Blocks(1), Blocks(1))
+  names.forbid_block_reads()
+  others.forbid_block_reads()
   expect names != others and others != names
 }
 
 test "a later entry settles that vectors differ, without reading the strings before it" {
   var names = PackedStrings.of(["Barbara Liskov", "Alan Kay"])
   others = PackedStrings.of(["Barbara Liskov", each("Alan", "Adam Kay", "Alan Cox")])
-  names.blocks = Blocks(1)
+  names.forbid_block_reads()
   expect names != others
 }
 
@@ -399,12 +404,12 @@ test "a table is ordered by two columns in turn" {
 
 test "rows are ordered without the blocks, if the prefixes of those that are listed settle it" {
   var names = people()
-  names.blocks = Blocks(1)  // Reading a block would now panic.
+  names.forbid_block_reads()
   expect names.order([0, 1, 0, 3, 0, 0, 0]) == [3, 1, 0, 0, 0, 0, 0]
 
   var vector = PackedStrings()
   for number in 0..20_000 { vector.push("{number.to_radix(16, 4)} is a long string") }
-  vector.blocks = Blocks(1)
+  vector.forbid_block_reads()
   expect vector.order_all(:descending) == List.filled_by(20_000, rank => 19_999 - rank)
 }
 
@@ -421,7 +426,7 @@ test "a zero byte isn't taken for padding in a group" {
 test "strings are grouped without the blocks, if prefixes, lengths and places settle it" {
   var names = PackedStrings.of(["Margaret Hamilton", "Margaret Mead", "Marg", "Frances Allen"])
   names.select([0, 1, 2, 3, 0, 2])
-  names.blocks = Blocks(1)  // Reading a block would now panic.
+  names.forbid_block_reads()
   expect names.groups().numbers == [0, 1, 2, 3, 0, 2]
 }
 
@@ -445,7 +450,8 @@ test "no block is read for a match, if strings only look like others in their ow
   var names = people()
   var others =
     PackedStrings.of(["Margaret Mead, PhD", "Margaret Mead, MSc", "Ada", "Barbara Liskov, Dr"])
-  (names.blocks, others.blocks) = (Blocks(1), Blocks(1))  // Reading a block would now panic.
+  names.forbid_block_reads()
+  others.forbid_block_reads()
   expect names.matches_in(others) == [none, 2, none, none, 2, none]
   expect others.matches_in(names) == [none, none, 1, none]
 }
@@ -458,7 +464,8 @@ test "nor is one read for a long vector, whose strings share prefixes or lengths
     other.push("{prefix} is the same length as its twin{number % 2}")
   }
 
-  (vector.blocks, other.blocks) = (Blocks(1), Blocks(1))
+  vector.forbid_block_reads()
+  other.forbid_block_reads()
   expect vector.groups().numbers == List.filled_by(40_000, position => position)
   expect vector.matches_in(other).all(found => found is none)
   expect other.matches_in(vector).all(found => found is none)

@@ -1,5 +1,5 @@
 import random { Rng }
-import ./blocks { Blocks }
+import ./blocks { Blocks, unreadable_blocks }
 
 type Stored { blocks: Blocks, entries: List<Entry> }
 
@@ -64,7 +64,7 @@ test "repeats are left out only of large strings, and without the blocks" {
   var stored = Stored([List.filled(3000, u8('a')), List.filled(40, u8('a'))])
   expect Distinct.thinned(stored.blocks, stored.entries) is none
   stored.entries = List.filled_by(100, row => stored.entries[Int(row < 2)])
-  stored.blocks = Blocks(1)  // Reading a block would now panic.
+  stored.blocks = unreadable_blocks()
   expect Distinct.thinned(stored.blocks, stored.entries)?.positions == [0, 1, 2]
   expect stored.with_itself().first_matches() == [0, 0] + List.filled(98, 2)
 }
@@ -82,7 +82,7 @@ test "strings are hashed only as far as it takes to tell them apart" {
 test "doubts are settled without the blocks, if prefixes and lengths are enough" {
   var ours = Stored(["Margaret Hamilton".bytes.list(), "Ada".bytes.list()])
   var theirs = Stored(["Barbara Liskov", "Barbara Jordan", "Ada"].map(name => name.bytes.list()))
-  (ours.blocks, theirs.blocks) = (Blocks(1), Blocks(1))  // Reading a block would now panic.
+  (ours.blocks, theirs.blocks) = (unreadable_blocks(), unreadable_blocks())
   var firsts = [in_doubt, in_doubt]
   ours.beside(theirs).settle([0, 1], [0, 1, 2], edit firsts)
   expect firsts == [3, 2]

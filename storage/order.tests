@@ -1,3 +1,5 @@
+import ./blocks { unreadable_blocks }
+
 // Byte order as a dictionary would give it, with none of the code that's under test.
 fn plain_order(a: [u8], b: [u8]) -> Order {
   for i in 0..min(a.size, b.size) {
@@ -55,7 +57,7 @@ fn Bounds.first_bytes(self, count: Size) -> Bounds {
 
 test "two entries compare in byte order, and need no block if only one answer is possible" {
   var blocks = Blocks(64)
-  no_blocks = Blocks(64)
+  no_blocks = unreadable_blocks()
   strings = awkward_strings()
   bounds = strings.map(string => known_from_entry(string))
   lefts = strings.map(string => blocks.add(string))
@@ -75,7 +77,7 @@ test "two entries compare in byte order, and need no block if only one answer is
 
 test "an entry compares with outside bytes in the same way" {
   var blocks = Blocks(64)
-  no_blocks = Blocks(64)
+  no_blocks = unreadable_blocks()
   strings = awkward_strings()
   for string in strings {
     stored = blocks.add(string)
@@ -110,7 +112,7 @@ test "an entry compares with outside bytes in the same way" {
 
 test "entries that begin at the same place are settled by their lengths" {
   var blocks = Blocks(64)
-  no_blocks = Blocks(64)
+  no_blocks = unreadable_blocks()
   whole = blocks.add("abcdefghijklmnopqrstuvwxyz")
   front = blocks.counted_part(whole, 0, 20)
   expect compare(no_blocks, front, whole) == :less and compare(no_blocks, whole, front) == :greater
@@ -119,7 +121,7 @@ test "entries that begin at the same place are settled by their lengths" {
 
 test "hints settle strings that differ soon after what they all begin with" {
   var blocks = Blocks(64)
-  no_blocks = Blocks(64)
+  no_blocks = unreadable_blocks()
   sites =
     ["mango", "apple", "apricot", "melon"].map(site => blocks.add("https://www.{site}.example"))
   for (low, high) in [(1, 2), (2, 0), (0, 3)] {

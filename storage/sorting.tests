@@ -1,5 +1,5 @@
 import random
-import ./blocks { Blocks }
+import ./blocks { Blocks, unreadable_blocks }
 import ./entry { Entry }
 
 fn expect_sorts(strings: [List<u8>]) {
@@ -66,9 +66,7 @@ test "no block is read when the entries settle the order" {
   }
 
   expected = entries.map(entry => blocks.string(entry).list()).sorted()
-
-  // These blocks are empty, so reading one would panic.
-  sort(Blocks(256), edit entries, max_undealt: each(8, 1000))
+  sort(unreadable_blocks(), edit entries, max_undealt: each(8, 1000))
   expect entries.map(entry => blocks.string(entry).list()) == expected
 }
 
@@ -77,6 +75,6 @@ test "nor is one read when every string begins at the same place" {
   whole = blocks.add("a".repeat(60))
   var entries = List.filled_by(40, cut => blocks.counted_part(whole, 0, 60 - cut))
   expected = entries.reversed()
-  sort(Blocks(256), edit entries, max_undealt: each(8, 1000))
+  sort(unreadable_blocks(), edit entries, max_undealt: each(8, 1000))
   expect entries == expected
 }
