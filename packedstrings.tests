@@ -1,4 +1,4 @@
-import random { Rng }
+import random
 import sim
 import tasks
 import ./storage/blocks { unreadable_blocks }
@@ -68,6 +68,18 @@ test "inserting at the end, truncating past it and selecting nothing are allowed
 // Each block's live and dead bytes.
 fn PackedStrings.tallies(self) -> List<(Size, Size)> {
   @block_usage().map(block => (block.live_bytes, block.dead_bytes))
+}
+
+// Counts a block's live bytes from scratch, by marking each one that an entry refers to.
+pub fn marked_bytes(vector: PackedStrings, block: BlockUsage) -> Int {
+  var is_used = List.filled(block.live_bytes + block.dead_bytes, false)
+  for stored in vector.entries {
+    if stored.span() is some(span) and span.block == block.id {
+      is_used[span.offset..span.end()].fill(true)
+    }
+  }
+
+  is_used.count(used => used)
 }
 
 // A vector whose strings have these sizes: all a's, all b's, and so on.
@@ -218,35 +230,6 @@ test "strings are compared and found by their bytes" {
     == [0, 1, 3, 4]
 }
 
-test "a change after a sort is seen by the next search" {
-  var vector = PackedStrings()
-  for number in 0..searching.min_tree_size { vector.push("the string {number.zero_pad(5)}") }
-  vector.sort()
-  last = vector.size() - 1
-  expect vector.tree() is not none and vector.lower_bound("the string 04000") == 4000
-  match each(0..6) {
-    0 => vector.insert(0, "a")
-    1 => vector.remove(0)
-    2 => vector.truncate(5000)
-    3 => vector.retain(string => not string.ends_with("7"))
-    4 => vector.select(List.filled_by(last, position => position / 2))
-    else => {
-      for position in 0..=last { vector.narrow(position, 0, 15) }
-    }
-  }
-
-  wanted = "the string 04000".bytes
-  expect vector.lower_bound(wanted) == vector.iter().filter(string => string.less(wanted)).size
-}
-
-test "a search sees strings that were overwritten with substrings after a sort" {
-  var vector = PackedStrings()
-  for number in 0..8192 { vector.push("the string {number.zero_pad(5)}") }
-  vector.sort()
-  for position in 1..5000 { vector.set_substring(position, 0, 0, vector.size_at(0)) }
-  expect vector.lower_bound("the string 04000") == 5000
-}
-
 test "a long vector is sorted and searched without its blocks, if prefixes settle its order" {
   var vector = PackedStrings()
   for number in reverse 0..9000 { vector.push("{number.zero_pad(4)} is a long string") }
@@ -305,6 +288,18 @@ test "a later entry settles that vectors differ, without reading the strings bef
 
 // Repacking
 
+// No other choice of that many blocks could have given back more.
+pub fn repack_and_audit(edit vector: PackedStrings, max_blocks: u8) {
+  waste = vector.block_usage().map(block => Int(block.dead_bytes)).sorted()
+  worst = waste.last_items(max_blocks)
+  wasteful = vector.tallies().filter(((_, dead)) => dead > 0)
+  chosen = wasteful.sorted_by(((live, dead)) => (-dead, live)).first_items(max_blocks).list()
+  report = vector.repack(max_blocks)
+  expect report.moved_bytes == chosen.sum(((live, _)) => Int(live))
+  expect report.reclaimed_bytes == worst.sum() and report.blocks == worst.count(dead => dead > 0)
+  expect vector.dead_bytes() == waste.sum() - worst.sum()
+}
+
 test "repacking takes the blocks with the most dead bytes, and leaves full ones alone" {
   var vector = letters([15, 45, 40, 20, 60, 25, 35], 60)
   vector.select([1, 3, 4, 6])
@@ -350,16 +345,6 @@ test "a run of small repacks reads back, though ids are reused and the open bloc
     expect vector.texts() == before
     expect vector.tallies().all(((live, dead)) => live + dead <= 200)
   }
-}
-
-test "a run of repacks after a sort keeps its search tree" {
-  var vector = PackedStrings(block_size: 1000)
-  for number in 0..10_000 { vector.push("the string {number.zero_pad(5)}") }
-  vector.retain(string => not string.ends_with("7"))
-  vector.sort()
-  for _ in 0..5 { repack_and_audit(edit vector, 1) }
-  expect vector.tree() == SearchTree(vector.blocks, vector.entries)
-  expect vector.lower_bound("the string 04000") == 3600
 }
 
 test "a copy of a vector is untouched by repacking the original" {
@@ -521,16 +506,6 @@ test "a vector with nothing in blocks has nothing to share" {
   expect short.share_repeats() == 0 and short.texts() == ["Ada", "Ada"]
 }
 
-test "sharing repeats after a sort keeps its search tree" {
-  var vector = PackedStrings(block_size: 1000)
-  for number in 0..10_000 { vector.push("the string {(number % 2500).zero_pad(5)}") }
-  vector.sort()
-  expect vector.share_repeats() == 7500 * 16
-  vector.repack_all()
-  expect vector.tree() == SearchTree(vector.blocks, vector.entries)
-  expect vector.lower_bound("the string 00007") == 28
-}
-
 // Lower-casing
 
 fn PackedStrings.lower_each(edit self) -> List<Bool> {
@@ -636,63 +611,6 @@ test "a string whose capitals are shared gets a copy, and the last to use them d
   expect names.texts() == ["margaret hamilton", "margaret hamilton"]
 }
 
-test "rows on the same bytes get one copy between them, until another kind of change" {
-  var names = PackedStrings.of(["Margaret Hamilton"], block_size: each(17, 1000))
-  names.select(List.filled(6, 0))
-  for (position, live) in [(0, 34), (0, 34), (1, 34), (2, 34)] {
-    names.lower_case(position)
-    expect names.at(position) == "margaret hamilton" and names.live_bytes() == live
-  }
-
-  names.set(0, "Ada")
-  expect names.at(3) == "Margaret Hamilton" and names.lower_case(3) and names.live_bytes() == 51
-  expect names.lower_each() == [true, false, false, false, true, true] and names.live_bytes() == 51
-  expect names.texts()[1..] == List.filled(5, "margaret hamilton") and names.dead_bytes() == 0
-}
-
-// Four rows are on the same bytes, and the first has just been given a lowered copy.
-fn with_one_of_four_lowered() -> PackedStrings {
-  var names = PackedStrings.of(["Margaret Hamilton"])
-  names.select([0, 0, 0, 0])
-  names.lower_case(0)
-  expect names.live_bytes() == 34
-  names
-}
-
-test "an edit that changes no string still ends a run of lower-casing" {
-  var names = with_one_of_four_lowered()
-  match each(0..4) {
-    0 => names.swap(0, 0)
-    1 => names.truncate(4)
-    2 => { names.repack(0) }
-    else => names.shrink_entries()
-  }
-
-  expect names.lower_case(1) and names.live_bytes() == 51
-}
-
-test "reading, or lower-casing a string again, doesn't end a run" {
-  var names = with_one_of_four_lowered()
-  match each(0..4) {
-    0 => _ = names.groups()
-    1 => _ = names.order_all()
-    2 => _ = names.find("Margaret Hamilton")
-    else => { names.lower_case(0) }
-  }
-
-  expect names.lower_case(1) and names.live_bytes() == 34
-}
-
-test "a copy of a vector carries on a run of lower-casing by itself" {
-  var names = with_one_of_four_lowered(), other = copy names
-  for row in 1..4 { names.lower_case(row) }
-  expect names.texts() == List.filled(4, "margaret hamilton")
-  expect names.live_bytes() == 34 and names.dead_bytes() == 0
-  expect other.texts()[1..] == List.filled(3, "Margaret Hamilton")
-  other.lower_case(3)
-  expect other.at(2) == "Margaret Hamilton" and other.live_bytes() == 34
-}
-
 test "strings that only overlap each get a lowered copy of their own" {
   alphabet = "ABCDEFGHIJKLMNOPQRSTUVWXYZ"
   var vector = PackedStrings.of([alphabet])
@@ -703,21 +621,6 @@ test "strings that only overlap each get a lowered copy of their own" {
   }
 
   expect vector.at(3) == "ghijklmnopqrstuvwxyz"
-}
-
-test "the copies of a long run are freed with their last rows" {
-  var items = PackedStrings(block_size: 64)
-  for number in 0..3 { items.push("HTTPS://WWW.SHOP.EXAMPLE/Items/000000{number}") }
-  items.select(List.filled_by(30_000, row => row % 3))
-  _ = items.lower_each()
-  expect items.live_bytes() == 228 and items.tallies() == List.filled(6, (38, 0))
-  for (count, block_count) in [(29_997, 3), (1, 1)] {
-    items.truncate(count)
-    expect items.live_bytes() == 38 * block_count and items.dead_bytes() == 0
-    expect items.block_usage().size == block_count
-  }
-
-  expect items.texts() == ["https://www.shop.example/items/0000000"]
 }
 
 test "a string that shares only bytes that stay is lower-cased where it lies" {
@@ -737,496 +640,4 @@ test "a shared capital is found past other pages and other shared bytes" {
   vector.push_substring(0, start, start + 29)
   expect vector.lower_case(0) and vector.at(0) == List.filled(20_000, u8('a'))
   expect vector.at(2) == string[start..start + 29] and vector.dead_bytes() == dead
-}
-
-test "a string with no capitals stays shared, and only a change drops a sort's tree" {
-  var vector = PackedStrings.of(["the string Z"])
-  for number in 0..10_000 { vector.push("the string {(number / 2).zero_pad(5)}") }
-  vector.sort()
-  vector.share_repeats()
-  before = vector.block_usage()
-  expect not vector.lower_case(0) and vector.block_usage() == before and vector.tree() is not none
-  expect vector.lower_case(10_000) and vector.lower_bound("the string a") == 10_000
-  expect vector.tree() is none
-}
-
-// The model
-
-// Strings are mostly a's, so that they often agree for a long way. The odd bytes include 0, which
-// looks like padding, 255, which a signed comparison would get wrong, and a capital.
-type Length = Int where 0 <= it <= 45
-type Sample { size: Length, odd_at: Length, odd_byte: OddByte }
-
-table OddByte | value: u8 {
-  zero        | 0
-  letter      | 'b'
-  high        | 255
-  capital     | 'A'
-}
-
-fn Sample.bytes(self) -> List<u8> {
-  List.filled_by(@size, i => if i == @odd_at { @odd_byte.value } else { 'a' })
-}
-
-// How many bytes a substring leaves off each end.
-type Margin = Int where 0 <= it <= 16
-type Cut { front: Margin, back: Margin }
-
-fn Cut.range(self, size: Int) -> (Int, Int) {
-  start = min(@front, size)
-  (start, max(start, size - @back))
-}
-
-// Every pair of strings is compared at the end, so thousands of long ones would take minutes.
-type Picks = List<u8> where it.size <= 300
-
-// A step's u8 picks one of the positions that the vector has by then.
-type Step =
-  | push(Sample)
-  | push_bytes(List<u8>)
-  | insert(u8, Sample)
-  | set(u8, Sample)
-  | lower_case(u8)
-  | remove(u8)
-  | truncate(u8)
-  | shrink_entries
-  | swap(u8, u8)
-  | reverse
-  | sort
-  | select(Picks)
-  | drop_those_with(OddByte)
-  | narrow(u8, Cut)
-  | push_substring(u8, Cut)
-  | set_substring(u8, u8, Cut)
-  | repack(u8)
-  | share_repeats
-
-// The model tags each byte that it's given, so that it can count the distinct ones still in use.
-type Tagged { value: u8, tag: Int }
-
-type Model {
-  strings: List<List<Tagged>> = [],
-  tags_used: Int = 0,
-  // What lower-casing has made of the bytes with these tags.
-  copies: Map<List<Int>, List<Tagged>> = Map(),
-}
-
-fn Model.tagged(edit self, bytes: [u8]) -> List<Tagged> {
-  first = @tags_used
-  @tags_used += bytes.size
-  List.filled_by(bytes.size, i => Tagged { value: bytes[i], tag: first + i })
-}
-
-fn untagged(string: [Tagged]) -> List<u8> { string.map(byte => byte.value) }
-
-fn Model.live_bytes(self) -> Int {
-  long = @strings.filter(string => string.size > 12)
-  Set.of(long.flatten().map(byte => byte.tag)).size
-}
-
-// The bytes keep their tags, unless another long string has one of the capitals. Then it's a copy,
-// which is the same for all that had the very same bytes, until there's another kind of change.
-fn Model.lower_case(edit self, position: Int) -> Bool {
-  var string = @strings[position].list()
-  tags = string.filter(byte => 'A' <= byte.value <= 'Z').map(byte => byte.tag)
-  for edit byte in string {
-    if tags.has(byte.tag) { byte.value += 32 }
-  }
-
-  users = @strings.count(other => other.size > 12 and other.any(byte => tags.has(byte.tag)))
-  if users > 1 {
-    (place, fresh) = (string.map(byte => byte.tag), @tagged(untagged(string)))
-    string = @copies.get_or_insert(place, fresh)
-  }
-
-  @strings[position] = string
-  not tags.is_empty()
-}
-
-fn take_step(edit vector: PackedStrings, edit model: Model, step: Step) {
-  count = model.strings.size
-  if step is not :lower_case(_) { model.copies.clear() }
-  match step {
-    :push(sample) => take_step(edit vector, edit model, :push_bytes(sample.bytes()))
-    :push_bytes(bytes) => {
-      vector.push(bytes)
-      string = model.tagged(bytes)
-      model.strings.push(string)
-    }
-    :insert(pick, sample) => {
-      vector.insert(pick % (count + 1), sample.bytes())
-      string = model.tagged(sample.bytes())
-      model.strings.insert(pick % (count + 1), string)
-    }
-    :set(pick, sample) => if count > 0 {
-      vector.set(pick % count, sample.bytes())
-      model.strings[pick % count] = model.tagged(sample.bytes())
-    }
-    :lower_case(pick) => if count > 0 {
-      (usage, live_before) = (vector.block_usage(), model.live_bytes())
-      expect vector.lower_case(pick % count) == model.lower_case(pick % count)
-
-      // A new copy would have raised the live bytes.
-      if model.live_bytes() == live_before { expect vector.block_usage() == usage }
-    }
-    :remove(pick) => if count > 0 {
-      vector.remove(pick % count)
-      model.strings.remove(pick % count)
-    }
-    :truncate(kept) => {
-      vector.truncate(kept)
-      model.strings.truncate(kept)
-    }
-    :shrink_entries => vector.shrink_entries()
-    :swap(a, b) => if count > 0 {
-      vector.swap(a % count, b % count)
-      model.strings.swap(a % count, b % count)
-    }
-    :reverse => {
-      vector.reverse()
-      model.strings.reverse()
-    }
-    :sort => {
-      // Equal strings may be stored apart. The sort is stable, so their tags end up in this order.
-      vector.sort()
-      model.strings.sort_by(string => untagged(string))
-    }
-    :select(picks) => if count > 0 {
-      vector.select(picks.map(pick => Int(pick) % count))
-      model.strings = picks.map(pick => model.strings[pick % count])
-    }
-    :drop_those_with(odd) => {
-      vector.retain(string => not string.has(odd.value))
-      model.strings.retain(string => not untagged(string).has(odd.value))
-    }
-    :narrow(pick, cut) => if count > 0 {
-      (start, end) = cut.range(model.strings[pick % count].size)
-      vector.narrow(pick % count, start, end)
-      model.strings[pick % count] = model.strings[pick % count][start..end].list()
-    }
-    :push_substring(source, cut) => if count > 0 {
-      (start, end) = cut.range(model.strings[source % count].size)
-      vector.push_substring(source % count, start, end)
-      model.strings.push(model.strings[source % count][start..end].list())
-    }
-    :set_substring(pick, source, cut) => if count > 0 {
-      (start, end) = cut.range(model.strings[source % count].size)
-      vector.set_substring(pick % count, source % count, start, end)
-      model.strings[pick % count] = model.strings[source % count][start..end].list()
-    }
-    :repack(max_blocks) => repack_and_audit(edit vector, max_blocks)
-    :share_repeats => {
-      live_before = model.live_bytes()
-      strings = model.strings.map(string => untagged(string))
-      model.strings = strings.filter_map(string => model.strings[try strings.find(string)].list())
-      expect vector.share_repeats() == live_before - model.live_bytes()
-    }
-  }
-}
-
-// No other choice of that many blocks could have given back more.
-fn repack_and_audit(edit vector: PackedStrings, max_blocks: u8) {
-  waste = vector.block_usage().map(block => Int(block.dead_bytes)).sorted()
-  worst = waste.last_items(max_blocks)
-  wasteful = vector.tallies().filter(((_, dead)) => dead > 0)
-  chosen = wasteful.sorted_by(((live, dead)) => (-dead, live)).first_items(max_blocks).list()
-  report = vector.repack(max_blocks)
-  expect report.moved_bytes == chosen.sum(((live, _)) => Int(live))
-  expect report.reclaimed_bytes == worst.sum() and report.blocks == worst.count(dead => dead > 0)
-  expect vector.dead_bytes() == waste.sum() - worst.sum()
-}
-
-// Counts a block's live bytes from scratch, by marking each one that an entry refers to.
-fn marked_bytes(vector: PackedStrings, block: BlockUsage) -> Int {
-  var is_used = List.filled(block.live_bytes + block.dead_bytes, false)
-  for stored in vector.entries {
-    if stored.span() is some(span) and span.block == block.id {
-      is_used[span.offset..span.end()].fill(true)
-    }
-  }
-
-  is_used.count(used => used)
-}
-
-fn expect_agreement(vector: PackedStrings, model: Model) {
-  expect vector.iter().map(string => string.list()) == model.strings.map(string => untagged(string))
-  expect vector.live_bytes() == model.live_bytes()
-
-  usage = vector.block_usage()
-  expect vector.live_bytes() == usage.sum(block => Int(block.live_bytes))
-  expect vector.dead_bytes() == usage.sum(block => Int(block.dead_bytes))
-  for block in usage {
-    expect block.live_bytes > 0 and block.live_bytes == marked_bytes(vector, block)
-  }
-}
-
-fn expect_byte_order(vector: PackedStrings, model: Model) {
-  strings = model.strings.map(string => untagged(string))
-  for i, a in strings {
-    for j, b in strings {
-      expect vector.compare(i, j) == if a < b { :less } else if a == b { :equal } else { :greater }
-      expect vector.are_equal(i, j) == (a == b)
-    }
-  }
-}
-
-// An insertion sort, in which a position only passes those that it has to.
-fn plain_order(strings: [List<u8>], positions: [Int], direction: Direction) -> List<Int> {
-  var ordered = List<Int>()
-  for position in positions {
-    place = ordered.find_where(other => match direction {
-      :ascending => strings[position] < strings[other]
-      :descending => strings[position] > strings[other]
-    })
-
-    ordered.insert(place else ordered.size, position)
-  }
-
-  ordered
-}
-
-fn expect_a_column(vector: PackedStrings, model: Model) {
-  strings = model.strings.map(string => untagged(string))
-  all = List.filled_by(strings.size, position => position)
-  listed = all.map(position => position * position % all.size)
-  for direction in Direction.all {
-    expect vector.order_all(direction) == plain_order(strings, all, direction)
-    expect vector.order(listed, direction) == plain_order(strings, listed, direction)
-  }
-
-  distinct = Set.of(strings).keys()
-  groups = vector.groups()
-  expect groups.numbers.map(number => distinct[number]) == strings
-  expect groups.first_positions == distinct.filter_map(string => strings.find(string))
-  expect groups.counts == distinct.map(string => strings.count(other => other == string))
-
-  // This has some of the same strings, with other places and hints.
-  var other = PackedStrings(block_size: 50)
-  others = listed.map(position => strings[strings.size - 1 - position])
-  for string in others { other.push(string) }
-  expect vector.matches_in(other) == strings.map(string => others.find(string))
-  expect other.matches_in(vector) == others.map(string => strings.find(string))
-  expect vector.matches_in(vector) == strings.map(string => strings.find(string))
-}
-
-type SmallBlock = Int where 1 <= it <= 200
-
-test "the vector agrees with a list of strings" (block_size: SmallBlock, steps: List<Step>) {
-  var vector = PackedStrings(block_size), model = Model {}
-  for step in steps {
-    take_step(edit vector, edit model, step)
-    expect_agreement(vector, model)
-  }
-
-  expect_byte_order(vector, model)
-  expect_a_column(vector, model)
-}
-
-// Generated lists of steps are short, and often empty the vector. This mix keeps a few dozen
-// strings going, so that blocks are shared, repacked, freed and reused many times over.
-fn random_step(edit rng: Rng) -> Step {
-  odd_byte = OddByte.all[rng.below(OddByte.all.size)]
-  sample = Sample { size: 8 + rng.below(38), odd_at: rng.below(46), odd_byte }
-  cut = Cut { front: rng.below(9), back: rng.below(9) }
-  (a, b) = (u8(rng.below(256)), u8(rng.below(256)))
-  match rng.below(38) {
-    0..=3 => :push_bytes(rng.bytes(a % 90))
-    4..=5 => :push(sample)
-    6 => :insert(a, sample)
-    7..=8 => :set(a, sample)
-    9..=10 => :remove(a)
-    11 => :truncate(30)
-    12 => :swap(a, b)
-    13 => :reverse
-    14 => :select(rng.bytes(30))
-    15 => :drop_those_with(odd_byte)
-    16..=18 => :narrow(a, cut)
-    19..=22 => :push_substring(a, cut)
-    23..=25 => :set_substring(a, b, cut)
-    26 => :sort
-    27 => :shrink_entries
-    28..=29 => :share_repeats
-    30..=33 => :lower_case(a)
-    else => :repack(a % 6)
-  }
-}
-
-test "they still agree after a long, busy run" (block_size: SmallBlock, seed: u32) {
-  var vector = PackedStrings(block_size), model = Model {}, rng = random.new(seed)
-  for _ in 0..300 {
-    take_step(edit vector, edit model, random_step(edit rng))
-    expect_agreement(vector, model)
-  }
-
-  expect_byte_order(vector, model)
-  expect_a_column(vector, model)
-  vector.truncate(0)
-  expect vector.block_usage().is_empty() and vector.dead_bytes() == 0
-}
-
-// Rows come to share whole strings in each way that they can.
-type Sharing = select(Picks) | push_whole(u8) | set_whole(u8, u8) | share_repeats | repack
-
-const whole = Cut { front: 0, back: 0 }
-
-test "lower-casing every row at most doubles the live bytes, if rows share only whole strings" (
-  block_size: SmallBlock,
-  samples: List<Sample>,
-  sharings: List<Sharing>,
-) {
-  var vector = PackedStrings(block_size), model = Model {}
-  for sample in samples {
-    take_step(edit vector, edit model, :push_bytes(sample.bytes() + ['Z']))
-  }
-
-  for sharing in sharings {
-    take_step(edit vector, edit model, match sharing {
-      :select(picks) => :select(picks)
-      :push_whole(source) => :push_substring(source, whole)
-      :set_whole(pick, source) => :set_substring(pick, source, whole)
-      :share_repeats => :share_repeats
-      :repack => :repack(255)
-    })
-  }
-
-  (before, live_before) = (vector.iter().map(string => string.list()), vector.live_bytes())
-  for position, string in before {
-    expect vector.lower_case(position) and vector.at(position) == string.lower_ascii()
-    expect vector.live_bytes() <= 2 * live_before
-  }
-}
-
-// Steps seldom lower-case twice in a row, so this does little else, on rows that overlap.
-test "a run of lower-casing agrees with the model" (block_size: SmallBlock, seed: u32) {
-  var vector = PackedStrings(block_size), model = Model {}, rng = random.new(seed)
-  for _ in 0..3 {
-    string = List.filled_by(30, _ => if rng.below(8) == 0 { u8('A') } else { 'a' })
-    take_step(edit vector, edit model, :push_bytes(string))
-  }
-
-  for _ in 0..6 {
-    cut = Cut { front: 6 * rng.below(3), back: 5 * rng.below(2) }
-    take_step(edit vector, edit model, :push_substring(u8(rng.below(3)), cut))
-  }
-
-  take_step(edit vector, edit model, :select(rng.bytes(30)))
-  for _ in 0..80 {
-    step: Step = if rng.below(20) == 0 {
-      random_step(edit rng)
-    } else {
-      :lower_case(u8(rng.below(256)))
-    }
-
-    take_step(edit vector, edit model, step)
-    expect_agreement(vector, model)
-  }
-}
-
-// What a call leaves for later ones
-
-// Makes the calls that leave each kind of memo, or put off counting shared bytes.
-table steps_that_leave(leftover: Leftover) -> List<Step> {
-  :search_tree     => [:sort]
-  :lookahead       => [:repack(1), :repack(1)]
-  :few_substrings  => List.filled_by(3, at => Step.push_substring(u8(at), trim))
-  :many_substrings => List.filled_by(40, at => Step.push_substring(u8(at), trim))
-  :repeats         => [:select(List.filled_by(60, at => u8(at / 2)))]
-  :shared_repeats  => [:push(long_sample), :insert(2, long_sample), :share_repeats]
-  :lowered_copy    => [:select(List.filled_by(60, at => u8(at / 6))), :lower_case(0)]
-}
-
-type Leftover =
-  | search_tree
-  | lookahead
-  | few_substrings
-  | many_substrings
-  | repeats
-  | shared_repeats
-  | lowered_copy
-
-const trim = Cut { front: 1, back: 1 }
-const long_sample = Sample { size: 20, odd_at: 7, odd_byte: :letter }
-
-// Where a call goes another way when it drops many strings, both are here.
-const every_change: List<Step> = [
-  :push(long_sample),
-  :insert(2, long_sample),
-  :set(2, long_sample),
-  :lower_case(2),
-  :lower_case(40),
-  :remove(2),
-  :truncate(20),
-  :truncate(52),
-  :shrink_entries,
-  :swap(2, 40),
-  :reverse,
-  :sort,
-  :select([40, 2, 2, 30, 20, 10]),
-  :drop_those_with(:letter),
-  :drop_those_with(:high),
-  :narrow(2, Cut { front: 9, back: 0 }),
-  :narrow(2, trim),
-  :push_substring(2, trim),
-  :set_substring(2, 40, trim),
-  :repack(1),
-  :repack(9),
-  :share_repeats,
-]
-
-fn vector_with(leftover: Leftover) -> (PackedStrings, Model) {
-  var vector = PackedStrings(block_size: 100), model = Model {}
-  for number in 0..60 {
-    kind: u8 = if number % 10 == 0 { 0 } else if number == 7 { 'b' } else { 254 + u8(number % 2) }
-    take_step(edit vector, edit model, :push_bytes(concat([
-      "the Long string {number + 100}",
-      [kind],
-    ])))
-  }
-
-  take_step(edit vector, edit model, :drop_those_with(:zero))
-  for step in steps_that_leave(leftover) { take_step(edit vector, edit model, step) }
-
-  // A vector this short wouldn't keep a tree by itself.
-  if leftover is :search_tree {
-    vector.memo = :cached(Cache { tree: SearchTree(vector.blocks, vector.entries) })
-  }
-
-  (vector, model)
-}
-
-test "a column isn't misled by what an earlier call left" {
-  (vector, model) = vector_with(each(Leftover.all))
-  expect_a_column(vector, model)
-}
-
-test "no change is misled by what an earlier call left, or leaves that to mislead a later one" {
-  leftover = each(Leftover.all)
-  var (vector, model) = vector_with(leftover)
-  for step in [each(every_change)] + steps_that_leave(leftover) + [:remove(0), :repack(9)] {
-    take_step(edit vector, edit model, step)
-    expect_agreement(vector, model)
-    if vector.tree() is some(tree) { expect tree == SearchTree(vector.blocks, vector.entries) }
-  }
-}
-
-test "strings read back after sharing in the middle of a run of repacks" {
-  var vector = PackedStrings(block_size: 200)
-  for number in 0..500 { vector.push("the long string {(number % 333).zero_pad(4)}") }
-  vector.retain_by_mask(List.filled_by(500, position => position % 10 != 0))
-  before = vector.texts()
-  for _ in 0..2 { vector.repack(1) }
-  vector.share_repeats()
-  while vector.dead_bytes() > 0 { repack_and_audit(edit vector, 1) }
-  expect vector.texts() == before and vector.live_bytes() == 20 * Set.of(before).size
-}
-
-test "strings read back after a reversal in the middle of a run of repacks" {
-  var vector = PackedStrings(block_size: 200)
-  for number in 0..500 { vector.push("the long string {number.zero_pad(4)}") }
-  vector.retain_by_mask(List.filled_by(500, position => position % 10 != 0))
-  before = vector.texts()
-  for _ in 0..2 { vector.repack(1) }
-  vector.reverse()
-  for _ in 0..2 { vector.repack(1) }
-  expect vector.texts() == before.reversed()
 }
