@@ -44,7 +44,6 @@ pub inline fn Blocks.release_from(edit self, entries: [Entry], start: Size) {
   if not @is_small(:drop_tail(entries.size - start), entries) {
     kept = Selection.of_tail(start, entries.size).complement()
     proof selection.range_is_picked(kept.mask(), 0, start, entries.size)
-    prove picked(entries, kept.mask()) == entries[..start]
     return @release_except(entries, kept)
   }
 

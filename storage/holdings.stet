@@ -390,14 +390,6 @@ pub spec fn are_later_uses(later: [Int], positions: [Int], used: [Bool]) -> Bool
   every at, is_used in used { positions.count_of(at) == Int(is_used) + later.count_of(at) }
 }
 
-proof fn picked_count_steps(entries: [Entry], mask: [Bool], last: Int, block: Int, at: Int) {
-  require 0 <= last < entries.size, mask.size == entries.size
-
-  claim picked_count(entries, mask, last + 1, block, at)
-    == picked_count(entries, mask, last, block, at)
-      + Int(mask[last] and entries[last].place().covers(block, at))
-}
-
 proof fn later_uses_count_a_byte(
   entries: [Entry],
   positions: [Int],
@@ -422,7 +414,6 @@ proof fn later_uses_count_a_byte(
   last = end - 1
   selected_count_steps(entries, positions, last, block, at)
   selected_count_steps(entries, later, last, block, at)
-  picked_count_steps(entries, used, last, block, at)
 }
 
 // A selection has each entry that it uses once, and then once more for each later use.
@@ -448,8 +439,6 @@ pub proof fn later_uses_are_the_copies(
       all.count_at(block, at) == once.count_at(block, at) + copies.count_at(block, at)
     }
   } by {
-    unfold all.count_at(block, at)
-    unfold copies.count_at(block, at)
     prove all.count_at(block, at) == selected_count(entries, positions, entries.size, block, at)
     prove copies.count_at(block, at) == selected_count(entries, later, entries.size, block, at)
     later_uses_count_a_byte(entries, positions, used, repeated, later, entries.size, block, at)

@@ -103,8 +103,10 @@ fn sort_by_dealing<S: Source>(
       are_left_tied(source, rows, large, 0) and have_whole_prefixes(large)
     }
 
-    // Each pass reorders one bucket, and keeps the order of the equal strings in it.
+    // Each pass reorders one bucket.
     invariant is_permutation(rows, old rows)
+
+    // It keeps the order of the equal strings in that bucket.
     invariant if source.holds_all(old rows) { keeps_equals(source, rows, old rows) }
 
     decreases large.size
@@ -164,7 +166,6 @@ fn deal<S: Source>(source: S, edit rows: [S.Row], agreed: Size, max_sorted: Size
   bounds = buckets.bounds_of(batches, bucket_count)
   proof buckets.batches_make_buckets(batches, unsorted, labels, bounds)
   parallel.parts(edit rows, bounds, (bucket, edit part) => {
-    invariant rows.size == unsorted.size
     invariant every done in 0..bucket {
       is_finished(
         source,

@@ -142,21 +142,6 @@ spec fn is_one_lowered(
     and every other, stored in entries { other == position or stored == earlier[other] }
 }
 
-proof fn lowering_keeps_a_copy(
-  before: Blocks,
-  after: Blocks,
-  earlier: [Entry],
-  entries: [Entry],
-  position: Int,
-  place: Span,
-  known: Entry,
-) {
-  require is_one_lowered(before, after, earlier, entries, position)
-  require before.is_lowered_copy(earlier, place, known)
-
-  claim after.is_lowered_copy(entries, place, known)
-}
-
 proof fn lowering_keeps_copies(
   before: Blocks,
   after: Blocks,
@@ -171,10 +156,6 @@ proof fn lowering_keeps_copies(
 
   prove every place: Span {
     if run.copies.get(place) is some(known) { after.is_lowered_copy(entries, place, known) }
-  } by {
-    if run.copies.get(place) is some(known) {
-      lowering_keeps_a_copy(before, after, earlier, entries, position, place, known)
-    }
   }
 }
 

@@ -420,7 +420,6 @@ proof fn split_run_keeps_the_order(
 
   same_indexes_have_same_windows(windows, items[start..end], before[start..end], index_mask)
   prove now[start..end] == windows_for(windows, items[start..end], index_mask)
-  smaller_ties_are_in_turn(rest, run, equal, [], before.size)
   prove every inside in start..end {
     every at in 0..items.size { start <= at < end or earlier[at] != earlier[inside] }
   }
