@@ -7,17 +7,17 @@ part of blocks
 
 // The unit of cost is what a bulk change spends on one entry.
 
-// A census has a mark for each of a block's bytes, and gets through about four words of them.
+// A bulk change may take a census, with a bit for each byte of a block. A unit pays for four words.
 const census_bytes_per_unit = 256
 
 // However short the vector is, a bulk change allocates several lists.
 const bulk_setup_cost = 40
 
-// Releasing one entry, and counting one and later releasing it.
+// What it costs to release one entry by itself, and to count one and later release it.
 const release_cost = 16
 const count_cost = 64
 
-// Counting also takes a step for each page of a string, and gets through about four pages.
+// Counting also takes a quick step for each 4 KiB page of a string. A unit pays for four pages.
 const counted_bytes_per_unit = 16_384
 
 type Change =
